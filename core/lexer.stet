@@ -1,0 +1,81 @@
+// Splits the text in the box into tokens. This step knows nothing of the declared fields.
+import ./quotes { is_quote, read_quoted }
+import ./span { Span }
+
+pub type Kind =
+  | word
+  | phrase
+  | empty_phrase
+  | and_operator
+  | or_operator
+  | not_operator  // NOT, or a dash that touches what it excludes.
+  | lone_dash
+  | open_bracket
+  | close_bracket
+
+pub data Token { kind: Kind, span: Span }
+
+// Returns the tokens in order. Only whitespace lies between them.
+pub fn tokenize(typed: Str) -> List<Token> {
+  // Trimming first keeps trailing whitespace out of a quote that's never closed.
+  text = trim_end(typed)
+  var tokens = List<Token>(), at: Size = 0, follows_dash = false
+  while at < text.size {
+    rest = text[at..]
+    spaces = run_size(rest, c => c.is_space())
+    if spaces > 0 {
+      at += spaces
+      continue
+    }
+
+    (kind, size) = first_token(rest, follows_dash)
+    tokens.push(Token { kind, span: Span { start: at, end: at + size } })
+    follows_dash = kind == :not_operator and rest.starts_with("-")
+    at += size
+  }
+
+  tokens
+}
+
+// Whether a character ends a word that isn't quoted.
+pub fn is_delimiter(c: Char) -> Bool { c.is_space() or is_quote(c) or c is '(' | ')' }
+
+// Returns the kind and size of the token that `text` starts with.
+fn first_token(text: Str, follows_dash: Bool) -> (Kind, Size) {
+  if text.starts_with("(") { return (:open_bracket, 1) }
+  if text.starts_with(")") { return (:close_bracket, 1) }
+  if read_quoted(text) is some(quoted) {
+    is_empty = quoted.content.chars.all(c => c.is_space())
+    return (if is_empty { :empty_phrase } else { :phrase }, quoted.size)
+  }
+
+  // Two dashes begin a word, so that people can look for `--verbose`.
+  if text.starts_with("-") and not text.starts_with("--") {
+    var rest = text[1..]
+    has_operand = rest.next_char() is some(c) and not c.is_space() and c != ')'
+    return (if has_operand { :not_operator } else { :lone_dash }, 1)
+  }
+
+  size = run_size(text, c => not is_delimiter(c))
+  (if follows_dash { :word } else { kind_of_word(text[..size]) }, size)
+}
+
+table kind_of_word(word: Str) -> Kind {
+  "AND" => :and_operator
+  "OR"  => :or_operator
+  "NOT" => :not_operator
+  else  => :word
+}
+
+// Returns how many bytes at the start of `text` are characters that pass the test.
+fn run_size(text: Str, belongs: fn(Char) -> Bool) -> Size {
+  var rest = text, size: Size = 0
+  while rest.next_char() is some(c) and belongs(c) { size = text.size - rest.size }
+  size
+}
+
+fn trim_end(text: Str) -> Str {
+  var rest = text, trimmed = text
+  while rest.next_back() is some(c) and c.is_space() { trimmed = rest }
+  trimmed
+}

@@ -1,0 +1,41 @@
+// Quoted text. Any quote mark closes any other, since phones and word processors curl them as they
+// see fit. Inside, a backslash makes a quote mark or another backslash literal.
+
+pub fn is_quote(c: Char) -> Bool { c is '"' | '“' | '”' | '„' }
+
+fn needs_escape(c: Char) -> Bool { is_quote(c) or c == '\\' }
+
+pub data Quoted {
+  // What's between the marks, without its escapes.
+  content: Text,
+  // How many bytes were read, with the marks.
+  size: Size,
+  // What would have to follow those bytes to close the quote. It's empty if they already do.
+  closer: Text,
+}
+
+// Reads the quoted text that `text` starts with, or returns none if it doesn't start with a quote
+// mark. A quote that's never closed runs to the end.
+pub fn read_quoted(text: Str) -> Quoted? {
+  var rest = text
+  if not is_quote(try rest.next_char()) { return none }
+
+  var content = "", is_escaped = false
+  while rest.next_char() is some(c) {
+    if is_escaped {
+      if not needs_escape(c) { content.push('\\') }
+      content.push_char(c)
+      is_escaped = false
+    } else if c == '\\' {
+      is_escaped = true
+    } else if is_quote(c) {
+      return Quoted { content, size: text.size - rest.size, closer: "" }
+    } else {
+      content.push_char(c)
+    }
+  }
+
+  // A last backslash has to be doubled, or it would escape the mark that's meant to close.
+  if is_escaped { content.push('\\') }
+  Quoted { content, size: text.size, closer: if is_escaped { `\"` } else { `"` } }
+}
