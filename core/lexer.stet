@@ -1,5 +1,5 @@
 // Splits the text in the box into tokens. This step knows nothing of the declared fields.
-import ./quotes { is_quote, read_quoted }
+import ./quotes { Quoted, is_quote, read_quoted }
 import ./span { Span }
 
 pub type Kind =
@@ -13,7 +13,12 @@ pub type Kind =
   | open_bracket
   | close_bracket
 
-pub data Token { kind: Kind, span: Span }
+pub data Token {
+  kind: Kind,
+  span: Span,
+  // What has to be added to close a quote that the token leaves open. It's empty if there's none.
+  closer: Text = "",
+}
 
 // Returns the tokens in order. Only whitespace lies between them.
 pub fn tokenize(typed: Str) -> List<Token> {
@@ -28,8 +33,8 @@ pub fn tokenize(typed: Str) -> List<Token> {
       continue
     }
 
-    (kind, size) = first_token(rest, follows_dash)
-    tokens.push(Token { kind, span: Span { start: at, end: at + size } })
+    Lexeme { kind, size, closer } = first_lexeme(rest, follows_dash)
+    tokens.push(Token { kind, span: Span { start: at, end: at + size }, closer })
     follows_dash = kind == :not_operator and rest.starts_with("-")
     at += size
   }
@@ -40,24 +45,26 @@ pub fn tokenize(typed: Str) -> List<Token> {
 // Whether a character ends a word that isn't quoted.
 pub fn is_delimiter(c: Char) -> Bool { c.is_space() or is_quote(c) or c is '(' | ')' }
 
-// Returns the kind and size of the token that `text` starts with.
-fn first_token(text: Str, follows_dash: Bool) -> (Kind, Size) {
-  if text.starts_with("(") { return (:open_bracket, 1) }
-  if text.starts_with(")") { return (:close_bracket, 1) }
-  if read_quoted(text) is some(quoted) {
-    is_empty = quoted.content.chars.all(c => c.is_space())
-    return (if is_empty { :empty_phrase } else { :phrase }, quoted.size)
+// A token that hasn't been given its place yet.
+data Lexeme { kind: Kind, size: Size, closer: Text = "" }
+
+fn first_lexeme(text: Str, follows_dash: Bool) -> Lexeme {
+  if text.starts_with("(") { return Lexeme { kind: :open_bracket, size: 1 } }
+  if text.starts_with(")") { return Lexeme { kind: :close_bracket, size: 1 } }
+  if read_quoted(text) is some(Quoted { content, size, closer }) {
+    is_empty = content.chars.all(c => c.is_space())
+    return Lexeme { kind: if is_empty { :empty_phrase } else { :phrase }, size, closer }
   }
 
   // Two dashes begin a word, so that people can look for `--verbose`.
   if text.starts_with("-") and not text.starts_with("--") {
     var rest = text[1..]
     has_operand = rest.next_char() is some(c) and not c.is_space() and c != ')'
-    return (if has_operand { :not_operator } else { :lone_dash }, 1)
+    return Lexeme { kind: if has_operand { :not_operator } else { :lone_dash }, size: 1 }
   }
 
   size = run_size(text, c => not is_delimiter(c))
-  (if follows_dash { :word } else { kind_of_word(text[..size]) }, size)
+  Lexeme { kind: if follows_dash { :word } else { kind_of_word(text[..size]) }, size }
 }
 
 table kind_of_word(word: Str) -> Kind {

@@ -1,0 +1,15 @@
+import ./span { Span }
+
+// Something that was wrong with the text, and where. Its kind says what the parser did about it.
+pub data Repair { kind: RepairKind, span: Span }
+
+// `is_dropped` says that the query leaves out everything in the repair's span. The span of an
+// unclosed quote is its whole term, and that of an unclosed bracket is just the bracket.
+pub table RepairKind | is_dropped: Bool | message: Str {
+  unclosed_quote     | false            | "closed a quote that was left open"
+  unclosed_bracket   | false            | "closed a bracket that was left open"
+  unopened_bracket   | true             | "ignored a bracket that was never opened"
+  dangling_operator  | true             | "ignored an operator with nothing to apply to"
+  empty_phrase       | true             | "ignored quotes with nothing in them"
+  empty_group        | true             | "ignored brackets with nothing to search for"
+}

@@ -1,0 +1,144 @@
+// Arranges tokens into a tree, dropping those that have no place in one. NOT binds tightest, then
+// AND, which may be left out, and then OR.
+import ./lexer { Token }
+import ./repair { Repair, RepairKind }
+import ./span { Span }
+
+// A node's span takes in the NOTs in front of it, and any brackets that hold nothing else.
+pub data Node { shape: Shape, span: Span, is_negated: Bool = false }
+
+// A branch has at least two children.
+pub type Shape = leaf(Token) | branch(Joiner, List<Node>)
+pub type Joiner = all | any
+
+pub data Outline {
+  // This is none if there's nothing to search for.
+  root: Node?,
+  // These are in no particular order.
+  repairs: List<Repair>,
+}
+
+pub fn outline(tokens: [Token]) -> Outline {
+  var reader = Reader { tokens }
+  root = reader.read_sequence(is_in_group: false)
+  Outline { root, repairs: take reader.repairs }
+}
+
+type Reader { tokens: [Token], at: Size = 0, repairs: List<Repair> = [] }
+
+// Reads operands and the operators between them, up to the end of the text or of the group.
+fn Reader.read_sequence(edit self, is_in_group: Bool) -> Node? {
+  var alternatives = List<Node>(), operands = List<Node>(), operators = List<Token>()
+  while @tokens.get(@at) is some(token) {
+    match token.kind {
+      :close_bracket if is_in_group => break
+      :close_bracket => @drop_next(:unopened_bracket)
+      :lone_dash => @drop_next(:dangling_operator)
+      :and_operator | :or_operator => {
+        operators.push(token)
+        @at += 1
+      }
+      :not_operator | :word | :phrase | :empty_phrase | :open_bracket => {
+        operand = @read_operand() else continue
+        if operands.is_empty() {
+          @drop_operators(operators)
+        } else if @choose_joiner(operators) == :any {
+          if joined(:all, replace(edit operands, [])) is some(node) { alternatives.push(node) }
+        }
+
+        operators.clear()
+        operands.push(operand)
+      }
+    }
+  }
+
+  @drop_operators(operators)
+  if joined(:all, operands) is some(node) { alternatives.push(node) }
+  joined(:any, alternatives)
+}
+
+// Keeps one of the operators that stand between two operands, and drops the others. OR wins, so
+// that `a AND "" OR b` still has two alternatives once its empty phrase is gone.
+fn Reader.choose_joiner(edit self, operators: [Token]) -> Joiner {
+  if operators.is_empty() { return :all }
+
+  first_or = operators.find_where(token => token.kind == :or_operator)
+  kept = first_or else 0
+  @drop_operators(operators[..kept])
+  @drop_operators(operators[kept + 1..])
+  if first_or is none { :all } else { :any }
+}
+
+// Reads a term or a group, with the NOTs in front of it. They only ever apply to what comes right
+// after them, so they're dropped if that's missing or empty.
+fn Reader.read_operand(edit self) -> Node? {
+  start = @at
+  while @tokens.get(@at) is some(token) and token.kind == :not_operator { @at += 1 }
+
+  negations = @tokens[start..@at]
+  var node = @read_term_or_group() else {
+    @drop_operators(negations)
+    return none
+  }
+
+  if negations.first() is some(first) { node.span = first.span.through(node.span) }
+  if negations.size % 2 == 1 { node.is_negated = not node.is_negated }
+  node
+}
+
+fn Reader.read_term_or_group(edit self) -> Node? {
+  token = try @tokens.get(@at)
+  match token.kind {
+    :word | :phrase => {
+      if not token.closer.is_empty() { @report(:unclosed_quote, token.span) }
+      @at += 1
+      Node { shape: :leaf(token), span: token.span }
+    }
+    :open_bracket => @read_group()
+    :empty_phrase => {
+      @drop_next(:empty_phrase)
+      none
+    }
+    :and_operator | :or_operator | :not_operator | :lone_dash | :close_bracket => none
+  }
+}
+
+fn Reader.read_group(edit self) -> Node? {
+  opener = @tokens[@at].span
+  earlier_repairs = @repairs.size
+  @at += 1
+  contents = @read_sequence(is_in_group: true)
+  is_closed = @at < @tokens.size
+  if is_closed { @at += 1 }
+
+  span = opener.through(@tokens[@at - 1].span)
+  var node = contents else {
+    // One repair drops the whole group, so those inside it no longer apply.
+    @repairs.truncate(earlier_repairs)
+    @report(:empty_group, span)
+    return none
+  }
+
+  if not is_closed { @report(:unclosed_bracket, opener) }
+  node.span = span
+  node
+}
+
+fn Reader.drop_next(edit self, kind: RepairKind) {
+  @report(kind, @tokens[@at].span)
+  @at += 1
+}
+
+fn Reader.drop_operators(edit self, operators: [Token]) {
+  for token in operators { @report(:dangling_operator, token.span) }
+}
+
+fn Reader.report(edit self, kind: RepairKind, span: Span) { @repairs.push(Repair { kind, span }) }
+
+// Returns a branch over the nodes, unless there are too few to need one.
+fn joined(joiner: Joiner, take nodes: List<Node>) -> Node? {
+  if nodes.size < 2 { return nodes.pop() }
+
+  span = nodes[0].span.through(nodes[nodes.size - 1].span)
+  Node { shape: :branch(joiner, nodes), span }
+}
