@@ -1,0 +1,63 @@
+// The result of parsing, and the walk over the syntax tree that builds it.
+import ./lexer { Token, tokenize }
+import ./query { Query, Term }
+import ./repair { Repair }
+import ./span { Span }
+import ./syntax { Joiner, Node, Outline, outline }
+import ./terms { read_term }
+
+// What the parser made of the text in the box. Each list is in the order of the text.
+pub type Search<V: Owned> {
+  pub readonly text: Text,
+  pub readonly query: Query<V>,
+  pub readonly terms: List<PlacedTerm<V>>,
+  pub readonly repairs: List<Repair>,
+}
+
+// One of the query's terms, and where it was typed.
+pub type PlacedTerm<V: Owned> {
+  pub readonly term: Term<V>,
+  // This leaves out any dash or NOT in front of the term.
+  pub readonly span: Span,
+  // Whether an odd number of NOTs apply to the term, counting those on the groups around it.
+  pub readonly is_excluded: Bool,
+}
+
+pub fn parse<V: Owned + Copy>(text: Str) -> Search<V> {
+  Outline { root, repairs } = outline(tokenize(text))
+  var builder = Builder<V> { text, repairs }
+  query = if root is some(node) { builder.visit(node, false) } else { :everything }
+  builder.repairs.sort_by_int(repair => repair.span.start)
+  Search { text, query, terms: take builder.terms, repairs: take builder.repairs }
+}
+
+type Builder<V: Owned> { text: Str, terms: List<PlacedTerm<V>> = [], repairs: List<Repair> }
+
+// Returns a node's query, and records its terms.
+fn Builder.visit<V: Owned + Copy>(edit self, node: Node, is_in_exclusion: Bool) -> Query<V> {
+  is_excluded = is_in_exclusion != node.is_negated
+  query: Query<V> = match node.shape {
+    :leaf(token) => :term(@visit_term(token, is_excluded))
+    :branch(joiner, children) => {
+      var parts = List<Query<V>>()
+      for child in children { add_part(edit parts, joiner, @visit(child, is_excluded)) }
+      if joiner == :all { :all_of(parts) } else { :any_of(parts) }
+    }
+  }
+
+  if node.is_negated { :excluding(query) } else { query }
+}
+
+fn Builder.visit_term<V: Owned + Copy>(edit self, token: Token, is_excluded: Bool) -> Term<V> {
+  term = read_term<V>(token.span.of(@text) + token.closer)
+  @terms.push(PlacedTerm { term, span: token.span, is_excluded })
+  term
+}
+
+// Adds a query to a branch's parts. One that's joined the same way adds its own parts instead.
+fn add_part<V: Owned>(edit parts: List<Query<V>>, joiner: Joiner, take part: Query<V>) {
+  match (joiner, part) {
+    (:all, :all_of(inner)) | (:any, :any_of(inner)) => parts.append(inner)
+    (_, other) => parts.push(other)
+  }
+}

@@ -1,0 +1,33 @@
+// The parser that the tests share, for a small issue tracker.
+import searchbox { Parser, Query, Search, Term }
+
+pub type Status = open | closed
+pub type Value = status(Status) | number(Int) | text(Text)
+
+pub fn tracker() -> Parser<Value> { Parser<Value>.new() }
+
+pub fn parse(text: Str) -> Search<Value> { tracker().parse(text) }
+
+// Draws the query for a text, and then each repair with what its span covers.
+pub fn parsed(text: Str) -> Text {
+  search = parse(text)
+  repairs = search.repairs.map(repair => ", {repair.kind.name}<{repair.span.of(text)}>")
+  drawn(search.query) + repairs.join("")
+}
+
+fn drawn(query: Query<Value>) -> Text {
+  match query {
+    :everything => "everything"
+    :term(term) => drawn_term(term)
+    :all_of(parts) => "all({parts.map(drawn).join(" ")})"
+    :any_of(parts) => "any({parts.map(drawn).join(" ")})"
+    :excluding(inner) => "!{drawn(inner)}"
+  }
+}
+
+fn drawn_term(term: Term<Value>) -> Text {
+  match term {
+    :word(word) => word
+    :phrase(phrase) => "'{phrase}'"
+  }
+}
