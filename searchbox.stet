@@ -2,6 +2,7 @@
 
 pub module
 
+import ./core/fields
 import ./core/query
 import ./core/repair
 import ./core/search
@@ -11,14 +12,23 @@ pub type Search<V: Owned> = search.Search<V>
 pub type PlacedTerm<V: Owned> = search.PlacedTerm<V>
 pub type Query<V: Owned> = query.Query<V>
 pub type Term<V: Owned> = query.Term<V>
+pub type Condition<V: Owned> = query.Condition<V>
 pub type Repair = repair.Repair
 pub type RepairKind = repair.RepairKind
 pub type Span = span.Span
+pub type DeclareError = fields.DeclareError
 
-// `V` is the application's type for its fields' values.
-pub type Parser<V: Owned> {}
+// An application's fields. `V` is its type for their values, usually a variant.
+pub type Parser<V: Owned> { declared: fields.Fields<V> }
 
-pub fn Parser.new() -> Parser<V> { Parser {} }
+// Returns a parser with no fields, which reads every term as text.
+pub fn Parser.new() -> Parser<V> { Parser { declared: fields.Fields<V>.new() } }
+
+// Declares a field, as in `status:open`. Its reader gets each value without its quotes, and returns
+// none for one that the field doesn't take.
+pub fn Parser.declare(edit self, name: Str, take reader: fn(Str) -> V?) fails DeclareError {
+  @declared.add(fields.Field { name, reader })
+}
 
 // Returns a query for any text at all.
-pub fn Parser.parse<V: Owned + Copy>(self, text: Str) -> Search<V> { search.parse<V>(text) }
+pub fn Parser.parse<V: Owned + Copy>(self, text: Str) -> Search<V> { search.parse(@declared, text) }

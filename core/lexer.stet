@@ -3,7 +3,7 @@ import ./quotes { Quoted, is_quote, read_quoted }
 import ./span { Span }
 
 pub type Kind =
-  | word
+  | word  // This may have a field's name and a quoted value in it.
   | phrase
   | empty_phrase
   | and_operator
@@ -64,8 +64,17 @@ fn first_lexeme(text: Str, follows_dash: Bool) -> Lexeme {
   }
 
   size = run_size(text, c => not is_delimiter(c))
-  Lexeme { kind: if follows_dash { :word } else { kind_of_word(text[..size]) }, size }
+  bare = text[..size]
+  if awaits_value(bare) and read_quoted(text[size..]) is some(value) {
+    return Lexeme { kind: :word, size: size + value.size, closer: value.closer }
+  }
+
+  Lexeme { kind: if follows_dash { :word } else { kind_of_word(bare) }, size }
 }
+
+// Whether a quote that touches this text is its value, as in `label:"help wanted"`. That holds for
+// undeclared names too, so that a dash in front excludes both parts.
+fn awaits_value(bare: Str) -> Bool { bare.ends_with(":") and not bare.starts_with(":") }
 
 table kind_of_word(word: Str) -> Kind {
   "AND" => :and_operator

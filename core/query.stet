@@ -9,7 +9,13 @@ pub type Query<V: Owned> =
   | any_of(List<Query<V>>)
   | excluding(Query<V>)
 
-pub type Term<V: Owned> = word(Text) | phrase(Text)
+pub type Term<V: Owned> =
+  | word(Text)
+  | phrase(Text)
+  | filter(field: Text, Condition<V>)  // The field's name is spelled as it was declared.
+
+// What a filter asks of its field's value.
+pub type Condition<V: Owned> = | equals(V)
 
 // Whether an item satisfies the query, given a test of whether it satisfies one term.
 pub fn Query.matches(self, has: fn(Term<V>) -> Bool) -> Bool {

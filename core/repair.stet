@@ -12,4 +12,6 @@ pub table RepairKind | is_dropped: Bool | message: Str {
   dangling_operator  | true             | "ignored an operator with nothing to apply to"
   empty_phrase       | true             | "ignored quotes with nothing in them"
   empty_group        | true             | "ignored brackets with nothing to search for"
+  missing_value      | false            | "searched for a field with no value as text"
+  unreadable_value   | false            | "searched for a value that the field doesn't take as text"
 }

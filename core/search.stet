@@ -1,10 +1,11 @@
 // The result of parsing, and the walk over the syntax tree that builds it.
+import ./fields { Fields }
 import ./lexer { Token, tokenize }
 import ./query { Query, Term }
 import ./repair { Repair }
 import ./span { Span }
 import ./syntax { Joiner, Node, Outline, outline }
-import ./terms { read_term }
+import ./terms { Reading, read_term }
 
 // What the parser made of the text in the box. Each list is in the order of the text.
 pub type Search<V: Owned> {
@@ -23,15 +24,20 @@ pub type PlacedTerm<V: Owned> {
   pub readonly is_excluded: Bool,
 }
 
-pub fn parse<V: Owned + Copy>(text: Str) -> Search<V> {
+pub fn parse<V: Owned + Copy>(fields: Fields<V>, text: Str) -> Search<V> {
   Outline { root, repairs } = outline(tokenize(text))
-  var builder = Builder<V> { text, repairs }
+  var builder = Builder<V> { fields, text, repairs }
   query = if root is some(node) { builder.visit(node, false) } else { :everything }
   builder.repairs.sort_by_int(repair => repair.span.start)
   Search { text, query, terms: take builder.terms, repairs: take builder.repairs }
 }
 
-type Builder<V: Owned> { text: Str, terms: List<PlacedTerm<V>> = [], repairs: List<Repair> }
+type Builder<V: Owned> {
+  fields: read Fields<V>,
+  text: Str,
+  terms: List<PlacedTerm<V>> = [],
+  repairs: List<Repair>,
+}
 
 // Returns a node's query, and records its terms.
 fn Builder.visit<V: Owned + Copy>(edit self, node: Node, is_in_exclusion: Bool) -> Query<V> {
@@ -49,15 +55,17 @@ fn Builder.visit<V: Owned + Copy>(edit self, node: Node, is_in_exclusion: Bool) 
 }
 
 fn Builder.visit_term<V: Owned + Copy>(edit self, token: Token, is_excluded: Bool) -> Term<V> {
-  term = read_term<V>(token.span.of(@text) + token.closer)
+  Reading { term, repair } = read_term(@fields, token.span.of(@text) + token.closer)
+  if repair is some(kind) { @repairs.push(Repair { kind, span: token.span }) }
   @terms.push(PlacedTerm { term, span: token.span, is_excluded })
   term
 }
 
 // Adds a query to a branch's parts. One that's joined the same way adds its own parts instead.
 fn add_part<V: Owned>(edit parts: List<Query<V>>, joiner: Joiner, take part: Query<V>) {
-  match (joiner, part) {
-    (:all, :all_of(inner)) | (:any, :any_of(inner)) => parts.append(inner)
-    (_, other) => parts.push(other)
+  match take part {
+    :all_of(inner) if joiner == :all => parts.append(inner)
+    :any_of(inner) if joiner == :any => parts.append(inner)
+    other => parts.push(other)
   }
 }

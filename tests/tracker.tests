@@ -4,7 +4,17 @@ import searchbox { Parser, Query, Search, Term }
 pub type Status = open | closed
 pub type Value = status(Status) | number(Int) | text(Text)
 
-pub fn tracker() -> Parser<Value> { Parser<Value>.new() }
+pub fn read_status(typed: Str) -> Value? { :status(try Status.from_name(typed)) }
+pub fn read_number(typed: Str) -> Value? { :number(try typed.to_int()) }
+pub fn read_text(typed: Str) -> Value? { :text(typed) }
+
+pub fn tracker() -> Parser<Value> {
+  var parser = Parser<Value>.new()
+  parser.declare("status", read_status)
+  parser.declare("label", read_text)
+  parser.declare("size", read_number)
+  parser
+}
 
 pub fn parse(text: Str) -> Search<Value> { tracker().parse(text) }
 
@@ -29,5 +39,14 @@ fn drawn_term(term: Term<Value>) -> Text {
   match term {
     :word(word) => word
     :phrase(phrase) => "'{phrase}'"
+    :filter(field, :equals(value)) => "{field}={drawn_value(value)}"
+  }
+}
+
+fn drawn_value(value: Value) -> Text {
+  match value {
+    :status(status) => status.name
+    :number(number) => "{number}"
+    :text(text) => "<{text}>"
   }
 }

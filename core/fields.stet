@@ -1,0 +1,40 @@
+// The fields that an application has declared.
+import unicode
+import ./lexer { is_delimiter }
+
+pub data Field<V: Owned> {
+  // This is spelled as it was declared.
+  name: Text,
+  reader: fn(Str) -> V?,
+}
+
+// Names are matched whatever their case, since phones capitalize the first word of a search.
+pub type Fields<V: Owned> { by_key: Map<Text, Field<V>> }
+
+pub type DeclareError = untypable_name(Text) | duplicate_name(Text)
+
+DeclareError is Shown {
+  fn text(self) -> Text {
+    match self {
+      :untypable_name(name) => "nobody could type \"{name}\" as a field's name"
+      :duplicate_name(name) => "the field \"{name}\" is already declared"
+    }
+  }
+}
+
+pub fn Fields.new() -> Fields<V> { Fields { by_key: Map() } }
+
+pub fn Fields.add(edit self, take field: Field<V>) fails DeclareError {
+  if not is_typable(field.name) { fail :untypable_name(field.name) }
+  if @named(field.name) is not none { fail :duplicate_name(field.name) }
+  @by_key.put(unicode.name_key(field.name), field)
+}
+
+pub fn Fields.named(self, name: Str) -> read Field<V>? { @by_key.get(unicode.name_key(name)) }
+
+// Whether the name would reach the parser in one piece if someone typed it before a colon.
+fn is_typable(name: Str) -> Bool {
+  not name.is_empty()
+    and not name.starts_with("-")
+    and name.chars.all(c => c != ':' and not is_delimiter(c))
+}
