@@ -30,5 +30,16 @@ pub fn Parser.declare(edit self, name: Str, take reader: fn(Str) -> V?) fails De
   @declared.add(fields.Field { name, reader })
 }
 
+// Declares a field that also takes ranges and comparisons, as in `size:10..20` and `size:>5`. The
+// reader gets each end by itself, and `is_less` is only given values that this reader returned.
+pub fn Parser.declare_ordered(
+  edit self,
+  name: Str,
+  take reader: fn(Str) -> V?,
+  take is_less: fn(V, V) -> Bool,
+) fails DeclareError {
+  @declared.add(fields.Field { name, reader, is_less: some(is_less) })
+}
+
 // Returns a query for any text at all.
 pub fn Parser.parse<V: Owned + Copy>(self, text: Str) -> Search<V> { search.parse(@declared, text) }

@@ -6,6 +6,8 @@ pub data Field<V: Owned> {
   // This is spelled as it was declared.
   name: Text,
   reader: fn(Str) -> V?,
+  // Only a field with an order takes ranges and comparisons.
+  is_less: (fn(V, V) -> Bool)? = none,
 }
 
 // Names are matched whatever their case, since phones capitalize the first word of a search.

@@ -63,18 +63,39 @@ fn first_lexeme(text: Str, follows_dash: Bool) -> Lexeme {
     return Lexeme { kind: if has_operand { :not_operator } else { :lone_dash }, size: 1 }
   }
 
-  size = run_size(text, c => not is_delimiter(c))
-  bare = text[..size]
-  if awaits_value(bare) and read_quoted(text[size..]) is some(value) {
-    return Lexeme { kind: :word, size: size + value.size, closer: value.closer }
+  size = bare_size(text)
+  if awaits_value(text[..size]) and read_quoted(text[size..]) is some(value) {
+    return through_range_end(text, Lexeme {
+      kind: :word,
+      size: size + value.size,
+      closer: value.closer,
+    })
   }
 
-  Lexeme { kind: if follows_dash { :word } else { kind_of_word(bare) }, size }
+  Lexeme { kind: if follows_dash { :word } else { kind_of_word(text[..size]) }, size }
 }
 
 // Whether a quote that touches this text is its value, as in `label:"help wanted"`. That holds for
 // undeclared names too, so that a dash in front excludes both parts.
-fn awaits_value(bare: Str) -> Bool { bare.ends_with(":") and not bare.starts_with(":") }
+fn awaits_value(bare: Str) -> Bool {
+  bare.has(':')
+    and not bare.starts_with(":")
+    and [":", "..", "<", ">", "<=", ">="].any(sign => bare.ends_with(sign))
+}
+
+// Extends a word that ends in a quoted value over the rest of a range, as in
+// `due:"1 May".."9 May"`.
+fn through_range_end(text: Str, take word: Lexeme) -> Lexeme {
+  rest = text[word.size..]
+  if not rest.starts_with("..") { return word }
+  if read_quoted(rest[2..]) is some(high) {
+    return Lexeme { kind: :word, size: word.size + 2 + high.size, closer: high.closer }
+  }
+
+  Lexeme { kind: :word, size: word.size + bare_size(rest) }
+}
+
+fn bare_size(text: Str) -> Size { run_size(text, c => not is_delimiter(c)) }
 
 table kind_of_word(word: Str) -> Kind {
   "AND" => :and_operator

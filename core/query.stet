@@ -15,7 +15,39 @@ pub type Term<V: Owned> =
   | filter(field: Text, Condition<V>)  // The field's name is spelled as it was declared.
 
 // What a filter asks of its field's value.
-pub type Condition<V: Owned> = | equals(V)
+pub type Condition<V: Owned> =
+  | equals(V)
+  | less_than(V)
+  | at_most(V)
+  | greater_than(V)
+  | at_least(V)
+  | between(low: V, high: V)  // This includes both ends.
+
+// Whether an item's value meets the condition, in the order that `is_less` gives.
+pub fn Condition.accepts<V: Owned + Equal>(self, value: V, is_less: fn(V, V) -> Bool) -> Bool {
+  match self {
+    :equals(wanted) => value == wanted
+    :less_than(limit) => is_less(value, limit)
+    :at_most(limit) => value == limit or is_less(value, limit)
+    :greater_than(limit) => is_less(limit, value)
+    :at_least(limit) => value == limit or is_less(limit, value)
+    :between(low, high) => {
+      (value == low or is_less(low, value)) and (value == high or is_less(value, high))
+    }
+  }
+}
+
+// Returns the same condition on converted values, or none if one of them can't be converted.
+pub fn Condition.convert<V: Owned, W: Owned>(self, convert: fn(V) -> W?) -> Condition<W>? {
+  match self {
+    :equals(value) => :equals(try convert(value))
+    :less_than(limit) => :less_than(try convert(limit))
+    :at_most(limit) => :at_most(try convert(limit))
+    :greater_than(limit) => :greater_than(try convert(limit))
+    :at_least(limit) => :at_least(try convert(limit))
+    :between(low, high) => :between(try convert(low), try convert(high))
+  }
+}
 
 // Whether an item satisfies the query, given a test of whether it satisfies one term.
 pub fn Query.matches(self, has: fn(Term<V>) -> Bool) -> Bool {

@@ -14,4 +14,5 @@ pub table RepairKind | is_dropped: Bool | message: Str {
   empty_group        | true             | "ignored brackets with nothing to search for"
   missing_value      | false            | "searched for a field with no value as text"
   unreadable_value   | false            | "searched for a value that the field doesn't take as text"
+  reversed_range     | false            | "swapped the ends of a range"
 }

@@ -1,22 +1,54 @@
 // Works out what one term means.
 import ./fields { Fields }
-import ./query { Term }
+import ./query { Condition, Term }
 import ./quotes { is_quote, read_quoted }
 import ./repair { RepairKind }
 
 pub data Reading<V: Owned> { term: Term<V>, repair: RepairKind? = none }
 
 // Reads a term whose quotes are all closed.
-pub fn read_term<V: Owned>(fields: Fields<V>, spelling: Str) -> Reading<V> {
+pub fn read_term<V: Owned + Copy>(fields: Fields<V>, spelling: Str) -> Reading<V> {
   if read_quoted(spelling) is some(quoted) { return Reading { term: :phrase(quoted.content) } }
 
   (name, after_colon) = spelling.cut(':')
   typed = after_colon else return as_text<V>(spelling, none)
   field = fields.named(name) else return as_text<V>(spelling, none)
-  if typed.is_empty() { return as_text<V>(spelling, :missing_value) }
+  written: Condition<Text> = if field.is_less is none { :equals(typed) } else { split_range(typed) }
+  if lacks_value(written) { return as_text<V>(spelling, :missing_value) }
 
-  value = read_value(typed, field.reader) else return as_text<V>(spelling, :unreadable_value)
-  Reading { term: :filter(field.name, :equals(value)) }
+  condition = written.convert(value => read_value(value, field.reader))
+    else return as_text<V>(spelling, :unreadable_value)
+
+  if condition is :between(low, high) and field.is_less is some(is_less) and is_less(high, low) {
+    return Reading { term: :filter(field.name, :between(high, low)), repair: :reversed_range }
+  }
+
+  Reading { term: :filter(field.name, condition) }
+}
+
+// Finds the comparison or range in what follows a field's colon. Its values are still as typed.
+fn split_range(typed: Str) -> Condition<Text> {
+  if typed.strip_prefix("<=") is some(limit) { return :at_most(limit) }
+  if typed.strip_prefix(">=") is some(limit) { return :at_least(limit) }
+  if typed.strip_prefix("<") is some(limit) { return :less_than(limit) }
+  if typed.strip_prefix(">") is some(limit) { return :greater_than(limit) }
+
+  // Dots inside quotes belong to the value.
+  quoted_size = read_quoted(typed)?.size else 0
+  (before_dots, after_dots) = typed[quoted_size..].cut_text("..")
+  high = after_dots else return :equals(typed)
+  low = typed[..quoted_size] + before_dots
+  if low.is_empty() {
+    :at_most(high)
+  } else if high.is_empty() {
+    :at_least(low)
+  } else {
+    :between(low, high)
+  }
+}
+
+fn lacks_value(written: Condition<Text>) -> Bool {
+  written is :equals("") | :less_than("") | :at_most("") | :greater_than("") | :at_least("")
 }
 
 // A term such as `color:"dark red"` is a phrase, since a word never has a space in it.

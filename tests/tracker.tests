@@ -8,11 +8,20 @@ pub fn read_status(typed: Str) -> Value? { :status(try Status.from_name(typed)) 
 pub fn read_number(typed: Str) -> Value? { :number(try typed.to_int()) }
 pub fn read_text(typed: Str) -> Value? { :text(typed) }
 
+pub fn is_less(a: Value, b: Value) -> Bool {
+  match (a, b) {
+    (:number(x), :number(y)) => x < y
+    (:text(x), :text(y)) => x < y
+    else => false
+  }
+}
+
 pub fn tracker() -> Parser<Value> {
   var parser = Parser<Value>.new()
   parser.declare("status", read_status)
   parser.declare("label", read_text)
-  parser.declare("size", read_number)
+  parser.declare_ordered("size", read_number, is_less)
+  parser.declare_ordered("title", read_text, is_less)
   parser
 }
 
@@ -40,6 +49,11 @@ fn drawn_term(term: Term<Value>) -> Text {
     :word(word) => word
     :phrase(phrase) => "'{phrase}'"
     :filter(field, :equals(value)) => "{field}={drawn_value(value)}"
+    :filter(field, :less_than(limit)) => "{field} < {drawn_value(limit)}"
+    :filter(field, :at_most(limit)) => "{field} <= {drawn_value(limit)}"
+    :filter(field, :greater_than(limit)) => "{field} > {drawn_value(limit)}"
+    :filter(field, :at_least(limit)) => "{field} >= {drawn_value(limit)}"
+    :filter(field, :between(low, high)) => "{drawn_value(low)} <= {field} <= {drawn_value(high)}"
   }
 }
 
