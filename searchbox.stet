@@ -7,6 +7,7 @@ import ./core/query
 import ./core/repair
 import ./core/search
 import ./core/span
+import ./core/syntax
 
 pub type Search<V: Owned> = search.Search<V>
 pub type PlacedTerm<V: Owned> = search.PlacedTerm<V>
@@ -16,13 +17,19 @@ pub type Condition<V: Owned> = query.Condition<V>
 pub type Repair = repair.Repair
 pub type RepairKind = repair.RepairKind
 pub type Span = span.Span
+pub type Nesting = syntax.Nesting
 pub type DeclareError = fields.DeclareError
 
 // An application's fields. `V` is its type for their values, usually a variant.
-pub type Parser<V: Owned> { declared: fields.Fields<V> }
+pub type Parser<V: Owned> { declared: fields.Fields<V>, max_nesting: Nesting }
 
 // Returns a parser with no fields, which reads every term as text.
-pub fn Parser.new() -> Parser<V> { Parser { declared: fields.Fields<V>.new() } }
+//
+// A group inside `max_nesting` others is searched as text, and reported. So whatever is typed, it's
+// safe to walk the query by recursion.
+pub fn Parser.new(max_nesting: Nesting = 32) -> Parser<V> {
+  Parser { declared: fields.Fields<V>.new(), max_nesting }
+}
 
 // Declares a field, as in `status:open`. Its reader gets each value without its quotes, and returns
 // none for one that the field doesn't take.
@@ -42,4 +49,6 @@ pub fn Parser.declare_ordered(
 }
 
 // Returns a query for any text at all.
-pub fn Parser.parse<V: Owned + Copy>(self, text: Str) -> Search<V> { search.parse(@declared, text) }
+pub fn Parser.parse<V: Owned + Copy>(self, text: Str) -> Search<V> {
+  search.parse(@declared, @max_nesting, text)
+}

@@ -15,4 +15,5 @@ pub table RepairKind | is_dropped: Bool | message: Str {
   missing_value      | false            | "searched for a field with no value as text"
   unreadable_value   | false            | "searched for a value that the field doesn't take as text"
   reversed_range     | false            | "swapped the ends of a range"
+  too_deep           | false            | "searched for brackets that are nested too deeply as text"
 }

@@ -4,7 +4,7 @@ import ./lexer { Token, tokenize }
 import ./query { Query, Term }
 import ./repair { Repair }
 import ./span { Span }
-import ./syntax { Joiner, Node, Outline, outline }
+import ./syntax { Joiner, Nesting, Node, Outline, outline }
 import ./terms { Reading, read_term }
 
 // What the parser made of the text in the box. Each list is in the order of the text.
@@ -24,8 +24,8 @@ pub type PlacedTerm<V: Owned> {
   pub readonly is_excluded: Bool,
 }
 
-pub fn parse<V: Owned + Copy>(fields: Fields<V>, text: Str) -> Search<V> {
-  Outline { root, repairs } = outline(tokenize(text))
+pub fn parse<V: Owned + Copy>(fields: Fields<V>, max_nesting: Nesting, text: Str) -> Search<V> {
+  Outline { root, repairs } = outline(tokenize(text), max_nesting)
   var builder = Builder<V> { fields, text, repairs }
   query = if root is some(node) { builder.visit(node, false) } else { :everything }
   builder.repairs.sort_by_int(repair => repair.span.start)
@@ -43,7 +43,8 @@ type Builder<V: Owned> {
 fn Builder.visit<V: Owned + Copy>(edit self, node: Node, is_in_exclusion: Bool) -> Query<V> {
   is_excluded = is_in_exclusion != node.is_negated
   query: Query<V> = match node.shape {
-    :leaf(token) => :term(@visit_term(token, is_excluded))
+    :leaf(token) => @place(@read_leaf(token), token.span, is_excluded)
+    :deep_group(span) => @place(:phrase(span.of(@text)), span, is_excluded)
     :branch(joiner, children) => {
       var parts = List<Query<V>>()
       for child in children { add_part(edit parts, joiner, @visit(child, is_excluded)) }
@@ -54,11 +55,20 @@ fn Builder.visit<V: Owned + Copy>(edit self, node: Node, is_in_exclusion: Bool) 
   if node.is_negated { :excluding(query) } else { query }
 }
 
-fn Builder.visit_term<V: Owned + Copy>(edit self, token: Token, is_excluded: Bool) -> Term<V> {
+fn Builder.read_leaf<V: Owned + Copy>(edit self, token: Token) -> Term<V> {
   Reading { term, repair } = read_term(@fields, token.span.of(@text) + token.closer)
   if repair is some(kind) { @repairs.push(Repair { kind, span: token.span }) }
-  @terms.push(PlacedTerm { term, span: token.span, is_excluded })
   term
+}
+
+fn Builder.place<V: Owned + Copy>(
+  edit self,
+  take term: Term<V>,
+  span: Span,
+  is_excluded: Bool,
+) -> Query<V> {
+  @terms.push(PlacedTerm { term, span, is_excluded })
+  :term(term)
 }
 
 // Adds a query to a branch's parts. One that's joined the same way adds its own parts instead.

@@ -7,8 +7,11 @@ import ./span { Span }
 // A node's span takes in the NOTs in front of it, and any brackets that hold nothing else.
 pub data Node { shape: Shape, span: Span, is_negated: Bool = false }
 
-// A branch has at least two children.
-pub type Shape = leaf(Token) | branch(Joiner, List<Node>)
+pub type Shape =
+  | leaf(Token)
+  | deep_group(Span)  // This is past the limit on nesting, so it's one term, whatever it holds.
+  | branch(Joiner, List<Node>)  // It has at least two children.
+
 pub type Joiner = all | any
 
 pub data Outline {
@@ -18,20 +21,25 @@ pub data Outline {
   repairs: List<Repair>,
 }
 
-pub fn outline(tokens: [Token]) -> Outline {
-  var reader = Reader { tokens }
-  root = reader.read_sequence(is_in_group: false)
+// How many groups may be inside one another. The upper limit keeps the recursion, here and in
+// whatever walks the query, well within a native stack.
+pub type Nesting = Int where 0 <= it <= 1000
+
+pub fn outline(tokens: [Token], max_nesting: Nesting) -> Outline {
+  var reader = Reader { tokens, max_nesting }
+  root = reader.read_sequence(depth: 0)
   Outline { root, repairs: take reader.repairs }
 }
 
-type Reader { tokens: [Token], at: Size = 0, repairs: List<Repair> = [] }
+type Reader { tokens: [Token], max_nesting: Nesting, at: Size = 0, repairs: List<Repair> = [] }
 
 // Reads operands and the operators between them, up to the end of the text or of the group.
-fn Reader.read_sequence(edit self, is_in_group: Bool) -> Node? {
+// `depth` counts the groups that are open.
+fn Reader.read_sequence(edit self, depth: Nesting) -> Node? {
   var alternatives = List<Node>(), operands = List<Node>(), operators = List<Token>()
   while @tokens.get(@at) is some(token) {
     match token.kind {
-      :close_bracket if is_in_group => break
+      :close_bracket if depth > 0 => break
       :close_bracket => @drop_next(:unopened_bracket)
       :lone_dash => @drop_next(:dangling_operator)
       :and_operator | :or_operator => {
@@ -39,7 +47,7 @@ fn Reader.read_sequence(edit self, is_in_group: Bool) -> Node? {
         @at += 1
       }
       :not_operator | :word | :phrase | :empty_phrase | :open_bracket => {
-        operand = @read_operand() else continue
+        operand = @read_operand(depth) else continue
         if operands.is_empty() {
           @drop_operators(operators)
         } else if @choose_joiner(operators) == :any {
@@ -71,12 +79,12 @@ fn Reader.choose_joiner(edit self, operators: [Token]) -> Joiner {
 
 // Reads a term or a group, with the NOTs in front of it. They only ever apply to what comes right
 // after them, so they're dropped if that's missing or empty.
-fn Reader.read_operand(edit self) -> Node? {
+fn Reader.read_operand(edit self, depth: Nesting) -> Node? {
   start = @at
   while @tokens.get(@at) is some(token) and token.kind == :not_operator { @at += 1 }
 
   negations = @tokens[start..@at]
-  var node = @read_term_or_group() else {
+  var node = @read_term_or_group(depth) else {
     @drop_operators(negations)
     return none
   }
@@ -86,7 +94,7 @@ fn Reader.read_operand(edit self) -> Node? {
   node
 }
 
-fn Reader.read_term_or_group(edit self) -> Node? {
+fn Reader.read_term_or_group(edit self, depth: Nesting) -> Node? {
   token = try @tokens.get(@at)
   match token.kind {
     :word | :phrase => {
@@ -94,7 +102,8 @@ fn Reader.read_term_or_group(edit self) -> Node? {
       @at += 1
       Node { shape: :leaf(token), span: token.span }
     }
-    :open_bracket => @read_group()
+    :open_bracket if depth < @max_nesting => @read_group(depth + 1)
+    :open_bracket => @skip_deep_group()
     :empty_phrase => {
       @drop_next(:empty_phrase)
       none
@@ -103,11 +112,11 @@ fn Reader.read_term_or_group(edit self) -> Node? {
   }
 }
 
-fn Reader.read_group(edit self) -> Node? {
+fn Reader.read_group(edit self, depth: Nesting) -> Node? {
   opener = @tokens[@at].span
   earlier_repairs = @repairs.size
   @at += 1
-  contents = @read_sequence(is_in_group: true)
+  contents = @read_sequence(depth)
   is_closed = @at < @tokens.size
   if is_closed { @at += 1 }
 
@@ -122,6 +131,21 @@ fn Reader.read_group(edit self) -> Node? {
   if not is_closed { @report(:unclosed_bracket, opener) }
   node.span = span
   node
+}
+
+fn Reader.skip_deep_group(edit self) -> Node {
+  opener = @tokens[@at].span
+  @at += 1
+  var unclosed = 1
+  while unclosed > 0 and @tokens.get(@at) is some(token) {
+    if token.kind == :open_bracket { unclosed += 1 }
+    if token.kind == :close_bracket { unclosed -= 1 }
+    @at += 1
+  }
+
+  span = opener.through(@tokens[@at - 1].span)
+  @report(:too_deep, span)
+  Node { shape: :deep_group(span), span }
 }
 
 fn Reader.drop_next(edit self, kind: RepairKind) {

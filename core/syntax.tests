@@ -3,6 +3,7 @@ import ./lexer { tokenize }
 fn drawn(text: Str, node: Node) -> Text {
   shape = match node.shape {
     :leaf(token) => "{token.span.of(text)}"
+    :deep_group(span) => "text<{span.of(text)}>"
     :branch(joiner, nodes) => "{joiner.name}({nodes.map(child => drawn(text, child)).join(" ")})"
   }
 
@@ -11,7 +12,7 @@ fn drawn(text: Str, node: Node) -> Text {
 
 // Draws the tree, and then each repair with the offsets of its span.
 fn outlined(text: Str) -> Text {
-  Outline { root, repairs } = outline(tokenize(text))
+  Outline { root, repairs } = outline(tokenize(text), max_nesting: 2)
   var drawing = root.map(node => drawn(text, node)) else "nothing"
   for repair in repairs.sorted_by(each => each.span.start) {
     drawing.add(", {repair.kind.name} {repair.span.start}-{repair.span.end}")
@@ -52,4 +53,10 @@ test "a NOT that loses its operand doesn't exclude the next one" {
   expect outlined(`-"" a`) == "a, dangling_operator 0-1, empty_phrase 1-3"
   expect outlined("NOT () a") == "a, dangling_operator 0-3, empty_group 4-6"
   expect outlined("a NOT OR b") == "any(a b), dangling_operator 2-5"
+}
+
+test "a group past the limit on nesting is one term" {
+  expect outlined("(a (b c))") == "all(a all(b c))"
+  expect outlined(`((a -(b (")") OR) c))`) == `all(a !text<(b (")") OR)> c), too_deep 5-17`
+  expect outlined(`((("a`) == `text<("a>, unclosed_bracket 0-1, unclosed_bracket 1-2, too_deep 2-5`
 }

@@ -1,4 +1,5 @@
-import ./tracker { parse, parsed }
+import searchbox { Parser }
+import ./tracker { parse, parsed, tracker }
 
 test "words and phrases make a flat tree" {
   expect parsed("  ") == "everything"
@@ -31,3 +32,20 @@ test "a query is tested a term at a time" (has_a: Bool, has_b: Bool, has_c: Bool
   expect answer == ((has_a and not has_b) or has_c)
   expect parse("").query.matches(_ => false)
 }
+
+test "32 groups may be inside one another, and one more is searched as text" {
+  parser = Parser<Int>.new()
+  expect parser.parse("(".repeat(32) + "a" + ")".repeat(32)).query == :term(:word("a"))
+
+  search = parser.parse("(".repeat(33) + "a" + ")".repeat(33))
+  expect search.query == :term(:phrase("(a)"))
+  expect search.repairs.map(repair => repair.kind) == [:too_deep]
+}
+
+test "the deepest query that a parser can allow fits on the stack" {
+  search = tracker(max_nesting: 1000).parse("a OR b -(".repeat(5000))
+  expect search.terms.size == 2003
+  expect search.query.matches(term => term != :word("a")) == false
+}
+
+test "a long run of NOTs adds no depth" { expect parsed("NOT ".repeat(10_001) + "a") == "!a" }

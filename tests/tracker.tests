@@ -1,5 +1,5 @@
 // The parser that the tests share, for a small issue tracker.
-import searchbox { Parser, Query, Search, Term }
+import searchbox { Nesting, Parser, Query, Search, Term }
 
 pub type Status = open | closed
 pub type Value = status(Status) | number(Int) | text(Text)
@@ -16,8 +16,8 @@ pub fn is_less(a: Value, b: Value) -> Bool {
   }
 }
 
-pub fn tracker() -> Parser<Value> {
-  var parser = Parser<Value>.new()
+pub fn tracker(max_nesting: Nesting = 32) -> Parser<Value> {
+  var parser = Parser<Value>.new(max_nesting)
   parser.declare("status", read_status)
   parser.declare("label", read_text)
   parser.declare_ordered("size", read_number, is_less)
