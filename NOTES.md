@@ -12,4 +12,4 @@
 3. A name that the application didn't declare never becomes a filter. It's searched as I typed it.
 4. Removing a filter leaves all my other terms spelled as they were, in the same order, and with the same meaning.
 5. Adding a filter narrows my whole search by just that filter, whatever is in the box or in the filter's value.
-6. The colors cover everything that I typed but spaces, once and in order, and never split a character.
+6. The colors come in order, never overlap or split a character, and leave out nothing but whitespace.

@@ -3,6 +3,7 @@
 pub module
 
 import ./core/fields
+import ./core/highlight
 import ./core/query
 import ./core/repair
 import ./core/search
@@ -16,6 +17,8 @@ pub type Term<V: Owned> = query.Term<V>
 pub type Condition<V: Owned> = query.Condition<V>
 pub type Repair = repair.Repair
 pub type RepairKind = repair.RepairKind
+pub type Highlight = highlight.Highlight
+pub type Style = highlight.Style
 pub type Span = span.Span
 pub type Nesting = syntax.Nesting
 pub type DeclareError = fields.DeclareError

@@ -1,5 +1,6 @@
 // The result of parsing, and the walk over the syntax tree that builds it.
 import ./fields { Fields }
+import ./highlight { Highlight, Style }
 import ./lexer { Token, tokenize }
 import ./query { Query, Term }
 import ./repair { Repair }
@@ -13,6 +14,8 @@ pub type Search<V: Owned> {
   pub readonly query: Query<V>,
   pub readonly terms: List<PlacedTerm<V>>,
   pub readonly repairs: List<Repair>,
+  // These never overlap, and only whitespace lies between them.
+  pub readonly highlights: List<Highlight>,
 }
 
 // One of the query's terms, and where it was typed.
@@ -25,11 +28,10 @@ pub type PlacedTerm<V: Owned> {
 }
 
 pub fn parse<V: Owned + Copy>(fields: Fields<V>, max_nesting: Nesting, text: Str) -> Search<V> {
-  Outline { root, repairs } = outline(tokenize(text), max_nesting)
-  var builder = Builder<V> { fields, text, repairs }
+  Outline { root, repairs, highlights } = outline(tokenize(text), max_nesting)
+  var builder = Builder<V> { fields, text, repairs, highlights }
   query = if root is some(node) { builder.visit(node, false) } else { :everything }
-  builder.repairs.sort_by_int(repair => repair.span.start)
-  Search { text, query, terms: take builder.terms, repairs: take builder.repairs }
+  builder.finish(query)
 }
 
 type Builder<V: Owned> {
@@ -37,6 +39,20 @@ type Builder<V: Owned> {
   text: Str,
   terms: List<PlacedTerm<V>> = [],
   repairs: List<Repair>,
+  highlights: List<Highlight>,
+}
+
+fn Builder.finish(take self, take query: Query<V>) -> Search<V> {
+  var repairs = take @repairs, highlights = take @highlights
+  for repair in repairs {
+    if repair.kind.is_dropped {
+      highlights.push(Highlight { style: :ignored, span: repair.span })
+    }
+  }
+
+  repairs.sort_by_int(repair => repair.span.start)
+  highlights.sort_by_int(highlight => highlight.span.start)
+  Search { text: @text, query, terms: take @terms, repairs, highlights }
 }
 
 // Returns a node's query, and records its terms.
@@ -44,7 +60,10 @@ fn Builder.visit<V: Owned + Copy>(edit self, node: Node, is_in_exclusion: Bool) 
   is_excluded = is_in_exclusion != node.is_negated
   query: Query<V> = match node.shape {
     :leaf(token) => @place(@read_leaf(token), token.span, is_excluded)
-    :deep_group(span) => @place(:phrase(span.of(@text)), span, is_excluded)
+    :deep_group(span) => {
+      @color(:invalid, span)
+      @place(:phrase(span.of(@text)), span, is_excluded)
+    }
     :branch(joiner, children) => {
       var parts = List<Query<V>>()
       for child in children { add_part(edit parts, joiner, @visit(child, is_excluded)) }
@@ -58,7 +77,25 @@ fn Builder.visit<V: Owned + Copy>(edit self, node: Node, is_in_exclusion: Bool) 
 fn Builder.read_leaf<V: Owned + Copy>(edit self, token: Token) -> Term<V> {
   Reading { term, repair } = read_term(@fields, token.span.of(@text) + token.closer)
   if repair is some(kind) { @repairs.push(Repair { kind, span: token.span }) }
+  match term {
+    :filter(_, _) => @color_filter(token.span)
+    :word(_) | :phrase(_) if repair is not none => @color(:invalid, token.span)
+    :word(_) => @color(:word, token.span)
+    :phrase(_) => @color(:phrase, token.span)
+  }
+
   term
+}
+
+fn Builder.color_filter(edit self, span: Span) {
+  colon = span.of(@text).find(':') else panic("a filter has a colon after its name")
+  value_start = span.start + colon + 1
+  @color(:field, Span { start: span.start, end: value_start })
+  @color(:value, Span { start: value_start, end: span.end })
+}
+
+fn Builder.color(edit self, style: Style, span: Span) {
+  @highlights.push(Highlight { style, span })
 }
 
 fn Builder.place<V: Owned + Copy>(

@@ -1,5 +1,6 @@
 // Arranges tokens into a tree, dropping those that have no place in one. NOT binds tightest, then
 // AND, which may be left out, and then OR.
+import ./highlight { Highlight, Style }
 import ./lexer { Token }
 import ./repair { Repair, RepairKind }
 import ./span { Span }
@@ -19,6 +20,8 @@ pub data Outline {
   root: Node?,
   // These are in no particular order.
   repairs: List<Repair>,
+  // These are for the operators and brackets that were kept, and are in no particular order either.
+  highlights: List<Highlight>,
 }
 
 // How many groups may be inside one another. The upper limit keeps the recursion, here and in
@@ -28,10 +31,16 @@ pub type Nesting = Int where 0 <= it <= 1000
 pub fn outline(tokens: [Token], max_nesting: Nesting) -> Outline {
   var reader = Reader { tokens, max_nesting }
   root = reader.read_sequence(depth: 0)
-  Outline { root, repairs: take reader.repairs }
+  Outline { root, repairs: take reader.repairs, highlights: take reader.highlights }
 }
 
-type Reader { tokens: [Token], max_nesting: Nesting, at: Size = 0, repairs: List<Repair> = [] }
+type Reader {
+  tokens: [Token],
+  max_nesting: Nesting,
+  at: Size = 0,
+  repairs: List<Repair> = [],
+  highlights: List<Highlight> = [],
+}
 
 // Reads operands and the operators between them, up to the end of the text or of the group.
 // `depth` counts the groups that are open.
@@ -73,6 +82,7 @@ fn Reader.choose_joiner(edit self, operators: [Token]) -> Joiner {
   first_or = operators.find_where(token => token.kind == :or_operator)
   kept = first_or else 0
   @drop_operators(operators[..kept])
+  @color(:operator, operators[kept].span)
   @drop_operators(operators[kept + 1..])
   if first_or is none { :all } else { :any }
 }
@@ -89,6 +99,7 @@ fn Reader.read_operand(edit self, depth: Nesting) -> Node? {
     return none
   }
 
+  for token in negations { @color(:operator, token.span) }
   if negations.first() is some(first) { node.span = first.span.through(node.span) }
   if negations.size % 2 == 1 { node.is_negated = not node.is_negated }
   node
@@ -120,7 +131,8 @@ fn Reader.read_group(edit self, depth: Nesting) -> Node? {
   is_closed = @at < @tokens.size
   if is_closed { @at += 1 }
 
-  span = opener.through(@tokens[@at - 1].span)
+  last = @tokens[@at - 1].span
+  span = opener.through(last)
   var node = contents else {
     // One repair drops the whole group, so those inside it no longer apply.
     @repairs.truncate(earlier_repairs)
@@ -128,7 +140,8 @@ fn Reader.read_group(edit self, depth: Nesting) -> Node? {
     return none
   }
 
-  if not is_closed { @report(:unclosed_bracket, opener) }
+  @color(:bracket, opener)
+  if is_closed { @color(:bracket, last) } else { @report(:unclosed_bracket, opener) }
   node.span = span
   node
 }
@@ -158,6 +171,8 @@ fn Reader.drop_operators(edit self, operators: [Token]) {
 }
 
 fn Reader.report(edit self, kind: RepairKind, span: Span) { @repairs.push(Repair { kind, span }) }
+
+fn Reader.color(edit self, style: Style, span: Span) { @highlights.push(Highlight { style, span }) }
 
 // Returns a branch over the nodes, unless there are too few to need one.
 fn joined(joiner: Joiner, take nodes: List<Node>) -> Node? {

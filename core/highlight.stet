@@ -1,0 +1,14 @@
+import ./span { Span }
+
+// A stretch of the box to draw in one color.
+pub data Highlight { style: Style, span: Span }
+
+pub type Style =
+  | word
+  | phrase
+  | field  // A filter's name, with its colon.
+  | value  // The rest of the filter.
+  | operator
+  | bracket
+  | invalid  // A filter or a group that's searched as text, because it couldn't be read.
+  | ignored  // Something that a repair dropped.
