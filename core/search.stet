@@ -1,4 +1,5 @@
 // The result of parsing, and the walk over the syntax tree that builds it.
+import ./edits
 import ./fields { Fields }
 import ./highlight { Highlight, Style }
 import ./lexer { Token, tokenize }
@@ -25,12 +26,27 @@ pub type PlacedTerm<V: Owned> {
   pub readonly span: Span,
   // Whether an odd number of NOTs apply to the term, counting those on the groups around it.
   pub readonly is_excluded: Bool,
+  // What has to go from the text to remove the term.
+  cut: Span,
+}
+
+// Returns the position in `terms` of the first filter on a field, named as it was declared.
+pub fn Search.find_filter(self, field: Str) -> Int? {
+  @terms.find_where(placed => placed.term is :filter(name, _) and name == field)
+}
+
+// Returns the text without the filter, word or phrase at a position in `terms`, or none if there's
+// no such position. The term's own NOTs, brackets and operator go with it.
+pub fn Search.without_term(self, index: Int) -> Text? {
+  placed = try @terms.get(index)
+  edits.without(@text, placed.cut)
 }
 
 pub fn parse<V: Owned + Copy>(fields: Fields<V>, max_nesting: Nesting, text: Str) -> Search<V> {
   Outline { root, repairs, highlights } = outline(tokenize(text), max_nesting)
   var builder = Builder<V> { fields, text, repairs, highlights }
-  query = if root is some(node) { builder.visit(node, false) } else { :everything }
+  whole = Span { start: 0, end: text.size }
+  query = if root is some(node) { builder.visit(node, whole, false) } else { :everything }
   builder.finish(query)
 }
 
@@ -55,18 +71,26 @@ fn Builder.finish(take self, take query: Query<V>) -> Search<V> {
   Search { text: @text, query, terms: take @terms, repairs, highlights }
 }
 
-// Returns a node's query, and records its terms.
-fn Builder.visit<V: Owned + Copy>(edit self, node: Node, is_in_exclusion: Bool) -> Query<V> {
+// Returns a node's query, and records its terms. `cut` is what has to go to remove the node.
+fn Builder.visit<V: Owned + Copy>(
+  edit self,
+  node: Node,
+  cut: Span,
+  is_in_exclusion: Bool,
+) -> Query<V> {
   is_excluded = is_in_exclusion != node.is_negated
   query: Query<V> = match node.shape {
-    :leaf(token) => @place(@read_leaf(token), token.span, is_excluded)
+    :leaf(token) => @place(@read_leaf(token), token.span, cut, is_excluded)
     :deep_group(span) => {
       @color(:invalid, span)
-      @place(:phrase(span.of(@text)), span, is_excluded)
+      @place(:phrase(span.of(@text)), span, cut, is_excluded)
     }
     :branch(joiner, children) => {
       var parts = List<Query<V>>()
-      for child in children { add_part(edit parts, joiner, @visit(child, is_excluded)) }
+      for index, child in children {
+        add_part(edit parts, joiner, @visit(child, edits.cut_for(children, index), is_excluded))
+      }
+
       if joiner == :all { :all_of(parts) } else { :any_of(parts) }
     }
   }
@@ -102,9 +126,10 @@ fn Builder.place<V: Owned + Copy>(
   edit self,
   take term: Term<V>,
   span: Span,
+  cut: Span,
   is_excluded: Bool,
 ) -> Query<V> {
-  @terms.push(PlacedTerm { term, span, is_excluded })
+  @terms.push(PlacedTerm { term, span, is_excluded, cut })
   :term(term)
 }
 

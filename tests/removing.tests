@@ -1,0 +1,49 @@
+import ./tracker { parse }
+
+fn without_status(text: Str) -> Text? {
+  search = parse(text)
+  search.without_term(try search.find_filter("status"))
+}
+
+test "the other terms keep their spelling and order" {
+  expect without_status(`SIZE:007  Status:"open"  -“A  b”` + "\tc") == `SIZE:007  -“A  b”` + "\tc"
+  expect without_status("status:open a status:closed") == "a status:closed"
+  expect without_status(`size:x status:open size:9..1 "open`) == `size:x size:9..1 "open`
+  expect without_status(" status:open ") == ""
+}
+
+test "the filter's operator goes with it" {
+  expect without_status("a AND status:open") == "a"
+  expect without_status("status:open OR a") == "a"
+  expect without_status("a OR status:open AND b") == "a OR b"
+  expect without_status("a status:open OR b") == "a OR b"
+  expect without_status("a OR status:open OR b") == "a OR b"
+}
+
+test "so do the NOTs and brackets that are only around it" {
+  expect without_status("a -status:open b") == "a b"
+  expect without_status("a NOT (-(status:open)) b") == "a b"
+  expect without_status("-(status:open a) b") == "-(a) b"
+  expect without_status("a (status:open") == "a"
+}
+
+test "the terms on either side don't run together" {
+  expect without_status("a(status:open)b") == "a b"
+  expect without_status(`label:(status:open)"b"`) == `label: "b"`
+}
+
+test "a dangling operator doesn't come to life" {
+  expect without_status("a NOT AND status:open b") == "a NOT AND b"
+  expect without_status("a -)status:open b") == "a -) b"
+}
+
+test "a word or a phrase can be removed too" {
+  search = parse(`a -draft "b c"`)
+  expect search.without_term(1) == `a "b c"`
+  expect search.without_term(2) == "a -draft"
+}
+
+test "there's nothing to remove at a position that has no term" {
+  expect parse("a b").without_term(each(-1, 2, Int.max_value())) is none
+  expect parse("status:opne label:x").find_filter("status") is none
+}
