@@ -2,6 +2,7 @@
 
 pub module
 
+import ./core/edits
 import ./core/fields
 import ./core/highlight
 import ./core/query
@@ -22,6 +23,7 @@ pub type Style = highlight.Style
 pub type Span = span.Span
 pub type Nesting = syntax.Nesting
 pub type DeclareError = fields.DeclareError
+pub type FilterError = edits.FilterError
 
 // An application's fields. `V` is its type for their values, usually a variant.
 pub type Parser<V: Owned> { declared: fields.Fields<V>, max_nesting: Nesting }
@@ -54,4 +56,20 @@ pub fn Parser.declare_ordered(
 // Returns a query for any text at all.
 pub fn Parser.parse<V: Owned + Copy>(self, text: Str) -> Search<V> {
   search.parse(@declared, @max_nesting, text)
+}
+
+// Returns the text with one more filter at its end, which applies to the whole search. The
+// condition's values are given as the field's reader takes them, and are quoted if they need it.
+//
+// The filter mustn't land in an open quote or after a dangling operator, so what `parse` would
+// close or drop is closed or dropped in the text too.
+pub fn Parser.with_filter(
+  self,
+  text: Str,
+  field: Str,
+  condition: Condition<Text>,
+  is_excluded: Bool = false,
+) -> Text fails FilterError {
+  filter = edits.checked_filter(@declared, field, condition)
+  edits.narrowed(text, if is_excluded { "-{filter}" } else { filter }, @max_nesting)
 }

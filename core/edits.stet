@@ -1,6 +1,74 @@
 // Changes to the text in the box.
+import ./fields { Fields }
+import ./lexer { Token, tokenize }
+import ./query { Condition }
+import ./repair { Repair }
 import ./span { Span }
-import ./syntax { Node }
+import ./syntax { Nesting, Node, Outline, outline }
+import ./terms { spell_filter }
+
+// Why a filter couldn't be added. The first three name the field.
+pub type FilterError =
+  | undeclared_field(Text)
+  | unordered_field(Text)
+  | unreadable_value(Text)
+  | too_deep
+
+FilterError is Shown {
+  fn text(self) -> Text {
+    match self {
+      :undeclared_field(name) => "the field \"{name}\" isn't declared"
+      :unordered_field(name) => "the field \"{name}\" doesn't take ranges or comparisons"
+      :unreadable_value(name) => "the field \"{name}\" doesn't take that value"
+      :too_deep => "the search's brackets would be nested more deeply than max_nesting allows"
+    }
+  }
+}
+
+// Returns a filter as it would be typed, or fails if it wouldn't be read back as that filter.
+pub fn checked_filter<V: Owned>(fields: Fields<V>, name: Str, condition: Condition<Text>) -> Text
+    fails FilterError {
+  field = fields.named(name) else fail :undeclared_field(name)
+  if field.is_less is none and condition is not :equals(_) { fail :unordered_field(field.name) }
+  if condition.convert(value => field.reader(value)) is none { fail :unreadable_value(field.name) }
+  spell_filter(field.name, condition)
+}
+
+// Returns a search for what matches both the text and one more term.
+pub fn narrowed(text: Str, term: Str, max_nesting: Nesting) -> Text fails FilterError {
+  tokens = tokenize(text)
+  Outline { root, repairs, .. } = outline(tokens, max_nesting)
+  node = root else return term
+
+  mended = with_repairs_made(text, tokens[tokens.size - 1], repairs)
+  narrower = if has_bare_or(node) { "({mended}) {term}" } else { "{mended} {term}" }
+
+  // A group that's past the limit is one piece of text, which could swallow the term or the search.
+  if outline(tokenize(narrower), max_nesting).repairs.any(repair => repair.kind == :too_deep) {
+    fail :too_deep
+  }
+
+  narrower
+}
+
+// Drops and closes in the text what the parser did in the query. Otherwise a term that came next
+// could land in an open quote or group, or be taken by a dangling operator.
+fn with_repairs_made(text: Str, last: Token, repairs: [Repair]) -> Text {
+  var mended = "", at: Size = 0
+  for repair in repairs.filter(each => each.kind.is_dropped).sorted_by(each => each.span.start) {
+    add_apart(edit mended, text[at..repair.span.start].trim())
+    at = repair.span.end
+  }
+
+  add_apart(edit mended, text[at..last.span.end].trim())
+  if repairs.any(repair => repair.kind == :unclosed_quote) { mended.add(last.closer) }
+  mended + ")".repeat(repairs.count(repair => repair.kind == :unclosed_bracket))
+}
+
+// Whether the node is an OR with no brackets around it, which would have widened its span.
+fn has_bare_or(node: Node) -> Bool {
+  node.shape is :branch(:any, [first, ..]) and first.span.start == node.span.start
+}
 
 // Returns what to cut in order to remove one of a branch's children. That's the child, and what
 // lies between it and a neighbor, so that no operator is left to attach itself to another term.

@@ -39,3 +39,14 @@ pub fn read_quoted(text: Str) -> Quoted? {
   if is_escaped { content.push('\\') }
   Quoted { content, size: text.size, closer: if is_escaped { `\"` } else { `"` } }
 }
+
+// Returns text that `read_quoted` reads back as `content`.
+pub fn quote(content: Str) -> Text {
+  var quoted = `"`
+  for c in content.chars {
+    if needs_escape(c) { quoted.push('\\') }
+    quoted.push_char(c)
+  }
+
+  quoted + `"`
+}

@@ -20,3 +20,8 @@ test "adding the closer closes a quote, and leaves its content alone" (marks: Li
   expect read_quoted(closed + " more")
     == Quoted { content: quoted.content, size: closed.size, closer: "" }
 }
+
+test "whatever is quoted reads back the same" (content: Text, more: Text) {
+  expect read_quoted(quote(content) + more)
+    == Quoted { content, size: quote(content).size, closer: "" }
+}

@@ -1,7 +1,8 @@
-// Works out what one term means.
+// Works out what one term means, and how to spell a filter.
 import ./fields { Fields }
+import ./lexer { is_delimiter }
 import ./query { Condition, Term }
-import ./quotes { is_quote, read_quoted }
+import ./quotes { is_quote, quote, read_quoted }
 import ./repair { RepairKind }
 
 pub data Reading<V: Owned> { term: Term<V>, repair: RepairKind? = none }
@@ -65,3 +66,26 @@ fn read_value<V: Owned>(typed: Str, reader: fn(Str) -> V?) -> V? {
 }
 
 fn has_quote(text: Str) -> Bool { text.chars.any(is_quote) }
+
+// Returns a term that reads as this filter, whatever characters its values have.
+pub fn spell_filter(field: Str, condition: Condition<Text>) -> Text {
+  match condition {
+    :equals(value) => "{field}:{spell_value(value)}"
+    :less_than(limit) => "{field}:<{spell_value(limit)}"
+    :at_most(limit) => "{field}:<={spell_value(limit)}"
+    :greater_than(limit) => "{field}:>{spell_value(limit)}"
+    :at_least(limit) => "{field}:>={spell_value(limit)}"
+    :between(low, high) => "{field}:{spell_value(low)}..{spell_value(high)}"
+  }
+}
+
+// Quotes a value if part of it could be taken for the end of the term, a comparison or a range.
+fn spell_value(value: Str) -> Text {
+  needs_quotes = value.is_empty()
+    or value.chars.any(is_delimiter)
+    or ["<", ">", "="].any(sign => value.starts_with(sign))
+    or value.contains("..")
+    or value.ends_with(".")
+
+  if needs_quotes { quote(value) } else { value }
+}

@@ -1,0 +1,72 @@
+import searchbox { Condition }
+import ./tracker { parse, tracker }
+
+fn with_open(text: Str) -> Text { tracker().with_filter(text, "status", :equals("open")) }
+
+test "a filter goes at the end" {
+  expect with_open("") == "status:open"
+  expect with_open(`SIZE:007  -“A  b” `) == `SIZE:007  -“A  b” status:open`
+  expect tracker().with_filter("a", "LABEL", :equals("x"), is_excluded: true) == "a -label:x"
+}
+
+test "it applies to every alternative" {
+  expect with_open("a OR b") == "(a OR b) status:open"
+  expect with_open("(a) OR (b)") == "((a) OR (b)) status:open"
+  expect with_open("(a OR b)") == "(a OR b) status:open"
+  expect with_open("a OR b) c") == "(a OR b c) status:open"
+}
+
+test "it isn't caught by what was left open or dangling" {
+  expect with_open(`"a b `) == `"a b" status:open`
+  expect with_open(`label:"a\`) == `label:"a\\" status:open`
+  expect with_open(`-(a (b OR "c`) == `-(a (b OR "c")) status:open`
+  expect with_open("a OR") == "a status:open"
+  expect with_open(`(a NOT ("`) == "(a) status:open"
+  expect with_open("NOT") == "status:open"
+}
+
+fn spelled(condition: Condition<Text>) -> Text { tracker().with_filter("", "title", condition) }
+
+test spelled {
+  :equals("plain-1.5")           => "title:plain-1.5"
+  :equals("")                    => `title:""`
+  :equals(`x" OR status:closed`) => `title:"x\" OR status:closed"`
+  :equals("a..b")                => `title:"a..b"`
+  :less_than("=a")               => `title:<"=a"`
+  :at_most("a")                  => "title:<=a"
+  :greater_than("a b")           => `title:>"a b"`
+  :at_least("a")                 => "title:>=a"
+  :between("a.", "z")            => `title:"a."..z`
+}
+
+type Mark = letter | space | quote | curl | backslash | dot | less | equal | colon | dash | bracket
+
+fn value_of(marks: [Mark]) -> Text {
+  marks.map(mark => ["é", " ", `"`, "”", `\`, ".", "<", "=", ":", "-", ")"][Int(mark)]).join("")
+}
+
+test "any value reads back as it was given" (marks: Condition<List<Mark>>) {
+  condition = marks.convert(each => some(value_of(each))) else panic("every value converts")
+  in_order: Condition<Text> = match condition {
+    :between(a, b) if b < a => :between(b, a)
+    else => condition
+  }
+
+  :term(:filter("title", found)) = parse(spelled(condition)).query else panic("it's one filter")
+  expect found.convert(value => if value is :text(text) { some(copy text) } else { none })
+    == in_order
+}
+
+test "a filter that wouldn't be read as one is refused" {
+  parser = tracker()
+  expect parser.with_filter("a", "color", :equals("red")) fails :undeclared_field("color")
+  expect parser.with_filter("a", "label", :between("a", "b")) fails :unordered_field("label")
+  expect parser.with_filter("a", "size", :between("1", "x")) fails :unreadable_value("size")
+}
+
+test "a filter is refused if it would need brackets past the limit" {
+  parser = tracker(max_nesting: 1)
+  expect parser.with_filter("(a) b", "size", :equals("1")) == "(a) b size:1"
+  expect parser.with_filter("(a) OR b", "size", :equals("1")) fails :too_deep
+  expect parser.with_filter("((a", "size", :equals("1")) fails :too_deep
+}
