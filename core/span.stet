@@ -2,7 +2,16 @@
 pub data Span { start: Size, end: Size }
 
 // Returns what the span covers in the text that it came from.
-pub fn Span.of(self, text: Str) -> Str { text[@start..@end] }
+pub fn Span.of(self, text: Str) -> Str {
+  require @fits(text)
+
+  text[@start..@end]
+}
+
+// Whether the span is within the text, and splits none of its characters.
+pub fn Span.fits(self, text: Str) -> Bool {
+  @start <= @end <= text.size and text.is_boundary(@start) and text.is_boundary(@end)
+}
 
 // Returns the span from the start of this one to the end of a later one.
 pub fn Span.through(self, last: Span) -> Span { Span { start: @start, end: last.end } }
