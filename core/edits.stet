@@ -1,6 +1,6 @@
 // Changes to the text in the box.
+import unicode
 import ./fields { Fields }
-import ./lexer { Token, tokenize }
 import ./query { Condition }
 import ./repair { Repair }
 import ./span { Span }
@@ -36,33 +36,36 @@ pub fn checked_filter<V: Owned>(fields: Fields<V>, name: Str, condition: Conditi
 
 // Returns a search for what matches both the text and one more term.
 pub fn narrowed(text: Str, term: Str, max_nesting: Nesting) -> Text fails FilterError {
-  tokens = tokenize(text)
-  Outline { root, repairs, .. } = outline(tokens, max_nesting)
+  Outline { root, repairs, closers, .. } = outline(text, max_nesting)
   node = root else return term
 
-  mended = with_repairs_made(text, tokens[tokens.size - 1], repairs)
+  // Unless the repairs are made in the text, the term could land in an open quote or group, or be
+  // taken by a dangling operator.
+  mended = without_dropped(text, repairs) + closers
   narrower = if has_bare_or(node) { "({mended}) {term}" } else { "{mended} {term}" }
 
   // A group that's past the limit is one piece of text, which could swallow the term or the search.
-  if outline(tokenize(narrower), max_nesting).repairs.any(repair => repair.kind == :too_deep) {
+  if outline(narrower, max_nesting).repairs.any(repair => repair.kind == :too_deep) {
     fail :too_deep
   }
 
   narrower
 }
 
-// Drops and closes in the text what the parser did in the query. Otherwise a term that came next
-// could land in an open quote or group, or be taken by a dangling operator.
-fn with_repairs_made(text: Str, last: Token, repairs: [Repair]) -> Text {
-  var mended = "", at: Size = 0
+// Returns the text without what the repairs dropped, or any whitespace at its ends.
+fn without_dropped(text: Str, repairs: [Repair]) -> Text {
+  var kept = "", at: Size = 0
   for repair in repairs.filter(each => each.kind.is_dropped).sorted_by(each => each.span.start) {
-    add_apart(edit mended, text[at..repair.span.start].trim())
+    add_apart(edit kept, trimmed_between(text, at, repair.span.start))
     at = repair.span.end
   }
 
-  add_apart(edit mended, text[at..last.span.end].trim())
-  if repairs.any(repair => repair.kind == :unclosed_quote) { mended.add(last.closer) }
-  mended + ")".repeat(repairs.count(repair => repair.kind == :unclosed_bracket))
+  add_apart(edit kept, trimmed_between(text, at, text.size))
+  kept
+}
+
+fn trimmed_between(text: Str, start: Size, end: Size) -> Str {
+  unicode.trim(text.slice(start, end) else panic("the spans that repairs drop never overlap"))
 }
 
 // Whether the node is an OR with no brackets around it, which would have widened its span.

@@ -2,7 +2,7 @@
 import ./edits
 import ./fields { Fields }
 import ./highlight { Highlight, Style }
-import ./lexer { Token, tokenize }
+import ./lexer { Token }
 import ./query { Query, Term }
 import ./repair { Repair }
 import ./span { Span }
@@ -43,7 +43,7 @@ pub fn Search.without_term(self, index: Int) -> Text? {
 }
 
 pub fn parse<V: Owned + Copy>(fields: Fields<V>, max_nesting: Nesting, text: Str) -> Search<V> {
-  Outline { root, repairs, highlights } = outline(tokenize(text), max_nesting)
+  Outline { root, repairs, highlights, .. } = outline(text, max_nesting)
   var builder = Builder<V> { fields, text, repairs, highlights }
   whole = Span { start: 0, end: text.size }
   query = if root is some(node) { builder.visit(node, whole, false) } else { :everything }
@@ -99,7 +99,7 @@ fn Builder.visit<V: Owned + Copy>(
 }
 
 fn Builder.read_leaf<V: Owned + Copy>(edit self, token: Token) -> Term<V> {
-  Reading { term, repair } = read_term(@fields, token.span.of(@text) + token.closer)
+  Reading { term, repair } = read_term(@fields, token.span.of(@text), token.closer)
   if repair is some(kind) { @repairs.push(Repair { kind, span: token.span }) }
   match term {
     :filter(_, _) => @color_filter(token.span)

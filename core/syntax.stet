@@ -1,7 +1,7 @@
 // Arranges tokens into a tree, dropping those that have no place in one. NOT binds tightest, then
 // AND, which may be left out, and then OR.
 import ./highlight { Highlight, Style }
-import ./lexer { Token }
+import ./lexer { Token, tokenize }
 import ./repair { Repair, RepairKind }
 import ./span { Span }
 
@@ -22,16 +22,24 @@ pub data Outline {
   repairs: List<Repair>,
   // These are for the operators and brackets that were kept, and are in no particular order either.
   highlights: List<Highlight>,
+  // What has to follow the last token that was kept, to close the quote and brackets left open.
+  closers: Text,
 }
 
 // How many groups may be inside one another. The upper limit keeps the recursion, here and in
 // whatever walks the query, well within a native stack.
 pub type Nesting = Int where 0 <= it <= 1000
 
-pub fn outline(tokens: [Token], max_nesting: Nesting) -> Outline {
+pub fn outline(text: Str, max_nesting: Nesting) -> Outline {
+  tokens = tokenize(text)
   var reader = Reader { tokens, max_nesting }
   root = reader.read_sequence(depth: 0)
-  Outline { root, repairs: take reader.repairs, highlights: take reader.highlights }
+  Outline {
+    root,
+    repairs: take reader.repairs,
+    highlights: take reader.highlights,
+    closers: take reader.closers,
+  }
 }
 
 type Reader {
@@ -40,6 +48,7 @@ type Reader {
   at: Size = 0,
   repairs: List<Repair> = [],
   highlights: List<Highlight> = [],
+  closers: Text = "",
 }
 
 // Reads operands and the operators between them, up to the end of the text or of the group.
@@ -109,7 +118,7 @@ fn Reader.read_term_or_group(edit self, depth: Nesting) -> Node? {
   token = try @tokens.get(@at)
   match token.kind {
     :word | :phrase => {
-      if not token.closer.is_empty() { @report(:unclosed_quote, token.span) }
+      if not token.closer.is_empty() { @close(:unclosed_quote, token.span, token.closer) }
       @at += 1
       Node { shape: :leaf(token), span: token.span }
     }
@@ -141,7 +150,7 @@ fn Reader.read_group(edit self, depth: Nesting) -> Node? {
   }
 
   @color(:bracket, opener)
-  if is_closed { @color(:bracket, last) } else { @report(:unclosed_bracket, opener) }
+  if is_closed { @color(:bracket, last) } else { @close(:unclosed_bracket, opener, ")") }
   node.span = span
   node
 }
@@ -159,6 +168,11 @@ fn Reader.skip_deep_group(edit self) -> Node {
   span = opener.through(@tokens[@at - 1].span)
   @report(:too_deep, span)
   Node { shape: :deep_group(span), span }
+}
+
+fn Reader.close(edit self, kind: RepairKind, span: Span, closer: Str) {
+  @report(kind, span)
+  @closers.add(closer)
 }
 
 fn Reader.drop_next(edit self, kind: RepairKind) {

@@ -7,14 +7,15 @@ import ./repair { RepairKind }
 
 pub data Reading<V: Owned> { term: Term<V>, repair: RepairKind? = none }
 
-// Reads a term whose quotes are all closed.
-pub fn read_term<V: Owned + Copy>(fields: Fields<V>, spelling: Str) -> Reading<V> {
+// Reads a term. `closer` is what has to follow it to close its quote, if it left one open.
+pub fn read_term<V: Owned + Copy>(fields: Fields<V>, typed: Str, closer: Str) -> Reading<V> {
+  spelling = typed + closer
   if read_quoted(spelling) is some(quoted) { return Reading { term: :phrase(quoted.content) } }
 
-  (name, after_colon) = spelling.cut(':')
-  typed = after_colon else return as_text<V>(spelling, none)
+  (name, after_colon) = typed.cut(':')
+  rest = (after_colon else return as_text<V>(spelling, none)) + closer
   field = fields.named(name) else return as_text<V>(spelling, none)
-  written: Condition<Text> = if field.is_less is none { :equals(typed) } else { split_range(typed) }
+  written: Condition<Text> = if field.is_less is none { :equals(rest) } else { split_range(rest) }
   if lacks_value(written) { return as_text<V>(spelling, :missing_value) }
 
   condition = written.convert(value => read_value(value, field.reader))
