@@ -1,4 +1,5 @@
 // Splits the text in the box into tokens. This step knows nothing of the declared fields.
+import unicode
 import ./quotes { Quoted, is_quote, read_quoted }
 import ./span { Span }
 
@@ -22,14 +23,20 @@ pub data Token {
 
 // Returns the tokens in order. Only whitespace lies between them.
 pub fn tokenize(typed: Str) -> List<Token> {
+  claim terminates
+  claim are_in_order(result, typed)
+
   // Trimming first keeps trailing whitespace out of a quote that's never closed.
-  text = trim_end(typed)
+  (text, _) = unicode.split_suffix_where(typed, c => c.is_space())
   var tokens = List<Token>(), at: Size = 0, follows_dash = false
   while at < text.size {
+    invariant at <= text.size and text.is_boundary(at)
+    invariant are_in_order(tokens, typed) and every token in tokens { token.span.end <= at }
+    decreases text.size - at
+
     rest = text[at..]
-    spaces = run_size(rest, c => c.is_space())
-    if spaces > 0 {
-      at += spaces
+    if first_char(rest) is some(c) and c.is_space() {
+      at += c.utf8_size()
       continue
     }
 
@@ -42,6 +49,14 @@ pub fn tokenize(typed: Str) -> List<Token> {
   tokens
 }
 
+// Whether the tokens are separate stretches of the text, from first to last.
+pub spec fn are_in_order(tokens: [Token], text: Str) -> Bool {
+  (every token in tokens { token.span.fits(text) and token.span.start < token.span.end })
+    and every later in 0..tokens.size {
+      every earlier in 0..later { tokens[earlier].span.end <= tokens[later].span.start }
+    }
+}
+
 // Whether a character ends a word that isn't quoted.
 pub fn is_delimiter(c: Char) -> Bool { c.is_space() or is_quote(c) or c is '(' | ')' }
 
@@ -49,6 +64,9 @@ pub fn is_delimiter(c: Char) -> Bool { c.is_space() or is_quote(c) or c is '(' |
 data Lexeme { kind: Kind, size: Size, closer: Text = "" }
 
 fn first_lexeme(text: Str, follows_dash: Bool) -> Lexeme {
+  claim result.size <= text.size and text.is_boundary(result.size)
+  claim if first_char(text) is some(c) and not c.is_space() { result.size > 0 }
+
   if text.starts_with("(") { return Lexeme { kind: :open_bracket, size: 1 } }
   if text.starts_with(")") { return Lexeme { kind: :close_bracket, size: 1 } }
   if read_quoted(text) is some(Quoted { content, size, closer }) {
@@ -58,8 +76,7 @@ fn first_lexeme(text: Str, follows_dash: Bool) -> Lexeme {
 
   // Two dashes begin a word, so that people can look for `--verbose`.
   if text.starts_with("-") and not text.starts_with("--") {
-    var rest = text[1..]
-    has_operand = rest.next_char() is some(c) and not c.is_space() and c != ')'
+    has_operand = first_char(text[1..]) is some(c) and not c.is_space() and c != ')'
     return Lexeme { kind: if has_operand { :not_operator } else { :lone_dash }, size: 1 }
   }
 
@@ -86,6 +103,9 @@ fn awaits_value(bare: Str) -> Bool {
 // Extends a word that ends in a quoted value over the rest of a range, as in
 // `due:"1 May".."9 May"`.
 fn through_range_end(text: Str, take word: Lexeme) -> Lexeme {
+  require word.size <= text.size and text.is_boundary(word.size)
+  claim word.size <= result.size <= text.size and text.is_boundary(result.size)
+
   rest = text[word.size..]
   if not rest.starts_with("..") { return word }
   if read_quoted(rest[2..]) is some(high) {
@@ -95,24 +115,22 @@ fn through_range_end(text: Str, take word: Lexeme) -> Lexeme {
   Lexeme { kind: :word, size: word.size + bare_size(rest) }
 }
 
-fn bare_size(text: Str) -> Size { run_size(text, c => not is_delimiter(c)) }
+// Returns how many bytes come before the first delimiter.
+fn bare_size(text: Str) -> Size {
+  claim result <= text.size and text.is_boundary(result)
+  claim if first_char(text) is some(c) and not is_delimiter(c) { result > 0 }
+
+  unicode.split_prefix_where(text, c => not is_delimiter(c)).0.size
+}
+
+fn first_char(text: Str) -> Char? {
+  var rest = text
+  rest.next_char()
+}
 
 table kind_of_word(word: Str) -> Kind {
   "AND" => :and_operator
   "OR"  => :or_operator
   "NOT" => :not_operator
   else  => :word
-}
-
-// Returns how many bytes at the start of `text` are characters that pass the test.
-fn run_size(text: Str, belongs: fn(Char) -> Bool) -> Size {
-  var rest = text, size: Size = 0
-  while rest.next_char() is some(c) and belongs(c) { size = text.size - rest.size }
-  size
-}
-
-fn trim_end(text: Str) -> Str {
-  var rest = text, trimmed = text
-  while rest.next_back() is some(c) and c.is_space() { trimmed = rest }
-  trimmed
 }

@@ -17,6 +17,10 @@ pub data Quoted {
 // Reads the quoted text that `text` starts with, or returns none if it doesn't start with a quote
 // mark. A quote that's never closed runs to the end.
 pub fn read_quoted(text: Str) -> Quoted? {
+  claim if result is some(quoted) {
+    0 < quoted.size <= text.size and text.is_boundary(quoted.size)
+  }
+
   var rest = text
   if not is_quote(try rest.next_char()) { return none }
 
