@@ -15,3 +15,5 @@ pub fn Span.fits(self, text: Str) -> Bool {
 
 // Returns the span from the start of this one to the end of a later one.
 pub fn Span.through(self, last: Span) -> Span { Span { start: @start, end: last.end } }
+
+pub spec fn Span.holds(self, inner: Span) -> Bool { @start <= inner.start and inner.end <= @end }

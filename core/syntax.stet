@@ -1,7 +1,7 @@
 // Arranges tokens into a tree, dropping those that have no place in one. NOT binds tightest, then
 // AND, which may be left out, and then OR.
 import ./highlight { Highlight, Style }
-import ./lexer { Token, tokenize }
+import ./lexer { Kind, Token, are_in_order, tokenize }
 import ./repair { Repair, RepairKind }
 import ./span { Span }
 
@@ -15,6 +15,26 @@ pub type Shape =
 
 pub type Joiner = all | any
 
+// Whether every span in the tree fits the text, lies inside its parent's, and follows its
+// siblings'.
+pub spec fn Node.is_sound(self, text: Str) -> Bool {
+  @span.fits(text) and match @shape {
+    :leaf(token) => token.span.fits(text) and @span.holds(token.span)
+    :deep_group(span) => span.fits(text) and @span.holds(span)
+    :branch(_, children) => {
+      children.size >= 2
+        and are_apart(children)
+        and every child in children { child.is_sound(text) and @span.holds(child.span) }
+    }
+  }
+}
+
+pub spec fn are_apart(nodes: [Node]) -> Bool {
+  every later in 0..nodes.size {
+    every earlier in 0..later { nodes[earlier].span.end <= nodes[later].span.start }
+  }
+}
+
 pub data Outline {
   // This is none if there's nothing to search for.
   root: Node?,
@@ -26,13 +46,20 @@ pub data Outline {
   closers: Text,
 }
 
-// How many groups may be inside one another. The upper limit keeps the recursion, here and in
-// whatever walks the query, well within a native stack.
-pub type Nesting = Int where 0 <= it <= 1000
+// This keeps the recursion, here and in whatever walks the query, well within a native stack.
+const nesting_ceiling = 1000
+
+// How many groups may be inside one another.
+pub type Nesting = Int where 0 <= it <= nesting_ceiling
 
 pub fn outline(text: Str, max_nesting: Nesting) -> Outline {
+  claim terminates
+  claim if result.root is some(root) { root.is_sound(text) }
+  claim every repair in result.repairs { repair.span.fits(text) }
+  claim every highlight in result.highlights { highlight.span.fits(text) }
+
   tokens = tokenize(text)
-  var reader = Reader { tokens, max_nesting }
+  var reader = Reader { text, tokens, max_nesting }
   root = reader.read_sequence(depth: 0)
   Outline {
     root,
@@ -43,6 +70,7 @@ pub fn outline(text: Str, max_nesting: Nesting) -> Outline {
 }
 
 type Reader {
+  text: Str,
   tokens: [Token],
   max_nesting: Nesting,
   at: Size = 0,
@@ -50,12 +78,46 @@ type Reader {
   highlights: List<Highlight> = [],
   closers: Text = "",
 }
+  claim are_in_order(@tokens, @text) and @at <= @tokens.size
+  claim every repair in @repairs { repair.span.fits(@text) }
+  claim every highlight in @highlights { highlight.span.fits(@text) }
+
+// Whether a node is sound, and is made of tokens that have been read, from the one at `first` on.
+spec fn Reader.has_read(self, node: Node, first: Int) -> Bool {
+  0 <= first < @at <= @tokens.size
+    and node.is_sound(@text)
+    and @tokens[first].span.start <= node.span.start
+    and node.span.end <= @tokens[@at - 1].span.end
+}
+
+// Whether the reader has the same input as it had, and hasn't gone back in it.
+spec fn Reader.follows(self, earlier: Reader) -> Bool {
+  @text == earlier.text
+    and @tokens == earlier.tokens
+    and @max_nesting == earlier.max_nesting
+    and @at >= earlier.at
+}
 
 // Reads operands and the operators between them, up to the end of the text or of the group.
 // `depth` counts the groups that are open.
 fn Reader.read_sequence(edit self, depth: Nesting) -> Node? {
+  decreases (nesting_ceiling - depth, 2)
+  claim @follows(old self)
+  claim if result is some(node) { @has_read(node, old @at) }
+
   var alternatives = List<Node>(), operands = List<Node>(), operators = List<Token>()
   while @tokens.get(@at) is some(token) {
+    invariant @follows(old self)
+    invariant every node in alternatives { @has_read(node, old @at) }
+    invariant every node in operands { @has_read(node, old @at) }
+    invariant are_apart(alternatives) and are_apart(operands)
+    invariant every earlier in alternatives {
+      every later in operands { earlier.span.end <= later.span.start }
+    }
+
+    invariant every operator in operators { operator.span.fits(@text) }
+    decreases @tokens.size - @at
+
     match token.kind {
       :close_bracket if depth > 0 => break
       :close_bracket => @drop_next(:unopened_bracket)
@@ -65,6 +127,7 @@ fn Reader.read_sequence(edit self, depth: Nesting) -> Node? {
         @at += 1
       }
       :not_operator | :word | :phrase | :empty_phrase | :open_bracket => {
+        // allow(deep-input): each group adds one to `depth`, which stops at `max_nesting`.
         operand = @read_operand(depth) else continue
         if operands.is_empty() {
           @drop_operators(operators)
@@ -86,6 +149,8 @@ fn Reader.read_sequence(edit self, depth: Nesting) -> Node? {
 // Keeps one of the operators that stand between two operands, and drops the others. OR wins, so
 // that `a AND "" OR b` still has two alternatives once its empty phrase is gone.
 fn Reader.choose_joiner(edit self, operators: [Token]) -> Joiner {
+  proved require every token in operators { token.span.fits(@text) }
+
   if operators.is_empty() { return :all }
 
   first_or = operators.find_where(token => token.kind == :or_operator)
@@ -99,6 +164,11 @@ fn Reader.choose_joiner(edit self, operators: [Token]) -> Joiner {
 // Reads a term or a group, with the NOTs in front of it. They only ever apply to what comes right
 // after them, so they're dropped if that's missing or empty.
 fn Reader.read_operand(edit self, depth: Nesting) -> Node? {
+  decreases (nesting_ceiling - depth, 1)
+  claim @follows(old self)
+  claim if result is some(node) { @has_read(node, old @at) }
+  claim if @tokens.get(old @at) is some(first) and starts_operand(first.kind) { @at > old @at }
+
   start = @at
   while @tokens.get(@at) is some(token) and token.kind == :not_operator { @at += 1 }
 
@@ -115,6 +185,15 @@ fn Reader.read_operand(edit self, depth: Nesting) -> Node? {
 }
 
 fn Reader.read_term_or_group(edit self, depth: Nesting) -> Node? {
+  decreases (nesting_ceiling - depth, 0)
+  claim @follows(old self)
+  claim if result is some(node) { @has_read(node, old @at) }
+  claim if @tokens.get(old @at) is some(first)
+      and starts_operand(first.kind)
+      and first.kind != :not_operator {
+    @at > old @at
+  }
+
   token = try @tokens.get(@at)
   match token.kind {
     :word | :phrase => {
@@ -133,6 +212,11 @@ fn Reader.read_term_or_group(edit self, depth: Nesting) -> Node? {
 }
 
 fn Reader.read_group(edit self, depth: Nesting) -> Node? {
+  require @at < @tokens.size
+  decreases (nesting_ceiling - depth, 3)
+  claim @follows(old self) and @at > old @at
+  claim if result is some(node) { @has_read(node, old @at) }
+
   opener = @tokens[@at].span
   earlier_repairs = @repairs.size
   @at += 1
@@ -156,6 +240,9 @@ fn Reader.read_group(edit self, depth: Nesting) -> Node? {
 }
 
 fn Reader.skip_deep_group(edit self) -> Node {
+  require @at < @tokens.size
+  claim @follows(old self) and @has_read(result, old @at)
+
   opener = @tokens[@at].span
   @at += 1
   var unclosed = 1
@@ -171,22 +258,40 @@ fn Reader.skip_deep_group(edit self) -> Node {
 }
 
 fn Reader.close(edit self, kind: RepairKind, span: Span, closer: Str) {
+  proved require span.fits(@text)
+
   @report(kind, span)
   @closers.add(closer)
 }
 
 fn Reader.drop_next(edit self, kind: RepairKind) {
+  require @at < @tokens.size
+
   @report(kind, @tokens[@at].span)
   @at += 1
 }
 
 fn Reader.drop_operators(edit self, operators: [Token]) {
+  proved require every token in operators { token.span.fits(@text) }
+
   for token in operators { @report(:dangling_operator, token.span) }
 }
 
-fn Reader.report(edit self, kind: RepairKind, span: Span) { @repairs.push(Repair { kind, span }) }
+fn Reader.report(edit self, kind: RepairKind, span: Span) {
+  proved require span.fits(@text)
 
-fn Reader.color(edit self, style: Style, span: Span) { @highlights.push(Highlight { style, span }) }
+  @repairs.push(Repair { kind, span })
+}
+
+fn Reader.color(edit self, style: Style, span: Span) {
+  proved require span.fits(@text)
+
+  @highlights.push(Highlight { style, span })
+}
+
+spec fn starts_operand(kind: Kind) -> Bool {
+  kind is :not_operator | :word | :phrase | :empty_phrase | :open_bracket
+}
 
 // Returns a branch over the nodes, unless there are too few to need one.
 fn joined(joiner: Joiner, take nodes: List<Node>) -> Node? {
