@@ -2,6 +2,9 @@
 
 pub module
 
+// Anyone can type in a search box, so every index, slice and sum has to be proved safe.
+must only panic explicitly
+
 import ./core/edits
 import ./core/fields
 import ./core/highlight
@@ -55,6 +58,10 @@ pub fn Parser.declare_ordered(
 
 // Returns a query for any text at all.
 pub fn Parser.parse<V: Owned + Copy>(self, text: Str) -> Search<V> {
+  claim succeeds and result.text == text
+  claim terminates
+  claim never panics except ["deep recursion"]
+
   search.parse(@declared, @max_nesting, text)
 }
 

@@ -76,6 +76,8 @@ fn has_bare_or(node: Node) -> Bool {
 // Returns what to cut in order to remove one of a branch's children. That's the child, and what
 // lies between it and a neighbor, so that no operator is left to attach itself to another term.
 pub fn cut_for(children: [Node], index: Size) -> Span {
+  require children.size >= 2 and index < children.size
+
   child = children[index].span
   if children.get(index + 1) is some(next) {
     return Span { start: child.start, end: next.span.start }
@@ -86,6 +88,10 @@ pub fn cut_for(children: [Node], index: Size) -> Span {
 
 // Returns the text without a span that starts and ends between tokens.
 pub fn without(text: Str, cut: Span) -> Text {
+  require cut.fits(text)
+  claim result == text[..cut.start] + text[cut.end..]
+    or result == text[..cut.start] + " " + text[cut.end..]
+
   var result = copy text[..cut.start]
   add_apart(edit result, text[cut.end..])
   result

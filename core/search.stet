@@ -18,6 +18,9 @@ pub type Search<V: Owned> {
   // These never overlap, and only whitespace lies between them.
   pub readonly highlights: List<Highlight>,
 }
+  claim are_removable(@terms, @text)
+  claim every repair in @repairs { repair.span.fits(@text) }
+  claim every highlight in @highlights { highlight.span.fits(@text) }
 
 // One of the query's terms, and where it was typed.
 pub type PlacedTerm<V: Owned> {
@@ -30,6 +33,23 @@ pub type PlacedTerm<V: Owned> {
   cut: Span,
 }
 
+// Whether the terms are in order, and each one's cut holds all of it and nothing of any other.
+spec fn are_removable<V: Owned>(terms: [PlacedTerm<V>], text: Str) -> Bool {
+  (every placed in terms {
+    placed.span.fits(text) and placed.cut.fits(text) and placed.cut.holds(placed.span)
+  })
+    and every later in 0..terms.size {
+      every earlier in 0..later {
+        terms[earlier].is_before(terms[later].span, terms[later].cut)
+      }
+    }
+}
+
+// Whether this term comes before something else, and either can be cut without touching the other.
+spec fn PlacedTerm.is_before(self, span: Span, cut: Span) -> Bool {
+  @span.end <= cut.start and @cut.end <= span.start
+}
+
 // Returns the position in `terms` of the first filter on a field, named as it was declared.
 pub fn Search.find_filter(self, field: Str) -> Int? {
   @terms.find_where(placed => placed.term is :filter(name, _) and name == field)
@@ -38,6 +58,26 @@ pub fn Search.find_filter(self, field: Str) -> Int? {
 // Returns the text without the filter, word or phrase at a position in `terms`, or none if there's
 // no such position. The term's own NOTs, brackets and operator go with it.
 pub fn Search.without_term(self, index: Int) -> Text? {
+  claim (result is not none) == (0 <= index < @terms.size)
+
+  // The terms before it stay where they were, and those after it all move up by the same distance.
+  claim if result is some(after) {
+    every other, placed in @terms {
+      spec shift = if other < index { 0 } else { @text.size - after.size }
+      other == index
+        or after.bytes[placed.span.start - shift..placed.span.end - shift]
+          == @text.bytes[placed.span.start..placed.span.end]
+    }
+  }
+
+  // One stretch goes, which holds the whole term, and at most a space takes its place.
+  claim if result is some(after) {
+    spec cut = @terms[index].cut
+    cut.holds(@terms[index].span)
+      and (after == @text[..cut.start] + @text[cut.end..]
+        or after == @text[..cut.start] + " " + @text[cut.end..])
+  }
+
   placed = try @terms.get(index)
   edits.without(@text, placed.cut)
 }
@@ -57,6 +97,9 @@ type Builder<V: Owned> {
   repairs: List<Repair>,
   highlights: List<Highlight>,
 }
+  claim are_removable(@terms, @text)
+  claim every repair in @repairs { repair.span.fits(@text) }
+  claim every highlight in @highlights { highlight.span.fits(@text) }
 
 fn Builder.finish(take self, take query: Query<V>) -> Search<V> {
   var repairs = take @repairs, highlights = take @highlights
@@ -78,6 +121,13 @@ fn Builder.visit<V: Owned + Copy>(
   cut: Span,
   is_in_exclusion: Bool,
 ) -> Query<V> {
+  proved require node.is_sound(@text) and cut.fits(@text) and cut.holds(node.span)
+  proved require every placed in @terms { placed.is_before(node.span, cut) }
+  claim @text == old @text
+  claim every placed in @terms {
+    placed.span.end <= node.span.end and placed.cut.end <= cut.end
+  }
+
   is_excluded = is_in_exclusion != node.is_negated
   query: Query<V> = match node.shape {
     :leaf(token) => @place(@read_leaf(token), token.span, cut, is_excluded)
@@ -88,6 +138,15 @@ fn Builder.visit<V: Owned + Copy>(
     :branch(joiner, children) => {
       var parts = List<Query<V>>()
       for index, child in children {
+        invariant @text == old @text
+        invariant every placed in @terms {
+          if index < children.size {
+            placed.is_before(children[index].span, edits.cut_for(children, index))
+          } else {
+            placed.span.end <= node.span.end and placed.cut.end <= cut.end
+          }
+        }
+
         add_part(edit parts, joiner, @visit(child, edits.cut_for(children, index), is_excluded))
       }
 
@@ -99,6 +158,8 @@ fn Builder.visit<V: Owned + Copy>(
 }
 
 fn Builder.read_leaf<V: Owned + Copy>(edit self, token: Token) -> Term<V> {
+  proved require token.span.fits(@text)
+
   Reading { term, repair } = read_term(@fields, token.span.of(@text), token.closer)
   if repair is some(kind) { @repairs.push(Repair { kind, span: token.span }) }
   match term {
@@ -112,6 +173,8 @@ fn Builder.read_leaf<V: Owned + Copy>(edit self, token: Token) -> Term<V> {
 }
 
 fn Builder.color_filter(edit self, span: Span) {
+  proved require span.fits(@text) and span.of(@text).has(':')
+
   colon = span.of(@text).find(':') else panic("a filter has a colon after its name")
   value_start = span.start + colon + 1
   @color(:field, Span { start: span.start, end: value_start })
@@ -119,6 +182,8 @@ fn Builder.color_filter(edit self, span: Span) {
 }
 
 fn Builder.color(edit self, style: Style, span: Span) {
+  proved require span.fits(@text)
+
   @highlights.push(Highlight { style, span })
 }
 
@@ -129,6 +194,9 @@ fn Builder.place<V: Owned + Copy>(
   cut: Span,
   is_excluded: Bool,
 ) -> Query<V> {
+  proved require span.fits(@text) and cut.fits(@text) and cut.holds(span)
+  proved require every placed in @terms { placed.is_before(span, cut) }
+
   @terms.push(PlacedTerm { term, span, is_excluded, cut })
   :term(term)
 }

@@ -9,6 +9,8 @@ pub data Reading<V: Owned> { term: Term<V>, repair: RepairKind? = none }
 
 // Reads a term. `closer` is what has to follow it to close its quote, if it left one open.
 pub fn read_term<V: Owned + Copy>(fields: Fields<V>, typed: Str, closer: Str) -> Reading<V> {
+  claim if result.term is :filter(_, _) { typed.has(':') }
+
   spelling = typed + closer
   if read_quoted(spelling) is some(quoted) { return Reading { term: :phrase(quoted.content) } }
 
