@@ -59,6 +59,7 @@ pub fn Parser.declare_ordered(
 // Returns a query for any text at all.
 pub fn Parser.parse<V: Owned + Copy>(self, text: Str) -> Search<V> {
   claim succeeds and result.text == text
+  claim search.has_declared_fields(result.query, @declared)
   claim terminates
   claim never panics except ["deep recursion"]
 

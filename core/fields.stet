@@ -24,15 +24,32 @@ DeclareError is Shown {
   }
 }
 
-pub fn Fields.new() -> Fields<V> { Fields { by_key: Map() } }
+pub fn Fields.new() -> Fields<V> {
+  claim every name: Text { not result.declares(name) }
+
+  Fields { by_key: Map() }
+}
 
 pub fn Fields.add(edit self, take field: Field<V>) fails DeclareError {
+  claim every name: Text {
+    @declares(name) == ((old self).declares(name) or (succeeds and name == old field.name))
+  }
+
   if not is_typable(field.name) { fail :untypable_name(field.name) }
   if @named(field.name) is not none { fail :duplicate_name(field.name) }
   @by_key.put(unicode.name_key(field.name), field)
 }
 
-pub fn Fields.named(self, name: Str) -> read Field<V>? { @by_key.get(unicode.name_key(name)) }
+pub fn Fields.named(self, name: Str) -> read Field<V>? {
+  claim if result is some(field) { @declares(field.name) }
+
+  @by_key.get(unicode.name_key(name))
+}
+
+// Whether a field was declared with exactly this spelling.
+pub spec fn Fields.declares(self, name: Str) -> Bool {
+  any _, field in @by_key { field.name == name }
+}
 
 // Whether the name would reach the parser in one piece if someone typed it before a colon.
 fn is_typable(name: Str) -> Bool {

@@ -83,11 +83,23 @@ pub fn Search.without_term(self, index: Int) -> Text? {
 }
 
 pub fn parse<V: Owned + Copy>(fields: Fields<V>, max_nesting: Nesting, text: Str) -> Search<V> {
+  claim has_declared_fields(result.query, fields)
+
   Outline { root, repairs, highlights, .. } = outline(text, max_nesting)
   var builder = Builder<V> { fields, text, repairs, highlights }
   whole = Span { start: 0, end: text.size }
   query = if root is some(node) { builder.visit(node, whole, false) } else { :everything }
   builder.finish(query)
+}
+
+// Whether every filter in the query is on a field that was declared.
+pub spec fn has_declared_fields<V: Owned>(query: Query<V>, fields: Fields<V>) -> Bool {
+  match query {
+    :everything | :term(:word(_) | :phrase(_)) => true
+    :term(:filter(name, _)) => fields.declares(name)
+    :all_of(parts) | :any_of(parts) => every part in parts { has_declared_fields(part, fields) }
+    :excluding(inner) => has_declared_fields(inner, fields)
+  }
 }
 
 type Builder<V: Owned> {
@@ -123,7 +135,8 @@ fn Builder.visit<V: Owned + Copy>(
 ) -> Query<V> {
   proved require node.is_sound(@text) and cut.fits(@text) and cut.holds(node.span)
   proved require every placed in @terms { placed.is_before(node.span, cut) }
-  claim @text == old @text
+  claim @text == old @text and identical(@fields, old @fields)
+  claim has_declared_fields(result, @fields)
   claim every placed in @terms {
     placed.span.end <= node.span.end and placed.cut.end <= cut.end
   }
@@ -138,7 +151,8 @@ fn Builder.visit<V: Owned + Copy>(
     :branch(joiner, children) => {
       var parts = List<Query<V>>()
       for index, child in children {
-        invariant @text == old @text
+        invariant @text == old @text and identical(@fields, old @fields)
+        invariant every part in parts { has_declared_fields(part, @fields) }
         invariant every placed in @terms {
           if index < children.size {
             placed.is_before(children[index].span, edits.cut_for(children, index))

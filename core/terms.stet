@@ -9,7 +9,12 @@ pub data Reading<V: Owned> { term: Term<V>, repair: RepairKind? = none }
 
 // Reads a term. `closer` is what has to follow it to close its quote, if it left one open.
 pub fn read_term<V: Owned + Copy>(fields: Fields<V>, typed: Str, closer: Str) -> Reading<V> {
-  claim if result.term is :filter(_, _) { typed.has(':') }
+  claim if result.term is :filter(name, _) { fields.declares(name) and typed.has(':') }
+
+  // An undeclared name is searched as it was typed, and that's no repair.
+  claim if read_quoted(typed + closer) is none and fields.named(typed.cut(':').0) is none {
+    result.term is :word(text) | :phrase(text) and text == typed + closer and result.repair is none
+  }
 
   spelling = typed + closer
   if read_quoted(spelling) is some(quoted) { return Reading { term: :phrase(quoted.content) } }
