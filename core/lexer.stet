@@ -21,6 +21,8 @@ pub data Token {
   closer: Text = "",
 }
 
+pub spec fn Token.is_term(self) -> Bool { @kind is :word | :phrase }
+
 // Returns the tokens in order. Only whitespace lies between them.
 pub fn tokenize(typed: Str) -> List<Token> {
   claim terminates

@@ -2,7 +2,7 @@
 import ./edits
 import ./fields { Fields }
 import ./highlight { Highlight, Style }
-import ./lexer { Token }
+import ./lexer { Token, tokenize }
 import ./query { Query, Term }
 import ./repair { Repair }
 import ./span { Span }
@@ -85,11 +85,20 @@ pub fn Search.without_term(self, index: Int) -> Text? {
 pub fn parse<V: Owned + Copy>(fields: Fields<V>, max_nesting: Nesting, text: Str) -> Search<V> {
   claim has_declared_fields(result.query, fields)
 
+  // Whatever has to be repaired, no word, phrase or filter is lost.
+  claim every token in tokenize(text) {
+    if token.is_term() { has_term_at(result.terms, token.span) }
+  }
+
   Outline { root, repairs, highlights, .. } = outline(text, max_nesting)
   var builder = Builder<V> { fields, text, repairs, highlights }
   whole = Span { start: 0, end: text.size }
   query = if root is some(node) { builder.visit(node, whole, false) } else { :everything }
   builder.finish(query)
+}
+
+spec fn has_term_at<V: Owned>(terms: [PlacedTerm<V>], span: Span) -> Bool {
+  any placed in terms { placed.span.holds(span) }
 }
 
 // Whether every filter in the query is on a field that was declared.
@@ -137,6 +146,10 @@ fn Builder.visit<V: Owned + Copy>(
   proved require every placed in @terms { placed.is_before(node.span, cut) }
   claim @text == old @text and identical(@fields, old @fields)
   claim has_declared_fields(result, @fields)
+  claim every span: Span {
+    if has_term_at(old @terms, span) or node.keeps(span) { has_term_at(@terms, span) }
+  }
+
   claim every placed in @terms {
     placed.span.end <= node.span.end and placed.cut.end <= cut.end
   }
@@ -152,6 +165,12 @@ fn Builder.visit<V: Owned + Copy>(
       var parts = List<Query<V>>()
       for index, child in children {
         invariant @text == old @text and identical(@fields, old @fields)
+        invariant every span: Span {
+          if has_term_at(old @terms, span) or any done in 0..index { children[done].keeps(span) } {
+            has_term_at(@terms, span)
+          }
+        }
+
         invariant every part in parts { has_declared_fields(part, @fields) }
         invariant every placed in @terms {
           if index < children.size {

@@ -29,6 +29,15 @@ pub spec fn Node.is_sound(self, text: Str) -> Bool {
   }
 }
 
+// Whether a term's span is one of the tree's leaves, or is inside a group that's searched as text.
+pub spec fn Node.keeps(self, term: Span) -> Bool {
+  match @shape {
+    :leaf(token) => token.span == term
+    :deep_group(span) => span.holds(term)
+    :branch(_, children) => any child in children { child.keeps(term) }
+  }
+}
+
 pub spec fn are_apart(nodes: [Node]) -> Bool {
   every later in 0..nodes.size {
     every earlier in 0..later { nodes[earlier].span.end <= nodes[later].span.start }
@@ -55,6 +64,10 @@ pub type Nesting = Int where 0 <= it <= nesting_ceiling
 pub fn outline(text: Str, max_nesting: Nesting) -> Outline {
   claim terminates
   claim if result.root is some(root) { root.is_sound(text) }
+  claim every token in tokenize(text) {
+    if token.is_term() { result.root is some(root) and root.keeps(token.span) }
+  }
+
   claim every repair in result.repairs { repair.span.fits(text) }
   claim every highlight in result.highlights { highlight.span.fits(text) }
 
@@ -90,6 +103,13 @@ spec fn Reader.has_read(self, node: Node, first: Int) -> Bool {
     and node.span.end <= @tokens[@at - 1].span.end
 }
 
+// Whether a node has every term that has been read, from the token at `first` on.
+spec fn Reader.has_kept(self, node: Node?, first: Int) -> Bool {
+  0 <= first and every at in first..@at {
+    if @tokens[at].is_term() { node is some(kept) and kept.keeps(@tokens[at].span) }
+  }
+}
+
 // Whether the reader has the same input as it had, and hasn't gone back in it.
 spec fn Reader.follows(self, earlier: Reader) -> Bool {
   @text == earlier.text
@@ -102,14 +122,23 @@ spec fn Reader.follows(self, earlier: Reader) -> Bool {
 // `depth` counts the groups that are open.
 fn Reader.read_sequence(edit self, depth: Nesting) -> Node? {
   decreases (nesting_ceiling - depth, 2)
+  claim @tokens.get(@at) is none or (depth > 0 and @tokens[@at].kind == :close_bracket)
   claim @follows(old self)
   claim if result is some(node) { @has_read(node, old @at) }
+  claim @has_kept(result, old @at)
 
   var alternatives = List<Node>(), operands = List<Node>(), operators = List<Token>()
   while @tokens.get(@at) is some(token) {
     invariant @follows(old self)
     invariant every node in alternatives { @has_read(node, old @at) }
     invariant every node in operands { @has_read(node, old @at) }
+    invariant every at in old @at..@at {
+      spec span = @tokens[at].span
+      if @tokens[at].is_term() {
+        (any node in alternatives { node.keeps(span) }) or any node in operands { node.keeps(span) }
+      }
+    }
+
     invariant are_apart(alternatives) and are_apart(operands)
     invariant every earlier in alternatives {
       every later in operands { earlier.span.end <= later.span.start }
@@ -167,6 +196,7 @@ fn Reader.read_operand(edit self, depth: Nesting) -> Node? {
   decreases (nesting_ceiling - depth, 1)
   claim @follows(old self)
   claim if result is some(node) { @has_read(node, old @at) }
+  claim @has_kept(result, old @at)
   claim if @tokens.get(old @at) is some(first) and starts_operand(first.kind) { @at > old @at }
 
   start = @at
@@ -188,6 +218,7 @@ fn Reader.read_term_or_group(edit self, depth: Nesting) -> Node? {
   decreases (nesting_ceiling - depth, 0)
   claim @follows(old self)
   claim if result is some(node) { @has_read(node, old @at) }
+  claim @has_kept(result, old @at)
   claim if @tokens.get(old @at) is some(first)
       and starts_operand(first.kind)
       and first.kind != :not_operator {
@@ -212,10 +243,11 @@ fn Reader.read_term_or_group(edit self, depth: Nesting) -> Node? {
 }
 
 fn Reader.read_group(edit self, depth: Nesting) -> Node? {
-  require @at < @tokens.size
+  require depth > 0 and @tokens.get(@at)?.kind == :open_bracket
   decreases (nesting_ceiling - depth, 3)
   claim @follows(old self) and @at > old @at
   claim if result is some(node) { @has_read(node, old @at) }
+  claim @has_kept(result, old @at)
 
   opener = @tokens[@at].span
   earlier_repairs = @repairs.size
@@ -241,7 +273,7 @@ fn Reader.read_group(edit self, depth: Nesting) -> Node? {
 
 fn Reader.skip_deep_group(edit self) -> Node {
   require @at < @tokens.size
-  claim @follows(old self) and @has_read(result, old @at)
+  claim @follows(old self) and @has_read(result, old @at) and @has_kept(result, old @at)
 
   opener = @tokens[@at].span
   @at += 1
@@ -295,6 +327,10 @@ spec fn starts_operand(kind: Kind) -> Bool {
 
 // Returns a branch over the nodes, unless there are too few to need one.
 fn joined(joiner: Joiner, take nodes: List<Node>) -> Node? {
+  claim every term: Span {
+    if any node in old nodes { node.keeps(term) } { result is some(whole) and whole.keeps(term) }
+  }
+
   if nodes.size < 2 { return nodes.pop() }
 
   span = nodes[0].span.through(nodes[nodes.size - 1].span)
