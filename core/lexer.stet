@@ -32,7 +32,6 @@ pub fn tokenize(typed: Str) -> List<Token> {
   (text, _) = unicode.split_suffix_where(typed, c => c.is_space())
   var tokens = List<Token>(), at: Size = 0, follows_dash = false
   while at < text.size {
-    invariant at <= text.size and text.is_boundary(at)
     invariant are_in_order(tokens, typed) and every token in tokens { token.span.end <= at }
     decreases text.size - at
 

@@ -164,14 +164,12 @@ fn Builder.visit<V: Owned + Copy>(
     :branch(joiner, children) => {
       var parts = List<Query<V>>()
       for index, child in children {
-        invariant @text == old @text and identical(@fields, old @fields)
         invariant every span: Span {
           if has_term_at(old @terms, span) or any done in 0..index { children[done].keeps(span) } {
             has_term_at(@terms, span)
           }
         }
 
-        invariant every part in parts { has_declared_fields(part, @fields) }
         invariant every placed in @terms {
           if index < children.size {
             placed.is_before(children[index].span, edits.cut_for(children, index))

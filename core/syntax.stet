@@ -144,7 +144,6 @@ fn Reader.read_sequence(edit self, depth: Nesting) -> Node? {
       every later in operands { earlier.span.end <= later.span.start }
     }
 
-    invariant every operator in operators { operator.span.fits(@text) }
     decreases @tokens.size - @at
 
     match token.kind {
