@@ -1,4 +1,4 @@
-import searchbox { Condition }
+import searchbox { Condition, FilterError }
 import ./tracker { parse, tracker }
 
 fn with_open(text: Str) -> Text { tracker().with_filter(text, "status", :equals("open")) }
@@ -69,4 +69,13 @@ test "a filter is refused if it would need brackets past the limit" {
   expect parser.with_filter("(a) b", "size", :equals("1")) == "(a) b size:1"
   expect parser.with_filter("(a) OR b", "size", :equals("1")) fails :too_deep
   expect parser.with_filter("((a", "size", :equals("1")) fails :too_deep
+}
+
+fn message(error: FilterError) -> Text { "{error}" }
+
+test message {
+  :undeclared_field("color") => `the field "color" isn't declared`
+  :unordered_field("label")  => `the field "label" doesn't take ranges or comparisons`
+  :unreadable_value("size")  => `the field "size" doesn't take that value`
+  :too_deep                  => "the search's brackets would be nested more deeply than max_nesting allows"
 }

@@ -1,3 +1,4 @@
+import searchbox { DeclareError }
 import ./tracker { parse, parsed, read_text, tracker }
 
 test "a declared field's value goes through its reader" {
@@ -44,4 +45,9 @@ test "a name that nobody could type, or that's taken, can't be declared" {
   expect parser.declare(name, read_text) fails :untypable_name(_)
   expect parser.declare("STATUS", read_text) fails :duplicate_name("STATUS")
   expect parser.parse("status:open").query == parse("status:open").query
+}
+
+test "a refused declaration says why" {
+  expect "{DeclareError.untypable_name("a b")}" == `nobody could type "a b" as a field's name`
+  expect "{DeclareError.duplicate_name("size")}" == `the field "size" is already declared`
 }

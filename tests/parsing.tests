@@ -49,3 +49,15 @@ test "the deepest query that a parser can allow fits on the stack" {
 }
 
 test "a long run of NOTs adds no depth" { expect parsed("NOT ".repeat(10_001) + "a") == "!a" }
+
+// Work that grew with the square of the size wouldn't finish in time.
+test "a long paste is parsed and edited" {
+  text = each("a ", "size:2..1) OR ", `a"b"`, "(a) NOT ").repeat(50_000)
+  search = parse(text)
+  expect search.terms.size >= 50_000
+  expect search.without_term(25_000) is some(shorter)
+    and parse(shorter).terms.size == search.terms.size - 1
+
+  longer = tracker().with_filter(text, "size", :equals("1"))
+  expect parse(longer).terms.size == search.terms.size + 1
+}
