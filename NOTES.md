@@ -13,3 +13,19 @@
 4. Removing a filter leaves all my other terms spelled as they were, in the same order, and with the same meaning.
 5. Adding a filter narrows my whole search by just that filter, whatever is in the box or in the filter's value.
 6. The colors come in order, never overlap or split a character, and leave out nothing but whitespace.
+
+## Other rules
+- Any Unicode whitespace separates terms.
+- A quote mark ends a word and opens a phrase, unless it starts a filter's value. Any of `"`, `“`, `”` and `„` closes any other.
+- A quote that's left open runs to the end of the text, without trailing whitespace. A phrase of only whitespace counts as empty.
+- Inside quotes, a backslash before anything but a quote mark or a backslash is literal. Outside them, it always is.
+- A dash excludes only what it touches. `e-mail` and `--verbose` are words, and `-OR` excludes the word OR.
+- A NOT applies only to what comes right after it. If that's missing or dropped, so is the NOT.
+- Of several operators in a row, the first OR is kept, or else the first AND.
+- A group with no term in it is one repair, whatever else it holds.
+- A field takes one value, so `status: open` and `status:(open OR closed)` are each a `missing_value`, followed by words.
+- `label:""` gives the reader an empty text. On a field with no order, `..`, `<` and `>` are part of the value.
+- A term with an undeclared name or a bad value is one term, quotes and all, so `-color:"dark red"` excludes the phrase `color:"dark red"`.
+- A field's name can't be empty, start with a dash, or hold whitespace, a colon, a quote mark or a bracket.
+- Removing a term also removes its own NOTs and brackets, and what lies between it and one neighbor. Removing the only term empties the box.
+- Adding a filter first makes the closing and dropping repairs in the text, trims it, and puts brackets around a bare OR. It doesn't look for the same filter, or replace another on that field.
