@@ -42,6 +42,8 @@ pub fn Parser.new(max_nesting: Nesting = 32) -> Parser<V> {
 // Declares a field, as in `status:open`. Its reader gets each value without its quotes, and returns
 // none for one that the field doesn't take.
 pub fn Parser.declare(edit self, name: Str, take reader: fn(Str) -> V?) fails DeclareError {
+  claim if succeeds { @declared.declares(name) }
+
   @declared.add(fields.Field { name, reader })
 }
 
@@ -53,6 +55,8 @@ pub fn Parser.declare_ordered(
   take reader: fn(Str) -> V?,
   take is_less: fn(V, V) -> Bool,
 ) fails DeclareError {
+  claim if succeeds { @declared.declares(name) }
+
   @declared.add(fields.Field { name, reader, is_less: some(is_less) })
 }
 

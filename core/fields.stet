@@ -12,6 +12,9 @@ pub data Field<V: Owned> {
 
 // Names are matched whatever their case, since phones capitalize the first word of a search.
 pub type Fields<V: Owned> { by_key: Map<Text, Field<V>> }
+  claim every key, field in @by_key {
+    unicode.name_key(field.name) returns _ and key == unicode.name_key(field.name)
+  }
 
 pub type DeclareError = untypable_name(Text) | duplicate_name(Text)
 
@@ -35,13 +38,25 @@ pub fn Fields.add(edit self, take field: Field<V>) fails DeclareError {
     @declares(name) == ((old self).declares(name) or (succeeds and name == old field.name))
   }
 
+  claim succeeds == (is_typable(old field.name) and not (old self).knows(old field.name))
+
+  // A name goes on finding the reader and the order that it was declared with.
+  claim every name: Text {
+    if succeeds and is_same_name(name, old field.name) {
+      @named(name) is some(found) and identical(found, old field)
+    } else {
+      identical(@named(name), (old self).named(name))
+    }
+  }
+
   if not is_typable(field.name) { fail :untypable_name(field.name) }
   if @named(field.name) is not none { fail :duplicate_name(field.name) }
   @by_key.put(unicode.name_key(field.name), field)
 }
 
 pub fn Fields.named(self, name: Str) -> read Field<V>? {
-  claim if result is some(field) { @declares(field.name) }
+  claim (result is not none) == @knows(name)
+  claim if result is some(field) { @declares(field.name) and is_same_name(field.name, name) }
 
   @by_key.get(unicode.name_key(name))
 }
@@ -50,6 +65,13 @@ pub fn Fields.named(self, name: Str) -> read Field<V>? {
 pub spec fn Fields.declares(self, name: Str) -> Bool {
   any _, field in @by_key { field.name == name }
 }
+
+// Whether a field was declared with this name, in any case.
+pub spec fn Fields.knows(self, name: Str) -> Bool {
+  any _, field in @by_key { is_same_name(field.name, name) }
+}
+
+pub spec fn is_same_name(a: Str, b: Str) -> Bool { unicode.name_key(a) == unicode.name_key(b) }
 
 // Whether the name would reach the parser in one piece if someone typed it before a colon.
 fn is_typable(name: Str) -> Bool {

@@ -1,5 +1,5 @@
 // Works out what one term means, and how to spell a filter.
-import ./fields { Fields }
+import ./fields { Fields, is_same_name }
 import ./lexer { is_delimiter }
 import ./query { Condition, Term }
 import ./quotes { is_quote, quote, read_quoted }
@@ -9,11 +9,22 @@ pub data Reading<V: Owned> { term: Term<V>, repair: RepairKind? = none }
 
 // Reads a term. `closer` is what has to follow it to close its quote, if it left one open.
 pub fn read_term<V: Owned + Copy>(fields: Fields<V>, typed: Str, closer: Str) -> Reading<V> {
-  claim if result.term is :filter(name, _) { fields.declares(name) and typed.has(':') }
+  spec typed_name = typed.cut(':').0
+  spec is_declared = typed.has(':') and fields.knows(typed_name)
+
+  // A filter is on the very field that was typed.
+  claim if result.term is :filter(name, _) {
+    typed.has(':') and fields.declares(name) and is_same_name(name, typed_name)
+  }
 
   // An undeclared name is searched as it was typed, and that's no repair.
-  claim if read_quoted(typed + closer) is none and fields.named(typed.cut(':').0) is none {
+  claim if read_quoted(typed + closer) is none and not is_declared {
     result.term is :word(text) | :phrase(text) and text == typed + closer and result.repair is none
+  }
+
+  // A declared name makes a filter, or else a repair says why it didn't.
+  claim if read_quoted(typed + closer) is none and is_declared {
+    result.term is :filter(_, _) or result.repair is some(:missing_value | :unreadable_value)
   }
 
   spelling = typed + closer

@@ -1,4 +1,4 @@
-import searchbox { DeclareError }
+import searchbox { DeclareError, Parser }
 import ./tracker { parse, parsed, read_text, tracker }
 
 test "a declared field's value goes through its reader" {
@@ -29,6 +29,36 @@ test "an undeclared name is ordinary text" {
   expect parsed(`-color:"dark red"`) == `!'color:"dark red"'`
   expect parsed(`color:"dark`) == `'color:"dark"', unclosed_quote<color:"dark>`
   expect parsed(`"status:open"`) == "'status:open'"
+}
+
+test "a name that's close to a declared one is still ordinary text" {
+  text =
+    each("statu:open", "statuses:open", "stätus:open", "status.:open", "a:status:open", ":open")
+  expect parsed(text) == text
+}
+
+type Letter = a | capital_a | b | dot | less | dash | colon | backslash | quote | bracket | space
+type Name = List<Letter> where it.size <= 3
+
+fn spelled(name: Name) -> Text {
+  name.map(letter => ["a", "A", "b", ".", "<", "-", ":", `\`, `"`, "(", " "][Int(letter)]).join("")
+}
+
+// Each field's reader gives its own number, which shows whose reader was used.
+fn read_own_number(_typed: Str, number: Int) -> Int? { number }
+
+test "every declared name can be typed, and finds its own field" (names: List<Name>) {
+  var parser = Parser<Int>.new(), declared = List<Text>()
+  for name in names.map(spelled) {
+    parser.declare(name, read_own_number(_, declared.size)) catch _ { continue }
+    declared.push(name)
+  }
+
+  for number, name in declared {
+    expect parser.parse("{name}:x").query == :term(:filter(name, :equals(number)))
+    expect parser.parse("-{name.upper_ascii()}:\"x y\"").query
+      == :excluding(:term(:filter(name, :equals(number))))
+  }
 }
 
 test "a filter that can't be read is searched as text, and reported" {
