@@ -1,5 +1,6 @@
 // Splits the text in the box into tokens. This step knows nothing of the declared fields.
 import unicode
+import ./characters { is_hollow, is_visible_at }
 import ./quotes { Quoted, is_quote, read_quoted }
 import ./span { Span }
 
@@ -23,13 +24,37 @@ pub data Token {
 
 pub spec fn Token.is_term(self) -> Bool { @kind is :word | :phrase }
 
+// Whether a token of this kind may be spelled so. Only a term can hold something to search for.
+pub spec fn Kind.allows(self, spelling: [u8]) -> Bool {
+  match self {
+    :word | :phrase => true
+    :empty_phrase => is_hollow(spelling)
+    :and_operator => spelling == "AND"
+    :or_operator => spelling == "OR"
+    :not_operator => spelling == "NOT" or spelling == "-"
+    :lone_dash => spelling == "-"
+    :open_bracket => spelling == "("
+    :close_bracket => spelling == ")"
+  }
+}
+
 // Returns the tokens in order. Only whitespace lies between them.
 pub fn tokenize(typed: Str) -> List<Token> {
   claim terminates
   claim are_in_order(result, typed)
+  claim every token in result {
+    token.kind.allows(typed.bytes[token.span.start..token.span.end])
+  }
+
+  claim every at in 0..typed.size {
+    if is_visible_at(typed, at) {
+      any token in result { token.span.has(at) }
+    }
+  }
 
   // Trimming first keeps trailing whitespace out of a quote that's never closed.
   (text, _) = unicode.split_suffix_where(typed, c => c.is_space())
+  prove every trimmed in text.size..typed.size { not is_visible_at(typed, trimmed) }
   var tokens = List<Token>(), at: Size = 0, follows_dash = false
   while at < text.size {
     invariant are_in_order(tokens, typed) and every token in tokens { token.span.end <= at }
@@ -67,6 +92,7 @@ data Lexeme { kind: Kind, size: Size, closer: Text = "" }
 fn first_lexeme(text: Str, follows_dash: Bool) -> Lexeme {
   claim result.size <= text.size and text.is_boundary(result.size)
   claim if first_char(text) is some(c) and not c.is_space() { result.size > 0 }
+  claim result.kind.allows(text.bytes[..result.size])
 
   if text.starts_with("(") { return Lexeme { kind: :open_bracket, size: 1 } }
   if text.starts_with(")") { return Lexeme { kind: :close_bracket, size: 1 } }

@@ -1,5 +1,6 @@
 // Quoted text. Any quote mark closes any other, since phones and word processors curl them as they
 // see fit. Inside, a backslash makes a quote mark or another backslash literal.
+import ./characters { is_hollow, is_visible_at, is_quote_at }
 
 pub fn is_quote(c: Char) -> Bool { c is '"' | '“' | '”' | '„' }
 
@@ -21,11 +22,23 @@ pub fn read_quoted(text: Str) -> Quoted? {
     0 < quoted.size <= text.size and text.is_boundary(quoted.size)
   }
 
+  // What was quoted can't pass for whitespace.
+  claim if result is some(quoted) and quoted.content.chars.all(c => c.is_space()) {
+    is_hollow(text.bytes[..quoted.size])
+  }
+
   var rest = text
   if not is_quote(try rest.next_char()) { return none }
 
   var content = "", is_escaped = false
   while rest.next_char() is some(c) {
+    invariant rest == text.bytes[text.size - rest.size..]
+    invariant if not is_escaped and content.chars.all(each => each.is_space()) {
+      every at in 0..text.size - rest.size {
+        if is_visible_at(text, at) { is_quote_at(text, at) }
+      }
+    }
+
     if is_escaped {
       if not needs_escape(c) { content.push('\\') }
       content.push_char(c)

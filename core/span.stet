@@ -17,3 +17,5 @@ pub fn Span.fits(self, text: Str) -> Bool {
 pub fn Span.through(self, last: Span) -> Span { Span { start: @start, end: last.end } }
 
 pub spec fn Span.holds(self, inner: Span) -> Bool { @start <= inner.start and inner.end <= @end }
+
+pub spec fn Span.has(self, at: Int) -> Bool { @start <= at < @end }

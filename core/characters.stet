@@ -1,0 +1,30 @@
+// What the claims mean by whitespace and quotes. These read the text's bytes, and share nothing
+// with the code that they judge.
+
+// Returns the code point that starts at this byte, or -1 if none does.
+pub spec fn point_at(text: [u8], at: Int) -> Int {
+  if 0 <= at < text.size and utf8_whole(text, at) { utf8_point(text, at) } else { -1 }
+}
+
+// Whether the character at this byte is in Unicode's list of whitespace.
+pub spec fn is_space_at(text: [u8], at: Int) -> Bool {
+  point = point_at(text, at)
+  point is 9..=13 | 0x20 | 0x85 | 0xa0 | 0x1680 | 0x2000..=0x200a
+    or point is 0x2028 | 0x2029 | 0x202f | 0x205f | 0x3000
+}
+
+// Whether a character starts at this byte, and isn't whitespace.
+pub spec fn is_visible_at(text: [u8], at: Int) -> Bool {
+  point_at(text, at) >= 0 and not is_space_at(text, at)
+}
+
+pub spec fn is_quote_at(text: [u8], at: Int) -> Bool {
+  point_at(text, at) is 0x22 | 0x201c | 0x201d | 0x201e
+}
+
+// Whether the text has nothing to search for, because it's all quote marks and whitespace.
+pub spec fn is_hollow(text: [u8]) -> Bool {
+  every at in 0..text.size {
+    if is_visible_at(text, at) { is_quote_at(text, at) }
+  }
+}
