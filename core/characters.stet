@@ -28,3 +28,8 @@ pub spec fn is_hollow(text: [u8]) -> Bool {
     if is_visible_at(text, at) { is_quote_at(text, at) }
   }
 }
+
+// Whether a byte that's been put to `count` uses has just one. Whitespace may have none.
+pub spec fn is_used_once(text: [u8], byte: Int, count: Int) -> Bool {
+  count == 1 or (count == 0 and not is_visible_at(text, byte))
+}

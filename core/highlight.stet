@@ -12,3 +12,8 @@ pub type Style =
   | bracket
   | invalid  // A filter or a group that's searched as text, because it couldn't be read.
   | ignored  // Something that a repair dropped.
+
+// Returns how many of the highlights cover a byte of the text.
+pub spec fn colors_at(highlights: [Highlight], byte: Int) -> Int {
+  highlights.count(highlight => highlight.span.has(byte))
+}

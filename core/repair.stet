@@ -17,3 +17,8 @@ pub table RepairKind | is_dropped: Bool | message: Str {
   reversed_range     | false            | "swapped the ends of a range"
   too_deep           | false            | "searched for brackets that are nested too deeply as text"
 }
+
+// Returns how many of the repairs drop a byte of the text.
+pub spec fn drops_at(repairs: [Repair], byte: Int) -> Int {
+  repairs.count(repair => repair.kind.is_dropped and repair.span.has(byte))
+}

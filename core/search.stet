@@ -1,10 +1,11 @@
 // The result of parsing, and the walk over the syntax tree that builds it.
+import ./characters { is_used_once }
 import ./edits
 import ./fields { Fields }
-import ./highlight { Highlight, Style }
+import ./highlight { Highlight, Style, colors_at }
 import ./lexer { Token, tokenize }
 import ./query { Query, Term }
-import ./repair { Repair }
+import ./repair { Repair, drops_at }
 import ./span { Span }
 import ./syntax { Joiner, Nesting, Node, Outline, outline }
 import ./terms { Reading, read_term }
@@ -21,6 +22,9 @@ pub type Search<V: Owned> {
   claim are_removable(@terms, @text)
   claim every repair in @repairs { repair.span.fits(@text) }
   claim every highlight in @highlights { highlight.span.fits(@text) }
+  claim @repairs.sorted((a, b) => a.span.start < b.span.start)
+  claim @highlights.sorted((a, b) => a.span.start < b.span.start)
+  claim every byte in 0..@text.size { is_used_once(@text, byte, colors_at(@highlights, byte)) }
 
 // One of the query's terms, and where it was typed.
 pub type PlacedTerm<V: Owned> {
@@ -123,8 +127,17 @@ type Builder<V: Owned> {
   claim every highlight in @highlights { highlight.span.fits(@text) }
 
 fn Builder.finish(take self, take query: Query<V>) -> Search<V> {
+  proved require every byte in 0..@text.size {
+    is_used_once(@text, byte, colors_at(@highlights, byte) + drops_at(@repairs, byte))
+  }
+
   var repairs = take @repairs, highlights = take @highlights
-  for repair in repairs {
+  spec kept = highlights
+  for index, repair in repairs {
+    invariant every byte: Int {
+      colors_at(highlights, byte) == colors_at(kept, byte) + drops_at(repairs[..index], byte)
+    }
+
     if repair.kind.is_dropped {
       highlights.push(Highlight { style: :ignored, span: repair.span })
     }
@@ -154,6 +167,11 @@ fn Builder.visit<V: Owned + Copy>(
     placed.span.end <= node.span.end and placed.cut.end <= cut.end
   }
 
+  claim every byte in 0..@text.size {
+    colors_at(@highlights, byte) == colors_at(old @highlights, byte) + node.terms_at(byte)
+      and drops_at(@repairs, byte) == drops_at(old @repairs, byte)
+  }
+
   is_excluded = is_in_exclusion != node.is_negated
   query: Query<V> = match node.shape {
     :leaf(token) => @place(@read_leaf(token), token.span, cut, is_excluded)
@@ -178,6 +196,13 @@ fn Builder.visit<V: Owned + Copy>(
           }
         }
 
+        invariant every byte in 0..@text.size {
+          colors_at(@highlights, byte)
+              == colors_at(old @highlights, byte)
+                + children[..index].sum(done => done.terms_at(byte))
+            and drops_at(@repairs, byte) == drops_at(old @repairs, byte)
+        }
+
         add_part(edit parts, joiner, @visit(child, edits.cut_for(children, index), is_excluded))
       }
 
@@ -190,6 +215,10 @@ fn Builder.visit<V: Owned + Copy>(
 
 fn Builder.read_leaf<V: Owned + Copy>(edit self, token: Token) -> Term<V> {
   proved require token.span.fits(@text)
+  claim every byte in 0..@text.size {
+    colors_at(@highlights, byte) == colors_at(old @highlights, byte) + Int(token.span.has(byte))
+      and drops_at(@repairs, byte) == drops_at(old @repairs, byte)
+  }
 
   Reading { term, repair } = read_term(@fields, token.span.of(@text), token.closer)
   if repair is some(kind) { @repairs.push(Repair { kind, span: token.span }) }

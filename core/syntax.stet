@@ -1,8 +1,11 @@
 // Arranges tokens into a tree, dropping those that have no place in one. NOT binds tightest, then
 // AND, which may be left out, and then OR.
-import ./highlight { Highlight, Style }
+part proofs/syntax
+
+import ./characters { is_used_once, is_visible_at }
+import ./highlight { Highlight, Style, colors_at }
 import ./lexer { Kind, Token, are_in_order, tokenize }
-import ./repair { Repair, RepairKind }
+import ./repair { Repair, RepairKind, drops_at }
 import ./span { Span }
 
 // A node's span takes in the NOTs in front of it, and any brackets that hold nothing else.
@@ -38,6 +41,21 @@ pub spec fn Node.keeps(self, term: Span) -> Bool {
   }
 }
 
+// Returns how many of the tree's terms cover a byte of the text.
+pub spec fn Node.terms_at(self, byte: Int) -> Int {
+  claim result >= 0
+
+  match @shape {
+    :leaf(token) => Int(token.span.has(byte))
+    :deep_group(span) => Int(span.has(byte))
+    :branch(_, children) => children.sum(child => child.terms_at(byte))
+  }
+}
+
+pub spec fn terms_at(root: Node?, byte: Int) -> Int {
+  if root is some(node) { node.terms_at(byte) } else { 0 }
+}
+
 pub spec fn are_apart(nodes: [Node]) -> Bool {
   every later in 0..nodes.size {
     every earlier in 0..later { nodes[earlier].span.end <= nodes[later].span.start }
@@ -71,6 +89,17 @@ pub fn outline(text: Str, max_nesting: Nesting) -> Outline {
   claim every repair in result.repairs { repair.span.fits(text) }
   claim every highlight in result.highlights { highlight.span.fits(text) }
 
+  // Each character is in a term, or is colored, or is dropped by a repair, and only one of those.
+  claim every byte in 0..text.size {
+    is_used_once(
+      text,
+      byte,
+      terms_at(result.root, byte)
+        + colors_at(result.highlights, byte)
+        + drops_at(result.repairs, byte),
+    )
+  }
+
   tokens = tokenize(text)
   var reader = Reader { text, tokens, max_nesting }
   root = reader.read_sequence(depth: 0)
@@ -92,31 +121,9 @@ type Reader {
   closers: Text = "",
 }
   claim are_in_order(@tokens, @text) and @at <= @tokens.size
+  claim are_complete(@tokens, @text)
   claim every repair in @repairs { repair.span.fits(@text) }
   claim every highlight in @highlights { highlight.span.fits(@text) }
-
-// Whether a node is sound, and is made of tokens that have been read, from the one at `first` on.
-spec fn Reader.has_read(self, node: Node, first: Int) -> Bool {
-  0 <= first < @at <= @tokens.size
-    and node.is_sound(@text)
-    and @tokens[first].span.start <= node.span.start
-    and node.span.end <= @tokens[@at - 1].span.end
-}
-
-// Whether a node has every term that has been read, from the token at `first` on.
-spec fn Reader.has_kept(self, node: Node?, first: Int) -> Bool {
-  0 <= first and every at in first..@at {
-    if @tokens[at].is_term() { node is some(kept) and kept.keeps(@tokens[at].span) }
-  }
-}
-
-// Whether the reader has the same input as it had, and hasn't gone back in it.
-spec fn Reader.follows(self, earlier: Reader) -> Bool {
-  @text == earlier.text
-    and @tokens == earlier.tokens
-    and @max_nesting == earlier.max_nesting
-    and @at >= earlier.at
-}
 
 // Reads operands and the operators between them, up to the end of the text or of the group.
 // `depth` counts the groups that are open.
@@ -126,6 +133,7 @@ fn Reader.read_sequence(edit self, depth: Nesting) -> Node? {
   claim @follows(old self)
   claim if result is some(node) { @has_read(node, old @at) }
   claim @has_kept(result, old @at)
+  claim @has_used_all(old self, result)
 
   var alternatives = List<Node>(), operands = List<Node>(), operators = List<Token>()
   while @tokens.get(@at) is some(token) {
@@ -137,6 +145,17 @@ fn Reader.read_sequence(edit self, depth: Nesting) -> Node? {
       if @tokens[at].is_term() {
         (any node in alternatives { node.keeps(span) }) or any node in operands { node.keeps(span) }
       }
+    }
+
+    invariant operands.size > 0 or (alternatives.size == 0 and @highlights == old @highlights)
+    invariant every byte in 0..@text.size {
+      @has_used(
+        old self,
+        byte,
+        alternatives.sum(node => node.terms_at(byte))
+          + operands.sum(node => node.terms_at(byte))
+          + tokens_at(operators, byte),
+      )
     }
 
     invariant are_apart(alternatives) and are_apart(operands)
@@ -178,6 +197,13 @@ fn Reader.read_sequence(edit self, depth: Nesting) -> Node? {
 // that `a AND "" OR b` still has two alternatives once its empty phrase is gone.
 fn Reader.choose_joiner(edit self, operators: [Token]) -> Joiner {
   proved require every token in operators { token.span.fits(@text) }
+  claim @follows(old self) and @at == old @at
+  claim every byte in 0..@text.size {
+    colors_at(@highlights, byte) + drops_at(@repairs, byte)
+      == colors_at(old @highlights, byte)
+        + drops_at(old @repairs, byte)
+        + tokens_at(operators, byte)
+  }
 
   if operators.is_empty() { return :all }
 
@@ -196,10 +222,18 @@ fn Reader.read_operand(edit self, depth: Nesting) -> Node? {
   claim @follows(old self)
   claim if result is some(node) { @has_read(node, old @at) }
   claim @has_kept(result, old @at)
+  claim @has_used_all(old self, result)
   claim if @tokens.get(old @at) is some(first) and starts_operand(first.kind) { @at > old @at }
 
   start = @at
-  while @tokens.get(@at) is some(token) and token.kind == :not_operator { @at += 1 }
+  while @tokens.get(@at) is some(token) and token.kind == :not_operator {
+    invariant @follows(old self) and @highlights == old @highlights and @repairs == old @repairs
+    invariant every byte in 0..@text.size {
+      @has_used(old self, byte, tokens_at(@tokens[start..@at], byte))
+    }
+
+    @at += 1
+  }
 
   negations = @tokens[start..@at]
   var node = @read_term_or_group(depth) else {
@@ -207,7 +241,18 @@ fn Reader.read_operand(edit self, depth: Nesting) -> Node? {
     return none
   }
 
-  for token in negations { @color(:operator, token.span) }
+  spec uncolored = self
+  for index, token in negations {
+    invariant @follows(uncolored) and @at == uncolored.at and @repairs == uncolored.repairs
+    invariant every byte in 0..@text.size {
+      colors_at(@highlights, byte)
+        == colors_at(uncolored.highlights, byte) + tokens_at(negations[..index], byte)
+    }
+
+    @color(:operator, token.span)
+  }
+
+  prove @has_used_all(old self, node)
   if negations.first() is some(first) { node.span = first.span.through(node.span) }
   if negations.size % 2 == 1 { node.is_negated = not node.is_negated }
   node
@@ -218,6 +263,7 @@ fn Reader.read_term_or_group(edit self, depth: Nesting) -> Node? {
   claim @follows(old self)
   claim if result is some(node) { @has_read(node, old @at) }
   claim @has_kept(result, old @at)
+  claim @has_used_all(old self, result)
   claim if @tokens.get(old @at) is some(first)
       and starts_operand(first.kind)
       and first.kind != :not_operator {
@@ -247,6 +293,7 @@ fn Reader.read_group(edit self, depth: Nesting) -> Node? {
   claim @follows(old self) and @at > old @at
   claim if result is some(node) { @has_read(node, old @at) }
   claim @has_kept(result, old @at)
+  claim @has_used_all(old self, result)
 
   opener = @tokens[@at].span
   earlier_repairs = @repairs.size
@@ -273,6 +320,7 @@ fn Reader.read_group(edit self, depth: Nesting) -> Node? {
 fn Reader.skip_deep_group(edit self) -> Node {
   require @at < @tokens.size
   claim @follows(old self) and @has_read(result, old @at) and @has_kept(result, old @at)
+  claim @has_used_all(old self, result)
 
   opener = @tokens[@at].span
   @at += 1
@@ -304,8 +352,19 @@ fn Reader.drop_next(edit self, kind: RepairKind) {
 
 fn Reader.drop_operators(edit self, operators: [Token]) {
   proved require every token in operators { token.span.fits(@text) }
+  claim @follows(old self) and @at == old @at and @highlights == old @highlights
+  claim every byte in 0..@text.size {
+    drops_at(@repairs, byte) == drops_at(old @repairs, byte) + tokens_at(operators, byte)
+  }
 
-  for token in operators { @report(:dangling_operator, token.span) }
+  for index, token in operators {
+    invariant @follows(old self) and @at == old @at and @highlights == old @highlights
+    invariant every byte in 0..@text.size {
+      drops_at(@repairs, byte) == drops_at(old @repairs, byte) + tokens_at(operators[..index], byte)
+    }
+
+    @report(:dangling_operator, token.span)
+  }
 }
 
 fn Reader.report(edit self, kind: RepairKind, span: Span) {
@@ -320,14 +379,14 @@ fn Reader.color(edit self, style: Style, span: Span) {
   @highlights.push(Highlight { style, span })
 }
 
-spec fn starts_operand(kind: Kind) -> Bool {
-  kind is :not_operator | :word | :phrase | :empty_phrase | :open_bracket
-}
-
 // Returns a branch over the nodes, unless there are too few to need one.
 fn joined(joiner: Joiner, take nodes: List<Node>) -> Node? {
   claim every term: Span {
     if any node in old nodes { node.keeps(term) } { result is some(whole) and whole.keeps(term) }
+  }
+
+  claim every byte: Int {
+    terms_at(result, byte) == (old nodes).sum(node => node.terms_at(byte))
   }
 
   if nodes.size < 2 { return nodes.pop() }
