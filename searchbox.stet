@@ -82,6 +82,9 @@ pub fn Parser.with_filter(
   condition: Condition<Text>,
   is_excluded: Bool = false,
 ) -> Text fails FilterError {
+  claim terminates
+  claim never panics except ["deep recursion"]
+
   filter = edits.checked_filter(@declared, field, condition)
   edits.narrowed(text, if is_excluded { "-{filter}" } else { filter }, @max_nesting)
 }

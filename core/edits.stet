@@ -2,7 +2,7 @@
 import unicode
 import ./fields { Fields }
 import ./query { Condition }
-import ./repair { Repair }
+import ./repair { Repair, drops_at }
 import ./span { Span }
 import ./syntax { Nesting, Node, Outline, outline }
 import ./terms { spell_filter }
@@ -54,18 +54,32 @@ pub fn narrowed(text: Str, term: Str, max_nesting: Nesting) -> Text fails Filter
 
 // Returns the text without what the repairs dropped, or any whitespace at its ends.
 fn without_dropped(text: Str, repairs: [Repair]) -> Text {
+  proved require every repair in repairs { repair.fits(text) }
+  proved require every byte in 0..text.size { drops_at(repairs, byte) <= 1 }
+
+  dropped = repairs.filter(each => each.kind.is_dropped).sorted_by(each => each.span.start)
+  prove every byte in 0..text.size { drops_at(dropped, byte) <= 1 }
+  prove every later in 1..dropped.size {
+    dropped[later - 1].span.end <= dropped[later].span.start
+  } by {
+    both_are_counted(dropped, later, dropped[later].span.start)
+  }
+
   var kept = "", at: Size = 0
-  for repair in repairs.filter(each => each.kind.is_dropped).sorted_by(each => each.span.start) {
-    add_apart(edit kept, trimmed_between(text, at, repair.span.start))
+  for index, repair in dropped {
+    invariant at == if index == 0 { 0 } else { dropped[index - 1].span.end }
+
+    add_apart(edit kept, unicode.trim(text[at..repair.span.start]))
     at = repair.span.end
   }
 
-  add_apart(edit kept, trimmed_between(text, at, text.size))
+  add_apart(edit kept, unicode.trim(text[at..]))
   kept
 }
 
-fn trimmed_between(text: Str, start: Size, end: Size) -> Str {
-  unicode.trim(text.slice(start, end) else panic("the spans that repairs drop never overlap"))
+proof fn both_are_counted(repairs: [Repair], later: Int, byte: Int) {
+  require 0 < later < repairs.size
+  claim drops_at(repairs, byte) >= drops_at([repairs[later - 1], repairs[later]], byte)
 }
 
 // Whether the node is an OR with no brackets around it, which would have widened its span.

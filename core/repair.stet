@@ -3,6 +3,9 @@ import ./span { Span }
 // Something that was wrong with the text, and where. Its kind says what the parser did about it.
 pub data Repair { kind: RepairKind, span: Span }
 
+// Whether the repair points at some of the text.
+pub spec fn Repair.fits(self, text: Str) -> Bool { @span.fits(text) and @span.start < @span.end }
+
 // `is_dropped` says that the query leaves out everything in the repair's span. The span of an
 // unclosed quote is its whole term, and that of an unclosed bracket is just the bracket.
 pub table RepairKind | is_dropped: Bool | message: Str {

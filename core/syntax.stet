@@ -86,7 +86,7 @@ pub fn outline(text: Str, max_nesting: Nesting) -> Outline {
     if token.is_term() { result.root is some(root) and root.keeps(token.span) }
   }
 
-  claim every repair in result.repairs { repair.span.fits(text) }
+  claim every repair in result.repairs { repair.fits(text) }
   claim every highlight in result.highlights { highlight.span.fits(text) }
 
   // Each character is in a term, or is colored, or is dropped by a repair, and only one of those.
@@ -122,7 +122,7 @@ type Reader {
 }
   claim are_in_order(@tokens, @text) and @at <= @tokens.size
   claim are_complete(@tokens, @text)
-  claim every repair in @repairs { repair.span.fits(@text) }
+  claim every repair in @repairs { repair.fits(@text) }
   claim every highlight in @highlights { highlight.span.fits(@text) }
 
 // Reads operands and the operators between them, up to the end of the text or of the group.
@@ -196,7 +196,7 @@ fn Reader.read_sequence(edit self, depth: Nesting) -> Node? {
 // Keeps one of the operators that stand between two operands, and drops the others. OR wins, so
 // that `a AND "" OR b` still has two alternatives once its empty phrase is gone.
 fn Reader.choose_joiner(edit self, operators: [Token]) -> Joiner {
-  proved require every token in operators { token.span.fits(@text) }
+  proved require every token in operators { @tokens.has(token) }
   claim @follows(old self) and @at == old @at
   claim every byte in 0..@text.size {
     colors_at(@highlights, byte) + drops_at(@repairs, byte)
@@ -337,7 +337,7 @@ fn Reader.skip_deep_group(edit self) -> Node {
 }
 
 fn Reader.close(edit self, kind: RepairKind, span: Span, closer: Str) {
-  proved require span.fits(@text)
+  proved require span.fits(@text) and span.start < span.end
 
   @report(kind, span)
   @closers.add(closer)
@@ -351,7 +351,7 @@ fn Reader.drop_next(edit self, kind: RepairKind) {
 }
 
 fn Reader.drop_operators(edit self, operators: [Token]) {
-  proved require every token in operators { token.span.fits(@text) }
+  proved require every token in operators { @tokens.has(token) }
   claim @follows(old self) and @at == old @at and @highlights == old @highlights
   claim every byte in 0..@text.size {
     drops_at(@repairs, byte) == drops_at(old @repairs, byte) + tokens_at(operators, byte)
@@ -368,7 +368,7 @@ fn Reader.drop_operators(edit self, operators: [Token]) {
 }
 
 fn Reader.report(edit self, kind: RepairKind, span: Span) {
-  proved require span.fits(@text)
+  proved require span.fits(@text) and span.start < span.end
 
   @repairs.push(Repair { kind, span })
 }
