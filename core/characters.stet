@@ -22,11 +22,33 @@ pub spec fn is_quote_at(text: [u8], at: Int) -> Bool {
   point_at(text, at) is 0x22 | 0x201c | 0x201d | 0x201e
 }
 
+pub spec fn is_delimiter_at(text: [u8], at: Int) -> Bool {
+  is_space_at(text, at) or is_quote_at(text, at) or point_at(text, at) is 0x28 | 0x29
+}
+
 // Whether the text has nothing to search for, because it's all quote marks and whitespace.
 pub spec fn is_hollow(text: [u8]) -> Bool {
   every at in 0..text.size {
     if is_visible_at(text, at) { is_quote_at(text, at) }
   }
+}
+
+pub type Quoting = outside | inside | after_backslash
+
+// Whether a quote is still open at the end of the text. Every quote mark opens or closes one,
+// unless it's escaped, whatever kind of term it's in.
+pub spec fn ends_in_quote(text: [u8], state: Quoting) -> Bool {
+  decreases text.size
+
+  if point_at(text, 0) < 0 { return state != :outside }
+  next: Quoting = match state {
+    :outside => if is_quote_at(text, 0) { :inside } else { :outside }
+    :inside if text[0] == '\\' => :after_backslash
+    :inside => if is_quote_at(text, 0) { :outside } else { :inside }
+    :after_backslash => :inside
+  }
+
+  ends_in_quote(text[utf8_width(text[0])..], next)
 }
 
 // Whether a byte that's been put to `count` uses has just one. Whitespace may have none.

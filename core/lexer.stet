@@ -1,6 +1,10 @@
 // Splits the text in the box into tokens. This step knows nothing of the declared fields.
+part proofs/lexer
+
 import unicode
-import ./characters { is_hollow, is_visible_at }
+import ./characters {
+  Quoting, ends_in_quote, is_delimiter_at, is_hollow, is_quote_at, is_visible_at,
+}
 import ./quotes { Quoted, is_quote, read_quoted }
 import ./span { Span }
 
@@ -52,12 +56,25 @@ pub fn tokenize(typed: Str) -> List<Token> {
     }
   }
 
+  // A token has a closer only if it's the one that leaves a quote open.
+  claim ends_in_quote(typed, :outside)
+    == (result.last() is some(last) and not last.closer.is_empty())
+  claim every index in 0..result.size - 1 { result[index].closer.is_empty() }
+
   // Trimming first keeps trailing whitespace out of a quote that's never closed.
   (text, _) = unicode.split_suffix_where(typed, c => c.is_space())
   prove every trimmed in text.size..typed.size { not is_visible_at(typed, trimmed) }
+  proof spaces_change_no_quote(typed, text.size, :outside)
   var tokens = List<Token>(), at: Size = 0, follows_dash = false
   while at < text.size {
     invariant are_in_order(tokens, typed) and every token in tokens { token.span.end <= at }
+    invariant every index in 0..tokens.size - 1 { tokens[index].closer.is_empty() }
+    invariant if tokens.last() is some(last) and not last.closer.is_empty() {
+      at == text.size and ends_in_quote(text, :outside)
+    } else {
+      ends_in_quote(text, :outside) == ends_in_quote(text.bytes[at..], :outside)
+    }
+
     decreases text.size - at
 
     rest = text[at..]
@@ -89,10 +106,23 @@ pub fn is_delimiter(c: Char) -> Bool { c.is_space() or is_quote(c) or c is '(' |
 // A token that hasn't been given its place yet.
 data Lexeme { kind: Kind, size: Size, closer: Text = "" }
 
+// Whether the lexeme has a closer just if it leaves a quote open, given the text that it starts.
+spec fn Lexeme.tracks_quotes(self, text: Str) -> Bool {
+  if @closer.is_empty() {
+    @size <= text.size
+      and ends_in_quote(text, :outside) == ends_in_quote(text.bytes[@size..], :outside)
+  } else {
+    @size == text.size
+      and ends_in_quote(text, :outside)
+      and @kind is :word | :phrase | :empty_phrase
+  }
+}
+
 fn first_lexeme(text: Str, follows_dash: Bool) -> Lexeme {
   claim result.size <= text.size and text.is_boundary(result.size)
   claim if first_char(text) is some(c) and not c.is_space() { result.size > 0 }
   claim result.kind.allows(text.bytes[..result.size])
+  claim result.tracks_quotes(text)
 
   if text.starts_with("(") { return Lexeme { kind: :open_bracket, size: 1 } }
   if text.starts_with(")") { return Lexeme { kind: :close_bracket, size: 1 } }
@@ -132,6 +162,7 @@ fn awaits_value(bare: Str) -> Bool {
 fn through_range_end(text: Str, take word: Lexeme) -> Lexeme {
   require word.size <= text.size and text.is_boundary(word.size)
   claim word.size <= result.size <= text.size and text.is_boundary(result.size)
+  claim if (old word).tracks_quotes(text) { result.tracks_quotes(text) }
 
   rest = text[word.size..]
   if not rest.starts_with("..") { return word }
@@ -145,9 +176,21 @@ fn through_range_end(text: Str, take word: Lexeme) -> Lexeme {
 // Returns how many bytes come before the first delimiter.
 fn bare_size(text: Str) -> Size {
   claim result <= text.size and text.is_boundary(result)
-  claim if first_char(text) is some(c) and not is_delimiter(c) { result > 0 }
+  claim result == text.size or is_delimiter_at(text, result)
+  claim every at in 0..result { not is_delimiter_at(text, at) }
+  claim ends_in_quote(text, :outside) == ends_in_quote(text.bytes[result..], :outside) by {
+    skips_unquoted(text, result)
+  }
 
-  unicode.split_prefix_where(text, c => not is_delimiter(c)).0.size
+  var size: Size = 0
+  while first_char(text[size..]) is some(c) and not is_delimiter(c) {
+    invariant every at in 0..size { not is_delimiter_at(text, at) }
+    decreases text.size - size
+
+    size += c.utf8_size()
+  }
+
+  size
 }
 
 fn first_char(text: Str) -> Char? {

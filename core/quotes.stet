@@ -1,6 +1,6 @@
 // Quoted text. Any quote mark closes any other, since phones and word processors curl them as they
 // see fit. Inside, a backslash makes a quote mark or another backslash literal.
-import ./characters { is_hollow, is_visible_at, is_quote_at }
+import ./characters { ends_in_quote, is_hollow, is_visible_at, is_quote_at }
 
 pub fn is_quote(c: Char) -> Bool { c is '"' | '“' | '”' | '„' }
 
@@ -22,6 +22,15 @@ pub fn read_quoted(text: Str) -> Quoted? {
     0 < quoted.size <= text.size and text.is_boundary(quoted.size)
   }
 
+  claim (result is not none) == is_quote_at(text, 0)
+  claim if result is some(quoted) {
+    if quoted.closer.is_empty() {
+      ends_in_quote(text, :outside) == ends_in_quote(text.bytes[quoted.size..], :outside)
+    } else {
+      ends_in_quote(text, :outside) and quoted.size == text.size
+    }
+  }
+
   // What was quoted can't pass for whitespace.
   claim if result is some(quoted) and quoted.content.chars.all(c => c.is_space()) {
     is_hollow(text.bytes[..quoted.size])
@@ -33,6 +42,8 @@ pub fn read_quoted(text: Str) -> Quoted? {
   var content = "", is_escaped = false
   while rest.next_char() is some(c) {
     invariant rest == text.bytes[text.size - rest.size..]
+    invariant ends_in_quote(text, :outside)
+      == ends_in_quote(rest, if is_escaped { :after_backslash } else { :inside })
     invariant if not is_escaped and content.chars.all(each => each.is_space()) {
       every at in 0..text.size - rest.size {
         if is_visible_at(text, at) { is_quote_at(text, at) }
