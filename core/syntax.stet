@@ -3,6 +3,10 @@
 part proofs/syntax
 
 import ./characters { is_used_once, is_visible_at }
+import ./grammar {
+  are_balanced, depth_at, ends_operand, fault_at, is_at_edge, is_never_closed, is_reported,
+  is_well_formed, kind_at, starts_operand,
+}
 import ./highlight { Highlight, Style, colors_at }
 import ./lexer { Kind, Token, are_in_order, tokenize }
 import ./repair { Repair, RepairKind, drops_at }
@@ -100,6 +104,12 @@ pub fn outline(text: Str, max_nesting: Nesting) -> Outline {
     )
   }
 
+  claim every index, token in tokenize(text) {
+    is_reported(token, fault_at(tokenize(text), index, max_nesting), result.repairs)
+  }
+
+  claim result.repairs.is_empty() == is_well_formed(tokenize(text), max_nesting)
+
   tokens = tokenize(text)
   var reader = Reader { text, tokens, max_nesting }
   root = reader.read_sequence(depth: 0)
@@ -128,14 +138,20 @@ type Reader {
 // Reads operands and the operators between them, up to the end of the text or of the group.
 // `depth` counts the groups that are open.
 fn Reader.read_sequence(edit self, depth: Nesting) -> Node? {
+  proved require @is_at_depth(depth) and kind_at(@tokens, @at - 1) is none | some(:open_bracket)
   decreases (nesting_ceiling - depth, 2)
   claim @tokens.get(@at) is none or (depth > 0 and @tokens[@at].kind == :close_bracket)
   claim @follows(old self)
   claim if result is some(node) { @has_read(node, old @at) }
   claim @has_kept(result, old @at)
   claim @has_used_all(old self, result)
+  claim @has_reported(old @at)
+  claim if @is_faultless() {
+    @repairs == old @repairs and (result is not none or @at == old @at)
+  }
 
   var alternatives = List<Node>(), operands = List<Node>(), operators = List<Token>()
+  spec var operand_end = @at
   while @tokens.get(@at) is some(token) {
     invariant @follows(old self)
     invariant every node in alternatives { @has_read(node, old @at) }
@@ -163,6 +179,19 @@ fn Reader.read_sequence(edit self, depth: Nesting) -> Node? {
       every later in operands { earlier.span.end <= later.span.start }
     }
 
+    invariant are_balanced(@tokens, old @at, @at) and old @at <= operand_end <= @at
+    invariant @are_waiting(operators, operand_end, depth)
+    invariant operands.is_empty() or (old @at < operand_end and ends_operand(@tokens, operand_end))
+    invariant every index in old @at..@at {
+      @is_settled(index) or (operand_end <= index and @is_joiner(index, depth))
+    }
+
+    invariant if @is_faultless() {
+      @repairs == old @repairs
+        and operators.size == @at - operand_end <= 1
+        and (not operands.is_empty() or @at == old @at)
+    }
+
     decreases @tokens.size - @at
 
     match token.kind {
@@ -174,14 +203,27 @@ fn Reader.read_sequence(edit self, depth: Nesting) -> Node? {
         @at += 1
       }
       :not_operator | :word | :phrase | :empty_phrase | :open_bracket => {
+        proof if not operands.is_empty() {
+          chosen_is_faultless(self, operators, old @at, operand_end, depth)
+        }
+
         // allow(deep-input): each group adds one to `depth`, which stops at `max_nesting`.
         operand = @read_operand(depth) else continue
+        prove every index in old @at..@at {
+          @is_settled(index)
+            or (@is_joiner(index, depth)
+              and operators.has(@tokens[index])
+              and (operands.is_empty() or not is_chosen(@tokens[index], operators)))
+        }
+
         if operands.is_empty() {
           @drop_operators(operators)
         } else if @choose_joiner(operators) == :any {
           if joined(:all, replace(edit operands, [])) is some(node) { alternatives.push(node) }
         }
 
+        prove every index in old @at..@at { @is_settled(index) }
+        spec operand_end = @at
         operators.clear()
         operands.push(operand)
       }
@@ -205,6 +247,12 @@ fn Reader.choose_joiner(edit self, operators: [Token]) -> Joiner {
         + tokens_at(operators, byte)
   }
 
+  claim if are_in_order(operators, @text) {
+    every token in operators { @is_dangling(token) or is_chosen(token, operators) }
+  }
+
+  claim if operators.size <= 1 { @repairs == old @repairs }
+
   if operators.is_empty() { return :all }
 
   first_or = operators.find_where(token => token.kind == :or_operator)
@@ -218,16 +266,25 @@ fn Reader.choose_joiner(edit self, operators: [Token]) -> Joiner {
 // Reads a term or a group, with the NOTs in front of it. They only ever apply to what comes right
 // after them, so they're dropped if that's missing or empty.
 fn Reader.read_operand(edit self, depth: Nesting) -> Node? {
+  proved require @is_at_depth(depth)
   decreases (nesting_ceiling - depth, 1)
+  claim result is none or ends_operand(@tokens, @at)
+  claim every index in old @at..@at { not @is_joiner(index, depth) }
   claim @follows(old self)
   claim if result is some(node) { @has_read(node, old @at) }
   claim @has_kept(result, old @at)
   claim @has_used_all(old self, result)
+  claim @has_reported(old @at)
   claim if @tokens.get(old @at) is some(first) and starts_operand(first.kind) { @at > old @at }
+  claim if @is_faultless() and starts_operand(kind_at(@tokens, old @at)) {
+    result is not none and @repairs == old @repairs
+  }
 
   start = @at
   while @tokens.get(@at) is some(token) and token.kind == :not_operator {
     invariant @follows(old self) and @highlights == old @highlights and @repairs == old @repairs
+    invariant every index in start..@at { @tokens[index].kind == :not_operator }
+    invariant every index in start..@at + 1 { depth_at(@tokens, index) == depth_at(@tokens, start) }
     invariant every byte in 0..@text.size {
       @has_used(old self, byte, tokens_at(@tokens[start..@at], byte))
     }
@@ -259,15 +316,23 @@ fn Reader.read_operand(edit self, depth: Nesting) -> Node? {
 }
 
 fn Reader.read_term_or_group(edit self, depth: Nesting) -> Node? {
+  proved require @is_at_depth(depth) and kind_at(@tokens, @at) != :not_operator
   decreases (nesting_ceiling - depth, 0)
+  claim result is none or (ends_operand(@tokens, @at) and starts_operand(kind_at(@tokens, old @at)))
+  claim every index in old @at..@at { not @is_joiner(index, depth) }
   claim @follows(old self)
   claim if result is some(node) { @has_read(node, old @at) }
   claim @has_kept(result, old @at)
   claim @has_used_all(old self, result)
+  claim @has_reported(old @at)
   claim if @tokens.get(old @at) is some(first)
       and starts_operand(first.kind)
       and first.kind != :not_operator {
     @at > old @at
+  }
+
+  claim if @is_faultless() and starts_operand(kind_at(@tokens, old @at)) {
+    result is not none and @repairs == old @repairs
   }
 
   token = try @tokens.get(@at)
@@ -289,11 +354,17 @@ fn Reader.read_term_or_group(edit self, depth: Nesting) -> Node? {
 
 fn Reader.read_group(edit self, depth: Nesting) -> Node? {
   require depth > 0 and @tokens.get(@at)?.kind == :open_bracket
+  proved require @is_at_depth(depth - 1) and depth <= @max_nesting
   decreases (nesting_ceiling - depth, 3)
+  claim ends_operand(@tokens, @at)
+  claim every index in old @at..@at { not @is_joiner(index, depth - 1) }
   claim @follows(old self) and @at > old @at
   claim if result is some(node) { @has_read(node, old @at) }
   claim @has_kept(result, old @at)
   claim @has_used_all(old self, result)
+  claim @has_reported(old @at)
+
+  claim if @is_faultless() { result is not none and @repairs == old @repairs }
 
   opener = @tokens[@at].span
   earlier_repairs = @repairs.size
@@ -319,13 +390,27 @@ fn Reader.read_group(edit self, depth: Nesting) -> Node? {
 
 fn Reader.skip_deep_group(edit self) -> Node {
   require @at < @tokens.size
+  proved require @tokens[@at].kind == :open_bracket
+  claim ends_operand(@tokens, @at)
+  claim every index in old @at + 1..@at { depth_at(@tokens, index) > depth_at(@tokens, old @at) }
   claim @follows(old self) and @has_read(result, old @at) and @has_kept(result, old @at)
   claim @has_used_all(old self, result)
+  claim @has_reported(old @at)
 
   opener = @tokens[@at].span
   @at += 1
   var unclosed = 1
   while unclosed > 0 and @tokens.get(@at) is some(token) {
+    invariant @follows(old self)
+      and @repairs == old @repairs
+      and @highlights == old @highlights
+      and @at > old @at
+    invariant unclosed >= 0 and depth_at(@tokens, @at) == depth_at(@tokens, old @at) + unclosed
+    invariant unclosed > 0 or @tokens[@at - 1].kind == :close_bracket
+    invariant every index in old @at + 1..@at {
+      depth_at(@tokens, index) > depth_at(@tokens, old @at)
+    }
+
     if token.kind == :open_bracket { unclosed += 1 }
     if token.kind == :close_bracket { unclosed -= 1 }
     @at += 1
@@ -357,7 +442,12 @@ fn Reader.drop_operators(edit self, operators: [Token]) {
     drops_at(@repairs, byte) == drops_at(old @repairs, byte) + tokens_at(operators, byte)
   }
 
+  claim every token in operators { @is_dangling(token) }
+  claim @repairs.size == old @repairs.size + operators.size
+
   for index, token in operators {
+    invariant @repairs.size == old @repairs.size + index
+    invariant every done in operators[..index] { @is_dangling(done) }
     invariant @follows(old self) and @at == old @at and @highlights == old @highlights
     invariant every byte in 0..@text.size {
       drops_at(@repairs, byte) == drops_at(old @repairs, byte) + tokens_at(operators[..index], byte)

@@ -49,15 +49,95 @@ spec fn Reader.has_used_all(self, earlier: Reader, node: Node?) -> Bool {
 
 spec fn tokens_at(tokens: [Token], byte: Int) -> Int { tokens.count(token => token.span.has(byte)) }
 
-spec fn starts_operand(kind: Kind) -> Bool {
-  kind is :not_operator | :word | :phrase | :empty_phrase | :open_bracket
-}
-
 // Whether only whitespace lies before each token, and after the last.
 spec fn are_complete(tokens: [Token], text: Str) -> Bool {
   every byte in 0..text.size {
     if is_visible_at(text, byte) {
       any token in tokens { token.span.has(byte) }
+    }
+  }
+}
+
+// Whether this many groups are open, unless there's nothing left to read.
+spec fn Reader.is_at_depth(self, depth: Int) -> Bool {
+  @at == @tokens.size or depth_at(@tokens, @at) == depth
+}
+
+spec fn Reader.is_settled(self, index: Int) -> Bool {
+  0 <= index < @tokens.size
+    and is_reported(@tokens[index], fault_at(@tokens, index, @max_nesting), @repairs)
+}
+
+// Whether every fault has been reported, from the token at `first` on.
+spec fn Reader.has_reported(self, first: Int) -> Bool {
+  are_balanced(@tokens, first, @at) and every index in first..@at { @is_settled(index) }
+}
+
+spec fn Reader.is_faultless(self) -> Bool { is_well_formed(@tokens, @max_nesting) }
+
+spec fn Reader.is_dangling(self, token: Token) -> Bool {
+  any repair in @repairs {
+    repair.kind == :dangling_operator and repair.span == token.span
+  }
+}
+
+// Whether `operators` are the ANDs and ORs that have been read from the token at `first` on,
+// outside any group that was opened since.
+spec fn Reader.are_waiting(self, operators: [Token], first: Int, depth: Int) -> Bool {
+  0 <= first
+    and are_in_order(operators, @text)
+    and (every operator in operators {
+      any index in first..@at { @tokens[index] == operator and @is_joiner(index, depth) }
+    })
+    and every index in first..@at {
+      if @is_joiner(index, depth) { operators.has(@tokens[index]) }
+    }
+}
+
+spec fn Reader.is_joiner(self, index: Int, depth: Int) -> Bool {
+  kind_at(@tokens, index) is some(:and_operator | :or_operator)
+    and depth_at(@tokens, index) == depth
+}
+
+// Whether an operator is the one to keep, of several that stand between two operands.
+spec fn is_chosen(operator: Token, operators: [Token]) -> Bool {
+  every other in operators {
+    if other.kind == :or_operator {
+      operator.kind == :or_operator and operator.span.start <= other.span.start
+    } else {
+      operator.kind == :or_operator or operator.span.start <= other.span.start
+    }
+  }
+}
+
+// The operator that's kept between two operands isn't at fault.
+proof fn chosen_is_faultless(
+  reader: Reader,
+  operators: [Token],
+  start: Int,
+  operand_end: Int,
+  depth: Int,
+) {
+  spec tokens = reader.tokens
+
+  require 0 <= start < operand_end <= reader.at and starts_operand(kind_at(tokens, reader.at))
+  require depth_at(tokens, start) == depth and are_balanced(tokens, start, reader.at)
+  require ends_operand(tokens, operand_end) and reader.are_waiting(operators, operand_end, depth)
+
+  claim every index in operand_end..reader.at {
+    if reader.is_joiner(index, depth) and is_chosen(tokens[index], operators) {
+      fault_at(tokens, index, reader.max_nesting) is none
+    }
+  } by {
+    prove depth_at(tokens, index - 1) >= depth and depth_at(tokens, index + 1) == depth
+    prove index + 1 == reader.at or depth_at(tokens, index + 2) >= depth
+    prove not is_at_edge(tokens, index)
+    prove if kind_at(tokens, index - 1) is some(:and_operator | :or_operator) {
+      reader.is_joiner(index - 1, depth) and operators.has(tokens[index - 1])
+    }
+
+    prove if kind_at(tokens, index + 1) == :or_operator {
+      reader.is_joiner(index + 1, depth) and operators.has(tokens[index + 1])
     }
   }
 }
