@@ -6,6 +6,10 @@ pub data Repair { kind: RepairKind, span: Span }
 // Whether the repair points at some of the text.
 pub spec fn Repair.fits(self, text: Str) -> Bool { @span.fits(text) and @span.start < @span.end }
 
+pub spec fn Repair.is_about_value(self) -> Bool {
+  @kind is :missing_value | :unreadable_value | :reversed_range
+}
+
 // `is_dropped` says that the query leaves out everything in the repair's span. The span of an
 // unclosed quote is its whole term, and that of an unclosed bracket is just the bracket.
 pub table RepairKind | is_dropped: Bool | message: Str {

@@ -2,6 +2,7 @@
 import ./characters { is_used_once }
 import ./edits
 import ./fields { Fields }
+import ./grammar { depth_at, fault_at, is_reported, is_well_formed }
 import ./highlight { Highlight, Style, colors_at }
 import ./lexer { Token, tokenize }
 import ./query { Query, Term }
@@ -87,22 +88,77 @@ pub fn Search.without_term(self, index: Int) -> Text? {
 }
 
 pub fn parse<V: Owned + Copy>(fields: Fields<V>, max_nesting: Nesting, text: Str) -> Search<V> {
+  spec tokens = tokenize(text)
+
   claim has_declared_fields(result.query, fields)
 
   // Whatever has to be repaired, no word, phrase or filter is lost.
-  claim every token in tokenize(text) {
-    if token.is_term() { has_term_at(result.terms, token.span) }
+  claim every index, token in tokens {
+    if token.is_term() {
+      has_term(
+        result.terms,
+        result.repairs,
+        fields,
+        text,
+        token,
+        depth_at(tokens, index) > max_nesting,
+      )
+    }
+  }
+
+  // Every fault is reported where it is. A search with none can only have had a value repaired.
+  claim every index, token in tokens {
+    is_reported(token, fault_at(tokens, index, max_nesting), result.repairs)
+  }
+
+  claim if is_well_formed(tokens, max_nesting) {
+    every repair in result.repairs { repair.is_about_value() }
   }
 
   Outline { root, repairs, highlights, .. } = outline(text, max_nesting)
   var builder = Builder<V> { fields, text, repairs, highlights }
   whole = Span { start: 0, end: text.size }
   query = if root is some(node) { builder.visit(node, whole, false) } else { :everything }
+  prove every index, token in tokens {
+    if token.is_term() {
+      builder.has_term(token, depth_at(tokens, index) > max_nesting)
+    }
+  }
+
   builder.finish(query)
 }
 
-spec fn has_term_at<V: Owned>(terms: [PlacedTerm<V>], span: Span) -> Bool {
-  any placed in terms { placed.span.holds(span) }
+// Whether a token has its own entry in `terms`, with what `read_term` makes of it, and any repair
+// that this took is reported. A token that's too deep may just lie inside an entry.
+spec fn has_term<V: Owned + Copy>(
+  terms: [PlacedTerm<V>],
+  repairs: [Repair],
+  fields: Fields<V>,
+  text: Str,
+  token: Token,
+  is_too_deep: Bool,
+) -> Bool {
+  any placed in terms {
+    (is_too_deep and placed.span.holds(token.span))
+      or (placed.span == token.span and is_read_as(placed.term, repairs, fields, text, token))
+  }
+}
+
+spec fn is_read_as<V: Owned + Copy>(
+  term: Term<V>,
+  repairs: [Repair],
+  fields: Fields<V>,
+  text: Str,
+  token: Token,
+) -> Bool {
+  if not (token.span.fits(text)
+      and read_term(fields, token.span.of(text), token.closer) returns _) {
+    return false
+  }
+
+  reading = read_term(fields, token.span.of(text), token.closer)
+  identical(term, reading.term)
+    and if reading.repair is some(kind) { repairs.has(Repair { kind, span: token.span }) }
 }
 
 // Whether every filter in the query is on a field that was declared.
@@ -126,10 +182,25 @@ type Builder<V: Owned> {
   claim every repair in @repairs { repair.span.fits(@text) }
   claim every highlight in @highlights { highlight.span.fits(@text) }
 
+spec fn Builder.has_term<V: Owned + Copy>(self, token: Token, is_too_deep: Bool) -> Bool {
+  has_term(@terms, @repairs, @fields, @text, token, is_too_deep)
+}
+
+// Whether the builder has the repairs that it had, and any new ones are about values.
+spec fn Builder.keeps_repairs(self, earlier: [Repair]) -> Bool {
+  earlier.is_prefix_of(@repairs)
+    and every index in earlier.size..@repairs.size { @repairs[index].is_about_value() }
+}
+
 fn Builder.finish(take self, take query: Query<V>) -> Search<V> {
   proved require every byte in 0..@text.size {
     is_used_once(@text, byte, colors_at(@highlights, byte) + drops_at(@repairs, byte))
   }
+
+  claim identical(result.terms, old @terms) and identical(result.query, old query)
+  claim result.text == old @text
+  claim every repair in old @repairs { result.repairs.has(repair) }
+  claim every repair in result.repairs { (old @repairs).has(repair) }
 
   var repairs = take @repairs, highlights = take @highlights
   spec kept = highlights
@@ -159,8 +230,13 @@ fn Builder.visit<V: Owned + Copy>(
   proved require every placed in @terms { placed.is_before(node.span, cut) }
   claim @text == old @text and identical(@fields, old @fields)
   claim has_declared_fields(result, @fields)
-  claim every span: Span {
-    if has_term_at(old @terms, span) or node.keeps(span) { has_term_at(@terms, span) }
+  claim @keeps_repairs(old @repairs)
+  claim every token: Token {
+    every is_too_deep: Bool {
+      if (old self).has_term(token, is_too_deep) or node.keeps(token, is_too_deep) {
+        @has_term(token, is_too_deep)
+      }
+    }
   }
 
   claim every placed in @terms {
@@ -182,9 +258,13 @@ fn Builder.visit<V: Owned + Copy>(
     :branch(joiner, children) => {
       var parts = List<Query<V>>()
       for index, child in children {
-        invariant every span: Span {
-          if has_term_at(old @terms, span) or any done in 0..index { children[done].keeps(span) } {
-            has_term_at(@terms, span)
+        invariant @keeps_repairs(old @repairs)
+        invariant every token: Token {
+          every is_too_deep: Bool {
+            if (old self).has_term(token, is_too_deep)
+                or any done in 0..index { children[done].keeps(token, is_too_deep) } {
+              @has_term(token, is_too_deep)
+            }
           }
         }
 
@@ -215,6 +295,7 @@ fn Builder.visit<V: Owned + Copy>(
 
 fn Builder.read_leaf<V: Owned + Copy>(edit self, token: Token) -> Term<V> {
   proved require token.span.fits(@text)
+  claim is_read_as(result, @repairs, @fields, @text, token) and @keeps_repairs(old @repairs)
   claim every byte in 0..@text.size {
     colors_at(@highlights, byte) == colors_at(old @highlights, byte) + Int(token.span.has(byte))
       and drops_at(@repairs, byte) == drops_at(old @repairs, byte)

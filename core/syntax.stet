@@ -36,12 +36,13 @@ pub spec fn Node.is_sound(self, text: Str) -> Bool {
   }
 }
 
-// Whether a term's span is one of the tree's leaves, or is inside a group that's searched as text.
-pub spec fn Node.keeps(self, term: Span) -> Bool {
+// Whether a term is one of the tree's leaves. One that's too deep may be inside a group that's
+// searched as text instead.
+pub spec fn Node.keeps(self, term: Token, is_too_deep: Bool) -> Bool {
   match @shape {
-    :leaf(token) => token.span == term
-    :deep_group(span) => span.holds(term)
-    :branch(_, children) => any child in children { child.keeps(term) }
+    :leaf(token) => token == term
+    :deep_group(span) => is_too_deep and span.holds(term.span)
+    :branch(_, children) => any child in children { child.keeps(term, is_too_deep) }
   }
 }
 
@@ -86,8 +87,10 @@ pub type Nesting = Int where 0 <= it <= nesting_ceiling
 pub fn outline(text: Str, max_nesting: Nesting) -> Outline {
   claim terminates
   claim if result.root is some(root) { root.is_sound(text) }
-  claim every token in tokenize(text) {
-    if token.is_term() { result.root is some(root) and root.keeps(token.span) }
+  claim every index, token in tokenize(text) {
+    if token.is_term() {
+      result.root is some(root) and root.keeps(token, depth_at(tokenize(text), index) > max_nesting)
+    }
   }
 
   claim every repair in result.repairs { repair.fits(text) }
@@ -157,9 +160,8 @@ fn Reader.read_sequence(edit self, depth: Nesting) -> Node? {
     invariant every node in alternatives { @has_read(node, old @at) }
     invariant every node in operands { @has_read(node, old @at) }
     invariant every at in old @at..@at {
-      spec span = @tokens[at].span
       if @tokens[at].is_term() {
-        (any node in alternatives { node.keeps(span) }) or any node in operands { node.keeps(span) }
+        (any node in alternatives { @is_in(node, at) }) or any node in operands { @is_in(node, at) }
       }
     }
 
@@ -390,7 +392,7 @@ fn Reader.read_group(edit self, depth: Nesting) -> Node? {
 
 fn Reader.skip_deep_group(edit self) -> Node {
   require @at < @tokens.size
-  proved require @tokens[@at].kind == :open_bracket
+  proved require @tokens[@at].kind == :open_bracket and depth_at(@tokens, @at) >= @max_nesting
   claim ends_operand(@tokens, @at)
   claim every index in old @at + 1..@at { depth_at(@tokens, index) > depth_at(@tokens, old @at) }
   claim @follows(old self) and @has_read(result, old @at) and @has_kept(result, old @at)
@@ -471,8 +473,12 @@ fn Reader.color(edit self, style: Style, span: Span) {
 
 // Returns a branch over the nodes, unless there are too few to need one.
 fn joined(joiner: Joiner, take nodes: List<Node>) -> Node? {
-  claim every term: Span {
-    if any node in old nodes { node.keeps(term) } { result is some(whole) and whole.keeps(term) }
+  claim every term: Token {
+    every is_too_deep: Bool {
+      if any node in old nodes { node.keeps(term, is_too_deep) } {
+        result is some(whole) and whole.keeps(term, is_too_deep)
+      }
+    }
   }
 
   claim every byte: Int {

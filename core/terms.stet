@@ -1,5 +1,5 @@
 // Works out what one term means, and how to spell a filter.
-import ./fields { Fields, is_same_name }
+import ./fields { Field, Fields, is_same_name }
 import ./lexer { is_delimiter }
 import ./query { Condition, Term }
 import ./quotes { is_quote, quote, read_quoted }
@@ -27,13 +27,32 @@ pub fn read_term<V: Owned + Copy>(fields: Fields<V>, typed: Str, closer: Str) ->
     result.term is :filter(_, _) or result.repair is some(:missing_value | :unreadable_value)
   }
 
+  // A filter asks for just what its field's reader made of the values, unless a repair says that
+  // the ends of a range were swapped.
+  claim if result.term is :filter(_, condition) {
+    fields.named(typed_name) is some(field)
+      and typed.cut(':').1 is some(values)
+      and written_condition(field, values + closer)
+          .convert(value => read_value(value, field.reader))
+        is some(as_typed)
+      and if as_typed is :between(low, high)
+          and field.is_less is some(is_less)
+          and is_less(high, low) {
+            identical(condition, :between(high, low)) and result.repair == :reversed_range
+          } else {
+            identical(condition, as_typed) and result.repair is none
+          }
+  }
+
+  claim result.repair is none | some(:missing_value | :unreadable_value | :reversed_range)
+
   spelling = typed + closer
   if read_quoted(spelling) is some(quoted) { return Reading { term: :phrase(quoted.content) } }
 
   (name, after_colon) = typed.cut(':')
   rest = (after_colon else return as_text<V>(spelling, none)) + closer
   field = fields.named(name) else return as_text<V>(spelling, none)
-  written: Condition<Text> = if field.is_less is none { :equals(rest) } else { split_range(rest) }
+  written = written_condition(field, rest)
   if lacks_value(written) { return as_text<V>(spelling, :missing_value) }
 
   condition = written.convert(value => read_value(value, field.reader))
@@ -44,6 +63,10 @@ pub fn read_term<V: Owned + Copy>(fields: Fields<V>, typed: Str, closer: Str) ->
   }
 
   Reading { term: :filter(field.name, condition) }
+}
+
+fn written_condition<V: Owned>(field: Field<V>, typed: Str) -> Condition<Text> {
+  if field.is_less is none { :equals(typed) } else { split_range(typed) }
 }
 
 // Finds the comparison or range in what follows a field's colon. Its values are still as typed.

@@ -12,8 +12,12 @@ spec fn Reader.has_read(self, node: Node, first: Int) -> Bool {
 // Whether a node has every term that has been read, from the token at `first` on.
 spec fn Reader.has_kept(self, node: Node?, first: Int) -> Bool {
   0 <= first and every at in first..@at {
-    if @tokens[at].is_term() { node is some(kept) and kept.keeps(@tokens[at].span) }
+    if @tokens[at].is_term() { node is some(kept) and @is_in(kept, at) }
   }
+}
+
+spec fn Reader.is_in(self, node: Node, index: Int) -> Bool {
+  0 <= index < @tokens.size and node.keeps(@tokens[index], depth_at(@tokens, index) > @max_nesting)
 }
 
 // Whether the reader has the same input as it had, hasn't gone back in it, and still has the
