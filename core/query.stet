@@ -23,6 +23,16 @@ pub type Condition<V: Owned> =
   | at_least(V)
   | between(low: V, high: V)  // This includes both ends.
 
+// Returns the query's terms from left to right, each with whether it's excluded.
+pub spec fn listed_terms<V: Owned + Copy>(query: Query<V>, is_excluded: Bool) -> [(Term<V>, Bool)] {
+  match query {
+    :everything => []
+    :term(term) => [(term, is_excluded)]
+    :all_of(parts) | :any_of(parts) => parts.flat_map(part => listed_terms(part, is_excluded))
+    :excluding(inner) => listed_terms(inner, not is_excluded)
+  }
+}
+
 // Whether an item's value meets the condition, in the order that `is_less` gives.
 pub fn Condition.accepts<V: Owned + Equal>(self, value: V, is_less: fn(V, V) -> Bool) -> Bool {
   match self {

@@ -5,7 +5,7 @@ import ./fields { Fields }
 import ./grammar { depth_at, fault_at, is_reported, is_well_formed }
 import ./highlight { Highlight, Style, colors_at }
 import ./lexer { Token, tokenize }
-import ./query { Query, Term }
+import ./query { Query, Term, listed_terms }
 import ./repair { Repair, drops_at }
 import ./span { Span }
 import ./syntax { Joiner, Nesting, Node, Outline, outline }
@@ -91,6 +91,7 @@ pub fn parse<V: Owned + Copy>(fields: Fields<V>, max_nesting: Nesting, text: Str
   spec tokens = tokenize(text)
 
   claim has_declared_fields(result.query, fields)
+  claim identical(listed_terms(result.query, false), entries(result.terms))
 
   // Whatever has to be repaired, no word, phrase or filter is lost.
   claim every index, token in tokens {
@@ -159,6 +160,10 @@ spec fn is_read_as<V: Owned + Copy>(
   reading = read_term(fields, token.span.of(text), token.closer)
   identical(term, reading.term)
     and if reading.repair is some(kind) { repairs.has(Repair { kind, span: token.span }) }
+}
+
+spec fn entries<V: Owned + Copy>(terms: [PlacedTerm<V>]) -> [(Term<V>, Bool)] {
+  terms.map(placed => (placed.term, placed.is_excluded))
 }
 
 // Whether every filter in the query is on a field that was declared.
@@ -230,6 +235,7 @@ fn Builder.visit<V: Owned + Copy>(
   proved require every placed in @terms { placed.is_before(node.span, cut) }
   claim @text == old @text and identical(@fields, old @fields)
   claim has_declared_fields(result, @fields)
+  claim identical(entries(@terms), entries(old @terms) + listed_terms(result, is_in_exclusion))
   claim @keeps_repairs(old @repairs)
   claim every token: Token {
     every is_too_deep: Bool {
@@ -259,6 +265,10 @@ fn Builder.visit<V: Owned + Copy>(
       var parts = List<Query<V>>()
       for index, child in children {
         invariant @keeps_repairs(old @repairs)
+        invariant identical(
+          entries(@terms),
+          entries(old @terms) + parts.flat_map(part => listed_terms(part, is_excluded)),
+        )
         invariant every token: Token {
           every is_too_deep: Bool {
             if (old self).has_term(token, is_too_deep)
