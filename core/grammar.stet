@@ -2,6 +2,7 @@
 // nothing with the parser that they judge.
 import ./lexer { Kind, Token }
 import ./repair { Repair, RepairKind }
+import ./span { Span }
 
 // Returns how many groups are open just before a token. A stray closing bracket closes none.
 pub spec fn depth_at(tokens: [Token], index: Int) -> Int {
@@ -83,4 +84,25 @@ pub spec fn are_balanced(tokens: [Token], first: Int, end: Int) -> Bool {
 // Whether an operand can stop just before a token. A group that's left open stops at the very end.
 pub spec fn ends_operand(tokens: [Token], end: Int) -> Bool {
   end == tokens.size or kind_at(tokens, end - 1) is some(:word | :phrase | :close_bracket)
+}
+
+// Returns how many tokens end at or before a byte.
+pub spec fn count_before(tokens: [Token], byte: Int) -> Int {
+  tokens.find_where(token => token.span.end > byte) else tokens.size
+}
+
+// Whether the text can be divided at a byte, without splitting a token or parting a NOT from what
+// follows it.
+pub spec fn is_seam(tokens: [Token], byte: Int) -> Bool {
+  next = count_before(tokens, byte)
+  next == tokens.size
+    or (byte <= tokens[next].span.start and kind_at(tokens, next - 1) != :not_operator)
+}
+
+// Whether a stretch of the text takes nothing that belongs to what's outside it: no part of a
+// token, no NOT or dash, and no bracket.
+pub spec fn is_detachable(tokens: [Token], span: Span) -> Bool {
+  is_seam(tokens, span.start)
+    and is_seam(tokens, span.end)
+    and are_balanced(tokens, count_before(tokens, span.start), count_before(tokens, span.end))
 }

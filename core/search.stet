@@ -2,7 +2,7 @@
 import ./characters { is_used_once }
 import ./edits
 import ./fields { Fields }
-import ./grammar { depth_at, fault_at, is_reported, is_well_formed }
+import ./grammar { depth_at, fault_at, is_detachable, is_reported, is_well_formed }
 import ./highlight { Highlight, Style, colors_at }
 import ./lexer { Token, tokenize }
 import ./query { Query, Term, listed_terms }
@@ -23,6 +23,7 @@ pub type Search<V: Owned> {
   claim are_removable(@terms, @text)
   claim every repair in @repairs { repair.span.fits(@text) }
   claim every highlight in @highlights { highlight.span.fits(@text) }
+  claim are_detachable(@terms, @text)
   claim @repairs.sorted((a, b) => a.span.start < b.span.start)
   claim @highlights.sorted((a, b) => a.span.start < b.span.start)
   claim every byte in 0..@text.size { is_used_once(@text, byte, colors_at(@highlights, byte)) }
@@ -48,6 +49,11 @@ spec fn are_removable<V: Owned>(terms: [PlacedTerm<V>], text: Str) -> Bool {
         terms[earlier].is_before(terms[later].span, terms[later].cut)
       }
     }
+}
+
+// Whether each term's cut is whole tokens, and takes no NOT or bracket from the rest of the search.
+spec fn are_detachable<V: Owned>(terms: [PlacedTerm<V>], text: Str) -> Bool {
+  tokenize(text) returns _ and every placed in terms { is_detachable(tokenize(text), placed.cut) }
 }
 
 // Whether this term comes before something else, and either can be cut without touching the other.
@@ -82,6 +88,9 @@ pub fn Search.without_term(self, index: Int) -> Text? {
       and (after == @text[..cut.start] + @text[cut.end..]
         or after == @text[..cut.start] + " " + @text[cut.end..])
   }
+
+  // It takes no part of a token, and no NOT, dash or bracket that applies to something else.
+  claim if result is not none { is_detachable(tokenize(@text), @terms[index].cut) }
 
   placed = try @terms.get(index)
   edits.without(@text, placed.cut)
@@ -183,7 +192,7 @@ type Builder<V: Owned> {
   repairs: List<Repair>,
   highlights: List<Highlight>,
 }
-  claim are_removable(@terms, @text)
+  claim are_removable(@terms, @text) and are_detachable(@terms, @text)
   claim every repair in @repairs { repair.span.fits(@text) }
   claim every highlight in @highlights { highlight.span.fits(@text) }
 
@@ -233,6 +242,7 @@ fn Builder.visit<V: Owned + Copy>(
 ) -> Query<V> {
   proved require node.is_sound(@text) and cut.fits(@text) and cut.holds(node.span)
   proved require every placed in @terms { placed.is_before(node.span, cut) }
+  proved require node.is_separable(tokenize(@text)) and is_detachable(tokenize(@text), cut)
   claim @text == old @text and identical(@fields, old @fields)
   claim has_declared_fields(result, @fields)
   claim identical(entries(@terms), entries(old @terms) + listed_terms(result, is_in_exclusion))
@@ -347,6 +357,7 @@ fn Builder.place<V: Owned + Copy>(
 ) -> Query<V> {
   proved require span.fits(@text) and cut.fits(@text) and cut.holds(span)
   proved require every placed in @terms { placed.is_before(span, cut) }
+  proved require is_detachable(tokenize(@text), cut)
 
   @terms.push(PlacedTerm { term, span, is_excluded, cut })
   :term(term)

@@ -4,8 +4,8 @@ part proofs/syntax
 
 import ./characters { is_used_once, is_visible_at }
 import ./grammar {
-  are_balanced, depth_at, ends_operand, fault_at, is_at_edge, is_never_closed, is_reported,
-  is_well_formed, kind_at, starts_operand,
+  are_balanced, count_before, depth_at, is_detachable, is_seam, ends_operand, fault_at, is_at_edge,
+  is_never_closed, is_reported, is_well_formed, kind_at, starts_operand,
 }
 import ./highlight { Highlight, Style, colors_at }
 import ./lexer { Kind, Token, are_in_order, tokenize }
@@ -61,6 +61,16 @@ pub spec fn terms_at(root: Node?, byte: Int) -> Int {
   if root is some(node) { node.terms_at(byte) } else { 0 }
 }
 
+// Whether each child of each branch can be cut out, along with what lies between it and a neighbor.
+pub spec fn Node.is_separable(self, tokens: [Token]) -> Bool {
+  :branch(_, children) = @shape else return true
+  (every child in children { child.is_separable(tokens) }) and every index in 1..children.size {
+    spec (left, right) = (children[index - 1].span, children[index].span)
+    is_detachable(tokens, Span { start: left.start, end: right.start })
+      and is_detachable(tokens, Span { start: left.end, end: right.end })
+  }
+}
+
 pub spec fn are_apart(nodes: [Node]) -> Bool {
   every later in 0..nodes.size {
     every earlier in 0..later { nodes[earlier].span.end <= nodes[later].span.start }
@@ -86,7 +96,7 @@ pub type Nesting = Int where 0 <= it <= nesting_ceiling
 
 pub fn outline(text: Str, max_nesting: Nesting) -> Outline {
   claim terminates
-  claim if result.root is some(root) { root.is_sound(text) }
+  claim if result.root is some(root) { root.is_sound(text) and root.is_separable(tokenize(text)) }
   claim every index, token in tokenize(text) {
     if token.is_term() {
       result.root is some(root) and root.keeps(token, depth_at(tokenize(text), index) > max_nesting)
@@ -149,6 +159,7 @@ fn Reader.read_sequence(edit self, depth: Nesting) -> Node? {
   claim @has_kept(result, old @at)
   claim @has_used_all(old self, result)
   claim @has_reported(old @at)
+  claim if result is some(node) { node.is_separable(@tokens) }
   claim if @is_faultless() {
     @repairs == old @repairs and (result is not none or @at == old @at)
   }
@@ -182,6 +193,10 @@ fn Reader.read_sequence(edit self, depth: Nesting) -> Node? {
     }
 
     invariant are_balanced(@tokens, old @at, @at) and old @at <= operand_end <= @at
+    invariant every node in alternatives { @has_operand(node, old @at, depth) }
+    invariant every node in operands { @has_operand(node, old @at, depth) }
+    invariant kind_at(@tokens, @at - 1) != :not_operator
+      or not starts_operand(kind_at(@tokens, @at))
     invariant @are_waiting(operators, operand_end, depth)
     invariant operands.is_empty() or (old @at < operand_end and ends_operand(@tokens, operand_end))
     invariant every index in old @at..@at {
@@ -209,8 +224,15 @@ fn Reader.read_sequence(edit self, depth: Nesting) -> Node? {
           chosen_is_faultless(self, operators, old @at, operand_end, depth)
         }
 
+        spec operand_start = @at
+
         // allow(deep-input): each group adds one to `depth`, which stops at `max_nesting`.
         operand = @read_operand(depth) else continue
+        prove @has_operand(operand, old @at, depth) by {
+          counts_at_token(@tokens, @text, operand_start)
+          counts_at_token(@tokens, @text, @at - 1)
+        }
+
         prove every index in old @at..@at {
           @is_settled(index)
             or (@is_joiner(index, depth)
@@ -270,7 +292,10 @@ fn Reader.choose_joiner(edit self, operators: [Token]) -> Joiner {
 fn Reader.read_operand(edit self, depth: Nesting) -> Node? {
   proved require @is_at_depth(depth)
   decreases (nesting_ceiling - depth, 1)
-  claim result is none or ends_operand(@tokens, @at)
+  claim if result is some(node) { ends_operand(@tokens, @at) and @is_spanned_by(node, old @at) }
+  claim @at == old @at
+    or kind_at(@tokens, @at - 1) != :not_operator
+    or not starts_operand(kind_at(@tokens, @at))
   claim every index in old @at..@at { not @is_joiner(index, depth) }
   claim @follows(old self)
   claim if result is some(node) { @has_read(node, old @at) }
@@ -321,6 +346,8 @@ fn Reader.read_term_or_group(edit self, depth: Nesting) -> Node? {
   proved require @is_at_depth(depth) and kind_at(@tokens, @at) != :not_operator
   decreases (nesting_ceiling - depth, 0)
   claim result is none or (ends_operand(@tokens, @at) and starts_operand(kind_at(@tokens, old @at)))
+  claim if result is some(node) { @is_spanned_by(node, old @at) }
+  claim @at == old @at or @at == @tokens.size or kind_at(@tokens, @at - 1) != :not_operator
   claim every index in old @at..@at { not @is_joiner(index, depth) }
   claim @follows(old self)
   claim if result is some(node) { @has_read(node, old @at) }
@@ -359,6 +386,7 @@ fn Reader.read_group(edit self, depth: Nesting) -> Node? {
   proved require @is_at_depth(depth - 1) and depth <= @max_nesting
   decreases (nesting_ceiling - depth, 3)
   claim ends_operand(@tokens, @at)
+  claim if result is some(node) { @is_spanned_by(node, old @at) }
   claim every index in old @at..@at { not @is_joiner(index, depth - 1) }
   claim @follows(old self) and @at > old @at
   claim if result is some(node) { @has_read(node, old @at) }
@@ -393,7 +421,7 @@ fn Reader.read_group(edit self, depth: Nesting) -> Node? {
 fn Reader.skip_deep_group(edit self) -> Node {
   require @at < @tokens.size
   proved require @tokens[@at].kind == :open_bracket and depth_at(@tokens, @at) >= @max_nesting
-  claim ends_operand(@tokens, @at)
+  claim ends_operand(@tokens, @at) and @is_spanned_by(result, old @at)
   claim every index in old @at + 1..@at { depth_at(@tokens, index) > depth_at(@tokens, old @at) }
   claim @follows(old self) and @has_read(result, old @at) and @has_kept(result, old @at)
   claim @has_used_all(old self, result)

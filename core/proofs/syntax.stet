@@ -145,3 +145,29 @@ proof fn chosen_is_faultless(
     }
   }
 }
+
+// Whether a node is a run of whole tokens, from the one at `first` on and within what has been
+// read. `depth` groups are open around it.
+spec fn Reader.has_operand(self, node: Node, first: Int, depth: Int) -> Bool {
+  start = count_before(@tokens, node.span.start)
+  end = count_before(@tokens, node.span.end)
+  node.is_separable(@tokens)
+    and first <= start < end <= @at
+    and is_seam(@tokens, node.span.start)
+    and is_seam(@tokens, node.span.end)
+    and depth_at(@tokens, start) == depth
+    and (end == @tokens.size or depth_at(@tokens, end) == depth)
+}
+
+// Whether a node is just the tokens that have been read, from the one at `first` on.
+spec fn Reader.is_spanned_by(self, node: Node, first: Int) -> Bool {
+  0 <= first < @at <= @tokens.size
+    and node.span == Span { start: @tokens[first].span.start, end: @tokens[@at - 1].span.end }
+    and node.is_separable(@tokens)
+}
+
+proof fn counts_at_token(tokens: [Token], text: Str, index: Int) {
+  require are_in_order(tokens, text), 0 <= index < tokens.size
+  claim count_before(tokens, tokens[index].span.start) == index
+  claim count_before(tokens, tokens[index].span.end) == index + 1
+}
