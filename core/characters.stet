@@ -6,6 +6,13 @@ pub spec fn point_at(text: [u8], at: Int) -> Int {
   if 0 <= at < text.size and utf8_whole(text, at) { utf8_point(text, at) } else { -1 }
 }
 
+// Returns where the character that ends at this byte starts.
+pub spec fn last_char_start(text: [u8], end: Int) -> Int {
+  if text.is_boundary(end - 1) { return end - 1 }
+  if text.is_boundary(end - 2) { return end - 2 }
+  if text.is_boundary(end - 3) { end - 3 } else { end - 4 }
+}
+
 // Whether the character at this byte is in Unicode's list of whitespace.
 pub spec fn is_space_at(text: [u8], at: Int) -> Bool {
   point = point_at(text, at)

@@ -3,7 +3,11 @@ part proofs/lexer
 
 import unicode
 import ./characters {
-  Quoting, ends_in_quote, is_delimiter_at, is_hollow, is_quote_at, is_visible_at,
+  Quoting, ends_in_quote, is_delimiter_at, is_hollow, is_quote_at, is_visible_at, point_at,
+}
+import ./lexicon {
+  are_tokens_of, bare_end, closing_end, end_before, is_after_dash, is_token_of, is_trimmed_size,
+  quote_end, range_end, token_kind, token_size, wants_value,
 }
 import ./quotes { Quoted, is_quote, read_quoted }
 import ./span { Span }
@@ -45,7 +49,7 @@ pub spec fn Kind.allows(self, spelling: [u8]) -> Bool {
 // Returns the tokens in order. Only whitespace lies between them.
 pub fn tokenize(typed: Str) -> List<Token> {
   claim terminates
-  claim are_in_order(result, typed)
+  claim are_in_order(result, typed) and are_tokens_of(result, typed)
   claim every token in result {
     token.kind.allows(typed.bytes[token.span.start..token.span.end])
   }
@@ -64,6 +68,7 @@ pub fn tokenize(typed: Str) -> List<Token> {
   // Trimming first keeps trailing whitespace out of a quote that's never closed.
   (text, _) = unicode.split_suffix_where(typed, c => c.is_space())
   prove every trimmed in text.size..typed.size { not is_visible_at(typed, trimmed) }
+  prove is_trimmed_size(typed, text.size)
   proof spaces_change_no_quote(typed, text.size, :outside)
   var tokens = List<Token>(), at: Size = 0, follows_dash = false
   while at < text.size {
@@ -75,6 +80,13 @@ pub fn tokenize(typed: Str) -> List<Token> {
       ends_in_quote(text, :outside) == ends_in_quote(text.bytes[at..], :outside)
     }
 
+    invariant follows_dash == is_after_dash(tokens, tokens.size)
+      and end_before(tokens, tokens.size) <= at <= text.size
+    invariant every skipped in end_before(tokens, tokens.size)..at {
+      not is_visible_at(typed, skipped)
+    }
+
+    invariant every index in 0..tokens.size { is_token_of(tokens, index, typed, text.size) }
     decreases text.size - at
 
     rest = text[at..]
@@ -123,6 +135,7 @@ fn first_lexeme(text: Str, follows_dash: Bool) -> Lexeme {
   claim if first_char(text) is some(c) and not c.is_space() { result.size > 0 }
   claim result.kind.allows(text.bytes[..result.size])
   claim result.tracks_quotes(text)
+  claim result.size == token_size(text) and result.kind == token_kind(text, follows_dash)
 
   if text.starts_with("(") { return Lexeme { kind: :open_bracket, size: 1 } }
   if text.starts_with(")") { return Lexeme { kind: :close_bracket, size: 1 } }
@@ -138,6 +151,7 @@ fn first_lexeme(text: Str, follows_dash: Bool) -> Lexeme {
   }
 
   size = bare_size(text)
+  proof shifts_ends(text, size)
   if awaits_value(text[..size]) and read_quoted(text[size..]) is some(value) {
     return through_range_end(text, Lexeme {
       kind: :word,
@@ -152,6 +166,8 @@ fn first_lexeme(text: Str, follows_dash: Bool) -> Lexeme {
 // Whether a quote that touches this text is its value, as in `label:"help wanted"`. That holds for
 // undeclared names too, so that a dash in front excludes both parts.
 fn awaits_value(bare: Str) -> Bool {
+  claim result == wants_value(bare)
+
   bare.has(':')
     and not bare.starts_with(":")
     and [":", "..", "<", ">", "<=", ">="].any(sign => bare.ends_with(sign))
@@ -163,9 +179,13 @@ fn through_range_end(text: Str, take word: Lexeme) -> Lexeme {
   require word.size <= text.size and text.is_boundary(word.size)
   claim word.size <= result.size <= text.size and text.is_boundary(result.size)
   claim if (old word).tracks_quotes(text) { result.tracks_quotes(text) }
+  claim result.size == range_end(text, old word.size)
+    and (result.kind == :word or result.kind == old word.kind)
 
   rest = text[word.size..]
   if not rest.starts_with("..") { return word }
+  proof shifts_ends(text, word.size)
+  proof shifts_ends(text, word.size + 2)
   if read_quoted(rest[2..]) is some(high) {
     return Lexeme { kind: :word, size: word.size + 2 + high.size, closer: high.closer }
   }
@@ -176,8 +196,7 @@ fn through_range_end(text: Str, take word: Lexeme) -> Lexeme {
 // Returns how many bytes come before the first delimiter.
 fn bare_size(text: Str) -> Size {
   claim result <= text.size and text.is_boundary(result)
-  claim result == text.size or is_delimiter_at(text, result)
-  claim every at in 0..result { not is_delimiter_at(text, at) }
+  claim result == bare_end(text, 0)
   claim ends_in_quote(text, :outside) == ends_in_quote(text.bytes[result..], :outside) by {
     skips_unquoted(text, result)
   }

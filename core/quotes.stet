@@ -1,6 +1,7 @@
 // Quoted text. Any quote mark closes any other, since phones and word processors curl them as they
 // see fit. Inside, a backslash makes a quote mark or another backslash literal.
 import ./characters { ends_in_quote, is_hollow, is_visible_at, is_quote_at }
+import ./lexicon { closing_end, quote_end }
 
 pub fn is_quote(c: Char) -> Bool { c is '"' | '“' | '”' | '„' }
 
@@ -31,9 +32,11 @@ pub fn read_quoted(text: Str) -> Quoted? {
     }
   }
 
+  claim if result is some(quoted) { quoted.size == quote_end(text, 0) }
+
   // What was quoted can't pass for whitespace.
-  claim if result is some(quoted) and quoted.content.chars.all(c => c.is_space()) {
-    is_hollow(text.bytes[..quoted.size])
+  claim if result is some(quoted) {
+    quoted.content.chars.all(c => c.is_space()) == is_hollow(text.bytes[..quoted.size])
   }
 
   var rest = text
@@ -44,11 +47,11 @@ pub fn read_quoted(text: Str) -> Quoted? {
     invariant rest == text.bytes[text.size - rest.size..]
     invariant ends_in_quote(text, :outside)
       == ends_in_quote(rest, if is_escaped { :after_backslash } else { :inside })
-    invariant if not is_escaped and content.chars.all(each => each.is_space()) {
-      every at in 0..text.size - rest.size {
+    invariant closing_end(text, text.size - rest.size, is_escaped) == quote_end(text, 0)
+    invariant (not is_escaped and content.chars.all(each => each.is_space()))
+      == every at in 0..text.size - rest.size {
         if is_visible_at(text, at) { is_quote_at(text, at) }
       }
-    }
 
     if is_escaped {
       if not needs_escape(c) { content.push('\\') }

@@ -32,3 +32,40 @@ proof fn spaces_change_no_quote(text: [u8], size: Int, state: Quoting) {
     spaces_change_no_quote(rest, max(size - width, 0), :after_backslash)
   }
 }
+
+proof fn shifts_points(text: [u8], start: Int) {
+  require 0 <= start <= text.size
+  claim every at in 0..text.size - start + 3 {
+    point_at(text[start..], at) == point_at(text, start + at)
+  }
+}
+
+proof fn shifts_closing(text: [u8], start: Int, at: Int, is_escaped: Bool) {
+  require 0 <= start <= at <= text.size
+  decreases text.size - at
+  claim start + closing_end(text[start..], at - start, is_escaped)
+    == closing_end(text, at, is_escaped)
+
+  prove point_at(text[start..], at - start) == point_at(text, at)
+
+  if point_at(text, at) >= 0 {
+    shifts_closing(text, start, at + utf8_width(text[at]), text[at] == '\\' and not is_escaped)
+  }
+}
+
+// A quote or a bare stretch ends at the same place, whether or not the text before it is there.
+proof fn shifts_ends(text: [u8], start: Int) {
+  require 0 <= start <= text.size
+  claim is_quote_at(text[start..], 0) == is_quote_at(text, start)
+  claim start + quote_end(text[start..], 0) == quote_end(text, start)
+  claim start + bare_end(text[start..], 0) == bare_end(text, start)
+
+  shifts_points(text, start)
+  prove is_delimiter_at(text[start..], bare_end(text, start) - start)
+    == is_delimiter_at(text, bare_end(text, start))
+  prove is_delimiter_at(text[start..], bare_end(text[start..], 0))
+    == is_delimiter_at(text, start + bare_end(text[start..], 0))
+  if is_quote_at(text, start) {
+    shifts_closing(text, start, start + utf8_width(text[start]), false)
+  }
+}

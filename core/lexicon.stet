@@ -1,0 +1,131 @@
+// Where each token starts and ends, as a function of the text's bytes. `tokenize` is proved to
+// follow this, so that a proof can compare the tokens of two texts.
+import ./characters {
+  is_delimiter_at, is_hollow, is_quote_at, is_space_at, is_visible_at, last_char_start, point_at,
+}
+import ./lexer { Kind, Token }
+
+// Whether these are the text's tokens. Each starts at the first character after the one before it
+// that isn't whitespace.
+pub spec fn are_tokens_of(tokens: [Token], text: Str) -> Bool {
+  end = end_before(tokens, tokens.size)
+  is_trimmed_size(text, end)
+    and every index in 0..tokens.size { is_token_of(tokens, index, text, end) }
+}
+
+pub spec fn is_token_of(tokens: [Token], index: Int, text: Str, end: Int) -> Bool {
+  token = tokens.get(index) else return false
+  token.span.fits(text)
+    and end_before(tokens, index) <= token.span.start < token.span.end <= end <= text.size
+    and (every at in end_before(tokens, index)..token.span.start { not is_visible_at(text, at) })
+    and is_visible_at(text, token.span.start)
+    and token_size(text.bytes[token.span.start..end]) == token.span.end - token.span.start
+    and token_kind(text.bytes[token.span.start..end], is_after_dash(tokens, index)) == token.kind
+}
+
+// Returns where the token before this one ends, or 0 if there's none.
+pub spec fn end_before(tokens: [Token], index: Int) -> Int {
+  if 0 < index <= tokens.size { tokens[index - 1].span.end } else { 0 }
+}
+
+pub spec fn is_after_dash(tokens: [Token], index: Int) -> Bool {
+  tokens.get(index - 1) is some(token)
+    and token.kind == :not_operator
+    and token.span.end == token.span.start + 1
+}
+
+// Whether this is the text's size without its trailing whitespace.
+pub spec fn is_trimmed_size(text: [u8], size: Int) -> Bool {
+  text.is_boundary(size)
+    and (size == 0 or is_visible_at(text, last_char_start(text, size)))
+    and every at in size..text.size { not is_visible_at(text, at) }
+}
+
+// Returns the kind of the token that the text starts with.
+pub spec fn token_kind(text: [u8], follows_dash: Bool) -> Kind {
+  spelling = text[..token_size(text)]
+  if point_at(text, 0) == '(' { return :open_bracket }
+  if point_at(text, 0) == ')' { return :close_bracket }
+  if is_quote_at(text, 0) {
+    return if is_hollow(spelling) { :empty_phrase } else { :phrase }
+  }
+
+  if starts_with_one_dash(text) {
+    return if is_visible_at(text, 1) and text[1] != ')' { :not_operator } else { :lone_dash }
+  }
+
+  if follows_dash { return :word }
+  if spelling == "AND" { return :and_operator }
+  if spelling == "OR" { return :or_operator }
+  if spelling == "NOT" { :not_operator } else { :word }
+}
+
+// Returns the size of the token that the text starts with.
+pub spec fn token_size(text: [u8]) -> Int {
+  claim 0 <= result <= text.size
+
+  if point_at(text, 0) is 0x28 | 0x29 or starts_with_one_dash(text) { return 1 }
+  if is_quote_at(text, 0) { return quote_end(text, 0) }
+
+  bare = bare_end(text, 0)
+  if not (is_quote_at(text, bare) and wants_value(text[..bare])) { return bare }
+  range_end(text, quote_end(text, bare))
+}
+
+// Returns where a word ends, given where its quoted value does.
+pub spec fn range_end(text: [u8], at: Int) -> Int {
+  require 0 <= at <= text.size
+  claim at <= result <= text.size
+
+  if point_at(text, at) != '.' or point_at(text, at + 1) != '.' { return at }
+  if is_quote_at(text, at + 2) { quote_end(text, at + 2) } else { bare_end(text, at) }
+}
+
+pub spec fn starts_with_one_dash(text: [u8]) -> Bool {
+  point_at(text, 0) == '-' and point_at(text, 1) != '-'
+}
+
+pub spec fn wants_value(bare: [u8]) -> Bool {
+  bare.has(':')
+    and not bare.starts_with(":")
+    and (bare.ends_with(":")
+      or bare.ends_with("..")
+      or bare.ends_with("<")
+      or bare.ends_with(">")
+      or bare.ends_with("<=")
+      or bare.ends_with(">="))
+}
+
+// Returns where the first delimiter is, from a byte on, or else the text's size.
+pub spec fn bare_end(text: [u8], start: Int) -> Int {
+  require 0 <= start <= text.size
+  decreases text.size - start
+  claim start <= result <= text.size and (result == text.size or is_delimiter_at(text, result))
+  claim every at in start..result { not is_delimiter_at(text, at) }
+
+  if start == text.size or is_delimiter_at(text, start) { start } else { bare_end(text, start + 1) }
+}
+
+// Returns where the quote that opens at a byte ends.
+pub spec fn quote_end(text: [u8], start: Int) -> Int {
+  require 0 <= start <= text.size
+  claim start <= result <= text.size
+
+  if is_quote_at(text, start) {
+    closing_end(text, start + utf8_width(text[start]), false)
+  } else {
+    start
+  }
+}
+
+// Returns where a quote ends, from a character inside it.
+pub spec fn closing_end(text: [u8], at: Int, is_escaped: Bool) -> Int {
+  require 0 <= at <= text.size
+  decreases text.size - at
+  claim at <= result <= text.size and (at < result or at == text.size)
+
+  if point_at(text, at) < 0 { return text.size }
+  next = at + utf8_width(text[at])
+  if is_quote_at(text, at) and not is_escaped { return next }
+  closing_end(text, next, text[at] == '\\' and not is_escaped)
+}
