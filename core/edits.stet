@@ -1,5 +1,16 @@
 // Changes to the text in the box.
+part proofs/edits
+
 import unicode
+import ./characters {
+  is_delimiter_at, is_quote_at, is_space_at, is_visible_at, last_char_start, point_at,
+}
+import ./grammar { count_before, is_seam }
+import ./lexer { Token, are_in_order }
+import ./lexicon {
+  are_tokens_of, bare_end, closing_end, end_before, is_after_dash, is_token_of, is_trimmed_size,
+  quote_end, range_end, starts_with_one_dash, token_kind, token_size, wants_value,
+}
 import ./fields { Fields }
 import ./query { Condition }
 import ./repair { Repair, drops_at }
@@ -103,12 +114,46 @@ pub fn cut_for(children: [Node], index: Size) -> Span {
 // Returns the text without a span that starts and ends between tokens.
 pub fn without(text: Str, cut: Span) -> Text {
   require cut.fits(text)
-  claim result == text[..cut.start] + text[cut.end..]
-    or result == text[..cut.start] + " " + text[cut.end..]
+  claim is_cut_from(result, text, cut) and is_apart(result, cut.start)
 
   var result = copy text[..cut.start]
   add_apart(edit result, text[cut.end..])
   result
+}
+
+// Whether one stretch of the text is gone, with at most a space in its place.
+pub spec fn is_cut_from(after: Str, text: Str, cut: Span) -> Bool {
+  cut.fits(text)
+    and (after == text[..cut.start] + text[cut.end..]
+      or after == text[..cut.start] + " " + text[cut.end..])
+}
+
+// Whether whitespace, a bracket or an end of the text stops a token from running on at this byte.
+pub spec fn is_apart(text: [u8], at: Int) -> Bool {
+  at == 0
+    or is_space_at(text, last_char_start(text, at))
+    or point_at(text, at - 1) == '('
+    or at == text.size
+    or is_space_at(text, at)
+    or point_at(text, at) == ')'
+}
+
+// Whether the later tokens are just those outside the cut, with the ones after it moved up.
+pub spec fn keeps_other_tokens(tokens: [Token], later: [Token], cut: Span, shift: Int) -> Bool {
+  first = count_before(tokens, cut.start)
+  end = count_before(tokens, cut.end)
+  first <= end
+    and later.size == tokens.size - (end - first)
+    and (every index in 0..first { is_moved(tokens[index], later[index], 0) })
+    and every index in end..tokens.size {
+      is_moved(tokens[index], later[index - end + first], shift)
+    }
+}
+
+pub spec fn is_moved(token: Token, later: Token, shift: Int) -> Bool {
+  later.kind == token.kind
+    and later.span.start == token.span.start - shift
+    and later.span.end == token.span.end - shift
 }
 
 // Appends more text, with a space if the tokens on either side could otherwise run together.

@@ -102,7 +102,8 @@ pub spec fn is_seam(tokens: [Token], byte: Int) -> Bool {
 // Whether a stretch of the text takes nothing that belongs to what's outside it: no part of a
 // token, no NOT or dash, and no bracket.
 pub spec fn is_detachable(tokens: [Token], span: Span) -> Bool {
-  is_seam(tokens, span.start)
+  count_before(tokens, span.start) < count_before(tokens, span.end)
+    and is_seam(tokens, span.start)
     and is_seam(tokens, span.end)
     and are_balanced(tokens, count_before(tokens, span.start), count_before(tokens, span.end))
 }

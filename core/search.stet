@@ -92,6 +92,20 @@ pub fn Search.without_term(self, index: Int) -> Text? {
   // It takes no part of a token, and no NOT, dash or bracket that applies to something else.
   claim if result is not none { is_detachable(tokenize(@text), @terms[index].cut) }
 
+  // The new text splits into just the tokens that weren't cut, so no two of them run together.
+  claim if result is some(after) {
+    edits.keeps_other_tokens(
+      tokenize(@text),
+      tokenize(after),
+      @terms[index].cut,
+      @text.size - after.size,
+    )
+  } by {
+    if result is some(after) {
+      edits.cut_keeps_tokens(@text, tokenize(@text), @terms[index].cut, after, tokenize(after))
+    }
+  }
+
   placed = try @terms.get(index)
   edits.without(@text, placed.cut)
 }

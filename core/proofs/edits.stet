@@ -1,0 +1,325 @@
+// Why the tokens on either side of a cut are read as they were before it.
+part of edits
+
+// A token that ends within a stretch that two texts share is the first token of both, provided that
+// nothing in the second runs on from that stretch.
+proof fn same_first_token(a: [u8], b: [u8], shared: Int, follows_dash: Bool) {
+  require is_utf8(a), is_utf8(b), a.is_boundary(shared), b.is_boundary(shared)
+  require shared < a.size, a[..shared] == b[..shared], is_apart(b, shared)
+  require is_visible_at(a, 0), token_size(a) <= shared
+  require token_size(a) < shared or token_kind(a, follows_dash) != :not_operator
+  claim token_size(b) == token_size(a)
+    and token_kind(b, follows_dash) == token_kind(a, follows_dash)
+
+  size = token_size(a)
+  ends_visibly(a)
+  same_points(a, b, shared)
+  prove b[..size] == a[..size]
+  if size == shared and point_at(a, 0) != '(' {
+    prove last_char_start(b, shared) == last_char_start(a, shared)
+    prove shared == b.size or is_space_at(b, shared) or point_at(b, shared) == ')'
+  }
+
+  if is_quote_at(a, 0) {
+    same_quote(a, b, shared, 0)
+  } else if point_at(a, 0) is not 0x28 | 0x29 and not starts_with_one_dash(a) {
+    bare = bare_end(a, 0)
+    prove not starts_with_one_dash(b)
+    prove bare_end(b, 0) == bare by { same_bare(a, b, shared, 0) }
+    prove b[..bare] == a[..bare]
+    if is_quote_at(a, bare) and wants_value(a[..bare]) {
+      same_quote(a, b, shared, bare)
+      same_range_end(a, b, shared, quote_end(a, bare))
+    }
+  }
+}
+
+proof fn same_range_end(a: [u8], b: [u8], shared: Int, at: Int) {
+  require is_utf8(a), is_utf8(b), a.is_boundary(shared), b.is_boundary(shared)
+  require shared < a.size, a[..shared] == b[..shared], is_apart(b, shared)
+  require 0 <= at <= shared,
+    range_end(a, at) <= shared,
+    range_end(a, at) < shared or stops_at(b, shared)
+  claim range_end(b, at) == range_end(a, at)
+
+  same_points(a, b, shared)
+  if point_at(a, at) == '.' and point_at(a, at + 1) == '.' {
+    prove at + 2 <= shared
+    if is_quote_at(a, at + 2) {
+      same_quote(a, b, shared, at + 2)
+    } else {
+      same_bare(a, b, shared, at)
+    }
+  }
+}
+
+spec fn stops_at(text: [u8], at: Int) -> Bool {
+  at == text.size or is_space_at(text, at) or point_at(text, at) == ')'
+}
+
+proof fn same_points(a: [u8], b: [u8], shared: Int) {
+  require is_utf8(a),
+    is_utf8(b),
+    a.is_boundary(shared),
+    b.is_boundary(shared),
+    a[..shared] == b[..shared]
+  claim every at in 0..shared { a[at] == b[at] and point_at(a, at) == point_at(b, at) }
+}
+
+proof fn same_bare(a: [u8], b: [u8], shared: Int, start: Int) {
+  require 0 <= start <= shared <= min(a.size, b.size),
+    every at in 0..shared { point_at(a, at) == point_at(b, at) }
+  require bare_end(a, start) < shared or (bare_end(a, start) == shared and stops_at(b, shared))
+  claim bare_end(b, start) == bare_end(a, start)
+
+  prove is_delimiter_at(b, bare_end(a, start)) or bare_end(a, start) == b.size
+  prove bare_end(b, start) <= bare_end(a, start)
+  prove if bare_end(b, start) < bare_end(a, start) { is_delimiter_at(a, bare_end(b, start)) }
+}
+
+proof fn same_quote(a: [u8], b: [u8], shared: Int, start: Int) {
+  require 0 <= start
+    and shared < a.size
+    and shared <= b.size
+    and is_quote_at(a, start)
+    and quote_end(a, start) <= shared
+  require every at in 0..shared { a[at] == b[at] and point_at(a, at) == point_at(b, at) }
+  claim start < shared and is_quote_at(b, start) and quote_end(b, start) == quote_end(a, start)
+
+  same_closing(a, b, shared, start + utf8_width(a[start]), false)
+}
+
+proof fn same_closing(a: [u8], b: [u8], shared: Int, start: Int, is_escaped: Bool) {
+  require 0 <= start <= shared
+    and shared < a.size
+    and shared <= b.size
+    and closing_end(a, start, is_escaped) <= shared
+  require every at in 0..shared { a[at] == b[at] and point_at(a, at) == point_at(b, at) }
+  decreases shared - start
+  claim closing_end(b, start, is_escaped) == closing_end(a, start, is_escaped)
+
+  if not is_quote_at(a, start) or is_escaped {
+    same_closing(a, b, shared, start + utf8_width(a[start]), a[start] == '\\' and not is_escaped)
+  }
+}
+
+// Only a quote that's left open, or an opening bracket, can end in whitespace or in that bracket.
+proof fn ends_visibly(text: [u8]) {
+  require is_utf8(text), is_visible_at(text, 0), token_size(text) < text.size
+  claim token_size(text) > 0 and text.is_boundary(token_size(text))
+  claim is_visible_at(text, last_char_start(text, token_size(text)))
+  claim text[token_size(text) - 1] != '(' or point_at(text, 0) == '('
+
+  prove every start in 0..text.size {
+    if is_quote_at(text, start) and quote_end(text, start) < text.size {
+      ends_with_mark(text, quote_end(text, start))
+    }
+  } by {
+    closes_with_mark(text, start + utf8_width(text[start]), false)
+  }
+
+  prove every start in 0..text.size {
+    if text.is_boundary(start) and start < bare_end(text, start) {
+      text.is_boundary(bare_end(text, start))
+        and point_at(text, last_char_start(text, bare_end(text, start))) >= 0
+        and not is_delimiter_at(text, last_char_start(text, bare_end(text, start)))
+    }
+  }
+}
+
+spec fn ends_with_mark(text: [u8], end: Int) -> Bool {
+  text.is_boundary(end) and is_quote_at(text, last_char_start(text, end))
+}
+
+proof fn closes_with_mark(text: [u8], start: Int, is_escaped: Bool) {
+  require is_utf8(text), 0 <= start <= text.size, closing_end(text, start, is_escaped) < text.size
+  decreases text.size - start
+  claim ends_with_mark(text, closing_end(text, start, is_escaped))
+
+  if not is_quote_at(text, start) or is_escaped {
+    closes_with_mark(text, start + utf8_width(text[start]), text[start] == '\\' and not is_escaped)
+  }
+}
+
+// Whether the first `count` tokens of one text are those of the other.
+proof fn heads_agree(text: Str, tokens: [Token], after: Str, later: [Token], cut: Int, count: Int) {
+  spec end = end_before(tokens, tokens.size)
+  spec later_end = end_before(later, later.size)
+
+  require are_tokens_of(tokens, text), are_tokens_of(later, after), are_in_order(tokens, text)
+  require text.is_boundary(cut),
+    after.is_boundary(cut),
+    cut < end,
+    text.bytes[..cut] == after.bytes[..cut]
+  require is_apart(after, cut), is_seam(tokens, cut), 0 <= count <= count_before(tokens, cut)
+  decreases count
+
+  claim count <= later.size and every index in 0..count { is_moved(tokens[index], later[index], 0) }
+
+  if count > 0 {
+    index = count - 1
+    heads_agree(text, tokens, after, later, cut, index)
+    token = tokens[index]
+    start = token.span.start
+    prove is_token_of(tokens, index, text, end) and token.span.end <= cut
+    same_points(text, after, cut)
+    starts_next_token(later, index, after, start)
+    prove is_token_of(later, index, after, later_end)
+
+    // The token's last character isn't whitespace, so it isn't trimmed from the end of `after`.
+    a = text.bytes[start..end]
+    slices_points(text, start, end)
+    ends_visibly(a)
+    prove last_char_start(a, token.span.end - start) + start
+      == last_char_start(text, token.span.end)
+    prove is_visible_at(after, last_char_start(text, token.span.end))
+    prove token.span.end <= later_end
+
+    b = after.bytes[start..later_end]
+    shared = min(cut, later_end) - start
+    slices_points(after, start, later_end)
+    prove a[..shared] == b[..shared]
+    prove is_apart(b, shared) by {
+      prove if cut < later_end {
+        last_char_start(b, shared) + start == last_char_start(after, cut)
+      }
+    }
+
+    prove token.span.end < start + shared or token.kind != :not_operator by {
+      if token.span.end == start + shared and count < count_before(tokens, cut) {
+        prove is_token_of(tokens, count, text, end) and tokens[count].span.end <= cut
+        prove is_visible_at(after, tokens[count].span.start)
+      }
+    }
+
+    prove is_after_dash(later, index) == is_after_dash(tokens, index)
+    same_first_token(a, b, shared, is_after_dash(tokens, index))
+  }
+}
+
+proof fn slices_points(text: Str, start: Int, end: Int) {
+  require start <= end, text.is_boundary(start), text.is_boundary(end)
+  claim is_utf8(text.bytes[start..end])
+  claim every at in 0..end - start {
+    point_at(text.bytes[start..end], at) == point_at(text, start + at)
+  }
+}
+
+// The first character after a token that isn't whitespace starts the next one.
+proof fn starts_next_token(tokens: [Token], index: Int, text: Str, start: Int) {
+  require are_tokens_of(tokens, text), 0 <= index <= tokens.size
+  require end_before(tokens, index) <= start, is_visible_at(text, start)
+  require every at in end_before(tokens, index)..start { not is_visible_at(text, at) }
+  claim index < tokens.size and tokens[index].span.start == start
+
+  prove index < tokens.size
+  prove is_token_of(tokens, index, text, end_before(tokens, tokens.size))
+}
+
+// Whether a text has only whitespace from the end of the token before `index` up to a byte.
+spec fn is_before_token(tokens: [Token], index: Int, text: Str, byte: Int) -> Bool {
+  0 <= index <= tokens.size
+    and end_before(tokens, index) <= byte
+    and text.is_boundary(byte)
+    and every at in end_before(tokens, index)..byte { not is_visible_at(text, at) }
+}
+
+// Two texts that end in the same way end in the same tokens.
+proof fn tails_agree(
+  text: Str,
+  tokens: [Token],
+  index: Int,
+  after: Str,
+  later: [Token],
+  later_index: Int,
+  byte: Int,
+) {
+  spec shift = text.size - after.size
+  spec end = end_before(tokens, tokens.size)
+  spec later_end = end_before(later, later.size)
+
+  require are_tokens_of(tokens, text), are_tokens_of(later, after)
+  require is_before_token(tokens, index, text, byte),
+    is_before_token(later, later_index, after, byte - shift)
+  require text.bytes[byte..] == after.bytes[byte - shift..]
+  require index == tokens.size or is_after_dash(tokens, index) == is_after_dash(later, later_index)
+  decreases tokens.size - index
+
+  claim later.size - later_index == tokens.size - index
+  claim every at in index..tokens.size {
+    is_moved(tokens[at], later[at - index + later_index], shift)
+  }
+
+  same_tail_points(text, after, byte)
+  if index == tokens.size {
+    if later_index < later.size {
+      prove is_token_of(later, later_index, after, later_end)
+      prove is_visible_at(text, later[later_index].span.start + shift)
+    }
+  } else {
+    token = tokens[index]
+    prove is_token_of(tokens, index, text, end) and byte <= token.span.start
+    prove every at in byte - shift..token.span.start - shift {
+      is_visible_at(after, at) == is_visible_at(text, at + shift)
+    }
+
+    starts_next_token(later, later_index, after, token.span.start - shift)
+    prove is_token_of(later, later_index, after, later_end)
+    prove later_end == end - shift by { same_trimming(text, after, byte, end, later_end) }
+    prove text.bytes[token.span.start..end] == after.bytes[token.span.start - shift..later_end]
+    prove is_moved(token, later[later_index], shift)
+    tails_agree(text, tokens, index + 1, after, later, later_index + 1, token.span.end)
+  }
+}
+
+proof fn same_tail_points(text: Str, after: Str, byte: Int) {
+  spec shift = text.size - after.size
+
+  require 0 <= byte <= text.size, shift <= byte, text.bytes[byte..] == after.bytes[byte - shift..]
+
+  claim every at in byte..text.size {
+    text[at] == after[at - shift] and point_at(text, at) == point_at(after, at - shift)
+  }
+}
+
+proof fn same_trimming(text: Str, after: Str, byte: Int, end: Int, later_end: Int) {
+  spec shift = text.size - after.size
+
+  require text.is_boundary(byte),
+    after.is_boundary(byte - shift),
+    text.bytes[byte..] == after.bytes[byte - shift..]
+  require is_trimmed_size(text, end),
+    is_trimmed_size(after, later_end),
+    byte < end,
+    byte - shift < later_end
+
+  claim later_end == end - shift
+
+  same_tail_points(text, after, byte)
+  prove is_visible_at(after, last_char_start(text, end) - shift)
+  prove is_visible_at(text, last_char_start(after, later_end) + shift)
+  prove after.is_boundary(end - shift) and text.is_boundary(later_end + shift)
+}
+
+// Cutting whole tokens out of a text leaves the others as they were.
+pub proof fn cut_keeps_tokens(text: Str, tokens: [Token], cut: Span, after: Str, later: [Token]) {
+  spec first = count_before(tokens, cut.start)
+  spec end = count_before(tokens, cut.end)
+
+  require are_tokens_of(tokens, text), are_tokens_of(later, after), are_in_order(tokens, text)
+  require cut.fits(text), is_seam(tokens, cut.start), is_seam(tokens, cut.end), first < end
+  require is_cut_from(after, text, cut), is_apart(after, cut.start)
+
+  claim keeps_other_tokens(tokens, later, cut, text.size - after.size)
+
+  shift = text.size - after.size
+  prove is_token_of(tokens, first, text, end_before(tokens, tokens.size))
+  prove after.is_boundary(cut.start) and after.is_boundary(cut.end - shift)
+  heads_agree(text, tokens, after, later, cut.start, first)
+  same_points(text, after, cut.start)
+  prove end_before(later, first) == end_before(tokens, first) <= cut.start
+  prove is_before_token(later, first, after, cut.end - shift)
+  prove end == tokens.size or is_token_of(tokens, end, text, end_before(tokens, tokens.size))
+  prove is_before_token(tokens, end, text, cut.end)
+  tails_agree(text, tokens, end, after, later, first, cut.end)
+}
