@@ -129,3 +129,18 @@ pub spec fn closing_end(text: [u8], at: Int, is_escaped: Bool) -> Int {
   if is_quote_at(text, at) and not is_escaped { return next }
   closing_end(text, next, text[at] == '\\' and not is_escaped)
 }
+
+// Returns what a quote holds, without its escapes, given the text from a character inside it.
+pub spec fn unescaped(text: [u8], is_escaped: Bool) -> [u8] {
+  decreases text.size
+
+  backslash: [u8] = if is_escaped { ['\\'] } else { [] }
+  if point_at(text, 0) < 0 { return backslash }
+  (char, rest) = (text[..utf8_width(text[0])], text[utf8_width(text[0])..])
+  if not is_quote_at(text, 0) and text[0] != '\\' {
+    return backslash + char + unescaped(rest, false)
+  }
+
+  if is_escaped { return char + unescaped(rest, false) }
+  if is_quote_at(text, 0) { [] } else { unescaped(rest, true) }
+}

@@ -1,7 +1,9 @@
 // Quoted text. Any quote mark closes any other, since phones and word processors curl them as they
 // see fit. Inside, a backslash makes a quote mark or another backslash literal.
-import ./characters { ends_in_quote, is_hollow, is_visible_at, is_quote_at }
-import ./lexicon { closing_end, quote_end }
+part proofs/quotes
+
+import ./characters { ends_in_quote, is_hollow, is_visible_at, is_quote_at, point_at }
+import ./lexicon { closing_end, quote_end, unescaped }
 
 pub fn is_quote(c: Char) -> Bool { c is '"' | '“' | '”' | '„' }
 
@@ -32,7 +34,10 @@ pub fn read_quoted(text: Str) -> Quoted? {
     }
   }
 
-  claim if result is some(quoted) { quoted.size == quote_end(text, 0) }
+  claim if result is some(quoted) {
+    quoted.size == quote_end(text, 0)
+      and quoted.content == unescaped(text.bytes[utf8_width(text[0])..], false)
+  }
 
   // What was quoted can't pass for whitespace.
   claim if result is some(quoted) {
@@ -47,6 +52,8 @@ pub fn read_quoted(text: Str) -> Quoted? {
     invariant rest == text.bytes[text.size - rest.size..]
     invariant ends_in_quote(text, :outside)
       == ends_in_quote(rest, if is_escaped { :after_backslash } else { :inside })
+    invariant content + unescaped(rest, is_escaped)
+      == unescaped(text.bytes[utf8_width(text[0])..], false)
     invariant closing_end(text, text.size - rest.size, is_escaped) == quote_end(text, 0)
     invariant (not is_escaped and content.chars.all(each => each.is_space()))
       == every at in 0..text.size - rest.size {
@@ -71,10 +78,16 @@ pub fn read_quoted(text: Str) -> Quoted? {
   Quoted { content, size: text.size, closer: if is_escaped { `\"` } else { `"` } }
 }
 
+pub spec fn is_quotation(text: [u8], content: [u8]) -> Bool { text == `"` + escaped(content) + `"` }
+
 // Returns text that `read_quoted` reads back as `content`.
 pub fn quote(content: Str) -> Text {
+  claim is_quotation(result, content)
+
   var quoted = `"`
   for c in content.chars {
+    invariant quoted + escaped(_rest) == `"` + escaped(content)
+
     if needs_escape(c) { quoted.push('\\') }
     quoted.push_char(c)
   }
