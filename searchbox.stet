@@ -85,6 +85,13 @@ pub fn Parser.with_filter(
   claim terminates
   claim never panics except ["deep recursion"]
 
+  // Only a filter that its field doesn't take is refused, unless the brackets are too deep.
+  claim if edits.checked_filter(@declared, field, condition) returns filter {
+    if succeeds { edits.ends_with_term(result, filter, is_excluded) } else { fails :too_deep }
+  } else {
+    fails
+  }
+
   filter = edits.checked_filter(@declared, field, condition)
   edits.narrowed(text, if is_excluded { "-{filter}" } else { filter }, @max_nesting)
 }

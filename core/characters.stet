@@ -33,6 +33,10 @@ pub spec fn is_delimiter_at(text: [u8], at: Int) -> Bool {
   is_space_at(text, at) or is_quote_at(text, at) or point_at(text, at) is 0x28 | 0x29
 }
 
+pub spec fn is_bare(text: [u8]) -> Bool {
+  every at in 0..text.size { not is_delimiter_at(text, at) }
+}
+
 // Whether the text has nothing to search for, because it's all quote marks and whitespace.
 pub spec fn is_hollow(text: [u8]) -> Bool {
   every at in 0..text.size {

@@ -8,8 +8,8 @@ import ./characters {
 import ./grammar { count_before, is_seam }
 import ./lexer { Token, are_in_order }
 import ./lexicon {
-  are_tokens_of, bare_end, closing_end, end_before, is_after_dash, is_token_of, is_trimmed_size,
-  quote_end, range_end, starts_with_one_dash, token_kind, token_size, wants_value,
+  are_tokens_of, bare_end, closing_end, end_before, is_after_dash, is_one_word, is_token_of,
+  is_trimmed_size, quote_end, range_end, starts_with_one_dash, token_kind, token_size, wants_value,
 }
 import ./fields { Fields }
 import ./query { Condition }
@@ -39,10 +39,27 @@ FilterError is Shown {
 // Returns a filter as it would be typed, or fails if it wouldn't be read back as that filter.
 pub fn checked_filter<V: Owned>(fields: Fields<V>, name: Str, condition: Condition<Text>) -> Text
     fails FilterError {
+  claim if succeeds { is_one_word(result) }
+  claim match fields.named(name) {
+    none => fails :undeclared_field(_)
+    some(field) if field.is_less is none and condition is not :equals(_) =>
+      fails :unordered_field(_)
+    some(field) => match condition.convert(value => field.reader(value)) {
+      none => fails :unreadable_value(_)
+      some(_) => succeeds
+    }
+  }
+
   field = fields.named(name) else fail :undeclared_field(name)
   if field.is_less is none and condition is not :equals(_) { fail :unordered_field(field.name) }
   if condition.convert(value => field.reader(value)) is none { fail :unreadable_value(field.name) }
   spell_filter(field.name, condition)
+}
+
+// Whether a filter ends the text, after a space and with a dash just if it's excluded.
+pub spec fn ends_with_term(text: [u8], filter: [u8], is_excluded: Bool) -> Bool {
+  term = if is_excluded { "-" + filter } else { filter }
+  text == term or text.ends_with(" " + term)
 }
 
 // Returns a search for what matches both the text and one more term.

@@ -1,6 +1,7 @@
 // The fields that an application has declared.
 import unicode
-import ./lexer { is_delimiter }
+import ./characters { is_bare }
+import ./lexer { has_delimiter }
 
 pub data Field<V: Owned> {
   // This is spelled as it was declared.
@@ -15,6 +16,7 @@ pub type Fields<V: Owned> { by_key: Map<Text, Field<V>> }
   claim every key, field in @by_key {
     unicode.name_key(field.name) returns _ and key == unicode.name_key(field.name)
   }
+  claim every _, field in @by_key { is_name(field.name) }
 
 pub type DeclareError = untypable_name(Text) | duplicate_name(Text)
 
@@ -38,7 +40,7 @@ pub fn Fields.add(edit self, take field: Field<V>) fails DeclareError {
     @declares(name) == ((old self).declares(name) or (succeeds and name == old field.name))
   }
 
-  claim succeeds == (is_typable(old field.name) and not (old self).knows(old field.name))
+  claim succeeds == (is_name(old field.name) and not (old self).knows(old field.name))
 
   // A name goes on finding the reader and the order that it was declared with.
   claim every name: Text {
@@ -57,6 +59,7 @@ pub fn Fields.add(edit self, take field: Field<V>) fails DeclareError {
 pub fn Fields.named(self, name: Str) -> read Field<V>? {
   claim (result is not none) == @knows(name)
   claim if result is some(field) { @declares(field.name) and is_same_name(field.name, name) }
+  claim if result is some(field) { is_name(field.name) }
 
   @by_key.get(unicode.name_key(name))
 }
@@ -73,9 +76,13 @@ pub spec fn Fields.knows(self, name: Str) -> Bool {
 
 pub spec fn is_same_name(a: Str, b: Str) -> Bool { unicode.name_key(a) == unicode.name_key(b) }
 
+pub spec fn is_name(name: [u8]) -> Bool {
+  name.size > 0 and name[0] != '-' and not name.has(':') and is_bare(name)
+}
+
 // Whether the name would reach the parser in one piece if someone typed it before a colon.
 fn is_typable(name: Str) -> Bool {
-  not name.is_empty()
-    and not name.starts_with("-")
-    and name.chars.all(c => c != ':' and not is_delimiter(c))
+  claim result == is_name(name)
+
+  not (name.is_empty() or name.starts_with("-") or name.has(':') or has_delimiter(name))
 }

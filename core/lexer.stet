@@ -3,7 +3,7 @@ part proofs/lexer
 
 import unicode
 import ./characters {
-  Quoting, ends_in_quote, is_delimiter_at, is_hollow, is_quote_at, is_visible_at, point_at,
+  Quoting, ends_in_quote, is_bare, is_delimiter_at, is_hollow, is_quote_at, is_visible_at, point_at,
 }
 import ./lexicon {
   are_tokens_of, bare_end, closing_end, end_before, is_after_dash, is_token_of, is_trimmed_size,
@@ -113,7 +113,13 @@ pub spec fn are_in_order(tokens: [Token], text: Str) -> Bool {
 }
 
 // Whether a character ends a word that isn't quoted.
-pub fn is_delimiter(c: Char) -> Bool { c.is_space() or is_quote(c) or c is '(' | ')' }
+fn is_delimiter(c: Char) -> Bool { c.is_space() or is_quote(c) or c is '(' | ')' }
+
+pub fn has_delimiter(text: Str) -> Bool {
+  claim result == not is_bare(text)
+
+  bare_size(text) < text.size
+}
 
 // A token that hasn't been given its place yet.
 data Lexeme { kind: Kind, size: Size, closer: Text = "" }

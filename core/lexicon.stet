@@ -1,7 +1,8 @@
 // Where each token starts and ends, as a function of the text's bytes. `tokenize` is proved to
 // follow this, so that a proof can compare the tokens of two texts.
 import ./characters {
-  is_delimiter_at, is_hollow, is_quote_at, is_space_at, is_visible_at, last_char_start, point_at,
+  ends_in_quote, is_delimiter_at, is_hollow, is_quote_at, is_space_at, is_visible_at,
+  last_char_start, point_at,
 }
 import ./lexer { Kind, Token }
 
@@ -143,4 +144,11 @@ pub spec fn unescaped(text: [u8], is_escaped: Bool) -> [u8] {
 
   if is_escaped { return char + unescaped(rest, false) }
   if is_quote_at(text, 0) { [] } else { unescaped(rest, true) }
+}
+
+// Whether the text is just one word, and leaves no quote open.
+pub spec fn is_one_word(text: [u8]) -> Bool {
+  token_size(text) == text.size
+    and token_kind(text, false) == :word
+    and not ends_in_quote(text, :outside)
 }

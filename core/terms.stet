@@ -1,8 +1,12 @@
 // Works out what one term means, and how to spell a filter.
-import ./fields { Field, Fields, is_same_name }
-import ./lexer { is_delimiter }
+part proofs/terms
+
+import ./characters { ends_in_quote, is_bare, is_delimiter_at, is_quote_at, point_at }
+import ./fields { Field, Fields, is_name, is_same_name }
+import ./lexer { has_delimiter }
+import ./lexicon { bare_end, is_one_word, quote_end, wants_value }
 import ./query { Condition, Term }
-import ./quotes { is_quote, quote, read_quoted }
+import ./quotes { is_quotation, is_quote, quote, read_quoted, reads_back }
 import ./repair { RepairKind }
 
 pub data Reading<V: Owned> { term: Term<V>, repair: RepairKind? = none }
@@ -111,6 +115,22 @@ fn has_quote(text: Str) -> Bool { text.chars.any(is_quote) }
 
 // Returns a term that reads as this filter, whatever characters its values have.
 pub fn spell_filter(field: Str, condition: Condition<Text>) -> Text {
+  proved require is_name(field)
+
+  // No value can break out of the filter, or leave a quote open.
+  claim is_one_word(result) by {
+    has_same_delimiters(result, 0, field)
+    start = field.size + 1
+    prove result[field.size] == ':'
+    match condition {
+      :equals(value) => is_word_with_value(result, start, value)
+      :less_than(limit) | :greater_than(limit) => is_word_with_value(result, start + 1, limit)
+      :at_most(limit) | :at_least(limit) => is_word_with_value(result, start + 2, limit)
+      :between(low, high) =>
+        is_word_with_range(result, start, start + spell_value(low).size, low, high)
+    }
+  }
+
   match condition {
     :equals(value) => "{field}:{spell_value(value)}"
     :less_than(limit) => "{field}:<{spell_value(limit)}"
@@ -123,8 +143,10 @@ pub fn spell_filter(field: Str, condition: Condition<Text>) -> Text {
 
 // Quotes a value if part of it could be taken for the end of the term, a comparison or a range.
 fn spell_value(value: Str) -> Text {
+  claim spells(result, value)
+
   needs_quotes = value.is_empty()
-    or value.chars.any(is_delimiter)
+    or has_delimiter(value)
     or ["<", ">", "="].any(sign => value.starts_with(sign))
     or value.contains("..")
     or value.ends_with(".")

@@ -1,0 +1,99 @@
+// Why a filter that `spell_filter` writes is one word, which reads as that filter.
+part of terms
+
+// Whether this is a value as it can be typed: in quotes, or bare if no part of it is special.
+spec fn spells(typed: [u8], value: Str) -> Bool {
+  is_quotation(typed, value) or (typed == value and is_plain(value))
+}
+
+spec fn is_plain(value: [u8]) -> Bool {
+  value.size > 0
+    and is_bare(value)
+    and value[0] is not '<' | '>' | '='
+    and every at in 0..value.size {
+      value[at] != '.' or (at + 1 < value.size and value[at + 1] != '.')
+    }
+}
+
+// A name, a colon and a sign, and then one value.
+proof fn is_word_with_value(text: Str, start: Int, value: Str) {
+  require is_head(text, start), spells(text.bytes[start..], value)
+  claim is_one_word(text)
+
+  ends_with_value(text, 0, start, value)
+}
+
+// The same with two values, and dots between them.
+proof fn is_word_with_range(text: Str, start: Int, dots: Int, low: Str, high: Str) {
+  require is_head(text, start),
+    start <= dots <= text.size - 2,
+    text[dots] == '.',
+    text[dots + 1] == '.'
+  require spells(text.bytes[start..dots], low), spells(text.bytes[dots + 2..], high)
+  claim is_one_word(text)
+
+  if is_quotation(text.bytes[start..dots], low) {
+    reads_back(text, start, text.bytes[start..dots], low)
+    skips_bare(text, 0, start)
+    prove bare_end(text, 0) == start
+    ends_with_value(text, dots, dots + 2, high)
+  } else {
+    has_same_delimiters(text, start, low)
+    prove text.bytes[..dots + 2].ends_with("..")
+      and text.bytes[..dots + 2][start - 1] == text[start - 1]
+    prove text.bytes[..dots + 2].has(':')
+    is_word_with_value(text, dots + 2, high)
+  }
+}
+
+// Whether the text up to `end` is the start of a word, which a quoted value could follow.
+spec fn is_head(text: Str, end: Int) -> Bool {
+  0 < end <= text.size
+    and text.is_boundary(end)
+    and text[0] != '-'
+    and wants_value(text.bytes[..end])
+    and every at in 0..end { not is_delimiter_at(text, at) }
+}
+
+proof fn ends_with_value(text: Str, bare: Int, start: Int, value: Str) {
+  require 0 <= bare <= start <= text.size,
+    text.is_boundary(bare),
+    text.is_boundary(start),
+    spells(text.bytes[start..], value)
+  require every at in bare..start { not is_delimiter_at(text, at) }
+  claim not ends_in_quote(text.bytes[bare..], :outside)
+  claim if is_quote_at(text, start) {
+    bare_end(text, bare) == start and quote_end(text, start) == text.size
+  } else {
+    bare_end(text, bare) == text.size
+  }
+
+  if is_quotation(text.bytes[start..], value) {
+    reads_back(text, start, text.bytes[start..], value)
+    skips_bare(text, bare, start)
+  } else {
+    has_same_delimiters(text, start, value)
+    skips_bare(text, bare, text.size)
+  }
+}
+
+proof fn skips_bare(text: Str, start: Int, end: Int) {
+  require start <= end,
+    text.is_boundary(start),
+    text.is_boundary(end),
+    every at in start..end { not is_delimiter_at(text, at) }
+  decreases end - start
+  claim ends_in_quote(text.bytes[start..], :outside) == ends_in_quote(text.bytes[end..], :outside)
+
+  prove is_utf8(text)
+
+  if start < end { skips_bare(text, start + utf8_width(text[start]), end) }
+}
+
+proof fn has_same_delimiters(text: Str, start: Int, part: Str) {
+  require appears_at(text, part, start), is_bare(part)
+  claim every at in start..start + part.size { not is_delimiter_at(text, at) } by {
+    prove is_utf8(part)
+    prove point_at(text, at) == point_at(part, at - start)
+  }
+}
