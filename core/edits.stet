@@ -16,7 +16,7 @@ import ./query { Condition }
 import ./repair { Repair, drops_at }
 import ./span { Span }
 import ./syntax { Nesting, Node, Outline, outline }
-import ./terms { spell_filter }
+import ./terms { is_filter_for, read_term, spell_filter }
 
 // Why a filter couldn't be added. The first three name the field.
 pub type FilterError =
@@ -39,20 +39,24 @@ FilterError is Shown {
 // Returns a filter as it would be typed, or fails if it wouldn't be read back as that filter.
 pub fn checked_filter<V: Owned>(fields: Fields<V>, name: Str, condition: Condition<Text>) -> Text
     fails FilterError {
-  claim if succeeds { is_one_word(result) }
+  claim if succeeds {
+    is_one_word(result)
+      and fields.named(name) is some(field)
+      and is_filter_for(result, field.name, condition)
+  }
+
   claim match fields.named(name) {
     none => fails :undeclared_field(_)
-    some(field) if field.is_less is none and condition is not :equals(_) =>
-      fails :unordered_field(_)
-    some(field) => match condition.convert(value => field.reader(value)) {
+    some(field) if not field.takes(condition) => fails :unordered_field(_)
+    some(field) => match field.read_all(condition) {
       none => fails :unreadable_value(_)
       some(_) => succeeds
     }
   }
 
   field = fields.named(name) else fail :undeclared_field(name)
-  if field.is_less is none and condition is not :equals(_) { fail :unordered_field(field.name) }
-  if condition.convert(value => field.reader(value)) is none { fail :unreadable_value(field.name) }
+  if not field.takes(condition) { fail :unordered_field(field.name) }
+  if field.read_all(condition) is none { fail :unreadable_value(field.name) }
   spell_filter(field.name, condition)
 }
 

@@ -2,6 +2,7 @@
 import unicode
 import ./characters { is_bare }
 import ./lexer { has_delimiter }
+import ./query { Condition }
 
 pub data Field<V: Owned> {
   // This is spelled as it was declared.
@@ -9,6 +10,15 @@ pub data Field<V: Owned> {
   reader: fn(Str) -> V?,
   // Only a field with an order takes ranges and comparisons.
   is_less: (fn(V, V) -> Bool)? = none,
+}
+
+pub fn Field.takes(self, condition: Condition<Text>) -> Bool {
+  @is_less is not none or condition is :equals(_)
+}
+
+// Returns the condition on what the reader makes of each value, or none if it refuses one.
+pub fn Field.read_all(self, condition: Condition<Text>) -> Condition<V>? {
+  condition.convert(value => @reader(value))
 }
 
 // Names are matched whatever their case, since phones capitalize the first word of a search.

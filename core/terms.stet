@@ -11,6 +11,18 @@ import ./repair { RepairKind }
 
 pub data Reading<V: Owned> { term: Term<V>, repair: RepairKind? = none }
 
+// Whether a term was read as this filter, or as the same range turned round, with a repair for
+// that.
+pub spec fn Reading.is_filter(self, field: Str, wanted: Condition<V>) -> Bool {
+  :filter(name, condition) = @term else return false
+  name == field and match @repair {
+    none => identical(condition, wanted)
+    some(kind) => kind == :reversed_range
+      and wanted is :between(low, high)
+      and identical(condition, :between(high, low))
+  }
+}
+
 // Reads a term. `closer` is what has to follow it to close its quote, if it left one open.
 pub fn read_term<V: Owned + Copy>(fields: Fields<V>, typed: Str, closer: Str) -> Reading<V> {
   spec typed_name = typed.cut(':').0
@@ -36,9 +48,7 @@ pub fn read_term<V: Owned + Copy>(fields: Fields<V>, typed: Str, closer: Str) ->
   claim if result.term is :filter(_, condition) {
     fields.named(typed_name) is some(field)
       and typed.cut(':').1 is some(values)
-      and written_condition(field, values + closer)
-          .convert(value => read_value(value, field.reader))
-        is some(as_typed)
+      and read_values(field, written_condition(field, values + closer)) is some(as_typed)
       and if as_typed is :between(low, high)
           and field.is_less is some(is_less)
           and is_less(high, low) {
@@ -46,6 +56,17 @@ pub fn read_term<V: Owned + Copy>(fields: Fields<V>, typed: Str, closer: Str) ->
           } else {
             identical(condition, as_typed) and result.repair is none
           }
+  }
+
+  // What `spell_filter` wrote is read as that filter.
+  claim every given: Condition<Text> {
+    if closer.is_empty()
+        and fields.named(typed_name) is some(field)
+        and field.takes(given)
+        and is_filter_for(typed, field.name, given)
+        and field.read_all(given) is some(wanted) {
+      result.is_filter(field.name, wanted)
+    }
   }
 
   claim result.repair is none | some(:missing_value | :unreadable_value | :reversed_range)
@@ -59,8 +80,7 @@ pub fn read_term<V: Owned + Copy>(fields: Fields<V>, typed: Str, closer: Str) ->
   written = written_condition(field, rest)
   if lacks_value(written) { return as_text<V>(spelling, :missing_value) }
 
-  condition = written.convert(value => read_value(value, field.reader))
-    else return as_text<V>(spelling, :unreadable_value)
+  condition = read_values(field, written) else return as_text<V>(spelling, :unreadable_value)
 
   if condition is :between(low, high) and field.is_less is some(is_less) and is_less(high, low) {
     return Reading { term: :filter(field.name, :between(high, low)), repair: :reversed_range }
@@ -70,6 +90,12 @@ pub fn read_term<V: Owned + Copy>(fields: Fields<V>, typed: Str, closer: Str) ->
 }
 
 fn written_condition<V: Owned>(field: Field<V>, typed: Str) -> Condition<Text> {
+  claim every given: Condition<Text> {
+    if field.takes(given) and spells_condition(typed, given) { is_written_as(result, given) }
+  } by {
+    splits_back(typed, given)
+  }
+
   if field.is_less is none { :equals(typed) } else { split_range(typed) }
 }
 
@@ -103,19 +129,51 @@ fn as_text<V: Owned>(spelling: Str, repair: RepairKind?) -> Reading<V> {
   Reading { term: if has_quote(spelling) { :phrase(spelling) } else { :word(spelling) }, repair }
 }
 
-// Reads a value that's either bare or quoted as a whole.
-fn read_value<V: Owned>(typed: Str, reader: fn(Str) -> V?) -> V? {
-  if not has_quote(typed) { return reader(typed) }
+// Returns a value that's either bare or quoted as a whole, without its quotes.
+fn unquoted(typed: Str) -> Text? {
+  claim every value: Text {
+    if spells(typed, value) { result == value }
+  } by {
+    if is_quotation(typed, value) { reads_back(typed, 0, typed, value) }
+  }
+
+  if not has_quote(typed) { return typed }
 
   quoted = try read_quoted(typed)
-  if quoted.size == typed.size { reader(quoted.content) } else { none }
+  if quoted.size == typed.size { quoted.content } else { none }
 }
 
-fn has_quote(text: Str) -> Bool { text.chars.any(is_quote) }
+fn read_values<V: Owned>(field: Field<V>, written: Condition<Text>) -> Condition<V>? {
+  claim every given: Condition<Text> {
+    if is_written_as(written, given) { identical(result, field.read_all(given)) }
+  }
+
+  field.read_all(try written.convert(value => unquoted(value)))
+}
+
+fn has_quote(text: Str) -> Bool {
+  claim result == any at in 0..text.size { is_quote_at(text, at) }
+
+  var rest = text
+  while rest.next_char() is some(c) {
+    invariant rest == text.bytes[text.size - rest.size..]
+    invariant every at in 0..text.size - rest.size { not is_quote_at(text, at) }
+
+    if is_quote(c) { return true }
+  }
+
+  false
+}
 
 // Returns a term that reads as this filter, whatever characters its values have.
 pub fn spell_filter(field: Str, condition: Condition<Text>) -> Text {
   proved require is_name(field)
+
+  claim is_filter_for(result, field, condition) by {
+    prove if condition is :between(low, high) {
+      spells_range(result.bytes[field.size + 1..], spell_value(low).size, low, high)
+    }
+  }
 
   // No value can break out of the filter, or leave a quote open.
   claim is_one_word(result) by {

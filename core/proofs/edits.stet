@@ -323,3 +323,19 @@ pub proof fn cut_keeps_tokens(text: Str, tokens: [Token], cut: Span, after: Str,
   prove is_before_token(tokens, end, text, cut.end)
   tails_agree(text, tokens, end, after, later, first, cut.end)
 }
+
+// A filter that's added is read back as a filter on that field, with what the field's reader makes
+// of each value that was given.
+pub proof fn added_filter_reads_back<V: Owned + Copy>(
+  fields: Fields<V>,
+  name: Str,
+  condition: Condition<Text>,
+) {
+  claim if checked_filter(fields, name, condition) returns filter {
+    if read_term(fields, filter, "") returns reading {
+      fields.named(name) is some(field)
+        and field.read_all(condition) is some(wanted)
+        and reading.is_filter(field.name, wanted)
+    }
+  }
+}

@@ -97,3 +97,56 @@ proof fn has_same_delimiters(text: Str, start: Int, part: Str) {
     prove point_at(text, at) == point_at(part, at - start)
   }
 }
+
+// Whether the text is a condition as it can be typed after a field's colon.
+spec fn spells_condition(typed: [u8], condition: Condition<Text>) -> Bool {
+  match condition {
+    :equals(value) => spells(typed, value)
+    :less_than(limit) => typed.starts_with("<") and spells(typed[1..], limit)
+    :at_most(limit) => typed.starts_with("<=") and spells(typed[2..], limit)
+    :greater_than(limit) => typed.starts_with(">") and spells(typed[1..], limit)
+    :at_least(limit) => typed.starts_with(">=") and spells(typed[2..], limit)
+    :between(low, high) => any dots in 0..typed.size - 1 { spells_range(typed, dots, low, high) }
+  }
+}
+
+spec fn spells_range(typed: [u8], dots: Int, low: Str, high: Str) -> Bool {
+  appears_at(typed, "..", dots) and spells(typed[..dots], low) and spells(typed[dots + 2..], high)
+}
+
+// Whether two conditions are of one kind, and the first has the second's values as they're typed.
+spec fn is_written_as(written: Condition<Text>, condition: Condition<Text>) -> Bool {
+  match (written, condition) {
+    (:equals(typed), :equals(value))
+      | (:less_than(typed), :less_than(value))
+      | (:at_most(typed), :at_most(value))
+      | (:greater_than(typed), :greater_than(value))
+      | (:at_least(typed), :at_least(value)) => spells(typed, value)
+    (:between(first, last), :between(low, high)) => spells(first, low) and spells(last, high)
+    else => false
+  }
+}
+
+proof fn splits_back(typed: Str, condition: Condition<Text>) {
+  require spells_condition(typed, condition)
+  claim if split_range(typed) returns written { is_written_as(written, condition) }
+
+  match condition {
+    :equals(value) => if is_quotation(typed, value) { reads_back(typed, 0, typed, value) }
+    :between(low, high) => {
+      dots = range_list(0, typed.size - 1).find_where(at => spells_range(typed, at, low, high))
+        else return
+      if is_quotation(typed.bytes[..dots], low) {
+        reads_back(typed, 0, typed.bytes[..dots], low)
+      } else {
+        has_same_delimiters(typed, 0, low)
+        prove every at in 0..dots { not appears_at(typed, "..", at) }
+      }
+    }
+    else => {}
+  }
+}
+
+pub spec fn is_filter_for(filter: Str, name: Str, condition: Condition<Text>) -> Bool {
+  filter.starts_with(name + ":") and spells_condition(filter.bytes[name.size + 1..], condition)
+}
