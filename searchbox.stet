@@ -92,6 +92,10 @@ pub fn Parser.with_filter(
     fails
   }
 
+  claim if succeeds {
+    edits.starts_with_kept(result, text, syntax.outline(text, @max_nesting).repairs)
+  }
+
   filter = edits.checked_filter(@declared, field, condition)
   edits.narrowed(text, if is_excluded { "-{filter}" } else { filter }, @max_nesting)
 }

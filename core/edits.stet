@@ -6,7 +6,7 @@ import ./characters {
   is_delimiter_at, is_quote_at, is_space_at, is_visible_at, last_char_start, point_at,
 }
 import ./grammar { count_before, is_seam }
-import ./lexer { Token, are_in_order }
+import ./lexer { Token, are_in_order, first_char }
 import ./lexicon {
   are_tokens_of, bare_end, closing_end, end_before, is_after_dash, is_one_word, is_token_of,
   is_trimmed_size, quote_end, range_end, starts_with_one_dash, token_kind, token_size, wants_value,
@@ -68,13 +68,21 @@ pub spec fn ends_with_term(text: [u8], filter: [u8], is_excluded: Bool) -> Bool 
 
 // Returns a search for what matches both the text and one more term.
 pub fn narrowed(text: Str, term: Str, max_nesting: Nesting) -> Text fails FilterError {
+  claim if succeeds {
+    starts_with_kept(result, text, outline(text, max_nesting).repairs)
+  }
+
   Outline { root, repairs, closers, .. } = outline(text, max_nesting)
+  proof if root is none { skips_stretch(text, repairs, 0, text.size) }
   node = root else return term
 
   // Unless the repairs are made in the text, the term could land in an open quote or group, or be
   // taken by a dangling operator.
-  mended = without_dropped(text, repairs) + closers
+  kept = without_dropped(text, repairs)
+  mended = kept + closers
   narrower = if has_bare_or(node) { "({mended}) {term}" } else { "{mended} {term}" }
+
+  proof starts_with_characters(narrower, kept)
 
   // A group that's past the limit is one piece of text, which could swallow the term or the search.
   if outline(narrower, max_nesting).repairs.any(repair => repair.kind == :too_deep) {
@@ -84,34 +92,86 @@ pub fn narrowed(text: Str, term: Str, max_nesting: Nesting) -> Text fails Filter
   narrower
 }
 
+// Whether all that the repairs kept of the text is still there, in order, after at most a bracket.
+pub spec fn starts_with_kept(narrower: Str, text: Str, repairs: [Repair]) -> Bool {
+  kept = kept_characters(text, repairs, text.size)
+  kept.is_prefix_of(characters(narrower)) or ([Int('(')] + kept).is_prefix_of(characters(narrower))
+}
+
+// Returns the code points before a byte that aren't whitespace, and that no repair drops.
+pub spec fn kept_characters(text: [u8], repairs: [Repair], end: Int) -> [Int] {
+  decreases max(end, 0)
+
+  if end <= 0 { return [] }
+  earlier = kept_characters(text, repairs, end - 1)
+  if is_visible_at(text, end - 1) and drops_at(repairs, end - 1) == 0 {
+    earlier + [point_at(text, end - 1)]
+  } else {
+    earlier
+  }
+}
+
+pub spec fn characters(text: [u8]) -> [Int] { kept_characters(text, [], text.size) }
+
 // Returns the text without what the repairs dropped, or any whitespace at its ends.
 fn without_dropped(text: Str, repairs: [Repair]) -> Text {
   proved require every repair in repairs { repair.fits(text) }
   proved require every byte in 0..text.size { drops_at(repairs, byte) <= 1 }
+  claim characters(result) == kept_characters(text, repairs, text.size)
 
   dropped = repairs.filter(each => each.kind.is_dropped).sorted_by(each => each.span.start)
-  prove every byte in 0..text.size { drops_at(dropped, byte) <= 1 }
+  prove every byte in 0..text.size { drops_at(dropped, byte) == drops_at(repairs, byte) }
   prove every later in 1..dropped.size {
     dropped[later - 1].span.end <= dropped[later].span.start
   } by {
     both_are_counted(dropped, later, dropped[later].span.start)
   }
 
+  prove every later in 0..dropped.size {
+    every earlier in 0..later { dropped[earlier].span.end <= dropped[later].span.start }
+  }
+
   var kept = "", at: Size = 0
   for index, repair in dropped {
     invariant at == if index == 0 { 0 } else { dropped[index - 1].span.end }
+    invariant characters(kept) == kept_characters(text, repairs, at)
 
-    add_apart(edit kept, unicode.trim(text[at..repair.span.start]))
+    prove every byte in at..repair.span.start { drops_at(dropped, byte) == 0 }
+    prove every byte in repair.span.start..repair.span.end { drops_at(dropped, byte) > 0 }
+    proof keeps_stretch(text, repairs, at, text[at..repair.span.start], repair.span.start - at)
+    proof skips_stretch(text, repairs, repair.span.start, repair.span.end)
+    add_apart(edit kept, trimmed(text[at..repair.span.start]))
     at = repair.span.end
   }
 
-  add_apart(edit kept, unicode.trim(text[at..]))
+  prove every byte in at..text.size { drops_at(dropped, byte) == 0 }
+  proof keeps_stretch(text, repairs, at, text[at..], text.size - at)
+  add_apart(edit kept, trimmed(text[at..]))
   kept
 }
 
 proof fn both_are_counted(repairs: [Repair], later: Int, byte: Int) {
   require 0 < later < repairs.size
   claim drops_at(repairs, byte) >= drops_at([repairs[later - 1], repairs[later]], byte)
+}
+
+// This is `unicode.trim`, written out so that a proof can see that only whitespace goes.
+fn trimmed(text: Str) -> Str {
+  claim characters(result) == characters(text)
+
+  (front, _) = unicode.split_suffix_where(text, c => c.is_space())
+  var start: Size = 0
+  while first_char(front[start..]) is some(c) and c.is_space() {
+    invariant every at in 0..start { not is_visible_at(text, at) }
+    decreases front.size - start
+
+    start += c.utf8_size()
+  }
+
+  proof skips_stretch(text, [], 0, start)
+  proof keeps_stretch(text, [], start, front[start..], front.size - start)
+  proof skips_stretch(text, [], front.size, text.size)
+  front[start..]
 }
 
 // Whether the node is an OR with no brackets around it, which would have widened its span.
@@ -179,6 +239,12 @@ pub spec fn is_moved(token: Token, later: Token, shift: Int) -> Bool {
 
 // Appends more text, with a space if the tokens on either side could otherwise run together.
 fn add_apart(edit text: Text, more: Str) {
+  claim characters(text) == characters(old text) + characters(more) by {
+    keeps_stretch(text, [], 0, old text, (old text).size)
+    skips_stretch(text, [], (old text).size, text.size - more.size)
+    keeps_stretch(text, [], text.size - more.size, more, more.size)
+  }
+
   var before: Str = text, after = more
   needs_space = before.next_back() is some(last)
     and not last.is_space()

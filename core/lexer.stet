@@ -218,7 +218,7 @@ fn bare_size(text: Str) -> Size {
   size
 }
 
-fn first_char(text: Str) -> Char? {
+pub fn first_char(text: Str) -> Char? {
   var rest = text
   rest.next_char()
 }

@@ -97,7 +97,12 @@ pub type Nesting = Int where 0 <= it <= nesting_ceiling
 pub fn outline(text: Str, max_nesting: Nesting) -> Outline {
   claim terminates
   claim if result.root is some(root) { root.is_sound(text) and root.is_separable(tokenize(text)) }
-  claim result.root is none or not tokenize(text).is_empty()
+  claim if result.root is none {
+    result.highlights.is_empty()
+  } else {
+    not tokenize(text).is_empty()
+  }
+
   claim every index, token in tokenize(text) {
     if token.is_term() {
       result.root is some(root) and root.keeps(token, depth_at(tokenize(text), index) > max_nesting)

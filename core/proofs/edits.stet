@@ -339,3 +339,40 @@ pub proof fn added_filter_reads_back<V: Owned + Copy>(
     }
   }
 }
+
+// A stretch with nothing dropped from it adds all of its own characters.
+proof fn keeps_stretch(text: Str, repairs: [Repair], start: Int, part: Str, size: Int) {
+  require appears_at(text, part, start), 0 <= size <= part.size
+  require every byte in start..start + size { drops_at(repairs, byte) == 0 }
+  decreases size
+  claim kept_characters(text, repairs, start + size)
+    == kept_characters(text, repairs, start) + kept_characters(part, [], size)
+
+  if size > 0 {
+    keeps_stretch(text, repairs, start, part, size - 1)
+    prove is_utf8(part)
+    prove point_at(text, start + size - 1) == point_at(part, size - 1)
+  }
+}
+
+proof fn skips_stretch(text: [u8], repairs: [Repair], start: Int, end: Int) {
+  require 0 <= start <= end
+  require every byte in start..end { drops_at(repairs, byte) > 0 or not is_visible_at(text, byte) }
+  decreases end - start
+  claim kept_characters(text, repairs, end) == kept_characters(text, repairs, start)
+
+  if start < end { skips_stretch(text, repairs, start, end - 1) }
+}
+
+proof fn starts_with_characters(whole: Str, part: Str) {
+  require whole.starts_with(part) or whole.starts_with("(" + part)
+  claim characters(part).is_prefix_of(characters(whole))
+    or ([0x28] + characters(part)).is_prefix_of(characters(whole))
+
+  start = if whole.starts_with(part) { 0 } else { 1 }
+  end = start + part.size
+  keeps_stretch(whole, [], start, part, part.size)
+  prove every later in end..whole.size + 1 {
+    kept_characters(whole, [], end).is_prefix_of(kept_characters(whole, [], later))
+  }
+}
