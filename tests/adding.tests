@@ -16,6 +16,12 @@ test "it applies to every alternative" {
   expect with_open("a OR b) c") == "(a OR b c) status:open"
 }
 
+test "a backward range is added as it was given, and turned round when it's parsed" {
+  text = tracker().with_filter("a", "size", :between("9", "1"))
+  expect text == "a size:9..1"
+  expect parse(text).repairs.map(repair => repair.kind) == [:reversed_range]
+}
+
 test "it isn't caught by what was left open or dangling" {
   expect with_open(`"a b `) == `"a b" status:open`
   expect with_open(`label:"a\`) == `label:"a\\" status:open`

@@ -1,6 +1,6 @@
 // Tries the rules in NOTES.md on text that's run together from awkward fragments.
 import random
-import searchbox { Parser, Search }
+import searchbox { Highlight, Nesting, Parser, Search, Style }
 import ./tracker { Value, tracker }
 import ./trees { Tree, flattened, leaves, pruned }
 
@@ -8,15 +8,17 @@ import ./trees { Tree, flattened, leaves, pruned }
 const fragments: Text = ` | | |(|(|)|)|"|”|""|"p q"|\|-|-|:|..|>|OR| OR | OR | AND | NOT |a|é|1|`
   + "\u{a0}|label:|title:|color:|size:2..1| status:open |size:3"
 
-fn expect_sound(parser: Parser<Value>, text: Str) {
+fn expect_sound(parser: Parser<Value>, max_nesting: Nesting, text: Str) {
   search = parser.parse(text)
   expect search.query == flattened(search.query)
   expect search.terms.map(placed => (placed.term, placed.is_excluded)) == leaves(search.query)
   expect search.repairs.map(repair => repair.span.start).is_sorted()
   expect search.repairs.all(repair => not repair.span.of(text).is_empty())
   expect_colored(search)
+  expect_styled(search)
   for index in 0..search.terms.size { expect_removable(parser, search, index) }
-  expect_narrowable(parser, search)
+  expect_narrowable(parser, max_nesting, search, is_excluded: false)
+  expect_narrowable(parser, max_nesting, search, is_excluded: true)
 }
 
 fn expect_colored(search: Search<Value>) {
@@ -30,6 +32,29 @@ fn expect_colored(search: Search<Value>) {
   expect search.text[at..].chars.all(c => c.is_space())
 }
 
+// Each color has to agree with the terms and the repairs.
+fn expect_styled(search: Search<Value>) {
+  for Highlight { style, span } in search.highlights {
+    spelling = span.of(search.text)
+    placed = search.terms.first_where(each => each.span.start <= span.start < each.span.end)
+    kinds = search.repairs.filter(repair => repair.span == span).map(repair => repair.kind)
+    is_invalid = kinds.any(kind => kind is :missing_value | :unreadable_value | :too_deep)
+    expected: List<Style> = match placed?.term {
+      some(:filter(_, _)) => [if placed?.span.start == span.start { :field } else { :value }]
+      some(_) if is_invalid => [:invalid]
+      some(:word(_)) => [:word]
+      some(:phrase(_)) => [:phrase]
+      none if kinds.any(kind => kind.is_dropped) => [:ignored]
+      none if spelling is "(" | ")" => [:bracket]
+      none if spelling is "AND" | "OR" | "NOT" | "-" => [:operator]
+      none => []
+    }
+
+    expect [style] == expected
+    if style == :field { expect spelling.find(':') == spelling.size - 1 }
+  }
+}
+
 fn expect_removable(parser: Parser<Value>, search: Search<Value>, index: Int) {
   after = parser.parse(search.without_term(index) else panic("the index is a term's"))
   var others = spellings(search)
@@ -39,14 +64,23 @@ fn expect_removable(parser: Parser<Value>, search: Search<Value>, index: Int) {
   expect after.repairs.size <= search.repairs.size
 }
 
-fn expect_narrowable(parser: Parser<Value>, search: Search<Value>) {
-  text = parser.with_filter(search.text, "label", :equals("x y")) catch :too_deep {
-    expect search.text.count("(") >= 3
+fn expect_narrowable(
+  parser: Parser<Value>,
+  max_nesting: Nesting,
+  search: Search<Value>,
+  is_excluded: Bool,
+) {
+  is_too_deep =
+    search.repairs.any(repair => repair.kind == :too_deep) or needed_nesting(search) > max_nesting
+  text = parser.with_filter(search.text, "label", :equals("x (y"), is_excluded) catch :too_deep {
+    expect is_too_deep
     return
   }
 
+  expect not is_too_deep
   after = parser.parse(text)
-  filter: Tree = :term(:filter("label", :equals(:text("x y"))))
+  term: Tree = :term(:filter("label", :equals(:text("x (y"))))
+  filter: Tree = if is_excluded { :excluding(term) } else { term }
   expect after.query == flattened(:all_of([search.query, filter]))
   expect after.repairs.all(
     each => each.kind is :missing_value | :unreadable_value | :reversed_range
@@ -59,11 +93,28 @@ fn expect_narrowable(parser: Parser<Value>, search: Search<Value>) {
   }
 }
 
+// Returns how deep the brackets that were kept go, with one more pair if an OR is outside them all.
+fn needed_nesting(search: Search<Value>) -> Int {
+  var depth = 0, deepest = 0, has_bare_or = false
+  for highlight in search.highlights {
+    match (highlight.style, highlight.span.of(search.text)) {
+      (:bracket, "(") => depth += 1
+      (:bracket, _) => depth -= 1
+      (:operator, "OR") if depth == 0 => has_bare_or = true
+      else => {}
+    }
+
+    deepest = max(deepest, depth)
+  }
+
+  deepest + Int(has_bare_or)
+}
+
 fn spellings(search: Search<Value>) -> List<Text> {
   search.terms.map(placed => copy placed.span.of(search.text))
 }
 
-test "the rules hold for any text" (text: Text) { expect_sound(tracker(max_nesting: 3), text) }
+test "the rules hold for any text" (text: Text) { expect_sound(tracker(max_nesting: 3), 3, text) }
 
 test "the rules hold for fragments that are run together" (seed: u64) {
   parser = tracker(max_nesting: 3)
@@ -71,6 +122,18 @@ test "the rules hold for fragments that are run together" (seed: u64) {
   var rng = random.new(seed)
   for _ in 0..100 {
     text = List.filled_by(rng.below(24), _ => copy choices[rng.below(choices.size)]).join("")
-    expect_sound(parser, text)
+    expect_sound(parser, 3, text)
+  }
+}
+
+test "the rules hold for every run of up to five small fragments" {
+  max_nesting = each(0, 1, 2)
+  parser = tracker(max_nesting)
+  var texts: List<Text> = [""]
+  for _ in 0..5 {
+    texts = texts.flat_map(
+      text => ["a", " ", "-", "(", ")", `"`, " OR ", "label:"].map(more => text + more)
+    )
+    for text in texts { expect_sound(parser, max_nesting, text) }
   }
 }
