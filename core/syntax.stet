@@ -4,8 +4,8 @@ part proofs/syntax
 
 import ./characters { is_used_once, is_visible_at }
 import ./grammar {
-  are_balanced, count_before, depth_at, is_detachable, is_seam, ends_operand, fault_at, is_at_edge,
-  is_never_closed, is_reported, is_well_formed, kind_at, starts_operand,
+  are_balanced, count_before, depth_at, ends_operand, fault_at, is_at_edge, is_detachable,
+  is_reported, is_seam, is_well_formed, kind_at, starts_operand,
 }
 import ./highlight { Highlight, Style, colors_at }
 import ./lexer { Kind, Token, are_in_order, tokenize }
@@ -160,63 +160,21 @@ fn Reader.read_sequence(edit self, depth: Nesting) -> Node? {
   proved require @is_at_depth(depth) and kind_at(@tokens, @at - 1) is none | some(:open_bracket)
   decreases (nesting_ceiling - depth, 2)
   claim @tokens.get(@at) is none or (depth > 0 and @tokens[@at].kind == :close_bracket)
-  claim @follows(old self)
-  claim if result is some(node) { @has_read(node, old @at) }
-  claim @has_kept(result, old @at)
-  claim @has_used_all(old self, result)
-  claim @has_reported(old @at)
-  claim if result is some(node) { node.is_separable(@tokens) }
-  claim if @is_faultless() {
-    @repairs == old @repairs and (result is not none or @at == old @at)
-  }
+  claim @has_advanced(old self, result)
+  claim if @is_faultless() { result is not none or @at == old @at }
 
   var alternatives = List<Node>(), operands = List<Node>(), operators = List<Token>()
   spec var operand_end = @at
   while @tokens.get(@at) is some(token) {
-    invariant @follows(old self)
-    invariant every node in alternatives { @has_read(node, old @at) }
-    invariant every node in operands { @has_read(node, old @at) }
-    invariant every at in old @at..@at {
-      if @tokens[at].is_term() {
-        (any node in alternatives { @is_in(node, at) }) or any node in operands { @is_in(node, at) }
-      }
-    }
-
-    invariant operands.size > 0 or (alternatives.size == 0 and @highlights == old @highlights)
-    invariant every byte in 0..@text.size {
-      @has_used(
-        old self,
-        byte,
-        alternatives.sum(node => node.terms_at(byte))
-          + operands.sum(node => node.terms_at(byte))
-          + tokens_at(operators, byte),
-      )
-    }
-
-    invariant are_apart(alternatives) and are_apart(operands)
-    invariant every earlier in alternatives {
-      every later in operands { earlier.span.end <= later.span.start }
-    }
-
-    invariant are_balanced(@tokens, old @at, @at) and old @at <= operand_end <= @at
-    invariant every node in alternatives { @has_operand(node, old @at, depth) }
-    invariant every node in operands { @has_operand(node, old @at, depth) }
-    invariant kind_at(@tokens, @at - 1) != :not_operator
-      or not starts_operand(kind_at(@tokens, @at))
-    invariant @are_waiting(operators, operand_end, depth)
-    invariant operands.is_empty() or (old @at < operand_end and ends_operand(@tokens, operand_end))
-    invariant every index in old @at..@at {
-      @is_settled(index) or (operand_end <= index and @is_joiner(index, depth))
-    }
-
-    invariant if @is_faultless() {
-      @repairs == old @repairs
-        and operators.size == @at - operand_end <= 1
-        and (not operands.is_empty() or @at == old @at)
-    }
-
+    invariant @follows(old self) and are_balanced(@tokens, old @at, @at) and @leaves_no_negation()
+    invariant @are_operands(alternatives, old @at, depth) and are_before(alternatives, operands)
+    invariant @are_operands(operands, old @at, depth)
+    invariant @holds_terms(old @at, alternatives, operands)
+    invariant @holds_the_rest(old self, alternatives, operands, operators)
+    invariant @holds_operators(old self, depth, operand_end, operators, operands.is_empty())
     decreases @tokens.size - @at
 
+    prove if @is_faultless() { fault_at(@tokens, @at, @max_nesting) is none }
     match token.kind {
       :close_bracket if depth > 0 => break
       :close_bracket => @drop_next(:unopened_bracket)
@@ -230,6 +188,7 @@ fn Reader.read_sequence(edit self, depth: Nesting) -> Node? {
           chosen_is_faultless(self, operators, old @at, operand_end, depth)
         }
 
+        proof joins_operands(self, operands, old @at, depth)
         spec operand_start = @at
 
         // allow(deep-input): each group adds one to `depth`, which stops at `max_nesting`.
@@ -239,13 +198,7 @@ fn Reader.read_sequence(edit self, depth: Nesting) -> Node? {
           counts_at_token(@tokens, @text, @at - 1)
         }
 
-        prove every index in old @at..@at {
-          @is_settled(index)
-            or (@is_joiner(index, depth)
-              and operators.has(@tokens[index])
-              and (operands.is_empty() or not is_chosen(@tokens[index], operators)))
-        }
-
+        prove @will_settle(old @at, depth, operators, operands.is_empty())
         if operands.is_empty() {
           @drop_operators(operators)
         } else if @choose_joiner(operators) == :any {
@@ -261,7 +214,9 @@ fn Reader.read_sequence(edit self, depth: Nesting) -> Node? {
   }
 
   @drop_operators(operators)
+  proof joins_operands(self, operands, old @at, depth)
   if joined(:all, operands) is some(node) { alternatives.push(node) }
+  proof joins_operands(self, alternatives, old @at, depth)
   joined(:any, alternatives)
 }
 
@@ -269,19 +224,7 @@ fn Reader.read_sequence(edit self, depth: Nesting) -> Node? {
 // that `a AND "" OR b` still has two alternatives once its empty phrase is gone.
 fn Reader.choose_joiner(edit self, operators: [Token]) -> Joiner {
   proved require every token in operators { @tokens.has(token) }
-  claim @follows(old self) and @at == old @at
-  claim every byte in 0..@text.size {
-    colors_at(@highlights, byte) + drops_at(@repairs, byte)
-      == colors_at(old @highlights, byte)
-        + drops_at(old @repairs, byte)
-        + tokens_at(operators, byte)
-  }
-
-  claim if are_in_order(operators, @text) {
-    every token in operators { @is_dangling(token) or is_chosen(token, operators) }
-  }
-
-  claim if operators.size <= 1 { @repairs == old @repairs }
+  claim @has_chosen(old self, operators)
 
   if operators.is_empty() { return :all }
 
@@ -298,24 +241,11 @@ fn Reader.choose_joiner(edit self, operators: [Token]) -> Joiner {
 fn Reader.read_operand(edit self, depth: Nesting) -> Node? {
   proved require @is_at_depth(depth)
   decreases (nesting_ceiling - depth, 1)
-  claim if result is some(node) { ends_operand(@tokens, @at) and @is_spanned_by(node, old @at) }
-  claim @at == old @at
-    or kind_at(@tokens, @at - 1) != :not_operator
-    or not starts_operand(kind_at(@tokens, @at))
-  claim every index in old @at..@at { not @is_joiner(index, depth) }
-  claim @follows(old self)
-  claim if result is some(node) { @has_read(node, old @at) }
-  claim @has_kept(result, old @at)
-  claim @has_used_all(old self, result)
-  claim @has_reported(old @at)
-  claim if @tokens.get(old @at) is some(first) and starts_operand(first.kind) { @at > old @at }
-  claim if @is_faultless() and starts_operand(kind_at(@tokens, old @at)) {
-    result is not none and @repairs == old @repairs
-  }
+  claim @has_read_operand(old self, depth, result)
 
   start = @at
   while @tokens.get(@at) is some(token) and token.kind == :not_operator {
-    invariant @follows(old self) and @highlights == old @highlights and @repairs == old @repairs
+    invariant @has_only_moved(old self)
     invariant every index in start..@at { @tokens[index].kind == :not_operator }
     invariant every index in start..@at + 1 { depth_at(@tokens, index) == depth_at(@tokens, start) }
     invariant every byte in 0..@text.size {
@@ -331,17 +261,7 @@ fn Reader.read_operand(edit self, depth: Nesting) -> Node? {
     return none
   }
 
-  spec uncolored = self
-  for index, token in negations {
-    invariant @follows(uncolored) and @at == uncolored.at and @repairs == uncolored.repairs
-    invariant every byte in 0..@text.size {
-      colors_at(@highlights, byte)
-        == colors_at(uncolored.highlights, byte) + tokens_at(negations[..index], byte)
-    }
-
-    @color(:operator, token.span)
-  }
-
+  @color_operators(negations)
   prove @has_used_all(old self, node)
   if negations.first() is some(first) { node.span = first.span.through(node.span) }
   if negations.size % 2 == 1 { node.is_negated = not node.is_negated }
@@ -351,24 +271,8 @@ fn Reader.read_operand(edit self, depth: Nesting) -> Node? {
 fn Reader.read_term_or_group(edit self, depth: Nesting) -> Node? {
   proved require @is_at_depth(depth) and kind_at(@tokens, @at) != :not_operator
   decreases (nesting_ceiling - depth, 0)
-  claim result is none or (ends_operand(@tokens, @at) and starts_operand(kind_at(@tokens, old @at)))
-  claim if result is some(node) { @is_spanned_by(node, old @at) }
+  claim @has_read_operand(old self, depth, result)
   claim @at == old @at or @at == @tokens.size or kind_at(@tokens, @at - 1) != :not_operator
-  claim every index in old @at..@at { not @is_joiner(index, depth) }
-  claim @follows(old self)
-  claim if result is some(node) { @has_read(node, old @at) }
-  claim @has_kept(result, old @at)
-  claim @has_used_all(old self, result)
-  claim @has_reported(old @at)
-  claim if @tokens.get(old @at) is some(first)
-      and starts_operand(first.kind)
-      and first.kind != :not_operator {
-    @at > old @at
-  }
-
-  claim if @is_faultless() and starts_operand(kind_at(@tokens, old @at)) {
-    result is not none and @repairs == old @repairs
-  }
 
   token = try @tokens.get(@at)
   match token.kind {
@@ -391,16 +295,7 @@ fn Reader.read_group(edit self, depth: Nesting) -> Node? {
   require depth > 0 and @tokens.get(@at)?.kind == :open_bracket
   proved require @is_at_depth(depth - 1) and depth <= @max_nesting
   decreases (nesting_ceiling - depth, 3)
-  claim ends_operand(@tokens, @at)
-  claim if result is some(node) { @is_spanned_by(node, old @at) }
-  claim every index in old @at..@at { not @is_joiner(index, depth - 1) }
-  claim @follows(old self) and @at > old @at
-  claim if result is some(node) { @has_read(node, old @at) }
-  claim @has_kept(result, old @at)
-  claim @has_used_all(old self, result)
-  claim @has_reported(old @at)
-
-  claim if @is_faultless() { result is not none and @repairs == old @repairs }
+  claim @has_read_operand(old self, depth - 1, result) and ends_operand(@tokens, @at)
 
   opener = @tokens[@at].span
   earlier_repairs = @repairs.size
@@ -427,20 +322,13 @@ fn Reader.read_group(edit self, depth: Nesting) -> Node? {
 fn Reader.skip_deep_group(edit self) -> Node {
   require @at < @tokens.size
   proved require @tokens[@at].kind == :open_bracket and depth_at(@tokens, @at) >= @max_nesting
-  claim ends_operand(@tokens, @at) and @is_spanned_by(result, old @at)
-  claim every index in old @at + 1..@at { depth_at(@tokens, index) > depth_at(@tokens, old @at) }
-  claim @follows(old self) and @has_read(result, old @at) and @has_kept(result, old @at)
-  claim @has_used_all(old self, result)
-  claim @has_reported(old @at)
+  claim @has_read_operand(old self, depth_at(@tokens, old @at), result)
 
   opener = @tokens[@at].span
   @at += 1
   var unclosed = 1
   while unclosed > 0 and @tokens.get(@at) is some(token) {
-    invariant @follows(old self)
-      and @repairs == old @repairs
-      and @highlights == old @highlights
-      and @at > old @at
+    invariant @has_only_moved(old self) and @at > old @at
     invariant unclosed >= 0 and depth_at(@tokens, @at) == depth_at(@tokens, old @at) + unclosed
     invariant unclosed > 0 or @tokens[@at - 1].kind == :close_bracket
     invariant every index in old @at + 1..@at {
@@ -473,23 +361,23 @@ fn Reader.drop_next(edit self, kind: RepairKind) {
 
 fn Reader.drop_operators(edit self, operators: [Token]) {
   proved require every token in operators { @tokens.has(token) }
-  claim @follows(old self) and @at == old @at and @highlights == old @highlights
-  claim every byte in 0..@text.size {
-    drops_at(@repairs, byte) == drops_at(old @repairs, byte) + tokens_at(operators, byte)
-  }
-
-  claim every token in operators { @is_dangling(token) }
-  claim @repairs.size == old @repairs.size + operators.size
+  claim @has_dropped(old self, operators)
 
   for index, token in operators {
-    invariant @repairs.size == old @repairs.size + index
-    invariant every done in operators[..index] { @is_dangling(done) }
-    invariant @follows(old self) and @at == old @at and @highlights == old @highlights
-    invariant every byte in 0..@text.size {
-      drops_at(@repairs, byte) == drops_at(old @repairs, byte) + tokens_at(operators[..index], byte)
-    }
+    invariant @has_dropped(old self, operators[..index])
 
     @report(:dangling_operator, token.span)
+  }
+}
+
+fn Reader.color_operators(edit self, operators: [Token]) {
+  proved require every token in operators { @tokens.has(token) }
+  claim @has_colored(old self, operators)
+
+  for index, token in operators {
+    invariant @has_colored(old self, operators[..index])
+
+    @color(:operator, token.span)
   }
 }
 
@@ -507,6 +395,7 @@ fn Reader.color(edit self, style: Style, span: Span) {
 
 // Returns a branch over the nodes, unless there are too few to need one.
 fn joined(joiner: Joiner, take nodes: List<Node>) -> Node? {
+  claim if result is some(whole) { is_join(whole, old nodes) } else { (old nodes).is_empty() }
   claim every term: Token {
     every is_too_deep: Bool {
       if any node in old nodes { node.keeps(term, is_too_deep) } {
