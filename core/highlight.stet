@@ -17,3 +17,10 @@ pub type Style =
 pub spec fn colors_at(highlights: [Highlight], byte: Int) -> Int {
   highlights.count(highlight => highlight.span.has(byte))
 }
+
+// The same, for just the operators and brackets.
+pub spec fn punctuation_at(highlights: [Highlight], byte: Int) -> Int {
+  highlights.count(
+    highlight => highlight.style is :operator | :bracket and highlight.span.has(byte)
+  )
+}

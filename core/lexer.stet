@@ -65,6 +65,10 @@ pub fn tokenize(typed: Str) -> List<Token> {
     == (result.last() is some(last) and not last.closer.is_empty())
   claim every index in 0..result.size - 1 { result[index].closer.is_empty() }
 
+  claim every token in result {
+    token.closer.is_empty() or token.kind is :word | :phrase | :empty_phrase
+  }
+
   // Trimming first keeps trailing whitespace out of a quote that's never closed.
   (text, _) = unicode.split_suffix_where(typed, c => c.is_space())
   prove every trimmed in text.size..typed.size { not is_visible_at(typed, trimmed) }

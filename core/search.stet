@@ -1,9 +1,11 @@
 // The result of parsing, and the walk over the syntax tree that builds it.
-import ./characters { is_used_once }
+part proofs/search
+
+import ./characters { ends_in_quote, is_used_once }
 import ./edits
 import ./fields { Fields }
 import ./grammar { depth_at, fault_at, is_detachable, is_reported, is_well_formed }
-import ./highlight { Highlight, Style, colors_at }
+import ./highlight { Highlight, Style, colors_at, punctuation_at }
 import ./lexer { Token, tokenize }
 import ./query { Query, Term, listed_terms }
 import ./repair { Repair, drops_at }
@@ -130,6 +132,21 @@ pub fn parse<V: Owned + Copy>(fields: Fields<V>, max_nesting: Nesting, text: Str
     }
   }
 
+  // Each character is in a term, is an operator or a bracket that's kept, or is reported as
+  // dropped.
+  claim every byte in 0..text.size {
+    spec kept = placed_at(result.terms, byte) + punctuation_at(result.highlights, byte)
+    is_used_once(text, byte, kept + drops_at(result.repairs, byte))
+  }
+
+  // A quote that's left open is reported, unless it's in something that's dropped or too deep.
+  claim if ends_in_quote(text, :outside) {
+    tokens.last() is some(last) and any repair in result.repairs {
+      repair.kind is :unclosed_quote | :empty_phrase | :empty_group | :too_deep
+        and repair.span.holds(last.span)
+    }
+  }
+
   // Every fault is reported where it is. A search with none can only have had a value repaired.
   claim every index, token in tokens {
     is_reported(token, fault_at(tokens, index, max_nesting), result.repairs)
@@ -140,6 +157,10 @@ pub fn parse<V: Owned + Copy>(fields: Fields<V>, max_nesting: Nesting, text: Str
   }
 
   Outline { root, repairs, highlights, .. } = outline(text, max_nesting)
+  prove every byte: Int {
+    punctuation_at(highlights, byte) == colors_at(highlights, byte)
+  }
+
   var builder = Builder<V> { fields, text, repairs, highlights }
   whole = Span { start: 0, end: text.size }
   query = if root is some(node) { builder.visit(node, whole, false) } else { :everything }
@@ -185,6 +206,10 @@ spec fn is_read_as<V: Owned + Copy>(
     and if reading.repair is some(kind) { repairs.has(Repair { kind, span: token.span }) }
 }
 
+spec fn placed_at<V: Owned>(terms: [PlacedTerm<V>], byte: Int) -> Int {
+  terms.count(placed => placed.span.has(byte))
+}
+
 spec fn entries<V: Owned + Copy>(terms: [PlacedTerm<V>]) -> [(Term<V>, Bool)] {
   terms.map(placed => (placed.term, placed.is_excluded))
 }
@@ -210,16 +235,6 @@ type Builder<V: Owned> {
   claim every repair in @repairs { repair.span.fits(@text) }
   claim every highlight in @highlights { highlight.span.fits(@text) }
 
-spec fn Builder.has_term<V: Owned + Copy>(self, token: Token, is_too_deep: Bool) -> Bool {
-  has_term(@terms, @repairs, @fields, @text, token, is_too_deep)
-}
-
-// Whether the builder has the repairs that it had, and any new ones are about values.
-spec fn Builder.keeps_repairs(self, earlier: [Repair]) -> Bool {
-  earlier.is_prefix_of(@repairs)
-    and every index in earlier.size..@repairs.size { @repairs[index].is_about_value() }
-}
-
 fn Builder.finish(take self, take query: Query<V>) -> Search<V> {
   proved require every byte in 0..@text.size {
     is_used_once(@text, byte, colors_at(@highlights, byte) + drops_at(@repairs, byte))
@@ -229,12 +244,17 @@ fn Builder.finish(take self, take query: Query<V>) -> Search<V> {
   claim result.text == old @text
   claim every repair in old @repairs { result.repairs.has(repair) }
   claim every repair in result.repairs { (old @repairs).has(repair) }
+  claim every byte: Int {
+    drops_at(result.repairs, byte) == drops_at(old @repairs, byte)
+      and punctuation_at(result.highlights, byte) == punctuation_at(old @highlights, byte)
+  }
 
   var repairs = take @repairs, highlights = take @highlights
   spec kept = highlights
   for index, repair in repairs {
     invariant every byte: Int {
       colors_at(highlights, byte) == colors_at(kept, byte) + drops_at(repairs[..index], byte)
+        and punctuation_at(highlights, byte) == punctuation_at(kept, byte)
     }
 
     if repair.kind.is_dropped {
@@ -260,22 +280,15 @@ fn Builder.visit<V: Owned + Copy>(
   claim @text == old @text and identical(@fields, old @fields)
   claim has_declared_fields(result, @fields)
   claim identical(entries(@terms), entries(old @terms) + listed_terms(result, is_in_exclusion))
-  claim @keeps_repairs(old @repairs)
+  claim @has_placed(old self, [node])
   claim every token: Token {
     every is_too_deep: Bool {
-      if (old self).has_term(token, is_too_deep) or node.keeps(token, is_too_deep) {
-        @has_term(token, is_too_deep)
-      }
+      if node.keeps(token, is_too_deep) { @has_term(token, is_too_deep) }
     }
   }
 
   claim every placed in @terms {
     placed.span.end <= node.span.end and placed.cut.end <= cut.end
-  }
-
-  claim every byte in 0..@text.size {
-    colors_at(@highlights, byte) == colors_at(old @highlights, byte) + node.terms_at(byte)
-      and drops_at(@repairs, byte) == drops_at(old @repairs, byte)
   }
 
   is_excluded = is_in_exclusion != node.is_negated
@@ -288,33 +301,17 @@ fn Builder.visit<V: Owned + Copy>(
     :branch(joiner, children) => {
       var parts = List<Query<V>>()
       for index, child in children {
-        invariant @keeps_repairs(old @repairs)
+        invariant @has_placed(old self, children[..index])
         invariant identical(
           entries(@terms),
           entries(old @terms) + parts.flat_map(part => listed_terms(part, is_excluded)),
         )
-        invariant every token: Token {
-          every is_too_deep: Bool {
-            if (old self).has_term(token, is_too_deep)
-                or any done in 0..index { children[done].keeps(token, is_too_deep) } {
-              @has_term(token, is_too_deep)
-            }
-          }
-        }
-
         invariant every placed in @terms {
           if index < children.size {
             placed.is_before(children[index].span, edits.cut_for(children, index))
           } else {
             placed.span.end <= node.span.end and placed.cut.end <= cut.end
           }
-        }
-
-        invariant every byte in 0..@text.size {
-          colors_at(@highlights, byte)
-              == colors_at(old @highlights, byte)
-                + children[..index].sum(done => done.terms_at(byte))
-            and drops_at(@repairs, byte) == drops_at(old @repairs, byte)
         }
 
         add_part(edit parts, joiner, @visit(child, edits.cut_for(children, index), is_excluded))
@@ -330,10 +327,7 @@ fn Builder.visit<V: Owned + Copy>(
 fn Builder.read_leaf<V: Owned + Copy>(edit self, token: Token) -> Term<V> {
   proved require token.span.fits(@text)
   claim is_read_as(result, @repairs, @fields, @text, token) and @keeps_repairs(old @repairs)
-  claim every byte in 0..@text.size {
-    colors_at(@highlights, byte) == colors_at(old @highlights, byte) + Int(token.span.has(byte))
-      and drops_at(@repairs, byte) == drops_at(old @repairs, byte)
-  }
+  claim every byte in 0..@text.size { @has_colored(old self, byte, Int(token.span.has(byte))) }
 
   Reading { term, repair } = read_term(@fields, token.span.of(@text), token.closer)
   if repair is some(kind) { @repairs.push(Repair { kind, span: token.span }) }

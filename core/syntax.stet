@@ -110,7 +110,9 @@ pub fn outline(text: Str, max_nesting: Nesting) -> Outline {
   }
 
   claim every repair in result.repairs { repair.fits(text) }
-  claim every highlight in result.highlights { highlight.span.fits(text) }
+  claim every highlight in result.highlights {
+    highlight.span.fits(text) and highlight.style is :operator | :bracket
+  }
 
   // Each character is in a term, or is colored, or is dropped by a repair, and only one of those.
   claim every byte in 0..text.size {
@@ -152,7 +154,9 @@ type Reader {
   claim are_in_order(@tokens, @text) and @at <= @tokens.size
   claim are_complete(@tokens, @text)
   claim every repair in @repairs { repair.fits(@text) }
-  claim every highlight in @highlights { highlight.span.fits(@text) }
+  claim every highlight in @highlights {
+    highlight.span.fits(@text) and highlight.style is :operator | :bracket
+  }
 
 // Reads operands and the operators between them, up to the end of the text or of the group.
 // `depth` counts the groups that are open.
@@ -388,7 +392,7 @@ fn Reader.report(edit self, kind: RepairKind, span: Span) {
 }
 
 fn Reader.color(edit self, style: Style, span: Span) {
-  proved require span.fits(@text)
+  proved require span.fits(@text) and style is :operator | :bracket
 
   @highlights.push(Highlight { style, span })
 }

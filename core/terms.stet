@@ -33,14 +33,20 @@ pub fn read_term<V: Owned + Copy>(fields: Fields<V>, typed: Str, closer: Str) ->
     typed.has(':') and fields.declares(name) and is_same_name(name, typed_name)
   }
 
+  claim if read_quoted(typed + closer) is some(quoted) {
+    result.term is :phrase(text) and text == quoted.content and result.repair is none
+  }
+
   // An undeclared name is searched as it was typed, and that's no repair.
   claim if read_quoted(typed + closer) is none and not is_declared {
     result.term is :word(text) | :phrase(text) and text == typed + closer and result.repair is none
   }
 
-  // A declared name makes a filter, or else a repair says why it didn't.
+  // A declared name makes a filter, or else is searched as typed, and a repair says why.
   claim if read_quoted(typed + closer) is none and is_declared {
-    result.term is :filter(_, _) or result.repair is some(:missing_value | :unreadable_value)
+    if result.term is :word(text) | :phrase(text) {
+      text == typed + closer and result.repair is some(:missing_value | :unreadable_value)
+    }
   }
 
   // A filter asks for just what its field's reader made of the values, unless a repair says that

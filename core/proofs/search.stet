@@ -1,0 +1,37 @@
+// What the builder's methods promise one another, on the way to the claims of `parse`.
+part of search
+
+spec fn Builder.has_term<V: Owned + Copy>(self, token: Token, is_too_deep: Bool) -> Bool {
+  has_term(@terms, @repairs, @fields, @text, token, is_too_deep)
+}
+
+// Whether the builder has the repairs that it had, and any new ones are about values.
+spec fn Builder.keeps_repairs(self, earlier: [Repair]) -> Bool {
+  earlier.is_prefix_of(@repairs)
+    and every index in earlier.size..@repairs.size { @repairs[index].is_about_value() }
+}
+
+// Whether the builder has the terms that it had, and those of these nodes.
+spec fn Builder.has_placed<V: Owned + Copy>(self, earlier: Builder<V>, nodes: [Node]) -> Bool {
+  @keeps_repairs(earlier.repairs)
+    and (every token: Token {
+      every is_too_deep: Bool {
+        if earlier.has_term(token, is_too_deep)
+            or any node in nodes { node.keeps(token, is_too_deep) } {
+          @has_term(token, is_too_deep)
+        }
+      }
+    })
+    and every byte in 0..@text.size {
+      spec added = nodes.sum(node => node.terms_at(byte))
+      @has_colored(earlier, byte, added)
+        and placed_at(@terms, byte) == placed_at(earlier.terms, byte) + added
+    }
+}
+
+// Whether a byte has this many more colors, all as part of a term, and is dropped no more often.
+spec fn Builder.has_colored(self, earlier: Builder<V>, byte: Int, added: Int) -> Bool {
+  colors_at(@highlights, byte) == colors_at(earlier.highlights, byte) + added
+    and punctuation_at(@highlights, byte) == punctuation_at(earlier.highlights, byte)
+    and drops_at(@repairs, byte) == drops_at(earlier.repairs, byte)
+}
