@@ -1,4 +1,4 @@
-import ./tracker { parse }
+import ./tracker { parse, read_text, tracker }
 
 fn without_status(text: Str) -> Text? {
   search = parse(text)
@@ -41,6 +41,16 @@ test "a word or a phrase can be removed too" {
   search = parse(`a -draft "b c"`)
   expect search.without_term(1) == `a "b c"`
   expect search.without_term(2) == "a -draft"
+}
+
+test "a filter is found by its field's whole name, as that was declared" {
+  var parser = tracker()
+  parser.declare("status_note", read_text)
+  parser.declare("stat", read_text)
+  search = parser.parse(`status "status" status_note:a stat:b -STATUS:open status:closed`)
+  expect search.find_filter("status") == 4
+  expect search.find_filter("stat") == 3
+  expect search.find_filter(each("STATUS", "note", "")) is none
 }
 
 test "there's nothing to remove at a position that has no term" {
