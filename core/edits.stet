@@ -133,11 +133,11 @@ fn without_dropped(text: Str, repairs: [Repair]) -> Text {
 
   var kept = "", at: Size = 0
   for index, repair in dropped {
+    // Each stretch that's kept starts where the last one that was dropped ends.
     invariant at == if index == 0 { 0 } else { dropped[index - 1].span.end }
     invariant characters(kept) == kept_characters(text, repairs, at)
 
     prove every byte in at..repair.span.start { drops_at(dropped, byte) == 0 }
-    prove every byte in repair.span.start..repair.span.end { drops_at(dropped, byte) > 0 }
     proof keeps_stretch(text, repairs, at, text[at..repair.span.start], repair.span.start - at)
     proof skips_stretch(text, repairs, repair.span.start, repair.span.end)
     add_apart(edit kept, trimmed(text[at..repair.span.start]))
@@ -162,7 +162,6 @@ fn trimmed(text: Str) -> Str {
   (front, _) = unicode.split_suffix_where(text, c => c.is_space())
   var start: Size = 0
   while first_char(front[start..]) is some(c) and c.is_space() {
-    invariant every at in 0..start { not is_visible_at(text, at) }
     decreases front.size - start
 
     start += c.utf8_size()
@@ -241,7 +240,6 @@ pub spec fn is_moved(token: Token, later: Token, shift: Int) -> Bool {
 fn add_apart(edit text: Text, more: Str) {
   claim characters(text) == characters(old text) + characters(more) by {
     keeps_stretch(text, [], 0, old text, (old text).size)
-    skips_stretch(text, [], (old text).size, text.size - more.size)
     keeps_stretch(text, [], text.size - more.size, more, more.size)
   }
 

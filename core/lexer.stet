@@ -71,13 +71,11 @@ pub fn tokenize(typed: Str) -> List<Token> {
 
   // Trimming first keeps trailing whitespace out of a quote that's never closed.
   (text, _) = unicode.split_suffix_where(typed, c => c.is_space())
-  prove every trimmed in text.size..typed.size { not is_visible_at(typed, trimmed) }
   prove is_trimmed_size(typed, text.size)
   proof spaces_change_no_quote(typed, text.size, :outside)
   var tokens = List<Token>(), at: Size = 0, follows_dash = false
   while at < text.size {
     invariant are_in_order(tokens, typed) and every token in tokens { token.span.end <= at }
-    invariant every index in 0..tokens.size - 1 { tokens[index].closer.is_empty() }
     invariant if tokens.last() is some(last) and not last.closer.is_empty() {
       at == text.size and ends_in_quote(text, :outside)
     } else {
@@ -194,7 +192,6 @@ fn through_range_end(text: Str, take word: Lexeme) -> Lexeme {
 
   rest = text[word.size..]
   if not rest.starts_with("..") { return word }
-  proof shifts_ends(text, word.size)
   proof shifts_ends(text, word.size + 2)
   if read_quoted(rest[2..]) is some(high) {
     return Lexeme { kind: :word, size: word.size + 2 + high.size, closer: high.closer }
@@ -207,13 +204,10 @@ fn through_range_end(text: Str, take word: Lexeme) -> Lexeme {
 fn bare_size(text: Str) -> Size {
   claim result <= text.size and text.is_boundary(result)
   claim result == bare_end(text, 0)
-  claim ends_in_quote(text, :outside) == ends_in_quote(text.bytes[result..], :outside) by {
-    skips_unquoted(text, result)
-  }
+  claim ends_in_quote(text, :outside) == ends_in_quote(text.bytes[result..], :outside)
 
   var size: Size = 0
   while first_char(text[size..]) is some(c) and not is_delimiter(c) {
-    invariant every at in 0..size { not is_delimiter_at(text, at) }
     decreases text.size - size
 
     size += c.utf8_size()

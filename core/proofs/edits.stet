@@ -1,4 +1,5 @@
-// Why the tokens on either side of a cut are read as they were before it.
+// Why the tokens on either side of a cut are read as they were before it, and why adding a filter
+// loses nothing.
 part of edits
 
 // A token that ends within a stretch that two texts share is the first token of both, provided that
@@ -16,7 +17,6 @@ proof fn same_first_token(a: [u8], b: [u8], shared: Int, follows_dash: Bool) {
   same_points(a, b, shared)
   prove b[..size] == a[..size]
   if size == shared and point_at(a, 0) != '(' {
-    prove last_char_start(b, shared) == last_char_start(a, shared)
     prove shared == b.size or is_space_at(b, shared) or point_at(b, shared) == ')'
   }
 
@@ -24,9 +24,7 @@ proof fn same_first_token(a: [u8], b: [u8], shared: Int, follows_dash: Bool) {
     same_quote(a, b, shared, 0)
   } else if point_at(a, 0) is not 0x28 | 0x29 and not starts_with_one_dash(a) {
     bare = bare_end(a, 0)
-    prove not starts_with_one_dash(b)
     prove bare_end(b, 0) == bare by { same_bare(a, b, shared, 0) }
-    prove b[..bare] == a[..bare]
     if is_quote_at(a, bare) and wants_value(a[..bare]) {
       same_quote(a, b, shared, bare)
       same_range_end(a, b, shared, quote_end(a, bare))
@@ -44,12 +42,7 @@ proof fn same_range_end(a: [u8], b: [u8], shared: Int, at: Int) {
 
   same_points(a, b, shared)
   if point_at(a, at) == '.' and point_at(a, at + 1) == '.' {
-    prove at + 2 <= shared
-    if is_quote_at(a, at + 2) {
-      same_quote(a, b, shared, at + 2)
-    } else {
-      same_bare(a, b, shared, at)
-    }
+    if is_quote_at(a, at + 2) { same_quote(a, b, shared, at + 2) }
   }
 }
 
@@ -71,10 +64,6 @@ proof fn same_bare(a: [u8], b: [u8], shared: Int, start: Int) {
     every at in 0..shared { point_at(a, at) == point_at(b, at) }
   require bare_end(a, start) < shared or (bare_end(a, start) == shared and stops_at(b, shared))
   claim bare_end(b, start) == bare_end(a, start)
-
-  prove is_delimiter_at(b, bare_end(a, start)) or bare_end(a, start) == b.size
-  prove bare_end(b, start) <= bare_end(a, start)
-  prove if bare_end(b, start) < bare_end(a, start) { is_delimiter_at(a, bare_end(b, start)) }
 }
 
 proof fn same_quote(a: [u8], b: [u8], shared: Int, start: Int) {
@@ -141,7 +130,7 @@ proof fn closes_with_mark(text: [u8], start: Int, is_escaped: Bool) {
   }
 }
 
-// Whether the first `count` tokens of one text are those of the other.
+// Two texts that start in the same way have the same first `count` tokens.
 proof fn heads_agree(text: Str, tokens: [Token], after: Str, later: [Token], cut: Int, count: Int) {
   spec end = end_before(tokens, tokens.size)
   spec later_end = end_before(later, later.size)
@@ -164,7 +153,6 @@ proof fn heads_agree(text: Str, tokens: [Token], after: Str, later: [Token], cut
     prove is_token_of(tokens, index, text, end) and token.span.end <= cut
     same_points(text, after, cut)
     starts_next_token(later, index, after, start)
-    prove is_token_of(later, index, after, later_end)
 
     // The token's last character isn't whitespace, so it isn't trimmed from the end of `after`.
     a = text.bytes[start..end]
@@ -178,21 +166,13 @@ proof fn heads_agree(text: Str, tokens: [Token], after: Str, later: [Token], cut
     b = after.bytes[start..later_end]
     shared = min(cut, later_end) - start
     slices_points(after, start, later_end)
-    prove a[..shared] == b[..shared]
-    prove is_apart(b, shared) by {
-      prove if cut < later_end {
-        last_char_start(b, shared) + start == last_char_start(after, cut)
-      }
-    }
 
     prove token.span.end < start + shared or token.kind != :not_operator by {
       if token.span.end == start + shared and count < count_before(tokens, cut) {
         prove is_token_of(tokens, count, text, end) and tokens[count].span.end <= cut
-        prove is_visible_at(after, tokens[count].span.start)
       }
     }
 
-    prove is_after_dash(later, index) == is_after_dash(tokens, index)
     same_first_token(a, b, shared, is_after_dash(tokens, index))
   }
 }
@@ -211,9 +191,6 @@ proof fn starts_next_token(tokens: [Token], index: Int, text: Str, start: Int) {
   require end_before(tokens, index) <= start, is_visible_at(text, start)
   require every at in end_before(tokens, index)..start { not is_visible_at(text, at) }
   claim index < tokens.size and tokens[index].span.start == start
-
-  prove index < tokens.size
-  prove is_token_of(tokens, index, text, end_before(tokens, tokens.size))
 }
 
 // Whether a text has only whitespace from the end of the token before `index` up to a byte.
@@ -252,22 +229,13 @@ proof fn tails_agree(
 
   same_tail_points(text, after, byte)
   if index == tokens.size {
-    if later_index < later.size {
-      prove is_token_of(later, later_index, after, later_end)
-      prove is_visible_at(text, later[later_index].span.start + shift)
-    }
+    if later_index < later.size { prove is_token_of(later, later_index, after, later_end) }
   } else {
     token = tokens[index]
     prove is_token_of(tokens, index, text, end) and byte <= token.span.start
-    prove every at in byte - shift..token.span.start - shift {
-      is_visible_at(after, at) == is_visible_at(text, at + shift)
-    }
 
     starts_next_token(later, later_index, after, token.span.start - shift)
-    prove is_token_of(later, later_index, after, later_end)
     prove later_end == end - shift by { same_trimming(text, after, byte, end, later_end) }
-    prove text.bytes[token.span.start..end] == after.bytes[token.span.start - shift..later_end]
-    prove is_moved(token, later[later_index], shift)
     tails_agree(text, tokens, index + 1, after, later, later_index + 1, token.span.end)
   }
 }
@@ -294,11 +262,6 @@ proof fn same_trimming(text: Str, after: Str, byte: Int, end: Int, later_end: In
     byte - shift < later_end
 
   claim later_end == end - shift
-
-  same_tail_points(text, after, byte)
-  prove is_visible_at(after, last_char_start(text, end) - shift)
-  prove is_visible_at(text, last_char_start(after, later_end) + shift)
-  prove after.is_boundary(end - shift) and text.is_boundary(later_end + shift)
 }
 
 // Cutting whole tokens out of a text leaves the others as they were.
@@ -318,9 +281,6 @@ pub proof fn cut_keeps_tokens(text: Str, tokens: [Token], cut: Span, after: Str,
   heads_agree(text, tokens, after, later, cut.start, first)
   same_points(text, after, cut.start)
   prove end_before(later, first) == end_before(tokens, first) <= cut.start
-  prove is_before_token(later, first, after, cut.end - shift)
-  prove end == tokens.size or is_token_of(tokens, end, text, end_before(tokens, tokens.size))
-  prove is_before_token(tokens, end, text, cut.end)
   tails_agree(text, tokens, end, after, later, first, cut.end)
 }
 
@@ -351,7 +311,6 @@ proof fn keeps_stretch(text: Str, repairs: [Repair], start: Int, part: Str, size
   if size > 0 {
     keeps_stretch(text, repairs, start, part, size - 1)
     prove is_utf8(part)
-    prove point_at(text, start + size - 1) == point_at(part, size - 1)
   }
 }
 

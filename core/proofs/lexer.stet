@@ -1,21 +1,6 @@
 // Lemmas for the claims of `tokenize`.
 part of lexer
 
-proof fn skips_unquoted(text: [u8], size: Int) {
-  require is_utf8(text), text.is_boundary(size), every at in 0..size { not is_quote_at(text, at) }
-  decreases size
-  claim ends_in_quote(text, :outside) == ends_in_quote(text[size..], :outside)
-
-  if size > 0 {
-    width = utf8_width(text[0])
-    prove every at in 0..size - width {
-      is_quote_at(text[width..], at) == is_quote_at(text, at + width)
-    }
-
-    skips_unquoted(text[width..], size - width)
-  }
-}
-
 proof fn spaces_change_no_quote(text: [u8], size: Int, state: Quoting) {
   require is_utf8(text),
     text.is_boundary(size),
@@ -26,17 +11,9 @@ proof fn spaces_change_no_quote(text: [u8], size: Int, state: Quoting) {
   if text.size > 0 {
     width = utf8_width(text[0])
     rest = text[width..]
-    prove every at in 0..rest.size { is_visible_at(rest, at) == is_visible_at(text, at + width) }
     spaces_change_no_quote(rest, max(size - width, 0), :outside)
     spaces_change_no_quote(rest, max(size - width, 0), :inside)
     spaces_change_no_quote(rest, max(size - width, 0), :after_backslash)
-  }
-}
-
-proof fn shifts_points(text: [u8], start: Int) {
-  require 0 <= start <= text.size
-  claim every at in 0..text.size - start + 3 {
-    point_at(text[start..], at) == point_at(text, start + at)
   }
 }
 
@@ -45,8 +22,6 @@ proof fn shifts_closing(text: [u8], start: Int, at: Int, is_escaped: Bool) {
   decreases text.size - at
   claim start + closing_end(text[start..], at - start, is_escaped)
     == closing_end(text, at, is_escaped)
-
-  prove point_at(text[start..], at - start) == point_at(text, at)
 
   if point_at(text, at) >= 0 {
     shifts_closing(text, start, at + utf8_width(text[at]), text[at] == '\\' and not is_escaped)
@@ -60,11 +35,6 @@ proof fn shifts_ends(text: [u8], start: Int) {
   claim start + quote_end(text[start..], 0) == quote_end(text, start)
   claim start + bare_end(text[start..], 0) == bare_end(text, start)
 
-  shifts_points(text, start)
-  prove is_delimiter_at(text[start..], bare_end(text, start) - start)
-    == is_delimiter_at(text, bare_end(text, start))
-  prove is_delimiter_at(text[start..], bare_end(text[start..], 0))
-    == is_delimiter_at(text, start + bare_end(text[start..], 0))
   if is_quote_at(text, start) {
     shifts_closing(text, start, start + utf8_width(text[start]), false)
   }

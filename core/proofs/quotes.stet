@@ -18,8 +18,6 @@ pub proof fn reads_back(text: [u8], start: Int, quotation: [u8], content: [u8]) 
   claim ends_in_quote(text[start..], :outside)
     == ends_in_quote(text[start + quotation.size..], :outside)
 
-  prove text[start + 1..start + quotation.size] == escaped(content) + `"`
-
   reads_back_inside(text, start + 1, content)
 }
 
@@ -33,20 +31,13 @@ proof fn reads_back_inside(text: [u8], at: Int, content: [u8]) {
   claim unescaped(text[at..], false) == content
   claim ends_in_quote(text[at..], :inside) == ends_in_quote(text[end..], :outside)
 
-  if content.size == 0 {
-    prove text[at] == '"'
-  } else {
+  if content.size > 0 {
     width = utf8_width(content[0])
     start = if is_quote_at(content, 0) or content[0] == '\\' { at + 1 } else { at }
     prove point_at(content, 0) >= 0
     prove text[start..start + width] == content[..width]
     prove start == at or text[at] == '\\'
     prove point_at(text, start) == point_at(content, 0) == point_at(text[start..], 0)
-    prove text[start + width..end] == escaped(content[width..]) + `"`
     reads_back_inside(text, start + width, content[width..])
-    prove closing_end(text, start, start > at) == end
-    prove unescaped(text[start..], start > at) == content
-    prove ends_in_quote(text[start..], if start > at { :after_backslash } else { :inside })
-      == ends_in_quote(text[end..], :outside)
   }
 }

@@ -291,16 +291,7 @@ proof fn chosen_is_faultless(
       fault_at(tokens, index, reader.max_nesting) is none
     }
   } by {
-    prove depth_at(tokens, index - 1) >= depth and depth_at(tokens, index + 1) == depth
     prove index + 1 == reader.at or depth_at(tokens, index + 2) >= depth
-    prove not is_at_edge(tokens, index)
-    prove if kind_at(tokens, index - 1) is some(:and_operator | :or_operator) {
-      reader.is_joiner(index - 1, depth) and operators.has(tokens[index - 1])
-    }
-
-    prove if kind_at(tokens, index + 1) == :or_operator {
-      reader.is_joiner(index + 1, depth) and operators.has(tokens[index + 1])
-    }
   }
 }
 

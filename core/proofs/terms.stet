@@ -35,13 +35,8 @@ proof fn is_word_with_range(text: Str, start: Int, dots: Int, low: Str, high: St
   if is_quotation(text.bytes[start..dots], low) {
     reads_back(text, start, text.bytes[start..dots], low)
     skips_bare(text, 0, start)
-    prove bare_end(text, 0) == start
     ends_with_value(text, dots, dots + 2, high)
   } else {
-    has_same_delimiters(text, start, low)
-    prove text.bytes[..dots + 2].ends_with("..")
-      and text.bytes[..dots + 2][start - 1] == text[start - 1]
-    prove text.bytes[..dots + 2].has(':')
     is_word_with_value(text, dots + 2, high)
   }
 }
@@ -70,9 +65,7 @@ proof fn ends_with_value(text: Str, bare: Int, start: Int, value: Str) {
 
   if is_quotation(text.bytes[start..], value) {
     reads_back(text, start, text.bytes[start..], value)
-    skips_bare(text, bare, start)
   } else {
-    has_same_delimiters(text, start, value)
     skips_bare(text, bare, text.size)
   }
 }
@@ -94,7 +87,6 @@ proof fn has_same_delimiters(text: Str, start: Int, part: Str) {
   require appears_at(text, part, start), is_bare(part)
   claim every at in start..start + part.size { not is_delimiter_at(text, at) } by {
     prove is_utf8(part)
-    prove point_at(text, at) == point_at(part, at - start)
   }
 }
 
