@@ -29,3 +29,4 @@
 - A field's name can't be empty, start with a dash, or hold whitespace, a colon, a quote mark or a bracket.
 - Removing a term also removes its own NOTs and brackets, and what lies between it and one neighbor. Removing the only term empties the box.
 - Adding a filter first makes the closing and dropping repairs in the text, trims it, and puts brackets around a bare OR. It doesn't look for the same filter, or replace another on that field.
+- A backward range is added as it was given, so the next parse turns it round and reports that.
