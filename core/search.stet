@@ -10,7 +10,7 @@ import ./lexer { Token, tokenize }
 import ./query { Query, Term, listed_terms }
 import ./repair { Repair, drops_at }
 import ./span { Span }
-import ./syntax { Joiner, Nesting, Node, Outline, outline }
+import ./syntax { Joiner, Nesting, Node, Outline, are_apart, are_separable, outline }
 import ./terms { Reading, read_term }
 
 // What the parser made of the text in the box. Each list is in the order of the text.
@@ -300,28 +300,53 @@ fn Builder.visit<V: Owned + Copy>(
     }
     :branch(joiner, children) => {
       var parts = List<Query<V>>()
-      for index, child in children {
-        invariant @has_placed(old self, children[..index])
-        invariant identical(
-          entries(@terms),
-          entries(old @terms) + parts.flat_map(part => listed_terms(part, is_excluded)),
-        )
-        invariant every placed in @terms {
-          if index < children.size {
-            placed.is_before(children[index].span, edits.cut_for(children, index))
-          } else {
-            placed.span.end <= node.span.end and placed.cut.end <= cut.end
-          }
-        }
-
-        add_part(edit parts, joiner, @visit(child, edits.cut_for(children, index), is_excluded))
-      }
-
+      @add_parts(edit parts, joiner, children, is_excluded)
       if joiner == :all { :all_of(parts) } else { :any_of(parts) }
     }
   }
 
   if node.is_negated { :excluding(query) } else { query }
+}
+
+// Adds the queries of a branch's children to its parts. A child that's joined the same way adds its
+// own children to the same list, so that no part is moved again for each group around it.
+fn Builder.add_parts<V: Owned + Copy>(
+  edit self,
+  edit parts: List<Query<V>>,
+  joiner: Joiner,
+  children: [Node],
+  is_excluded: Bool,
+) {
+  spec whole = children[0].span.through(children[children.size - 1].span)
+
+  proved require children.size >= 2 and are_apart(children)
+  proved require every child in children { child.is_sound(@text) }
+  proved require are_separable(children, tokenize(@text))
+  proved require every placed in @terms { placed.is_before(whole, whole) }
+  claim @text == old @text and identical(@fields, old @fields)
+  claim @has_placed(old self, children)
+  claim every placed in @terms { placed.span.end <= whole.end and placed.cut.end <= whole.end }
+  claim @has_listed(old self, parts, old parts, is_excluded)
+
+  for index, child in children {
+    invariant @has_placed(old self, children[..index])
+    invariant @has_listed(old self, parts, old parts, is_excluded)
+    invariant every placed in @terms {
+      if index < children.size {
+        placed.is_before(children[index].span, edits.cut_for(children, index))
+      } else {
+        placed.span.end <= whole.end and placed.cut.end <= whole.end
+      }
+    }
+
+    if child.shape is :branch(inner_joiner, inner)
+        and inner_joiner == joiner
+        and not child.is_negated {
+      @add_parts(edit parts, joiner, inner, is_excluded)
+    } else {
+      parts.push(@visit(child, edits.cut_for(children, index), is_excluded))
+    }
+  }
 }
 
 fn Builder.read_leaf<V: Owned + Copy>(edit self, token: Token) -> Term<V> {
@@ -369,13 +394,4 @@ fn Builder.place<V: Owned + Copy>(
 
   @terms.push(PlacedTerm { term, span, is_excluded, cut })
   :term(term)
-}
-
-// Adds a query to a branch's parts. One that's joined the same way adds its own parts instead.
-fn add_part<V: Owned>(edit parts: List<Query<V>>, joiner: Joiner, take part: Query<V>) {
-  match take part {
-    :all_of(inner) if joiner == :all => parts.append(inner)
-    :any_of(inner) if joiner == :any => parts.append(inner)
-    other => parts.push(other)
-  }
 }

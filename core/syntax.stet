@@ -64,6 +64,10 @@ pub spec fn terms_at(root: Node?, byte: Int) -> Int {
 // Whether each child of each branch can be cut out, along with what lies between it and a neighbor.
 pub spec fn Node.is_separable(self, tokens: [Token]) -> Bool {
   :branch(_, children) = @shape else return true
+  are_separable(children, tokens)
+}
+
+pub spec fn are_separable(children: [Node], tokens: [Token]) -> Bool {
   (every child in children { child.is_separable(tokens) }) and every index in 1..children.size {
     spec (left, right) = (children[index - 1].span, children[index].span)
     is_detachable(tokens, Span { start: left.start, end: right.start })

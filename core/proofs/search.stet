@@ -29,6 +29,24 @@ spec fn Builder.has_placed<V: Owned + Copy>(self, earlier: Builder<V>, nodes: [N
     }
 }
 
+// Whether the parts have gained the same terms as the builder has, and no undeclared field.
+spec fn Builder.has_listed<V: Owned + Copy>(
+  self,
+  earlier: Builder<V>,
+  parts: [Query<V>],
+  earlier_parts: [Query<V>],
+  is_excluded: Bool,
+) -> Bool {
+  earlier_parts.size <= parts.size
+    and identical(parts[..earlier_parts.size], earlier_parts)
+    and (every part in parts[earlier_parts.size..] { has_declared_fields(part, @fields) })
+    and identical(
+      entries(@terms),
+      entries(earlier.terms)
+        + parts[earlier_parts.size..].flat_map(part => listed_terms(part, is_excluded)),
+    )
+}
+
 // Whether a byte has this many more colors, all as part of a term, and is dropped no more often.
 spec fn Builder.has_colored(self, earlier: Builder<V>, byte: Int, added: Int) -> Bool {
   colors_at(@highlights, byte) == colors_at(earlier.highlights, byte) + added
