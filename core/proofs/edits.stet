@@ -229,6 +229,7 @@ proof fn tails_agree(
 
   same_tail_points(text, after, byte)
   if index == tokens.size {
+    // Only whitespace is left, so the new text can't have another token either.
     if later_index < later.size { prove is_token_of(later, later_index, after, later_end) }
   } else {
     token = tokens[index]
