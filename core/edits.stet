@@ -36,7 +36,8 @@ FilterError is Shown {
   }
 }
 
-// Returns a filter as it would be typed, or fails if it wouldn't be read back as that filter.
+// Returns a filter as it would be typed, or fails if its field wouldn't take it. A backward range
+// isn't refused, though it's read back turned round.
 pub fn checked_filter<V: Owned>(fields: Fields<V>, name: Str, condition: Condition<Text>) -> Text
     fails FilterError {
   claim if succeeds {

@@ -33,7 +33,8 @@ pub spec fn listed_terms<V: Owned + Copy>(query: Query<V>, is_excluded: Bool) ->
   }
 }
 
-// Whether an item's value meets the condition, in the order that `is_less` gives.
+// Whether an item's value meets the condition, in the order that `is_less` gives. A value that's
+// neither less nor greater than an end only counts as that end if the two are `==`.
 pub fn Condition.accepts<V: Owned + Equal>(self, value: V, is_less: fn(V, V) -> Bool) -> Bool {
   match self {
     :equals(wanted) => value == wanted
