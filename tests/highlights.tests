@@ -17,6 +17,7 @@ test "what was repaired stands out" {
   expect colored("size:x label:") == "invalid<size:x> invalid<label:>"
   expect colored("a AND OR b)") == "word<a> ignored<AND> operator<OR> word<b> ignored<)>"
   expect colored("-( OR ) a") == "ignored<-> ignored<( OR )> word<a>"
+  expect colored(`"a"-b`) == `phrase<"a"> ignored<-> word<b>`
   expect colored("(((a b)") == "bracket<(> bracket<(> invalid<(a b)>"
   expect colored("size:2..1") == "field<size:> value<2..1>"
 }
