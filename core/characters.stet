@@ -33,6 +33,12 @@ pub spec fn is_delimiter_at(text: [u8], at: Int) -> Bool {
   is_space_at(text, at) or is_quote_at(text, at) or point_at(text, at) is 0x28 | 0x29
 }
 
+// Whether the character just before this byte is a quote mark or a closing bracket. If a token
+// starts here, such a mark is a closing one, since the token would otherwise be inside its quote.
+pub spec fn is_after_closer(text: [u8], at: Int) -> Bool {
+  is_quote_at(text, last_char_start(text, at)) or point_at(text, at - 1) == ')'
+}
+
 pub spec fn is_bare(text: [u8]) -> Bool {
   every at in 0..text.size { not is_delimiter_at(text, at) }
 }

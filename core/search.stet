@@ -1,7 +1,7 @@
 // The result of parsing, and the walk over the syntax tree that builds it.
 part proofs/search
 
-import ./characters { ends_in_quote, is_used_once }
+import ./characters { ends_in_quote, is_after_closer, is_used_once }
 import ./edits
 import ./fields { Fields }
 import ./grammar { depth_at, fault_at, is_detachable, is_reported, is_well_formed }
@@ -154,6 +154,13 @@ pub fn parse<V: Owned + Copy>(fields: Fields<V>, max_nesting: Nesting, text: Str
 
   claim if is_well_formed(tokens, max_nesting) {
     every repair in result.repairs { repair.is_about_value() }
+  }
+
+  // A dash that touches the closing quote or bracket before it is never a NOT, and is reported.
+  claim every token in tokens {
+    if token.span.of(text) == "-" and is_after_closer(text, token.span.start) {
+      token.kind != :not_operator and is_reported(token, :dangling_operator, result.repairs)
+    }
   }
 
   Outline { root, repairs, highlights, .. } = outline(text, max_nesting)

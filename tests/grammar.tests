@@ -97,7 +97,8 @@ fn can_touch(left: Piece, right: Piece) -> Bool {
   left != :no_value and right is :phrase | :empty | :open_phrase | :open_empty
 }
 
-// A piece, and where it is in the text. A dash that touches what follows it has become a NOT.
+// A piece, and where it is in the text. A dash that touches what follows it has become a NOT,
+// unless it also touches a quote or a closing bracket before it.
 data Placed { piece: Piece, span: Span }
 
 fn laid_out(typed: [(Piece, Gap)]) -> (Text, List<Placed>) {
@@ -110,7 +111,8 @@ fn laid_out(typed: [(Piece, Gap)]) -> (Text, List<Placed>) {
       wanted
     }
 
-    is_not = piece == :dash and gap == :touching and next is not none and next != :close
+    has_operand = gap == :touching and next is not none and next != :close
+    is_not = piece == :dash and has_operand and not text.ends_with(`"`) and not text.ends_with(")")
     span = Span { start: text.size, end: text.size + piece.spelling.size }
     placed.push(Placed { piece: if is_not { :negate } else { piece }, span })
     text.add(piece.spelling + gap.spelling)

@@ -16,6 +16,7 @@ fn expect_sound(parser: Parser<Value>, max_nesting: Nesting, text: Str) {
   expect search.repairs.all(repair => not repair.span.of(text).is_empty())
   expect_colored(search)
   expect_styled(search)
+  expect_hyphens_are_spaces(parser, search)
   for index in 0..search.terms.size { expect_removable(parser, search, index) }
   expect_narrowable(parser, max_nesting, search, is_excluded: false)
   expect_narrowable(parser, max_nesting, search, is_excluded: true)
@@ -52,6 +53,22 @@ fn expect_styled(search: Search<Value>) {
 
     expect [style] == expected
     if style == :field { expect spelling.find(':') == spelling.size - 1 }
+  }
+}
+
+// Outside a term, a dash that touches a quote or a closing bracket before it has to be reported,
+// and to mean what a space would.
+fn expect_hyphens_are_spaces(parser: Parser<Value>, search: Search<Value>) {
+  for at, byte in search.text.bytes {
+    if byte != '-' or search.terms.any(each => each.span.start <= at < each.span.end) { continue }
+
+    (before, after) = (search.text[..at], search.text[at + 1..])
+    if [`"`, "“", "”", "„", ")"].any(closer => before.ends_with(closer)) {
+      expect search.query == parser.parse("{before} {after}").query
+      expect search.repairs.any(
+        repair => repair.kind.is_dropped and repair.span.start <= at < repair.span.end
+      )
+    }
   }
 }
 
@@ -135,5 +152,29 @@ test "the rules hold for every run of up to five small fragments" {
       text => ["a", " ", "-", "(", ")", `"`, " OR ", "label:"].map(more => text + more)
     )
     for text in texts { expect_sound(parser, max_nesting, text) }
+  }
+}
+
+test "the rules hold whatever is on either side of a dash" {
+  parser = tracker(max_nesting: 2)
+  start = each("", "a ", "a OR ", "-(a ", "a NOT ")
+  for left in [
+    "b",
+    `"b"`,
+    "„b“",
+    `""`,
+    `label:"b"`,
+    `"b"c `,
+    "(b)",
+    "(b OR c)",
+    "(((b)))",
+    "()",
+    ")",
+  ] {
+    for right in ["", "d", `"d"`, `""`, "(d)", "()", ")", "-d", "OR", "AND", "NOT", "size:1"] {
+      for end in ["", " e", " -e", " OR e"] {
+        expect_sound(parser, 2, "{start}{left}-{right}{end}")
+      }
+    }
   }
 }
