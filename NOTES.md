@@ -5,7 +5,6 @@
 - **What if a declared field's reader refuses a value?** The term is searched as text, and that's reported. Dropping it would show results that the person didn't ask for.
 - **Which binds tighter, AND or OR?** AND, so `a b OR c` is `(a b) OR c`. Some web search engines do the opposite.
 - **How deep may a tree be?** The spec gives no limit, but an application walks the tree by recursion, and a line of `(((((` mustn't crash it. So there's a limit that the application can change, and a group beyond it is searched as text. No filter can be added to such a search, or to one whose OR would need brackets past the limit.
-- **Should a dash right after a closing quote or bracket exclude?** It does, so `"Star Wars"-themed` and `(re)-open` leave out `themed` and `open`, with no repair. It could be text there, as in `e-mail`, but then `"dark mode"-draft` wouldn't exclude drafts.
 - **Do three dots make a range?** The first two do, and the third starts the high end. So on a field of decimals, `price:0...100` is from 0 to .100, with no repair. It could be reported as unreadable, or read as two dots.
 - **Should a field take a group, or a value after a space?** It takes neither. `status: open` and `status:(open OR closed)` are each a `missing_value`, followed by words. So `-status: open` looks for the word `open`, where the person meant to exclude that status.
 - **Are the quotes in `color:"dark red"` searched for?** Yes. A term with an undeclared name or a bad value is one phrase, quotes and all, so a dash excludes the whole of it. A quote that's left open is closed first, and a last backslash is doubled to allow that, so `path:"C:\` looks for `path:"C:\\"`. Without the quotes, it would find more.
@@ -16,10 +15,11 @@
 1. Whatever I type, I get a query. The parser never fails, crashes or hangs.
 2. Nothing that I typed is dropped or completed without a repair that says where. If my search is well formed, it means what it says, and has no repairs.
 3. A name that the application didn't declare never becomes a filter. It's searched as I typed it.
-4. Removing a filter leaves all my other terms spelled as they were, in the same order, and with the same meaning.
-5. Adding a filter narrows my whole search by just that filter, whatever is in the box or in the filter's value.
+4. Removing a term leaves all my other terms spelled as they were, in the same order, and with the same meaning.
+5. Adding a filter narrows my whole search by just that filter, whatever is in the box or in the filter's values.
 6. The colors come in order, never overlap or split a character, and leave out nothing but whitespace.
 7. The work grows in step with the length of what I type, however it's nested.
+8. A dash that touches the closing quote or bracket before it never excludes anything.
 
 ## Other rules
 - Any Unicode whitespace separates terms.
@@ -27,10 +27,11 @@
 - A quote that's left open runs to the end of the text, without trailing whitespace. A phrase of only whitespace counts as empty.
 - Inside quotes, a backslash before anything but a quote mark or a backslash is literal. Outside them, it always is.
 - A dash excludes only what it touches. `e-mail` and `--verbose` are words, and `-OR` excludes the word OR.
+- What follows a hyphen is read as it would be after a space, so `"a"-OR b` is `"a" OR b`, and the NOT in `(a)-NOT b` excludes `b`.
 - A NOT applies only to what comes right after it. If that's missing or dropped, so is the NOT.
 - Of several operators in a row, the first OR is kept, or else the first AND.
 - A group with no term in it is one repair, whatever else it holds.
 - `label:""` gives the reader an empty text. On a field with no order, `..`, `<` and `>` are part of the value.
 - A field's name can't be empty, start with a dash, or hold whitespace, a colon, a quote mark or a bracket.
-- Removing a term also removes its own NOTs and brackets, and what lies between it and one neighbor. Removing the only term empties the box.
+- Removing a term also removes its own NOTs and brackets, and what lies between it and one neighbor. A hyphen after it goes too, so removing `"b"` from `a "b"-OR c` leaves `a OR c`. Removing the only term empties the box.
 - Adding a filter first makes the closing and dropping repairs in the text, trims it, and puts brackets around a bare OR. It doesn't look for the same filter, or replace another on that field.

@@ -3,13 +3,15 @@ part proofs/edits
 
 import unicode
 import ./characters {
-  is_delimiter_at, is_quote_at, is_space_at, is_visible_at, last_char_start, point_at,
+  is_after_closer, is_delimiter_at, is_quote_at, is_space_at, is_visible_at, last_char_start,
+  point_at,
 }
-import ./grammar { count_before, is_seam }
-import ./lexer { Token, are_in_order, first_char }
+import ./grammar { count_before, depth_at, is_detachable, is_seam }
+import ./lexer { Token, are_in_order, first_char, is_hyphen }
 import ./lexicon {
-  are_tokens_of, bare_end, closing_end, end_before, is_after_dash, is_one_word, is_token_of,
-  is_trimmed_size, quote_end, range_end, starts_with_one_dash, token_kind, token_size, wants_value,
+  are_tokens_of, bare_end, closing_end, end_before, is_after_dash, is_hyphen_at, is_one_word,
+  is_token_of, is_trimmed_size, quote_end, range_end, starts_with_one_dash, token_kind, token_size,
+  wants_value,
 }
 import ./fields { Fields }
 import ./query { Condition }
@@ -190,6 +192,14 @@ pub fn cut_for(children: [Node], index: Size) -> Span {
   }
 
   Span { start: children[index - 1].span.end, end: child.end }
+}
+
+// Extends a cut over a hyphen at its end, which would exclude once its quote or bracket was gone.
+pub fn through_hyphen(text: Str, cut: Span) -> Span {
+  require cut.fits(text)
+  claim result.fits(text) and not is_hyphen_at(text, result.end)
+
+  if is_hyphen(text, cut.end) { Span { start: cut.start, end: cut.end + 1 } } else { cut }
 }
 
 // Returns the text without a span that starts and ends between tokens.

@@ -6,8 +6,8 @@ import ./characters {
   Quoting, ends_in_quote, is_bare, is_delimiter_at, is_hollow, is_quote_at, is_visible_at, point_at,
 }
 import ./lexicon {
-  are_tokens_of, bare_end, closing_end, end_before, is_after_dash, is_token_of, is_trimmed_size,
-  quote_end, range_end, token_kind, token_size, wants_value,
+  are_tokens_of, bare_end, closing_end, end_before, is_after_dash, is_hyphen_at, is_token_of,
+  is_trimmed_size, quote_end, range_end, token_kind, token_size, wants_value,
 }
 import ./quotes { Quoted, is_quote, read_quoted }
 import ./span { Span }
@@ -19,7 +19,7 @@ pub type Kind =
   | and_operator
   | or_operator
   | not_operator  // NOT, or a dash that touches what it excludes.
-  | lone_dash
+  | lone_dash     // One that touches nothing to exclude, or is a hyphen.
   | open_bracket
   | close_bracket
 
@@ -50,6 +50,7 @@ pub spec fn Kind.allows(self, spelling: [u8]) -> Bool {
 pub fn tokenize(typed: Str) -> List<Token> {
   claim terminates
   claim are_in_order(result, typed) and are_tokens_of(result, typed)
+  claim are_hyphens_lone(result, typed)
   claim every token in result {
     token.kind.allows(typed.bytes[token.span.start..token.span.end])
   }
@@ -97,7 +98,12 @@ pub fn tokenize(typed: Str) -> List<Token> {
       continue
     }
 
-    Lexeme { kind, size, closer } = first_lexeme(rest, follows_dash)
+    Lexeme { kind, size, closer } = if is_hyphen(typed, at) {
+      Lexeme { kind: :lone_dash, size: 1 }
+    } else {
+      first_lexeme(rest, follows_dash)
+    }
+
     tokens.push(Token { kind, span: Span { start: at, end: at + size }, closer })
     follows_dash = kind == :not_operator and rest.starts_with("-")
     at += size
@@ -112,6 +118,12 @@ pub spec fn are_in_order(tokens: [Token], text: Str) -> Bool {
     and every later in 0..tokens.size {
       every earlier in 0..later { tokens[earlier].span.end <= tokens[later].span.start }
     }
+}
+
+pub spec fn are_hyphens_lone(tokens: [Token], text: Str) -> Bool {
+  every token in tokens {
+    if is_hyphen_at(text, token.span.start) { token.kind == :lone_dash }
+  }
 }
 
 // Whether a character ends a word that isn't quoted.
@@ -152,11 +164,7 @@ fn first_lexeme(text: Str, follows_dash: Bool) -> Lexeme {
     return Lexeme { kind: if is_empty { :empty_phrase } else { :phrase }, size, closer }
   }
 
-  // Two dashes begin a word, so that people can look for `--verbose`.
-  if text.starts_with("-") and not text.starts_with("--") {
-    has_operand = first_char(text[1..]) is some(c) and not c.is_space() and c != ')'
-    return Lexeme { kind: if has_operand { :not_operator } else { :lone_dash }, size: 1 }
-  }
+  if kind_of_dash(text) is some(kind) { return Lexeme { kind, size: 1 } }
 
   size = bare_size(text)
   proof shifts_ends(text, size)
@@ -169,6 +177,27 @@ fn first_lexeme(text: Str, follows_dash: Bool) -> Lexeme {
   }
 
   Lexeme { kind: if follows_dash { :word } else { kind_of_word(text[..size]) }, size }
+}
+
+// Returns the kind of the single dash that the text starts with, going by what follows it.
+fn kind_of_dash(text: Str) -> Kind? {
+  // Two dashes begin a word, so that people can look for `--verbose`.
+  if not text.starts_with("-") or text.starts_with("--") { return none }
+
+  has_operand = first_char(text[1..]) is some(c) and not c.is_space() and c != ')'
+  if has_operand { :not_operator } else { :lone_dash }
+}
+
+// Whether the token at this byte is a hyphen: a dash that would exclude what follows it, if it
+// didn't touch a closing quote or bracket, as in `(S)-ibuprofen`.
+pub fn is_hyphen(text: Str, at: Size) -> Bool {
+  require text.is_boundary(at)
+  claim result == is_hyphen_at(text, at)
+
+  var before = text[..at]
+  kind_of_dash(text[at..]) == :not_operator
+    and before.next_back() is some(last)
+    and (is_quote(last) or last == ')')
 }
 
 // Whether a quote that touches this text is its value, as in `label:"help wanted"`. That holds for

@@ -1,8 +1,8 @@
 // Where each token starts and ends, as a function of the text's bytes. `tokenize` is proved to
 // follow this, so that a proof can compare the tokens of two texts.
 import ./characters {
-  ends_in_quote, is_delimiter_at, is_hollow, is_quote_at, is_space_at, is_visible_at,
-  last_char_start, point_at,
+  ends_in_quote, is_after_closer, is_delimiter_at, is_hollow, is_quote_at, is_space_at,
+  is_visible_at, last_char_start, point_at,
 }
 import ./lexer { Kind, Token }
 
@@ -21,7 +21,20 @@ pub spec fn is_token_of(tokens: [Token], index: Int, text: Str, end: Int) -> Boo
     and (every at in end_before(tokens, index)..token.span.start { not is_visible_at(text, at) })
     and is_visible_at(text, token.span.start)
     and token_size(text.bytes[token.span.start..end]) == token.span.end - token.span.start
-    and token_kind(text.bytes[token.span.start..end], is_after_dash(tokens, index)) == token.kind
+    and token.kind
+      == if is_hyphen_at(text, token.span.start) {
+        :lone_dash
+      } else {
+        token_kind(text.bytes[token.span.start..end], is_after_dash(tokens, index))
+      }
+}
+
+// Whether this byte is a single dash that joins a quote mark or a closing bracket to what follows.
+pub spec fn is_hyphen_at(text: [u8], at: Int) -> Bool {
+  point_at(text, at) == '-'
+    and is_after_closer(text, at)
+    and is_visible_at(text, at + 1)
+    and text[at + 1] is not '-' | ')'
 }
 
 // Returns where the token before this one ends, or 0 if there's none.
@@ -42,7 +55,7 @@ pub spec fn is_trimmed_size(text: [u8], size: Int) -> Bool {
     and every at in size..text.size { not is_visible_at(text, at) }
 }
 
-// Returns the kind of the token that the text starts with.
+// Returns the kind of the token that the text starts with, unless that's a hyphen.
 pub spec fn token_kind(text: [u8], follows_dash: Bool) -> Kind {
   spelling = text[..token_size(text)]
   if point_at(text, 0) == '(' { return :open_bracket }

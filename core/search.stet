@@ -7,6 +7,7 @@ import ./fields { Fields }
 import ./grammar { depth_at, fault_at, is_detachable, is_reported, is_well_formed }
 import ./highlight { Highlight, Style, colors_at, punctuation_at }
 import ./lexer { Token, tokenize }
+import ./lexicon { is_hyphen_at }
 import ./query { Query, Term, listed_terms }
 import ./repair { Repair, drops_at }
 import ./span { Span }
@@ -37,14 +38,18 @@ pub type PlacedTerm<V: Owned> {
   pub readonly span: Span,
   // Whether an odd number of NOTs apply to the term, counting those on the groups around it.
   pub readonly is_excluded: Bool,
-  // What has to go from the text to remove the term.
+  // What has to go from the text to remove the term, apart from any hyphen after it.
   cut: Span,
 }
 
 // Whether the terms are in order, and each one's cut holds all of it and nothing of any other.
+// No term starts with a hyphen, so a cut that takes one still leaves the others whole.
 spec fn are_removable<V: Owned>(terms: [PlacedTerm<V>], text: Str) -> Bool {
   (every placed in terms {
-    placed.span.fits(text) and placed.cut.fits(text) and placed.cut.holds(placed.span)
+    placed.span.fits(text)
+      and placed.cut.fits(text)
+      and placed.cut.holds(placed.span)
+      and not is_hyphen_at(text, placed.span.start)
   })
     and every later in 0..terms.size {
       every earlier in 0..later {
@@ -69,7 +74,7 @@ pub fn Search.find_filter(self, field: Str) -> Int? {
 }
 
 // Returns the text without the filter, word or phrase at a position in `terms`, or none if there's
-// no such position. The term's own NOTs, brackets and operator go with it.
+// no such position. The term's own NOTs, brackets, operator and hyphen go with it.
 pub fn Search.without_term(self, index: Int) -> Text? {
   claim (result is not none) == (0 <= index < @terms.size)
 
@@ -85,31 +90,33 @@ pub fn Search.without_term(self, index: Int) -> Text? {
 
   // One stretch goes, which holds the whole term, and at most a space takes its place.
   claim if result is some(after) {
-    spec cut = @terms[index].cut
+    spec cut = edits.through_hyphen(@text, @terms[index].cut)
     cut.holds(@terms[index].span)
       and (after == @text[..cut.start] + @text[cut.end..]
         or after == @text[..cut.start] + " " + @text[cut.end..])
   }
 
   // It takes no part of a token, and no NOT, dash or bracket that applies to something else.
-  claim if result is not none { is_detachable(tokenize(@text), @terms[index].cut) }
+  claim if result is not none {
+    is_detachable(tokenize(@text), edits.through_hyphen(@text, @terms[index].cut))
+  } by {
+    edits.hyphen_detaches(@text, tokenize(@text), @terms[index].cut)
+  }
 
   // The new text splits into just the tokens that weren't cut, so no two of them run together.
-  claim if result is some(after) {
-    edits.keeps_other_tokens(
-      tokenize(@text),
-      tokenize(after),
-      @terms[index].cut,
-      @text.size - after.size,
-    )
+  claim if result is some(after) and tokenize(after) returns later {
+    spec cut = edits.through_hyphen(@text, @terms[index].cut)
+    edits.keeps_other_tokens(tokenize(@text), later, cut, @text.size - after.size)
   } by {
-    if result is some(after) {
-      edits.cut_keeps_tokens(@text, tokenize(@text), @terms[index].cut, after, tokenize(after))
+    if result is some(after) and tokenize(after) returns later {
+      edits.hyphen_detaches(@text, tokenize(@text), @terms[index].cut)
+      cut = edits.through_hyphen(@text, @terms[index].cut)
+      edits.cut_keeps_tokens(@text, tokenize(@text), cut, after, later)
     }
   }
 
   placed = try @terms.get(index)
-  edits.without(@text, placed.cut)
+  edits.without(@text, edits.through_hyphen(@text, placed.cut))
 }
 
 pub fn parse<V: Owned + Copy>(fields: Fields<V>, max_nesting: Nesting, text: Str) -> Search<V> {
@@ -160,6 +167,12 @@ pub fn parse<V: Owned + Copy>(fields: Fields<V>, max_nesting: Nesting, text: Str
   claim every token in tokens {
     if token.span.of(text) == "-" and is_after_closer(text, token.span.start) {
       token.kind != :not_operator and is_reported(token, :dangling_operator, result.repairs)
+    }
+  }
+
+  prove every index, token in tokens {
+    if token.span.of(text) == "-" and is_after_closer(text, token.span.start) {
+      token.kind == :lone_dash and fault_at(tokens, index, max_nesting) == :dangling_operator
     }
   }
 
@@ -396,6 +409,7 @@ fn Builder.place<V: Owned + Copy>(
   is_excluded: Bool,
 ) -> Query<V> {
   proved require span.fits(@text) and cut.fits(@text) and cut.holds(span)
+  proved require not is_hyphen_at(@text, span.start)
   proved require every placed in @terms { placed.is_before(span, cut) }
   proved require is_detachable(tokenize(@text), cut)
 

@@ -8,7 +8,8 @@ import ./grammar {
   is_reported, is_seam, is_well_formed, kind_at, starts_operand,
 }
 import ./highlight { Highlight, Style, colors_at }
-import ./lexer { Kind, Token, are_in_order, tokenize }
+import ./lexer { Kind, Token, are_hyphens_lone, are_in_order, tokenize }
+import ./lexicon { is_hyphen_at }
 import ./repair { Repair, RepairKind, drops_at }
 import ./span { Span }
 
@@ -23,17 +24,21 @@ pub type Shape =
 pub type Joiner = all | any
 
 // Whether every span in the tree fits the text, lies inside its parent's, and follows its
-// siblings'.
+// siblings'. No term starts with a hyphen.
 pub spec fn Node.is_sound(self, text: Str) -> Bool {
   @span.fits(text) and match @shape {
-    :leaf(token) => token.span.fits(text) and @span.holds(token.span)
-    :deep_group(span) => span.fits(text) and @span.holds(span)
+    :leaf(token) => @holds_term(token.span, text)
+    :deep_group(span) => @holds_term(span, text)
     :branch(_, children) => {
       children.size >= 2
         and are_apart(children)
         and every child in children { child.is_sound(text) and @span.holds(child.span) }
     }
   }
+}
+
+spec fn Node.holds_term(self, term: Span, text: Str) -> Bool {
+  term.fits(text) and @span.holds(term) and not is_hyphen_at(text, term.start)
 }
 
 // Whether a term is one of the tree's leaves. One that's too deep may be inside a group that's
@@ -156,7 +161,7 @@ type Reader {
   closers: Text = "",
 }
   claim are_in_order(@tokens, @text) and @at <= @tokens.size
-  claim are_complete(@tokens, @text)
+  claim are_complete(@tokens, @text) and are_hyphens_lone(@tokens, @text)
   claim every repair in @repairs { repair.fits(@text) }
   claim every highlight in @highlights {
     highlight.span.fits(@text) and highlight.style is :operator | :bracket

@@ -173,8 +173,33 @@ proof fn heads_agree(text: Str, tokens: [Token], after: Str, later: [Token], cut
       }
     }
 
-    same_first_token(a, b, shared, is_after_dash(tokens, index))
+    hyphen_would_exclude(text, start, end, is_after_dash(tokens, index))
+    hyphen_would_exclude(after, start, later_end, is_after_dash(tokens, index))
+    prove is_after_closer(after, start) == is_after_closer(text, start)
+    if is_hyphen_at(text, start) and shared == 1 {
+      // The hyphen no longer touches what follows it, so it's still a lone dash.
+      prove stops_at(b, 1)
+      prove token_size(b) == 1 and token_kind(b, is_after_dash(tokens, index)) == :lone_dash
+    } else {
+      same_first_token(a, b, shared, is_after_dash(tokens, index))
+    }
+
+    prove is_token_of(later, index, after, later_end)
+    prove is_after_dash(later, index) == is_after_dash(tokens, index)
+    prove is_moved(token, later[index], 0)
   }
+}
+
+// Only what comes before a hyphen tells it from a dash that excludes.
+proof fn hyphen_would_exclude(text: Str, start: Int, end: Int, follows_dash: Bool) {
+  require text.is_boundary(start), start < end, is_trimmed_size(text, end)
+  claim is_hyphen_at(text, start)
+    == (is_after_closer(text, start)
+      and point_at(text, start) == '-'
+      and token_kind(text.bytes[start..end], follows_dash) == :not_operator)
+  claim if is_hyphen_at(text, start) { token_size(text.bytes[start..end]) == 1 }
+
+  slices_points(text, start, end)
 }
 
 proof fn slices_points(text: Str, start: Int, end: Int) {
@@ -220,6 +245,7 @@ proof fn tails_agree(
     is_before_token(later, later_index, after, byte - shift)
   require text.bytes[byte..] == after.bytes[byte - shift..]
   require index == tokens.size or is_after_dash(tokens, index) == is_after_dash(later, later_index)
+  require is_hyphen_at(text, byte) == is_hyphen_at(after, byte - shift)
   decreases tokens.size - index
 
   claim later.size - later_index == tokens.size - index
@@ -237,6 +263,10 @@ proof fn tails_agree(
 
     starts_next_token(later, later_index, after, token.span.start - shift)
     prove later_end == end - shift by { same_trimming(text, after, byte, end, later_end) }
+    if byte < token.span.start { same_tail_hyphen(text, after, byte, token.span.start) }
+    same_tail_hyphen(text, after, byte, token.span.end)
+    prove is_token_of(later, later_index, after, later_end)
+    prove is_moved(token, later[later_index], shift)
     tails_agree(text, tokens, index + 1, after, later, later_index + 1, token.span.end)
   }
 }
@@ -249,6 +279,18 @@ proof fn same_tail_points(text: Str, after: Str, byte: Int) {
   claim every at in byte..text.size {
     text[at] == after[at - shift] and point_at(text, at) == point_at(after, at - shift)
   }
+}
+
+proof fn same_tail_hyphen(text: Str, after: Str, byte: Int, at: Int) {
+  spec shift = text.size - after.size
+
+  require text.is_boundary(byte), text.is_boundary(at), shift <= byte < at
+  require text.bytes[byte..] == after.bytes[byte - shift..]
+
+  claim is_hyphen_at(text, at) == is_hyphen_at(after, at - shift)
+
+  same_tail_points(text, after, byte)
+  prove byte <= last_char_start(text, at) == last_char_start(after, at - shift) + shift
 }
 
 proof fn same_trimming(text: Str, after: Str, byte: Int, end: Int, later_end: Int) {
@@ -272,7 +314,7 @@ pub proof fn cut_keeps_tokens(text: Str, tokens: [Token], cut: Span, after: Str,
 
   require are_tokens_of(tokens, text), are_tokens_of(later, after), are_in_order(tokens, text)
   require cut.fits(text), is_seam(tokens, cut.start), is_seam(tokens, cut.end), first < end
-  require is_cut_from(after, text, cut), is_apart(after, cut.start)
+  require is_cut_from(after, text, cut), is_apart(after, cut.start), not is_hyphen_at(text, cut.end)
 
   claim keeps_other_tokens(tokens, later, cut, text.size - after.size)
 
@@ -282,7 +324,25 @@ pub proof fn cut_keeps_tokens(text: Str, tokens: [Token], cut: Span, after: Str,
   heads_agree(text, tokens, after, later, cut.start, first)
   same_points(text, after, cut.start)
   prove end_before(later, first) == end_before(tokens, first) <= cut.start
+  prove not is_hyphen_at(after, cut.end - shift)
   tails_agree(text, tokens, end, after, later, first, cut.end)
+}
+
+// A hyphen is a token of its own that applies to nothing, so a cut can take it too.
+pub proof fn hyphen_detaches(text: Str, tokens: [Token], cut: Span) {
+  require are_tokens_of(tokens, text), are_in_order(tokens, text)
+  require cut.fits(text), is_detachable(tokens, cut)
+  claim is_detachable(tokens, through_hyphen(text, cut))
+
+  if is_hyphen_at(text, cut.end) {
+    next = count_before(tokens, cut.end)
+    end = end_before(tokens, tokens.size)
+    prove next < tokens.size and is_token_of(tokens, next, text, end)
+    prove tokens[next].span.start == cut.end
+    hyphen_would_exclude(text, cut.end, end, false)
+    prove count_before(tokens, cut.end + 1) == next + 1
+    prove depth_at(tokens, next + 1) == depth_at(tokens, next)
+  }
 }
 
 // A filter that's added is read back as a filter on that field, with what the field's reader makes
