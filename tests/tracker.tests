@@ -2,15 +2,17 @@
 import searchbox { Nesting, Parser, Query, Search, Term }
 
 pub type Status = open | closed
-pub type Value = status(Status) | number(Int) | text(Text)
+pub type Value = status(Status) | number(Int) | decimal(F64) | text(Text)
 
 pub fn read_status(typed: Str) -> Value? { :status(try Status.from_name(typed)) }
 pub fn read_number(typed: Str) -> Value? { :number(try typed.to_int()) }
+pub fn read_decimal(typed: Str) -> Value? { :decimal(try typed.to_float()) }
 pub fn read_text(typed: Str) -> Value? { :text(typed) }
 
 pub fn is_less(a: Value, b: Value) -> Bool {
   match (a, b) {
     (:number(x), :number(y)) => x < y
+    (:decimal(x), :decimal(y)) => x < y
     (:text(x), :text(y)) => x < y
     else => false
   }
@@ -21,6 +23,7 @@ pub fn tracker(max_nesting: Nesting = 32) -> Parser<Value> {
   parser.declare("status", read_status)
   parser.declare("label", read_text)
   parser.declare_ordered("size", read_number, is_less)
+  parser.declare_ordered("price", read_decimal, is_less)
   parser.declare_ordered("title", read_text, is_less)
   parser
 }
@@ -61,6 +64,7 @@ fn drawn_value(value: Value) -> Text {
   match value {
     :status(status) => status.name
     :number(number) => "{number}"
+    :decimal(decimal) => "{decimal}"
     :text(text) => "<{text}>"
   }
 }
