@@ -23,6 +23,15 @@ pub spec fn Reading.is_filter(self, field: Str, wanted: Condition<V>) -> Bool {
   }
 }
 
+// Whether what follows a field's colon is a range whose two dots are directly followed by a third.
+// They're the first two together that aren't in quotes, and a comparison has none.
+spec fn has_third_dot(typed: [u8]) -> Bool {
+  start = quote_end(typed, 0)
+  point_at(typed, 0) is not 0x3c | 0x3e and any dots in start..typed.size {
+    appears_at(typed, "...", dots) and every at in start..dots { not appears_at(typed, "..", at) }
+  }
+}
+
 // Reads a term. `closer` is what has to follow it to close its quote, if it left one open.
 pub fn read_term<V: Owned + Copy>(fields: Fields<V>, typed: Str, closer: Str) -> Reading<V> {
   spec typed_name = typed.cut(':').0
@@ -62,6 +71,15 @@ pub fn read_term<V: Owned + Copy>(fields: Fields<V>, typed: Str, closer: Str) ->
           } else {
             identical(condition, as_typed) and result.repair is none
           }
+  }
+
+  // A range with a third dot is refused, whatever the field's reader would make of its ends.
+  claim if read_quoted(typed + closer) is none
+      and fields.named(typed_name) is some(field)
+      and field.is_less is not none
+      and typed.cut(':').1 is some(values)
+      and has_third_dot(values + closer) {
+    result.term is :word(_) | :phrase(_) and result.repair == :unreadable_value
   }
 
   // What `spell_filter` wrote is read as that filter.

@@ -1,5 +1,5 @@
 // A third dot directly after the two that make a range.
-import searchbox { Condition }
+import searchbox { Condition, Repair }
 import ./tracker { parse, parsed, tracker }
 
 test "a range with three dots is searched as text, and reported" {
@@ -14,6 +14,32 @@ test "other dots are part of a value" {
   expect parsed("title:>wait...") == "title > <wait...>"
   expect parsed("label:wait...") == "label=<wait...>"
   expect parsed(`title:"wait..."`) == "title=<wait...>"
+}
+
+// `title` takes any text, so nothing but the parser can refuse these.
+test "a range has just the ends that were typed, with exactly two dots between them" {
+  (low, low_value) = each(("a", "a"), (".a", ".a"), ("a.b", "a.b"), (`"a..."`, "a..."))
+  (high, high_value) = each(("z", "z"), ("z.", "z."), ("y...z", "y...z"), (`"z..."`, "z..."))
+  expect parsed("title:{low}..{high}") == "<{low_value}> <= title <= <{high_value}>"
+  expect parsed("title:{low}..") == "title >= <{low_value}>"
+  expect parsed("title:..{high}") == "title <= <{high_value}>"
+
+  dots = ".".repeat(each(3..6))
+  for range in [low + dots + high, low + dots, dots + high, dots] {
+    search = parse("title:{range}")
+    expect search.terms.all(placed => placed.term is not :filter(_, _))
+    expect search.repairs == [Repair { kind: :unreadable_value, span: search.terms[0].span }]
+  }
+}
+
+test "a range that's added has the ends that were given, wherever their dots are" {
+  ends = ["", ".", "..", "a", ".a", "a.", "..a", "a..", "...a", ".a.", ". a"]
+  for low in ends {
+    for high in ends.filter(end => end >= low) {
+      text = tracker().with_filter("", "title", :between(low, high))
+      expect parsed(text) == "<{low}> <= title <= <{high}>"
+    }
+  }
 }
 
 fn added_price(condition: Condition<Text>) -> Text { tracker().with_filter("", "price", condition) }

@@ -21,6 +21,7 @@ table Piece      | spelling: Str    | repairs: List<RepairKind> {
   comparison     | "size:>=-1"      | []
   backward_range | "size:2..1"      | [:reversed_range]
   bad_value      | "size:1..x"      | [:unreadable_value]
+  three_dots     | "price:0...1"    | [:unreadable_value]
   no_value       | "size:"          | [:missing_value]
   open_phrase    | "“b) OR"         | [:unclosed_quote]
   open_value     | `label:"b\`      | [:unclosed_quote]
@@ -37,6 +38,7 @@ table meaning(piece: Piece) -> Term<Value>? {
   :comparison     => :filter("size", :at_least(:number(-1)))
   :backward_range => :filter("size", :between(:number(1), :number(2)))
   :bad_value      => :word("size:1..x")
+  :three_dots     => :word("price:0...1")
   :no_value       => :word("size:")
   :open_phrase    => :phrase("b) OR")
   :open_value     => :filter("label", :equals(:text(`b\`)))
