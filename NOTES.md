@@ -5,7 +5,6 @@
 - **What if a declared field's reader refuses a value?** The term is searched as text, and that's reported. Dropping it would show results that the person didn't ask for.
 - **Which binds tighter, AND or OR?** AND, so `a b OR c` is `(a b) OR c`. Some web search engines do the opposite.
 - **How deep may a tree be?** The spec gives no limit, but an application walks the tree by recursion, and a line of `(((((` mustn't crash it. So there's a limit that the application can change, and a group beyond it is searched as text. No filter can be added to such a search, or to one whose OR would need brackets past the limit.
-- **Do three dots make a range?** The first two do, and the third starts the high end. So on a field of decimals, `price:0...100` is from 0 to .100, with no repair. It could be reported as unreadable, or read as two dots.
 - **Should a field take a group, or a value after a space?** It takes neither. `status: open` and `status:(open OR closed)` are each a `missing_value`, followed by words. So `-status: open` looks for the word `open`, where the person meant to exclude that status.
 - **Are the quotes in `color:"dark red"` searched for?** Yes. A term with an undeclared name or a bad value is one phrase, quotes and all, so a dash excludes the whole of it. A quote that's left open is closed first, and a last backslash is doubled to allow that, so `path:"C:\` looks for `path:"C:\\"`. Without the quotes, it would find more.
 - **Should adding a backward range be refused?** It's added as it was given, so the next parse turns it round and reports that, as if the person had typed it. An application that meant from 9 to 1 to match nothing gets 1 to 9.
@@ -32,6 +31,8 @@
 - Of several operators in a row, the first OR is kept, or else the first AND.
 - A group with no term in it is one repair, whatever else it holds.
 - `label:""` gives the reader an empty text. On a field with no order, `..`, `<` and `>` are part of the value.
+- A range's dots are the first two together that aren't in quotes, so `title:a..b...c` is from `a` to `b...c`.
+- After a quoted low end and three dots, a quote starts a new phrase. So `title:"a"..."b"` is the unreadable `title:"a"...`, and then the phrase `b`.
 - A field's name can't be empty, start with a dash, or hold whitespace, a colon, a quote mark or a bracket.
 - Removing a term also removes its own NOTs and brackets, and what lies between it and one neighbor. A hyphen after it goes too, so removing `"b"` from `a "b"-OR c` leaves `a OR c`. Removing the only term empties the box.
 - Adding a filter first makes the closing and dropping repairs in the text, trims it, and puts brackets around a bare OR. It doesn't look for the same filter, or replace another on that field.

@@ -63,7 +63,8 @@ pub fn read_term<V: Owned + Copy>(fields: Fields<V>, typed: Str, closer: Str) ->
   claim if result.term is :filter(_, condition) {
     fields.named(typed_name) is some(field)
       and typed.cut(':').1 is some(values)
-      and read_values(field, written_condition(field, values + closer)) is some(as_typed)
+      and written_condition(field, values + closer) is some(written)
+      and read_values(field, written) is some(as_typed)
       and if as_typed is :between(low, high)
           and field.is_less is some(is_less)
           and is_less(high, low) {
@@ -101,7 +102,7 @@ pub fn read_term<V: Owned + Copy>(fields: Fields<V>, typed: Str, closer: Str) ->
   (name, after_colon) = typed.cut(':')
   rest = (after_colon else return as_text<V>(spelling, none)) + closer
   field = fields.named(name) else return as_text<V>(spelling, none)
-  written = written_condition(field, rest)
+  written = written_condition(field, rest) else return as_text<V>(spelling, :unreadable_value)
   if lacks_value(written) { return as_text<V>(spelling, :missing_value) }
 
   condition = read_values(field, written) else return as_text<V>(spelling, :unreadable_value)
@@ -113,9 +114,11 @@ pub fn read_term<V: Owned + Copy>(fields: Fields<V>, typed: Str, closer: Str) ->
   Reading { term: :filter(field.name, condition) }
 }
 
-fn written_condition<V: Owned>(field: Field<V>, typed: Str) -> Condition<Text> {
+fn written_condition<V: Owned>(field: Field<V>, typed: Str) -> Condition<Text>? {
   claim every given: Condition<Text> {
-    if field.takes(given) and spells_condition(typed, given) { is_written_as(result, given) }
+    if field.takes(given) and spells_condition(typed, given) {
+      result is some(written) and is_written_as(written, given)
+    }
   } by {
     splits_back(typed, given)
   }
@@ -124,7 +127,10 @@ fn written_condition<V: Owned>(field: Field<V>, typed: Str) -> Condition<Text> {
 }
 
 // Finds the comparison or range in what follows a field's colon. Its values are still as typed.
-fn split_range(typed: Str) -> Condition<Text> {
+// Returns none for a range with a third dot, which could be a slip or a part of either end.
+fn split_range(typed: Str) -> Condition<Text>? {
+  claim (result is none) == has_third_dot(typed)
+
   if typed.strip_prefix("<=") is some(limit) { return :at_most(limit) }
   if typed.strip_prefix(">=") is some(limit) { return :at_least(limit) }
   if typed.strip_prefix("<") is some(limit) { return :less_than(limit) }
@@ -134,6 +140,8 @@ fn split_range(typed: Str) -> Condition<Text> {
   quoted_size = read_quoted(typed)?.size else 0
   (before_dots, after_dots) = typed[quoted_size..].cut_text("..")
   high = after_dots else return :equals(typed)
+  if high.starts_with(".") { return none }
+
   low = typed[..quoted_size] + before_dots
   if low.is_empty() {
     :at_most(high)
@@ -211,7 +219,7 @@ pub fn spell_filter(field: Str, condition: Condition<Text>) -> Text {
     :at_most(limit) => "{field}:<={spell_value(limit)}"
     :greater_than(limit) => "{field}:>{spell_value(limit)}"
     :at_least(limit) => "{field}:>={spell_value(limit)}"
-    :between(low, high) => "{field}:{spell_value(low)}..{spell_value(high)}"
+    :between(low, high) => "{field}:{spell_value(low)}..{spell_high_end(high)}"
   }
 }
 
@@ -226,4 +234,11 @@ fn spell_value(value: Str) -> Text {
     or value.ends_with(".")
 
   if needs_quotes { quote(value) } else { value }
+}
+
+// A dot at the start of a range's high end would be its third, unless it's in quotes.
+fn spell_high_end(value: Str) -> Text {
+  claim spells(result, value) and not result.starts_with(".")
+
+  if value.starts_with(".") { quote(value) } else { spell_value(value) }
 }

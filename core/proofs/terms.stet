@@ -103,7 +103,10 @@ spec fn spells_condition(typed: [u8], condition: Condition<Text>) -> Bool {
 }
 
 spec fn spells_range(typed: [u8], dots: Int, low: Str, high: Str) -> Bool {
-  appears_at(typed, "..", dots) and spells(typed[..dots], low) and spells(typed[dots + 2..], high)
+  appears_at(typed, "..", dots)
+    and not appears_at(typed, "...", dots)
+    and spells(typed[..dots], low)
+    and spells(typed[dots + 2..], high)
 }
 
 // Whether two conditions are of one kind, and the first has the second's values as they're typed.
@@ -121,7 +124,9 @@ spec fn is_written_as(written: Condition<Text>, condition: Condition<Text>) -> B
 
 proof fn splits_back(typed: Str, condition: Condition<Text>) {
   require spells_condition(typed, condition)
-  claim if split_range(typed) returns written { is_written_as(written, condition) }
+  claim if split_range(typed) returns split {
+    split is some(written) and is_written_as(written, condition)
+  }
 
   match condition {
     :equals(value) => if is_quotation(typed, value) { reads_back(typed, 0, typed, value) }
