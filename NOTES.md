@@ -1,14 +1,7 @@
 # Notes
 
 ## Open questions about the spec
-- **Is an undeclared field name a repair?** We say no. The spec calls `colour:red` ordinary text, and a notice would also appear for every `12:30` or web address. So a mistyped name only shows in the coloring.
-- **What if a declared field's reader refuses a value?** The term is searched as text, and that's reported. Dropping it would show results that the person didn't ask for.
-- **Which binds tighter, AND or OR?** AND, so `a b OR c` is `(a b) OR c`. Some web search engines do the opposite.
-- **How deep may a tree be?** The spec gives no limit, but an application walks the tree by recursion, and a line of `(((((` mustn't crash it. So there's a limit that the application can change, and a group beyond it is searched as text. No filter can be added to such a search, or to one whose OR would need brackets past the limit.
-- **Should a field take a group, or a value after a space?** It takes neither. `status: open` and `status:(open OR closed)` are each a `missing_value`, followed by words. So `-status: open` looks for the word `open`, where the person meant to exclude that status.
-- **Are the quotes in `color:"dark red"` searched for?** Yes. A term with an undeclared name or a bad value is one phrase, quotes and all, so a dash excludes the whole of it. A quote that's left open is closed first, and a last backslash is doubled to allow that, so `path:"C:\` looks for `path:"C:\\"`. Without the quotes, it would find more.
-- **Should adding a backward range be refused?** It's added as it was given, so the next parse turns it round and reports that, as if the person had typed it. An application that meant from 9 to 1 to match nothing gets 1 to 9.
-- **Is a value at the end of a range if it only ties with it?** No, it has to be `==`. With an order that ignores case, `accepts` finds `apple` neither `<=Apple` nor `>Apple`. Counting ties would also count values that can't be compared, such as another field's.
+None.
 
 ## Rules that must always hold
 1. Whatever I type, I get a query. The parser never fails, crashes or hangs.
@@ -27,12 +20,19 @@
 - Inside quotes, a backslash before anything but a quote mark or a backslash is literal. Outside them, it always is.
 - A dash excludes only what it touches. `e-mail` and `--verbose` are words, and `-OR` excludes the word OR.
 - What follows a hyphen is read as it would be after a space, so `"a"-OR b` is `"a" OR b`, and the NOT in `(a)-NOT b` excludes `b`.
+- AND binds tighter than OR, so `a b OR c` is `(a b) OR c`.
 - A NOT applies only to what comes right after it. If that's missing or dropped, so is the NOT.
 - Of several operators in a row, the first OR is kept, or else the first AND.
 - A group with no term in it is one repair, whatever else it holds.
+- Nesting has a limit, which the application can change, and a group beyond it is searched as text. No filter can be added to such a search, or to one whose OR would need brackets past the limit.
+- An undeclared name is no repair, so a mistyped one only shows in the coloring. If a declared field's reader refuses a value, the term is searched as text, and that's reported.
+- A term with an undeclared name or a bad value is searched with its quotes, as one phrase, so a dash excludes the whole of `color:"dark red"`. A quote that's left open is closed first, and a last backslash is doubled to allow that, so `path:"C:\` looks for `path:"C:\\"`.
+- A field takes neither a group nor a value after a space. `status: open` and `status:(open OR closed)` are each a `missing_value`, followed by words.
 - `label:""` gives the reader an empty text. On a field with no order, `..`, `<` and `>` are part of the value.
 - A range's dots are the first two together that aren't in quotes, so `title:a..b...c` is from `a` to `b...c`.
 - After a quoted low end and three dots, a quote starts a new phrase. So `title:"a"..."b"` is the unreadable `title:"a"...`, and then the phrase `b`.
+- A value that only ties with a range's end isn't at that end. It has to be `==`, so with an order that ignores case, `accepts` finds `apple` neither `<=Apple` nor `>Apple`.
 - A field's name can't be empty, start with a dash, or hold whitespace, a colon, a quote mark or a bracket.
 - Removing a term also removes its own NOTs and brackets, and what lies between it and one neighbor. A hyphen after it goes too, so removing `"b"` from `a "b"-OR c` leaves `a OR c`. Removing the only term empties the box.
 - Adding a filter first makes the closing and dropping repairs in the text, trims it, and puts brackets around a bare OR. It doesn't look for the same filter, or replace another on that field.
+- A backward range is added as it was given. The next parse turns it round, and reports that.
