@@ -109,7 +109,6 @@ pub fn Search.without_term(self, index: Int) -> Text? {
     edits.keeps_other_tokens(tokenize(@text), later, cut, @text.size - after.size)
   } by {
     if result is some(after) and tokenize(after) returns later {
-      edits.hyphen_detaches(@text, tokenize(@text), @terms[index].cut)
       cut = edits.through_hyphen(@text, @terms[index].cut)
       edits.cut_keeps_tokens(@text, tokenize(@text), cut, after, later)
     }

@@ -158,8 +158,6 @@ proof fn heads_agree(text: Str, tokens: [Token], after: Str, later: [Token], cut
     a = text.bytes[start..end]
     slices_points(text, start, end)
     ends_visibly(a)
-    prove last_char_start(a, token.span.end - start) + start
-      == last_char_start(text, token.span.end)
     prove is_visible_at(after, last_char_start(text, token.span.end))
     prove token.span.end <= later_end
 
@@ -179,14 +177,11 @@ proof fn heads_agree(text: Str, tokens: [Token], after: Str, later: [Token], cut
     if is_hyphen_at(text, start) and shared == 1 {
       // The hyphen no longer touches what follows it, so it's still a lone dash.
       prove stops_at(b, 1)
-      prove token_size(b) == 1 and token_kind(b, is_after_dash(tokens, index)) == :lone_dash
     } else {
       same_first_token(a, b, shared, is_after_dash(tokens, index))
     }
 
     prove is_token_of(later, index, after, later_end)
-    prove is_after_dash(later, index) == is_after_dash(tokens, index)
-    prove is_moved(token, later[index], 0)
   }
 }
 
@@ -198,8 +193,6 @@ proof fn hyphen_would_exclude(text: Str, start: Int, end: Int, follows_dash: Boo
       and point_at(text, start) == '-'
       and token_kind(text.bytes[start..end], follows_dash) == :not_operator)
   claim if is_hyphen_at(text, start) { token_size(text.bytes[start..end]) == 1 }
-
-  slices_points(text, start, end)
 }
 
 proof fn slices_points(text: Str, start: Int, end: Int) {
@@ -264,9 +257,6 @@ proof fn tails_agree(
     starts_next_token(later, later_index, after, token.span.start - shift)
     prove later_end == end - shift by { same_trimming(text, after, byte, end, later_end) }
     if byte < token.span.start { same_tail_hyphen(text, after, byte, token.span.start) }
-    same_tail_hyphen(text, after, byte, token.span.end)
-    prove is_token_of(later, later_index, after, later_end)
-    prove is_moved(token, later[later_index], shift)
     tails_agree(text, tokens, index + 1, after, later, later_index + 1, token.span.end)
   }
 }
@@ -288,9 +278,6 @@ proof fn same_tail_hyphen(text: Str, after: Str, byte: Int, at: Int) {
   require text.bytes[byte..] == after.bytes[byte - shift..]
 
   claim is_hyphen_at(text, at) == is_hyphen_at(after, at - shift)
-
-  same_tail_points(text, after, byte)
-  prove byte <= last_char_start(text, at) == last_char_start(after, at - shift) + shift
 }
 
 proof fn same_trimming(text: Str, after: Str, byte: Int, end: Int, later_end: Int) {
