@@ -10,12 +10,14 @@ None.
 4. Removing a term leaves all my other terms spelled as they were, in the same order, and with the same meaning.
 5. Adding a filter narrows my whole search by just that filter, whatever is in the box or in the filter's values.
 6. The colors come in order, never overlap or split a character, and leave out nothing but whitespace.
-7. The work grows in step with the length of what I type, however it's nested.
+7. The work grows in step with the length of what I type, however it's nested, and however many values or filters it has.
 8. A dash that touches the closing quote or bracket before it never excludes anything.
+9. Whatever is in the box, a value that I've just ticked is ticked, and one that I've just unticked isn't.
+10. Ticking or unticking a value leaves all my other terms and values in the same order, and with the same meaning.
 
 ## Other rules
 - Any Unicode whitespace separates terms.
-- A quote mark ends a word and opens a phrase, unless it starts a filter's value. Any of `"`, `“`, `”` and `„` closes any other.
+- A quote mark ends a word and opens a phrase, unless it starts a filter's value, or one of a list's. Any of `"`, `“`, `”` and `„` closes any other.
 - A quote that's left open runs to the end of the text, without trailing whitespace. A phrase of only whitespace counts as empty.
 - Inside quotes, a backslash before anything but a quote mark or a backslash is literal. Outside them, it always is.
 - A dash excludes only what it touches. `e-mail` and `--verbose` are words, and `-OR` excludes the word OR.
@@ -29,6 +31,9 @@ None.
 - A term with an undeclared name or a bad value is searched with its quotes, as one phrase, so a dash excludes the whole of `color:"dark red"`. A quote that's left open is closed first, and a last backslash is doubled to allow that, so `path:"C:\` looks for `path:"C:\\"`.
 - A field takes neither a group nor a value after a space. `status: open` and `status:(open OR closed)` are each a `missing_value`, followed by words.
 - `label:""` gives the reader an empty text. On a field with no order, `..`, `<` and `>` are part of the value.
+- Only a bare, empty value is a spare comma. `label:a,""` gives the reader `a` and an empty text.
+- Quoting one value of a list doesn't change where the later ones end. So `label:"a",b:"c"` is one unreadable term, as `label:a,b:"c"` is.
+- Commas carry a term on in the same way on an ordered field, so `title:a,"b c"` and `title:"a",b` are each one unreadable term.
 - A range's dots are the first two together that aren't in quotes, so `title:a..b...c` is from `a` to `b...c`.
 - After a quoted low end and three dots, a quote starts a new phrase. So `title:"a"..."b"` is the unreadable `title:"a"...`, and then the phrase `b`.
 - A value that only ties with a range's end isn't at that end. It has to be `==`, so with an order that ignores case, `accepts` finds `apple` neither `<=Apple` nor `>Apple`.
@@ -36,3 +41,7 @@ None.
 - Removing a term also removes its own NOTs and brackets, and what lies between it and one neighbor. A hyphen after it goes too, so removing `"b"` from `a "b"-OR c` leaves `a OR c`. Removing the only term empties the box.
 - Adding a filter first makes the closing and dropping repairs in the text, trims it, and puts brackets around a bare OR. It doesn't look for the same filter, or replace another on that field.
 - A backward range is added as it was given. The next parse turns it round, and reports that.
+- An empty list on an ordered field is refused for the field's order, and not for being empty.
+- A filter in brackets, or under two NOTs that cancel, is required if the query says so. Ticking never looks at an excluded filter, so ticking `bug` in `-label:bug` gives `-label:bug label:bug`.
+- A value is also the same as one that's spelled just like it, even if the reader makes something of it that doesn't equal itself, such as a NaN. Otherwise it could never be ticked.
+- If an edited filter would run into what follows it, a space goes between them, in place of any hyphen. So ticking `ui` in `label:"a"-themed` gives `label:"a",ui themed`.
