@@ -10,7 +10,7 @@ import ./grammar { count_before, depth_at, is_detachable, is_seam }
 import ./lexer { Token, are_in_order, first_char, is_hyphen }
 import ./lexicon {
   are_tokens_of, bare_end, closing_end, end_before, is_after_dash, is_hyphen_at, is_one_word,
-  is_token_of, is_trimmed_size, quote_end, range_end, starts_with_one_dash, token_kind, token_size,
+  is_token_of, is_trimmed_size, quote_end, starts_with_one_dash, token_kind, token_size, values_end,
   wants_value,
 }
 import ./fields { Fields }

@@ -7,7 +7,7 @@ import ./characters {
 }
 import ./lexicon {
   are_tokens_of, bare_end, closing_end, end_before, is_after_dash, is_hyphen_at, is_token_of,
-  is_trimmed_size, quote_end, range_end, token_kind, token_size, wants_value,
+  is_trimmed_size, quote_end, ends_with_sign, values_end, token_kind, token_size, wants_value,
 }
 import ./quotes { Quoted, is_quote, read_quoted }
 import ./span { Span }
@@ -169,7 +169,7 @@ fn first_lexeme(text: Str, follows_dash: Bool) -> Lexeme {
   size = bare_size(text)
   proof shifts_ends(text, size)
   if awaits_value(text[..size]) and read_quoted(text[size..]) is some(value) {
-    return through_range_end(text, Lexeme {
+    return through_values(text, Lexeme {
       kind: :word,
       size: size + value.size,
       closer: value.closer,
@@ -205,28 +205,42 @@ pub fn is_hyphen(text: Str, at: Size) -> Bool {
 fn awaits_value(bare: Str) -> Bool {
   claim result == wants_value(bare)
 
-  bare.has(':')
-    and not bare.starts_with(":")
-    and [":", "..", "<", ">", "<=", ">="].any(sign => bare.ends_with(sign))
+  bare.has(':') and not bare.starts_with(":") and has_last_sign(bare)
 }
 
-// Extends a word that ends in a quoted value over the rest of a range, as in
-// `due:"1 May".."9 May"`.
-fn through_range_end(text: Str, take word: Lexeme) -> Lexeme {
+fn has_last_sign(bare: Str) -> Bool {
+  claim result == ends_with_sign(bare)
+
+  [":", ",", "..", "<", ">", "<=", ">="].any(sign => bare.ends_with(sign))
+}
+
+// Extends a word that ends in a quoted value over the rest of a range or a list, as in
+// `due:"1 May".."9 May"` and `label:"help wanted",bug,"good first issue"`.
+fn through_values(text: Str, take word: Lexeme) -> Lexeme {
   require word.size <= text.size and text.is_boundary(word.size)
   claim word.size <= result.size <= text.size and text.is_boundary(result.size)
   claim if (old word).tracks_quotes(text) { result.tracks_quotes(text) }
-  claim result.size == range_end(text, old word.size)
+  claim result.size == values_end(text, old word.size, false)
     and (result.kind == :word or result.kind == old word.kind)
 
-  rest = text[word.size..]
-  if not rest.starts_with("..") { return word }
-  proof shifts_ends(text, word.size + 2)
-  if read_quoted(rest[2..]) is some(high) {
-    return Lexeme { kind: :word, size: word.size + 2 + high.size, closer: high.closer }
-  }
+  var is_high_end = false
+  loop {
+    decreases text.size - word.size
 
-  Lexeme { kind: :word, size: word.size + bare_size(rest) }
+    rest = text[word.size..]
+    is_range = not is_high_end and rest.starts_with("..")
+    if not is_range and not rest.starts_with(",") { return word }
+
+    bare = rest[..bare_size(rest)]
+    end = word.size + bare.size
+    is_high_end = bare == ".."
+    takes_value = if is_range { is_high_end or bare.ends_with(",") } else { has_last_sign(bare) }
+    if takes_value and read_quoted(text[end..]) is some(value) {
+      word = Lexeme { kind: :word, size: end + value.size, closer: value.closer }
+    } else {
+      return Lexeme { kind: :word, size: end }
+    }
+  }
 }
 
 // Returns how many bytes come before the first delimiter.

@@ -23,6 +23,32 @@ test "a dash excludes only what it touches" {
   expect lexed("e-mail a- --verbose") == "word<e-mail> word<a-> word<--verbose>"
 }
 
+test "after a name and a colon, commas carry a word over its quoted values" {
+  text = each(
+    `a:b,"c d"`,
+    `a:"b c",d`,
+    `a:,“b”,,"c",`,
+    `a:"b",c:"d"`,
+    `a:"b".."c","d"`,
+    `a:"b"..c,"d"`,
+    `a:b,"c".."d"`,
+    `a:b,"c) d`,
+  )
+  expect lexed(text) == "word<{text}>"
+}
+
+test "any other comma carries nothing on" {
+  expect lexed(`a,"b"`) == `word<a,> phrase<"b">`
+  expect lexed(`:a,"b"`) == `word<:a,> phrase<"b">`
+  expect lexed(`"a:",b`) == `phrase<"a:"> word<,b>`
+  expect lexed(`a:b, "c"`) == `word<a:b,> phrase<"c">`
+  expect lexed(`a:"b" ,c`) == `word<a:"b"> word<,c>`
+  expect lexed(`a:"b",(c`) == `word<a:"b",> open_bracket<(> word<c>`
+  expect lexed(`a:"b",c"d"`) == `word<a:"b",c> phrase<"d">`
+  expect lexed(`a:b,"c"d,"e"`) == `word<a:b,"c"> word<d,> phrase<"e">`
+  expect lexed(`a:"b".."c".."d"`) == `word<a:"b".."c"> word<..> phrase<"d">`
+}
+
 test "the tokens hold everything but the whitespace between them" (text: Text) {
   var at = 0
   for token in tokenize(text) {

@@ -83,16 +83,29 @@ pub spec fn token_size(text: [u8]) -> Int {
 
   bare = bare_end(text, 0)
   if not (is_quote_at(text, bare) and wants_value(text[..bare])) { return bare }
-  range_end(text, quote_end(text, bare))
+  values_end(text, quote_end(text, bare), false)
 }
 
-// Returns where a word ends, given where its quoted value does.
-pub spec fn range_end(text: [u8], at: Int) -> Int {
+// Returns where a word ends, given where one of its quoted values does. A comma carries it on, and
+// so do two dots, unless that value is already a range's high end.
+pub spec fn values_end(text: [u8], at: Int, is_high_end: Bool) -> Int {
   require 0 <= at <= text.size
+  decreases text.size - at
   claim at <= result <= text.size
 
-  if point_at(text, at) != '.' or point_at(text, at + 1) != '.' { return at }
-  if is_quote_at(text, at + 2) { quote_end(text, at + 2) } else { bare_end(text, at) }
+  is_range = not is_high_end and point_at(text, at) == '.' and point_at(text, at + 1) == '.'
+  if not is_range and point_at(text, at) != ',' { return at }
+
+  bare = bare_end(text, at)
+  has_high_end = is_range and bare == at + 2
+  takes_value = if is_range {
+    has_high_end or text[bare - 1] == ','
+  } else {
+    ends_with_sign(text[at..bare])
+  }
+
+  if not (takes_value and is_quote_at(text, bare)) { return bare }
+  values_end(text, quote_end(text, bare), has_high_end)
 }
 
 pub spec fn starts_with_one_dash(text: [u8]) -> Bool {
@@ -100,14 +113,17 @@ pub spec fn starts_with_one_dash(text: [u8]) -> Bool {
 }
 
 pub spec fn wants_value(bare: [u8]) -> Bool {
-  bare.has(':')
-    and not bare.starts_with(":")
-    and (bare.ends_with(":")
-      or bare.ends_with("..")
-      or bare.ends_with("<")
-      or bare.ends_with(">")
-      or bare.ends_with("<=")
-      or bare.ends_with(">="))
+  bare.has(':') and not bare.starts_with(":") and ends_with_sign(bare)
+}
+
+pub spec fn ends_with_sign(bare: [u8]) -> Bool {
+  bare.ends_with(":")
+    or bare.ends_with(",")
+    or bare.ends_with("..")
+    or bare.ends_with("<")
+    or bare.ends_with(">")
+    or bare.ends_with("<=")
+    or bare.ends_with(">=")
 }
 
 // Returns where the first delimiter is, from a byte on, or else the text's size.

@@ -27,22 +27,30 @@ proof fn same_first_token(a: [u8], b: [u8], shared: Int, follows_dash: Bool) {
     prove bare_end(b, 0) == bare by { same_bare(a, b, shared, 0) }
     if is_quote_at(a, bare) and wants_value(a[..bare]) {
       same_quote(a, b, shared, bare)
-      same_range_end(a, b, shared, quote_end(a, bare))
+      same_values_end(a, b, shared, quote_end(a, bare), false)
     }
   }
 }
 
-proof fn same_range_end(a: [u8], b: [u8], shared: Int, at: Int) {
+proof fn same_values_end(a: [u8], b: [u8], shared: Int, at: Int, is_high_end: Bool) {
+  spec end = values_end(a, at, is_high_end)
+
   require is_utf8(a), is_utf8(b), a.is_boundary(shared), b.is_boundary(shared)
   require shared < a.size, a[..shared] == b[..shared], is_apart(b, shared)
-  require 0 <= at <= shared,
-    range_end(a, at) <= shared,
-    range_end(a, at) < shared or stops_at(b, shared)
-  claim range_end(b, at) == range_end(a, at)
+  require 0 <= at <= shared, end <= shared, end < shared or stops_at(b, shared)
+  decreases shared - at
+
+  claim values_end(b, at, is_high_end) == end
 
   same_points(a, b, shared)
-  if point_at(a, at) == '.' and point_at(a, at + 1) == '.' {
-    if is_quote_at(a, at + 2) { same_quote(a, b, shared, at + 2) }
+  if at < end {
+    bare = bare_end(a, at)
+    same_bare(a, b, shared, at)
+    prove a[at..bare] == b[at..bare]
+    if bare < end {
+      same_quote(a, b, shared, bare)
+      same_values_end(a, b, shared, quote_end(a, bare), a[at] == '.' and bare == at + 2)
+    }
   }
 }
 
