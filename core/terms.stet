@@ -223,12 +223,14 @@ pub fn spell_filter(field: Str, condition: Condition<Text>) -> Text {
   }
 }
 
-// Quotes a value if part of it could be taken for the end of the term, a comparison or a range.
+// Quotes a value if part of it could be taken for the end of the term, a comparison, a range or a
+// list.
 fn spell_value(value: Str) -> Text {
   claim spells(result, value)
 
   needs_quotes = value.is_empty()
     or has_delimiter(value)
+    or value.has(',')
     or ["<", ">", "="].any(sign => value.starts_with(sign))
     or value.contains("..")
     or value.ends_with(".")

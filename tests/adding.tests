@@ -38,17 +38,33 @@ test spelled {
   :equals("")                    => `title:""`
   :equals(`x" OR status:closed`) => `title:"x\" OR status:closed"`
   :equals("a..b")                => `title:"a..b"`
+  :equals("a,b")                 => `title:"a,b"`
   :less_than("=a")               => `title:<"=a"`
   :at_most("a")                  => "title:<=a"
   :greater_than("a b")           => `title:>"a b"`
   :at_least("a")                 => "title:>=a"
+  :between("1,000", "2,")        => `title:"1,000".."2,"`
   :between("a.", "z")            => `title:"a."..z`
 }
 
-type Mark = letter | space | quote | curl | backslash | dot | less | equal | colon | dash | bracket
+type Mark =
+  | letter
+  | space
+  | quote
+  | curl
+  | backslash
+  | dot
+  | less
+  | equal
+  | colon
+  | dash
+  | bracket
+  | comma
 
 fn value_of(marks: [Mark]) -> Text {
-  marks.map(mark => ["é", " ", `"`, "”", `\`, ".", "<", "=", ":", "-", ")"][Int(mark)]).join("")
+  marks
+    .map(mark => ["é", " ", `"`, "”", `\`, ".", "<", "=", ":", "-", ")", ","][Int(mark)])
+    .join("")
 }
 
 test "any value reads back as it was given" (marks: Condition<List<Mark>>) {

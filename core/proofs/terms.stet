@@ -9,6 +9,7 @@ spec fn spells(typed: [u8], value: Str) -> Bool {
 spec fn is_plain(value: [u8]) -> Bool {
   value.size > 0
     and is_bare(value)
+    and not value.has(',')
     and value[0] is not '<' | '>' | '='
     and every at in 0..value.size {
       value[at] != '.' or (at + 1 < value.size and value[at + 1] != '.')
