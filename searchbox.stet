@@ -39,16 +39,17 @@ pub fn Parser.new(max_nesting: Nesting = 32) -> Parser<V> {
   Parser { declared: fields.Fields<V>.new(), max_nesting }
 }
 
-// Declares a field, as in `status:open`. Its reader gets each value without its quotes, and returns
-// none for one that the field doesn't take.
+// Declares a field, as in `status:open` and `status:open,closed`. Its reader gets each value by
+// itself and without its quotes, and returns none for one that the field doesn't take.
 pub fn Parser.declare(edit self, name: Str, take reader: fn(Str) -> V?) fails DeclareError {
   claim if succeeds { @declared.declares(name) }
 
   @declared.add(fields.Field { name, reader })
 }
 
-// Declares a field that also takes ranges and comparisons, as in `size:10..20` and `size:>5`. The
-// reader gets each end by itself, and `is_less` is only given values that this reader returned.
+// Declares a field that takes ranges and comparisons in place of lists, as in `size:10..20` and
+// `size:>5`. The reader gets each end by itself, and `is_less` is only given values that this
+// reader returned.
 pub fn Parser.declare_ordered(
   edit self,
   name: Str,

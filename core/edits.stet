@@ -20,10 +20,12 @@ import ./span { Span }
 import ./syntax { Nesting, Node, Outline, outline }
 import ./terms { is_filter_for, read_term, spell_filter }
 
-// Why a filter couldn't be added. The first three name the field.
+// Why a filter couldn't be added. All but the last name the field.
 pub type FilterError =
   | undeclared_field(Text)
   | unordered_field(Text)
+  | ordered_field(Text)
+  | empty_list(Text)
   | unreadable_value(Text)
   | too_deep
 
@@ -32,6 +34,8 @@ FilterError is Shown {
     match self {
       :undeclared_field(name) => "the field \"{name}\" isn't declared"
       :unordered_field(name) => "the field \"{name}\" doesn't take ranges or comparisons"
+      :ordered_field(name) => "the field \"{name}\" has an order, so it doesn't take lists"
+      :empty_list(name) => "the list for the field \"{name}\" has no values"
       :unreadable_value(name) => "the field \"{name}\" doesn't take that value"
       :too_deep => "the search's brackets would be nested more deeply than max_nesting allows"
     }
@@ -50,7 +54,11 @@ pub fn checked_filter<V: Owned>(fields: Fields<V>, name: Str, condition: Conditi
 
   claim match fields.named(name) {
     none => fails :undeclared_field(_)
-    some(field) if not field.takes(condition) => fails :unordered_field(_)
+    some(field) if field.is_less is not none and condition is :one_of(_) => fails :ordered_field(_)
+    some(_) if condition is :one_of([]) => fails :empty_list(_)
+    some(field) if field.is_less is none and condition is not :equals(_) | :one_of(_) => {
+      fails :unordered_field(_)
+    }
     some(field) => match field.read_all(condition) {
       none => fails :unreadable_value(_)
       some(_) => succeeds
@@ -58,7 +66,12 @@ pub fn checked_filter<V: Owned>(fields: Fields<V>, name: Str, condition: Conditi
   }
 
   field = fields.named(name) else fail :undeclared_field(name)
-  if not field.takes(condition) { fail :unordered_field(field.name) }
+  if not field.takes(condition) {
+    if field.is_less is not none { fail :ordered_field(field.name) }
+    if condition is :one_of(_) { fail :empty_list(field.name) }
+    fail :unordered_field(field.name)
+  }
+
   if field.read_all(condition) is none { fail :unreadable_value(field.name) }
   spell_filter(field.name, condition)
 }

@@ -8,12 +8,18 @@ pub data Field<V: Owned> {
   // This is spelled as it was declared.
   name: Text,
   reader: fn(Str) -> V?,
-  // Only a field with an order takes ranges and comparisons.
+  // Only a field with an order takes ranges and comparisons, and only one without takes lists.
   is_less: (fn(V, V) -> Bool)? = none,
 }
 
 pub fn Field.takes(self, condition: Condition<Text>) -> Bool {
-  @is_less is not none or condition is :equals(_)
+  match condition {
+    :equals(_) => true
+    :one_of(values) => @is_less is none and not values.is_empty()
+    :less_than(_) | :at_most(_) | :greater_than(_) | :at_least(_) | :between(_, _) => {
+      @is_less is not none
+    }
+  }
 }
 
 // Returns the condition on what the reader makes of each value, or none if it refuses one.

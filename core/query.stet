@@ -17,6 +17,7 @@ pub type Term<V: Owned> =
 // What a filter asks of its field's value.
 pub type Condition<V: Owned> =
   | equals(V)
+  | one_of(List<V>)  // From the parser, this has at least two values, in the order typed.
   | less_than(V)
   | at_most(V)
   | greater_than(V)
@@ -38,6 +39,7 @@ pub spec fn listed_terms<V: Owned + Copy>(query: Query<V>, is_excluded: Bool) ->
 pub fn Condition.accepts<V: Owned + Equal>(self, value: V, is_less: fn(V, V) -> Bool) -> Bool {
   match self {
     :equals(wanted) => value == wanted
+    :one_of(wanted) => wanted.has(value)
     :less_than(limit) => is_less(value, limit)
     :at_most(limit) => value == limit or is_less(value, limit)
     :greater_than(limit) => is_less(limit, value)
@@ -52,12 +54,19 @@ pub fn Condition.accepts<V: Owned + Equal>(self, value: V, is_less: fn(V, V) -> 
 pub fn Condition.convert<V: Owned, W: Owned>(self, convert: fn(V) -> W?) -> Condition<W>? {
   match self {
     :equals(value) => :equals(try convert(value))
+    :one_of(values) => :one_of(try convert_each(values, convert))
     :less_than(limit) => :less_than(try convert(limit))
     :at_most(limit) => :at_most(try convert(limit))
     :greater_than(limit) => :greater_than(try convert(limit))
     :at_least(limit) => :at_least(try convert(limit))
     :between(low, high) => :between(try convert(low), try convert(high))
   }
+}
+
+fn convert_each<V: Owned, W: Owned>(values: [V], convert: fn(V) -> W?) -> List<W>? {
+  var converted = List<W>()
+  for value in values { converted.push(try convert(value)) }
+  converted
 }
 
 // Whether an item satisfies the query, given a test of whether it satisfies one term.

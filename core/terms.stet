@@ -12,10 +12,11 @@ import ./repair { RepairKind }
 pub data Reading<V: Owned> { term: Term<V>, repair: RepairKind? = none }
 
 // Whether a term was read as this filter, or as the same range turned round, with a repair for
-// that.
+// that. A list of one is read as a single value.
 pub spec fn Reading.is_filter(self, field: Str, wanted: Condition<V>) -> Bool {
   :filter(name, condition) = @term else return false
   name == field and match @repair {
+    none if wanted is :one_of([only]) => identical(condition, :equals(only))
     none => identical(condition, wanted)
     some(kind) => kind == :reversed_range
       and wanted is :between(low, high)
@@ -30,6 +31,24 @@ spec fn has_third_dot(typed: [u8]) -> Bool {
   point_at(typed, 0) is not 0x3c | 0x3e and any dots in start..typed.size {
     appears_at(typed, "...", dots) and every at in start..dots { not appears_at(typed, "..", at) }
   }
+}
+
+// Returns what lies between the commas of a list, apart from those in a value's quotes.
+spec fn list_items(typed: [u8]) -> [[u8]] {
+  decreases typed.size
+
+  end = comma_from(typed, quote_end(typed, 0))
+  if end == typed.size { [typed] } else { [typed[..end]] + list_items(typed[end + 1..]) }
+}
+
+// Returns where the first comma is, from a byte on, or else the text's size.
+spec fn comma_from(typed: [u8], start: Int) -> Int {
+  require 0 <= start <= typed.size
+  decreases typed.size - start
+  claim start <= result <= typed.size and (result == typed.size or typed[result] == ',')
+  claim every at in start..result { typed[at] != ',' }
+
+  if start == typed.size or typed[start] == ',' { start } else { comma_from(typed, start + 1) }
 }
 
 // Reads a term. `closer` is what has to follow it to close its quote, if it left one open.
@@ -63,16 +82,24 @@ pub fn read_term<V: Owned + Copy>(fields: Fields<V>, typed: Str, closer: Str) ->
   claim if result.term is :filter(_, condition) {
     fields.named(typed_name) is some(field)
       and typed.cut(':').1 is some(values)
-      and written_condition(field, values + closer) is some(written)
+      and written_condition(field, values + closer) is some((written, _))
       and read_values(field, written) is some(as_typed)
       and if as_typed is :between(low, high)
           and field.is_less is some(is_less)
           and is_less(high, low) {
             identical(condition, :between(high, low)) and result.repair == :reversed_range
           } else {
-            identical(condition, as_typed) and result.repair is none
+            identical(condition, as_typed) and result.repair is none | some(:stray_comma)
           }
   }
+
+  // A filter's spare commas are reported, and no other comma is.
+  claim (result.repair == :stray_comma)
+    == (result.term is :filter(_, _)
+      and fields.named(typed_name) is some(field)
+      and field.is_less is none
+      and typed.cut(':').1 is some(values)
+      and list_items(values + closer).any(item => item.is_empty()))
 
   // A range with a third dot is refused, whatever the field's reader would make of its ends.
   claim if read_quoted(typed + closer) is none
@@ -94,7 +121,8 @@ pub fn read_term<V: Owned + Copy>(fields: Fields<V>, typed: Str, closer: Str) ->
     }
   }
 
-  claim result.repair is none | some(:missing_value | :unreadable_value | :reversed_range)
+  claim result.repair is none
+    | some(:missing_value | :unreadable_value | :reversed_range | :stray_comma)
 
   spelling = typed + closer
   if read_quoted(spelling) is some(quoted) { return Reading { term: :phrase(quoted.content) } }
@@ -102,7 +130,8 @@ pub fn read_term<V: Owned + Copy>(fields: Fields<V>, typed: Str, closer: Str) ->
   (name, after_colon) = typed.cut(':')
   rest = (after_colon else return as_text<V>(spelling, none)) + closer
   field = fields.named(name) else return as_text<V>(spelling, none)
-  written = written_condition(field, rest) else return as_text<V>(spelling, :unreadable_value)
+  (written, has_spare_comma) =
+    written_condition(field, rest) else return as_text<V>(spelling, :unreadable_value)
   if lacks_value(written) { return as_text<V>(spelling, :missing_value) }
 
   condition = read_values(field, written) else return as_text<V>(spelling, :unreadable_value)
@@ -111,19 +140,48 @@ pub fn read_term<V: Owned + Copy>(fields: Fields<V>, typed: Str, closer: Str) ->
     return Reading { term: :filter(field.name, :between(high, low)), repair: :reversed_range }
   }
 
-  Reading { term: :filter(field.name, condition) }
+  repair: RepairKind? = if has_spare_comma { :stray_comma } else { none }
+  Reading { term: :filter(field.name, condition), repair }
 }
 
-fn written_condition<V: Owned>(field: Field<V>, typed: Str) -> Condition<Text>? {
+// Returns the condition in what follows a field's colon, with its values still as typed, and
+// whether a spare comma was left out of it.
+fn written_condition<V: Owned>(field: Field<V>, typed: Str) -> (Condition<Text>, Bool)? {
   claim every given: Condition<Text> {
     if field.takes(given) and spells_condition(typed, given) {
-      result is some(written) and is_written_as(written, given)
+      result is some((written, false)) and is_written_as(written, given)
     }
   } by {
     splits_back(typed, given)
   }
 
-  if field.is_less is none { :equals(typed) } else { split_range(typed) }
+  if field.is_less is not none { return (try split_range(typed), false) }
+
+  items = split_list(typed)
+  values = items.filter(item => not item.is_empty())
+  condition: Condition<Text> = match values {
+    [] => :equals("")
+    [value] => :equals(value)
+    else => :one_of(values)
+  }
+
+  (condition, values.size < items.size)
+}
+
+// Returns what lies between the commas that follow a field's colon, as it was typed. A spare comma
+// leaves an empty item.
+pub fn split_list(typed: Str) -> List<Text> {
+  var items = List<Text>(), rest = typed
+  loop {
+    decreases rest.size
+
+    // Commas inside quotes belong to the value.
+    quoted_size = read_quoted(rest)?.size else 0
+    size = quoted_size + rest[quoted_size..].find_or_end(',')
+    items.push(rest[..size])
+    if size == rest.size { return items }
+    rest = rest[size + 1..]
+  }
 }
 
 // Finds the comparison or range in what follows a field's colon. Its values are still as typed.
@@ -196,7 +254,7 @@ fn has_quote(text: Str) -> Bool {
 
 // Returns a term that reads as this filter, whatever characters its values have.
 pub fn spell_filter(field: Str, condition: Condition<Text>) -> Text {
-  proved require is_name(field)
+  proved require is_name(field) and condition is not :one_of([])
 
   claim is_filter_for(result, field, condition)
 
@@ -206,6 +264,7 @@ pub fn spell_filter(field: Str, condition: Condition<Text>) -> Text {
     start = field.size + 1
     match condition {
       :equals(value) => is_word_with_value(result, start, value)
+      :one_of(_) => {}
       :less_than(limit) | :greater_than(limit) => is_word_with_value(result, start + 1, limit)
       :at_most(limit) | :at_least(limit) => is_word_with_value(result, start + 2, limit)
       :between(low, high) =>
@@ -215,6 +274,7 @@ pub fn spell_filter(field: Str, condition: Condition<Text>) -> Text {
 
   match condition {
     :equals(value) => "{field}:{spell_value(value)}"
+    :one_of(values) => "{field}:{values.map(value => spell_value(value)).join(",")}"
     :less_than(limit) => "{field}:<{spell_value(limit)}"
     :at_most(limit) => "{field}:<={spell_value(limit)}"
     :greater_than(limit) => "{field}:>{spell_value(limit)}"

@@ -69,14 +69,48 @@ fn value_of(marks: [Mark]) -> Text {
 
 test "any value reads back as it was given" (marks: Condition<List<Mark>>) {
   condition = marks.convert(each => some(value_of(each))) else panic("every value converts")
-  in_order: Condition<Text> = match condition {
+  if condition is :one_of([]) {
+    expect tracker().with_filter("", "label", condition) fails :empty_list("label")
+    return
+  }
+
+  expected: Condition<Text> = match condition {
     :between(a, b) if b < a => :between(b, a)
+    :one_of([only]) => :equals(only)
     else => condition
   }
 
-  :term(:filter("title", found)) = parse(spelled(condition)).query else panic("it's one filter")
-  expect found.convert(value => if value is :text(text) { some(copy text) } else { none })
-    == in_order
+  fields: List<Text> = match condition {
+    :equals(_) => ["label", "title"]
+    :one_of(_) => ["label"]
+    else => ["title"]
+  }
+
+  for field in fields {
+    :term(:filter(name, found)) =
+      parse(tracker().with_filter("", field, condition)).query else panic("it's one filter")
+    expect name == field
+    expect found.convert(value => if value is :text(text) { some(copy text) } else { none })
+      == expected
+  }
+}
+
+test "a list can be added, excluded or not" {
+  parser = tracker()
+  labels: Condition<Text> = :one_of(["bug", "a,b", "help wanted"])
+  expect parser.with_filter("x OR y", "label", labels, is_excluded: true)
+    == `(x OR y) -label:bug,"a,b","help wanted"`
+  expect parser.with_filter("", "label", :one_of(["", "a", "a"])) == `label:"",a,a`
+  expect parser.with_filter("", "label", :one_of(["bug"])) == "label:bug"
+}
+
+test "a list is refused if it's empty, has a bad value or is on an ordered field" {
+  parser = tracker()
+  expect parser.with_filter("", "label", :one_of([])) fails :empty_list("label")
+  expect parser.with_filter("", "status", :one_of(["open", "x"])) fails :unreadable_value("status")
+  expect parser.with_filter("", "size", :one_of(["1", "2"])) fails :ordered_field("size")
+  expect parser.with_filter("", "size", :one_of(["1"])) fails :ordered_field("size")
+  expect parser.with_filter("", "size", :one_of([])) fails :ordered_field("size")
 }
 
 test "a filter that wouldn't be read as one is refused" {
@@ -98,6 +132,8 @@ fn message(error: FilterError) -> Text { "{error}" }
 test message {
   :undeclared_field("color") => `the field "color" isn't declared`
   :unordered_field("label")  => `the field "label" doesn't take ranges or comparisons`
+  :ordered_field("size")     => `the field "size" has an order, so it doesn't take lists`
+  :empty_list("label")       => `the list for the field "label" has no values`
   :unreadable_value("size")  => `the field "size" doesn't take that value`
   :too_deep                  => "the search's brackets would be nested more deeply than max_nesting allows"
 }

@@ -19,6 +19,9 @@ table Piece      | spelling: Str    | repairs: List<RepairKind> {
   undeclared     | "é:1..2"         | []
   range          | `title:"(".."é"` | []
   comparison     | "size:>=-1"      | []
+  list           | `label:a,"b c"`  | []
+  spare_comma    | `label:"a",`     | [:stray_comma]
+  bad_list       | "status:open,,x" | [:unreadable_value]
   backward_range | "size:2..1"      | [:reversed_range]
   bad_value      | "size:1..x"      | [:unreadable_value]
   three_dots     | "price:0...1"    | [:unreadable_value]
@@ -36,6 +39,9 @@ table meaning(piece: Piece) -> Term<Value>? {
   :undeclared     => :word("é:1..2")
   :range          => :filter("title", :between(:text("("), :text("é")))
   :comparison     => :filter("size", :at_least(:number(-1)))
+  :list           => :filter("label", :one_of([:text("a"), :text("b c")]))
+  :spare_comma    => :filter("label", :equals(:text("a")))
+  :bad_list       => :word("status:open,,x")
   :backward_range => :filter("size", :between(:number(1), :number(2)))
   :bad_value      => :word("size:1..x")
   :three_dots     => :word("price:0...1")
@@ -94,9 +100,12 @@ table Gap  | spelling: Str {
 }
 
 fn can_touch(left: Piece, right: Piece) -> Bool {
-  if left is :open | :close | :phrase | :empty | :range or right is :open | :close { return true }
+  if left is :open | :close | :phrase | :empty | :range | :list or right is :open | :close {
+    return true
+  }
+
   if left == :dash { return right is not :dash | :both | :either | :negate }
-  left != :no_value and right is :phrase | :empty | :open_phrase | :open_empty
+  left is not :no_value | :spare_comma and right is :phrase | :empty | :open_phrase | :open_empty
 }
 
 // A piece, and where it is in the text. A dash that touches what follows it has become a NOT,

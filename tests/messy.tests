@@ -6,7 +6,7 @@ import ./trees { Tree, flattened, leaves, pruned }
 
 // Bars separate these. The ones that are repeated come up more often.
 const fragments: Text = ` | | |(|(|)|)|"|”|""|"p q"|\|-|-|:|..|>|OR| OR | OR | AND | NOT |a|é|1|`
-  + "\u{a0}|label:|title:|color:|size:2..1| status:open |size:3"
+  + "\u{a0}|label:|title:|color:|size:2..1| status:open |size:3|,|,|label:a,"
 
 fn expect_sound(parser: Parser<Value>, max_nesting: Nesting, text: Str) {
   search = parser.parse(text)
@@ -100,7 +100,7 @@ fn expect_narrowable(
   filter: Tree = if is_excluded { :excluding(term) } else { term }
   expect after.query == flattened(:all_of([search.query, filter]))
   expect after.repairs.all(
-    each => each.kind is :missing_value | :unreadable_value | :reversed_range
+    each => each.kind is :missing_value | :unreadable_value | :reversed_range | :stray_comma
   )
 
   // A term may gain a closing quote, but is otherwise spelled as it was.

@@ -52,6 +52,7 @@ fn drawn_term(term: Term<Value>) -> Text {
     :word(word) => word
     :phrase(phrase) => "'{phrase}'"
     :filter(field, :equals(value)) => "{field}={drawn_value(value)}"
+    :filter(field, :one_of(values)) => "{field}=[{values.map(drawn_value).join(" ")}]"
     :filter(field, :less_than(limit)) => "{field} < {drawn_value(limit)}"
     :filter(field, :at_most(limit)) => "{field} <= {drawn_value(limit)}"
     :filter(field, :greater_than(limit)) => "{field} > {drawn_value(limit)}"

@@ -95,12 +95,18 @@ proof fn has_same_delimiters(text: Str, start: Int, part: Str) {
 spec fn spells_condition(typed: [u8], condition: Condition<Text>) -> Bool {
   match condition {
     :equals(value) => spells(typed, value)
+    :one_of(values) => spell_each(list_items(typed), values)
     :less_than(limit) => typed.starts_with("<") and spells(typed[1..], limit)
     :at_most(limit) => typed.starts_with("<=") and spells(typed[2..], limit)
     :greater_than(limit) => typed.starts_with(">") and spells(typed[1..], limit)
     :at_least(limit) => typed.starts_with(">=") and spells(typed[2..], limit)
     :between(low, high) => any dots in 0..typed.size - 1 { spells_range(typed, dots, low, high) }
   }
+}
+
+spec fn spell_each(items: [[u8]], values: [Text]) -> Bool {
+  items.size == values.size
+    and every index in 0..values.size { spells(items[index], values[index]) }
 }
 
 spec fn spells_range(typed: [u8], dots: Int, low: Str, high: Str) -> Bool {
