@@ -13,6 +13,7 @@ import ./core/repair
 import ./core/search
 import ./core/span
 import ./core/syntax
+import ./core/ticks { Checkbox }
 
 pub type Search<V: Owned> = search.Search<V>
 pub type PlacedTerm<V: Owned> = search.PlacedTerm<V>
@@ -99,4 +100,14 @@ pub fn Parser.with_filter(
 
   filter = edits.checked_filter(@declared, field, condition)
   edits.narrowed(text, if is_excluded { "-{filter}" } else { filter }, @max_nesting)
+}
+
+// Whether a sidebar's checkbox for this value is ticked. It is if a required filter on the field
+// has the value, which is one that's the whole query, or one of the parts that the query is all of.
+//
+// The value is given as the field's reader takes it. This fails if the reader doesn't, or if the
+// field is undeclared or has an order.
+pub fn Parser.is_ticked<V: Owned + Copy + Equal>(self, text: Str, field: Str, value: Str) -> Bool
+    fails FilterError {
+  Checkbox.new(@declared, @max_nesting, field, value).is_ticked(text)
 }

@@ -20,7 +20,7 @@ import ./span { Span }
 import ./syntax { Nesting, Node, Outline, outline }
 import ./terms { is_filter_for, read_term, spell_filter }
 
-// Why a filter couldn't be added. All but the last name the field.
+// Why a filter couldn't be added, or a checkbox was refused. All but the last name the field.
 pub type FilterError =
   | undeclared_field(Text)
   | unordered_field(Text)

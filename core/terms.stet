@@ -220,7 +220,7 @@ fn as_text<V: Owned>(spelling: Str, repair: RepairKind?) -> Reading<V> {
 }
 
 // Returns a value that's either bare or quoted as a whole, without its quotes.
-fn unquoted(typed: Str) -> Text? {
+pub fn unquoted(typed: Str) -> Text? {
   claim every value: Text {
     if spells(typed, value) { result == value }
   } by {

@@ -4,7 +4,7 @@ import searchbox { Nesting, Parser, Query, Search, Term }
 pub type Status = open | closed
 pub type Value = status(Status) | number(Int) | decimal(F64) | text(Text)
 
-pub fn read_status(typed: Str) -> Value? { :status(try Status.from_name(typed)) }
+pub fn read_status(typed: Str) -> Value? { :status(try Status.from_name(typed.lower_ascii())) }
 pub fn read_number(typed: Str) -> Value? { :number(try typed.to_int()) }
 pub fn read_decimal(typed: Str) -> Value? { :decimal(try typed.to_float()) }
 pub fn read_text(typed: Str) -> Value? { :text(typed) }
