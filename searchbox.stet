@@ -111,3 +111,12 @@ pub fn Parser.is_ticked<V: Owned + Copy + Equal>(self, text: Str, field: Str, va
     fails FilterError {
   Checkbox.new(@declared, @max_nesting, field, value).is_ticked(text)
 }
+
+// Returns the text with the value at the end of the field's first required filter, unless it's
+// ticked already. If there's no such filter, one is added as by `with_filter`.
+//
+// This fails where `is_ticked` does, or if a new filter's brackets would be too deep.
+pub fn Parser.tick<V: Owned + Copy + Equal>(self, text: Str, field: Str, value: Str) -> Text
+    fails FilterError {
+  Checkbox.new(@declared, @max_nesting, field, value).tick(text)
+}

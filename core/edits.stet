@@ -7,7 +7,7 @@ import ./characters {
   point_at,
 }
 import ./grammar { count_before, depth_at, is_detachable, is_seam }
-import ./lexer { Token, are_in_order, first_char, is_hyphen }
+import ./lexer { Token, are_in_order, first_char, is_hyphen, runs_into }
 import ./lexicon {
   are_tokens_of, bare_end, closing_end, end_before, is_after_dash, is_hyphen_at, is_one_word,
   is_token_of, is_trimmed_size, quote_end, starts_with_one_dash, token_kind, token_size, values_end,
@@ -223,6 +223,27 @@ pub fn without(text: Str, cut: Span) -> Text {
   var result = copy text[..cut.start]
   add_apart(edit result, text[cut.end..])
   result
+}
+
+// A filter's new spelling, and where the old one is.
+pub data Respelling { span: Span, filter: Text }
+
+// Returns the text with each of these filters, which are in order, in place of the old one.
+pub fn respelled(text: Str, respellings: [Respelling]) -> Text {
+  var result = "", at: Size = 0
+  for Respelling { span, filter } in respellings {
+    result.add(text[at..span.start])
+    result.add(filter)
+    at = span.end
+
+    // A hyphen would exclude if it came after the space, so it goes.
+    if runs_into(filter, text[at..]) {
+      result.push(' ')
+      at = through_hyphen(text, span).end
+    }
+  }
+
+  result + text[at..]
 }
 
 // Whether one stretch of the text is gone, with at most a space in its place.

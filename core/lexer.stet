@@ -135,6 +135,12 @@ pub fn has_delimiter(text: Str) -> Bool {
   bare_size(text) < text.size
 }
 
+// Whether a word would take in some of the text after it, if nothing were put between them.
+pub fn runs_into(word: Str, after: Str) -> Bool {
+  // That's settled by the next character, or by two dots.
+  first_lexeme(word + after.first_bytes(4), false).size > word.size
+}
+
 // A token that hasn't been given its place yet.
 data Lexeme { kind: Kind, size: Size, closer: Text = "" }
 

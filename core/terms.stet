@@ -285,7 +285,7 @@ pub fn spell_filter(field: Str, condition: Condition<Text>) -> Text {
 
 // Quotes a value if part of it could be taken for the end of the term, a comparison, a range or a
 // list.
-fn spell_value(value: Str) -> Text {
+pub fn spell_value(value: Str) -> Text {
   claim spells(result, value)
 
   needs_quotes = value.is_empty()

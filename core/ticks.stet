@@ -1,10 +1,10 @@
 // A sidebar's checkboxes, which go by the filters that the whole search requires.
-import ./edits { FilterError }
+import ./edits { FilterError, Respelling, checked_filter, narrowed, respelled }
 import ./fields { Field, Fields }
 import ./lexer { Token }
 import ./span { Span }
 import ./syntax { Nesting, Node, outline }
-import ./terms { read_term, split_list, unquoted }
+import ./terms { read_term, spell_value, split_list, unquoted }
 
 // One value of one field.
 pub type Checkbox<V: Owned> {
@@ -29,8 +29,24 @@ pub fn Checkbox.is_ticked<V: Owned + Copy + Equal>(self, text: Str) -> Bool {
   @required_filters(text).any(filter => @is_in(filter))
 }
 
+// Returns the text with the value at the end of the field's first required filter, or in a new one.
+pub fn Checkbox.tick<V: Owned + Copy + Equal>(self, text: Str) -> Text fails FilterError {
+  filters = @required_filters(text)
+  if filters.any(filter => @is_in(filter)) { return text }
+
+  if filters.first() is some(first) {
+    respelled(text, [first.with_values(first.values + [spell_value(@value)])])
+  } else {
+    narrowed(text, checked_filter(@fields, @field.name, :equals(@value)), @max_nesting)
+  }
+}
+
 // A filter as it was typed, but with any open quote closed, and without its spare commas.
 data TypedFilter { span: Span, name: Text, values: List<Text> }
+
+fn TypedFilter.with_values(self, values: [Text]) -> Respelling {
+  Respelling { span: @span, filter: "{@name}:{values.join(",")}" }
+}
 
 fn Checkbox.is_in<V: Owned + Equal>(self, filter: TypedFilter) -> Bool {
   filter.values.any(typed => @is_for(typed))

@@ -48,4 +48,50 @@ test "an undeclared field, an ordered one and a bad value are refused" {
   expect parser.is_ticked(text, "status", "clsoed") fails :unreadable_value("status")
   expect parser.is_ticked(text, "size", "5") fails :ordered_field("size")
   expect parser.is_ticked(text, "color", "red") fails :undeclared_field("color")
+  expect parser.tick(text, "status", "clsoed") fails :unreadable_value("status")
+  expect parser.tick(text, "size", "5") fails :ordered_field("size")
+  expect parser.tick(text, "color", "red") fails :undeclared_field("color")
+}
+
+fn ticked(text: Str, field: Str, value: Str) -> Text { sidebar().tick(text, field, value) }
+
+test "ticking adds a filter if the field has no required one" {
+  expect ticked("crash", "status", "open") == "crash status:open"
+  expect ticked("label:bug OR -label:ui", "label", "bug") == "(label:bug OR -label:ui) label:bug"
+  expect ticked("-label:bug", "LABEL", "bug") == "-label:bug label:bug"
+  expect ticked("status:opne", "status", "open") == "status:opne status:open"
+}
+
+test "ticking adds to the first required filter, and keeps its spelling" {
+  expect ticked("crash status:open", "status", "closed") == "crash status:open,closed"
+  expect ticked("Status:OPEN  crash", "status", "closed") == "Status:OPEN,closed  crash"
+  expect ticked("-label:ui (crash label:bug)", "label", "docs")
+    == "-label:ui (crash label:bug,docs)"
+  expect ticked(" (label:“a” label:b, OR", "label", "c,d") == ` (label:“a”,"c,d" label:b, OR`
+}
+
+test "ticking what's ticked changes nothing" {
+  expect ticked("Status:OPEN  crash", "status", "open") == "Status:OPEN  crash"
+  expect ticked(`label:a label:,"b `, "label", "b") == `label:a label:,"b `
+}
+
+test "a filter that's ticked in loses its spare commas, and its quote is closed" {
+  expect ticked("label:bug,", "label", "ui") == "label:bug,ui"
+  expect ticked(`label:"help wanted`, "label", "ui") == `label:"help wanted",ui`
+  expect ticked(`label:,a,,"b\ `, "label", "") == `label:a,"b\\","" `
+}
+
+test "a ticked value is parted from what follows it, only if they'd run together" {
+  expect ticked(`label:"a"-themed`, "label", "ui") == `label:"a",ui themed`
+  expect ticked(`label:"a"-themed`, "label", "u i") == `label:"a","u i"-themed`
+  expect ticked(`label:"a"é`, "label", "ui") == `label:"a",ui é`
+  expect ticked(`label:"a"- b`, "label", "ui") == `label:"a",ui - b`
+  expect ticked(`label:"a"--b`, "label", "ui") == `label:"a",ui --b`
+  expect ticked(`label:a“b”`, "label", "ui") == `label:a,ui“b”`
+  expect ticked(`label:a“b”`, "label", "ui:") == `label:a,ui: “b”`
+}
+
+test "only a new filter is refused for its brackets" {
+  expect ticked("(((a)))", "label", "b") fails :too_deep
+  expect ticked("(((a))) label:a", "label", "b") == "(((a))) label:a,b"
 }
