@@ -120,3 +120,10 @@ pub fn Parser.tick<V: Owned + Copy + Equal>(self, text: Str, field: Str, value: 
     fails FilterError {
   Checkbox.new(@declared, @max_nesting, field, value).tick(text)
 }
+
+// Returns the text with every copy of the value gone from the field's required filters. A filter
+// with no value left is removed, as by `without_term`. This fails where `is_ticked` does.
+pub fn Parser.untick<V: Owned + Copy + Equal>(self, text: Str, field: Str, value: Str) -> Text
+    fails FilterError {
+  Checkbox.new(@declared, @max_nesting, field, value).untick(text)
+}

@@ -225,6 +225,58 @@ pub fn without(text: Str, cut: Span) -> Text {
   result
 }
 
+// Returns the text without the terms that start at these bytes. That's what removing them one at a
+// time would leave, but it takes one pass.
+pub fn without_terms(text: Str, root: Node, starts: Set<Size>) -> Text {
+  var cuts = List<Span>()
+  if not add_cuts(edit cuts, root, starts) { return "" }
+
+  var result = "", at: Size = 0
+  for cut in cuts {
+    add_apart(edit result, after_cut(text, Span { start: at, end: cut.start }))
+    at = cut.end
+  }
+
+  add_apart(edit result, after_cut(text, Span { start: at, end: text.size }))
+  result
+}
+
+// Adds what has to be cut from inside a node, in order, and returns whether any of its terms stay.
+// If none do, it adds nothing, since the whole node has to go from its parent.
+fn add_cuts(edit cuts: List<Span>, node: Node, starts: Set<Size>) -> Bool {
+  children = match node.shape {
+    :leaf(token) => return not starts.has(token.span.start)
+    :deep_group(span) => return not starts.has(span.start)
+    :branch(_, inner) => inner
+  }
+
+  // Children that go take what follows them, up to the next one that stays.
+  var kept_end: Size? = none, kept_cuts = cuts.size
+  for index, child in children {
+    if add_cuts(edit cuts, child, starts) {
+      kept_end = child.span.end
+      kept_cuts = cuts.size
+    } else {
+      cuts.push(cut_for(children, index))
+    }
+  }
+
+  // If there's no such one, they take what's before them instead.
+  ends_with_cut = kept_cuts < cuts.size
+  cuts.truncate(kept_cuts)
+  start = kept_end else return false
+  if ends_with_cut {
+    cuts.push(Span { start, end: children[children.size - 1].span.end })
+  }
+
+  true
+}
+
+// Returns a stretch that follows a cut, without any hyphen at its start, which would now exclude.
+fn after_cut(text: Str, kept: Span) -> Str {
+  if is_hyphen(text, kept.start) { kept.of(text).trim_prefix("-") } else { kept.of(text) }
+}
+
 // A filter's new spelling, and where the old one is.
 pub data Respelling { span: Span, filter: Text }
 

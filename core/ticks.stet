@@ -1,5 +1,5 @@
 // A sidebar's checkboxes, which go by the filters that the whole search requires.
-import ./edits { FilterError, Respelling, checked_filter, narrowed, respelled }
+import ./edits { FilterError, Respelling, checked_filter, narrowed, respelled, without_terms }
 import ./fields { Field, Fields }
 import ./lexer { Token }
 import ./span { Span }
@@ -39,6 +39,23 @@ pub fn Checkbox.tick<V: Owned + Copy + Equal>(self, text: Str) -> Text fails Fil
   } else {
     narrowed(text, checked_filter(@fields, @field.name, :equals(@value)), @max_nesting)
   }
+}
+
+// Returns the text without any copy of the value in the field's required filters.
+pub fn Checkbox.untick<V: Owned + Copy + Equal>(self, text: Str) -> Text {
+  var respellings = List<Respelling>()
+  for filter in @required_filters(text) {
+    others = filter.values.filter(typed => not @is_for(typed))
+    if 0 < others.size < filter.values.size { respellings.push(filter.with_values(others)) }
+  }
+
+  // The filters that still have the value have no other, so they're removed.
+  shorter = respelled(text, respellings)
+  emptied = @required_filters(shorter).filter(filter => @is_in(filter))
+  if emptied.is_empty() { return shorter }
+
+  root = outline(shorter, @max_nesting).root else return shorter
+  without_terms(shorter, root, Set.of(emptied.map(filter => filter.span.start)))
 }
 
 // A filter as it was typed, but with any open quote closed, and without its spare commas.

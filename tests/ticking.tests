@@ -51,6 +51,9 @@ test "an undeclared field, an ordered one and a bad value are refused" {
   expect parser.tick(text, "status", "clsoed") fails :unreadable_value("status")
   expect parser.tick(text, "size", "5") fails :ordered_field("size")
   expect parser.tick(text, "color", "red") fails :undeclared_field("color")
+  expect parser.untick(text, "status", "clsoed") fails :unreadable_value("status")
+  expect parser.untick(text, "size", "5") fails :ordered_field("size")
+  expect parser.untick(text, "color", "red") fails :undeclared_field("color")
 }
 
 fn ticked(text: Str, field: Str, value: Str) -> Text { sidebar().tick(text, field, value) }
@@ -94,4 +97,42 @@ test "a ticked value is parted from what follows it, only if they'd run together
 test "only a new filter is refused for its brackets" {
   expect ticked("(((a)))", "label", "b") fails :too_deep
   expect ticked("(((a))) label:a", "label", "b") == "(((a))) label:a,b"
+}
+
+fn unticked(text: Str, field: Str, value: Str) -> Text { sidebar().untick(text, field, value) }
+
+test "unticking takes every copy of the value from the required filters" {
+  expect unticked("crash status:open,closed", "status", "open") == "crash status:closed"
+  expect unticked("Status:OPEN,Closed,open  a", "status", "open") == "Status:Closed  a"
+  expect unticked(`label:bug,ui,bug crash label:"bug" -label:bug,docs`, "label", "bug")
+    == "label:ui crash -label:bug,docs"
+  expect unticked("weight:unknown,1", "weight", "unknown") == "weight:1"
+}
+
+test "unticking what isn't ticked changes nothing" {
+  text = each("label:bug OR -label:ui", ` label:,a,"b `, " OR ")
+  expect unticked(text, "label", each("bug", "ui")) == text
+}
+
+test "only a filter that's unticked in loses its spare commas, and has its quote closed" {
+  expect unticked(`label:c, label:,a,,"b c`, "label", "a") == `label:c, label:"b c"`
+  expect unticked(`(label:a,"b c`, "label", "b c") == "(label:a"
+}
+
+test "what's left of a filter doesn't run into what follows it" {
+  expect unticked(`label:a,"b"c`, "label", "b") == "label:a c"
+  expect unticked(`label:a,"b"-c`, "label", "b") == "label:a c"
+  expect unticked(`label:"a","b"-c`, "label", "b") == `label:"a"-c`
+  expect unticked(`label:a:,b"c"`, "label", "b") == `label:a: "c"`
+  expect unticked(`label:a,"b"label:"b"label:c,"b"d`, "label", "b") == "label:a label:c d"
+}
+
+fn without_b(text: Str) -> Text { unticked(text, "label", "b") }
+
+test "a filter with no value left is removed as any term is" {
+  expect unticked("crash status:closed", "status", "closed") == "crash"
+  expect without_b(" (label:b,b AND label:b,) OR") == ""
+  expect without_b("a AND label:b AND label:b") == "a"
+  expect without_b("a (label:b (label:b)) NOT -(c label:b) d") == "a NOT -(c) d"
+  expect without_b(`(a label:"b"-"") label:b`) == `(a "")`
 }
