@@ -1,5 +1,6 @@
 // Searches a tiny issue tracker for what's on the command line, and shows what a search page would:
-// the colors, the repairs, the results, and where the links that add and remove a filter lead.
+// the colors, the repairs, the results, and where the checkboxes and the links that add and remove
+// a filter lead.
 import searchbox { Parser, Search, Term }
 import unicode
 
@@ -52,6 +53,18 @@ fn print_reading(search: Search<Value>) {
   }
 }
 
+fn print_checkboxes(parser: Parser<Value>, text: Str) {
+  Console.print("Status:")
+  for status in Status.all {
+    if parser.is_ticked(text, "status", status.name) {
+      Console.print("  [x] {status.name} -> {parser.untick(text, "status", status.name)}")
+    } else {
+      link = parser.tick(text, "status", status.name) catch :too_deep { "(nested too deeply)" }
+      Console.print("  [ ] {status.name} -> {link}")
+    }
+  }
+}
+
 fn print_links(parser: Parser<Value>, search: Search<Value>) {
   Console.print("Links:")
   for index, placed in search.terms {
@@ -75,5 +88,6 @@ fn main() {
     if search.query.matches(term => issue.has(term)) { Console.print("  {issue.title}") }
   }
 
+  print_checkboxes(parser, search.text)
   print_links(parser, search)
 }
