@@ -16,6 +16,14 @@ fn use_search(text: Str) -> Int {
   narrower = parser.with_filter(text, "size", :equals("1")) catch :too_deep { "" }
   Int(search.query.matches(_ => true)) + shorter.size + narrower.size
 }
+fn use_sidebar(text: Str) -> Int {
+  var parser = Parser<Int>.new(max_nesting: 1000)
+  parser.declare("n", read_size)
+  wider = parser.tick(text, "n", "3") catch :too_deep { "" }
+  narrower = parser.untick(text, "n", "1")
+  is_ticked = parser.is_ticked(text, "n", "3")
+  parser.parse(text).terms.size + wider.size + narrower.size + Int(is_ticked)
+}
 fn read_size(typed: Str) -> Int? { typed.to_int() }
 fn is_less(a: Int, b: Int) -> Bool { a < b }
 """
@@ -25,7 +33,7 @@ def nested(opener, body, closer, depth):
     return f'"{opener}".repeat({depth}) + "{body}".repeat(10000) + "{closer}".repeat({depth})'
 
 
-# Each has two texts, as Stet code, and how many times the first one's work the second may take.
+# Each has two calls, as Stet code, and how many times the first one's work the second may take.
 comparisons = []
 
 # A paste takes about as much work inside many groups as inside one, however they're joined.
@@ -36,27 +44,40 @@ for before, (opener, closer), after, body in product(
     ["a ", "a OR "],
 ):
     shape = (before + opener, body, "" if after is None else closer + after)
-    comparisons.append((nested(*shape, depth=1), nested(*shape, depth=200), 1.5))
+    comparisons.append((*(f"use_search({nested(*shape, depth)})" for depth in (1, 200)), 1.5))
 
 # Four times the text takes about four times the work, whatever is repeated.
 fragments = ["a", " ", "(", ")", r'\"', r"\\", "-", " OR ", "NOT ", "size:", "2..1", r"\u{301}"]
 for first, second in product(fragments, repeat=2):
-    comparisons.append((f'"{first}{second}".repeat(2000)', f'"{first}{second}".repeat(8000)', 6))
+    calls = (f'use_search("{first}{second}".repeat({count}))' for count in (2000, 8000))
+    comparisons.append((*calls, 6))
 
-texts = list(dict.fromkeys(text for first, second, _ in comparisons for text in (first, second)))
+# The same goes for one long list, and for many filters that are each edited or removed.
+values = [",", ",1", ",2", r',\"1\"', r'..\"1\",\"2\"', ",x"]
+filters = [" n:1", " n:2", " n:1,2", " (n:1 a)", " OR n:1", " -n:1"]
+filters += [r' n:2,\"1\"-a', r' n:\"1\"-n:1']
+for first, second in product(values + filters, repeat=2):
+    calls = (f'use_sidebar("n:2" + "{first}{second}".repeat({count}))' for count in (500, 2000))
+    comparisons.append((*calls, 6))
+
+for opener, body in product(["(", "(a ", "(n:1 ", "-(-("], ["n:1 ", "n:1 a ", "n:1,2 "]):
+    shape = (opener, body, ")" * opener.count("("))
+    comparisons.append((*(f"use_sidebar({nested(*shape, depth)})" for depth in (1, 200)), 1.5))
+
+calls = list(dict.fromkeys(call for first, second, _ in comparisons for call in (first, second)))
 report = subprocess.run(
     ["stet", "eval", "searchbox.stet", "--cost"],
-    input=setup + "".join(f"use_search({text})\n" for text in texts),
+    input=setup + "".join(f"{call}\n" for call in calls),
     stdout=subprocess.PIPE,
     encoding="utf-8",
 ).stdout
 
 # A call that panics or hangs has no result, and mustn't pass for a cheap one.
 units = re.findall(r"=> \d+\n +cost: (\d+) units of work", report)
-if len(units) != len(texts):
+if len(units) != len(calls):
     sys.exit(f"not every search was finished:\n{report}")
 
-work = dict(zip(texts, map(int, units)))
+work = dict(zip(calls, map(int, units)))
 too_slow = [
     f"{second} takes {work[second] / work[first]:.1f} times the work of {first}"
     for first, second, limit in comparisons
