@@ -109,6 +109,10 @@ pub fn Parser.with_filter(
 // field is undeclared or has an order.
 pub fn Parser.is_ticked<V: Owned + Copy + Equal>(self, text: Str, field: Str, value: Str) -> Bool
     fails FilterError {
+  claim terminates
+  claim never panics except ["deep recursion"]
+  claim succeeds == ticks.has_checkbox(@declared, field, value)
+
   Checkbox.new(@declared, @max_nesting, field, value).is_ticked(text)
 }
 
@@ -118,6 +122,14 @@ pub fn Parser.is_ticked<V: Owned + Copy + Equal>(self, text: Str, field: Str, va
 // This fails where `is_ticked` does, or if a new filter's brackets would be too deep.
 pub fn Parser.tick<V: Owned + Copy + Equal>(self, text: Str, field: Str, value: Str) -> Text
     fails FilterError {
+  claim terminates
+  claim never panics except ["deep recursion"]
+  claim if ticks.has_checkbox(@declared, field, value) {
+    succeeds or fails :too_deep
+  } else {
+    fails
+  }
+
   Checkbox.new(@declared, @max_nesting, field, value).tick(text)
 }
 
@@ -125,5 +137,9 @@ pub fn Parser.tick<V: Owned + Copy + Equal>(self, text: Str, field: Str, value: 
 // with no value left is removed, as by `without_term`. This fails where `is_ticked` does.
 pub fn Parser.untick<V: Owned + Copy + Equal>(self, text: Str, field: Str, value: Str) -> Text
     fails FilterError {
+  claim terminates
+  claim never panics except ["deep recursion"]
+  claim succeeds == ticks.has_checkbox(@declared, field, value)
+
   Checkbox.new(@declared, @max_nesting, field, value).untick(text)
 }

@@ -227,12 +227,15 @@ pub fn without(text: Str, cut: Span) -> Text {
 
 // Returns the text without the terms that start at these bytes. That's what removing them one at a
 // time would leave, but it takes one pass.
-pub fn without_terms(text: Str, root: Node, starts: Set<Size>) -> Text {
+pub fn without_terms(text: Str, starts: Set<Size>, max_nesting: Nesting) -> Text {
+  root = outline(text, max_nesting).root else return text
   var cuts = List<Span>()
-  if not add_cuts(edit cuts, root, starts) { return "" }
+  if not add_cuts(edit cuts, text, root, starts) { return "" }
 
   var result = "", at: Size = 0
-  for cut in cuts {
+  for index, cut in cuts {
+    invariant at == if index == 0 { 0 } else { cuts[index - 1].end }
+
     add_apart(edit result, after_cut(text, Span { start: at, end: cut.start }))
     at = cut.end
   }
@@ -243,7 +246,11 @@ pub fn without_terms(text: Str, root: Node, starts: Set<Size>) -> Text {
 
 // Adds what has to be cut from inside a node, in order, and returns whether any of its terms stay.
 // If none do, it adds nothing, since the whole node has to go from its parent.
-fn add_cuts(edit cuts: List<Span>, node: Node, starts: Set<Size>) -> Bool {
+fn add_cuts(edit cuts: List<Span>, text: Str, node: Node, starts: Set<Size>) -> Bool {
+  proved require node.is_sound(text) and are_ordered(cuts, text, node.span.start)
+  claim are_ordered(cuts, text, node.span.end) and (old cuts).is_prefix_of(cuts)
+  claim result or cuts == old cuts
+
   children = match node.shape {
     :leaf(token) => return not starts.has(token.span.start)
     :deep_group(span) => return not starts.has(span.start)
@@ -253,27 +260,42 @@ fn add_cuts(edit cuts: List<Span>, node: Node, starts: Set<Size>) -> Bool {
   // Children that go take what follows them, up to the next one that stays.
   var kept_end: Size? = none, kept_cuts = cuts.size
   for index, child in children {
-    if add_cuts(edit cuts, child, starts) {
+    invariant (old cuts).size <= kept_cuts <= cuts.size and (old cuts).is_prefix_of(cuts)
+    invariant are_ordered(
+      cuts,
+      text,
+      if index < children.size { children[index].span.start } else { node.span.end },
+    )
+    invariant if kept_end is some(end) {
+      index > 0
+        and end <= children[index - 1].span.end
+        and text.is_boundary(end)
+        and are_ordered(cuts[..kept_cuts], text, end)
+    } else {
+      kept_cuts == (old cuts).size
+    }
+
+    if add_cuts(edit cuts, text, child, starts) {
       kept_end = child.span.end
       kept_cuts = cuts.size
-    } else {
+    } else if index + 1 < children.size {
       cuts.push(cut_for(children, index))
     }
   }
 
   // If there's no such one, they take what's before them instead.
-  ends_with_cut = kept_cuts < cuts.size
   cuts.truncate(kept_cuts)
   start = kept_end else return false
-  if ends_with_cut {
-    cuts.push(Span { start, end: children[children.size - 1].span.end })
-  }
+  end = children[children.size - 1].span.end
+  if start < end { cuts.push(Span { start, end }) }
 
   true
 }
 
 // Returns a stretch that follows a cut, without any hyphen at its start, which would now exclude.
 fn after_cut(text: Str, kept: Span) -> Str {
+  proved require kept.fits(text)
+
   if is_hyphen(text, kept.start) { kept.of(text).trim_prefix("-") } else { kept.of(text) }
 }
 
@@ -282,8 +304,18 @@ pub data Respelling { span: Span, filter: Text }
 
 // Returns the text with each of these filters, which are in order, in place of the old one.
 pub fn respelled(text: Str, respellings: [Respelling]) -> Text {
+  proved require are_terms(respellings.map(each => each.span), text, text.size)
+  claim if respellings is [only] { is_respelled(result, text, only) }
+
   var result = "", at: Size = 0
-  for Respelling { span, filter } in respellings {
+  for index, Respelling { span, filter } in respellings {
+    invariant text.is_boundary(at)
+      and every later in respellings[index..] { at <= later.span.start }
+    invariant if index == 0 { at == 0 and result.is_empty() }
+    invariant if index == 1 {
+      is_respelled(result + text.bytes[at..], text, respellings[0])
+    }
+
     result.add(text[at..span.start])
     result.add(filter)
     at = span.end
@@ -296,6 +328,29 @@ pub fn respelled(text: Str, respellings: [Respelling]) -> Text {
   }
 
   result + text[at..]
+}
+
+// Whether one filter has its new spelling, and the text around it is as it was, except that a space
+// may follow the filter, in place of any hyphen.
+pub spec fn is_respelled(after: [u8], text: Str, respelling: Respelling) -> Bool {
+  Respelling { span, filter } = respelling
+  if not span.fits(text) { return false }
+
+  front = text.bytes[..span.start] + filter
+  end = if is_hyphen_at(text, span.end) { span.end + 1 } else { span.end }
+  after == front + text.bytes[span.end..] or after == front + " " + text.bytes[end..]
+}
+
+// Whether these are separate stretches of the text, in order, and none goes past a byte.
+pub spec fn are_ordered(spans: [Span], text: Str, end: Int) -> Bool {
+  (every span in spans { span.fits(text) and span.end <= end }) and every later in 0..spans.size {
+    every earlier in 0..later { spans[earlier].end <= spans[later].start }
+  }
+}
+
+// The same, where none starts with a hyphen.
+pub spec fn are_terms(spans: [Span], text: Str, end: Int) -> Bool {
+  are_ordered(spans, text, end) and every span in spans { not is_hyphen_at(text, span.start) }
 }
 
 // Whether one stretch of the text is gone, with at most a space in its place.

@@ -231,6 +231,7 @@ fn through_values(text: Str, take word: Lexeme) -> Lexeme {
 
   var is_high_end = false
   loop {
+    invariant values_end(text, word.size, is_high_end) == values_end(text, old word.size, false)
     decreases text.size - word.size
 
     rest = text[word.size..]
@@ -239,6 +240,8 @@ fn through_values(text: Str, take word: Lexeme) -> Lexeme {
 
     bare = rest[..bare_size(rest)]
     end = word.size + bare.size
+    proof shifts_ends(text, word.size)
+    proof shifts_ends(text, end)
     is_high_end = bare == ".."
     takes_value = if is_range { is_high_end or bare.ends_with(",") } else { has_last_sign(bare) }
     if takes_value and read_quoted(text[end..]) is some(value) {

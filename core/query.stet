@@ -64,6 +64,13 @@ pub fn Condition.convert<V: Owned, W: Owned>(self, convert: fn(V) -> W?) -> Cond
 }
 
 fn convert_each<V: Owned, W: Owned>(values: [V], convert: fn(V) -> W?) -> List<W>? {
+  claim (result is not none) == every value in values { convert(value) is not none }
+  claim if result is some(converted) {
+    converted.size == values.size and every index in 0..values.size {
+      convert(values[index]) is some(each) and identical(converted[index], each)
+    }
+  }
+
   var converted = List<W>()
   for value in values { converted.push(try convert(value)) }
   converted

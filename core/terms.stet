@@ -4,7 +4,7 @@ part proofs/terms
 import ./characters { ends_in_quote, is_bare, is_delimiter_at, is_quote_at, point_at }
 import ./fields { Field, Fields, is_name, is_same_name }
 import ./lexer { has_delimiter }
-import ./lexicon { bare_end, is_one_word, quote_end, wants_value }
+import ./lexicon { bare_end, is_one_word, quote_end, values_end, wants_value }
 import ./query { Condition, Term }
 import ./quotes { is_quotation, is_quote, quote, read_quoted, reads_back }
 import ./repair { RepairKind }
@@ -12,15 +12,23 @@ import ./repair { RepairKind }
 pub data Reading<V: Owned> { term: Term<V>, repair: RepairKind? = none }
 
 // Whether a term was read as this filter, or as the same range turned round, with a repair for
-// that. A list of one is read as a single value.
+// that.
 pub spec fn Reading.is_filter(self, field: Str, wanted: Condition<V>) -> Bool {
   :filter(name, condition) = @term else return false
   name == field and match @repair {
-    none if wanted is :one_of([only]) => identical(condition, :equals(only))
-    none => identical(condition, wanted)
+    none => is_read_from(condition, wanted)
     some(kind) => kind == :reversed_range
       and wanted is :between(low, high)
       and identical(condition, :between(high, low))
+  }
+}
+
+// A list of one is read as a single value, and any other condition as itself.
+spec fn is_read_from<V: Owned>(condition: Condition<V>, wanted: Condition<V>) -> Bool {
+  if wanted is :one_of([only]) {
+    identical(condition, :equals(only))
+  } else {
+    identical(condition, wanted)
   }
 }
 
@@ -116,7 +124,7 @@ pub fn read_term<V: Owned + Copy>(fields: Fields<V>, typed: Str, closer: Str) ->
         and fields.named(typed_name) is some(field)
         and field.takes(given)
         and is_filter_for(typed, field.name, given)
-        and field.read_all(given) is some(wanted) {
+        and field.read_all(given) returns some(wanted) {
       result.is_filter(field.name, wanted)
     }
   }
@@ -152,7 +160,8 @@ fn written_condition<V: Owned>(field: Field<V>, typed: Str) -> (Condition<Text>,
       result is some((written, false)) and is_written_as(written, given)
     }
   } by {
-    splits_back(typed, given)
+    if given is :equals(value) and spells(typed, value) { is_first_item(typed, typed, value) }
+    if given is not :one_of(_) and spells_condition(typed, given) { splits_back(typed, given) }
   }
 
   if field.is_less is not none { return (try split_range(typed), false) }
@@ -171,8 +180,11 @@ fn written_condition<V: Owned>(field: Field<V>, typed: Str) -> (Condition<Text>,
 // Returns what lies between the commas that follow a field's colon, as it was typed. A spare comma
 // leaves an empty item.
 pub fn split_list(typed: Str) -> List<Text> {
+  claim result == list_items(typed)
+
   var items = List<Text>(), rest = typed
   loop {
+    invariant items + list_items(rest) == list_items(typed)
     decreases rest.size
 
     // Commas inside quotes belong to the value.
@@ -235,7 +247,13 @@ pub fn unquoted(typed: Str) -> Text? {
 
 fn read_values<V: Owned>(field: Field<V>, written: Condition<Text>) -> Condition<V>? {
   claim every given: Condition<Text> {
-    if is_written_as(written, given) { identical(result, field.read_all(given)) }
+    if is_written_as(written, given) and field.read_all(given) returns values {
+      if values is some(wanted) {
+        result is some(found) and is_read_from(found, wanted)
+      } else {
+        result is none
+      }
+    }
   }
 
   field.read_all(try written.convert(value => unquoted(value)))
@@ -264,7 +282,7 @@ pub fn spell_filter(field: Str, condition: Condition<Text>) -> Text {
     start = field.size + 1
     match condition {
       :equals(value) => is_word_with_value(result, start, value)
-      :one_of(_) => {}
+      :one_of(values) => ends_with_list(result, 0, start, values)
       :less_than(limit) | :greater_than(limit) => is_word_with_value(result, start + 1, limit)
       :at_most(limit) | :at_least(limit) => is_word_with_value(result, start + 2, limit)
       :between(low, high) =>
@@ -274,13 +292,22 @@ pub fn spell_filter(field: Str, condition: Condition<Text>) -> Text {
 
   match condition {
     :equals(value) => "{field}:{spell_value(value)}"
-    :one_of(values) => "{field}:{values.map(value => spell_value(value)).join(",")}"
+    :one_of(values) => "{field}:{spell_list(values)}"
     :less_than(limit) => "{field}:<{spell_value(limit)}"
     :at_most(limit) => "{field}:<={spell_value(limit)}"
     :greater_than(limit) => "{field}:>{spell_value(limit)}"
     :at_least(limit) => "{field}:>={spell_value(limit)}"
     :between(low, high) => "{field}:{spell_value(low)}..{spell_high_end(high)}"
   }
+}
+
+fn spell_list(values: [Text]) -> Text {
+  proved require not values.is_empty()
+  claim spell_each(list_items(result), values)
+
+  items = values.map(value => spell_value(value))
+  proof splits_joined(items, values)
+  items.join(",")
 }
 
 // Quotes a value if part of it could be taken for the end of the term, a comparison, a range or a

@@ -1,5 +1,8 @@
 // A sidebar's checkboxes, which go by the filters that the whole search requires.
-import ./edits { FilterError, Respelling, checked_filter, narrowed, respelled, without_terms }
+import ./edits {
+  FilterError, Respelling, are_terms, checked_filter, is_respelled, narrowed, respelled,
+  without_terms,
+}
 import ./fields { Field, Fields }
 import ./lexer { Token }
 import ./span { Span }
@@ -16,6 +19,11 @@ pub type Checkbox<V: Owned> {
   wanted: V,
 }
 
+// Whether the field is declared, has no order and takes the value.
+pub spec fn has_checkbox<V: Owned>(fields: Fields<V>, name: Str, value: Str) -> Bool {
+  fields.named(name) is some(field) and field.is_less is none and field.reader(value) is not none
+}
+
 // Fails unless the value could be in one of the field's lists.
 pub fn Checkbox.new(fields: Fields<V>, max_nesting: Nesting, name: Str, value: Str) -> Checkbox<V>
     fails FilterError {
@@ -26,13 +34,20 @@ pub fn Checkbox.new(fields: Fields<V>, max_nesting: Nesting, name: Str, value: S
 }
 
 pub fn Checkbox.is_ticked<V: Owned + Copy + Equal>(self, text: Str) -> Bool {
-  @required_filters(text).any(filter => @is_in(filter))
+  @is_in_any(@required_filters(text))
 }
 
 // Returns the text with the value at the end of the field's first required filter, or in a new one.
 pub fn Checkbox.tick<V: Owned + Copy + Equal>(self, text: Str) -> Text fails FilterError {
+  claim if @is_ticked(text) { succeeds and result == text }
+
+  // Only the first required filter changes. It keeps its name and its values, and gains this one.
+  claim if not @is_ticked(text) and @required_filters(text).first() is some(first) {
+    succeeds and is_respelled(result, text, first.with_values(first.values + [spell_value(@value)]))
+  }
+
   filters = @required_filters(text)
-  if filters.any(filter => @is_in(filter)) { return text }
+  if @is_in_any(filters) { return text }
 
   if filters.first() is some(first) {
     respelled(text, [first.with_values(first.values + [spell_value(@value)])])
@@ -43,8 +58,19 @@ pub fn Checkbox.tick<V: Owned + Copy + Equal>(self, text: Str) -> Text fails Fil
 
 // Returns the text without any copy of the value in the field's required filters.
 pub fn Checkbox.untick<V: Owned + Copy + Equal>(self, text: Str) -> Text {
+  claim if not @is_ticked(text) { result == text }
+
+  filters = @required_filters(text)
+  if not @is_in_any(filters) { return text }
+
   var respellings = List<Respelling>()
-  for filter in @required_filters(text) {
+  for index, filter in filters {
+    invariant are_terms(
+      respellings.map(each => each.span),
+      text,
+      if index < filters.size { filters[index].span.start } else { text.size },
+    )
+
     others = filter.values.filter(typed => not @is_for(typed))
     if 0 < others.size < filter.values.size { respellings.push(filter.with_values(others)) }
   }
@@ -52,10 +78,7 @@ pub fn Checkbox.untick<V: Owned + Copy + Equal>(self, text: Str) -> Text {
   // The filters that still have the value have no other, so they're removed.
   shorter = respelled(text, respellings)
   emptied = @required_filters(shorter).filter(filter => @is_in(filter))
-  if emptied.is_empty() { return shorter }
-
-  root = outline(shorter, @max_nesting).root else return shorter
-  without_terms(shorter, root, Set.of(emptied.map(filter => filter.span.start)))
+  without_terms(shorter, Set.of(emptied.map(filter => filter.span.start)), @max_nesting)
 }
 
 // A filter as it was typed, but with any open quote closed, and without its spare commas.
@@ -63,6 +86,10 @@ data TypedFilter { span: Span, name: Text, values: List<Text> }
 
 fn TypedFilter.with_values(self, values: [Text]) -> Respelling {
   Respelling { span: @span, filter: "{@name}:{values.join(",")}" }
+}
+
+fn Checkbox.is_in_any<V: Owned + Equal>(self, filters: [TypedFilter]) -> Bool {
+  filters.any(filter => @is_in(filter))
 }
 
 fn Checkbox.is_in<V: Owned + Equal>(self, filter: TypedFilter) -> Bool {
@@ -78,24 +105,49 @@ fn Checkbox.is_for<V: Owned + Equal>(self, typed: Str) -> Bool {
 
 // Returns the required filters on this checkbox's field, in order.
 fn Checkbox.required_filters<V: Owned + Copy>(self, text: Str) -> List<TypedFilter> {
-  var tokens = List<Token>()
-  if outline(text, @max_nesting).root is some(root) { add_required(edit tokens, root) }
-  tokens.filter_map(token => @filter_at(text, token))
+  claim are_placed(result, text, text.size)
+
+  var filters = List<TypedFilter>()
+  if outline(text, @max_nesting).root is some(root) { @add_required(edit filters, text, root) }
+  filters
 }
 
-// Adds the terms that no NOT and no OR stands over.
-fn add_required(edit tokens: List<Token>, node: Node) {
+spec fn are_placed(filters: [TypedFilter], text: Str, end: Int) -> Bool {
+  are_terms(filters.map(filter => filter.span), text, end)
+}
+
+// Adds those of a node's filters that no NOT and no OR stands over.
+fn Checkbox.add_required<V: Owned + Copy>(
+  self,
+  edit filters: List<TypedFilter>,
+  text: Str,
+  node: Node,
+) {
+  proved require node.is_sound(text) and are_placed(filters, text, node.span.start)
+  claim are_placed(filters, text, node.span.end)
+
   if node.is_negated { return }
 
   match node.shape {
-    :leaf(token) => tokens.push(token)
-    :branch(:all, children) => for child in children { add_required(edit tokens, child) }
+    :leaf(token) => if @filter_at(text, token) is some(filter) { filters.push(filter) }
+    :branch(:all, children) => for index, child in children {
+      invariant are_placed(
+        filters,
+        text,
+        if index < children.size { children[index].span.start } else { node.span.end },
+      )
+
+      @add_required(edit filters, text, child)
+    }
     :branch(:any, _) | :deep_group(_) => {}
   }
 }
 
 // Returns none unless the token is a filter on this checkbox's field.
 fn Checkbox.filter_at<V: Owned + Copy>(self, text: Str, token: Token) -> TypedFilter? {
+  proved require token.span.fits(text)
+  claim if result is some(filter) { filter.span == token.span }
+
   typed = token.span.of(text)
   :filter(field, _) = read_term(@fields, typed, token.closer).term else return none
   if field != @field.name { return none }

@@ -107,20 +107,54 @@ proof fn ends_visibly(text: [u8]) {
   claim is_visible_at(text, last_char_start(text, token_size(text)))
   claim text[token_size(text) - 1] != '(' or point_at(text, 0) == '('
 
-  prove every start in 0..text.size {
-    if is_quote_at(text, start) and quote_end(text, start) < text.size {
-      ends_with_mark(text, quote_end(text, start))
+  if is_quote_at(text, 0) {
+    closes_with_mark(text, utf8_width(text[0]), false)
+  } else if point_at(text, 0) is not 0x28 | 0x29 and not starts_with_one_dash(text) {
+    bare = bare_end(text, 0)
+    if is_quote_at(text, bare) and wants_value(text[..bare]) {
+      values_end_visibly(text, bare, false)
+    } else {
+      bare_ends_visibly(text, 0)
     }
-  } by {
-    closes_with_mark(text, start + utf8_width(text[start]), false)
   }
+}
 
-  prove every start in 0..text.size {
-    if text.is_boundary(start) and start < bare_end(text, start) {
-      text.is_boundary(bare_end(text, start))
-        and point_at(text, last_char_start(text, bare_end(text, start))) >= 0
-        and not is_delimiter_at(text, last_char_start(text, bare_end(text, start)))
-    }
+// Whether a character ends at this byte that's neither whitespace nor an opening bracket.
+spec fn can_end_word(text: [u8], end: Int) -> Bool {
+  end > 0
+    and text.is_boundary(end)
+    and is_visible_at(text, last_char_start(text, end))
+    and text[end - 1] != '('
+}
+
+proof fn bare_ends_visibly(text: [u8], start: Int) {
+  require is_utf8(text), text.is_boundary(start), start < bare_end(text, start)
+  claim can_end_word(text, bare_end(text, start))
+
+  end = bare_end(text, start)
+  prove text.is_boundary(end)
+  prove start <= last_char_start(text, end) < end
+    and point_at(text, last_char_start(text, end)) >= 0
+  prove not is_delimiter_at(text, last_char_start(text, end)) and not is_delimiter_at(text, end - 1)
+}
+
+// The same for a word that has a quoted value at `start`.
+proof fn values_end_visibly(text: [u8], start: Int, is_high_end: Bool) {
+  spec at = quote_end(text, start)
+
+  require is_utf8(text), is_quote_at(text, start), values_end(text, at, is_high_end) < text.size
+  decreases text.size - start
+
+  claim can_end_word(text, values_end(text, at, is_high_end))
+
+  closes_with_mark(text, start + utf8_width(text[start]), false)
+  prove can_end_word(text, at)
+  end = values_end(text, at, is_high_end)
+  bare = bare_end(text, at)
+  if bare < end {
+    values_end_visibly(text, bare, text[at] == '.' and bare == at + 2)
+  } else if at < end {
+    bare_ends_visibly(text, at)
   }
 }
 

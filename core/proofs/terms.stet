@@ -71,6 +71,45 @@ proof fn ends_with_value(text: Str, bare: Int, start: Int, value: Str) {
   }
 }
 
+// From `bare` on, a word that ends in a list runs to the end of the text, and closes its quotes.
+proof fn ends_with_list(text: Str, bare: Int, start: Int, values: [Text]) {
+  spec stop = bare_end(text, bare)
+
+  require 0 <= bare < start <= text.size, text.is_boundary(bare), text[start - 1] is ':' | ','
+  require every at in bare..start { not is_delimiter_at(text, at) }
+  require spell_each(list_items(text.bytes[start..]), values)
+  decreases values.size
+
+  claim not ends_in_quote(text.bytes[bare..], :outside)
+  claim stop == text.size
+    or (stop >= start
+      and is_quote_at(text, stop)
+      and text[stop - 1] is ':' | ','
+      and values_end(text, quote_end(text, stop), false) == text.size)
+
+  typed = text.bytes[start..]
+  end = start + comma_from(typed, quote_end(typed, 0))
+  item = text.bytes[start..end]
+  prove text.is_boundary(start) and text.is_boundary(end)
+  prove list_items(typed)[0] == item and spells(item, values[0])
+  if end == text.size {
+    ends_with_value(text, bare, start, values[0])
+  } else {
+    prove text[end] == ',' and point_at(text, end) == ','
+    prove list_items(text.bytes[end + 1..]) == list_items(typed)[1..]
+    prove spell_each(list_items(text.bytes[end + 1..]), values[1..])
+    if is_quotation(item, values[0]) {
+      reads_back(text, start, item, values[0])
+      skips_bare(text, bare, start)
+      ends_with_list(text, end, end + 1, values[1..])
+      prove stop == start and values_end(text, end, false) == text.size
+    } else {
+      has_same_delimiters(text, start, values[0])
+      ends_with_list(text, bare, end + 1, values[1..])
+    }
+  }
+}
+
 proof fn skips_bare(text: Str, start: Int, end: Int) {
   require start <= end,
     text.is_boundary(start),
@@ -124,13 +163,15 @@ spec fn is_written_as(written: Condition<Text>, condition: Condition<Text>) -> B
       | (:at_most(typed), :at_most(value))
       | (:greater_than(typed), :greater_than(value))
       | (:at_least(typed), :at_least(value)) => spells(typed, value)
+    (:equals(typed), :one_of([value])) => spells(typed, value)
+    (:one_of(items), :one_of(values)) => values.size >= 2 and spell_each(items, values)
     (:between(first, last), :between(low, high)) => spells(first, low) and spells(last, high)
     else => false
   }
 }
 
 proof fn splits_back(typed: Str, condition: Condition<Text>) {
-  require spells_condition(typed, condition)
+  require spells_condition(typed, condition), condition is not :one_of(_)
   claim if split_range(typed) returns split {
     split is some(written) and is_written_as(written, condition)
   }
@@ -149,6 +190,45 @@ proof fn splits_back(typed: Str, condition: Condition<Text>) {
     }
     else => {}
   }
+}
+
+// A value as it can be typed is a whole item, if a comma or nothing follows it.
+proof fn is_first_item(typed: [u8], item: [u8], value: Str) {
+  require spells(item, value), typed.starts_with(item)
+  require typed.size == item.size or typed[item.size] == ','
+  claim comma_from(typed, quote_end(typed, 0)) == item.size
+
+  if is_quotation(item, value) {
+    reads_back(typed, 0, item, value)
+  } else {
+    prove is_utf8(value) and not is_delimiter_at(value, 0) and not is_quote_at(typed, 0)
+  }
+}
+
+proof fn joins_from_front(items: [[u8]]) {
+  require items.size > 1
+  decreases items.size
+  claim items.join(",") == items[0] + "," + items[1..].join(",")
+
+  if items.size > 2 {
+    joins_from_front(items[..items.size - 1])
+    prove items[..items.size - 1][1..] == items[1..][..items.size - 2]
+  }
+}
+
+proof fn splits_joined(items: [[u8]], values: [Text]) {
+  require items.size > 0, spell_each(items, values)
+  decreases items.size
+  claim list_items(items.join(",")) == items
+
+  typed = items.join(",")
+  if items.size > 1 {
+    splits_joined(items[1..], values[1..])
+    joins_from_front(items)
+    prove typed[items[0].size + 1..] == items[1..].join(",")
+  }
+
+  is_first_item(typed, items[0], values[0])
 }
 
 pub spec fn is_filter_for(filter: Str, name: Str, condition: Condition<Text>) -> Bool {
