@@ -166,6 +166,9 @@ fn written_condition<V: Owned>(field: Field<V>, typed: Str) -> (Condition<Text>,
 
   if field.is_less is not none { return (try split_range(typed), false) }
 
+  // Most filters have one value, and needn't pay for a list.
+  if not typed.has(',') { return (:equals(typed), false) }
+
   items = split_list(typed)
   values = items.filter(item => not item.is_empty())
   condition: Condition<Text> = match values {
