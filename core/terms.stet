@@ -155,6 +155,16 @@ pub fn read_term<V: Owned + Copy>(fields: Fields<V>, typed: Str, closer: Str) ->
 // Returns the condition in what follows a field's colon, with its values still as typed, and
 // whether a spare comma was left out of it.
 fn written_condition<V: Owned>(field: Field<V>, typed: Str) -> (Condition<Text>, Bool)? {
+  // With no order, it has every value between the commas, in order. Only several make a list.
+  claim if field.is_less is none {
+    spec filled = list_items(typed).filter(item => not item.is_empty())
+    match result {
+      some((:one_of(values), _)) => values == filled and values.size >= 2
+      some((:equals(value), _)) => filled == [value] or (filled.is_empty() and value.is_empty())
+      else => false
+    }
+  }
+
   claim every given: Condition<Text> {
     if field.takes(given) and spells_condition(typed, given) {
       result is some((written, false)) and is_written_as(written, given)
@@ -162,6 +172,9 @@ fn written_condition<V: Owned>(field: Field<V>, typed: Str) -> (Condition<Text>,
   } by {
     if given is :equals(value) and spells(typed, value) { is_first_item(typed, typed, value) }
     if given is not :one_of(_) and spells_condition(typed, given) { splits_back(typed, given) }
+    if given is :one_of(values) and spells_condition(typed, given) {
+      has_no_empty_item(list_items(typed), values)
+    }
   }
 
   if field.is_less is not none { return (try split_range(typed), false) }

@@ -205,6 +205,13 @@ proof fn is_first_item(typed: [u8], item: [u8], value: Str) {
   }
 }
 
+proof fn has_no_empty_item(items: [[u8]], values: [Text]) {
+  require spell_each(items, values)
+  claim items.filter(item => not item.is_empty()) == items
+
+  prove every item in items { not item.is_empty() }
+}
+
 proof fn joins_from_front(items: [[u8]]) {
   require items.size > 1
   decreases items.size
