@@ -233,9 +233,7 @@ pub fn without_terms(text: Str, starts: Set<Size>, max_nesting: Nesting) -> Text
   if not add_cuts(edit cuts, text, root, starts) { return "" }
 
   var result = "", at: Size = 0
-  for index, cut in cuts {
-    invariant at == if index == 0 { 0 } else { cuts[index - 1].end }
-
+  for cut in cuts {
     add_apart(edit result, after_cut(text, Span { start: at, end: cut.start }))
     at = cut.end
   }
@@ -261,11 +259,6 @@ fn add_cuts(edit cuts: List<Span>, text: Str, node: Node, starts: Set<Size>) -> 
   var kept_end: Size? = none, kept_cuts = cuts.size
   for index, child in children {
     invariant (old cuts).size <= kept_cuts <= cuts.size and (old cuts).is_prefix_of(cuts)
-    invariant are_ordered(
-      cuts,
-      text,
-      if index < children.size { children[index].span.start } else { node.span.end },
-    )
     invariant if kept_end is some(end) {
       index > 0
         and end <= children[index - 1].span.end
@@ -283,7 +276,7 @@ fn add_cuts(edit cuts: List<Span>, text: Str, node: Node, starts: Set<Size>) -> 
     }
   }
 
-  // If there's no such one, they take what's before them instead.
+  // Those that go after the last one that stays take what's before them instead.
   cuts.truncate(kept_cuts)
   start = kept_end else return false
   end = children[children.size - 1].span.end

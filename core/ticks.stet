@@ -130,15 +130,7 @@ fn Checkbox.add_required<V: Owned + Copy>(
 
   match node.shape {
     :leaf(token) => if @filter_at(text, token) is some(filter) { filters.push(filter) }
-    :branch(:all, children) => for index, child in children {
-      invariant are_placed(
-        filters,
-        text,
-        if index < children.size { children[index].span.start } else { node.span.end },
-      )
-
-      @add_required(edit filters, text, child)
-    }
+    :branch(:all, children) => for child in children { @add_required(edit filters, text, child) }
     :branch(:any, _) | :deep_group(_) => {}
   }
 }

@@ -42,11 +42,9 @@ proof fn same_values_end(a: [u8], b: [u8], shared: Int, at: Int, is_high_end: Bo
 
   claim values_end(b, at, is_high_end) == end
 
-  same_points(a, b, shared)
   if at < end {
     bare = bare_end(a, at)
     same_bare(a, b, shared, at)
-    prove a[at..bare] == b[at..bare]
     if bare < end {
       same_quote(a, b, shared, bare)
       same_values_end(a, b, shared, quote_end(a, bare), a[at] == '.' and bare == at + 2)
@@ -148,7 +146,6 @@ proof fn values_end_visibly(text: [u8], start: Int, is_high_end: Bool) {
   claim can_end_word(text, values_end(text, at, is_high_end))
 
   closes_with_mark(text, start + utf8_width(text[start]), false)
-  prove can_end_word(text, at)
   end = values_end(text, at, is_high_end)
   bare = bare_end(text, at)
   if bare < end {
@@ -215,6 +212,8 @@ proof fn heads_agree(text: Str, tokens: [Token], after: Str, later: [Token], cut
 
     hyphen_would_exclude(text, start, end, is_after_dash(tokens, index))
     hyphen_would_exclude(after, start, later_end, is_after_dash(tokens, index))
+
+    // What comes before the token is the same in both texts.
     prove is_after_closer(after, start) == is_after_closer(text, start)
     if is_hyphen_at(text, start) and shared == 1 {
       // The hyphen no longer touches what follows it, so it's still a lone dash.

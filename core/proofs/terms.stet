@@ -90,23 +90,15 @@ proof fn ends_with_list(text: Str, bare: Int, start: Int, values: [Text]) {
   typed = text.bytes[start..]
   end = start + comma_from(typed, quote_end(typed, 0))
   item = text.bytes[start..end]
-  prove text.is_boundary(start) and text.is_boundary(end)
-  prove list_items(typed)[0] == item and spells(item, values[0])
   if end == text.size {
     ends_with_value(text, bare, start, values[0])
+  } else if is_quotation(item, values[0]) {
+    reads_back(text, start, item, values[0])
+    skips_bare(text, bare, start)
+    ends_with_list(text, end, end + 1, values[1..])
   } else {
-    prove text[end] == ',' and point_at(text, end) == ','
-    prove list_items(text.bytes[end + 1..]) == list_items(typed)[1..]
-    prove spell_each(list_items(text.bytes[end + 1..]), values[1..])
-    if is_quotation(item, values[0]) {
-      reads_back(text, start, item, values[0])
-      skips_bare(text, bare, start)
-      ends_with_list(text, end, end + 1, values[1..])
-      prove stop == start and values_end(text, end, false) == text.size
-    } else {
-      has_same_delimiters(text, start, values[0])
-      ends_with_list(text, bare, end + 1, values[1..])
-    }
+    has_same_delimiters(text, start, values[0])
+    ends_with_list(text, bare, end + 1, values[1..])
   }
 }
 
@@ -198,29 +190,12 @@ proof fn is_first_item(typed: [u8], item: [u8], value: Str) {
   require typed.size == item.size or typed[item.size] == ','
   claim comma_from(typed, quote_end(typed, 0)) == item.size
 
-  if is_quotation(item, value) {
-    reads_back(typed, 0, item, value)
-  } else {
-    prove is_utf8(value) and not is_delimiter_at(value, 0) and not is_quote_at(typed, 0)
-  }
+  if is_quotation(item, value) { reads_back(typed, 0, item, value) }
 }
 
 proof fn has_no_empty_item(items: [[u8]], values: [Text]) {
   require spell_each(items, values)
   claim items.filter(item => not item.is_empty()) == items
-
-  prove every item in items { not item.is_empty() }
-}
-
-proof fn joins_from_front(items: [[u8]]) {
-  require items.size > 1
-  decreases items.size
-  claim items.join(",") == items[0] + "," + items[1..].join(",")
-
-  if items.size > 2 {
-    joins_from_front(items[..items.size - 1])
-    prove items[..items.size - 1][1..] == items[1..][..items.size - 2]
-  }
 }
 
 proof fn splits_joined(items: [[u8]], values: [Text]) {
@@ -228,14 +203,8 @@ proof fn splits_joined(items: [[u8]], values: [Text]) {
   decreases items.size
   claim list_items(items.join(",")) == items
 
-  typed = items.join(",")
-  if items.size > 1 {
-    splits_joined(items[1..], values[1..])
-    joins_from_front(items)
-    prove typed[items[0].size + 1..] == items[1..].join(",")
-  }
-
-  is_first_item(typed, items[0], values[0])
+  if items.size > 1 { splits_joined(items[1..], values[1..]) }
+  is_first_item(items.join(","), items[0], values[0])
 }
 
 pub spec fn is_filter_for(filter: Str, name: Str, condition: Condition<Text>) -> Bool {
