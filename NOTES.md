@@ -1,7 +1,7 @@
 # Notes
 
 ## Open questions about the spec
-None.
+1. Is an added AND the right way to keep an empty field from taking a value after an edit? Removing `status:open` from `label: status:open bug` would leave `label: bug`, which is now a filter. Rules 4, 5 and 10 forbid that, and the ticket on spaces doesn't mention it, so the result is `label: AND bug`.
 
 ## Rules that must always hold
 1. Whatever I type, I get a query. The parser never fails, crashes or hangs.
@@ -14,6 +14,8 @@ None.
 8. A dash that touches the closing quote or bracket before it never excludes anything.
 9. Whatever is in the box, a value that I've just ticked is ticked, and one that I've just unticked isn't.
 10. Ticking or unticking a value leaves all my other terms and values in the same order, and with the same meaning.
+11. A filter with a space after its colon means just what it means without the space, and the space is always reported.
+12. A name that the application didn't declare never takes the word after it.
 
 ## Other rules
 - Any Unicode whitespace separates terms.
@@ -29,7 +31,9 @@ None.
 - Nesting has a limit, which the application can change, and a group beyond it is searched as text. No filter can be added to such a search, or to one whose OR would need brackets past the limit.
 - An undeclared name is no repair, so a mistyped one only shows in the coloring. If a declared field's reader refuses a value, the term is searched as text, and that's reported.
 - A term with an undeclared name or a bad value is searched with its quotes, as one phrase, so a dash excludes the whole of `color:"dark red"`. A quote that's left open is closed first, and a last backslash is doubled to allow that, so `path:"C:\` looks for `path:"C:\\"`.
-- A field takes neither a group nor a value after a space. `status: open` and `status:(open OR closed)` are each a `missing_value`, followed by words.
+- A field takes no group. `status:(open OR closed)` and `status: (open OR closed)` are each a `missing_value`, followed by words.
+- A value after a space is taken whole or not at all, so `status: open,"x"` has no filter. Empty quotes and a word with two dashes are values there too, as in `label: ""` and `label: --verbose`.
+- Of a term's repairs, `space_before_value` comes first.
 - `label:""` gives the reader an empty text. On a field with no order, `..`, `<` and `>` are part of the value.
 - Only a bare, empty value is a spare comma. `label:a,""` gives the reader `a` and an empty text.
 - Quoting one value of a list doesn't change where the later ones end. So `label:"a",b:"c"` is one unreadable term, as `label:a,b:"c"` is.
@@ -45,3 +49,5 @@ None.
 - A filter in brackets, or under two NOTs that cancel, is required if the query says so. Ticking never looks at an excluded filter, so ticking `bug` in `-label:bug` gives `-label:bug label:bug`.
 - A value is also the same as one that's spelled just like it, even if the reader makes something of it that doesn't equal itself, such as a NaN. Otherwise it could never be ticked.
 - If an edited filter would run into what follows it, a space goes between them, in place of any hyphen. So ticking `ui` in `label:"a"-themed` gives `label:"a",ui themed`.
+- A filter that's edited by ticking or unticking loses the space after its colon, so unticking `a` in `label: a,OR` gives `label:OR`.
+- If an edit would give an empty field a value, an AND goes after its colon. So adding `size:1` to `label: ) bug` gives `label: AND bug size:1`. If the value would have been an empty phrase, that AND may dangle, as in `label: AND ""`.
