@@ -5,11 +5,13 @@ import unicode
 import ./characters {
   Quoting, ends_in_quote, is_bare, is_delimiter_at, is_hollow, is_quote_at, is_visible_at, point_at,
 }
+import ./fields { Fields }
 import ./lexicon {
   are_tokens_of, bare_end, closing_end, end_before, is_after_dash, is_hyphen_at, is_token_of,
   is_trimmed_size, quote_end, ends_with_sign, values_end, token_kind, token_size, wants_value,
 }
 import ./quotes { Quoted, is_quote, read_quoted }
+import ./spaces { is_spaced_filter }
 import ./span { Span }
 
 pub type Kind =
@@ -142,7 +144,7 @@ pub fn runs_into(word: Str, after: Str) -> Bool {
 }
 
 // A token that hasn't been given its place yet.
-data Lexeme { kind: Kind, size: Size, closer: Text = "" }
+pub data Lexeme { kind: Kind, size: Size, closer: Text = "" }
 
 // Whether the lexeme has a closer just if it leaves a quote open, given the text that it starts.
 spec fn Lexeme.tracks_quotes(self, text: Str) -> Bool {
@@ -156,7 +158,7 @@ spec fn Lexeme.tracks_quotes(self, text: Str) -> Bool {
   }
 }
 
-fn first_lexeme(text: Str, follows_dash: Bool) -> Lexeme {
+pub fn first_lexeme(text: Str, follows_dash: Bool) -> Lexeme {
   claim result.size <= text.size and text.is_boundary(result.size)
   claim if first_char(text) is some(c) and not c.is_space() { result.size > 0 }
   claim result.kind.allows(text.bytes[..result.size])
@@ -183,6 +185,31 @@ fn first_lexeme(text: Str, follows_dash: Bool) -> Lexeme {
   }
 
   Lexeme { kind: if follows_dash { :word } else { kind_of_word(text[..size]) }, size }
+}
+
+// Returns the filter that the text starts with, if that has whitespace after its colon. The text
+// mustn't end in whitespace, which a quote that's left open would take in.
+pub fn spaced_filter<V: Owned + Copy>(fields: Fields<V>, text: Str) -> Lexeme? {
+  name_end = bare_size(text)
+  if kind_of_dash(text) is not none or not text[..name_end].ends_with(":") { return none }
+
+  start = name_end + space_size(text[name_end..])
+  if start == name_end { return none }
+
+  word = through_value(text, start)
+  if is_spaced_filter(fields, text[..word.size]) { word } else { none }
+}
+
+// Returns a word whose value starts at this byte, and ends where it would if it touched the colon.
+fn through_value(text: Str, start: Size) -> Lexeme {
+  require text.is_boundary(start)
+
+  end = start + bare_size(text[start..])
+  if (end == start or has_last_sign(text[start..end])) and read_quoted(text[end..]) is some(value) {
+    through_values(text, Lexeme { kind: :word, size: end + value.size, closer: value.closer })
+  } else {
+    Lexeme { kind: :word, size: end }
+  }
 }
 
 // Returns the kind of the single dash that the text starts with, going by what follows it.
@@ -253,13 +280,25 @@ fn through_values(text: Str, take word: Lexeme) -> Lexeme {
 }
 
 // Returns how many bytes come before the first delimiter.
-fn bare_size(text: Str) -> Size {
+pub fn bare_size(text: Str) -> Size {
   claim result <= text.size and text.is_boundary(result)
   claim result == bare_end(text, 0)
   claim ends_in_quote(text, :outside) == ends_in_quote(text.bytes[result..], :outside)
 
   var size: Size = 0
   while first_char(text[size..]) is some(c) and not is_delimiter(c) {
+    decreases text.size - size
+
+    size += c.utf8_size()
+  }
+
+  size
+}
+
+// Returns how many bytes of whitespace the text starts with.
+pub fn space_size(text: Str) -> Size {
+  var size: Size = 0
+  while first_char(text[size..]) is some(c) and c.is_space() {
     decreases text.size - size
 
     size += c.utf8_size()

@@ -1,3 +1,16 @@
+import ./fields { Field }
+
+fn read_size(typed: Str) -> Int? { typed.to_int() }
+fn read_label(typed: Str) -> Int? { typed.size }
+fn is_less(a: Int, b: Int) -> Bool { a < b }
+
+fn declared() -> Fields<Int> {
+  var fields = Fields<Int>.new()
+  fields.add(Field<Int> { name: "label", reader: read_label })
+  fields.add(Field<Int> { name: "size", reader: read_size, is_less: some(is_less) })
+  fields
+}
+
 fn lexed(text: Str) -> Text {
   tokenize(text).map(token => "{token.kind.name}<{token.span.of(text)}>").join(" ")
 }
@@ -47,6 +60,29 @@ test "any other comma carries nothing on" {
   expect lexed(`a:"b",c"d"`) == `word<a:"b",c> phrase<"d">`
   expect lexed(`a:b,"c"d,"e"`) == `word<a:b,"c"> word<d,> phrase<"e">`
   expect lexed(`a:"b".."c".."d"`) == `word<a:"b".."c"> word<..> phrase<"d">`
+}
+
+fn spaced(text: Str) -> Text? { text[..(try spaced_filter(declared(), text)).size] }
+
+test "a value after a space ends where it would if it touched the colon" {
+  expect spaced("label: a b") == "label: a"
+  expect spaced("Label:\t\u{3000}--a)") == "Label:\t\u{3000}--a"
+  expect spaced(`label: a"b"`) == "label: a"
+  expect spaced(`label: a,"b c",d e`) == `label: a,"b c",d`
+  expect spaced(`label: "a b"c`) == `label: "a b"`
+  expect spaced(`label: "a) b`) == `label: "a) b`
+  expect spaced(`size: "1".."2".."3"`) == `size: "1".."2"`
+  expect spaced(`size: >="1" 2`) == `size: >="1"`
+}
+
+test "only a declared name and its colon take a value after a space, and only one that fits" {
+  text = each("color: a", "label a", "label:a", "label:a: b", "-label: a", "size: a", "size: > 1")
+  expect spaced(text) is none
+}
+
+test "an operator, a bracket, a single dash and another field aren't values after a space" {
+  next = each("AND a", `OR"a"`, "NOT(a)", "(a)", ")", "-a", "-", "SIZE:a", "label:")
+  expect spaced("label: {next}") is none
 }
 
 test "the tokens hold everything but the whitespace between them" (text: Text) {
