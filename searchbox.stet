@@ -29,15 +29,16 @@ pub type Nesting = syntax.Nesting
 pub type DeclareError = fields.DeclareError
 pub type FilterError = edits.FilterError
 
-// An application's fields. `V` is its type for their values, usually a variant.
-pub type Parser<V: Owned> { declared: fields.Fields<V>, max_nesting: Nesting }
+// An application's fields. `V` is its type for their values, usually a variant. They're
+// shared with each search, which needs them to remove a term.
+pub type Parser<V: Owned> { declared: Frozen<fields.Fields<V>>, max_nesting: Nesting }
 
 // Returns a parser with no fields, which reads every term as text.
 //
 // A group inside `max_nesting` others is searched as text, and reported. So whatever is typed, it's
 // safe to walk the query by recursion.
 pub fn Parser.new(max_nesting: Nesting = 32) -> Parser<V> {
-  Parser { declared: fields.Fields<V>.new(), max_nesting }
+  Parser { declared: Frozen.of(fields.Fields<V>.new()), max_nesting }
 }
 
 // Declares a field, as in `status:open` and `status:open,closed`. Its reader gets each value by
@@ -45,7 +46,7 @@ pub fn Parser.new(max_nesting: Nesting = 32) -> Parser<V> {
 pub fn Parser.declare(edit self, name: Str, take reader: fn(Str) -> V?) fails DeclareError {
   claim if succeeds { @declared.declares(name) }
 
-  @declared.add(fields.Field { name, reader })
+  @declared.edit_value(declared => declared.add(fields.Field { name, reader }))
 }
 
 // Declares a field that takes ranges and comparisons in place of lists, as in `size:10..20` and
@@ -59,13 +60,17 @@ pub fn Parser.declare_ordered(
 ) fails DeclareError {
   claim if succeeds { @declared.declares(name) }
 
-  @declared.add(fields.Field { name, reader, is_less: some(is_less) })
+  @declared.edit_value(declared => declared.add(fields.Field {
+    name,
+    reader,
+    is_less: some(is_less),
+  }))
 }
 
 // Returns a query for any text at all.
 pub fn Parser.parse<V: Owned + Copy>(self, text: Str) -> Search<V> {
   claim succeeds and result.text == text
-  claim search.has_declared_fields(result.query, @declared)
+  claim search.has_declared_fields(result.query, @declared.value)
   claim terminates
   claim never panics except ["deep recursion"]
 
@@ -88,18 +93,27 @@ pub fn Parser.with_filter(
   claim never panics except ["deep recursion"]
 
   // Only a filter that its field doesn't take is refused, unless the brackets are too deep.
-  claim if edits.checked_filter(@declared, field, condition) returns filter {
+  claim if edits.checked_filter(@declared.value, field, condition) returns filter {
     if succeeds { edits.ends_with_term(result, filter, is_excluded) } else { fails :too_deep }
   } else {
     fails
   }
 
   claim if succeeds {
-    edits.starts_with_kept(result, text, syntax.outline(text, @max_nesting).repairs)
+    edits.starts_with_kept(
+      result,
+      text,
+      syntax.outline(@declared.value, text, @max_nesting).repairs,
+    )
   }
 
-  filter = edits.checked_filter(@declared, field, condition)
-  edits.narrowed(text, if is_excluded { "-{filter}" } else { filter }, @max_nesting)
+  filter = edits.checked_filter(@declared.value, field, condition)
+  edits.narrowed(
+    @declared.value,
+    text,
+    if is_excluded { "-{filter}" } else { filter },
+    @max_nesting,
+  )
 }
 
 // Whether a sidebar's checkbox for this value is ticked. It is if a required filter on the field
@@ -111,9 +125,9 @@ pub fn Parser.is_ticked<V: Owned + Copy + Equal>(self, text: Str, field: Str, va
     fails FilterError {
   claim terminates
   claim never panics except ["deep recursion"]
-  claim succeeds == ticks.has_checkbox(@declared, field, value)
+  claim succeeds == ticks.has_checkbox(@declared.value, field, value)
 
-  Checkbox.new(@declared, @max_nesting, field, value).is_ticked(text)
+  Checkbox.new(@declared.value, @max_nesting, field, value).is_ticked(text)
 }
 
 // Returns the text with the value at the end of the field's first required filter, unless it's
@@ -124,13 +138,13 @@ pub fn Parser.tick<V: Owned + Copy + Equal>(self, text: Str, field: Str, value: 
     fails FilterError {
   claim terminates
   claim never panics except ["deep recursion"]
-  claim if ticks.has_checkbox(@declared, field, value) {
+  claim if ticks.has_checkbox(@declared.value, field, value) {
     succeeds or fails :too_deep
   } else {
     fails
   }
 
-  Checkbox.new(@declared, @max_nesting, field, value).tick(text)
+  Checkbox.new(@declared.value, @max_nesting, field, value).tick(text)
 }
 
 // Returns the text with every copy of the value gone from the field's required filters. A filter
@@ -139,7 +153,7 @@ pub fn Parser.untick<V: Owned + Copy + Equal>(self, text: Str, field: Str, value
     fails FilterError {
   claim terminates
   claim never panics except ["deep recursion"]
-  claim succeeds == ticks.has_checkbox(@declared, field, value)
+  claim succeeds == ticks.has_checkbox(@declared.value, field, value)
 
-  Checkbox.new(@declared, @max_nesting, field, value).untick(text)
+  Checkbox.new(@declared.value, @max_nesting, field, value).untick(text)
 }

@@ -7,7 +7,7 @@ import ./characters {
   point_at,
 }
 import ./grammar { count_before, depth_at, is_detachable, is_seam }
-import ./lexer { Token, are_in_order, first_char, is_hyphen, runs_into }
+import ./lexer { Token, are_in_order, is_hyphen, runs_into, space_size }
 import ./lexicon {
   are_tokens_of, bare_end, closing_end, end_before, is_after_dash, is_hyphen_at, is_one_word,
   is_token_of, is_trimmed_size, quote_end, starts_with_one_dash, token_kind, token_size, values_end,
@@ -16,6 +16,7 @@ import ./lexicon {
 import ./fields { Fields }
 import ./query { Condition }
 import ./repair { Repair, drops_at }
+import ./spaces { parted }
 import ./span { Span }
 import ./syntax { Nesting, Node, Outline, outline }
 import ./terms { is_filter_for, read_term, spell_filter }
@@ -83,25 +84,24 @@ pub spec fn ends_with_term(text: [u8], filter: [u8], is_excluded: Bool) -> Bool 
 }
 
 // Returns a search for what matches both the text and one more term.
-pub fn narrowed(text: Str, term: Str, max_nesting: Nesting) -> Text fails FilterError {
+pub fn narrowed<V: Owned>(fields: Fields<V>, text: Str, term: Str, max_nesting: Nesting) -> Text
+    fails FilterError {
   claim if succeeds {
-    starts_with_kept(result, text, outline(text, max_nesting).repairs)
+    starts_with_kept(result, text, outline(fields, text, max_nesting).repairs)
   }
 
-  Outline { root, repairs, closers, .. } = outline(text, max_nesting)
+  Outline { root, repairs, closers, empty_fields, .. } = outline(fields, text, max_nesting)
   proof if root is none { skips_stretch(text, repairs, 0, text.size) }
   node = root else return term
 
   // Unless the repairs are made in the text, the term could land in an open quote or group, or be
   // taken by a dangling operator.
-  kept = without_dropped(text, repairs)
-  mended = kept + closers
+  kept = without_dropped(text, repairs, empty_fields)
+  mended = parted(fields, kept.text, kept.empty_fields) + closers
   narrower = if has_bare_or(node) { "({mended}) {term}" } else { "{mended} {term}" }
 
-  proof starts_with_characters(narrower, kept)
-
   // A group that's past the limit is one piece of text, which could swallow the term or the search.
-  if outline(narrower, max_nesting).repairs.any(repair => repair.kind == :too_deep) {
+  if outline(fields, narrower, max_nesting).repairs.any(repair => repair.kind == :too_deep) {
     fail :too_deep
   }
 
@@ -130,10 +130,10 @@ pub spec fn kept_characters(text: [u8], repairs: [Repair], end: Int) -> [Int] {
 pub spec fn characters(text: [u8]) -> [Int] { kept_characters(text, [], text.size) }
 
 // Returns the text without what the repairs dropped, or any whitespace at its ends.
-fn without_dropped(text: Str, repairs: [Repair]) -> Text {
+fn without_dropped(text: Str, repairs: [Repair], empty_fields: [Span]) -> Draft {
   proved require every repair in repairs { repair.fits(text) }
   proved require every byte in 0..text.size { drops_at(repairs, byte) <= 1 }
-  claim characters(result) == kept_characters(text, repairs, text.size)
+  claim characters(result.text) == kept_characters(text, repairs, text.size)
 
   dropped = repairs.filter(each => each.kind.is_dropped).sorted_by(each => each.span.start)
   prove every byte in 0..text.size { drops_at(dropped, byte) == drops_at(repairs, byte) }
@@ -147,22 +147,22 @@ fn without_dropped(text: Str, repairs: [Repair]) -> Text {
     every earlier in 0..later { dropped[earlier].span.end <= dropped[later].span.start }
   }
 
-  var kept = "", at: Size = 0
+  var kept = Draft { source: text, waiting: empty_fields }, at: Size = 0
   for index, repair in dropped {
     // Each stretch that's kept starts where the last one that was dropped ends.
     invariant at == if index == 0 { 0 } else { dropped[index - 1].span.end }
-    invariant characters(kept) == kept_characters(text, repairs, at)
+    invariant characters(kept.text) == kept_characters(text, repairs, at)
 
     prove every byte in at..repair.span.start { drops_at(dropped, byte) == 0 }
     proof keeps_stretch(text, repairs, at, text[at..repair.span.start], repair.span.start - at)
     proof skips_stretch(text, repairs, repair.span.start, repair.span.end)
-    add_apart(edit kept, trimmed(text[at..repair.span.start]))
+    kept.keep_apart(trimmed(text, Span { start: at, end: repair.span.start }))
     at = repair.span.end
   }
 
   prove every byte in at..text.size { drops_at(dropped, byte) == 0 }
   proof keeps_stretch(text, repairs, at, text[at..], text.size - at)
-  add_apart(edit kept, trimmed(text[at..]))
+  kept.keep_apart(trimmed(text, Span { start: at, end: text.size }))
   kept
 }
 
@@ -171,22 +171,19 @@ proof fn both_are_counted(repairs: [Repair], later: Int, byte: Int) {
   claim drops_at(repairs, byte) >= drops_at([repairs[later - 1], repairs[later]], byte)
 }
 
-// This is `unicode.trim`, written out so that a proof can see that only whitespace goes.
-fn trimmed(text: Str) -> Str {
-  claim characters(result) == characters(text)
+// Returns a stretch of the text without any whitespace at its ends.
+fn trimmed(text: Str, stretch: Span) -> Span {
+  proved require stretch.fits(text)
+  claim result.fits(text) and stretch.holds(result)
+  claim characters(result.of(text)) == characters(stretch.of(text))
 
-  (front, _) = unicode.split_suffix_where(text, c => c.is_space())
-  var start: Size = 0
-  while first_char(front[start..]) is some(c) and c.is_space() {
-    decreases front.size - start
-
-    start += c.utf8_size()
-  }
-
-  proof skips_stretch(text, [], 0, start)
-  proof keeps_stretch(text, [], start, front[start..], front.size - start)
-  proof skips_stretch(text, [], front.size, text.size)
-  front[start..]
+  typed = stretch.of(text)
+  (front, _) = unicode.split_suffix_where(typed, c => c.is_space())
+  start = space_size(front)
+  proof skips_stretch(typed, [], 0, start)
+  proof keeps_stretch(typed, [], start, front[start..], front.size - start)
+  proof skips_stretch(typed, [], front.size, typed.size)
+  Span { start: stretch.start + start, end: stretch.start + front.size }
 }
 
 // Whether the node is an OR with no brackets around it, which would have widened its span.
@@ -227,19 +224,25 @@ pub fn without(text: Str, cut: Span) -> Text {
 
 // Returns the text without the terms that start at these bytes. That's what removing them one at a
 // time would leave, but it takes one pass.
-pub fn without_terms(text: Str, starts: Set<Size>, max_nesting: Nesting) -> Text {
-  root = outline(text, max_nesting).root else return text
+pub fn without_terms<V: Owned>(
+  fields: Fields<V>,
+  text: Str,
+  starts: Set<Size>,
+  max_nesting: Nesting,
+) -> Text {
+  Outline { root, empty_fields, .. } = outline(fields, text, max_nesting)
+  node = root else return text
   var cuts = List<Span>()
-  if not add_cuts(edit cuts, text, root, starts) { return "" }
+  if not add_cuts(edit cuts, text, node, starts) { return "" }
 
-  var result = "", at: Size = 0
+  var draft = Draft { source: text, waiting: empty_fields }, at: Size = 0
   for cut in cuts {
-    add_apart(edit result, after_cut(text, Span { start: at, end: cut.start }))
+    draft.keep_apart(after_cut(text, Span { start: at, end: cut.start }))
     at = cut.end
   }
 
-  add_apart(edit result, after_cut(text, Span { start: at, end: text.size }))
-  result
+  draft.keep_apart(after_cut(text, Span { start: at, end: text.size }))
+  parted(fields, take draft.text, draft.empty_fields)
 }
 
 // Adds what has to be cut from inside a node, in order, and returns whether any of its terms stay.
@@ -286,10 +289,14 @@ fn add_cuts(edit cuts: List<Span>, text: Str, node: Node, starts: Set<Size>) -> 
 }
 
 // Returns a stretch that follows a cut, without any hyphen at its start, which would now exclude.
-fn after_cut(text: Str, kept: Span) -> Str {
+fn after_cut(text: Str, kept: Span) -> Span {
   proved require kept.fits(text)
 
-  if is_hyphen(text, kept.start) { kept.of(text).trim_prefix("-") } else { kept.of(text) }
+  if kept.start < kept.end and is_hyphen(text, kept.start) {
+    Span { start: kept.start + 1, end: kept.end }
+  } else {
+    kept
+  }
 }
 
 // A filter's new spelling, and where the old one is.
@@ -379,6 +386,35 @@ pub spec fn is_moved(token: Token, later: Token, shift: Int) -> Bool {
   later.kind == token.kind
     and later.span.start == token.span.start - shift
     and later.span.end == token.span.end - shift
+}
+
+// A new text that's put together from stretches of a source, in order. It follows the source's
+// empty fields to their new places.
+type Draft {
+  source: Str,
+  // The source's empty fields that come after the last stretch that was kept.
+  waiting: [Span],
+  text: Text = "",
+  empty_fields: List<Span> = [],
+}
+
+fn Draft.keep_apart(edit self, stretch: Span) {
+  add_apart(edit @text, stretch.of(@source))
+  @follow_fields(stretch)
+}
+
+// Notes the empty fields in a stretch of the source that the text now ends with.
+fn Draft.follow_fields(edit self, stretch: Span) {
+  shift = @text.size - stretch.end
+  while @waiting.first() is some(name) and name.end <= stretch.end {
+    decreases @waiting.size
+
+    if name.start >= stretch.start {
+      @empty_fields.push(Span { start: name.start + shift, end: name.end + shift })
+    }
+
+    @waiting = @waiting[1..]
+  }
 }
 
 // Appends more text, with a space if the tokens on either side could otherwise run together.

@@ -1,4 +1,5 @@
-// Splits the text in the box into tokens. This step knows nothing of the declared fields.
+// Splits the text in the box into tokens. The declared fields only decide whether a name and its
+// colon take the value after a space.
 part proofs/lexer
 
 import unicode
@@ -30,6 +31,8 @@ pub data Token {
   span: Span,
   // What has to be added to close a quote that the token leaves open. It's empty if there's none.
   closer: Text = "",
+  // Whether it's a filter with whitespace after its colon.
+  is_spaced: Bool = false,
 }
 
 pub spec fn Token.is_term(self) -> Bool { @kind is :word | :phrase }
@@ -49,7 +52,7 @@ pub spec fn Kind.allows(self, spelling: [u8]) -> Bool {
 }
 
 // Returns the tokens in order. Only whitespace lies between them.
-pub fn tokenize(typed: Str) -> List<Token> {
+pub fn tokenize<V: Owned>(fields: Fields<V>, typed: Str) -> List<Token> {
   claim terminates
   claim are_in_order(result, typed) and are_tokens_of(result, typed)
   claim are_hyphens_lone(result, typed)
@@ -100,13 +103,16 @@ pub fn tokenize(typed: Str) -> List<Token> {
       continue
     }
 
-    Lexeme { kind, size, closer } = if is_hyphen(typed, at) {
+    plain = if is_hyphen(typed, at) {
       Lexeme { kind: :lone_dash, size: 1 }
     } else {
       first_lexeme(rest, follows_dash)
     }
 
-    tokens.push(Token { kind, span: Span { start: at, end: at + size }, closer })
+    spaced = if rest[plain.size - 1] == ':' { spaced_filter(fields, rest) } else { none }
+    is_spaced = spaced is not none
+    Lexeme { kind, size, closer } = (spaced else plain)
+    tokens.push(Token { kind, span: Span { start: at, end: at + size }, closer, is_spaced })
     follows_dash = kind == :not_operator and rest.starts_with("-")
     at += size
   }
@@ -189,7 +195,7 @@ pub fn first_lexeme(text: Str, follows_dash: Bool) -> Lexeme {
 
 // Returns the filter that the text starts with, if that has whitespace after its colon. The text
 // mustn't end in whitespace, which a quote that's left open would take in.
-pub fn spaced_filter<V: Owned + Copy>(fields: Fields<V>, text: Str) -> Lexeme? {
+pub fn spaced_filter<V: Owned>(fields: Fields<V>, text: Str) -> Lexeme? {
   name_end = bare_size(text)
   if kind_of_dash(text) is not none or not text[..name_end].ends_with(":") { return none }
 

@@ -12,7 +12,7 @@ fn declared() -> Fields<Int> {
 }
 
 fn lexed(text: Str) -> Text {
-  tokenize(text).map(token => "{token.kind.name}<{token.span.of(text)}>").join(" ")
+  tokenize(declared(), text).map(token => "{token.kind.name}<{token.span.of(text)}>").join(" ")
 }
 
 test lexed {
@@ -87,7 +87,7 @@ test "an operator, a bracket, a single dash and another field aren't values afte
 
 test "the tokens hold everything but the whitespace between them" (text: Text) {
   var at = 0
-  for token in tokenize(text) {
+  for token in tokenize(declared(), text) {
     expect at <= token.span.start < token.span.end
     expect text[at..token.span.start].chars.all(c => c.is_space())
     at = token.span.end

@@ -7,12 +7,12 @@ pub data Repair { kind: RepairKind, span: Span }
 pub spec fn Repair.fits(self, text: Str) -> Bool { @span.fits(text) and @span.start < @span.end }
 
 pub spec fn Repair.is_about_value(self) -> Bool {
-  @kind is :missing_value | :unreadable_value | :reversed_range | :stray_comma
+  @kind is :missing_value | :unreadable_value | :reversed_range | :stray_comma | :space_before_value
 }
 
 // `is_dropped` says that the query leaves out everything in the repair's span. The span of an
-// unclosed quote or a stray comma is its whole term, and that of an unclosed bracket is just the
-// bracket.
+// unclosed quote, a stray comma or a space before a value is its whole term, and that of an
+// unclosed bracket is just the bracket.
 pub table RepairKind | is_dropped: Bool | message: Str {
   unclosed_quote     | false            | "closed a quote that was left open"
   unclosed_bracket   | false            | "closed a bracket that was left open"
@@ -25,6 +25,7 @@ pub table RepairKind | is_dropped: Bool | message: Str {
   reversed_range     | false            | "swapped the ends of a range"
   too_deep           | false            | "searched for brackets that are nested too deeply as text"
   stray_comma        | false            | "ignored a comma with no value beside it"
+  space_before_value | false            | "ignored a space between a field and its value"
 }
 
 // Returns how many of the repairs drop a byte of the text.

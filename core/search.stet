@@ -6,13 +6,14 @@ import ./edits
 import ./fields { Fields }
 import ./grammar { depth_at, fault_at, is_detachable, is_reported, is_well_formed }
 import ./highlight { Highlight, Style, colors_at, punctuation_at }
-import ./lexer { Token, tokenize }
+import ./lexer { Token, space_size, tokenize }
 import ./lexicon { is_hyphen_at }
 import ./query { Query, Term, listed_terms }
 import ./repair { Repair, drops_at }
+import ./spaces { parted, read_token }
 import ./span { Span }
 import ./syntax { Joiner, Nesting, Node, Outline, are_apart, are_separable, outline }
-import ./terms { Reading, read_term }
+import ./terms { Reading }
 
 // What the parser made of the text in the box. Each list is in the order of the text.
 pub type Search<V: Owned> {
@@ -22,11 +23,14 @@ pub type Search<V: Owned> {
   pub readonly repairs: List<Repair>,
   // These never overlap, and only whitespace lies between them.
   pub readonly highlights: List<Highlight>,
+  // These two show whether removing a term would give an empty field a value.
+  fields: Frozen<Fields<V>>,
+  empty_fields: List<Span>,
 }
   claim are_removable(@terms, @text)
   claim every repair in @repairs { repair.span.fits(@text) }
   claim every highlight in @highlights { highlight.span.fits(@text) }
-  claim are_detachable(@terms, @text)
+  claim are_detachable(@terms, @fields.value, @text)
   claim @repairs.sorted((a, b) => a.span.start < b.span.start)
   claim @highlights.sorted((a, b) => a.span.start < b.span.start)
   claim every byte in 0..@text.size { is_used_once(@text, byte, colors_at(@highlights, byte)) }
@@ -59,8 +63,9 @@ spec fn are_removable<V: Owned>(terms: [PlacedTerm<V>], text: Str) -> Bool {
 }
 
 // Whether each term's cut is whole tokens, and takes no NOT or bracket from the rest of the search.
-spec fn are_detachable<V: Owned>(terms: [PlacedTerm<V>], text: Str) -> Bool {
-  tokenize(text) returns _ and every placed in terms { is_detachable(tokenize(text), placed.cut) }
+spec fn are_detachable<V: Owned>(terms: [PlacedTerm<V>], fields: Fields<V>, text: Str) -> Bool {
+  tokenize(fields, text) returns _
+    and every placed in terms { is_detachable(tokenize(fields, text), placed.cut) }
 }
 
 // Whether this term comes before something else, and either can be cut without touching the other.
@@ -74,7 +79,8 @@ pub fn Search.find_filter(self, field: Str) -> Int? {
 }
 
 // Returns the text without the filter, word or phrase at a position in `terms`, or none if there's
-// no such position. The term's own NOTs, brackets, operator and hyphen go with it.
+// no such position. The term's own NOTs, brackets, operator and hyphen go with it. If an empty
+// field would then take a value, it gains an AND.
 pub fn Search.without_term(self, index: Int) -> Text? {
   claim (result is not none) == (0 <= index < @terms.size)
 
@@ -98,30 +104,39 @@ pub fn Search.without_term(self, index: Int) -> Text? {
 
   // It takes no part of a token, and no NOT, dash or bracket that applies to something else.
   claim if result is not none {
-    is_detachable(tokenize(@text), edits.through_hyphen(@text, @terms[index].cut))
+    is_detachable(tokenize(@fields.value, @text), edits.through_hyphen(@text, @terms[index].cut))
   } by {
-    edits.hyphen_detaches(@text, tokenize(@text), @terms[index].cut)
+    edits.hyphen_detaches(@text, tokenize(@fields.value, @text), @terms[index].cut)
   }
 
   // The new text splits into just the tokens that weren't cut, so no two of them run together.
-  claim if result is some(after) and tokenize(after) returns later {
+  claim if result is some(after) and tokenize(@fields.value, after) returns later {
     spec cut = edits.through_hyphen(@text, @terms[index].cut)
-    edits.keeps_other_tokens(tokenize(@text), later, cut, @text.size - after.size)
+    edits.keeps_other_tokens(tokenize(@fields.value, @text), later, cut, @text.size - after.size)
   } by {
-    if result is some(after) and tokenize(after) returns later {
+    if result is some(after) and tokenize(@fields.value, after) returns later {
       cut = edits.through_hyphen(@text, @terms[index].cut)
-      edits.cut_keeps_tokens(@text, tokenize(@text), cut, after, later)
+      edits.cut_keeps_tokens(@text, tokenize(@fields.value, @text), cut, after, later)
     }
   }
 
   placed = try @terms.get(index)
-  edits.without(@text, edits.through_hyphen(@text, placed.cut))
+  cut = edits.through_hyphen(@text, placed.cut)
+  parted(
+    @fields.value,
+    edits.without(@text, cut),
+    @empty_fields.filter(name => name.end <= cut.start),
+  )
 }
 
-pub fn parse<V: Owned + Copy>(fields: Fields<V>, max_nesting: Nesting, text: Str) -> Search<V> {
-  spec tokens = tokenize(text)
+pub fn parse<V: Owned + Copy>(
+  fields: Frozen<Fields<V>>,
+  max_nesting: Nesting,
+  text: Str,
+) -> Search<V> {
+  spec tokens = tokenize(fields.value, text)
 
-  claim has_declared_fields(result.query, fields)
+  claim has_declared_fields(result.query, fields.value)
   claim identical(listed_terms(result.query, false), entries(result.terms))
 
   // Whatever has to be repaired, no word, phrase or filter is lost.
@@ -130,7 +145,7 @@ pub fn parse<V: Owned + Copy>(fields: Fields<V>, max_nesting: Nesting, text: Str
       has_term(
         result.terms,
         result.repairs,
-        fields,
+        fields.value,
         text,
         token,
         depth_at(tokens, index) > max_nesting,
@@ -175,12 +190,12 @@ pub fn parse<V: Owned + Copy>(fields: Fields<V>, max_nesting: Nesting, text: Str
     }
   }
 
-  Outline { root, repairs, highlights, .. } = outline(text, max_nesting)
+  Outline { root, repairs, highlights, empty_fields, .. } = outline(fields.value, text, max_nesting)
   prove every byte: Int {
     punctuation_at(highlights, byte) == colors_at(highlights, byte)
   }
 
-  var builder = Builder<V> { fields, text, repairs, highlights }
+  var builder = Builder<V> { fields: fields.value, text, repairs, highlights }
   whole = Span { start: 0, end: text.size }
   query = if root is some(node) { builder.visit(node, whole, false) } else { :everything }
   prove every index, token in tokens {
@@ -189,7 +204,7 @@ pub fn parse<V: Owned + Copy>(fields: Fields<V>, max_nesting: Nesting, text: Str
     }
   }
 
-  builder.finish(query)
+  builder.finish(query, fields, empty_fields)
 }
 
 // Whether a token has its own entry in `terms`, with what `read_term` makes of it, and any repair
@@ -215,12 +230,9 @@ spec fn is_read_as<V: Owned + Copy>(
   text: Str,
   token: Token,
 ) -> Bool {
-  if not (token.span.fits(text)
-      and read_term(fields, token.span.of(text), token.closer) returns _) {
-    return false
-  }
+  if not (token.span.fits(text) and read_token(fields, text, token) returns _) { return false }
 
-  reading = read_term(fields, token.span.of(text), token.closer)
+  reading = read_token(fields, text, token)
   identical(term, reading.term)
     and if reading.repair is some(kind) { repairs.has(Repair { kind, span: token.span }) }
 }
@@ -250,11 +262,16 @@ type Builder<V: Owned> {
   repairs: List<Repair>,
   highlights: List<Highlight>,
 }
-  claim are_removable(@terms, @text) and are_detachable(@terms, @text)
+  claim are_removable(@terms, @text) and are_detachable(@terms, @fields, @text)
   claim every repair in @repairs { repair.span.fits(@text) }
   claim every highlight in @highlights { highlight.span.fits(@text) }
 
-fn Builder.finish(take self, take query: Query<V>) -> Search<V> {
+fn Builder.finish(
+  take self,
+  take query: Query<V>,
+  take fields: Frozen<Fields<V>>,
+  take empty_fields: List<Span>,
+) -> Search<V> {
   proved require every byte in 0..@text.size {
     is_used_once(@text, byte, colors_at(@highlights, byte) + drops_at(@repairs, byte))
   }
@@ -281,9 +298,10 @@ fn Builder.finish(take self, take query: Query<V>) -> Search<V> {
     }
   }
 
-  repairs.sort_by_int(repair => repair.span.start)
+  // A space before a value comes first in its term, and so does its repair.
+  repairs.sort_by_int(repair => 2 * repair.span.start + Int(repair.kind != :space_before_value))
   highlights.sort_by_int(highlight => highlight.span.start)
-  Search { text: @text, query, terms: take @terms, repairs, highlights }
+  Search { text: @text, query, terms: take @terms, repairs, highlights, fields, empty_fields }
 }
 
 // Returns a node's query, and records its terms. `cut` is what has to go to remove the node.
@@ -295,7 +313,8 @@ fn Builder.visit<V: Owned + Copy>(
 ) -> Query<V> {
   proved require node.is_sound(@text) and cut.fits(@text) and cut.holds(node.span)
   proved require every placed in @terms { placed.is_before(node.span, cut) }
-  proved require node.is_separable(tokenize(@text)) and is_detachable(tokenize(@text), cut)
+  proved require node.is_separable(tokenize(@fields, @text))
+    and is_detachable(tokenize(@fields, @text), cut)
   claim @text == old @text and identical(@fields, old @fields)
   claim has_declared_fields(result, @fields)
   claim identical(entries(@terms), entries(old @terms) + listed_terms(result, is_in_exclusion))
@@ -340,7 +359,7 @@ fn Builder.add_parts<V: Owned + Copy>(
 
   proved require children.size >= 2 and are_apart(children)
   proved require every child in children { child.is_sound(@text) }
-  proved require are_separable(children, tokenize(@text))
+  proved require are_separable(children, tokenize(@fields, @text))
   proved require every placed in @terms { placed.is_before(whole, whole) }
   claim @text == old @text and identical(@fields, old @fields)
   claim @has_placed(old self, children)
@@ -373,7 +392,11 @@ fn Builder.read_leaf<V: Owned + Copy>(edit self, token: Token) -> Term<V> {
   claim is_read_as(result, @repairs, @fields, @text, token) and @keeps_repairs(old @repairs)
   claim every byte in 0..@text.size { @has_colored(old self, byte, Int(token.span.has(byte))) }
 
-  Reading { term, repair } = read_term(@fields, token.span.of(@text), token.closer)
+  Reading { term, repair } = read_token(@fields, @text, token)
+  if token.is_spaced {
+    @repairs.push(Repair { kind: :space_before_value, span: token.span })
+  }
+
   if repair is some(kind) { @repairs.push(Repair { kind, span: token.span }) }
   match term {
     :filter(_, _) => @color_filter(token.span)
@@ -389,8 +412,9 @@ fn Builder.color_filter(edit self, span: Span) {
   proved require span.fits(@text) and span.of(@text).has(':')
 
   colon = span.of(@text).find(':') else panic("a filter has a colon after its name")
-  value_start = span.start + colon + 1
-  @color(:field, Span { start: span.start, end: value_start })
+  name_end = span.start + colon + 1
+  value_start = name_end + space_size(@text[name_end..span.end])
+  @color(:field, Span { start: span.start, end: name_end })
   @color(:value, Span { start: value_start, end: span.end })
 }
 
@@ -410,7 +434,7 @@ fn Builder.place<V: Owned + Copy>(
   proved require span.fits(@text) and cut.fits(@text) and cut.holds(span)
   proved require not is_hyphen_at(@text, span.start)
   proved require every placed in @terms { placed.is_before(span, cut) }
-  proved require is_detachable(tokenize(@text), cut)
+  proved require is_detachable(tokenize(@fields, @text), cut)
 
   @terms.push(PlacedTerm { term, span, is_excluded, cut })
   :term(term)

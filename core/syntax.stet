@@ -3,6 +3,7 @@
 part proofs/syntax
 
 import ./characters { is_used_once, is_visible_at }
+import ./fields { Fields }
 import ./grammar {
   are_balanced, count_before, depth_at, ends_operand, fault_at, is_at_edge, is_detachable,
   is_reported, is_seam, is_well_formed, kind_at, starts_operand,
@@ -11,6 +12,7 @@ import ./highlight { Highlight, Style, colors_at }
 import ./lexer { Kind, Token, are_hyphens_lone, are_in_order, tokenize }
 import ./lexicon { is_hyphen_at }
 import ./repair { Repair, RepairKind, drops_at }
+import ./spaces { empty_fields }
 import ./span { Span }
 
 // A node's span takes in the NOTs in front of it, and any brackets that hold nothing else.
@@ -95,6 +97,8 @@ pub data Outline {
   highlights: List<Highlight>,
   // What has to follow the last token that was kept, to close the quote and brackets left open.
   closers: Text,
+  // These are in order.
+  empty_fields: List<Span>,
 }
 
 // This keeps the recursion, here and in whatever walks the query, well within a native stack.
@@ -103,18 +107,22 @@ const nesting_ceiling = 1000
 // How many groups may be inside one another.
 pub type Nesting = Int where 0 <= it <= nesting_ceiling
 
-pub fn outline(text: Str, max_nesting: Nesting) -> Outline {
+pub fn outline<V: Owned>(fields: Fields<V>, text: Str, max_nesting: Nesting) -> Outline {
   claim terminates
-  claim if result.root is some(root) { root.is_sound(text) and root.is_separable(tokenize(text)) }
+  claim if result.root is some(root) {
+    root.is_sound(text) and root.is_separable(tokenize(fields, text))
+  }
+
   claim if result.root is none {
     result.highlights.is_empty()
   } else {
-    not tokenize(text).is_empty()
+    not tokenize(fields, text).is_empty()
   }
 
-  claim every index, token in tokenize(text) {
+  claim every index, token in tokenize(fields, text) {
     if token.is_term() {
-      result.root is some(root) and root.keeps(token, depth_at(tokenize(text), index) > max_nesting)
+      result.root is some(root)
+        and root.keeps(token, depth_at(tokenize(fields, text), index) > max_nesting)
     }
   }
 
@@ -134,13 +142,13 @@ pub fn outline(text: Str, max_nesting: Nesting) -> Outline {
     )
   }
 
-  claim every index, token in tokenize(text) {
-    is_reported(token, fault_at(tokenize(text), index, max_nesting), result.repairs)
+  claim every index, token in tokenize(fields, text) {
+    is_reported(token, fault_at(tokenize(fields, text), index, max_nesting), result.repairs)
   }
 
-  claim result.repairs.is_empty() == is_well_formed(tokenize(text), max_nesting)
+  claim result.repairs.is_empty() == is_well_formed(tokenize(fields, text), max_nesting)
 
-  tokens = tokenize(text)
+  tokens = tokenize(fields, text)
   var reader = Reader { text, tokens, max_nesting }
   root = reader.read_sequence(depth: 0)
   Outline {
@@ -148,6 +156,7 @@ pub fn outline(text: Str, max_nesting: Nesting) -> Outline {
     repairs: take reader.repairs,
     highlights: take reader.highlights,
     closers: take reader.closers,
+    empty_fields: empty_fields(tokens, text),
   }
 }
 

@@ -10,7 +10,7 @@ fn drawn(text: Str, node: Node) -> Text {
 
 // Draws the tree, and then each repair with the offsets of its span.
 fn outlined(text: Str) -> Text {
-  Outline { root, repairs, .. } = outline(text, max_nesting: 2)
+  Outline { root, repairs, .. } = outline(Fields<Int>.new(), text, max_nesting: 2)
   var drawing = root.map(node => drawn(text, node)) else "nothing"
   for repair in repairs.sorted_by(each => each.span.start) {
     drawing.add(", {repair.kind.name} {repair.span.start}-{repair.span.end}")

@@ -60,7 +60,7 @@ spec fn comma_from(typed: [u8], start: Int) -> Int {
 }
 
 // Reads a term. `closer` is what has to follow it to close its quote, if it left one open.
-pub fn read_term<V: Owned + Copy>(fields: Fields<V>, typed: Str, closer: Str) -> Reading<V> {
+pub fn read_term<V: Owned>(fields: Fields<V>, typed: Str, closer: Str) -> Reading<V> {
   spec typed_name = typed.cut(':').0
   spec is_declared = typed.has(':') and fields.knows(typed_name)
 
@@ -142,10 +142,13 @@ pub fn read_term<V: Owned + Copy>(fields: Fields<V>, typed: Str, closer: Str) ->
     written_condition(field, rest) else return as_text<V>(spelling, :unreadable_value)
   if lacks_value(written) { return as_text<V>(spelling, :missing_value) }
 
-  condition = read_values(field, written) else return as_text<V>(spelling, :unreadable_value)
+  var condition = read_values(field, written) else return as_text<V>(spelling, :unreadable_value)
 
-  if condition is :between(low, high) and field.is_less is some(is_less) and is_less(high, low) {
-    return Reading { term: :filter(field.name, :between(high, low)), repair: :reversed_range }
+  if edit condition is :between(low, high)
+      and field.is_less is some(is_less)
+      and is_less(high, low) {
+    swap(edit low, edit high)
+    return Reading { term: :filter(field.name, condition), repair: :reversed_range }
   }
 
   repair: RepairKind? = if has_spare_comma { :stray_comma } else { none }

@@ -4,10 +4,11 @@ import ./edits {
   without_terms,
 }
 import ./fields { Field, Fields }
-import ./lexer { Token }
+import ./lexer { Token, space_size }
+import ./spaces { read_token }
 import ./span { Span }
 import ./syntax { Nesting, Node, outline }
-import ./terms { read_term, spell_value, split_list, unquoted }
+import ./terms { spell_value, split_list, unquoted }
 
 // One value of one field.
 pub type Checkbox<V: Owned> {
@@ -52,7 +53,7 @@ pub fn Checkbox.tick<V: Owned + Copy + Equal>(self, text: Str) -> Text fails Fil
   if filters.first() is some(first) {
     respelled(text, [first.with_values(first.values + [spell_value(@value)])])
   } else {
-    narrowed(text, checked_filter(@fields, @field.name, :equals(@value)), @max_nesting)
+    narrowed(@fields, text, checked_filter(@fields, @field.name, :equals(@value)), @max_nesting)
   }
 }
 
@@ -78,10 +79,11 @@ pub fn Checkbox.untick<V: Owned + Copy + Equal>(self, text: Str) -> Text {
   // The filters that still have the value have no other, so they're removed.
   shorter = respelled(text, respellings)
   emptied = @required_filters(shorter).filter(filter => @is_in(filter))
-  without_terms(shorter, Set.of(emptied.map(filter => filter.span.start)), @max_nesting)
+  without_terms(@fields, shorter, Set.of(emptied.map(filter => filter.span.start)), @max_nesting)
 }
 
-// A filter as it was typed, but with any open quote closed, and without its spare commas.
+// A filter as it was typed, but with any open quote closed, and without its spare commas or any
+// space after its colon.
 data TypedFilter { span: Span, name: Text, values: List<Text> }
 
 fn TypedFilter.with_values(self, values: [Text]) -> Respelling {
@@ -108,7 +110,10 @@ fn Checkbox.required_filters<V: Owned + Copy>(self, text: Str) -> List<TypedFilt
   claim are_placed(result, text, text.size)
 
   var filters = List<TypedFilter>()
-  if outline(text, @max_nesting).root is some(root) { @add_required(edit filters, text, root) }
+  if outline(@fields, text, @max_nesting).root is some(root) {
+    @add_required(edit filters, text, root)
+  }
+
   filters
 }
 
@@ -140,11 +145,11 @@ fn Checkbox.filter_at<V: Owned + Copy>(self, text: Str, token: Token) -> TypedFi
   proved require token.span.fits(text)
   claim if result is some(filter) { filter.span == token.span }
 
-  typed = token.span.of(text)
-  :filter(field, _) = read_term(@fields, typed, token.closer).term else return none
+  :filter(field, _) = read_token(@fields, text, token).term else return none
   if field != @field.name { return none }
 
-  (name, after_colon) = typed.cut(':')
-  items = split_list((try after_colon) + token.closer)
+  (name, after_colon) = token.span.of(text).cut(':')
+  rest = try after_colon
+  items = split_list(rest[space_size(rest)..] + token.closer)
   TypedFilter { span: token.span, name, values: items.filter(item => not item.is_empty()) }
 }

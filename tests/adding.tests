@@ -31,6 +31,14 @@ test "it isn't caught by what was left open or dangling" {
   expect with_open("NOT") == "status:open"
 }
 
+test "an empty field doesn't get a value from what's dropped, or from the filter" {
+  expect with_open("label: ) bug") == "label: AND bug status:open"
+  expect with_open(`label: a size: "" 5 OR size:() "6`)
+    == `(label: a size: AND 5 OR size: AND "6") status:open`
+  expect with_open("size: ) bug") == "size: bug status:open"
+  expect with_open("label: OR") == "label: status:open"
+}
+
 fn spelled(condition: Condition<Text>) -> Text { tracker().with_filter("", "title", condition) }
 
 test spelled {

@@ -63,7 +63,7 @@ test "every declared name can be typed, and finds its own field" (names: List<Na
 
 test "a filter that can't be read is searched as text, and reported" {
   expect parsed("status:opne") == "status:opne, unreadable_value<status:opne>"
-  expect parsed("status: open") == "all(status: open), missing_value<status:>"
+  expect parsed("status: crash") == "all(status: crash), missing_value<status:>"
   expect parsed(`label:a:"b"`) == `'label:a:"b"', unreadable_value<label:a:"b">`
   expect parsed("size:99999999999999999999")
     == "size:99999999999999999999, unreadable_value<size:99999999999999999999>"

@@ -78,7 +78,21 @@ fn expect_removable(parser: Parser<Value>, search: Search<Value>, index: Int) {
   _ = others.remove(index)
   expect spellings(after) == others
   expect after.query == flattened(pruned(search.query, index))
-  expect after.repairs.size <= search.repairs.size
+  expect after.repairs.size <= search.repairs.size + Int(parts_empty_phrase(after))
+}
+
+// Whether an AND dangles between an empty field and an empty phrase, which would be its value.
+fn parts_empty_phrase(search: Search<Value>) -> Bool {
+  for index in 2..search.repairs.size {
+    [field, operator, phrase] = search.repairs[index - 2..index + 1] else continue
+    kinds = (field.kind, operator.kind, phrase.kind)
+    if kinds is (:missing_value, :dangling_operator, :empty_phrase)
+        and search.text[field.span.end..operator.span.end] == " AND" {
+      return true
+    }
+  }
+
+  false
 }
 
 fn expect_narrowable(
@@ -101,6 +115,7 @@ fn expect_narrowable(
   expect after.query == flattened(:all_of([search.query, filter]))
   expect after.repairs.all(
     each => each.kind is :missing_value | :unreadable_value | :reversed_range | :stray_comma
+      | :space_before_value
   )
 
   // A term may gain a closing quote, but is otherwise spelled as it was.

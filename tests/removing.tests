@@ -29,7 +29,26 @@ test "so do the NOTs and brackets that are only around it" {
 
 test "the terms on either side don't run together" {
   expect without_status("a(status:open)b") == "a b"
-  expect without_status(`label:(status:open)"b"`) == `label: "b"`
+  expect without_status(`label:(status:open)"b"`) == `label: AND "b"`
+}
+
+test "an empty field gains an AND if it would take what now follows it" {
+  expect without_status("label: status:open bug") == "label: AND bug"
+  expect without_status(`-size: OR a size:  -status:open "5 `) == `-size: OR a size: AND  "5 `
+  expect without_status(`label: -status:open ""`) == `label: AND ""`
+}
+
+test "so does one whose value was only unreadable because of the term that's removed" {
+  expect parse(`title: a,"b"`).without_term(2) == "title: AND a,"
+  expect parse(`status: open,"closed","x"`).without_term(4) == `status: AND open,"closed",`
+}
+
+test "no other field or word gains an AND" {
+  expect without_status("size: status:open crash") == "size: crash"
+  expect without_status("color: status:open red") == "color: red"
+  expect without_status("label: status:open -bug") == "label: -bug"
+  expect without_status("label: status:open size:5") == "label: size:5"
+  expect without_status("label: status:open") == "label:"
 }
 
 test "a dangling operator doesn't come to life" {

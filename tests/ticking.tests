@@ -136,3 +136,8 @@ test "a filter with no value left is removed as any term is" {
   expect without_b("a (label:b (label:b)) NOT -(c label:b) d") == "a NOT -(c) d"
   expect without_b(`(a label:"b"-"") label:b`) == `(a "")`
 }
+
+test "unticking gives no empty field a value" {
+  expect without_b("label:b size: label:b,c 5 label:b size: label:b label:b 5 size: label:b x")
+    == "size: label:c 5 size: AND 5 size: x"
+}

@@ -1,0 +1,89 @@
+// Whitespace between a field's colon and its value.
+import ./tracker { parse, parsed, tracker }
+
+// Draws each repair with the offsets of its span.
+fn repairs(text: Str) -> Text {
+  parse(text).repairs.map(each => "{each.kind.name} {each.span.start}-{each.span.end}").join(", ")
+}
+
+fn colors(text: Str) -> Text {
+  parse(text).highlights
+    .map(each => "{each.style.name} {each.span.start}-{each.span.end}")
+    .join(", ")
+}
+
+fn places(text: Str) -> List<(Int, Int)> {
+  parse(text).terms.map(placed => (placed.span.start, placed.span.end))
+}
+
+test "a filter with a space after its colon is one term, and the space is reported" {
+  expect parse(each("status: open", "Status:\t OPEN")).query
+    == :term(:filter("status", :equals(:status(:open))))
+  expect places("status: open") == [(0, 12)]
+  expect repairs("status: open") == "space_before_value 0-12"
+}
+
+test "only the space after its colon isn't colored" {
+  expect colors("status: open") == "field 0-7, value 8-12"
+  expect colors("label:\u{3000}\n\" a \"") == "field 0-6, value 10-15"
+}
+
+test "it can be excluded, a list or a comparison" {
+  expect parsed("-status: open crash")
+    == "all(!status=open crash), space_before_value<status: open>"
+  expect repairs("-status: open crash") == "space_before_value 1-13"
+
+  text = `label: bug,"help wanted" OR size: >=5`
+  expect parsed(text).starts_with("any(label=[<bug> <help wanted>] size >= 5), ")
+  expect repairs(text) == "space_before_value 0-24, space_before_value 28-37"
+}
+
+test "it also gets the repairs that it would without the space" {
+  expect parsed("size: 20..10").starts_with("10 <= size <= 20, ")
+  expect repairs("size: 20..10") == "space_before_value 0-12, reversed_range 0-12"
+  expect parsed(`label: "help wanted`).starts_with("label=<help wanted>, ")
+  expect repairs(`label: "help wanted`) == "space_before_value 0-19, unclosed_quote 0-19"
+  expect repairs("label: a,") == "space_before_value 0-9, stray_comma 0-9"
+}
+
+test "an operator or a negative number is a value there if it's quoted" {
+  expect parsed(`label: "OR"`) == `label=<OR>, space_before_value<label: "OR">`
+  expect parsed(`size: "-5"`) == `size=-5, space_before_value<size: "-5">`
+}
+
+test parsed {
+  "status: crash"            => "all(status: crash), missing_value<status:>"
+  "size: > 5"                => "all(size: > 5), missing_value<size:>"
+  "size:> 5"                 => "all(size:> 5), missing_value<size:>>"
+  "status: (open OR closed)" => "all(status: any(open closed)), missing_value<status:>"
+  `status: open,"x"`         => "all(status: open, 'x'), missing_value<status:>"
+  "color: red"               => "all(color: red)"
+  "label: OR bug"            => "any(label: bug), missing_value<label:>"
+  "label: -bug"              => "all(label: !bug), missing_value<label:>"
+  "size: -5"                 => "all(size: !5), missing_value<size:>"
+  "label: status:open"       => "all(label: status=open), missing_value<label:>"
+  "label: status:opne"       => "all(label: status:opne), missing_value<label:>, unreadable_value<status:opne>"
+  "label: color:red"         => "label=<color:red>, space_before_value<label: color:red>"
+  "label: --verbose"         => "label=<--verbose>, space_before_value<label: --verbose>"
+  `label: ""`                => `label=<>, space_before_value<label: "">`
+}
+
+test "an empty field leaves the next one its value" {
+  text = "label: status: open"
+  expect parsed(text).starts_with("all(label: status=open), ")
+  expect places(text) == [(0, 6), (7, 19)]
+  expect repairs(text) == "missing_value 0-6, space_before_value 7-19"
+}
+
+test "it's removed as any filter is, and keeps its space when another is added" {
+  expect parse("crash status: open bug").without_term(1) == "crash bug"
+  expect tracker().with_filter("status: open", "label", :equals("bug")) == "status: open label:bug"
+}
+
+test "it's ticked as any filter is, and loses its space if it's edited" {
+  parser = tracker()
+  expect parser.is_ticked("status: open", "status", "open")
+  expect parser.tick("status: open", "status", "closed") == "status:open,closed"
+  expect parser.untick("status: open", "status", "open") == ""
+  expect parser.untick("label: a,OR", "label", "a") == "label:OR"
+}
