@@ -303,31 +303,37 @@ fn after_cut(text: Str, kept: Span) -> Span {
 pub data Respelling { span: Span, filter: Text }
 
 // Returns the text with each of these filters, which are in order, in place of the old one.
-pub fn respelled(text: Str, respellings: [Respelling]) -> Text {
+pub fn respelled<V: Owned>(
+  fields: Fields<V>,
+  text: Str,
+  empty_fields: [Span],
+  respellings: [Respelling],
+) -> Text {
   proved require are_terms(respellings.map(each => each.span), text, text.size)
   claim if respellings is [only] { is_respelled(result, text, only) }
 
-  var result = "", at: Size = 0
+  var draft = Draft { source: text, waiting: empty_fields }, at: Size = 0
   for index, Respelling { span, filter } in respellings {
     invariant text.is_boundary(at)
       and every later in respellings[index..] { at <= later.span.start }
-    invariant if index == 0 { at == 0 and result.is_empty() }
+    invariant if index == 0 { at == 0 and draft.text.is_empty() }
     invariant if index == 1 {
-      is_respelled(result + text.bytes[at..], text, respellings[0])
+      is_respelled(draft.text + text.bytes[at..], text, respellings[0])
     }
 
-    result.add(text[at..span.start])
-    result.add(filter)
+    draft.keep(Span { start: at, end: span.start })
+    draft.text.add(filter)
     at = span.end
 
     // A hyphen would exclude if it came after the space, so it goes.
     if runs_into(filter, text[at..]) {
-      result.push(' ')
+      draft.text.push(' ')
       at = through_hyphen(text, span).end
     }
   }
 
-  result + text[at..]
+  draft.keep(Span { start: at, end: text.size })
+  parted(fields, take draft.text, draft.empty_fields)
 }
 
 // Whether one filter has its new spelling, and the text around it is as it was, except that a space
@@ -396,6 +402,11 @@ type Draft {
   waiting: [Span],
   text: Text = "",
   empty_fields: List<Span> = [],
+}
+
+fn Draft.keep(edit self, stretch: Span) {
+  @text.add(stretch.of(@source))
+  @follow_fields(stretch)
 }
 
 fn Draft.keep_apart(edit self, stretch: Span) {

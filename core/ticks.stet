@@ -7,7 +7,7 @@ import ./fields { Field, Fields }
 import ./lexer { Token, space_size }
 import ./spaces { read_token }
 import ./span { Span }
-import ./syntax { Nesting, Node, outline }
+import ./syntax { Nesting, Node, Outline, outline }
 import ./terms { spell_value, split_list, unquoted }
 
 // One value of one field.
@@ -35,7 +35,7 @@ pub fn Checkbox.new(fields: Fields<V>, max_nesting: Nesting, name: Str, value: S
 }
 
 pub fn Checkbox.is_ticked<V: Owned + Copy + Equal>(self, text: Str) -> Bool {
-  @is_in_any(@required_filters(text))
+  @is_in_any(@survey(text).filters)
 }
 
 // Returns the text with the value at the end of the field's first required filter, or in a new one.
@@ -43,15 +43,17 @@ pub fn Checkbox.tick<V: Owned + Copy + Equal>(self, text: Str) -> Text fails Fil
   claim if @is_ticked(text) { succeeds and result == text }
 
   // Only the first required filter changes. It keeps its name and its values, and gains this one.
-  claim if not @is_ticked(text) and @required_filters(text).first() is some(first) {
+  claim if not @is_ticked(text) and @survey(text).filters.first() is some(first) {
     succeeds and is_respelled(result, text, first.with_values(first.values + [spell_value(@value)]))
   }
 
-  filters = @required_filters(text)
+  Survey { filters, empty_fields } = @survey(text)
   if @is_in_any(filters) { return text }
 
   if filters.first() is some(first) {
-    respelled(text, [first.with_values(first.values + [spell_value(@value)])])
+    respelled(@fields, text, empty_fields, [
+      first.with_values(first.values + [spell_value(@value)]),
+    ])
   } else {
     narrowed(@fields, text, checked_filter(@fields, @field.name, :equals(@value)), @max_nesting)
   }
@@ -61,7 +63,7 @@ pub fn Checkbox.tick<V: Owned + Copy + Equal>(self, text: Str) -> Text fails Fil
 pub fn Checkbox.untick<V: Owned + Copy + Equal>(self, text: Str) -> Text {
   claim if not @is_ticked(text) { result == text }
 
-  filters = @required_filters(text)
+  Survey { filters, empty_fields } = @survey(text)
   if not @is_in_any(filters) { return text }
 
   var respellings = List<Respelling>()
@@ -77,8 +79,8 @@ pub fn Checkbox.untick<V: Owned + Copy + Equal>(self, text: Str) -> Text {
   }
 
   // The filters that still have the value have no other, so they're removed.
-  shorter = respelled(text, respellings)
-  emptied = @required_filters(shorter).filter(filter => @is_in(filter))
+  shorter = respelled(@fields, text, empty_fields, respellings)
+  emptied = @survey(shorter).filters.filter(filter => @is_in(filter))
   without_terms(@fields, shorter, Set.of(emptied.map(filter => filter.span.start)), @max_nesting)
 }
 
@@ -105,16 +107,16 @@ fn Checkbox.is_for<V: Owned + Equal>(self, typed: Str) -> Bool {
     and (value == @value or (@field.reader(value) is some(found) and found == @wanted))
 }
 
-// Returns the required filters on this checkbox's field, in order.
-fn Checkbox.required_filters<V: Owned + Copy>(self, text: Str) -> List<TypedFilter> {
-  claim are_placed(result, text, text.size)
+// A text's required filters on one checkbox's field, and all its empty fields. Each is in order.
+data Survey { filters: List<TypedFilter>, empty_fields: List<Span> }
 
+fn Checkbox.survey<V: Owned + Copy>(self, text: Str) -> Survey {
+  claim are_placed(result.filters, text, text.size)
+
+  Outline { root, empty_fields, .. } = outline(@fields, text, @max_nesting)
   var filters = List<TypedFilter>()
-  if outline(@fields, text, @max_nesting).root is some(root) {
-    @add_required(edit filters, text, root)
-  }
-
-  filters
+  if root is some(node) { @add_required(edit filters, text, node) }
+  Survey { filters, empty_fields }
 }
 
 spec fn are_placed(filters: [TypedFilter], text: Str, end: Int) -> Bool {

@@ -1,6 +1,6 @@
 // A sidebar's checkboxes.
 import searchbox { Parser }
-import ./tracker { Value, read_decimal, tracker }
+import ./tracker { Value, read_decimal, read_text, tracker }
 
 fn read_weight(typed: Str) -> Value? {
   if typed == "unknown" { :decimal(0.0 / 0.0) } else { read_decimal(typed) }
@@ -140,4 +140,12 @@ test "a filter with no value left is removed as any term is" {
 test "unticking gives no empty field a value" {
   expect without_b("label:b size: label:b,c 5 label:b size: label:b label:b 5 size: label:b x")
     == "size: label:c 5 size: AND 5 size: x"
+}
+
+// Such a name can carry on the value of the field before it, and make that unreadable.
+test "editing a filter whose name starts with a comma gives no empty field a value" {
+  var parser = tracker()
+  parser.declare(",x", read_text)
+  expect parser.untick(`label: "a",x:"b",c`, ",x", "b") == `label: AND "a",x:c`
+  expect parser.untick(`,x:b,c label: "a",x:"b",c`, ",x", "b") == `,x:c label: AND "a",x:c`
 }
