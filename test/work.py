@@ -47,7 +47,7 @@ for before, (opener, closer), after, body in product(
     comparisons.append((*(f"use_search({nested(*shape, depth)})" for depth in (1, 200)), 1.5))
 
 # Four times the text takes about four times the work, whatever is repeated.
-fragments = ["a", " ", "(", ")", r'\"', r"\\", "-", " OR ", "NOT ", "size:", "2..1", r"\u{301}"]
+fragments = ["a", " ", "(", ")", r'\"', r"\\", "-", " OR ", "NOT ", "size:", "size: ", "2..1", r"\u{301}"]
 for first, second in product(fragments, repeat=2):
     calls = (f'use_search("{first}{second}".repeat({count}))' for count in (2000, 8000))
     comparisons.append((*calls, 6))
@@ -55,7 +55,7 @@ for first, second in product(fragments, repeat=2):
 # The same goes for one long list, and for many filters that are each edited or removed.
 values = [",", ",1", ",2", r',\"1\"', r'..\"1\",\"2\"', ",x"]
 filters = [" n:1", " n:2", " n:1,2", " (n:1 a)", " OR n:1", " -n:1"]
-filters += [r' n:2,\"1\"-a', r' n:\"1\"-n:1']
+filters += [r' n:2,\"1\"-a', r' n:\"1\"-n:1', " n: 1", " n: 1,2", " n: n:1 2", " n: ) 2", " n: 2"]
 for first, second in product(values + filters, repeat=2):
     calls = (f'use_sidebar("n:2" + "{first}{second}".repeat({count}))' for count in (500, 2000))
     comparisons.append((*calls, 6))

@@ -5,31 +5,34 @@ import ./tracker { Value, parse }
 import ./trees { Tree, flattened }
 
 // `repairs` are those that a piece needs wherever it stands.
-table Piece      | spelling: Str    | repairs: List<RepairKind> {
-  word           | "a"              | []
-  phrase         | `"b c"`          | []
-  filter         | "size:1"         | []
-  empty          | `""`             | [:empty_phrase]
-  both           | "AND"            | []
-  either         | "OR"             | []
-  negate         | "NOT"            | []
-  open           | "("              | []
-  close          | ")"              | []
-  dash           | "-"              | []
-  undeclared     | "é:1..2"         | []
-  range          | `title:"(".."é"` | []
-  comparison     | "size:>=-1"      | []
-  list           | `label:a,"b c"`  | []
-  spare_comma    | `label:"a",`     | [:stray_comma]
-  bad_list       | "status:open,,x" | [:unreadable_value]
-  backward_range | "size:2..1"      | [:reversed_range]
-  bad_value      | "size:1..x"      | [:unreadable_value]
-  three_dots     | "price:0...1"    | [:unreadable_value]
-  no_value       | "size:"          | [:missing_value]
-  open_phrase    | "“b) OR"         | [:unclosed_quote]
-  open_value     | `label:"b\`      | [:unclosed_quote]
-  open_bad_value | `size:"x`        | [:unclosed_quote, :unreadable_value]
-  open_empty     | `"`              | [:empty_phrase]
+table Piece      | spelling: Str     | repairs: List<RepairKind> {
+  word           | "a"               | []
+  phrase         | `"b c"`           | []
+  filter         | "size:1"          | []
+  empty          | `""`              | [:empty_phrase]
+  both           | "AND"             | []
+  either         | "OR"              | []
+  negate         | "NOT"             | []
+  open           | "("               | []
+  close          | ")"               | []
+  dash           | "-"               | []
+  undeclared     | "é:1..2"          | []
+  range          | `title:"(".."é"`  | []
+  comparison     | "size:>=-1"       | []
+  list           | `label:a,"b c"`   | []
+  spare_comma    | `label:"a",`      | [:stray_comma]
+  bad_list       | "status:open,,x"  | [:unreadable_value]
+  backward_range | "size:2..1"       | [:reversed_range]
+  bad_value      | "size:1..x"       | [:unreadable_value]
+  three_dots     | "price:0...1"     | [:unreadable_value]
+  no_value       | "size:"           | [:missing_value]
+  spaced         | "size: 1"         | [:space_before_value]
+  spaced_list    | `label:  a,"b c"` | [:space_before_value]
+  open_spaced    | `label: "b\`      | [:space_before_value, :unclosed_quote]
+  open_phrase    | "“b) OR"          | [:unclosed_quote]
+  open_value     | `label:"b\`       | [:unclosed_quote]
+  open_bad_value | `size:"x`         | [:unclosed_quote, :unreadable_value]
+  open_empty     | `"`               | [:empty_phrase]
 }
 
 table meaning(piece: Piece) -> Term<Value>? {
@@ -46,6 +49,9 @@ table meaning(piece: Piece) -> Term<Value>? {
   :bad_value      => :word("size:1..x")
   :three_dots     => :word("price:0...1")
   :no_value       => :word("size:")
+  :spaced         => :filter("size", :equals(:number(1)))
+  :spaced_list    => :filter("label", :one_of([:text("a"), :text("b c")]))
+  :open_spaced    => :filter("label", :equals(:text(`b\`)))
   :open_phrase    => :phrase("b) OR")
   :open_value     => :filter("label", :equals(:text(`b\`)))
   :open_bad_value => :phrase(`size:"x"`)
@@ -100,7 +106,8 @@ table Gap  | spelling: Str {
 }
 
 fn can_touch(left: Piece, right: Piece) -> Bool {
-  if left is :open | :close | :phrase | :empty | :range | :list or right is :open | :close {
+  if left is :open | :close | :phrase | :empty | :range | :list | :spaced_list
+      or right is :open | :close {
     return true
   }
 
@@ -129,7 +136,7 @@ fn laid_out(typed: [(Piece, Gap)]) -> (Text, List<Placed>) {
     text.add(piece.spelling + gap.spelling)
 
     // Anything more would be inside the quote.
-    if piece is :open_phrase | :open_value | :open_bad_value | :open_empty { break }
+    if piece is :open_phrase | :open_spaced | :open_value | :open_bad_value | :open_empty { break }
   }
 
   (text, placed)

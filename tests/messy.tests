@@ -6,7 +6,7 @@ import ./trees { Tree, flattened, leaves, pruned }
 
 // Bars separate these. The ones that are repeated come up more often.
 const fragments: Text = ` | | |(|(|)|)|"|”|""|"p q"|\|-|-|:|..|>|OR| OR | OR | AND | NOT |a|é|1|`
-  + "\u{a0}|label:|title:|color:|size:2..1| status:open |size:3|,|,|label:a,"
+  + "\u{a0}|label:|title:|color:|size:2..1| status:open |size:3|,|,|label:a,| label: | title: "
 
 fn expect_sound(parser: Parser<Value>, max_nesting: Nesting, text: Str) {
   search = parser.parse(text)
@@ -52,6 +52,7 @@ fn expect_styled(search: Search<Value>) {
     }
 
     expect [style] == expected
+    if style == :value { expect not spelling.char_list()[0].is_space() }
     if style == :field { expect spelling.find(':') == spelling.size - 1 }
   }
 }
@@ -167,6 +168,17 @@ test "the rules hold for every run of up to five small fragments" {
       text => ["a", " ", "-", "(", ")", `"`, " OR ", "label:"].map(more => text + more)
     )
     for text in texts { expect_sound(parser, max_nesting, text) }
+  }
+}
+
+test "the rules hold for every run of up to five small fragments after an empty field" {
+  (parser, name) = (tracker(max_nesting: 1), each("label: ", "title: "))
+  var texts: List<Text> = [name]
+  for _ in 0..5 {
+    texts = texts.flat_map(
+      text => ["a", ",", " ", "-", ")", `"`, `"b"`, "size: "].map(more => text + more)
+    )
+    for text in texts { expect_sound(parser, 1, text) }
   }
 }
 

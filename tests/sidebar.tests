@@ -120,7 +120,7 @@ fn expect_checkboxes(parser: Parser<Value>, text: Str, labels: [Str]) {
 const fragments: Text =
   ` | | | |(|(|)|)|"|""|\|-|-|:|..|,|,|OR| OR | AND |NOT |a|é|"b"|,a|,"a"|,“b”|,c:|`
     + `label:|label:a|label:"a"|label:"a"| label:a | Label:b,a|label:a,"b"|color:a|title:a|`
-    + "\u{a0}"
+    + "\u{a0}| label: | title: |label: a,|,OR|,-b"
 
 test "ticking follows the model, on fragments that are run together" (seed: u64) {
   parser = tracker(max_nesting: 3)

@@ -1,5 +1,7 @@
 // Whitespace between a field's colon and its value.
-import ./tracker { parse, parsed, tracker }
+import random
+import searchbox { Parser, Repair, Search, Span, Term }
+import ./tracker { Value, parse, parsed, tracker }
 
 // Draws each repair with the offsets of its span.
 fn repairs(text: Str) -> Text {
@@ -86,4 +88,77 @@ test "it's ticked as any filter is, and loses its space if it's edited" {
   expect parser.tick("status: open", "status", "closed") == "status:open,closed"
   expect parser.untick("status: open", "status", "open") == ""
   expect parser.untick("label: a,OR", "label", "a") == "label:OR"
+}
+
+// Returns the span as it would be if everything from a byte on were further along.
+fn moved(span: Span, start: Int, distance: Int) -> Span {
+  Span {
+    start: if span.start >= start { span.start + distance } else { span.start },
+    end: span.end + distance,
+  }
+}
+
+fn moved_terms(search: Search<Value>, start: Int, distance: Int) -> List<(Term<Value>, Span)> {
+  search.terms.map(placed => (placed.term, moved(placed.span, start, distance)))
+}
+
+// Whether the text starts with an operator, a bracket, a single dash or a declared name and a
+// colon.
+fn keeps_own_meaning(text: Str) -> Bool {
+  word = text[..text.find_in(ascii_set(` "()`)) else text.size]
+  word is "AND" | "OR" | "NOT"
+    or text.starts_with("(")
+    or text.starts_with(")")
+    or (text.starts_with("-") and not text.starts_with("--"))
+    or ["status:", "label:", "size:", "title:"].any(name => word.lower_ascii().starts_with(name))
+}
+
+// The ticket's rule, in terms of two texts that have no space after the name.
+fn expect_space_rule(parser: Parser<Value>, name: Str, gap: Str, rest: Str) {
+  search = parser.parse(name + gap + rest)
+  touching = parser.parse(name + rest)
+  if touching.terms[0].term is :filter(_, _) and not keeps_own_meaning(rest) {
+    expect search.query == touching.query
+    expect moved_terms(search, 0, 0) == moved_terms(touching, name.size, gap.size)
+    expect search.repairs
+      == [Repair { kind: :space_before_value, span: search.terms[0].span }]
+        + touching.repairs.map(each => Repair {
+          ..each,
+          span: moved(each.span, name.size, gap.size),
+        })
+  } else {
+    first = Span { start: 0, end: name.size }
+    expect moved_terms(search, 0, 0)
+      == [(Term<Value>.word(name), first)]
+        + moved_terms(parser.parse(rest), 0, name.size + gap.size)
+    expect search.repairs.filter(each => each.span.start == 0)
+      == if name == "color:" { [] } else { [Repair { kind: :missing_value, span: first }] }
+  }
+}
+
+const names: List<Text> = ["Status:", "label:", "size:", "title:", "color:"]
+
+test "a name takes just what it would without the space, on every short run of fragments" {
+  (parser, name) = (tracker(), each(names))
+  fragments = ["1", "open", `"`, ",", "..", ">", ":", "-", "OR", ")", " ", "size:"]
+  var texts = fragments.filter(each => each != " ").map(each => copy each)
+  for size in 1..=4 {
+    for rest in texts { expect_space_rule(parser, name, " ", rest) }
+    if size < 4 {
+      texts = texts.flat_map(text => fragments.map(more => text + more))
+    }
+  }
+}
+
+test "a name takes just what it would without the space, on longer runs" (seed: u64) {
+  parser = tracker()
+  fragments =
+    `1|2|é|closed|"|"|"1"|"a b"|\|,|,|..|..|.|<|=|:|-|AND|NOT|(|)| | |LABEL:|color:`.split('|')
+      .list()
+  var rng = random.new(seed)
+  for _ in 0..100 {
+    rest = List.filled_by(rng.below(10), _ => copy fragments[rng.below(fragments.size)]).join("")
+    gap = [" ", "\t ", "\u{a0}\n\u{3000}"][rng.below(3)]
+    for name in names { expect_space_rule(parser, name, gap, rest.trim_start()) }
+  }
 }
