@@ -104,6 +104,7 @@ pub fn Parser.with_filter(
       result,
       text,
       syntax.outline(@declared.value, text, @max_nesting).repairs,
+      @declared.value,
     )
   }
 

@@ -9,14 +9,15 @@ import ./characters {
 import ./grammar { count_before, depth_at, is_detachable, is_seam }
 import ./lexer { Token, are_in_order, is_hyphen, runs_into, space_size }
 import ./lexicon {
-  are_tokens_of, bare_end, closing_end, end_before, is_after_dash, is_hyphen_at, is_one_word,
-  is_token_of, is_trimmed_size, quote_end, starts_with_one_dash, token_kind, token_size, values_end,
+  are_spaced_by, are_tokens_of, bare_end, closing_end, end_before, ends_with_sign, is_after_dash,
+  is_hyphen_at, is_one_word, is_spaced_at, is_token_of, is_trimmed_size, quote_end, size_of,
+  space_end, spaced_size, starts_with_one_dash, token_kind, token_size, value_end, values_end,
   wants_value,
 }
 import ./fields { Fields }
 import ./query { Condition }
 import ./repair { Repair, drops_at }
-import ./spaces { parted }
+import ./spaces { are_empty_fields, are_names, gains_only_ands, parted, would_take }
 import ./span { Span }
 import ./syntax { Nesting, Node, Outline, outline }
 import ./terms { is_filter_for, read_term, spell_filter }
@@ -87,7 +88,7 @@ pub spec fn ends_with_term(text: [u8], filter: [u8], is_excluded: Bool) -> Bool 
 pub fn narrowed<V: Owned>(fields: Fields<V>, text: Str, term: Str, max_nesting: Nesting) -> Text
     fails FilterError {
   claim if succeeds {
-    starts_with_kept(result, text, outline(fields, text, max_nesting).repairs)
+    starts_with_kept(result, text, outline(fields, text, max_nesting).repairs, fields)
   }
 
   Outline { root, repairs, closers, empty_fields, .. } = outline(fields, text, max_nesting)
@@ -109,9 +110,20 @@ pub fn narrowed<V: Owned>(fields: Fields<V>, text: Str, term: Str, max_nesting: 
 }
 
 // Whether all that the repairs kept of the text is still there, in order, after at most a bracket.
-pub spec fn starts_with_kept(narrower: Str, text: Str, repairs: [Repair]) -> Bool {
-  kept = kept_characters(text, repairs, text.size)
-  kept.is_prefix_of(characters(narrower)) or ([Int('(')] + kept).is_prefix_of(characters(narrower))
+// An empty field may have gained an AND.
+pub spec fn starts_with_kept<V: Owned>(
+  narrower: Str,
+  text: Str,
+  repairs: [Repair],
+  fields: Fields<V>,
+) -> Bool {
+  kept_characters(text, repairs, text.size).is_empty() or any kept: Text {
+    any mended: Text {
+      characters(kept) == kept_characters(text, repairs, text.size)
+        and gains_only_ands(mended, kept, fields)
+        and (narrower.starts_with(mended) or narrower.starts_with("(" + mended))
+    }
+  }
 }
 
 // Returns the code points before a byte that aren't whitespace, and that no repair drops.
@@ -131,7 +143,7 @@ pub spec fn characters(text: [u8]) -> [Int] { kept_characters(text, [], text.siz
 
 // Returns the text without what the repairs dropped, or any whitespace at its ends.
 fn without_dropped(text: Str, repairs: [Repair], empty_fields: [Span]) -> Draft {
-  proved require every repair in repairs { repair.fits(text) }
+  proved require are_names(empty_fields, text) and every repair in repairs { repair.fits(text) }
   proved require every byte in 0..text.size { drops_at(repairs, byte) <= 1 }
   claim characters(result.text) == kept_characters(text, repairs, text.size)
 
@@ -151,6 +163,7 @@ fn without_dropped(text: Str, repairs: [Repair], empty_fields: [Span]) -> Draft 
   for index, repair in dropped {
     // Each stretch that's kept starts where the last one that was dropped ends.
     invariant at == if index == 0 { 0 } else { dropped[index - 1].span.end }
+    invariant kept.source == text
     invariant characters(kept.text) == kept_characters(text, repairs, at)
 
     prove every byte in at..repair.span.start { drops_at(dropped, byte) == 0 }
@@ -236,7 +249,9 @@ pub fn without_terms<V: Owned>(
   if not add_cuts(edit cuts, text, node, starts) { return "" }
 
   var draft = Draft { source: text, waiting: empty_fields }, at: Size = 0
-  for cut in cuts {
+  for index, cut in cuts {
+    invariant draft.source == text and at == if index == 0 { 0 } else { cuts[index - 1].end }
+
     draft.keep_apart(after_cut(text, Span { start: at, end: cut.start }))
     at = cut.end
   }
@@ -310,11 +325,13 @@ pub fn respelled<V: Owned>(
   respellings: [Respelling],
 ) -> Text {
   proved require are_terms(respellings.map(each => each.span), text, text.size)
-  claim if respellings is [only] { is_respelled(result, text, only) }
+  proved require are_names(empty_fields, text)
+  claim if respellings is [only] { is_only_respelled(result, text, only, fields) }
 
   var draft = Draft { source: text, waiting: empty_fields }, at: Size = 0
   for index, Respelling { span, filter } in respellings {
-    invariant text.is_boundary(at)
+    invariant draft.source == text
+      and text.is_boundary(at)
       and every later in respellings[index..] { at <= later.span.start }
     invariant if index == 0 { at == 0 and draft.text.is_empty() }
     invariant if index == 1 {
@@ -322,18 +339,30 @@ pub fn respelled<V: Owned>(
     }
 
     draft.keep(Span { start: at, end: span.start })
-    draft.text.add(filter)
+    draft.add(filter)
     at = span.end
 
     // A hyphen would exclude if it came after the space, so it goes.
     if runs_into(filter, text[at..]) {
-      draft.text.push(' ')
+      draft.add(" ")
       at = through_hyphen(text, span).end
     }
   }
 
   draft.keep(Span { start: at, end: text.size })
   parted(fields, take draft.text, draft.empty_fields)
+}
+
+// Whether one filter is respelled, and all that's added besides is an AND after an empty field.
+pub spec fn is_only_respelled<V: Owned>(
+  after: [u8],
+  text: Str,
+  respelling: Respelling,
+  fields: Fields<V>,
+) -> Bool {
+  any edited: Text {
+    is_respelled(edited, text, respelling) and gains_only_ands(after, edited, fields)
+  }
 }
 
 // Whether one filter has its new spelling, and the text around it is as it was, except that a space
@@ -390,6 +419,7 @@ pub spec fn keeps_other_tokens(tokens: [Token], later: [Token], cut: Span, shift
 
 pub spec fn is_moved(token: Token, later: Token, shift: Int) -> Bool {
   later.kind == token.kind
+    and later.is_spaced == token.is_spaced
     and later.span.start == token.span.start - shift
     and later.span.end == token.span.end - shift
 }
@@ -403,21 +433,41 @@ type Draft {
   text: Text = "",
   empty_fields: List<Span> = [],
 }
+  claim are_names(@waiting, @source) and are_names(@empty_fields, @text)
+
+fn Draft.add(edit self, more: Str) { @text.add(more) }
 
 fn Draft.keep(edit self, stretch: Span) {
+  proved require stretch.fits(@source)
+  claim @source == old @source and @text == old @text + stretch.of(@source)
+
   @text.add(stretch.of(@source))
   @follow_fields(stretch)
 }
 
 fn Draft.keep_apart(edit self, stretch: Span) {
+  proved require stretch.fits(@source)
+  claim @source == old @source
+  claim characters(@text) == characters(old @text) + characters(stretch.of(@source))
+
   add_apart(edit @text, stretch.of(@source))
   @follow_fields(stretch)
 }
 
-// Notes the empty fields in a stretch of the source that the text now ends with.
+// Notes the empty fields in a stretch of the source that has just been added to the text.
 fn Draft.follow_fields(edit self, stretch: Span) {
+  proved require stretch.fits(@source) and @text.ends_with(stretch.of(@source))
+  proved require every name in @empty_fields { name.end <= @text.size - stretch.of(@source).size }
+  claim @source == old @source and @text == old @text
+
   shift = @text.size - stretch.end
   while @waiting.first() is some(name) and name.end <= stretch.end {
+    invariant @source == old @source and @text == old @text
+    invariant are_names(@waiting, @source) and are_names(@empty_fields, @text)
+    invariant every moved in @empty_fields {
+      every later in @waiting { moved.end <= max(later.start, stretch.start) + shift }
+    }
+
     decreases @waiting.size
 
     if name.start >= stretch.start {

@@ -8,8 +8,9 @@ import ./characters {
 }
 import ./fields { Fields }
 import ./lexicon {
-  are_tokens_of, bare_end, closing_end, end_before, is_after_dash, is_hyphen_at, is_token_of,
-  is_trimmed_size, quote_end, ends_with_sign, values_end, token_kind, token_size, wants_value,
+  are_spaced_by, are_tokens_of, bare_end, closing_end, end_before, ends_with_sign, is_after_dash,
+  is_hyphen_at, is_spaced_at, is_token_of, is_trimmed_size, quote_end, space_end, spaced_size,
+  token_kind, token_size, value_end, values_end, wants_value,
 }
 import ./quotes { Quoted, is_quote, read_quoted }
 import ./spaces { is_spaced_filter }
@@ -55,7 +56,13 @@ pub spec fn Kind.allows(self, spelling: [u8]) -> Bool {
 pub fn tokenize<V: Owned>(fields: Fields<V>, typed: Str) -> List<Token> {
   claim terminates
   claim are_in_order(result, typed) and are_tokens_of(result, typed)
-  claim are_hyphens_lone(result, typed)
+  claim are_hyphens_lone(result, typed) and are_spaced_by(result, typed, fields)
+
+  // A name that wasn't declared never takes a value after a space.
+  claim every token in result {
+    if token.is_spaced { fields.knows(token.span.of(typed).cut(':').0) }
+  }
+
   claim every token in result {
     token.kind.allows(typed.bytes[token.span.start..token.span.end])
   }
@@ -95,6 +102,10 @@ pub fn tokenize<V: Owned>(fields: Fields<V>, typed: Str) -> List<Token> {
     }
 
     invariant every index in 0..tokens.size { is_token_of(tokens, index, typed, text.size) }
+    invariant every token in tokens {
+      token.is_spaced == is_spaced_at(fields, typed, token.span.start, text.size)
+    }
+
     decreases text.size - at
 
     rest = text[at..]
@@ -196,21 +207,38 @@ pub fn first_lexeme(text: Str, follows_dash: Bool) -> Lexeme {
 // Returns the filter that the text starts with, if that has whitespace after its colon. The text
 // mustn't end in whitespace, which a quote that's left open would take in.
 pub fn spaced_filter<V: Owned>(fields: Fields<V>, text: Str) -> Lexeme? {
+  claim (result is not none) == is_spaced_at(fields, text, 0, text.size)
+  claim if result is some(word) {
+    word.kind == :word
+      and word.size == spaced_size(text)
+      and text.is_boundary(word.size)
+      and word.tracks_quotes(text)
+  }
+
   name_end = bare_size(text)
   if kind_of_dash(text) is not none or not text[..name_end].ends_with(":") { return none }
 
   start = name_end + space_size(text[name_end..])
   if start == name_end { return none }
 
+  proof shifts_spaces(text, name_end)
   word = through_value(text, start)
-  if is_spaced_filter(fields, text[..word.size]) { word } else { none }
+  if start < word.size and is_spaced_filter(fields, text[..word.size]) { word } else { none }
 }
 
 // Returns a word whose value starts at this byte, and ends where it would if it touched the colon.
 fn through_value(text: Str, start: Size) -> Lexeme {
   require text.is_boundary(start)
+  claim result.kind == :word
+    and result.size == value_end(text, start)
+    and text.is_boundary(result.size)
+  claim if ends_in_quote(text, :outside) == ends_in_quote(text.bytes[start..], :outside) {
+    result.tracks_quotes(text)
+  }
 
   end = start + bare_size(text[start..])
+  proof shifts_ends(text, start)
+  proof shifts_ends(text, end)
   if (end == start or has_last_sign(text[start..end])) and read_quoted(text[end..]) is some(value) {
     through_values(text, Lexeme { kind: :word, size: end + value.size, closer: value.closer })
   } else {
@@ -303,6 +331,9 @@ pub fn bare_size(text: Str) -> Size {
 
 // Returns how many bytes of whitespace the text starts with.
 pub fn space_size(text: Str) -> Size {
+  claim result == space_end(text, 0) and text.is_boundary(result)
+  claim ends_in_quote(text, :outside) == ends_in_quote(text.bytes[result..], :outside)
+
   var size: Size = 0
   while first_char(text[size..]) is some(c) and c.is_space() {
     decreases text.size - size

@@ -4,7 +4,9 @@ import ./characters {
   ends_in_quote, is_after_closer, is_delimiter_at, is_hollow, is_quote_at, is_space_at,
   is_visible_at, last_char_start, point_at,
 }
+import ./fields { Fields }
 import ./lexer { Kind, Token }
+import ./spaces { is_spaced_filter }
 
 // Whether these are the text's tokens. Each starts at the first character after the one before it
 // that isn't whitespace.
@@ -20,13 +22,36 @@ pub spec fn is_token_of(tokens: [Token], index: Int, text: Str, end: Int) -> Boo
     and end_before(tokens, index) <= token.span.start < token.span.end <= end <= text.size
     and (every at in end_before(tokens, index)..token.span.start { not is_visible_at(text, at) })
     and is_visible_at(text, token.span.start)
-    and token_size(text.bytes[token.span.start..end]) == token.span.end - token.span.start
+    and size_of(token, text.bytes[token.span.start..end]) == token.span.end - token.span.start
     and token.kind
       == if is_hyphen_at(text, token.span.start) {
         :lone_dash
       } else {
         token_kind(text.bytes[token.span.start..end], is_after_dash(tokens, index))
       }
+}
+
+// Returns the size that a token should have, given the text that it starts.
+pub spec fn size_of(token: Token, text: [u8]) -> Int? {
+  if token.is_spaced { spaced_size(text) } else { token_size(text) }
+}
+
+// Whether the tokens that take a value after a space are just those that make a filter with it.
+pub spec fn are_spaced_by<V: Owned>(tokens: [Token], text: Str, fields: Fields<V>) -> Bool {
+  every token in tokens {
+    token.is_spaced == is_spaced_at(fields, text, token.span.start, end_before(tokens, tokens.size))
+  }
+}
+
+// Whether a filter with a space after its colon starts at this byte, given where the text's
+// trailing whitespace does.
+pub spec fn is_spaced_at<V: Owned>(fields: Fields<V>, text: Str, start: Int, end: Int) -> Bool {
+  0 <= start <= end <= text.size
+    and spaced_size(text.bytes[start..end]) is some(size)
+    and text.is_boundary(start)
+    and text.is_boundary(start + size)
+    and is_spaced_filter(fields, text[start..start + size]) returns _
+    and is_spaced_filter(fields, text[start..start + size])
 }
 
 // Whether this byte is a single dash that joins a quote mark or a closing bracket to what follows.
@@ -86,6 +111,30 @@ pub spec fn token_size(text: [u8]) -> Int {
   values_end(text, quote_end(text, bare), false)
 }
 
+// If the text starts with a bare word that ends in a colon, and then whitespace and a value,
+// returns where that value would end.
+pub spec fn spaced_size(text: [u8]) -> Int? {
+  claim if result is some(size) { bare_end(text, 0) < size <= text.size }
+
+  name_end = bare_end(text, 0)
+  if starts_with_one_dash(text) or point_at(text, name_end - 1) != ':' { return none }
+  start = space_end(text, name_end)
+  if name_end < start < value_end(text, start) { value_end(text, start) } else { none }
+}
+
+// Returns where a word ends, given where the value after its colon starts.
+pub spec fn value_end(text: [u8], start: Int) -> Int {
+  require 0 <= start <= text.size
+  claim start <= result <= text.size
+
+  bare = bare_end(text, start)
+  if is_quote_at(text, bare) and (bare == start or ends_with_sign(text[start..bare])) {
+    values_end(text, quote_end(text, bare), false)
+  } else {
+    bare
+  }
+}
+
 // Returns where a word ends, given where one of its quoted values does. A comma carries it on, and
 // so do two dots, unless that value is already a range's high end.
 pub spec fn values_end(text: [u8], at: Int, is_high_end: Bool) -> Int {
@@ -134,6 +183,17 @@ pub spec fn bare_end(text: [u8], start: Int) -> Int {
   claim every at in start..result { not is_delimiter_at(text, at) }
 
   if start == text.size or is_delimiter_at(text, start) { start } else { bare_end(text, start + 1) }
+}
+
+// Returns where the first character that isn't whitespace is, from a byte on, or else the text's
+// size.
+pub spec fn space_end(text: [u8], start: Int) -> Int {
+  require 0 <= start <= text.size
+  decreases text.size - start
+  claim start <= result <= text.size and (result == text.size or is_visible_at(text, result))
+  claim every at in start..result { not is_visible_at(text, at) }
+
+  if start == text.size or is_visible_at(text, start) { start } else { space_end(text, start + 1) }
 }
 
 // Returns where the quote that opens at a byte ends.

@@ -1,7 +1,7 @@
 // The result of parsing, and the walk over the syntax tree that builds it.
 part proofs/search
 
-import ./characters { ends_in_quote, is_after_closer, is_used_once }
+import ./characters { ends_in_quote, is_after_closer, is_used_once, is_visible_at }
 import ./edits
 import ./fields { Fields }
 import ./grammar { depth_at, fault_at, is_detachable, is_reported, is_well_formed }
@@ -10,7 +10,7 @@ import ./lexer { Token, space_size, tokenize }
 import ./lexicon { is_hyphen_at }
 import ./query { Query, Term, listed_terms }
 import ./repair { Repair, drops_at }
-import ./spaces { parted, read_token }
+import ./spaces { are_empty_fields, are_names, is_parted, parted, read_token, would_take }
 import ./span { Span }
 import ./syntax { Joiner, Nesting, Node, Outline, are_apart, are_separable, outline }
 import ./terms { Reading }
@@ -31,6 +31,7 @@ pub type Search<V: Owned> {
   claim every repair in @repairs { repair.span.fits(@text) }
   claim every highlight in @highlights { highlight.span.fits(@text) }
   claim are_detachable(@terms, @fields.value, @text)
+  claim are_empty_fields_of(@empty_fields, @fields.value, @text)
   claim @repairs.sorted((a, b) => a.span.start < b.span.start)
   claim @highlights.sorted((a, b) => a.span.start < b.span.start)
   claim every byte in 0..@text.size { is_used_once(@text, byte, colors_at(@highlights, byte)) }
@@ -68,6 +69,10 @@ spec fn are_detachable<V: Owned>(terms: [PlacedTerm<V>], fields: Fields<V>, text
     and every placed in terms { is_detachable(tokenize(fields, text), placed.cut) }
 }
 
+spec fn are_empty_fields_of<V: Owned>(names: [Span], fields: Fields<V>, text: Str) -> Bool {
+  tokenize(fields, text) returns _ and are_empty_fields(names, tokenize(fields, text), text)
+}
+
 // Whether this term comes before something else, and either can be cut without touching the other.
 spec fn PlacedTerm.is_before(self, span: Span, cut: Span) -> Bool {
   @span.end <= cut.start and @cut.end <= span.start
@@ -84,49 +89,79 @@ pub fn Search.find_filter(self, field: Str) -> Int? {
 pub fn Search.without_term(self, index: Int) -> Text? {
   claim (result is not none) == (0 <= index < @terms.size)
 
-  // The terms before it stay where they were, and those after it all move up by the same distance.
+  // Once the term is cut out, all that's added is an AND after an empty field that needs one.
   claim if result is some(after) {
-    every other, placed in @terms {
-      spec shift = if other < index { 0 } else { @text.size - after.size }
-      other == index
-        or after.bytes[placed.span.start - shift..placed.span.end - shift]
-          == @text.bytes[placed.span.start..placed.span.end]
+    is_parted(after, @cut_out(index), @empty_fields_before(index), @fields.value)
+  }
+
+  // The new text splits into just the tokens that weren't cut, so no two of them run together, and
+  // no field gains or loses a value. That's only tested of a text that gains an AND.
+  claim if result is some(after)
+      and after == @cut_out(index)
+      and tokenize(@fields.value, after) returns later {
+    edits.keeps_other_tokens(
+      tokenize(@fields.value, @text),
+      later,
+      @cut_of(index),
+      @text.size - after.size,
+    )
+  } by {
+    if result is some(after)
+        and after == @cut_out(index)
+        and tokenize(@fields.value, after) returns later {
+      tokens = tokenize(@fields.value, @text)
+      cut = @cut_of(index)
+      names = @empty_fields_before(index)
+      prove every name in names { not would_take(@fields.value, after, name) }
+      edits.checks_every_name(@fields.value, @text, tokens, @empty_fields, names, after, cut.start)
+      edits.cut_keeps_tokens(@fields.value, @text, tokens, cut, after, later)
     }
+  }
+
+  if not 0 <= index < @terms.size { return none }
+  parted(@fields.value, @cut_out(index), @empty_fields_before(index))
+}
+
+fn Search.cut_out(self, index: Int) -> Text {
+  require 0 <= index < @terms.size
+  spec cut = @cut_of(index)
+
+  // The terms before it stay where they were, and those after it all move up by the same distance.
+  claim every other, placed in @terms {
+    spec shift = if other < index { 0 } else { @text.size - result.size }
+    other == index
+      or result.bytes[placed.span.start - shift..placed.span.end - shift]
+        == @text.bytes[placed.span.start..placed.span.end]
   }
 
   // One stretch goes, which holds the whole term, and at most a space takes its place.
-  claim if result is some(after) {
-    spec cut = edits.through_hyphen(@text, @terms[index].cut)
-    cut.holds(@terms[index].span)
-      and (after == @text[..cut.start] + @text[cut.end..]
-        or after == @text[..cut.start] + " " + @text[cut.end..])
-  }
+  claim cut.holds(@terms[index].span)
+    and (result == @text[..cut.start] + @text[cut.end..]
+      or result == @text[..cut.start] + " " + @text[cut.end..])
 
   // It takes no part of a token, and no NOT, dash or bracket that applies to something else.
-  claim if result is not none {
-    is_detachable(tokenize(@fields.value, @text), edits.through_hyphen(@text, @terms[index].cut))
-  } by {
+  claim is_detachable(tokenize(@fields.value, @text), cut) by {
     edits.hyphen_detaches(@text, tokenize(@fields.value, @text), @terms[index].cut)
   }
 
-  // The new text splits into just the tokens that weren't cut, so no two of them run together.
-  claim if result is some(after) and tokenize(@fields.value, after) returns later {
-    spec cut = edits.through_hyphen(@text, @terms[index].cut)
-    edits.keeps_other_tokens(tokenize(@fields.value, @text), later, cut, @text.size - after.size)
-  } by {
-    if result is some(after) and tokenize(@fields.value, after) returns later {
-      cut = edits.through_hyphen(@text, @terms[index].cut)
-      edits.cut_keeps_tokens(@text, tokenize(@fields.value, @text), cut, after, later)
-    }
+  edits.without(@text, @cut_of(index))
+}
+
+fn Search.cut_of(self, index: Int) -> Span {
+  require 0 <= index < @terms.size
+
+  edits.through_hyphen(@text, @terms[index].cut)
+}
+
+// Returns the empty fields that a term's cut can affect, and leaves where they were.
+fn Search.empty_fields_before(self, index: Int) -> List<Span> {
+  require 0 <= index < @terms.size
+  claim are_names(result, @text) and every name in result { name.end <= @terms[index].cut.start }
+  claim every name in @empty_fields {
+    if name.end <= @terms[index].cut.start { result.has(name) }
   }
 
-  placed = try @terms.get(index)
-  cut = edits.through_hyphen(@text, placed.cut)
-  parted(
-    @fields.value,
-    edits.without(@text, cut),
-    @empty_fields.filter(name => name.end <= cut.start),
-  )
+  @empty_fields.filter(name => name.end <= @terms[index].cut.start)
 }
 
 pub fn parse<V: Owned + Copy>(
@@ -150,6 +185,16 @@ pub fn parse<V: Owned + Copy>(
         token,
         depth_at(tokens, index) > max_nesting,
       )
+    }
+  }
+
+  // A name that takes a value after a space makes one filter with it, and the space is reported.
+  claim every index, token in tokens {
+    if token.is_spaced and depth_at(tokens, index) <= max_nesting {
+      result.repairs.has(Repair { kind: :space_before_value, span: token.span })
+        and any placed in result.terms {
+          placed.span == token.span and placed.term is :filter(_, _)
+        }
     }
   }
 
@@ -234,6 +279,9 @@ spec fn is_read_as<V: Owned + Copy>(
 
   reading = read_token(fields, text, token)
   identical(term, reading.term)
+    and (if token.is_spaced {
+      repairs.has(Repair { kind: :space_before_value, span: token.span })
+    })
     and if reading.repair is some(kind) { repairs.has(Repair { kind, span: token.span }) }
 }
 
@@ -272,6 +320,8 @@ fn Builder.finish(
   take fields: Frozen<Fields<V>>,
   take empty_fields: List<Span>,
 ) -> Search<V> {
+  proved require identical(fields.value, @fields)
+    and are_empty_fields_of(empty_fields, @fields, @text)
   proved require every byte in 0..@text.size {
     is_used_once(@text, byte, colors_at(@highlights, byte) + drops_at(@repairs, byte))
   }
@@ -410,10 +460,12 @@ fn Builder.read_leaf<V: Owned + Copy>(edit self, token: Token) -> Term<V> {
 
 fn Builder.color_filter(edit self, span: Span) {
   proved require span.fits(@text) and span.of(@text).has(':')
+  claim every byte in 0..@text.size { @has_colored(old self, byte, Int(span.has(byte))) }
 
   colon = span.of(@text).find(':') else panic("a filter has a colon after its name")
   name_end = span.start + colon + 1
   value_start = name_end + space_size(@text[name_end..span.end])
+  prove every byte in name_end..value_start { not is_visible_at(@text, byte) }
   @color(:field, Span { start: span.start, end: name_end })
   @color(:value, Span { start: value_start, end: span.end })
 }

@@ -12,7 +12,7 @@ import ./highlight { Highlight, Style, colors_at }
 import ./lexer { Kind, Token, are_hyphens_lone, are_in_order, tokenize }
 import ./lexicon { is_hyphen_at }
 import ./repair { Repair, RepairKind, drops_at }
-import ./spaces { empty_fields }
+import ./spaces { are_empty_fields, empty_fields }
 import ./span { Span }
 
 // A node's span takes in the NOTs in front of it, and any brackets that hold nothing else.
@@ -126,6 +126,7 @@ pub fn outline<V: Owned>(fields: Fields<V>, text: Str, max_nesting: Nesting) -> 
     }
   }
 
+  claim are_empty_fields(result.empty_fields, tokenize(fields, text), text)
   claim every repair in result.repairs { repair.fits(text) }
   claim every highlight in result.highlights {
     highlight.span.fits(text) and highlight.style is :operator | :bracket

@@ -1,11 +1,11 @@
 // A sidebar's checkboxes, which go by the filters that the whole search requires.
 import ./edits {
-  FilterError, Respelling, are_terms, checked_filter, is_respelled, narrowed, respelled,
+  FilterError, Respelling, are_terms, checked_filter, is_only_respelled, narrowed, respelled,
   without_terms,
 }
 import ./fields { Field, Fields }
 import ./lexer { Token, space_size }
-import ./spaces { read_token }
+import ./spaces { are_names, read_token }
 import ./span { Span }
 import ./syntax { Nesting, Node, Outline, outline }
 import ./terms { spell_value, split_list, unquoted }
@@ -44,7 +44,13 @@ pub fn Checkbox.tick<V: Owned + Copy + Equal>(self, text: Str) -> Text fails Fil
 
   // Only the first required filter changes. It keeps its name and its values, and gains this one.
   claim if not @is_ticked(text) and @survey(text).filters.first() is some(first) {
-    succeeds and is_respelled(result, text, first.with_values(first.values + [spell_value(@value)]))
+    succeeds
+      and is_only_respelled(
+        result,
+        text,
+        first.with_values(first.values + [spell_value(@value)]),
+        @fields,
+      )
   }
 
   Survey { filters, empty_fields } = @survey(text)
@@ -111,7 +117,7 @@ fn Checkbox.is_for<V: Owned + Equal>(self, typed: Str) -> Bool {
 data Survey { filters: List<TypedFilter>, empty_fields: List<Span> }
 
 fn Checkbox.survey<V: Owned + Copy>(self, text: Str) -> Survey {
-  claim are_placed(result.filters, text, text.size)
+  claim are_placed(result.filters, text, text.size) and are_names(result.empty_fields, text)
 
   Outline { root, empty_fields, .. } = outline(@fields, text, @max_nesting)
   var filters = List<TypedFilter>()

@@ -32,6 +32,32 @@ proof fn same_first_token(a: [u8], b: [u8], shared: Int, follows_dash: Bool) {
   }
 }
 
+// The same goes for a name with a value after a space.
+proof fn same_spaced_size(a: [u8], b: [u8], shared: Int) {
+  require is_utf8(a), is_utf8(b), a.is_boundary(shared), b.is_boundary(shared)
+  require shared < a.size, a[..shared] == b[..shared], is_apart(b, shared)
+  require spaced_size(a) is some(size) and size <= shared and can_end_word(a, size)
+  claim spaced_size(b) == spaced_size(a)
+    and token_kind(b, false) == :word
+    and token_kind(b, true) == :word
+
+  size = spaced_size(a) else return
+  same_points(a, b, shared)
+  if size == shared { prove stops_at(b, shared) }
+
+  name_end = bare_end(a, 0)
+  same_bare(a, b, shared, 0)
+  start = space_end(a, name_end)
+  prove start < size and space_end(b, name_end) == start
+  bare = bare_end(a, start)
+  same_bare(a, b, shared, start)
+  prove b[start..bare] == a[start..bare]
+  if bare < size {
+    same_quote(a, b, shared, bare)
+    same_values_end(a, b, shared, quote_end(a, bare), false)
+  }
+}
+
 proof fn same_values_end(a: [u8], b: [u8], shared: Int, at: Int, is_high_end: Bool) {
   spec end = values_end(a, at, is_high_end)
 
@@ -117,6 +143,22 @@ proof fn ends_visibly(text: [u8]) {
   }
 }
 
+// The same goes for a filter with a space after its colon.
+proof fn spaced_ends_visibly(text: [u8]) {
+  spec start = space_end(text, bare_end(text, 0))
+
+  require is_utf8(text), spaced_size(text) is some(size) and size < text.size
+
+  claim spaced_size(text) is some(size) and can_end_word(text, size)
+
+  bare = bare_end(text, start)
+  if bare < value_end(text, start) {
+    values_end_visibly(text, bare, false)
+  } else {
+    bare_ends_visibly(text, start)
+  }
+}
+
 // Whether a character ends at this byte that's neither whitespace nor an opening bracket.
 spec fn can_end_word(text: [u8], end: Int) -> Bool {
   end > 0
@@ -169,8 +211,50 @@ proof fn closes_with_mark(text: [u8], start: Int, is_escaped: Bool) {
   }
 }
 
+// Whether no token before the cut that ends in a colon would take a value that it didn't have.
+pub spec fn takes_no_new_value<V: Owned>(
+  fields: Fields<V>,
+  tokens: [Token],
+  after: Str,
+  cut: Int,
+) -> Bool {
+  every token in tokens {
+    if not token.is_spaced and token.span.end <= cut and after.get(token.span.end - 1) == ':' {
+      not would_take(fields, after, token.span)
+    }
+  }
+}
+
+// It's enough to check the empty fields before the cut.
+pub proof fn checks_every_name<V: Owned>(
+  fields: Fields<V>,
+  text: Str,
+  tokens: [Token],
+  empty_fields: [Span],
+  checked: [Span],
+  after: Str,
+  cut: Int,
+) {
+  require are_empty_fields(empty_fields, tokens, text), are_in_order(tokens, text)
+  require 0 <= cut <= min(text.size, after.size), text.bytes[..cut] == after.bytes[..cut]
+  require every name in empty_fields {
+    if name.end <= cut { checked.has(name) }
+  }
+
+  require every name in checked { not would_take(fields, after, name) }
+  claim takes_no_new_value(fields, tokens, after, cut)
+}
+
 // Two texts that start in the same way have the same first `count` tokens.
-proof fn heads_agree(text: Str, tokens: [Token], after: Str, later: [Token], cut: Int, count: Int) {
+proof fn heads_agree<V: Owned>(
+  fields: Fields<V>,
+  text: Str,
+  tokens: [Token],
+  after: Str,
+  later: [Token],
+  cut: Int,
+  count: Int,
+) {
   spec end = end_before(tokens, tokens.size)
   spec later_end = end_before(later, later.size)
 
@@ -180,13 +264,15 @@ proof fn heads_agree(text: Str, tokens: [Token], after: Str, later: [Token], cut
     cut < end,
     text.bytes[..cut] == after.bytes[..cut]
   require is_apart(after, cut), is_seam(tokens, cut), 0 <= count <= count_before(tokens, cut)
+  require are_spaced_by(tokens, text, fields), are_spaced_by(later, after, fields)
+  require takes_no_new_value(fields, tokens, after, cut)
   decreases count
 
   claim count <= later.size and every index in 0..count { is_moved(tokens[index], later[index], 0) }
 
   if count > 0 {
     index = count - 1
-    heads_agree(text, tokens, after, later, cut, index)
+    heads_agree(fields, text, tokens, after, later, cut, index)
     token = tokens[index]
     start = token.span.start
     prove is_token_of(tokens, index, text, end) and token.span.end <= cut
@@ -196,7 +282,8 @@ proof fn heads_agree(text: Str, tokens: [Token], after: Str, later: [Token], cut
     // The token's last character isn't whitespace, so it isn't trimmed from the end of `after`.
     a = text.bytes[start..end]
     slices_points(text, start, end)
-    ends_visibly(a)
+    if token.is_spaced { spaced_ends_visibly(a) } else { ends_visibly(a) }
+
     prove is_visible_at(after, last_char_start(text, token.span.end))
     prove token.span.end <= later_end
 
@@ -218,9 +305,14 @@ proof fn heads_agree(text: Str, tokens: [Token], after: Str, later: [Token], cut
     if is_hyphen_at(text, start) and shared == 1 {
       // The hyphen no longer touches what follows it, so it's still a lone dash.
       prove stops_at(b, 1)
+    } else if token.is_spaced {
+      same_spaced_size(a, b, shared)
+      prove after[start..token.span.end] == text[start..token.span.end]
     } else {
       same_first_token(a, b, shared, is_after_dash(tokens, index))
     }
+
+    prove is_spaced_at(fields, after, start, later_end) == token.is_spaced
 
     prove is_token_of(later, index, after, later_end)
   }
@@ -261,7 +353,8 @@ spec fn is_before_token(tokens: [Token], index: Int, text: Str, byte: Int) -> Bo
 }
 
 // Two texts that end in the same way end in the same tokens.
-proof fn tails_agree(
+proof fn tails_agree<V: Owned>(
+  fields: Fields<V>,
   text: Str,
   tokens: [Token],
   index: Int,
@@ -275,6 +368,7 @@ proof fn tails_agree(
   spec later_end = end_before(later, later.size)
 
   require are_tokens_of(tokens, text), are_tokens_of(later, after)
+  require are_spaced_by(tokens, text, fields), are_spaced_by(later, after, fields)
   require is_before_token(tokens, index, text, byte),
     is_before_token(later, later_index, after, byte - shift)
   require text.bytes[byte..] == after.bytes[byte - shift..]
@@ -298,7 +392,8 @@ proof fn tails_agree(
     starts_next_token(later, later_index, after, token.span.start - shift)
     prove later_end == end - shift by { same_trimming(text, after, byte, end, later_end) }
     if byte < token.span.start { same_tail_hyphen(text, after, byte, token.span.start) }
-    tails_agree(text, tokens, index + 1, after, later, later_index + 1, token.span.end)
+    same_tail_spacing(fields, text, after, token.span.start, end)
+    tails_agree(fields, text, tokens, index + 1, after, later, later_index + 1, token.span.end)
   }
 }
 
@@ -321,6 +416,20 @@ proof fn same_tail_hyphen(text: Str, after: Str, byte: Int, at: Int) {
   claim is_hyphen_at(text, at) == is_hyphen_at(after, at - shift)
 }
 
+proof fn same_tail_spacing<V: Owned>(fields: Fields<V>, text: Str, after: Str, at: Int, end: Int) {
+  spec shift = text.size - after.size
+
+  require text.is_boundary(at), after.is_boundary(at - shift), at <= end <= text.size
+  require text.bytes[at..] == after.bytes[at - shift..]
+
+  claim is_spaced_at(fields, text, at, end) == is_spaced_at(fields, after, at - shift, end - shift)
+
+  prove text.bytes[at..end] == after.bytes[at - shift..end - shift]
+  if spaced_size(text.bytes[at..end]) is some(size) and text.is_boundary(at + size) {
+    prove text[at..at + size] == after[at - shift..at - shift + size]
+  }
+}
+
 proof fn same_trimming(text: Str, after: Str, byte: Int, end: Int, later_end: Int) {
   spec shift = text.size - after.size
 
@@ -336,24 +445,33 @@ proof fn same_trimming(text: Str, after: Str, byte: Int, end: Int, later_end: In
 }
 
 // Cutting whole tokens out of a text leaves the others as they were.
-pub proof fn cut_keeps_tokens(text: Str, tokens: [Token], cut: Span, after: Str, later: [Token]) {
+pub proof fn cut_keeps_tokens<V: Owned>(
+  fields: Fields<V>,
+  text: Str,
+  tokens: [Token],
+  cut: Span,
+  after: Str,
+  later: [Token],
+) {
   spec first = count_before(tokens, cut.start)
   spec end = count_before(tokens, cut.end)
 
   require are_tokens_of(tokens, text), are_tokens_of(later, after), are_in_order(tokens, text)
   require cut.fits(text), is_seam(tokens, cut.start), is_seam(tokens, cut.end), first < end
   require is_cut_from(after, text, cut), is_apart(after, cut.start), not is_hyphen_at(text, cut.end)
+  require are_spaced_by(tokens, text, fields), are_spaced_by(later, after, fields)
+  require takes_no_new_value(fields, tokens, after, cut.start)
 
   claim keeps_other_tokens(tokens, later, cut, text.size - after.size)
 
   shift = text.size - after.size
   prove is_token_of(tokens, first, text, end_before(tokens, tokens.size))
   prove after.is_boundary(cut.start) and after.is_boundary(cut.end - shift)
-  heads_agree(text, tokens, after, later, cut.start, first)
+  heads_agree(fields, text, tokens, after, later, cut.start, first)
   same_points(text, after, cut.start)
   prove end_before(later, first) == end_before(tokens, first) <= cut.start
   prove not is_hyphen_at(after, cut.end - shift)
-  tails_agree(text, tokens, end, after, later, first, cut.end)
+  tails_agree(fields, text, tokens, end, after, later, first, cut.end)
 }
 
 // A hyphen is a token of its own that applies to nothing, so a cut can take it too.
@@ -410,17 +528,4 @@ proof fn skips_stretch(text: [u8], repairs: [Repair], start: Int, end: Int) {
   claim kept_characters(text, repairs, end) == kept_characters(text, repairs, start)
 
   if start < end { skips_stretch(text, repairs, start, end - 1) }
-}
-
-proof fn starts_with_characters(whole: Str, part: Str) {
-  require whole.starts_with(part) or whole.starts_with("(" + part)
-  claim characters(part).is_prefix_of(characters(whole))
-    or ([0x28] + characters(part)).is_prefix_of(characters(whole))
-
-  start = if whole.starts_with(part) { 0 } else { 1 }
-  end = start + part.size
-  keeps_stretch(whole, [], start, part, part.size)
-  prove every later in end..whole.size + 1 {
-    kept_characters(whole, [], end).is_prefix_of(kept_characters(whole, [], later))
-  }
 }

@@ -39,3 +39,62 @@ proof fn shifts_ends(text: [u8], start: Int) {
     shifts_closing(text, start, start + utf8_width(text[start]), false)
   }
 }
+
+// So does whitespace.
+pub proof fn shifts_spaces(text: [u8], start: Int) {
+  require 0 <= start <= text.size
+  claim start + space_end(text[start..], 0) == space_end(text, start)
+}
+
+proof fn shifts_values(text: [u8], start: Int, at: Int, is_high_end: Bool) {
+  require 0 <= start <= at <= text.size
+  decreases text.size - at
+  claim start + values_end(text[start..], at - start, is_high_end)
+    == values_end(text, at, is_high_end)
+
+  bare = bare_end(text, at)
+  prove start + bare_end(text[start..], at - start) == bare
+  prove text[start..][at - start..bare - start] == text[at..bare]
+  if is_quote_at(text, bare) {
+    shifts_closing(text, start, bare + utf8_width(text[bare]), false)
+    shifts_values(text, start, quote_end(text, bare), true)
+    shifts_values(text, start, quote_end(text, bare), false)
+  }
+}
+
+proof fn shifts_value(text: [u8], start: Int) {
+  require 0 <= start <= text.size
+  claim start + value_end(text[start..], 0) == value_end(text, start)
+
+  bare = bare_end(text, start)
+  shifts_ends(text, start)
+  prove text[start..][0..bare - start] == text[start..bare]
+  if is_quote_at(text, bare) {
+    shifts_closing(text, start, bare + utf8_width(text[bare]), false)
+    shifts_values(text, start, quote_end(text, bare), false)
+  }
+}
+
+// A value after a space ends just where it would if it touched the colon.
+pub proof fn space_moves_no_end(text: [u8]) {
+  spec name_end = bare_end(text, 0)
+  spec start = space_end(text, name_end)
+  spec touching = text[..name_end] + text[start..]
+
+  require is_utf8(text), spaced_size(text) is not none, not text.starts_with(":")
+
+  claim spaced_size(text) == token_size(touching) + start - name_end
+
+  prove touching[name_end..] == text[start..]
+  shifts_value(text, start)
+  shifts_value(touching, name_end)
+  prove text[name_end - 1] == ':' and text.is_boundary(name_end)
+  prove every at in 0..name_end { point_at(touching, at) == point_at(text, at) }
+  prove every at in 0..name_end { not is_delimiter_at(touching, at) }
+  bare = bare_end(touching, name_end)
+  prove bare_end(touching, 0) == bare
+  prove touching[..bare].has(':') and not touching[..bare].starts_with(":")
+  prove ends_with_sign(touching[..bare])
+    == (bare == name_end or ends_with_sign(touching[name_end..bare]))
+  prove token_size(touching) == value_end(touching, name_end)
+}

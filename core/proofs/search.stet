@@ -48,8 +48,10 @@ spec fn Builder.has_listed<V: Owned + Copy>(
 }
 
 // Whether a byte has this many more colors, all as part of a term, and is dropped no more often.
+// Whitespace may have fewer.
 spec fn Builder.has_colored(self, earlier: Builder<V>, byte: Int, added: Int) -> Bool {
-  colors_at(@highlights, byte) == colors_at(earlier.highlights, byte) + added
+  more = colors_at(@highlights, byte) - colors_at(earlier.highlights, byte)
+  (more == added or (0 <= more < added and not is_visible_at(@text, byte)))
     and punctuation_at(@highlights, byte) == punctuation_at(earlier.highlights, byte)
     and drops_at(@repairs, byte) == drops_at(earlier.repairs, byte)
 }
