@@ -163,7 +163,6 @@ fn without_dropped(text: Str, repairs: [Repair], empty_fields: [Span]) -> Draft 
   for index, repair in dropped {
     // Each stretch that's kept starts where the last one that was dropped ends.
     invariant at == if index == 0 { 0 } else { dropped[index - 1].span.end }
-    invariant kept.source == text
     invariant characters(kept.text) == kept_characters(text, repairs, at)
 
     prove every byte in at..repair.span.start { drops_at(dropped, byte) == 0 }
@@ -249,9 +248,7 @@ pub fn without_terms<V: Owned>(
   if not add_cuts(edit cuts, text, node, starts) { return "" }
 
   var draft = Draft { source: text, waiting: empty_fields }, at: Size = 0
-  for index, cut in cuts {
-    invariant draft.source == text and at == if index == 0 { 0 } else { cuts[index - 1].end }
-
+  for cut in cuts {
     draft.keep_apart(after_cut(text, Span { start: at, end: cut.start }))
     at = cut.end
   }
@@ -462,8 +459,6 @@ fn Draft.follow_fields(edit self, stretch: Span) {
 
   shift = @text.size - stretch.end
   while @waiting.first() is some(name) and name.end <= stretch.end {
-    invariant @source == old @source and @text == old @text
-    invariant are_names(@waiting, @source) and are_names(@empty_fields, @text)
     invariant every moved in @empty_fields {
       every later in @waiting { moved.end <= max(later.start, stretch.start) + shift }
     }

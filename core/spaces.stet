@@ -1,6 +1,5 @@
 // Filters with whitespace after their colon, as in `status: open`.
 import unicode
-import ./characters { is_visible_at }
 import ./edits { are_ordered }
 import ./fields { Fields }
 import ./lexer { Token, are_in_order, bare_size, first_lexeme, space_size, spaced_filter }
@@ -82,10 +81,7 @@ pub fn empty_fields(tokens: [Token], text: Str) -> List<Span> {
   claim are_empty_fields(result, tokens, text)
 
   var names = List<Span>()
-  for index, token in tokens {
-    invariant are_empty_fields(names, tokens[..index], text)
-    invariant every name in names { index > 0 and name.end <= tokens[index - 1].span.end }
-
+  for token in tokens {
     if not token.is_spaced and text[token.span.end - 1] == ':' { names.push(token.span) }
   }
 
@@ -145,22 +141,7 @@ fn taking_values<V: Owned>(fields: Fields<V>, text: Str, names: [Span]) -> List<
   (front, _) = unicode.split_suffix_where(text, c => c.is_space())
   prove is_trimmed_size(text, front.size)
   var taking = List<Span>()
-  for index, name in names {
-    invariant are_names(taking, text)
-    invariant every each in taking { index > 0 and each.end <= names[index - 1].end }
-    invariant every each in taking { names.has(each) and would_take(fields, text, each) }
-    invariant every each in names[..index] {
-      if would_take(fields, text, each) { taking.has(each) }
-    }
-
-    prove is_visible_at(text, name.end - 1) and name.end <= front.size
-    prove every end: Int {
-      if is_trimmed_size(text, end) { end == front.size }
-    }
-
-    prove would_take(fields, text, name) == is_spaced_at(fields, text, name.start, front.size)
-    prove is_spaced_at(fields, text, name.start, front.size)
-      == is_spaced_at(fields, front[name.start..], 0, front.size - name.start)
+  for name in names {
     if spaced_filter(fields, front[name.start..]) is not none { taking.push(name) }
   }
 

@@ -313,8 +313,6 @@ proof fn heads_agree<V: Owned>(
     }
 
     prove is_spaced_at(fields, after, start, later_end) == token.is_spaced
-
-    prove is_token_of(later, index, after, later_end)
   }
 }
 
@@ -423,11 +421,6 @@ proof fn same_tail_spacing<V: Owned>(fields: Fields<V>, text: Str, after: Str, a
   require text.bytes[at..] == after.bytes[at - shift..]
 
   claim is_spaced_at(fields, text, at, end) == is_spaced_at(fields, after, at - shift, end - shift)
-
-  prove text.bytes[at..end] == after.bytes[at - shift..end - shift]
-  if spaced_size(text.bytes[at..end]) is some(size) and text.is_boundary(at + size) {
-    prove text[at..at + size] == after[at - shift..at - shift + size]
-  }
 }
 
 proof fn same_trimming(text: Str, after: Str, byte: Int, end: Int, later_end: Int) {

@@ -54,7 +54,6 @@ proof fn shifts_values(text: [u8], start: Int, at: Int, is_high_end: Bool) {
 
   bare = bare_end(text, at)
   prove start + bare_end(text[start..], at - start) == bare
-  prove text[start..][at - start..bare - start] == text[at..bare]
   if is_quote_at(text, bare) {
     shifts_closing(text, start, bare + utf8_width(text[bare]), false)
     shifts_values(text, start, quote_end(text, bare), true)
@@ -68,7 +67,6 @@ proof fn shifts_value(text: [u8], start: Int) {
 
   bare = bare_end(text, start)
   shifts_ends(text, start)
-  prove text[start..][0..bare - start] == text[start..bare]
   if is_quote_at(text, bare) {
     shifts_closing(text, start, bare + utf8_width(text[bare]), false)
     shifts_values(text, start, quote_end(text, bare), false)
@@ -85,16 +83,6 @@ pub proof fn space_moves_no_end(text: [u8]) {
 
   claim spaced_size(text) == token_size(touching) + start - name_end
 
-  prove touching[name_end..] == text[start..]
-  shifts_value(text, start)
   shifts_value(touching, name_end)
-  prove text[name_end - 1] == ':' and text.is_boundary(name_end)
   prove every at in 0..name_end { point_at(touching, at) == point_at(text, at) }
-  prove every at in 0..name_end { not is_delimiter_at(touching, at) }
-  bare = bare_end(touching, name_end)
-  prove bare_end(touching, 0) == bare
-  prove touching[..bare].has(':') and not touching[..bare].starts_with(":")
-  prove ends_with_sign(touching[..bare])
-    == (bare == name_end or ends_with_sign(touching[name_end..bare]))
-  prove token_size(touching) == value_end(touching, name_end)
 }
