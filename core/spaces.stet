@@ -43,6 +43,14 @@ fn has_declared_name<V: Owned>(fields: Fields<V>, typed: Str) -> Bool {
 // Reads a word or a phrase. A space after a filter's colon is left for the caller to report.
 pub fn read_token<V: Owned>(fields: Fields<V>, text: Str, token: Token) -> Reading<V> {
   require token.span.fits(text)
+  claim token.is_spaced or identical(result, read_term(fields, token.span.of(text), token.closer))
+
+  // A filter with a space after its colon means just what it means without the space.
+  claim if token.is_spaced {
+    spec touching = without_gap(token.span.of(text))
+    identical(result, read_term(fields, touching, first_lexeme(touching, false).closer))
+  }
+
   claim if result.term is :filter(name, _) {
     token.span.of(text).has(':') and fields.declares(name)
   }
