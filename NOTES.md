@@ -4,7 +4,7 @@
 1. Is an added AND the right way to keep an empty field from taking a value after an edit? Removing `status:open` from `label: status:open bug` would leave `label: bug`, which is now a filter. Rules 4, 5 and 10 forbid that, and the ticket on spaces doesn't mention it, so the result is `label: AND bug`.
 
 ## Rules that must always hold
-1. Whatever I type, I get a query. The parser never fails, crashes or hangs.
+1. Whatever I type, I get a query, at any limit that the package accepts and wherever it runs. The parser never fails, crashes or hangs.
 2. Nothing that I typed is dropped or completed without a repair that says where. If my search is well formed, it means what it says, and has no repairs.
 3. A name that the application didn't declare never becomes a filter. It's searched as I typed it.
 4. Removing a term leaves all my other terms spelled as they were, in the same order, and with the same meaning.

@@ -101,8 +101,9 @@ pub data Outline {
   empty_fields: List<Span>,
 }
 
-// This keeps the recursion, here and in whatever walks the query, well within a native stack.
-const nesting_ceiling = 1000
+// The recursion, here and in whatever walks the query, has to leave most of the stack to the
+// caller. Wasm's is the smallest, and holds about 650 groups.
+const nesting_ceiling = 200
 
 // How many groups may be inside one another.
 pub type Nesting = Int where 0 <= it <= nesting_ceiling

@@ -9,7 +9,7 @@ from itertools import product
 # This does all that an application does with a search.
 setup = """
 fn use_search(text: Str) -> Int {
-  var parser = Parser<Int>.new(max_nesting: 1000)
+  var parser = Parser<Int>.new(max_nesting: 200)
   parser.declare_ordered("size", read_size, is_less)
   search = parser.parse(text)
   shorter = search.without_term(0) else ""
@@ -17,7 +17,7 @@ fn use_search(text: Str) -> Int {
   Int(search.query.matches(_ => true)) + shorter.size + narrower.size
 }
 fn use_sidebar(text: Str) -> Int {
-  var parser = Parser<Int>.new(max_nesting: 1000)
+  var parser = Parser<Int>.new(max_nesting: 200)
   parser.declare("n", read_size)
   wider = parser.tick(text, "n", "3") catch :too_deep { "" }
   narrower = parser.untick(text, "n", "1")
@@ -29,8 +29,10 @@ fn is_less(a: Int, b: Int) -> Bool { a < b }
 """
 
 
-def nested(opener, body, closer, depth):
-    return f'"{opener}".repeat({depth}) + "{body}".repeat(10000) + "{closer}".repeat({depth})'
+# Returns a paste inside one opener, and inside as many as leave room for a new filter's brackets.
+def nested(opener, body, closer):
+    for depth in (1, 199 // opener.count("(")):
+        yield f'"{opener}".repeat({depth}) + "{body}".repeat(10000) + "{closer}".repeat({depth})'
 
 
 # Each has two calls, as Stet code, and how many times the first one's work the second may take.
@@ -44,7 +46,7 @@ for before, (opener, closer), after, body in product(
     ["a ", "a OR "],
 ):
     shape = (before + opener, body, "" if after is None else closer + after)
-    comparisons.append((*(f"use_search({nested(*shape, depth)})" for depth in (1, 200)), 1.5))
+    comparisons.append((*(f"use_search({text})" for text in nested(*shape)), 1.5))
 
 # Four times the text takes about four times the work, whatever is repeated.
 fragments = ["a", " ", "(", ")", r'\"', r"\\", "-", " OR ", "NOT ", "size:", "size: ", "2..1", r"\u{301}"]
@@ -62,7 +64,7 @@ for first, second in product(values + filters, repeat=2):
 
 for opener, body in product(["(", "(a ", "(n:1 ", "-(-("], ["n:1 ", "n:1 a ", "n:1,2 "]):
     shape = (opener, body, ")" * opener.count("("))
-    comparisons.append((*(f"use_sidebar({nested(*shape, depth)})" for depth in (1, 200)), 1.5))
+    comparisons.append((*(f"use_sidebar({text})" for text in nested(*shape)), 1.5))
 
 calls = list(dict.fromkeys(call for first, second, _ in comparisons for call in (first, second)))
 report = subprocess.run(

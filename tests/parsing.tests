@@ -43,8 +43,8 @@ test "32 groups may be inside one another, and one more is searched as text" {
 }
 
 test "the deepest query that a parser can allow fits on the stack" {
-  search = tracker(max_nesting: 1000).parse("a OR b -(".repeat(5000))
-  expect search.terms.size == 2003
+  search = tracker(max_nesting: 200).parse("a OR b -(".repeat(5000))
+  expect search.terms.size == 403
   expect search.query.matches(term => term != :word("a")) == false
 }
 
