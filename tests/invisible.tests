@@ -1,0 +1,49 @@
+// Characters that pasted text brings along unseen, and that count as whitespace.
+import ./tracker { parse, parsed, read_text, tracker }
+
+fn colors(text: Str) -> Text {
+  parse(text).highlights
+    .map(each => "{each.style.name} {each.span.start}-{each.span.end}")
+    .join(", ")
+}
+
+test "one beside a term is no part of it, and has no repair or color" {
+  expect parsed(each("\u{feff}status:open", "status:open\u{200b}")) == "status=open"
+  expect parse("\u{feff}status:open").terms.map(each => (each.span.start, each.span.end))
+    == [(3, 14)]
+  expect parse("status:open\u{200b}").terms.map(each => (each.span.start, each.span.end))
+    == [(0, 11)]
+  expect colors("\u{feff}status:open") == "field 3-10, value 10-14"
+  expect colors("status:open\u{200b}") == "field 0-7, value 7-11"
+
+  expect parsed("\u{200f}-draft") == "!draft"
+  expect colors("\u{200f}-draft") == "operator 3-4, word 4-9"
+}
+
+test "direction marks stay around a filter that's edited" {
+  text = "\u{202a}label:bug\u{202c} crash"
+  expect parsed(text) == "all(label=<bug> crash)"
+  expect tracker().tick(text, "label", "ui") == "\u{202a}label:bug,ui\u{202c} crash"
+}
+
+test "one is kept inside quotes, unless there's nothing else there" {
+  expect parsed("\"a\u{200b}b\"") == "'a\u{200b}b'"
+  expect parsed("\"\u{200b}\"") == "everything, empty_phrase<\"\u{200b}\">"
+}
+
+test "a value that has one is quoted, and a field's name can't have one" {
+  var parser = tracker()
+  expect parser.with_filter("crash", "label", :equals("a\u{200b}b")) == "crash label:\"a\u{200b}b\""
+  expect parser.declare("a\u{200b}b", read_text) fails :untypable_name("a\u{200b}b")
+}
+
+test "one inside a word, or after a colon or a dash, acts as a space there" {
+  expect parsed("a\u{200b}b") == "all(a b)"
+  expect parsed("status:\u{200e}open") == "status=open, space_before_value<status:\u{200e}open>"
+  expect parsed(each("-\u{200f}draft", "- draft")) == "draft, dangling_operator<->"
+}
+
+test "a joiner is part of a word" {
+  word = each("a\u{200c}b", "a\u{200d}b")
+  expect parse(word).query == :term(:word(word))
+}
