@@ -13,11 +13,13 @@ pub spec fn last_char_start(text: [u8], end: Int) -> Int {
   if text.is_boundary(end - 3) { end - 3 } else { end - 4 }
 }
 
-// Whether the character at this byte is in Unicode's list of whitespace.
+// Whether the character at this byte is in Unicode's list of whitespace, or is a zero-width space,
+// a byte order mark or a direction mark.
 pub spec fn is_space_at(text: [u8], at: Int) -> Bool {
   point = point_at(text, at)
   point is 9..=13 | 0x20 | 0x85 | 0xa0 | 0x1680 | 0x2000..=0x200a
     or point is 0x2028 | 0x2029 | 0x202f | 0x205f | 0x3000
+    or point is 0x200b | 0xfeff | 0x61c | 0x200e | 0x200f | 0x202a..=0x202e | 0x2066..=0x2069
 }
 
 // Whether a character starts at this byte, and isn't whitespace.

@@ -1,3 +1,4 @@
+import /tests/whitespace { is_blank }
 import ./fields { Field }
 
 fn read_size(typed: Str) -> Int? { typed.to_int() }
@@ -89,9 +90,9 @@ test "the tokens hold everything but the whitespace between them" (text: Text) {
   var at = 0
   for token in tokenize(declared(), text) {
     expect at <= token.span.start < token.span.end
-    expect text[at..token.span.start].chars.all(c => c.is_space())
+    expect is_blank(text[at..token.span.start])
     at = token.span.end
   }
 
-  expect text[at..].chars.all(c => c.is_space())
+  expect is_blank(text[at..])
 }

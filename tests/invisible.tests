@@ -1,5 +1,8 @@
 // Characters that pasted text brings along unseen, and that count as whitespace.
-import ./tracker { parse, parsed, read_text, tracker }
+import random
+import searchbox { Parser }
+import ./tracker { Value, drawn, parse, parsed, read_text, tracker }
+import ./whitespace { invisibles, is_blank }
 
 fn colors(text: Str) -> Text {
   parse(text).highlights
@@ -46,4 +49,45 @@ test "one inside a word, or after a colon or a dash, acts as a space there" {
 test "a joiner is part of a word" {
   word = each("a\u{200c}b", "a\u{200d}b")
   expect parse(word).query == :term(:word(word))
+}
+
+test "no other character separates two words" {
+  parser = Parser<Int>.new()
+  for point in 0..0x20000 {
+    c = Char.of(u32(point)) else continue
+    if c is '"' | '“' | '”' | '„' | '(' | ')' { continue }
+    expect parser.parse("a{c}b").terms.size == if is_blank("{c}") { 2 } else { 1 }
+  }
+}
+
+// Returns all that the package says of a search, and what each kind of edit makes of it.
+fn answers(parser: Parser<Value>, text: Str, space: Str) -> List<Text> {
+  search = parser.parse(text)
+  value = "a{space}b"
+  found: List<Text> = [
+    drawn(search.query),
+    "{search.terms.map(placed => placed.span)} {search.repairs} {search.highlights}",
+    parser.with_filter(text, "title", :between(space, value)),
+    "{parser.is_ticked(text, "label", value)}",
+    parser.tick(text, "label", value),
+    parser.untick(text, "label", "a"),
+  ]
+
+  found + List.filled_by(search.terms.size, index => search.without_term(index) else "none")
+}
+
+test "each acts on a search and its edits just as other whitespace does" (seed: u64) {
+  parser = tracker()
+  fragments =
+    `_|_|_|_| |(|)|"|"|"a_b"|\|-|,|..|OR|AND|NOT|a|1|label:|label:a|size:|color:`.split('|').list()
+  var rng = random.new(seed)
+  for c in invisibles.chars {
+    // A space of the same size keeps the spans the same.
+    (unseen, space) = ("{c}", if c.utf8_size() == 2 { "\u{a0}" } else { "\u{2003}" })
+    for _ in 0..10 {
+      text = List.filled_by(rng.below(16), _ => copy fragments[rng.below(fragments.size)]).join("")
+      expect answers(parser, text.replace("_", unseen), unseen)
+        == answers(parser, text.replace("_", space), space).map(each => each.replace(space, unseen))
+    }
+  }
 }

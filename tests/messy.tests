@@ -3,6 +3,7 @@ import random
 import searchbox { Highlight, Nesting, Parser, Search, Style }
 import ./tracker { Value, tracker }
 import ./trees { Tree, flattened, leaves, pruned }
+import ./whitespace { is_blank }
 
 // Bars separate these. The ones that are repeated come up more often.
 const fragments: Text = ` | | |(|(|)|)|"|”|""|"p q"|\|-|-|:|..|>|OR| OR | OR | AND | NOT |a|é|1|`
@@ -26,11 +27,11 @@ fn expect_colored(search: Search<Value>) {
   var at = 0
   for highlight in search.highlights {
     expect at <= highlight.span.start < highlight.span.end
-    expect search.text[at..highlight.span.start].chars.all(c => c.is_space())
+    expect is_blank(search.text[at..highlight.span.start])
     at = highlight.span.end
   }
 
-  expect search.text[at..].chars.all(c => c.is_space())
+  expect is_blank(search.text[at..])
 }
 
 // Each color has to agree with the terms and the repairs.
@@ -52,7 +53,7 @@ fn expect_styled(search: Search<Value>) {
     }
 
     expect [style] == expected
-    if style == :value { expect not spelling.char_list()[0].is_space() }
+    if style == :value { expect not is_blank("{spelling.char_list()[0]}") }
     if style == :field { expect spelling.find(':') == spelling.size - 1 }
   }
 }

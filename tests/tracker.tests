@@ -37,7 +37,7 @@ pub fn parsed(text: Str) -> Text {
   drawn(search.query) + repairs.join("")
 }
 
-fn drawn(query: Query<Value>) -> Text {
+pub fn drawn(query: Query<Value>) -> Text {
   match query {
     :everything => "everything"
     :term(term) => drawn_term(term)
