@@ -16,9 +16,9 @@
 10. Ticking or unticking a value leaves all my other terms and values in the same order, and with the same meaning.
 11. A filter with a space after its colon means just what it means without the space, and the space is always reported.
 12. A name that the application didn't declare never takes the word after it.
+13. The invisible characters that README.md lists act on my search, and on every edit of it, just as other whitespace does.
 
 ## Other rules
-- Any Unicode whitespace separates terms.
 - A quote mark ends a word and opens a phrase, unless it starts a filter's value, or one of a list's. Any of `"`, `“`, `”` and `„` closes any other.
 - A quote that's left open runs to the end of the text, without trailing whitespace. A phrase of only whitespace counts as empty.
 - Inside quotes, a backslash before anything but a quote mark or a backslash is literal. Outside them, it always is.

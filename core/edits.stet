@@ -21,6 +21,7 @@ import ./spaces { are_empty_fields, are_names, gains_only_ands, parted, would_ta
 import ./span { Span }
 import ./syntax { Nesting, Node, Outline, outline }
 import ./terms { is_filter_for, read_term, spell_filter }
+import ./whitespace { is_whitespace }
 
 // Why a filter couldn't be added, or a checkbox was refused. All but the last name the field.
 pub type FilterError =
@@ -190,7 +191,7 @@ fn trimmed(text: Str, stretch: Span) -> Span {
   claim characters(result.of(text)) == characters(stretch.of(text))
 
   typed = stretch.of(text)
-  (front, _) = unicode.split_suffix_where(typed, c => c.is_space())
+  (front, _) = unicode.split_suffix_where(typed, is_whitespace)
   start = space_size(front)
   proof skips_stretch(typed, [], 0, start)
   proof keeps_stretch(typed, [], start, front[start..], front.size - start)
@@ -482,10 +483,10 @@ fn add_apart(edit text: Text, more: Str) {
 
   var before: Str = text, after = more
   needs_space = before.next_back() is some(last)
-    and not last.is_space()
+    and not is_whitespace(last)
     and last != '('
     and after.next_char() is some(first)
-    and not first.is_space()
+    and not is_whitespace(first)
     and first != ')'
 
   if needs_space { text.push(' ') }

@@ -15,6 +15,7 @@ import ./lexicon {
 import ./quotes { Quoted, is_quote, read_quoted }
 import ./spaces { is_spaced_filter }
 import ./span { Span }
+import ./whitespace { is_whitespace }
 
 pub type Kind =
   | word  // This may have a field's name and a quoted value in it.
@@ -83,7 +84,7 @@ pub fn tokenize<V: Owned>(fields: Fields<V>, typed: Str) -> List<Token> {
   }
 
   // Trimming first keeps trailing whitespace out of a quote that's never closed.
-  (text, _) = unicode.split_suffix_where(typed, c => c.is_space())
+  (text, _) = unicode.split_suffix_where(typed, is_whitespace)
   prove is_trimmed_size(typed, text.size)
   proof spaces_change_no_quote(typed, text.size, :outside)
   var tokens = List<Token>(), at: Size = 0, follows_dash = false
@@ -109,7 +110,7 @@ pub fn tokenize<V: Owned>(fields: Fields<V>, typed: Str) -> List<Token> {
     decreases text.size - at
 
     rest = text[at..]
-    if first_char(rest) is some(c) and c.is_space() {
+    if first_char(rest) is some(c) and is_whitespace(c) {
       at += c.utf8_size()
       continue
     }
@@ -146,7 +147,7 @@ pub spec fn are_hyphens_lone(tokens: [Token], text: Str) -> Bool {
 }
 
 // Whether a character ends a word that isn't quoted.
-fn is_delimiter(c: Char) -> Bool { c.is_space() or is_quote(c) or c is '(' | ')' }
+fn is_delimiter(c: Char) -> Bool { is_whitespace(c) or is_quote(c) or c is '(' | ')' }
 
 pub fn has_delimiter(text: Str) -> Bool {
   claim result == not is_bare(text)
@@ -177,7 +178,7 @@ spec fn Lexeme.tracks_quotes(self, text: Str) -> Bool {
 
 pub fn first_lexeme(text: Str, follows_dash: Bool) -> Lexeme {
   claim result.size <= text.size and text.is_boundary(result.size)
-  claim if first_char(text) is some(c) and not c.is_space() { result.size > 0 }
+  claim if first_char(text) is some(c) and not is_whitespace(c) { result.size > 0 }
   claim result.kind.allows(text.bytes[..result.size])
   claim result.tracks_quotes(text)
   claim result.size == token_size(text) and result.kind == token_kind(text, follows_dash)
@@ -185,7 +186,7 @@ pub fn first_lexeme(text: Str, follows_dash: Bool) -> Lexeme {
   if text.starts_with("(") { return Lexeme { kind: :open_bracket, size: 1 } }
   if text.starts_with(")") { return Lexeme { kind: :close_bracket, size: 1 } }
   if read_quoted(text) is some(Quoted { content, size, closer }) {
-    is_empty = content.chars.all(c => c.is_space())
+    is_empty = content.chars.all(is_whitespace)
     return Lexeme { kind: if is_empty { :empty_phrase } else { :phrase }, size, closer }
   }
 
@@ -251,7 +252,7 @@ fn kind_of_dash(text: Str) -> Kind? {
   // Two dashes begin a word, so that people can look for `--verbose`.
   if not text.starts_with("-") or text.starts_with("--") { return none }
 
-  has_operand = first_char(text[1..]) is some(c) and not c.is_space() and c != ')'
+  has_operand = first_char(text[1..]) is some(c) and not is_whitespace(c) and c != ')'
   if has_operand { :not_operator } else { :lone_dash }
 }
 
@@ -335,7 +336,7 @@ pub fn space_size(text: Str) -> Size {
   claim ends_in_quote(text, :outside) == ends_in_quote(text.bytes[result..], :outside)
 
   var size: Size = 0
-  while first_char(text[size..]) is some(c) and c.is_space() {
+  while first_char(text[size..]) is some(c) and is_whitespace(c) {
     decreases text.size - size
 
     size += c.utf8_size()

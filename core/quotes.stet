@@ -4,6 +4,7 @@ part proofs/quotes
 
 import ./characters { ends_in_quote, is_hollow, is_visible_at, is_quote_at, point_at }
 import ./lexicon { closing_end, quote_end, unescaped }
+import ./whitespace { is_whitespace }
 
 pub fn is_quote(c: Char) -> Bool { c is '"' | '“' | '”' | '„' }
 
@@ -41,7 +42,7 @@ pub fn read_quoted(text: Str) -> Quoted? {
 
   // What was quoted can't pass for whitespace.
   claim if result is some(quoted) {
-    quoted.content.chars.all(c => c.is_space()) == is_hollow(text.bytes[..quoted.size])
+    quoted.content.chars.all(is_whitespace) == is_hollow(text.bytes[..quoted.size])
   }
 
   var rest = text
@@ -55,7 +56,7 @@ pub fn read_quoted(text: Str) -> Quoted? {
     invariant content + unescaped(rest, is_escaped)
       == unescaped(text.bytes[utf8_width(text[0])..], false)
     invariant closing_end(text, text.size - rest.size, is_escaped) == quote_end(text, 0)
-    invariant (not is_escaped and content.chars.all(each => each.is_space()))
+    invariant (not is_escaped and content.chars.all(is_whitespace))
       == every at in 0..text.size - rest.size {
         if is_visible_at(text, at) { is_quote_at(text, at) }
       }

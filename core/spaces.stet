@@ -6,6 +6,7 @@ import ./lexer { Token, are_in_order, bare_size, first_lexeme, space_size, space
 import ./lexicon { is_spaced_at, is_trimmed_size, space_end }
 import ./span { Span }
 import ./terms { Reading, read_term }
+import ./whitespace { is_whitespace }
 
 // Whether this is a declared name and its colon, then whitespace, and then a value that would make
 // a filter if it touched the colon.
@@ -146,7 +147,7 @@ fn taking_values<V: Owned>(fields: Fields<V>, text: Str, names: [Span]) -> List<
     if would_take(fields, text, name) { result.has(name) }
   }
 
-  (front, _) = unicode.split_suffix_where(text, c => c.is_space())
+  (front, _) = unicode.split_suffix_where(text, is_whitespace)
   prove is_trimmed_size(text, front.size)
   var taking = List<Span>()
   for name in names {

@@ -1,8 +1,8 @@
 // Characters that pasted text brings along unseen, and that count as whitespace.
 import random
 import searchbox { Parser }
+import ./blanks { invisibles, is_blank }
 import ./tracker { Value, drawn, parse, parsed, read_text, tracker }
-import ./whitespace { invisibles, is_blank }
 
 fn colors(text: Str) -> Text {
   parse(text).highlights

@@ -1,9 +1,9 @@
 // Tries the rules in NOTES.md on text that's run together from awkward fragments.
 import random
 import searchbox { Highlight, Nesting, Parser, Search, Style }
+import ./blanks { is_blank }
 import ./tracker { Value, tracker }
 import ./trees { Tree, flattened, leaves, pruned }
-import ./whitespace { is_blank }
 
 // Bars separate these. The ones that are repeated come up more often.
 const fragments: Text = ` | | |(|(|)|)|"|”|""|"p q"|\|-|-|:|..|>|OR| OR | OR | AND | NOT |a|é|1|`
