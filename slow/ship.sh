@@ -6,6 +6,9 @@
 set -eu
 scratch=$(mktemp -d)
 trap 'rm -rf "$scratch"' EXIT
+
+# A proof that this machine has kept could stand in for one that a user's would never find.
+export STET_CACHE="$scratch/cache"
 git clone --quiet . "$scratch/searchbox"
 cd "$scratch"
 
@@ -41,6 +44,46 @@ fn main() {
 }
 END
 
+# This makes every call with two other types of value, and relies on one of the package's claims.
+cat >shop.stet <<'END'
+must only panic explicitly
+
+import acme/searchbox { Parser }
+
+type Value = label(Text) | tags(List<Text>) | price(F64)
+
+fn read_label(typed: Str) -> Value? { :label(typed) }
+fn read_tags(typed: Str) -> Value? { :tags([typed]) }
+fn read_price(typed: Str) -> Value? { :price(try typed.to_float()) }
+fn read_text(typed: Str) -> Text? { typed }
+fn is_less(a: Value, b: Value) -> Bool { a is :price(x) and b is :price(y) and x < y }
+
+fn edited<V: Owned + Copy + Equal>(parser: Parser<V>, text: Str) -> Text {
+  shorter = parser.parse(text).without_term(1) else ""
+  narrower = parser.with_filter(shorter, "label", :equals("a"))
+  if parser.is_ticked(narrower, "label", "b") { return narrower }
+  parser.untick(parser.tick(narrower, "label", "b"), "label", "a")
+}
+
+fn echoed(parser: Parser<Text>, text: Str) -> Text {
+  claim result == text
+
+  parser.parse(text).text
+}
+
+fn main() {
+  var shop = Parser<Value>.new()
+  shop.declare("label", read_label)
+  shop.declare("tag", read_tags)
+  shop.declare_ordered("price", read_price, is_less)
+  Console.print(edited(shop, "tag: price:1..2 red"))
+
+  var plain = Parser<Text>.new()
+  plain.declare("label", read_text)
+  Console.print(edited(plain, echoed(plain, "red green")))
+}
+END
+
 # Starts a project around one of those programs, and goes into it.
 start() {
   cd "$scratch"
@@ -66,6 +109,13 @@ start sidebar
 stet add "$scratch/searchbox" acme/searchbox
 expect_release 'crash status:open' 'crash status:open size:<=5' true \
   'crash status:open,closed' 'crash status:closed'
+
+start shop
+stet add "$scratch/searchbox" acme/searchbox
+expect_release 'tag: AND red label:b' 'red label:b'
+
+# A release only proves the claims that it needs, and this proves them all.
+stet prove deps
 
 mkdir "$scratch/published"
 cd "$scratch/searchbox"
