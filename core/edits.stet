@@ -186,8 +186,8 @@ proof fn both_are_counted(repairs: [Repair], later: Int, byte: Int) {
 
 // Returns a stretch of the text without any whitespace at its ends.
 fn trimmed(text: Str, stretch: Span) -> Span {
-  proved require stretch.fits(text)
-  claim result.fits(text) and stretch.holds(result)
+  proved require stretch.lies_in(text)
+  claim result.lies_in(text) and stretch.holds(result)
   claim characters(result.of(text)) == characters(stretch.of(text))
 
   typed = stretch.of(text)
@@ -220,7 +220,7 @@ pub fn cut_for(children: [Node], index: Size) -> Span {
 // Extends a cut over a hyphen at its end, which would exclude once its quote or bracket was gone.
 pub fn through_hyphen(text: Str, cut: Span) -> Span {
   require cut.fits(text)
-  claim result.fits(text) and not is_hyphen_at(text, result.end)
+  claim result.lies_in(text) and not is_hyphen_at(text, result.end)
 
   if is_hyphen(text, cut.end) { Span { start: cut.start, end: cut.end + 1 } } else { cut }
 }
@@ -303,7 +303,7 @@ fn add_cuts(edit cuts: List<Span>, text: Str, node: Node, starts: Set<Size>) -> 
 
 // Returns a stretch that follows a cut, without any hyphen at its start, which would now exclude.
 fn after_cut(text: Str, kept: Span) -> Span {
-  proved require kept.fits(text)
+  proved require kept.lies_in(text)
 
   if kept.start < kept.end and is_hyphen(text, kept.start) {
     Span { start: kept.start + 1, end: kept.end }
@@ -367,7 +367,7 @@ pub spec fn is_only_respelled<V: Owned>(
 // may follow the filter, in place of any hyphen.
 pub spec fn is_respelled(after: [u8], text: Str, respelling: Respelling) -> Bool {
   Respelling { span, filter } = respelling
-  if not span.fits(text) { return false }
+  if not span.lies_in(text) { return false }
 
   front = text.bytes[..span.start] + filter
   end = if is_hyphen_at(text, span.end) { span.end + 1 } else { span.end }
@@ -376,9 +376,10 @@ pub spec fn is_respelled(after: [u8], text: Str, respelling: Respelling) -> Bool
 
 // Whether these are separate stretches of the text, in order, and none goes past a byte.
 pub spec fn are_ordered(spans: [Span], text: Str, end: Int) -> Bool {
-  (every span in spans { span.fits(text) and span.end <= end }) and every later in 0..spans.size {
-    every earlier in 0..later { spans[earlier].end <= spans[later].start }
-  }
+  (every span in spans { span.lies_in(text) and span.end <= end })
+    and every later in 0..spans.size {
+      every earlier in 0..later { spans[earlier].end <= spans[later].start }
+    }
 }
 
 // The same, where none starts with a hyphen.
@@ -388,7 +389,7 @@ pub spec fn are_terms(spans: [Span], text: Str, end: Int) -> Bool {
 
 // Whether one stretch of the text is gone, with at most a space in its place.
 pub spec fn is_cut_from(after: Str, text: Str, cut: Span) -> Bool {
-  cut.fits(text)
+  cut.lies_in(text)
     and (after == text[..cut.start] + text[cut.end..]
       or after == text[..cut.start] + " " + text[cut.end..])
 }
@@ -436,7 +437,7 @@ type Draft {
 fn Draft.add(edit self, more: Str) { @text.add(more) }
 
 fn Draft.keep(edit self, stretch: Span) {
-  proved require stretch.fits(@source)
+  proved require stretch.lies_in(@source)
   claim @source == old @source and @text == old @text + stretch.of(@source)
 
   @text.add(stretch.of(@source))
@@ -444,7 +445,7 @@ fn Draft.keep(edit self, stretch: Span) {
 }
 
 fn Draft.keep_apart(edit self, stretch: Span) {
-  proved require stretch.fits(@source)
+  proved require stretch.lies_in(@source)
   claim @source == old @source
   claim characters(@text) == characters(old @text) + characters(stretch.of(@source))
 
@@ -454,7 +455,7 @@ fn Draft.keep_apart(edit self, stretch: Span) {
 
 // Notes the empty fields in a stretch of the source that has just been added to the text.
 fn Draft.follow_fields(edit self, stretch: Span) {
-  proved require stretch.fits(@source) and @text.ends_with(stretch.of(@source))
+  proved require stretch.lies_in(@source) and @text.ends_with(stretch.of(@source))
   proved require every name in @empty_fields { name.end <= @text.size - stretch.of(@source).size }
   claim @source == old @source and @text == old @text
 

@@ -134,7 +134,9 @@ pub fn tokenize<V: Owned>(fields: Fields<V>, typed: Str) -> List<Token> {
 
 // Whether the tokens are separate stretches of the text, from first to last.
 pub spec fn are_in_order(tokens: [Token], text: Str) -> Bool {
-  (every token in tokens { token.span.fits(text) and token.span.start < token.span.end })
+  (every token in tokens {
+    token.span.lies_in(text) and token.span.start < token.span.end
+  })
     and every later in 0..tokens.size {
       every earlier in 0..later { tokens[earlier].span.end <= tokens[later].span.start }
     }

@@ -18,7 +18,7 @@ pub spec fn are_tokens_of(tokens: [Token], text: Str) -> Bool {
 
 pub spec fn is_token_of(tokens: [Token], index: Int, text: Str, end: Int) -> Bool {
   token = tokens.get(index) else return false
-  token.span.fits(text)
+  token.span.lies_in(text)
     and end_before(tokens, index) <= token.span.start < token.span.end <= end <= text.size
     and (every at in end_before(tokens, index)..token.span.start { not is_visible_at(text, at) })
     and is_visible_at(text, token.span.start)

@@ -4,7 +4,7 @@ import ./span { Span }
 pub data Repair { kind: RepairKind, span: Span }
 
 // Whether the repair points at some of the text.
-pub spec fn Repair.fits(self, text: Str) -> Bool { @span.fits(text) and @span.start < @span.end }
+pub spec fn Repair.fits(self, text: Str) -> Bool { @span.lies_in(text) and @span.start < @span.end }
 
 pub spec fn Repair.is_about_value(self) -> Bool {
   @kind is :missing_value | :unreadable_value | :reversed_range | :stray_comma | :space_before_value

@@ -28,8 +28,8 @@ pub type Search<V: Owned> {
   empty_fields: List<Span>,
 }
   claim are_removable(@terms, @text)
-  claim every repair in @repairs { repair.span.fits(@text) }
-  claim every highlight in @highlights { highlight.span.fits(@text) }
+  claim every repair in @repairs { repair.span.lies_in(@text) }
+  claim every highlight in @highlights { highlight.span.lies_in(@text) }
   claim are_detachable(@terms, @fields.value, @text)
   claim are_empty_fields_of(@empty_fields, @fields.value, @text)
   claim @repairs.sorted((a, b) => a.span.start < b.span.start)
@@ -51,8 +51,8 @@ pub type PlacedTerm<V: Owned> {
 // No term starts with a hyphen, so a cut that takes one still leaves the others whole.
 spec fn are_removable<V: Owned>(terms: [PlacedTerm<V>], text: Str) -> Bool {
   (every placed in terms {
-    placed.span.fits(text)
-      and placed.cut.fits(text)
+    placed.span.lies_in(text)
+      and placed.cut.lies_in(text)
       and placed.cut.holds(placed.span)
       and not is_hyphen_at(text, placed.span.start)
   })
@@ -275,7 +275,7 @@ spec fn is_read_as<V: Owned + Copy>(
   text: Str,
   token: Token,
 ) -> Bool {
-  if not (token.span.fits(text) and read_token(fields, text, token) returns _) { return false }
+  if not (token.span.lies_in(text) and read_token(fields, text, token) returns _) { return false }
 
   reading = read_token(fields, text, token)
   identical(term, reading.term)
@@ -311,8 +311,8 @@ type Builder<V: Owned> {
   highlights: List<Highlight>,
 }
   claim are_removable(@terms, @text) and are_detachable(@terms, @fields, @text)
-  claim every repair in @repairs { repair.span.fits(@text) }
-  claim every highlight in @highlights { highlight.span.fits(@text) }
+  claim every repair in @repairs { repair.span.lies_in(@text) }
+  claim every highlight in @highlights { highlight.span.lies_in(@text) }
 
 fn Builder.finish(
   take self,
@@ -361,7 +361,7 @@ fn Builder.visit<V: Owned + Copy>(
   cut: Span,
   is_in_exclusion: Bool,
 ) -> Query<V> {
-  proved require node.is_sound(@text) and cut.fits(@text) and cut.holds(node.span)
+  proved require node.is_sound(@text) and cut.lies_in(@text) and cut.holds(node.span)
   proved require every placed in @terms { placed.is_before(node.span, cut) }
   proved require node.is_separable(tokenize(@fields, @text))
     and is_detachable(tokenize(@fields, @text), cut)
@@ -438,7 +438,7 @@ fn Builder.add_parts<V: Owned + Copy>(
 }
 
 fn Builder.read_leaf<V: Owned + Copy>(edit self, token: Token) -> Term<V> {
-  proved require token.span.fits(@text)
+  proved require token.span.lies_in(@text)
   claim is_read_as(result, @repairs, @fields, @text, token) and @keeps_repairs(old @repairs)
   claim every byte in 0..@text.size { @has_colored(old self, byte, Int(token.span.has(byte))) }
 
@@ -459,7 +459,7 @@ fn Builder.read_leaf<V: Owned + Copy>(edit self, token: Token) -> Term<V> {
 }
 
 fn Builder.color_filter(edit self, span: Span) {
-  proved require span.fits(@text) and span.of(@text).has(':')
+  proved require span.lies_in(@text) and span.of(@text).has(':')
   claim every byte in 0..@text.size { @has_colored(old self, byte, Int(span.has(byte))) }
 
   colon = span.of(@text).find(':') else panic("a filter has a colon after its name")
@@ -471,7 +471,7 @@ fn Builder.color_filter(edit self, span: Span) {
 }
 
 fn Builder.color(edit self, style: Style, span: Span) {
-  proved require span.fits(@text)
+  proved require span.lies_in(@text)
 
   @highlights.push(Highlight { style, span })
 }
@@ -483,7 +483,7 @@ fn Builder.place<V: Owned + Copy>(
   cut: Span,
   is_excluded: Bool,
 ) -> Query<V> {
-  proved require span.fits(@text) and cut.fits(@text) and cut.holds(span)
+  proved require span.lies_in(@text) and cut.lies_in(@text) and cut.holds(span)
   proved require not is_hyphen_at(@text, span.start)
   proved require every placed in @terms { placed.is_before(span, cut) }
   proved require is_detachable(tokenize(@fields, @text), cut)

@@ -10,6 +10,13 @@ pub fn Span.of(self, text: Str) -> Str {
 
 // Whether the span is within the text, and splits none of its characters.
 pub fn Span.fits(self, text: Str) -> Bool {
+  claim result == @lies_in(text)
+
+  @start <= @end <= text.size and text.is_boundary(@start) and text.is_boundary(@end)
+}
+
+// The same, for proofs. Their texts may be longer than any that code can be given.
+pub spec fn Span.lies_in(self, text: [u8]) -> Bool {
   @start <= @end <= text.size and text.is_boundary(@start) and text.is_boundary(@end)
 }
 

@@ -28,7 +28,7 @@ pub type Joiner = all | any
 // Whether every span in the tree fits the text, lies inside its parent's, and follows its
 // siblings'. No term starts with a hyphen.
 pub spec fn Node.is_sound(self, text: Str) -> Bool {
-  @span.fits(text) and match @shape {
+  @span.lies_in(text) and match @shape {
     :leaf(token) => @holds_term(token.span, text)
     :deep_group(span) => @holds_term(span, text)
     :branch(_, children) => {
@@ -40,7 +40,7 @@ pub spec fn Node.is_sound(self, text: Str) -> Bool {
 }
 
 spec fn Node.holds_term(self, term: Span, text: Str) -> Bool {
-  term.fits(text) and @span.holds(term) and not is_hyphen_at(text, term.start)
+  term.lies_in(text) and @span.holds(term) and not is_hyphen_at(text, term.start)
 }
 
 // Whether a term is one of the tree's leaves. One that's too deep may be inside a group that's
@@ -130,7 +130,7 @@ pub fn outline<V: Owned>(fields: Fields<V>, text: Str, max_nesting: Nesting) -> 
   claim are_empty_fields(result.empty_fields, tokenize(fields, text), text)
   claim every repair in result.repairs { repair.fits(text) }
   claim every highlight in result.highlights {
-    highlight.span.fits(text) and highlight.style is :operator | :bracket
+    highlight.span.lies_in(text) and highlight.style is :operator | :bracket
   }
 
   // Each character is in a term, or is colored, or is dropped by a repair, and only one of those.
@@ -175,7 +175,7 @@ type Reader {
   claim are_complete(@tokens, @text) and are_hyphens_lone(@tokens, @text)
   claim every repair in @repairs { repair.fits(@text) }
   claim every highlight in @highlights {
-    highlight.span.fits(@text) and highlight.style is :operator | :bracket
+    highlight.span.lies_in(@text) and highlight.style is :operator | :bracket
   }
 
 // Reads operands and the operators between them, up to the end of the text or of the group.
@@ -370,7 +370,7 @@ fn Reader.skip_deep_group(edit self) -> Node {
 }
 
 fn Reader.close(edit self, kind: RepairKind, span: Span, closer: Str) {
-  proved require span.fits(@text) and span.start < span.end
+  proved require span.lies_in(@text) and span.start < span.end
 
   @report(kind, span)
   @closers.add(closer)
@@ -406,13 +406,13 @@ fn Reader.color_operators(edit self, operators: [Token]) {
 }
 
 fn Reader.report(edit self, kind: RepairKind, span: Span) {
-  proved require span.fits(@text) and span.start < span.end
+  proved require span.lies_in(@text) and span.start < span.end
 
   @repairs.push(Repair { kind, span })
 }
 
 fn Reader.color(edit self, style: Style, span: Span) {
-  proved require span.fits(@text) and style is :operator | :bracket
+  proved require span.lies_in(@text) and style is :operator | :bracket
 
   @highlights.push(Highlight { style, span })
 }

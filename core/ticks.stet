@@ -150,7 +150,7 @@ fn Checkbox.add_required<V: Owned + Copy>(
 
 // Returns none unless the token is a filter on this checkbox's field.
 fn Checkbox.filter_at<V: Owned + Copy>(self, text: Str, token: Token) -> TypedFilter? {
-  proved require token.span.fits(text)
+  proved require token.span.lies_in(text)
   claim if result is some(filter) { filter.span == token.span }
 
   :filter(field, _) = read_token(@fields, text, token).term else return none

@@ -450,7 +450,7 @@ pub proof fn cut_keeps_tokens<V: Owned>(
   spec end = count_before(tokens, cut.end)
 
   require are_tokens_of(tokens, text), are_tokens_of(later, after), are_in_order(tokens, text)
-  require cut.fits(text), is_seam(tokens, cut.start), is_seam(tokens, cut.end), first < end
+  require cut.lies_in(text), is_seam(tokens, cut.start), is_seam(tokens, cut.end), first < end
   require is_cut_from(after, text, cut), is_apart(after, cut.start), not is_hyphen_at(text, cut.end)
   require are_spaced_by(tokens, text, fields), are_spaced_by(later, after, fields)
   require takes_no_new_value(fields, tokens, after, cut.start)
@@ -470,7 +470,7 @@ pub proof fn cut_keeps_tokens<V: Owned>(
 // A hyphen is a token of its own that applies to nothing, so a cut can take it too.
 pub proof fn hyphen_detaches(text: Str, tokens: [Token], cut: Span) {
   require are_tokens_of(tokens, text), are_in_order(tokens, text)
-  require cut.fits(text), is_detachable(tokens, cut)
+  require cut.lies_in(text), is_detachable(tokens, cut)
   claim is_detachable(tokens, through_hyphen(text, cut))
 
   if is_hyphen_at(text, cut.end) {
