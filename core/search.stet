@@ -7,7 +7,7 @@ import ./fields { Fields }
 import ./grammar { depth_at, fault_at, is_detachable, is_reported, is_well_formed }
 import ./highlight { Highlight, Style, colors_at, punctuation_at }
 import ./lexer { Token, space_size, tokenize }
-import ./lexicon { is_hyphen_at }
+import ./lexicon { are_spaced_by, are_tokens_of, is_hyphen_at }
 import ./query { Query, Term, listed_terms }
 import ./repair { Repair, drops_at }
 import ./spaces { are_empty_fields, are_names, is_parted, parted, read_token, would_take }
@@ -171,7 +171,7 @@ pub fn parse<V: Owned + Copy>(
 ) -> Search<V> {
   spec tokens = tokenize(fields.value, text)
 
-  claim has_declared_fields(result.query, fields.value)
+  claim result.text == text and has_declared_fields(result.query, fields.value)
   claim identical(listed_terms(result.query, false), entries(result.terms))
 
   // Whatever has to be repaired, no word, phrase or filter is lost.
@@ -196,6 +196,9 @@ pub fn parse<V: Owned + Copy>(
           placed.span == token.span and placed.term is :filter(_, _)
         }
     }
+  } by {
+    // Without this lemma, the proof is only found by luck.
+    spaced_is_filter(result.terms, result.repairs, fields.value, text, tokens, token)
   }
 
   // Each character is in a term, is an operator or a bracket that's kept, or is reported as
@@ -314,7 +317,7 @@ type Builder<V: Owned> {
   claim every repair in @repairs { repair.span.lies_in(@text) }
   claim every highlight in @highlights { highlight.span.lies_in(@text) }
 
-fn Builder.finish(
+fn Builder.finish<V: Owned + Copy>(
   take self,
   take query: Query<V>,
   take fields: Frozen<Fields<V>>,
@@ -329,6 +332,14 @@ fn Builder.finish(
   claim identical(result.terms, old @terms) and identical(result.query, old query)
   claim result.text == old @text
   claim every repair in old @repairs { result.repairs.has(repair) }
+  claim every token: Token {
+    every is_too_deep: Bool {
+      if (old self).has_term(token, is_too_deep) {
+        has_term(result.terms, result.repairs, old @fields, old @text, token, is_too_deep)
+      }
+    }
+  }
+
   claim every repair in result.repairs { (old @repairs).has(repair) }
   claim every byte: Int {
     drops_at(result.repairs, byte) == drops_at(old @repairs, byte)

@@ -184,7 +184,15 @@ fn Reader.read_sequence(edit self, depth: Nesting) -> Node? {
   proved require @is_at_depth(depth) and kind_at(@tokens, @at - 1) is none | some(:open_bracket)
   decreases (nesting_ceiling - depth, 2)
   claim @tokens.get(@at) is none or (depth > 0 and @tokens[@at].kind == :close_bracket)
-  claim @has_advanced(old self, result)
+
+  // An importer's release gives up on this unless it's proved a part at a time.
+  claim @has_advanced(old self, result) by {
+    prove @follows(old self) and @has_reported(old @at)
+    prove @has_kept(result, old @at)
+    prove if result is some(whole) { @has_read(whole, old @at) and whole.is_separable(@tokens) }
+    prove @has_used_all(old self, result)
+  }
+
   claim if @is_faultless() { result is not none or @at == old @at }
 
   var alternatives = List<Node>(), operands = List<Node>(), operators = List<Token>()

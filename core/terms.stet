@@ -127,6 +127,16 @@ pub fn read_term<V: Owned>(fields: Fields<V>, typed: Str, closer: Str) -> Readin
         and field.read_all(given) returns some(wanted) {
       result.is_filter(field.name, wanted)
     }
+  } by {
+    // Without these steps, it takes the longer search.
+    if closer.is_empty()
+        and fields.named(typed_name) is some(field)
+        and field.takes(given)
+        and is_filter_for(typed, field.name, given) {
+      cuts_at_name(typed, field.name, given)
+      prove typed + closer == typed
+      prove typed.cut(':').1 is some(values) and spells_condition(values + closer, given)
+    }
   }
 
   claim result.repair is none

@@ -55,3 +55,20 @@ spec fn Builder.has_colored(self, earlier: Builder<V>, byte: Int, added: Int) ->
     and punctuation_at(@highlights, byte) == punctuation_at(earlier.highlights, byte)
     and drops_at(@repairs, byte) == drops_at(earlier.repairs, byte)
 }
+
+// A token that took a value after a space can only be read as a filter.
+proof fn spaced_is_filter<V: Owned + Copy>(
+  terms: [PlacedTerm<V>],
+  repairs: [Repair],
+  fields: Fields<V>,
+  text: Str,
+  tokens: [Token],
+  token: Token,
+) {
+  require text.size <= Size.max_items(), tokens.has(token), token.is_spaced
+  require are_tokens_of(tokens, text), are_spaced_by(tokens, text, fields)
+  require has_term(terms, repairs, fields, text, token, false)
+
+  claim repairs.has(Repair { kind: :space_before_value, span: token.span })
+  claim any placed in terms { placed.span == token.span and placed.term is :filter(_, _) }
+}

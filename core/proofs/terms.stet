@@ -211,3 +211,13 @@ proof fn splits_joined(items: [[u8]], values: [Text]) {
 pub spec fn is_filter_for(filter: Str, name: Str, condition: Condition<Text>) -> Bool {
   filter.starts_with(name + ":") and spells_condition(filter.bytes[name.size + 1..], condition)
 }
+
+// A filter's first colon is the one after its name.
+proof fn cuts_at_name(filter: Str, name: Str, condition: Condition<Text>) {
+  require is_name(name), is_filter_for(filter, name, condition)
+  claim not is_quote_at(filter, 0)
+  claim filter.cut(':').1 is some(values) and spells_condition(values, condition)
+
+  has_same_delimiters(filter, 0, name)
+  prove filter.cut(':').1 is some(values) and values == filter.bytes[name.size + 1..]
+}
