@@ -17,6 +17,7 @@
 11. A filter with a space after its colon means just what it means without the space, and the space is always reported.
 12. A name that the application didn't declare never takes the word after it.
 13. The invisible characters that README.md lists act on my search, and on every edit of it, just as other whitespace does.
+14. The package can be published, and a program that imports it can be released. All that's proved here is proved there too.
 
 ## Other rules
 - A quote mark ends a word and opens a phrase, unless it starts a filter's value, or one of a list's. Any of `"`, `“`, `”` and `„` closes any other.

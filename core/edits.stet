@@ -18,7 +18,7 @@ import ./fields { Fields }
 import ./query { Condition }
 import ./repair { Repair, drops_at }
 import ./spaces { are_empty_fields, are_names, gains_only_ands, parted, would_take }
-import ./span { Span }
+import ./span { Span, slice }
 import ./syntax { Nesting, Node, Outline, outline }
 import ./terms { is_filter_for, read_term, spell_filter }
 import ./whitespace { is_whitespace }
@@ -207,7 +207,7 @@ fn has_bare_or(node: Node) -> Bool {
 // Returns what to cut in order to remove one of a branch's children. That's the child, and what
 // lies between it and a neighbor, so that no operator is left to attach itself to another term.
 pub fn cut_for(children: [Node], index: Size) -> Span {
-  require children.size >= 2 and index < children.size
+  proved require children.size >= 2 and index < children.size
 
   child = children[index].span
   if children.get(index + 1) is some(next) {
@@ -219,7 +219,7 @@ pub fn cut_for(children: [Node], index: Size) -> Span {
 
 // Extends a cut over a hyphen at its end, which would exclude once its quote or bracket was gone.
 pub fn through_hyphen(text: Str, cut: Span) -> Span {
-  require cut.fits(text)
+  proved require cut.lies_in(text)
   claim result.lies_in(text) and not is_hyphen_at(text, result.end)
 
   if is_hyphen(text, cut.end) { Span { start: cut.start, end: cut.end + 1 } } else { cut }
@@ -227,7 +227,7 @@ pub fn through_hyphen(text: Str, cut: Span) -> Span {
 
 // Returns the text without a span that starts and ends between tokens.
 pub fn without(text: Str, cut: Span) -> Text {
-  require cut.fits(text)
+  proved require cut.lies_in(text)
   claim is_cut_from(result, text, cut) and is_apart(result, cut.start)
 
   var result = copy text[..cut.start]
@@ -341,7 +341,7 @@ pub fn respelled<V: Owned>(
     at = span.end
 
     // A hyphen would exclude if it came after the space, so it goes.
-    if runs_into(filter, text[at..]) {
+    if runs_into(filter, slice(text, at, text.size)) {
       draft.add(" ")
       at = through_hyphen(text, span).end
     }

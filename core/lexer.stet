@@ -14,7 +14,7 @@ import ./lexicon {
 }
 import ./quotes { Quoted, is_quote, read_quoted }
 import ./spaces { is_spaced_filter }
-import ./span { Span }
+import ./span { Span, slice }
 import ./whitespace { is_whitespace }
 
 pub type Kind =
@@ -109,7 +109,7 @@ pub fn tokenize<V: Owned>(fields: Fields<V>, typed: Str) -> List<Token> {
 
     decreases text.size - at
 
-    rest = text[at..]
+    rest = slice(text, at, text.size)
     if first_char(rest) is some(c) and is_whitespace(c) {
       at += c.utf8_size()
       continue
@@ -121,7 +121,7 @@ pub fn tokenize<V: Owned>(fields: Fields<V>, typed: Str) -> List<Token> {
       first_lexeme(rest, follows_dash)
     }
 
-    spaced = if rest[plain.size - 1] == ':' { spaced_filter(fields, rest) } else { none }
+    spaced = if rest.get(plain.size - 1) == ':' { spaced_filter(fields, rest) } else { none }
     is_spaced = spaced is not none
     Lexeme { kind, size, closer } = (spaced else plain)
     tokens.push(Token { kind, span: Span { start: at, end: at + size }, closer, is_spaced })
@@ -261,7 +261,7 @@ fn kind_of_dash(text: Str) -> Kind? {
 // Whether the token at this byte is a hyphen: a dash that would exclude what follows it, if it
 // didn't touch a closing quote or bracket, as in `(S)-ibuprofen`.
 pub fn is_hyphen(text: Str, at: Size) -> Bool {
-  require text.is_boundary(at)
+  proved require text.is_boundary(at)
   claim result == is_hyphen_at(text, at)
 
   var before = text[..at]
@@ -334,7 +334,8 @@ pub fn bare_size(text: Str) -> Size {
 
 // Returns how many bytes of whitespace the text starts with.
 pub fn space_size(text: Str) -> Size {
-  claim result == space_end(text, 0) and text.is_boundary(result)
+  claim result <= text.size and text.is_boundary(result)
+  claim result == space_end(text, 0)
   claim ends_in_quote(text, :outside) == ends_in_quote(text.bytes[result..], :outside)
 
   var size: Size = 0

@@ -11,7 +11,7 @@ import ./lexicon { are_spaced_by, are_tokens_of, is_hyphen_at }
 import ./query { Query, Term, listed_terms }
 import ./repair { Repair, drops_at }
 import ./spaces { are_empty_fields, are_names, is_parted, parted, read_token, would_take }
-import ./span { Span }
+import ./span { Span, slice }
 import ./syntax { Joiner, Nesting, Node, Outline, are_apart, are_separable, outline }
 import ./terms { Reading }
 
@@ -395,7 +395,7 @@ fn Builder.visit<V: Owned + Copy>(
     :leaf(token) => @place(@read_leaf(token), token.span, cut, is_excluded)
     :deep_group(span) => {
       @color(:invalid, span)
-      @place(:phrase(span.of(@text)), span, cut, is_excluded)
+      @place(:phrase(slice(@text, span.start, span.end)), span, cut, is_excluded)
     }
     :branch(joiner, children) => {
       var parts = List<Query<V>>()
@@ -473,12 +473,22 @@ fn Builder.color_filter(edit self, span: Span) {
   proved require span.lies_in(@text) and span.of(@text).has(':')
   claim every byte in 0..@text.size { @has_colored(old self, byte, Int(span.has(byte))) }
 
-  colon = span.of(@text).find(':') else panic("a filter has a colon after its name")
-  name_end = span.start + colon + 1
-  value_start = name_end + space_size(@text[name_end..span.end])
-  prove every byte in name_end..value_start { not is_visible_at(@text, byte) }
-  @color(:field, Span { start: span.start, end: name_end })
-  @color(:value, Span { start: value_start, end: span.end })
+  (name, value) = split_filter(@text, span)
+  @color(:field, name)
+  @color(:value, value)
+}
+
+// Returns where a filter's name and colon are, and where its value is. Only whitespace is left out.
+fn split_filter(text: Str, filter: Span) -> (Span, Span) {
+  proved require filter.lies_in(text) and filter.of(text).has(':')
+  claim result.0.lies_in(text) and result.1.lies_in(text) and result.0.end <= result.1.start
+  claim result.0.through(result.1) == filter
+  claim every byte in result.0.end..result.1.start { not is_visible_at(text, byte) }
+
+  colon = filter.of(text).find(':') else panic("a filter has a colon after its name")
+  name_end = filter.start + colon + 1
+  value_start = name_end + space_size(text[name_end..filter.end])
+  (Span { start: filter.start, end: name_end }, Span { start: value_start, end: filter.end })
 }
 
 fn Builder.color(edit self, style: Style, span: Span) {

@@ -4,7 +4,7 @@ import ./edits { are_ordered }
 import ./fields { Fields }
 import ./lexer { Token, are_in_order, bare_size, first_lexeme, space_size, spaced_filter }
 import ./lexicon { is_spaced_at, is_trimmed_size, space_end }
-import ./span { Span }
+import ./span { Span, slice }
 import ./terms { Reading, read_term }
 import ./whitespace { is_whitespace }
 
@@ -43,7 +43,7 @@ fn has_declared_name<V: Owned>(fields: Fields<V>, typed: Str) -> Bool {
 
 // Reads a word or a phrase. A space after a filter's colon is left for the caller to report.
 pub fn read_token<V: Owned>(fields: Fields<V>, text: Str, token: Token) -> Reading<V> {
-  require token.span.fits(text)
+  proved require token.span.lies_in(text)
   claim token.is_spaced or identical(result, read_term(fields, token.span.of(text), token.closer))
 
   // A filter with a space after its colon means just what it means without the space.
@@ -59,7 +59,7 @@ pub fn read_token<V: Owned>(fields: Fields<V>, text: Str, token: Token) -> Readi
   claim result.repair is none
     | some(:missing_value | :unreadable_value | :reversed_range | :stray_comma)
 
-  typed = token.span.of(text)
+  typed = slice(text, token.span.start, token.span.end)
   if token.is_spaced { read_spaced(fields, typed) } else { read_term(fields, typed, token.closer) }
 }
 
@@ -129,7 +129,7 @@ pub fn parted<V: Owned>(fields: Fields<V>, take text: Text, names: [Span]) -> Te
     invariant result == with_ands(text.bytes[..at], taking[..index])
       and result.size == at + 4 * index
 
-    result.add(text[at..name.end])
+    result.add(slice(text, at, name.end))
     result.add(" AND")
     at = name.end
   }
@@ -151,7 +151,7 @@ fn taking_values<V: Owned>(fields: Fields<V>, text: Str, names: [Span]) -> List<
   prove is_trimmed_size(text, front.size)
   var taking = List<Span>()
   for name in names {
-    if spaced_filter(fields, front[name.start..]) is not none { taking.push(name) }
+    if spaced_filter(fields, slice(front, name.start, front.size)) is not none { taking.push(name) }
   }
 
   taking

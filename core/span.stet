@@ -26,3 +26,11 @@ pub fn Span.through(self, last: Span) -> Span { Span { start: @start, end: last.
 pub spec fn Span.holds(self, inner: Span) -> Bool { @start <= inner.start and inner.end <= @end }
 
 pub spec fn Span.has(self, at: Int) -> Bool { @start <= at < @end }
+
+// Slices a text where only claims show that it's safe. An importer's release checks each guard in
+// generic code again, without the claims, so that code calls this and has no such guard of its own.
+pub fn slice(text: Str, start: Int, end: Int) -> Str {
+  proved require start <= end and text.is_boundary(start) and text.is_boundary(end)
+
+  text[start..end]
+}

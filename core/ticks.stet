@@ -6,7 +6,7 @@ import ./edits {
 import ./fields { Field, Fields }
 import ./lexer { Token, space_size }
 import ./spaces { are_names, read_token }
-import ./span { Span }
+import ./span { Span, slice }
 import ./syntax { Nesting, Node, Outline, outline }
 import ./terms { spell_value, split_list, unquoted }
 
@@ -156,7 +156,7 @@ fn Checkbox.filter_at<V: Owned + Copy>(self, text: Str, token: Token) -> TypedFi
   :filter(field, _) = read_token(@fields, text, token).term else return none
   if field != @field.name { return none }
 
-  (name, after_colon) = token.span.of(text).cut(':')
+  (name, after_colon) = slice(text, token.span.start, token.span.end).cut(':')
   rest = try after_colon
   items = split_list(rest[space_size(rest)..] + token.closer)
   TypedFilter { span: token.span, name, values: items.filter(item => not item.is_empty()) }
