@@ -1,13 +1,13 @@
 // Changes to the text in the box.
-part proofs/edits
+part proofs/ands, proofs/closing, proofs/edits
 
 import unicode
 import ./characters {
   is_after_closer, is_delimiter_at, is_quote_at, is_space_at, is_visible_at, last_char_start,
   point_at,
 }
-import ./grammar { count_before, depth_at, is_detachable, is_seam }
-import ./lexer { Token, are_in_order, is_hyphen, runs_into, space_size }
+import ./grammar { count_before, depth_at, is_detachable, is_seam, kind_at }
+import ./lexer { Token, are_in_order, is_hyphen, runs_into, shifts_closing, space_size }
 import ./lexicon {
   are_spaced_by, are_tokens_of, bare_end, closing_end, end_before, ends_with_sign, is_after_dash,
   is_hyphen_at, is_one_word, is_spaced_at, is_token_of, is_trimmed_size, quote_end, size_of,
@@ -17,7 +17,9 @@ import ./lexicon {
 import ./fields { Fields }
 import ./query { Condition }
 import ./repair { Repair, drops_at }
-import ./spaces { are_empty_fields, are_names, gains_only_ands, parted, would_take }
+import ./spaces {
+  are_empty_fields, are_names, gains_only_ands, is_spaced_filter, parted, with_ands, would_take,
+}
 import ./span { Span, slice }
 import ./syntax { Nesting, Node, Outline, outline }
 import ./terms { is_filter_for, read_term, spell_filter }
@@ -404,16 +406,52 @@ pub spec fn is_apart(text: [u8], at: Int) -> Bool {
     or point_at(text, at) == ')'
 }
 
-// Whether the later tokens are just those outside the cut, with the ones after it moved up.
-pub spec fn keeps_other_tokens(tokens: [Token], later: [Token], cut: Span, shift: Int) -> Bool {
+// Whether the later tokens are just those outside the cut, and an AND after each of the names.
+pub spec fn keeps_other_tokens(
+  text: [u8],
+  tokens: [Token],
+  after: [u8],
+  later: [Token],
+  cut: Span,
+  names: [Span],
+) -> Bool {
   first = count_before(tokens, cut.start)
   end = count_before(tokens, cut.end)
   first <= end
-    and later.size == tokens.size - (end - first)
-    and (every index in 0..first { is_moved(tokens[index], later[index], 0) })
+    and later.size == tokens.size - (end - first) + names.size
+    and (every index in 0..first { is_kept(text, tokens, index, after, later, names) })
     and every index in end..tokens.size {
-      is_moved(tokens[index], later[index - end + first], shift)
+      spec moved = later[index - end + first + names.size]
+      is_same_token(text, tokens[index], after, moved, text.size - after.size)
     }
+}
+
+// Whether a token has only moved along for the ANDs before it, and has its own if it's a name.
+spec fn is_kept(
+  text: [u8],
+  tokens: [Token],
+  index: Int,
+  after: [u8],
+  later: [Token],
+  names: [Span],
+) -> Bool {
+  token = tokens.get(index) else return false
+  ands = names_before(names, token.span.start)
+  later.get(index + ands) is some(moved)
+    and is_same_token(text, token, after, moved, -4 * ands)
+    and if names.has(token.span) { kind_at(later, index + ands + 1) == :and_operator }
+}
+
+// Returns how many of the names, which are in order, end at or before a byte.
+spec fn names_before(names: [Span], byte: Int) -> Int {
+  names.find_where(name => name.end > byte) else names.size
+}
+
+spec fn is_same_token(text: [u8], token: Token, after: [u8], later: Token, shift: Int) -> Bool {
+  is_moved(token, later, shift)
+    and token.span.lies_in(text)
+    and later.span.lies_in(after)
+    and after[later.span.start..later.span.end] == text[token.span.start..token.span.end]
 }
 
 pub spec fn is_moved(token: Token, later: Token, shift: Int) -> Bool {

@@ -10,7 +10,7 @@ import ./lexer { Token, space_size, tokenize }
 import ./lexicon { are_spaced_by, are_tokens_of, is_hyphen_at }
 import ./query { Query, Term, listed_terms }
 import ./repair { Repair, drops_at }
-import ./spaces { are_empty_fields, are_names, is_parted, parted, read_token, would_take }
+import ./spaces { are_empty_fields, are_names, is_parted, parted, read_token, taking_values }
 import ./span { Span, slice }
 import ./syntax { Joiner, Nesting, Node, Outline, are_apart, are_separable, outline }
 import ./terms { Reading }
@@ -94,27 +94,26 @@ pub fn Search.without_term(self, index: Int) -> Text? {
     is_parted(after, @cut_out(index), @empty_fields_before(index), @fields.value)
   }
 
-  // The new text splits into just the tokens that weren't cut, so no two of them run together, and
-  // no field gains or loses a value. That's only tested of a text that gains an AND.
-  claim if result is some(after)
-      and after == @cut_out(index)
-      and tokenize(@fields.value, after) returns later {
+  // The new text splits into just the tokens that weren't cut, and those ANDs. So no two of them
+  // run together, and no field gains or loses a value.
+  claim if result is some(after) and tokenize(@fields.value, after) returns later {
     edits.keeps_other_tokens(
+      @text,
       tokenize(@fields.value, @text),
+      after,
       later,
       @cut_of(index),
-      @text.size - after.size,
+      taking_values(@fields.value, @cut_out(index), @empty_fields_before(index)),
     )
   } by {
-    if result is some(after)
-        and after == @cut_out(index)
-        and tokenize(@fields.value, after) returns later {
-      tokens = tokenize(@fields.value, @text)
-      cut = @cut_of(index)
-      names = @empty_fields_before(index)
-      prove every name in names { not would_take(@fields.value, after, name) }
-      edits.checks_every_name(@fields.value, @text, tokens, @empty_fields, names, after, cut.start)
-      edits.cut_keeps_tokens(@fields.value, @text, tokens, cut, after, later)
+    if result is some(after) and tokenize(@fields.value, after) returns later {
+      (tokens, cut, rest) = (tokenize(@fields.value, @text), @cut_of(index), @cut_out(index))
+      checked = @empty_fields_before(index)
+      names = taking_values(@fields.value, rest, checked)
+      edits.checks_every_name(
+        @fields.value, @text, tokens, @empty_fields, checked, names, rest, cut.start,
+      )
+      edits.cut_keeps_tokens(@fields.value, @text, tokens, cut, rest, names, after, later)
     }
   }
 
@@ -139,6 +138,8 @@ fn Search.cut_out(self, index: Int) -> Text {
     and (result == @text[..cut.start] + @text[cut.end..]
       or result == @text[..cut.start] + " " + @text[cut.end..])
 
+  claim edits.is_apart(result, cut.start)
+
   // It takes no part of a token, and no NOT, dash or bracket that applies to something else.
   claim is_detachable(tokenize(@fields.value, @text), cut) by {
     edits.hyphen_detaches(@text, tokenize(@fields.value, @text), @terms[index].cut)
@@ -157,6 +158,7 @@ fn Search.cut_of(self, index: Int) -> Span {
 fn Search.empty_fields_before(self, index: Int) -> List<Span> {
   require 0 <= index < @terms.size
   claim are_names(result, @text) and every name in result { name.end <= @terms[index].cut.start }
+  claim every name in result { @empty_fields.has(name) }
   claim every name in @empty_fields {
     if name.end <= @terms[index].cut.start { result.has(name) }
   }

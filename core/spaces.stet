@@ -1,9 +1,10 @@
 // Filters with whitespace after their colon, as in `status: open`.
 import unicode
+import ./characters { is_space_at }
 import ./edits { are_ordered }
 import ./fields { Fields }
 import ./lexer { Token, are_in_order, bare_size, first_lexeme, space_size, spaced_filter }
-import ./lexicon { is_spaced_at, is_trimmed_size, space_end }
+import ./lexicon { bare_end, is_spaced_at, is_trimmed_size, space_end }
 import ./span { Span, slice }
 import ./terms { Reading, read_term }
 import ./whitespace { is_whitespace }
@@ -18,8 +19,14 @@ pub fn is_spaced_filter<V: Owned>(fields: Fields<V>, typed: Str) -> Bool {
       and read_spaced(fields, typed).term is :filter(_, _)
   }
 
+  claim if result {
+    typed.cut(':').1 is some(rest) and is_space_at(rest, 0) and rest != " AND"
+  }
+
   rest = typed.cut(':').1 else return false
   gap = space_size(rest)
+  prove gap == 0 or is_space_at(rest, 0) by { prove is_utf8(rest) }
+  prove if rest == " AND" { gap == 1 and rest[gap..] == "AND" }
   gap > 0
     and has_declared_name(fields, typed)
     and can_be_value(fields, rest[gap..])
@@ -28,6 +35,10 @@ pub fn is_spaced_filter<V: Owned>(fields: Fields<V>, typed: Str) -> Bool {
 
 // After a space, an operator, a bracket, a single dash or another field keeps its own meaning.
 fn can_be_value<V: Owned>(fields: Fields<V>, typed: Str) -> Bool {
+  claim if typed == "AND" { not result } by {
+    prove if typed == "AND" { bare_end(typed, 0) == 3 }
+  }
+
   match first_lexeme(typed, false).kind {
     :word => not has_declared_name(fields, typed[..bare_size(typed)])
     :phrase | :empty_phrase => true
@@ -118,6 +129,7 @@ pub spec fn are_names(names: [Span], text: Str) -> Bool {
 pub fn parted<V: Owned>(fields: Fields<V>, take text: Text, names: [Span]) -> Text {
   proved require are_names(names, text)
   claim is_parted(result, old text, names, fields) and gains_only_ands(result, old text, fields)
+  claim result == with_ands(old text, taking_values(fields, old text, names))
   claim (result == old text) == not any name in names { would_take(fields, old text, name) }
 
   taking = taking_values(fields, text, names)
@@ -139,7 +151,7 @@ pub fn parted<V: Owned>(fields: Fields<V>, take text: Text, names: [Span]) -> Te
 }
 
 // Returns those of the names that make a filter with what follows them.
-fn taking_values<V: Owned>(fields: Fields<V>, text: Str, names: [Span]) -> List<Span> {
+pub fn taking_values<V: Owned>(fields: Fields<V>, text: Str, names: [Span]) -> List<Span> {
   proved require are_names(names, text)
   claim are_names(result, text)
   claim every name in result { names.has(name) and would_take(fields, text, name) }

@@ -211,108 +211,217 @@ proof fn closes_with_mark(text: [u8], start: Int, is_escaped: Bool) {
   }
 }
 
-// Whether no token before the cut that ends in a colon would take a value that it didn't have.
-pub spec fn takes_no_new_value<V: Owned>(
-  fields: Fields<V>,
+// Whether a stretch of the text is also in another, where it's `added` bytes further along.
+spec fn is_copied(text: [u8], after: [u8], start: Int, end: Int, added: Int) -> Bool {
+  0 <= start <= end
+    and added >= 0
+    and text.is_boundary(start)
+    and text.is_boundary(end)
+    and after.is_boundary(start + added)
+    and after.is_boundary(end + added)
+    and text[start..end] == after[start + added..end + added]
+}
+
+proof fn copies_points(text: Str, after: Str, start: Int, end: Int, added: Int) {
+  require is_copied(text, after, start, end, added)
+  claim every at in start..end {
+    text[at] == after[at + added] and point_at(text, at) == point_at(after, at + added)
+  }
+
+  slices_points(text, start, end)
+  slices_points(after, start + added, end + added)
+}
+
+// Whether these are the text's tokens, and a stretch that stops between two of them is copied to a
+// place where nothing runs on from it.
+spec fn copies_tokens(
+  text: Str,
   tokens: [Token],
   after: Str,
-  cut: Int,
+  start: Int,
+  stop: Int,
+  added: Int,
 ) -> Bool {
-  every token in tokens {
-    if not token.is_spaced and token.span.end <= cut and after.get(token.span.end - 1) == ':' {
-      not would_take(fields, after, token.span)
+  are_tokens_of(tokens, text)
+    and are_in_order(tokens, text)
+    and stop < end_before(tokens, tokens.size)
+    and is_seam(tokens, stop)
+    and is_copied(text, after, start, stop, added)
+    and is_apart(after, stop + added)
+}
+
+// A token in such a stretch has the same size and kind in the copy, unless it takes a value there.
+proof fn same_token(
+  text: Str,
+  tokens: [Token],
+  index: Int,
+  after: Str,
+  later_end: Int,
+  from: Int,
+  stop: Int,
+  added: Int,
+) {
+  spec token = tokens[index]
+  spec start = token.span.start
+  spec b = after.bytes[start + added..later_end]
+
+  require copies_tokens(text, tokens, after, from, stop, added), is_trimmed_size(after, later_end)
+  require 0 <= index < tokens.size, token.span.end <= stop, from < start or from + added == 0
+
+  claim token.span.end + added <= later_end and size_of(token, b) == token.span.end - start
+  claim is_copied(text, after, start, token.span.end, added) and is_visible_at(after, start + added)
+  claim token.kind
+    == if is_hyphen_at(after, start + added) {
+      :lone_dash
+    } else {
+      token_kind(b, is_after_dash(tokens, index))
+    }
+
+  end = end_before(tokens, tokens.size)
+  prove is_token_of(tokens, index, text, end) and index < count_before(tokens, stop)
+  copies_points(text, after, from, stop, added)
+  copies_part(text, after, from, stop, added, start, token.span.end)
+
+  // The token's last character isn't whitespace, so it isn't trimmed from the end of `after`.
+  a = text.bytes[start..end]
+  slices_points(text, start, end)
+  if token.is_spaced { spaced_ends_visibly(a) } else { ends_visibly(a) }
+
+  prove is_visible_at(text, last_char_start(text, token.span.end))
+  prove is_visible_at(after, last_char_start(text, token.span.end) + added)
+  prove token.span.end + added <= later_end
+
+  shared = min(stop + added, later_end) - start - added
+  slices_points(after, start + added, later_end)
+  prove a[..shared] == b[..shared]
+  prove a.is_boundary(shared) and b.is_boundary(shared)
+  stays_apart(after, start + added, stop + added, later_end)
+
+  prove token.span.end < start + shared or token.kind != :not_operator by {
+    if token.span.end == start + shared and index + 1 < count_before(tokens, stop) {
+      prove is_token_of(tokens, index + 1, text, end) and tokens[index + 1].span.end <= stop
+      prove is_visible_at(after, tokens[index + 1].span.start + added)
     }
   }
-}
 
-// It's enough to check the empty fields before the cut.
-pub proof fn checks_every_name<V: Owned>(
-  fields: Fields<V>,
-  text: Str,
-  tokens: [Token],
-  empty_fields: [Span],
-  checked: [Span],
-  after: Str,
-  cut: Int,
-) {
-  require are_empty_fields(empty_fields, tokens, text), are_in_order(tokens, text)
-  require 0 <= cut <= min(text.size, after.size), text.bytes[..cut] == after.bytes[..cut]
-  require every name in empty_fields {
-    if name.end <= cut { checked.has(name) }
+  hyphen_would_exclude(text, start, end, is_after_dash(tokens, index))
+  hyphen_would_exclude(after, start + added, later_end, is_after_dash(tokens, index))
+
+  // What comes before the token is the same in both texts.
+  prove is_after_closer(after, start + added) == is_after_closer(text, start) by {
+    if from < start { copies_closer(text, after, from, stop, added, start) }
   }
 
-  require every name in checked { not would_take(fields, after, name) }
-  claim takes_no_new_value(fields, tokens, after, cut)
+  if is_hyphen_at(text, start) and shared == 1 {
+    // The hyphen no longer touches what follows it, so it's still a lone dash.
+    prove stops_at(b, 1)
+  } else if token.is_spaced {
+    same_spaced_size(a, b, shared)
+  } else {
+    same_first_token(a, b, shared, is_after_dash(tokens, index))
+  }
 }
 
-// Two texts that start in the same way have the same first `count` tokens.
-proof fn heads_agree<V: Owned>(
-  fields: Fields<V>,
+proof fn copies_part(
   text: Str,
-  tokens: [Token],
   after: Str,
-  later: [Token],
-  cut: Int,
-  count: Int,
+  from: Int,
+  stop: Int,
+  added: Int,
+  start: Int,
+  end: Int,
 ) {
-  spec end = end_before(tokens, tokens.size)
-  spec later_end = end_before(later, later.size)
+  require is_copied(text, after, from, stop, added), from <= start <= end <= stop
+  require text.is_boundary(start), text.is_boundary(end)
+  claim is_copied(text, after, start, end, added)
+}
 
-  require are_tokens_of(tokens, text), are_tokens_of(later, after), are_in_order(tokens, text)
-  require text.is_boundary(cut),
-    after.is_boundary(cut),
-    cut < end,
-    text.bytes[..cut] == after.bytes[..cut]
-  require is_apart(after, cut), is_seam(tokens, cut), 0 <= count <= count_before(tokens, cut)
-  require are_spaced_by(tokens, text, fields), are_spaced_by(later, after, fields)
-  require takes_no_new_value(fields, tokens, after, cut)
+proof fn copies_closer(text: Str, after: Str, from: Int, stop: Int, added: Int, at: Int) {
+  require is_copied(text, after, from, stop, added), from < at <= stop, text.is_boundary(at)
+  claim is_after_closer(after, at + added) == is_after_closer(text, at)
+
+  copies_points(text, after, from, stop, added)
+  prove from <= last_char_start(text, at) < at
+  prove last_char_start(after, at + added) == last_char_start(text, at) + added
+}
+
+// Trimming the text's ends doesn't let anything run on at a byte.
+proof fn stays_apart(text: Str, start: Int, stop: Int, end: Int) {
+  require text.is_boundary(start), text.is_boundary(stop), start < min(stop, end)
+  require is_trimmed_size(text, end), is_apart(text, stop)
+  claim is_apart(text.bytes[start..end], min(stop, end) - start)
+
+  slices_points(text, start, end)
+}
+
+// Whether the later tokens have caught up with the first `count` of the old ones, and their ANDs.
+spec fn is_in_step(tokens: [Token], later: [Token], names: [Span], count: Int) -> Bool {
+  ands = names_before(names, end_before(tokens, count))
+  count + ands <= later.size
+    and end_before(later, count + ands) == end_before(tokens, count) + 4 * ands
+    and is_after_dash(later, count + ands) == is_after_dash(tokens, count)
+}
+
+// The first `count` tokens before a cut are all still there, with an AND after each of the names.
+proof fn heads_agree<V: Owned>(removal: Removal, fields: Fields<V>, later: [Token], count: Int) {
+  spec tokens = removal.tokens
+
+  require removal.is_made_with(fields), 0 <= count <= count_before(tokens, removal.cut)
+  require are_tokens_of(later, removal.after), are_spaced_by(later, removal.after, fields)
   decreases count
 
-  claim count <= later.size and every index in 0..count { is_moved(tokens[index], later[index], 0) }
+  claim is_in_step(tokens, later, removal.names, count)
+  claim every index in 0..count {
+    is_kept(removal.text, tokens, index, removal.after, later, removal.names)
+  }
 
   if count > 0 {
-    index = count - 1
-    heads_agree(fields, text, tokens, after, later, cut, index)
-    token = tokens[index]
-    start = token.span.start
-    prove is_token_of(tokens, index, text, end) and token.span.end <= cut
-    same_points(text, after, cut)
-    starts_next_token(later, index, after, start)
+    heads_agree(removal, fields, later, count - 1)
+    token_agrees(removal, fields, later, count - 1)
+  } else {
+    prove every name in removal.names { name.end > 0 }
+    prove names_before(removal.names, 0) == 0
+  }
+}
 
-    // The token's last character isn't whitespace, so it isn't trimmed from the end of `after`.
-    a = text.bytes[start..end]
-    slices_points(text, start, end)
-    if token.is_spaced { spaced_ends_visibly(a) } else { ends_visibly(a) }
+proof fn token_agrees<V: Owned>(removal: Removal, fields: Fields<V>, later: [Token], index: Int) {
+  spec (text, tokens, after, names) = (removal.text, removal.tokens, removal.after, removal.names)
 
-    prove is_visible_at(after, last_char_start(text, token.span.end))
-    prove token.span.end <= later_end
+  require removal.is_made_with(fields), 0 <= index < count_before(tokens, removal.cut)
+  require are_tokens_of(later, after), are_spaced_by(later, after, fields)
+  require is_in_step(tokens, later, names, index)
 
-    b = after.bytes[start..later_end]
-    shared = min(cut, later_end) - start
-    slices_points(after, start, later_end)
+  claim is_kept(text, tokens, index, after, later, names)
+  claim is_in_step(tokens, later, names, index + 1)
 
-    prove token.span.end < start + shared or token.kind != :not_operator by {
-      if token.span.end == start + shared and count < count_before(tokens, cut) {
-        prove is_token_of(tokens, count, text, end) and tokens[count].span.end <= cut
-      }
-    }
+  token = tokens[index]
+  ands = names_before(names, token.span.start)
+  later_end = end_before(later, later.size)
+  finds_token(removal, fields, index)
+  from = stretch_start(names, ands)
+  stop = stretch_end(names, ands, removal.cut)
+  same_token(text, tokens, index, after, later_end, from, stop, 4 * ands)
 
-    hyphen_would_exclude(text, start, end, is_after_dash(tokens, index))
-    hyphen_would_exclude(after, start, later_end, is_after_dash(tokens, index))
+  prove is_token_of(tokens, index, text, end_before(tokens, tokens.size))
+  copies_gap(text, after, from, stop, 4 * ands, end_before(tokens, index), token.span.start)
+  starts_next_token(later, index + ands, after, token.span.start + 4 * ands)
+  prove is_token_of(later, index + ands, after, later_end)
+  same_spacing(removal, fields, index, later_end)
+  prove later[index + ands].is_spaced == token.is_spaced
+  prove is_same_token(text, token, after, later[index + ands], -4 * ands)
 
-    // What comes before the token is the same in both texts.
-    prove is_after_closer(after, start) == is_after_closer(text, start)
-    if is_hyphen_at(text, start) and shared == 1 {
-      // The hyphen no longer touches what follows it, so it's still a lone dash.
-      prove stops_at(b, 1)
-    } else if token.is_spaced {
-      same_spaced_size(a, b, shared)
-      prove after[start..token.span.end] == text[start..token.span.end]
-    } else {
-      same_first_token(a, b, shared, is_after_dash(tokens, index))
-    }
+  if names.has(token.span) {
+    and_follows(removal, fields, ands)
+    reads_and(after, later, index + ands + 1)
+  }
+}
 
-    prove is_spaced_at(fields, after, start, later_end) == token.is_spaced
+proof fn copies_gap(text: Str, after: Str, from: Int, stop: Int, added: Int, start: Int, end: Int) {
+  require is_copied(text, after, from, stop, added), from <= start <= end <= stop
+  require every at in start..end { not is_visible_at(text, at) }
+  claim every at in start + added..end + added { not is_visible_at(after, at) } by {
+    copies_points(text, after, from, stop, added)
+    prove not is_visible_at(text, at - added)
   }
 }
 
@@ -437,34 +546,76 @@ proof fn same_trimming(text: Str, after: Str, byte: Int, end: Int, later_end: In
   claim later_end == end - shift
 }
 
-// Cutting whole tokens out of a text leaves the others as they were.
+// Cutting whole tokens out of a text leaves the others as they were, once each empty field that
+// would take a value has its AND.
 pub proof fn cut_keeps_tokens<V: Owned>(
   fields: Fields<V>,
   text: Str,
   tokens: [Token],
   cut: Span,
+  rest: Str,
+  names: [Span],
   after: Str,
   later: [Token],
 ) {
   spec first = count_before(tokens, cut.start)
   spec end = count_before(tokens, cut.end)
 
+  require max(text.size, after.size) <= Size.max_items(), rest.size <= Size.max_items()
   require are_tokens_of(tokens, text), are_tokens_of(later, after), are_in_order(tokens, text)
-  require cut.lies_in(text), is_seam(tokens, cut.start), is_seam(tokens, cut.end), first < end
-  require is_cut_from(after, text, cut), is_apart(after, cut.start), not is_hyphen_at(text, cut.end)
+  require is_seam(tokens, cut.start), is_seam(tokens, cut.end), first < end
+  require is_cut_from(rest, text, cut), is_apart(rest, cut.start), not is_hyphen_at(text, cut.end)
   require are_spaced_by(tokens, text, fields), are_spaced_by(later, after, fields)
-  require takes_no_new_value(fields, tokens, after, cut.start)
+  require are_taking(names, fields, tokens, rest, cut.start), after == with_ands(rest, names)
 
-  claim keeps_other_tokens(tokens, later, cut, text.size - after.size)
+  claim keeps_other_tokens(text, tokens, after, later, cut, names)
+
+  prove is_token_of(tokens, first, text, end_before(tokens, tokens.size))
+  prove copies_tokens(text, tokens, rest, 0, cut.start, 0)
+  removal = Removal { text, tokens, cut: cut.start, rest, names, after }
+  prove removal.is_made_with(fields)
+  heads_agree(removal, fields, later, first)
 
   shift = text.size - after.size
+  last_stretch(removal, fields)
+  tail_follows(text, tokens, cut, rest, after, stretch_start(names, names.size), 4 * names.size)
+  prove is_before_token(later, first + names.size, after, cut.end - shift)
+  tails_agree(fields, text, tokens, end, after, later, first + names.size, cut.end)
+  prove every index in end..tokens.size {
+    is_same_token(text, tokens[index], after, later[index - end + first + names.size], shift)
+  }
+}
+
+// Only whitespace lies between the last token before a cut and the text that followed the cut.
+proof fn tail_follows(
+  text: Str,
+  tokens: [Token],
+  cut: Span,
+  rest: Str,
+  after: Str,
+  from: Int,
+  added: Int,
+) {
+  spec first = count_before(tokens, cut.start)
+  spec tail = cut.end + after.size - text.size
+
+  require copies_tokens(text, tokens, rest, 0, cut.start, 0), is_cut_from(rest, text, cut)
+  require is_copied(rest, after, from, rest.size, added), after.size == rest.size + added
+  require from <= end_before(tokens, first), from + added == 0 or is_space_at(rest, from)
+
+  claim end_before(tokens, first) + added <= tail and after.is_boundary(tail)
+  claim text.bytes[cut.end..] == after.bytes[tail..] and not is_hyphen_at(after, tail)
+  claim every at in end_before(tokens, first) + added..tail { not is_visible_at(after, at) }
+
   prove is_token_of(tokens, first, text, end_before(tokens, tokens.size))
-  prove after.is_boundary(cut.start) and after.is_boundary(cut.end - shift)
-  heads_agree(fields, text, tokens, after, later, cut.start, first)
-  same_points(text, after, cut.start)
-  prove end_before(later, first) == end_before(tokens, first) <= cut.start
-  prove not is_hyphen_at(after, cut.end - shift)
-  tails_agree(fields, text, tokens, end, after, later, first, cut.end)
+  prove end_before(tokens, first) <= cut.start <= tail - added
+  copies_points(text, rest, 0, cut.start, 0)
+  prove every at in end_before(tokens, first)..tail - added { not is_visible_at(rest, at) }
+  copies_gap(rest, after, from, rest.size, added, end_before(tokens, first), tail - added)
+  prove rest.is_boundary(tail - added) and not is_hyphen_at(rest, tail - added)
+  copies_part(rest, after, from, rest.size, added, tail - added, rest.size)
+  copies_points(rest, after, from, rest.size, added)
+  if from < tail - added { same_tail_hyphen(rest, after, from, tail - added) }
 }
 
 // A hyphen is a token of its own that applies to nothing, so a cut can take it too.

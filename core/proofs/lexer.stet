@@ -17,7 +17,7 @@ proof fn spaces_change_no_quote(text: [u8], size: Int, state: Quoting) {
   }
 }
 
-proof fn shifts_closing(text: [u8], start: Int, at: Int, is_escaped: Bool) {
+pub proof fn shifts_closing(text: [u8], start: Int, at: Int, is_escaped: Bool) {
   require 0 <= start <= at <= text.size
   decreases text.size - at
   claim start + closing_end(text[start..], at - start, is_escaped)

@@ -1,0 +1,484 @@
+// Why a removal's ANDs leave every empty field without a value, and are read as ANDs.
+part of edits
+
+// `rest` is what's left of the text after a cut that starts at `cut`, and `after` is that with an
+// AND after each of the names.
+spec data Removal {
+  text: Text,
+  tokens: List<Token>,
+  cut: Int,
+  rest: Text,
+  names: List<Span>,
+  after: Text,
+}
+
+spec fn Removal.is_made_with<V: Owned>(self, fields: Fields<V>) -> Bool {
+  max(@text.size, @after.size) <= Size.max_items()
+    and @rest.size <= Size.max_items()
+    and copies_tokens(@text, @tokens, @rest, 0, @cut, 0)
+    and are_spaced_by(@tokens, @text, fields)
+    and are_taking(@names, fields, @tokens, @rest, @cut)
+    and @after == with_ands(@rest, @names)
+}
+
+// Whether these are just the empty fields before a cut that would take a value from what's left.
+spec fn are_taking<V: Owned>(
+  names: [Span],
+  fields: Fields<V>,
+  tokens: [Token],
+  rest: Str,
+  cut: Int,
+) -> Bool {
+  are_names(names, rest)
+    and (every name in names {
+      name.end <= cut
+        and would_take(fields, rest, name)
+        and any token in tokens { token.span == name and not token.is_spaced }
+    })
+    and every token in tokens {
+      if not token.is_spaced
+          and token.span.end <= cut
+          and rest.get(token.span.end - 1) == ':'
+          and would_take(fields, rest, token.span) {
+        names.has(token.span)
+      }
+    }
+}
+
+// It's enough to check the empty fields before the cut.
+pub proof fn checks_every_name<V: Owned>(
+  fields: Fields<V>,
+  text: Str,
+  tokens: [Token],
+  empty_fields: [Span],
+  checked: [Span],
+  names: [Span],
+  rest: Str,
+  cut: Int,
+) {
+  require rest.size <= Size.max_items()
+  require are_empty_fields(empty_fields, tokens, text), are_in_order(tokens, text)
+  require 0 <= cut <= min(text.size, rest.size), text.bytes[..cut] == rest.bytes[..cut]
+  require every name in checked { empty_fields.has(name) and name.end <= cut }
+  require every name in empty_fields {
+    if name.end <= cut { checked.has(name) }
+  }
+
+  require are_names(names, rest)
+  require every name in names { checked.has(name) and would_take(fields, rest, name) }
+  require every name in checked {
+    if would_take(fields, rest, name) { names.has(name) }
+  }
+
+  claim are_taking(names, fields, tokens, rest, cut)
+}
+
+// The names divide a text into stretches. The one that has this many ANDs before it starts here.
+spec fn stretch_start(names: [Span], ands: Int) -> Int {
+  if 0 < ands <= names.size { names[ands - 1].end } else { 0 }
+}
+
+spec fn stretch_end(names: [Span], ands: Int, last: Int) -> Int {
+  if 0 <= ands < names.size { names[ands].end } else { last }
+}
+
+proof fn ands_move_stretch(text: [u8], names: [Span], ands: Int) {
+  spec after = with_ands(text, names)
+  spec (start, end) = (stretch_start(names, ands), stretch_end(names, ands, text.size))
+
+  require 0 <= ands <= names.size, every name in names { name.end <= text.size }
+  require every later in 0..names.size {
+    every earlier in 0..later { names[earlier].end <= names[later].end }
+  }
+
+  decreases names.size
+
+  claim after.size == text.size + 4 * names.size
+  claim after[start + 4 * ands..end + 4 * ands] == text[start..end]
+  claim ands == names.size or appears_at(after, " AND", end + 4 * ands)
+
+  if names.last() is some(last) {
+    ands_move_stretch(text[..last.end], names[..names.size - 1], min(ands, names.size - 1))
+  }
+}
+
+proof fn copies_stretch(text: Str, names: [Span], after: Str, ands: Int) {
+  spec end = stretch_end(names, ands, text.size)
+
+  require are_names(names, text), after == with_ands(text, names), 0 <= ands <= names.size
+
+  claim after.size == text.size + 4 * names.size
+  claim is_copied(text, after, stretch_start(names, ands), end, 4 * ands)
+  claim ands == names.size or appears_at(after, " AND", end + 4 * ands)
+
+  ands_move_stretch(text, names, ands)
+}
+
+// A token that could take a value after a space is bare, and whitespace follows it.
+proof fn name_is_bare(text: [u8]) {
+  require spaced_size(text) is not none
+  claim token_size(text) == bare_end(text, 0) and is_space_at(text, bare_end(text, 0))
+  claim text[bare_end(text, 0) - 1] == ':'
+  claim token_kind(text, false) == :word and token_kind(text, true) == :word
+}
+
+proof fn finds_name<V: Owned>(removal: Removal, fields: Fields<V>, ands: Int) {
+  spec (text, tokens, rest) = (removal.text, removal.tokens, removal.rest)
+  spec name = removal.names[ands]
+
+  require removal.is_made_with(fields), 0 <= ands < removal.names.size
+
+  claim is_space_at(rest, name.end) and is_seam(tokens, name.end)
+
+  prove name.end <= removal.cut and would_take(fields, rest, name)
+  index = tokens.find_where(token => token.span == name and not token.is_spaced) else return
+  prove every end in 0..rest.size + 1 {
+    if is_trimmed_size(rest, end) and is_spaced_at(fields, rest, name.start, end) {
+      is_space_at(rest, name.end) and is_seam(tokens, name.end)
+    }
+  } by {
+    name_ends_at_space(text, tokens, index, rest, end, removal.cut)
+  }
+}
+
+proof fn name_ends_at_space(text: Str, tokens: [Token], index: Int, rest: Str, end: Int, cut: Int) {
+  spec name = tokens[index].span
+
+  require copies_tokens(text, tokens, rest, 0, cut, 0), is_trimmed_size(rest, end)
+  require 0 <= index < tokens.size, not tokens[index].is_spaced, name.end <= cut
+  require name.start <= end, spaced_size(rest.bytes[name.start..end]) is not none
+
+  claim is_space_at(rest, name.end) and is_seam(tokens, name.end)
+
+  same_token(text, tokens, index, rest, end, 0, cut, 0)
+  name_is_bare(rest.bytes[name.start..end])
+  slices_points(rest, name.start, end)
+  prove tokens[index].kind != :not_operator
+  prove count_before(tokens, name.end) == index + 1
+}
+
+// The text before a cut is copied a stretch at a time, and each token is in one of those.
+proof fn finds_token<V: Owned>(removal: Removal, fields: Fields<V>, index: Int) {
+  spec (text, tokens, names) = (removal.text, removal.tokens, removal.names)
+  spec span = tokens[index].span
+  spec ands = names_before(names, span.start)
+  spec (from, stop) = (stretch_start(names, ands), stretch_end(names, ands, removal.cut))
+
+  require removal.is_made_with(fields), 0 <= index < count_before(tokens, removal.cut)
+
+  claim copies_tokens(text, tokens, removal.after, from, stop, 4 * ands)
+  claim from <= end_before(tokens, index) and span.end <= stop <= removal.cut
+  claim from < span.start or ands == 0
+  claim names_before(names, end_before(tokens, index)) == ands
+  claim names_before(names, span.end) == ands + Int(names.has(span))
+  claim names.has(span) == (ands < names.size and names[ands] == span)
+
+  counts_names(text, tokens, names, index)
+  copies_head(removal, fields, ands)
+  if ands > 0 {
+    finds_name(removal, fields, ands - 1)
+    copies_points(text, removal.rest, 0, removal.cut, 0)
+    prove is_token_of(tokens, index, text, end_before(tokens, tokens.size))
+  }
+}
+
+proof fn counts_names(text: Str, tokens: [Token], names: [Span], index: Int) {
+  spec span = tokens[index].span
+  spec ands = names_before(names, span.start)
+
+  require are_in_order(tokens, text), 0 <= index < tokens.size
+  require every name in names {
+    any token in tokens { token.span == name }
+  }
+
+  require every later in 0..names.size {
+    every earlier in 0..later { names[earlier].end <= names[later].start }
+  }
+
+  claim stretch_start(names, ands) <= end_before(tokens, index)
+  claim ands == names.size or span.end <= names[ands].end
+  claim names_before(names, end_before(tokens, index)) == ands
+  claim names.has(span) == (ands < names.size and names[ands] == span)
+  claim names_before(names, span.end) == ands + Int(names.has(span))
+
+  prove every name in names {
+    name.start < name.end
+      and (name == span or name.end <= end_before(tokens, index) or span.end <= name.start)
+  }
+}
+
+proof fn copies_head<V: Owned>(removal: Removal, fields: Fields<V>, ands: Int) {
+  spec (text, rest, after, names) = (removal.text, removal.rest, removal.after, removal.names)
+  spec (from, stop) = (stretch_start(names, ands), stretch_end(names, ands, removal.cut))
+
+  require removal.is_made_with(fields), 0 <= ands <= names.size, from < stop
+
+  claim copies_tokens(text, removal.tokens, after, from, stop, 4 * ands)
+
+  end = stretch_end(names, ands, rest.size)
+  copies_stretch(rest, names, after, ands)
+  prove stop <= removal.cut
+  copies_part(rest, after, from, end, 4 * ands, from, stop)
+  prove is_copied(text, after, from, stop, 4 * ands)
+  if ands < names.size {
+    finds_name(removal, fields, ands)
+    prove after[stop + 4 * ands] == ' '
+  } else {
+    copies_apart(rest, after, from, stop, 4 * ands)
+  }
+}
+
+proof fn copies_apart(text: Str, after: Str, from: Int, at: Int, added: Int) {
+  require is_copied(text, after, from, text.size, added), after.size == text.size + added
+  require from < at, text.is_boundary(at), is_apart(text, at)
+  claim is_apart(after, at + added)
+
+  copies_points(text, after, from, text.size, added)
+  prove from <= last_char_start(text, at) < at
+  prove last_char_start(after, at + added) == last_char_start(text, at) + added
+}
+
+proof fn last_stretch<V: Owned>(removal: Removal, fields: Fields<V>) {
+  spec (tokens, rest, names) = (removal.tokens, removal.rest, removal.names)
+  spec from = stretch_start(names, names.size)
+  spec end = end_before(tokens, count_before(tokens, removal.cut))
+
+  require removal.is_made_with(fields)
+
+  claim is_copied(rest, removal.after, from, rest.size, 4 * names.size)
+  claim removal.after.size == rest.size + 4 * names.size
+  claim from <= end and names_before(names, end) == names.size
+  claim names.is_empty() or is_space_at(rest, from)
+
+  copies_stretch(rest, names, removal.after, names.size)
+  prove every name in names { name.end <= end }
+  if names.size > 0 { finds_name(removal, fields, names.size - 1) }
+}
+
+// Whether a space, an AND and more whitespace start at this byte.
+spec fn has_and_at(text: [u8], at: Int) -> Bool {
+  appears_at(text, " AND", at) and is_space_at(text, at + 4)
+}
+
+proof fn and_follows<V: Owned>(removal: Removal, fields: Fields<V>, ands: Int) {
+  spec (rest, after, names) = (removal.rest, removal.after, removal.names)
+
+  require removal.is_made_with(fields), 0 <= ands < names.size
+
+  claim has_and_at(after, names[ands].end + 4 * ands)
+
+  finds_name(removal, fields, ands)
+  copies_stretch(rest, names, after, ands)
+  copies_stretch(rest, names, after, ands + 1)
+  end = stretch_end(names, ands + 1, rest.size)
+  copies_points(rest, after, names[ands].end, end, 4 * ands + 4)
+  prove names[ands].end < end
+}
+
+// Such an AND ends a word that starts at it, whether or not the text is trimmed.
+proof fn and_is_whole(text: Str, start: Int, at: Int, end: Int) {
+  spec part = text.bytes[start..end]
+
+  require has_and_at(text, at), text.is_boundary(start), start <= at + 1, is_trimmed_size(text, end)
+
+  claim at + 4 <= end and bare_end(part, at + 1 - start) == at + 4 - start
+  claim not is_quote_at(part, at + 4 - start) and part[at + 1 - start..at + 4 - start] == "AND"
+
+  prove text[at + 1] == 'A' and text[at + 2] == 'N' and text[at + 3] == 'D'
+  prove is_visible_at(text, at + 3)
+  slices_points(text, start, end)
+  prove every byte in at + 1 - start..at + 4 - start { not is_delimiter_at(part, byte) }
+  prove stops_at(part, at + 4 - start)
+}
+
+proof fn reads_and(text: Str, tokens: [Token], index: Int) {
+  spec at = end_before(tokens, index)
+
+  require are_tokens_of(tokens, text), 0 < index <= tokens.size, has_and_at(text, at)
+  require not is_after_dash(tokens, index)
+
+  claim index < tokens.size and tokens[index].kind == :and_operator
+  claim tokens[index].span.start == at + 1 and tokens[index].span.end == at + 4
+
+  end = end_before(tokens, tokens.size)
+  prove text[at] == ' ' and text[at + 1] == 'A'
+  starts_next_token(tokens, index, text, at + 1)
+  and_is_whole(text, at + 1, at, end)
+  prove is_token_of(tokens, index, text, end)
+  part = text.bytes[at + 1..end]
+  prove part[0] == 'A' and part[2] == 'D'
+  prove token_size(part) == 3 and spaced_size(part) is none
+}
+
+// A token before the cut takes a value after a space just if it used to.
+proof fn same_spacing<V: Owned>(removal: Removal, fields: Fields<V>, index: Int, later_end: Int) {
+  spec (text, tokens, after, names) = (removal.text, removal.tokens, removal.after, removal.names)
+  spec token = tokens[index]
+  spec ands = names_before(names, token.span.start)
+  spec start = token.span.start + 4 * ands
+
+  require removal.is_made_with(fields), 0 <= index < count_before(tokens, removal.cut)
+  require is_trimmed_size(after, later_end)
+
+  claim is_spaced_at(fields, after, start, later_end) == token.is_spaced
+
+  finds_token(removal, fields, index)
+  from = stretch_start(names, ands)
+  stop = stretch_end(names, ands, removal.cut)
+  same_token(text, tokens, index, after, later_end, from, stop, 4 * ands)
+  if token.is_spaced {
+    prove is_token_of(tokens, index, text, end_before(tokens, tokens.size))
+    prove after[start..token.span.end + 4 * ands] == text[token.span.start..token.span.end]
+  } else if is_spaced_at(fields, after, start, later_end) {
+    name_is_bare(after.bytes[start..later_end])
+    if names.has(token.span) {
+      and_follows(removal, fields, ands)
+      and_is_no_value(fields, after, start, token.span.end + 4 * ands, later_end)
+    } else {
+      // It would have taken the same value before any AND was added, and so have been given one.
+      took_before(removal, fields, index, later_end)
+      prove removal.rest.get(token.span.end - 1) == ':'
+    }
+  }
+}
+
+proof fn and_is_no_value<V: Owned>(fields: Fields<V>, text: Str, start: Int, at: Int, end: Int) {
+  spec part = text.bytes[start..end]
+
+  require text.size <= Size.max_items(), is_trimmed_size(text, end), text.is_boundary(start)
+  require start < at <= end, has_and_at(text, at), bare_end(part, 0) == at - start
+
+  claim not is_spaced_at(fields, text, start, end)
+
+  if is_spaced_at(fields, text, start, end) {
+    and_is_whole(text, start, at, end)
+    prove part[at - start] == ' ' and part[at + 1 - start] == 'A'
+    prove space_end(part, at - start) == at + 1 - start
+    prove spaced_size(part) == at + 4 - start
+    slices_points(text, start, end)
+    slices_points(text, start, at + 4)
+    typed = text.bytes[start..at + 4]
+    prove every byte in 0..at - start { not is_space_at(typed, byte) }
+    prove typed[at - start - 1] == ':' and typed[at - start..] == " AND"
+    and_makes_no_filter(fields, text[start..at + 4], at - start)
+  }
+}
+
+proof fn and_makes_no_filter<V: Owned>(fields: Fields<V>, typed: Str, name_end: Int) {
+  require typed.size <= Size.max_items(), 0 < name_end <= typed.size, typed[name_end - 1] == ':'
+  require typed.bytes[name_end..] == " AND", every at in 0..name_end { not is_space_at(typed, at) }
+  claim if is_spaced_filter(fields, typed) returns is_filter { not is_filter }
+
+  if typed.cut(':').1 is some(rest) {
+    start = typed.size - rest.size
+    prove start <= name_end and rest == typed.bytes[start..]
+    prove point_at(rest, 0) == point_at(typed, start)
+  }
+}
+
+proof fn took_before<V: Owned>(removal: Removal, fields: Fields<V>, index: Int, later_end: Int) {
+  spec (text, tokens, after, names) = (removal.text, removal.tokens, removal.after, removal.names)
+  spec span = tokens[index].span
+  spec ands = names_before(names, span.start)
+  spec start = span.start + 4 * ands
+
+  require removal.is_made_with(fields), 0 <= index < count_before(tokens, removal.cut)
+  require is_trimmed_size(after, later_end), is_spaced_at(fields, after, start, later_end)
+  require not names.has(span), bare_end(after.bytes[start..later_end], 0) == span.end - span.start
+
+  claim would_take(fields, removal.rest, span)
+
+  rest = removal.rest
+  prove if names.is_empty() {
+    is_trimmed_size(rest, later_end)
+  } else {
+    would_take(fields, rest, names[0])
+  }
+
+  rest_end = range_list(0, rest.size + 1).find_where(end => is_trimmed_size(rest, end)) else return
+  finds_token(removal, fields, index)
+  copies_stretch(rest, names, after, ands)
+  from = stretch_start(names, ands)
+  stop = stretch_end(names, ands, rest.size)
+  same_token(text, tokens, index, rest, rest_end, 0, removal.cut, 0)
+  copies_part(rest, after, from, stop, 4 * ands, span.start, stop)
+  if ands == names.size {
+    same_trimming(rest, after, span.start, rest_end, later_end)
+    same_tail_spacing(fields, rest, after, span.start, rest_end)
+  } else {
+    // The next name is outside every quote, so the value can't reach past it to its AND.
+    last = tokens.find_where(token => token.span == names[ands]) else return
+    prove index < last and span.end < stop
+    finds_name(removal, fields, ands)
+    and_follows(removal, fields, ands)
+    tokens_close_quotes(text, tokens, index, last)
+    copies_part(text, after, from, stop, 4 * ands, span.start, stop)
+    value_stops(text, end_before(tokens, tokens.size), after, later_end, span.start, stop, 4 * ands)
+    copies_value(fields, rest, rest_end, after, later_end, span.start, stop, 4 * ands)
+  }
+
+  prove is_spaced_at(fields, rest, span.start, rest_end)
+}
+
+proof fn value_stops(
+  text: Str,
+  end: Int,
+  after: Str,
+  later_end: Int,
+  start: Int,
+  stop: Int,
+  added: Int,
+) {
+  spec a = text.bytes[start..end]
+  spec b = after.bytes[start + added..later_end]
+
+  require is_copied(text, after, start, stop, added), stop < end, text.is_boundary(end)
+  require has_and_at(after, stop + added), is_trimmed_size(after, later_end)
+  require start < stop, text[stop - 1] == ':', closes_quotes(a, 0, stop - start)
+  require start + added <= later_end, bare_end(b, 0) < stop - start
+
+  claim stop + added < later_end
+  claim if spaced_size(b) is some(size) { size <= stop - start }
+
+  and_is_whole(after, start + added, stop + added, later_end)
+  slices_points(text, start, end)
+  slices_points(after, start + added, later_end)
+  prove a[..stop - start] == b[..stop - start]
+  same_points(a, b, stop - start)
+  same_quotes_close(a, b, 0, stop - start)
+  prove b[stop - start] == ' ' and b[stop - start - 1] == ':'
+  spaced_size_stops(b, stop - start)
+}
+
+proof fn copies_value<V: Owned>(
+  fields: Fields<V>,
+  rest: Str,
+  rest_end: Int,
+  after: Str,
+  later_end: Int,
+  start: Int,
+  stop: Int,
+  added: Int,
+) {
+  spec a = after.bytes[start + added..later_end]
+
+  require max(rest.size, after.size) <= Size.max_items(), is_copied(rest, after, start, stop, added)
+  require is_trimmed_size(rest, rest_end), is_trimmed_size(after, later_end)
+  require start < stop, rest[stop - 1] == ':', is_space_at(rest, stop), stop + added < later_end
+  require is_spaced_at(fields, after, start + added, later_end)
+  require spaced_size(a) is some(size) and size <= stop - start
+
+  claim is_spaced_at(fields, rest, start, rest_end)
+
+  size = spaced_size(a) else return
+  prove is_visible_at(rest, stop - 1) and stop <= rest_end
+  b = rest.bytes[start..rest_end]
+  slices_points(after, start + added, later_end)
+  slices_points(rest, start, rest_end)
+  stays_apart(rest, start, stop, rest_end)
+  spaced_ends_visibly(a)
+  prove a[..stop - start] == b[..stop - start]
+  same_spaced_size(a, b, stop - start)
+  prove rest.is_boundary(start + size)
+  prove rest[start..start + size] == after[start + added..start + added + size]
+}
