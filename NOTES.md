@@ -1,7 +1,7 @@
 # Notes
 
 ## Open questions about the spec
-1. Is an added AND the right way to keep an empty field from taking a value after an edit? Removing `status:open` from `label: status:open bug` would leave `label: bug`, which is now a filter. Rules 4, 5 and 10 forbid that, and the ticket on spaces doesn't mention it, so the result is `label: AND bug`.
+None.
 
 ## Rules that must always hold
 1. Whatever I type, I get a query, at any limit that the package accepts and wherever it runs. The parser never fails, crashes or hangs.
@@ -51,4 +51,4 @@
 - A value is also the same as one that's spelled just like it, even if the reader makes something of it that doesn't equal itself, such as a NaN. Otherwise it could never be ticked.
 - If an edited filter would run into what follows it, a space goes between them, in place of any hyphen. So ticking `ui` in `label:"a"-themed` gives `label:"a",ui themed`.
 - A filter that's edited by ticking or unticking loses the space after its colon, so unticking `a` in `label: a,OR` gives `label:OR`.
-- If an edit would give an empty field a value, an AND goes after its colon. So adding `size:1` to `label: ) bug` gives `label: AND bug size:1`. If the value would have been an empty phrase, that AND may dangle, as in `label: AND ""`.
+- If an edit would give an empty field a value, an AND goes after its colon. So adding `size:1` to `label: ) bug` gives `label: AND bug size:1`. If the value would have been an empty phrase, that AND may dangle, as in `label: AND ""`. That's the only repair that a removal may add to the count.

@@ -1,4 +1,4 @@
-import ./tracker { parse, read_text, tracker }
+import ./tracker { parse, parsed, read_text, tracker }
 
 fn without_status(text: Str) -> Text? {
   search = parse(text)
@@ -41,6 +41,13 @@ test "an empty field gains an AND if it would take what now follows it" {
 test "so does one whose value was only unreadable because of the term that's removed" {
   expect parse(`title: a,"b"`).without_term(2) == "title: AND a,"
   expect parse(`status: open,"closed","x"`).without_term(4) == `status: AND open,"closed",`
+}
+
+test "that AND may dangle before an empty phrase, which is one more repair" {
+  expect parsed(`label: -status:open ""`)
+    == `all(label: !status=open), missing_value<label:>, empty_phrase<"">`
+  expect parsed(`label: AND ""`)
+    == `label:, missing_value<label:>, dangling_operator<AND>, empty_phrase<"">`
 }
 
 test "no other field or word gains an AND" {
