@@ -168,14 +168,12 @@ fn without_dropped(text: Str, repairs: [Repair], empty_fields: [Span]) -> Draft 
     invariant at == if index == 0 { 0 } else { dropped[index - 1].span.end }
     invariant characters(kept.text) == kept_characters(text, repairs, at)
 
-    prove every byte in at..repair.span.start { drops_at(dropped, byte) == 0 }
     proof keeps_stretch(text, repairs, at, text[at..repair.span.start], repair.span.start - at)
     proof skips_stretch(text, repairs, repair.span.start, repair.span.end)
     kept.keep_apart(trimmed(text, Span { start: at, end: repair.span.start }))
     at = repair.span.end
   }
 
-  prove every byte in at..text.size { drops_at(dropped, byte) == 0 }
   proof keeps_stretch(text, repairs, at, text[at..], text.size - at)
   kept.keep_apart(trimmed(text, Span { start: at, end: text.size }))
   kept

@@ -19,6 +19,7 @@ pub fn is_spaced_filter<V: Owned>(fields: Fields<V>, typed: Str) -> Bool {
       and read_spaced(fields, typed).term is :filter(_, _)
   }
 
+  // An AND after a name keeps it from taking anything.
   claim if result {
     typed.cut(':').1 is some(rest) and is_space_at(rest, 0) and rest != " AND"
   }
@@ -35,9 +36,7 @@ pub fn is_spaced_filter<V: Owned>(fields: Fields<V>, typed: Str) -> Bool {
 
 // After a space, an operator, a bracket, a single dash or another field keeps its own meaning.
 fn can_be_value<V: Owned>(fields: Fields<V>, typed: Str) -> Bool {
-  claim if typed == "AND" { not result } by {
-    prove if typed == "AND" { bare_end(typed, 0) == 3 }
-  }
+  claim if typed == "AND" { not result }
 
   match first_lexeme(typed, false).kind {
     :word => not has_declared_name(fields, typed[..bare_size(typed)])

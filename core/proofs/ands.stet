@@ -82,6 +82,7 @@ spec fn stretch_end(names: [Span], ands: Int, last: Int) -> Int {
   if 0 <= ands < names.size { names[ands].end } else { last }
 }
 
+// Each AND moves all the later stretches along by its four bytes.
 proof fn ands_move_stretch(text: [u8], names: [Span], ands: Int) {
   spec after = with_ands(text, names)
   spec (start, end) = (stretch_start(names, ands), stretch_end(names, ands, text.size))
@@ -122,6 +123,7 @@ proof fn name_is_bare(text: [u8]) {
   claim token_kind(text, false) == :word and token_kind(text, true) == :word
 }
 
+// Each of the names ends a token, and whitespace follows it once the cut is made.
 proof fn finds_name<V: Owned>(removal: Removal, fields: Fields<V>, ands: Int) {
   spec (text, tokens, rest) = (removal.text, removal.tokens, removal.rest)
   spec name = removal.names[ands]
@@ -152,12 +154,9 @@ proof fn name_ends_at_space(text: Str, tokens: [Token], index: Int, rest: Str, e
 
   same_token(text, tokens, index, rest, end, 0, cut, 0)
   name_is_bare(rest.bytes[name.start..end])
-  slices_points(rest, name.start, end)
-  prove tokens[index].kind != :not_operator
-  prove count_before(tokens, name.end) == index + 1
 }
 
-// The text before a cut is copied a stretch at a time, and each token is in one of those.
+// Each token before the cut is in one of the stretches.
 proof fn finds_token<V: Owned>(removal: Removal, fields: Fields<V>, index: Int) {
   spec (text, tokens, names) = (removal.text, removal.tokens, removal.names)
   spec span = tokens[index].span
@@ -182,6 +181,7 @@ proof fn finds_token<V: Owned>(removal: Removal, fields: Fields<V>, index: Int) 
   }
 }
 
+// The count of ANDs only goes up at the end of a token that's one of the names.
 proof fn counts_names(text: Str, tokens: [Token], names: [Span], index: Int) {
   spec span = tokens[index].span
   spec ands = names_before(names, span.start)
@@ -200,13 +200,9 @@ proof fn counts_names(text: Str, tokens: [Token], names: [Span], index: Int) {
   claim names_before(names, end_before(tokens, index)) == ands
   claim names.has(span) == (ands < names.size and names[ands] == span)
   claim names_before(names, span.end) == ands + Int(names.has(span))
-
-  prove every name in names {
-    name.start < name.end
-      and (name == span or name.end <= end_before(tokens, index) or span.end <= name.start)
-  }
 }
 
+// The old text before a cut is in the new one, a stretch at a time.
 proof fn copies_head<V: Owned>(removal: Removal, fields: Fields<V>, ands: Int) {
   spec (text, rest, after, names) = (removal.text, removal.rest, removal.after, removal.names)
   spec (from, stop) = (stretch_start(names, ands), stretch_end(names, ands, removal.cut))
@@ -215,14 +211,10 @@ proof fn copies_head<V: Owned>(removal: Removal, fields: Fields<V>, ands: Int) {
 
   claim copies_tokens(text, removal.tokens, after, from, stop, 4 * ands)
 
-  end = stretch_end(names, ands, rest.size)
   copies_stretch(rest, names, after, ands)
   prove stop <= removal.cut
-  copies_part(rest, after, from, end, 4 * ands, from, stop)
-  prove is_copied(text, after, from, stop, 4 * ands)
   if ands < names.size {
     finds_name(removal, fields, ands)
-    prove after[stop + 4 * ands] == ' '
   } else {
     copies_apart(rest, after, from, stop, 4 * ands)
   }
@@ -232,10 +224,6 @@ proof fn copies_apart(text: Str, after: Str, from: Int, at: Int, added: Int) {
   require is_copied(text, after, from, text.size, added), after.size == text.size + added
   require from < at, text.is_boundary(at), is_apart(text, at)
   claim is_apart(after, at + added)
-
-  copies_points(text, after, from, text.size, added)
-  prove from <= last_char_start(text, at) < at
-  prove last_char_start(after, at + added) == last_char_start(text, at) + added
 }
 
 proof fn last_stretch<V: Owned>(removal: Removal, fields: Fields<V>) {
@@ -251,7 +239,6 @@ proof fn last_stretch<V: Owned>(removal: Removal, fields: Fields<V>) {
   claim names.is_empty() or is_space_at(rest, from)
 
   copies_stretch(rest, names, removal.after, names.size)
-  prove every name in names { name.end <= end }
   if names.size > 0 { finds_name(removal, fields, names.size - 1) }
 }
 
@@ -272,7 +259,6 @@ proof fn and_follows<V: Owned>(removal: Removal, fields: Fields<V>, ands: Int) {
   copies_stretch(rest, names, after, ands + 1)
   end = stretch_end(names, ands + 1, rest.size)
   copies_points(rest, after, names[ands].end, end, 4 * ands + 4)
-  prove names[ands].end < end
 }
 
 // Such an AND ends a word that starts at it, whether or not the text is trimmed.
@@ -283,14 +269,9 @@ proof fn and_is_whole(text: Str, start: Int, at: Int, end: Int) {
 
   claim at + 4 <= end and bare_end(part, at + 1 - start) == at + 4 - start
   claim not is_quote_at(part, at + 4 - start) and part[at + 1 - start..at + 4 - start] == "AND"
-
-  prove text[at + 1] == 'A' and text[at + 2] == 'N' and text[at + 3] == 'D'
-  prove is_visible_at(text, at + 3)
-  slices_points(text, start, end)
-  prove every byte in at + 1 - start..at + 4 - start { not is_delimiter_at(part, byte) }
-  prove stops_at(part, at + 4 - start)
 }
 
+// An AND that's added after a token is the next one, and is an operator.
 proof fn reads_and(text: Str, tokens: [Token], index: Int) {
   spec at = end_before(tokens, index)
 
@@ -301,12 +282,9 @@ proof fn reads_and(text: Str, tokens: [Token], index: Int) {
   claim tokens[index].span.start == at + 1 and tokens[index].span.end == at + 4
 
   end = end_before(tokens, tokens.size)
-  prove text[at] == ' ' and text[at + 1] == 'A'
   starts_next_token(tokens, index, text, at + 1)
   and_is_whole(text, at + 1, at, end)
-  prove is_token_of(tokens, index, text, end)
   part = text.bytes[at + 1..end]
-  prove part[0] == 'A' and part[2] == 'D'
   prove token_size(part) == 3 and spaced_size(part) is none
 }
 
@@ -328,7 +306,6 @@ proof fn same_spacing<V: Owned>(removal: Removal, fields: Fields<V>, index: Int,
   same_token(text, tokens, index, after, later_end, from, stop, 4 * ands)
   if token.is_spaced {
     prove is_token_of(tokens, index, text, end_before(tokens, tokens.size))
-    prove after[start..token.span.end + 4 * ands] == text[token.span.start..token.span.end]
   } else if is_spaced_at(fields, after, start, later_end) {
     name_is_bare(after.bytes[start..later_end])
     if names.has(token.span) {
@@ -357,9 +334,6 @@ proof fn and_is_no_value<V: Owned>(fields: Fields<V>, text: Str, start: Int, at:
     prove spaced_size(part) == at + 4 - start
     slices_points(text, start, end)
     slices_points(text, start, at + 4)
-    typed = text.bytes[start..at + 4]
-    prove every byte in 0..at - start { not is_space_at(typed, byte) }
-    prove typed[at - start - 1] == ':' and typed[at - start..] == " AND"
     and_makes_no_filter(fields, text[start..at + 4], at - start)
   }
 }
@@ -371,11 +345,11 @@ proof fn and_makes_no_filter<V: Owned>(fields: Fields<V>, typed: Str, name_end: 
 
   if typed.cut(':').1 is some(rest) {
     start = typed.size - rest.size
-    prove start <= name_end and rest == typed.bytes[start..]
     prove point_at(rest, 0) == point_at(typed, start)
   }
 }
 
+// A field with no AND that takes a value would have taken it before the others had theirs.
 proof fn took_before<V: Owned>(removal: Removal, fields: Fields<V>, index: Int, later_end: Int) {
   spec (text, tokens, after, names) = (removal.text, removal.tokens, removal.after, removal.names)
   spec span = tokens[index].span
@@ -412,14 +386,13 @@ proof fn took_before<V: Owned>(removal: Removal, fields: Fields<V>, index: Int, 
     finds_name(removal, fields, ands)
     and_follows(removal, fields, ands)
     tokens_close_quotes(text, tokens, index, last)
-    copies_part(text, after, from, stop, 4 * ands, span.start, stop)
     value_stops(text, end_before(tokens, tokens.size), after, later_end, span.start, stop, 4 * ands)
     copies_value(fields, rest, rest_end, after, later_end, span.start, stop, 4 * ands)
   }
-
-  prove is_spaced_at(fields, rest, span.start, rest_end)
 }
 
+// A quote that's closed before a name in the old text is closed there in the new one too, so no
+// value runs past that name.
 proof fn value_stops(
   text: Str,
   end: Int,
@@ -440,16 +413,11 @@ proof fn value_stops(
   claim stop + added < later_end
   claim if spaced_size(b) is some(size) { size <= stop - start }
 
-  and_is_whole(after, start + added, stop + added, later_end)
-  slices_points(text, start, end)
-  slices_points(after, start + added, later_end)
-  prove a[..stop - start] == b[..stop - start]
-  same_points(a, b, stop - start)
   same_quotes_close(a, b, 0, stop - start)
-  prove b[stop - start] == ' ' and b[stop - start - 1] == ':'
   spaced_size_stops(b, stop - start)
 }
 
+// A value that ends before the next AND is the same without it.
 proof fn copies_value<V: Owned>(
   fields: Fields<V>,
   rest: Str,
@@ -470,15 +438,9 @@ proof fn copies_value<V: Owned>(
 
   claim is_spaced_at(fields, rest, start, rest_end)
 
-  size = spaced_size(a) else return
   prove is_visible_at(rest, stop - 1) and stop <= rest_end
   b = rest.bytes[start..rest_end]
-  slices_points(after, start + added, later_end)
   slices_points(rest, start, rest_end)
-  stays_apart(rest, start, stop, rest_end)
   spaced_ends_visibly(a)
-  prove a[..stop - start] == b[..stop - start]
   same_spaced_size(a, b, stop - start)
-  prove rest.is_boundary(start + size)
-  prove rest[start..start + size] == after[start + added..start + added + size]
 }

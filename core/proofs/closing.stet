@@ -24,7 +24,6 @@ proof fn shifts_quotes_close(text: [u8], start: Int, at: Int, end: Int) {
   claim closes_quotes(text[start..], at - start, end - start) == closes_quotes(text, at, end)
 
   if at < end {
-    prove point_at(text[start..], at - start) == point_at(text, at)
     if is_quote_at(text, at) {
       shifts_closing(text, start, at + utf8_width(text[at]), false)
       shifts_quotes_close(text, start, quote_end(text, at), end)
@@ -76,9 +75,7 @@ proof fn token_closes_quotes(token: Token, text: [u8], size: Int, end: Int) {
     bare = bare_end(text, start)
     skips_unquoted(text, 0, bare, end)
     if bare < size { values_close_quotes(text, quote_end(text, bare), false, end) }
-  } else if point_at(text, 0) is 0x28 | 0x29 or starts_with_one_dash(text) {
-    skips_unquoted(text, 0, 1, end)
-  } else if not is_quote_at(text, 0) {
+  } else if not (is_delimiter_at(text, 0) or starts_with_one_dash(text)) {
     bare = bare_end(text, 0)
     skips_unquoted(text, 0, bare, end)
     if bare < size { values_close_quotes(text, quote_end(text, bare), false, end) }
@@ -102,7 +99,6 @@ proof fn tokens_close_quotes(text: Str, tokens: [Token], index: Int, last: Int) 
     tokens_close_quotes(text, tokens, index + 1, last)
     prove is_token_of(tokens, index + 1, text, end)
     next = tokens[index + 1].span.start - start
-    prove part[next..] == text.bytes[start + next..end]
     shifts_quotes_close(part, next, next, stop - start)
     slices_points(text, start, end)
     skips_unquoted(part, size, next, stop - start)
@@ -131,7 +127,6 @@ proof fn spaced_size_stops(text: [u8], end: Int) {
 
   start = space_end(text, bare_end(text, 0))
   bare = bare_end(text, start)
-  prove start < end and bare <= end
   skips_unquoted(text, 0, bare, end)
   if is_quote_at(text, bare) { values_stop(text, quote_end(text, bare), false, end) }
 }

@@ -227,9 +227,6 @@ proof fn copies_points(text: Str, after: Str, start: Int, end: Int, added: Int) 
   claim every at in start..end {
     text[at] == after[at + added] and point_at(text, at) == point_at(after, at + added)
   }
-
-  slices_points(text, start, end)
-  slices_points(after, start + added, end + added)
 }
 
 // Whether these are the text's tokens, and a stretch that stops between two of them is copied to a
@@ -289,12 +286,9 @@ proof fn same_token(
 
   prove is_visible_at(text, last_char_start(text, token.span.end))
   prove is_visible_at(after, last_char_start(text, token.span.end) + added)
-  prove token.span.end + added <= later_end
 
   shared = min(stop + added, later_end) - start - added
   slices_points(after, start + added, later_end)
-  prove a[..shared] == b[..shared]
-  prove a.is_boundary(shared) and b.is_boundary(shared)
   stays_apart(after, start + added, stop + added, later_end)
 
   prove token.span.end < start + shared or token.kind != :not_operator by {
@@ -305,12 +299,9 @@ proof fn same_token(
   }
 
   hyphen_would_exclude(text, start, end, is_after_dash(tokens, index))
-  hyphen_would_exclude(after, start + added, later_end, is_after_dash(tokens, index))
 
   // What comes before the token is the same in both texts.
-  prove is_after_closer(after, start + added) == is_after_closer(text, start) by {
-    if from < start { copies_closer(text, after, from, stop, added, start) }
-  }
+  prove is_after_closer(after, start + added) == is_after_closer(text, start)
 
   if is_hyphen_at(text, start) and shared == 1 {
     // The hyphen no longer touches what follows it, so it's still a lone dash.
@@ -336,22 +327,11 @@ proof fn copies_part(
   claim is_copied(text, after, start, end, added)
 }
 
-proof fn copies_closer(text: Str, after: Str, from: Int, stop: Int, added: Int, at: Int) {
-  require is_copied(text, after, from, stop, added), from < at <= stop, text.is_boundary(at)
-  claim is_after_closer(after, at + added) == is_after_closer(text, at)
-
-  copies_points(text, after, from, stop, added)
-  prove from <= last_char_start(text, at) < at
-  prove last_char_start(after, at + added) == last_char_start(text, at) + added
-}
-
 // Trimming the text's ends doesn't let anything run on at a byte.
 proof fn stays_apart(text: Str, start: Int, stop: Int, end: Int) {
   require text.is_boundary(start), text.is_boundary(stop), start < min(stop, end)
   require is_trimmed_size(text, end), is_apart(text, stop)
   claim is_apart(text.bytes[start..end], min(stop, end) - start)
-
-  slices_points(text, start, end)
 }
 
 // Whether the later tokens have caught up with the first `count` of the old ones, and their ANDs.
@@ -408,7 +388,6 @@ proof fn token_agrees<V: Owned>(removal: Removal, fields: Fields<V>, later: [Tok
   prove is_token_of(later, index + ands, after, later_end)
   same_spacing(removal, fields, index, later_end)
   prove later[index + ands].is_spaced == token.is_spaced
-  prove is_same_token(text, token, after, later[index + ands], -4 * ands)
 
   if names.has(token.span) {
     and_follows(removal, fields, ands)
@@ -419,10 +398,7 @@ proof fn token_agrees<V: Owned>(removal: Removal, fields: Fields<V>, later: [Tok
 proof fn copies_gap(text: Str, after: Str, from: Int, stop: Int, added: Int, start: Int, end: Int) {
   require is_copied(text, after, from, stop, added), from <= start <= end <= stop
   require every at in start..end { not is_visible_at(text, at) }
-  claim every at in start + added..end + added { not is_visible_at(after, at) } by {
-    copies_points(text, after, from, stop, added)
-    prove not is_visible_at(text, at - added)
-  }
+  claim every at in start + added..end + added { not is_visible_at(after, at) }
 }
 
 // Only what comes before a hyphen tells it from a dash that excludes.
@@ -607,15 +583,9 @@ proof fn tail_follows(
   claim text.bytes[cut.end..] == after.bytes[tail..] and not is_hyphen_at(after, tail)
   claim every at in end_before(tokens, first) + added..tail { not is_visible_at(after, at) }
 
-  prove is_token_of(tokens, first, text, end_before(tokens, tokens.size))
-  prove end_before(tokens, first) <= cut.start <= tail - added
   copies_points(text, rest, 0, cut.start, 0)
   prove every at in end_before(tokens, first)..tail - added { not is_visible_at(rest, at) }
-  copies_gap(rest, after, from, rest.size, added, end_before(tokens, first), tail - added)
-  prove rest.is_boundary(tail - added) and not is_hyphen_at(rest, tail - added)
-  copies_part(rest, after, from, rest.size, added, tail - added, rest.size)
   copies_points(rest, after, from, rest.size, added)
-  if from < tail - added { same_tail_hyphen(rest, after, from, tail - added) }
 }
 
 // A hyphen is a token of its own that applies to nothing, so a cut can take it too.

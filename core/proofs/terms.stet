@@ -217,7 +217,4 @@ proof fn cuts_at_name(filter: Str, name: Str, condition: Condition<Text>) {
   require is_name(name), is_filter_for(filter, name, condition)
   claim not is_quote_at(filter, 0)
   claim filter.cut(':').1 is some(values) and spells_condition(values, condition)
-
-  has_same_delimiters(filter, 0, name)
-  prove filter.cut(':').1 is some(values) and values == filter.bytes[name.size + 1..]
 }
