@@ -1,7 +1,7 @@
 # Notes
 
 ## Open questions about the spec
-None.
+1. Is `stet prove deps` enough for rule 14? It proves all the package's claims in a program that imports it. But that program's own `claim terminates` or `claim never panics` isn't proved through `parse` or an edit, since Stet says that the package's code "isn't proved to return". The likely cause is that many claims call ordinary code, such as `unicode.name_key`, which only the package's own proofs may suppose returns. Changing that would mean rewriting them.
 
 ## Rules that must always hold
 1. Whatever I type, I get a query, at any limit that the package accepts and wherever it runs. The parser never fails, crashes or hangs.
