@@ -1,4 +1,4 @@
-import /tests/blanks { is_blank }
+import ../tests/blanks { is_blank }
 import ./fields { Field }
 
 fn read_size(typed: Str) -> Int? { typed.to_int() }
