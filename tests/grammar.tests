@@ -1,6 +1,7 @@
 // Compares the parser with a strict grammar that repairs nothing, and shares none of its code.
 import random
 import searchbox { RepairKind, Span, Term }
+import ./runs { every_list }
 import ./tracker { Value, parse }
 import ./trees { Tree, flattened }
 
@@ -201,10 +202,8 @@ fn expect_honest_repairs(typed: [(Piece, Gap)]) {
 }
 
 fn expect_every_search(pieces: [Piece], gap: Gap, longest: Int) {
-  var searches: List<List<(Piece, Gap)>> = [[]]
-  for _ in 0..longest {
-    searches = searches.flat_map(search => pieces.map(piece => search + [(piece, gap)]))
-    for search in searches { expect_honest_repairs(search) }
+  for search in every_list(pieces.map(piece => (piece, gap)), longest) {
+    expect_honest_repairs(search)
   }
 }
 

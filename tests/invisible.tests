@@ -2,6 +2,7 @@
 import random
 import searchbox { Parser }
 import ./blanks { invisibles, is_blank }
+import ./runs { random_run }
 import ./tracker { Value, drawn, parse, parsed, read_text, tracker }
 
 fn colors(text: Str) -> Text {
@@ -78,14 +79,13 @@ fn answers(parser: Parser<Value>, text: Str, space: Str) -> List<Text> {
 
 test "each acts on a search and its edits just as other whitespace does" (seed: u64) {
   parser = tracker()
-  fragments =
-    `_|_|_|_| |(|)|"|"|"a_b"|\|-|,|..|OR|AND|NOT|a|1|label:|label:a|size:|color:`.split('|').list()
+  fragments = `_|_|_|_| |(|)|"|"|"a_b"|\|-|,|..|OR|AND|NOT|a|1|label:|label:a|size:|color:`
   var rng = random.new(seed)
   for c in invisibles.chars {
     // A space of the same size keeps the spans the same.
     (unseen, space) = ("{c}", if c.utf8_size() == 2 { "\u{a0}" } else { "\u{2003}" })
     for _ in 0..10 {
-      text = List.filled_by(rng.below(16), _ => copy fragments[rng.below(fragments.size)]).join("")
+      text = random_run(edit rng, fragments, 16)
       expect answers(parser, text.replace("_", unseen), unseen)
         == answers(parser, text.replace("_", space), space).map(each => each.replace(space, unseen))
     }

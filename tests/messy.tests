@@ -2,10 +2,10 @@
 import random
 import searchbox { Highlight, Nesting, Parser, Search, Style }
 import ./blanks { is_blank }
+import ./runs { every_run, random_run }
 import ./tracker { Value, tracker }
 import ./trees { Tree, flattened, leaves, pruned }
 
-// Bars separate these. The ones that are repeated come up more often.
 const fragments: Text = ` | | |(|(|)|)|"|”|""|"p q"|\|-|-|:|..|>|OR| OR | OR | AND | NOT |a|é|1|`
   + "\u{a0}|label:|title:|color:|size:2..1| status:open |size:3|,|,|label:a,| label: | title: "
 
@@ -152,34 +152,22 @@ test "the rules hold for any text" (text: Text) { expect_sound(tracker(max_nesti
 
 test "the rules hold for fragments that are run together" (seed: u64) {
   parser = tracker(max_nesting: 3)
-  choices = fragments.split('|').list()
   var rng = random.new(seed)
-  for _ in 0..100 {
-    text = List.filled_by(rng.below(24), _ => copy choices[rng.below(choices.size)]).join("")
-    expect_sound(parser, 3, text)
-  }
+  for _ in 0..100 { expect_sound(parser, 3, random_run(edit rng, fragments, 24)) }
 }
 
 test "the rules hold for every run of up to five small fragments" {
   max_nesting = each(0, 1, 2)
   parser = tracker(max_nesting)
-  var texts: List<Text> = [""]
-  for _ in 0..5 {
-    texts = texts.flat_map(
-      text => ["a", " ", "-", "(", ")", `"`, " OR ", "label:"].map(more => text + more)
-    )
-    for text in texts { expect_sound(parser, max_nesting, text) }
+  for text in every_run(["a", " ", "-", "(", ")", `"`, " OR ", "label:"], longest: 5) {
+    expect_sound(parser, max_nesting, text)
   }
 }
 
 test "the rules hold for every run of up to five small fragments after an empty field" {
   (parser, name) = (tracker(max_nesting: 1), each("label: ", "title: "))
-  var texts: List<Text> = [name]
-  for _ in 0..5 {
-    texts = texts.flat_map(
-      text => ["a", ",", " ", "-", ")", `"`, `"b"`, "size: "].map(more => text + more)
-    )
-    for text in texts { expect_sound(parser, 1, text) }
+  for rest in every_run(["a", ",", " ", "-", ")", `"`, `"b"`, "size: "], longest: 5) {
+    expect_sound(parser, 1, name + rest)
   }
 }
 

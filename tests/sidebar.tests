@@ -1,6 +1,7 @@
 // Compares ticking in the text with a plain model, which edits the query's tree.
 import random
 import searchbox { Parser, Search }
+import ./runs { every_run, random_run }
 import ./tracker { Value, tracker }
 import ./trees { Tree, flattened, leaves }
 
@@ -116,7 +117,6 @@ fn expect_checkboxes(parser: Parser<Value>, text: Str, labels: [Str]) {
   }
 }
 
-// Bars separate these. The ones that are repeated come up more often.
 const fragments: Text =
   ` | | | |(|(|)|)|"|""|\|-|-|:|..|,|,|OR| OR | AND |NOT |a|é|"b"|,a|,"a"|,“b”|,c:|`
     + `label:|label:a|label:"a"|label:"a"| label:a | Label:b,a|label:a,"b"|color:a|title:a|`
@@ -124,22 +124,17 @@ const fragments: Text =
 
 test "ticking follows the model, on fragments that are run together" (seed: u64) {
   parser = tracker(max_nesting: 3)
-  choices = fragments.split('|').list()
   var rng = random.new(seed)
   for _ in 0..50 {
-    text = List.filled_by(rng.below(16), _ => copy choices[rng.below(choices.size)]).join("")
+    text = random_run(edit rng, fragments, 16)
     expect_checkboxes(parser, text, ["a", "b", "c:", "", "x, (y"])
   }
 }
 
 test "ticking follows the model, on every run of up to five small fragments" {
   parser = tracker(max_nesting: each(1, 2))
-  var texts: List<Text> = [""]
-  for _ in 0..5 {
-    texts = texts.flat_map(
-      text => [`label:"a"`, ",b", " ", "-", "(", ")", `"`, "OR "].map(more => text + more)
-    )
-    for text in texts { expect_checkboxes(parser, text, ["a", "b"]) }
+  for text in every_run([`label:"a"`, ",b", " ", "-", "(", ")", `"`, "OR "], longest: 5) {
+    expect_checkboxes(parser, text, ["a", "b"])
   }
 }
 

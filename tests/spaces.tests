@@ -1,6 +1,7 @@
 // Whitespace between a field's colon and its value.
 import random
 import searchbox { Parser, Repair, Search, Span, Term }
+import ./runs { every_run, random_run }
 import ./tracker { Value, parse, parsed, tracker }
 
 // Draws each repair with the offsets of its span.
@@ -140,24 +141,19 @@ const names: List<Text> = ["Status:", "label:", "size:", "title:", "color:"]
 
 test "a name takes just what it would without the space, on every short run of fragments" {
   (parser, name) = (tracker(), each(names))
-  fragments = ["1", "open", `"`, ",", "..", ">", ":", "-", "OR", ")", " ", "size:"]
-  var texts = fragments.filter(each => each != " ").map(each => copy each)
-  for size in 1..=4 {
-    for rest in texts { expect_space_rule(parser, name, " ", rest) }
-    if size < 4 {
-      texts = texts.flat_map(text => fragments.map(more => text + more))
-    }
+  fragments: List<Text> = ["1", "open", `"`, ",", "..", ">", ":", "-", "OR", ")", " ", "size:"]
+  for rest in every_run(fragments, longest: 4) {
+    // A space at the start would be part of the gap.
+    if not rest.starts_with(" ") { expect_space_rule(parser, name, " ", rest) }
   }
 }
 
 test "a name takes just what it would without the space, on longer runs" (seed: u64) {
   parser = tracker()
-  fragments =
-    `1|2|é|closed|"|"|"1"|"a b"|\|,|,|..|..|.|<|=|:|-|AND|NOT|(|)| | |LABEL:|color:`.split('|')
-      .list()
+  fragments = `1|2|é|closed|"|"|"1"|"a b"|\|,|,|..|..|.|<|=|:|-|AND|NOT|(|)| | |LABEL:|color:`
   var rng = random.new(seed)
   for _ in 0..100 {
-    rest = List.filled_by(rng.below(10), _ => copy fragments[rng.below(fragments.size)]).join("")
+    rest = random_run(edit rng, fragments, 10)
     gap = [" ", "\t ", "\u{a0}\n\u{3000}"][rng.below(3)]
     for name in names { expect_space_rule(parser, name, gap, rest.trim_start()) }
   }
