@@ -3,25 +3,17 @@ import random
 import searchbox { Parser }
 import ./blanks { invisibles, is_blank }
 import ./runs { random_run }
-import ./tracker { Value, drawn, parse, parsed, read_text, tracker }
-
-fn colors(text: Str) -> Text {
-  parse(text).highlights
-    .map(each => "{each.style.name} {each.span.start}-{each.span.end}")
-    .join(", ")
-}
+import ./tracker { Value, colors, drawn, parse, parsed, places, read_text, tracker }
 
 test "one beside a term is no part of it, and has no repair or color" {
   expect parsed(each("\u{feff}status:open", "status:open\u{200b}")) == "status=open"
-  expect parse("\u{feff}status:open").terms.map(each => (each.span.start, each.span.end))
-    == [(3, 14)]
-  expect parse("status:open\u{200b}").terms.map(each => (each.span.start, each.span.end))
-    == [(0, 11)]
-  expect colors("\u{feff}status:open") == "field 3-10, value 10-14"
-  expect colors("status:open\u{200b}") == "field 0-7, value 7-11"
+  expect places("\u{feff}status:open") == [(3, 14)]
+  expect places("status:open\u{200b}") == [(0, 11)]
+  expect colors(parse("\u{feff}status:open")) == "\u{feff}field<status:>value<open>"
+  expect colors(parse("status:open\u{200b}")) == "field<status:>value<open>\u{200b}"
 
   expect parsed("\u{200f}-draft") == "!draft"
-  expect colors("\u{200f}-draft") == "operator 3-4, word 4-9"
+  expect colors(parse("\u{200f}-draft")) == "\u{200f}operator<->word<draft>"
 }
 
 test "direction marks stay around a filter that's edited" {

@@ -1,6 +1,6 @@
 // Several values on a field with no order.
 import searchbox { Repair, RepairKind, Span }
-import ./tracker { Value, is_less, parse, parsed }
+import ./tracker { Value, colors, is_less, parse, parsed, places }
 
 fn repairs_over(end: Size, kinds: [RepairKind]) -> List<Repair> {
   kinds.map(kind => Repair { kind, span: Span { start: 0, end } })
@@ -11,9 +11,9 @@ const two_lists: Str = `status:open,closed -label:bug,"help wanted"`
 test "a list is one term, colored and removed as any filter is" {
   search = parse(two_lists)
   expect parsed(two_lists) == "all(status=[open closed] !label=[<bug> <help wanted>])"
-  expect search.terms.map(placed => (placed.span.start, placed.span.end)) == [(0, 18), (20, 43)]
-  expect search.highlights.map(each => "{each.style.name}<{each.span.of(two_lists)}>").join(" ")
-    == `field<status:> value<open,closed> operator<-> field<label:> value<bug,"help wanted">`
+  expect places(two_lists) == [(0, 18), (20, 43)]
+  expect colors(search)
+    == `field<status:>value<open,closed> operator<->field<label:>value<bug,"help wanted">`
   expect search.without_term(1) == "status:open,closed"
 }
 

@@ -3,7 +3,7 @@ import random
 import searchbox { Highlight, Nesting, Parser, Search, Style }
 import ./blanks { is_blank }
 import ./runs { every_run, random_run }
-import ./tracker { Value, tracker }
+import ./tracker { Value, spellings, tracker }
 import ./trees { Tree, flattened, leaves, pruned }
 
 const fragments: Text = ` | | |(|(|)|)|"|”|""|"p q"|\|-|-|:|..|>|OR| OR | OR | AND | NOT |a|é|1|`
@@ -142,10 +142,6 @@ fn needed_nesting(search: Search<Value>) -> Int {
   }
 
   deepest + Int(has_bare_or)
-}
-
-fn spellings(search: Search<Value>) -> List<Text> {
-  search.terms.map(placed => copy placed.span.of(search.text))
 }
 
 test "the rules hold for any text" (text: Text) { expect_sound(tracker(max_nesting: 3), 3, text) }

@@ -2,7 +2,7 @@
 import random
 import searchbox { Parser, Search }
 import ./runs { every_run, random_run }
-import ./tracker { Value, tracker }
+import ./tracker { Value, spellings, tracker }
 import ./trees { Tree, flattened, leaves }
 
 fn required_parts(query: Tree) -> List<Tree> {
@@ -28,10 +28,6 @@ fn filter_for(labels: [Value]) -> Tree {
 
 // Returns the position in `terms` of a required part's first term.
 fn term_index(parts: [Tree], index: Int) -> Int { parts[..index].sum(part => leaves(part).size) }
-
-fn spellings(search: Search<Value>) -> List<Text> {
-  search.terms.map(placed => copy placed.span.of(search.text))
-}
 
 fn expect_ticks(parser: Parser<Value>, search: Search<Value>, label: Str) {
   (text, value) = (search.text, Value.text(label))

@@ -2,22 +2,7 @@
 import random
 import searchbox { Parser, Repair, Search, Span, Term }
 import ./runs { every_run, random_run }
-import ./tracker { Value, parse, parsed, tracker }
-
-// Draws each repair with the offsets of its span.
-fn repairs(text: Str) -> Text {
-  parse(text).repairs.map(each => "{each.kind.name} {each.span.start}-{each.span.end}").join(", ")
-}
-
-fn colors(text: Str) -> Text {
-  parse(text).highlights
-    .map(each => "{each.style.name} {each.span.start}-{each.span.end}")
-    .join(", ")
-}
-
-fn places(text: Str) -> List<(Int, Int)> {
-  parse(text).terms.map(placed => (placed.span.start, placed.span.end))
-}
+import ./tracker { Value, colors, parse, parsed, places, repairs, tracker }
 
 test "a filter with a space after its colon is one term, and the space is reported" {
   expect parse(each("status: open", "Status:\t OPEN")).query
@@ -27,8 +12,8 @@ test "a filter with a space after its colon is one term, and the space is report
 }
 
 test "only the space after its colon isn't colored" {
-  expect colors("status: open") == "field 0-7, value 8-12"
-  expect colors("label:\u{3000}\n\" a \"") == "field 0-6, value 10-15"
+  expect colors(parse("status: open")) == "field<status:> value<open>"
+  expect colors(parse("label:\u{3000}\n\" a \"")) == "field<label:>\u{3000}\nvalue<\" a \">"
 }
 
 test "it can be excluded, a list or a comparison" {

@@ -1,5 +1,5 @@
-// The parser that the tests share, for a small issue tracker.
-import searchbox { Nesting, Parser, Query, Search, Term }
+// The parser that the tests share, for a small issue tracker, and ways to draw what it returns.
+import searchbox { Highlight, Nesting, Parser, Query, Search, Term }
 
 pub type Status = open | closed
 pub type Value = status(Status) | number(Int) | decimal(F64) | text(Text)
@@ -35,6 +35,31 @@ pub fn parsed(text: Str) -> Text {
   search = parse(text)
   repairs = search.repairs.map(repair => ", {repair.kind.name}<{repair.span.of(text)}>")
   drawn(search.query) + repairs.join("")
+}
+
+// Draws each repair with the offsets of its span.
+pub fn repairs(text: Str) -> Text {
+  parse(text).repairs.map(each => "{each.kind.name} {each.span.start}-{each.span.end}").join(", ")
+}
+
+// Returns the offsets of each term.
+pub fn places(text: Str) -> List<(Int, Int)> {
+  parse(text).terms.map(placed => (placed.span.start, placed.span.end))
+}
+
+pub fn spellings(search: Search<Value>) -> List<Text> {
+  search.terms.map(placed => copy placed.span.of(search.text))
+}
+
+// Draws the whole text with each highlight marked in its place, so this shows their offsets too.
+pub fn colors(search: Search<Value>) -> Text {
+  var drawing = "", at = 0
+  for Highlight { style, span } in search.highlights {
+    drawing.add("{search.text[at..span.start]}{style.name}<{span.of(search.text)}>")
+    at = span.end
+  }
+
+  drawing + search.text[at..]
 }
 
 pub fn drawn(query: Query<Value>) -> Text {
