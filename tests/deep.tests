@@ -36,6 +36,15 @@ test "a far deeper one still gives a query" {
   expect search.repairs.count(repair => repair.kind == :too_deep) == 1
 }
 
+test "the deepest query that a parser can allow is matched" {
+  limit = highest_limit()
+  search = tracker(limit).parse("a OR b -(".repeat(5000))
+  expect search.terms.size == 2 * limit + 3
+
+  // The innermost group doesn't match, and each one around it turns that round.
+  expect search.query.matches(term => term != :word("a")) == (limit % 2 == 1)
+}
+
 // Makes every call on the deepest search that can be built by repeating an opener.
 fn expect_every_call(opener: Str) {
   parser = tracker(highest_limit())

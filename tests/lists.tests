@@ -65,7 +65,7 @@ test "an ordered field's commas are part of its value" {
   expect parsed(text) == "'{text}', unreadable_value<{text}>"
 }
 
-test "an undeclared name's list is one phrase, and other commas are as they were" {
+test "an undeclared name's list is one phrase, but a comma with no name joins nothing" {
   expect parsed(`-color:red,"dark blue"`) == `!'color:red,"dark blue"'`
   expect parsed(`red,"dark blue"`) == "all(red, 'dark blue')"
 }

@@ -42,12 +42,6 @@ test "32 groups may be inside one another, and one more is searched as text" {
   expect search.repairs.map(repair => repair.kind) == [:too_deep]
 }
 
-test "the deepest query that a parser can allow fits on the stack" {
-  search = tracker(max_nesting: 200).parse("a OR b -(".repeat(5000))
-  expect search.terms.size == 403
-  expect search.query.matches(term => term != :word("a")) == false
-}
-
 test "a long run of NOTs adds no depth" { expect parsed("NOT ".repeat(10_001) + "a") == "!a" }
 
 // Work that grew with the square of the size wouldn't finish in time.

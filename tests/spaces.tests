@@ -99,7 +99,8 @@ fn keeps_own_meaning(text: Str) -> Bool {
     or ["status:", "label:", "size:", "title:"].any(name => word.lower_ascii().starts_with(name))
 }
 
-// The ticket's rule, in terms of two texts that have no space after the name.
+// If what follows the gap would make a filter by touching the name, and has no meaning of its own,
+// the search means what it would without the gap. Otherwise the name and the rest are read apart.
 fn expect_space_rule(parser: Parser<Value>, name: Str, gap: Str, rest: Str) {
   search = parser.parse(name + gap + rest)
   touching = parser.parse(name + rest)
