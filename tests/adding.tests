@@ -135,6 +135,12 @@ test "a filter is refused if it would need brackets past the limit" {
   expect parser.with_filter("((a", "size", :equals("1")) fails :too_deep
 }
 
+test "with a limit of 0, a filter can be added unless there's an OR" {
+  parser = tracker(max_nesting: 0)
+  expect parser.with_filter("a b", "label", :equals("x")) == "a b label:x"
+  expect parser.with_filter("a OR b", "label", :equals("x")) fails :too_deep
+}
+
 fn message(error: FilterError) -> Text { "{error}" }
 
 test message {

@@ -1,11 +1,17 @@
 // A third dot directly after the two that make a range.
 import searchbox { Condition, Repair }
-import ./tracker { parse, parsed, tracker }
+import ./tracker { parse, parsed, repairs, tracker }
 
 test "a range with three dots is searched as text, and reported" {
   text = each("price:0...100", "price:10...20", "price:...20", "title:wait...", "size:0...100")
   expect parse(text).query == :term(:word(text))
   expect parsed(text) == "{text}, unreadable_value<{text}>"
+}
+
+test "after a quoted low end and three dots, a quote starts a new phrase" {
+  text = `title:"a"..."b"`
+  expect parse(text).query == :all_of([:term(:phrase(`title:"a"...`)), :term(:phrase("b"))])
+  expect repairs(text) == "unreadable_value 0-12"
 }
 
 test "other dots are part of a value" {

@@ -1,5 +1,5 @@
 import searchbox { DeclareError, Parser }
-import ./tracker { parse, parsed, read_text, tracker }
+import ./tracker { parse, parsed, read_text, repairs, tracker }
 
 test "a declared field's value goes through its reader" {
   expect parse("status:open").query == :term(:filter("status", :equals(:status(:open))))
@@ -29,6 +29,13 @@ test "an undeclared name is ordinary text" {
   expect parsed(`-color:"dark red"`) == `!'color:"dark red"'`
   expect parsed(`color:"dark`) == `'color:"dark"', unclosed_quote<color:"dark>`
   expect parsed(`"status:open"`) == "'status:open'"
+}
+
+test "an undeclared name's open quote is closed, even after a backslash" {
+  text = `path:"C:\`
+  expect parse(text).query == :term(:phrase(`path:"C:\\"`))
+  expect repairs(text) == "unclosed_quote 0-9"
+  expect tracker().with_filter(text, "label", :equals("bug")) == `path:"C:\\" label:bug`
 }
 
 test "a name that's close to a declared one is still ordinary text" {

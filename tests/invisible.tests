@@ -3,7 +3,7 @@ import random
 import searchbox { Parser }
 import ./blanks { invisibles, is_blank }
 import ./runs { random_run }
-import ./tracker { Value, colors, drawn, parse, parsed, places, read_text, tracker }
+import ./tracker { Value, colors, drawn, parse, parsed, places, read_text, repairs, tracker }
 
 test "one beside a term is no part of it, and has no repair or color" {
   expect parsed(each("\u{feff}status:open", "status:open\u{200b}")) == "status=open"
@@ -37,6 +37,14 @@ test "one inside a word, or after a colon or a dash, acts as a space there" {
   expect parsed("a\u{200b}b") == "all(a b)"
   expect parsed("status:\u{200e}open") == "status=open, space_before_value<status:\u{200e}open>"
   expect parsed(each("-\u{200f}draft", "- draft")) == "draft, dangling_operator<->"
+}
+
+test "a filter that's edited loses the one after its colon, and keeps the one after its value" {
+  text = "label:\u{200e}a\u{200f} b"
+  expect drawn(parse(text).query) == "all(label=<a> b)"
+  expect repairs(text) == "space_before_value 0-10"
+  expect colors(parse(text)) == "field<label:>\u{200e}value<a>\u{200f} word<b>"
+  expect tracker().tick(text, "label", "ui") == "label:a,ui\u{200f} b"
 }
 
 test "a joiner is part of a word" {

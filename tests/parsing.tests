@@ -1,4 +1,4 @@
-import searchbox { Parser }
+import searchbox { Parser, Repair, Span }
 import ./tracker { parse, parsed, tracker }
 
 test "words and phrases make a flat tree" {
@@ -40,6 +40,12 @@ test "32 groups may be inside one another, and one more is searched as text" {
   search = parser.parse("(".repeat(33) + "a" + ")".repeat(33))
   expect search.query == :term(:phrase("(a)"))
   expect search.repairs.map(repair => repair.kind) == [:too_deep]
+}
+
+test "with a limit of 0, every group is searched as text" {
+  search = tracker(max_nesting: 0).parse("(a) b")
+  expect search.query == :all_of([:term(:phrase("(a)")), :term(:word("b"))])
+  expect search.repairs == [Repair { kind: :too_deep, span: Span { start: 0, end: 3 } }]
 }
 
 test "a long run of NOTs adds no depth" { expect parsed("NOT ".repeat(10_001) + "a") == "!a" }

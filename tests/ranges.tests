@@ -1,4 +1,4 @@
-import ./tracker { Value, is_less, parse, parsed }
+import ./tracker { Value, is_less, parse, parsed, read_text, tracker }
 
 test "the spec's example" {
   search = parse(`status:open -draft "exact phrase" size:10..20`)
@@ -63,4 +63,21 @@ test accepted {
   "size:>3"   => [4, 5]
   "size:>=3"  => [3, 4, 5]
   "size:2..4" => [2, 3, 4]
+}
+
+fn is_less_in_any_case(a: Value, b: Value) -> Bool {
+  a is :text(x) and b is :text(y) and x.lower_ascii() < y.lower_ascii()
+}
+
+fn accepts_name(text: Str, name: Str) -> Bool {
+  var parser = tracker()
+  parser.declare_ordered("name", read_text, is_less_in_any_case)
+  :term(:filter(_, condition)) = parser.parse(text).query else panic("{text} isn't a filter")
+  condition.accepts(Value.text(name), is_less_in_any_case)
+}
+
+test "a value that only ties with a range's end isn't at that end, or past it" {
+  expect accepts_name("name:<=Apple", "Apple")
+  expect not accepts_name("name:<=Apple", "apple")
+  expect not accepts_name("name:>Apple", "apple")
 }

@@ -1,4 +1,4 @@
-import ./tracker { parse, parsed, read_text, tracker }
+import ./tracker { parse, parsed, read_text, repairs, tracker }
 
 fn without_status(text: Str) -> Text? {
   search = parse(text)
@@ -56,6 +56,24 @@ test "no other field or word gains an AND" {
   expect without_status("label: status:open -bug") == "label: -bug"
   expect without_status("label: status:open size:5") == "label: size:5"
   expect without_status("label: status:open") == "label:"
+}
+
+test "of the terms that end in a colon, only an empty field gains an AND" {
+  text = "note: label:a: label: status:open bug"
+  expect parse(text).terms.size == 5
+  expect repairs(text) == "missing_value 15-21"
+  expect without_status(text) == "note: label:a: label: AND bug"
+  expect tracker().untick(text, "status", "open") == "note: label:a: label: AND bug"
+}
+
+test "a removal goes by the fields that were declared when the search was parsed" {
+  var parser = tracker()
+  earlier = parser.parse("color: label:x red")
+  parser.declare("color", read_text)
+  later = parser.parse("color: label:x red")
+  expect earlier.find_filter("label") == 1 and later.find_filter("label") == 1
+  expect earlier.without_term(1) == "color: red"
+  expect later.without_term(1) == "color: AND red"
 }
 
 test "a dangling operator doesn't come to life" {

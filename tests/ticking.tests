@@ -137,6 +137,10 @@ test "a filter with no value left is removed as any term is" {
   expect without_b(`(a label:"b"-"") label:b`) == `(a "")`
 }
 
+test "one filter with a space can be removed, with its hyphen, while another is edited" {
+  expect without_b(`label: "b"-x label: b,c`) == "x label:c"
+}
+
 test "unticking gives no empty field a value" {
   expect without_b("label:b size: label:b,c 5 label:b size: label:b label:b 5 size: label:b x")
     == "size: label:c 5 size: AND 5 size: x"
