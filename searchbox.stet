@@ -7,6 +7,7 @@ must only panic explicitly
 
 import ./core/edits
 import ./core/fields
+import ./core/filter_error
 import ./core/highlight
 import ./core/query
 import ./core/repair
@@ -27,7 +28,7 @@ pub type Style = highlight.Style
 pub type Span = span.Span
 pub type Nesting = syntax.Nesting
 pub type DeclareError = fields.DeclareError
-pub type FilterError = edits.FilterError
+pub type FilterError = filter_error.FilterError
 
 // An application's fields. `V` is its type for their values, usually a variant. They're
 // shared with each search, which needs them to remove a term.

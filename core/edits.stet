@@ -6,46 +6,28 @@ import ./characters {
   is_after_closer, is_delimiter_at, is_quote_at, is_space_at, is_visible_at, last_char_start,
   point_at,
 }
+import ./draft {
+  Draft, add_apart, is_apart, keeps_stretch, kept_characters, skips_stretch, through_hyphen,
+  visible_characters,
+}
+import ./fields { Fields }
+import ./filter_error { FilterError }
 import ./grammar { count_before, depth_at, is_detachable, is_seam, kind_at }
 import ./lexer { Token, are_in_order, is_hyphen, runs_into, shifts_closing, space_size }
 import ./lexicon {
-  are_spaced_by, are_tokens_of, bare_end, closing_end, end_before, ends_with_sign, is_after_dash,
-  is_hyphen_at, is_one_word, is_spaced_at, is_token_of, is_trimmed_size, quote_end, size_of,
-  space_end, spaced_size, starts_with_one_dash, token_kind, token_size, value_end, values_end,
-  wants_value,
+  are_spaced_by, are_tokens_of, bare_end, closing_end, end_before, is_after_dash, is_hyphen_at,
+  is_one_word, is_spaced_at, is_token_of, is_trimmed_size, quote_end, size_of, space_end,
+  spaced_size, starts_with_one_dash, token_kind, token_size, value_end, values_end, wants_value,
 }
-import ./fields { Fields }
 import ./query { Condition }
 import ./repair { Repair, drops_at }
 import ./spaces {
-  are_empty_fields, are_names, gains_only_ands, is_spaced_filter, parted, with_ands, would_take,
+  are_empty_fields, are_names, gains_only_ands, is_spaced_filter, with_ands, would_take,
 }
-import ./span { Span, slice }
+import ./span { Span, are_ordered, slice }
 import ./syntax { Nesting, Node, Outline, outline }
 import ./terms { is_filter_for, read_term, spell_filter }
 import ./whitespace { is_whitespace }
-
-// Why a filter couldn't be added, or a checkbox was refused. All but the last name the field.
-pub type FilterError =
-  | undeclared_field(Text)
-  | unordered_field(Text)
-  | ordered_field(Text)
-  | empty_list(Text)
-  | unreadable_value(Text)
-  | too_deep
-
-FilterError is Shown {
-  fn text(self) -> Text {
-    match self {
-      :undeclared_field(name) => "the field \"{name}\" isn't declared"
-      :unordered_field(name) => "the field \"{name}\" doesn't take ranges or comparisons"
-      :ordered_field(name) => "the field \"{name}\" has an order, so it doesn't take lists"
-      :empty_list(name) => "the list for the field \"{name}\" has no values"
-      :unreadable_value(name) => "the field \"{name}\" doesn't take that value"
-      :too_deep => "the search's brackets would be nested more deeply than max_nesting allows"
-    }
-  }
-}
 
 // Returns a filter as it would be typed, or fails if its field wouldn't take it. A backward range
 // isn't refused, though it's read back turned round.
@@ -100,8 +82,7 @@ pub fn narrowed<V: Owned>(fields: Fields<V>, text: Str, term: Str, max_nesting: 
 
   // Unless the repairs are made in the text, the term could land in an open quote or group, or be
   // taken by a dangling operator.
-  kept = without_dropped(text, repairs, empty_fields)
-  mended = parted(fields, kept.text, kept.empty_fields) + closers
+  mended = without_dropped(text, repairs, empty_fields).finish(fields) + closers
   narrower = if has_bare_or(node) { "({mended}) {term}" } else { "{mended} {term}" }
 
   // A group that's past the limit is one piece of text, which could swallow the term or the search.
@@ -122,33 +103,18 @@ pub spec fn starts_with_kept<V: Owned>(
 ) -> Bool {
   kept_characters(text, repairs, text.size).is_empty() or any kept: Text {
     any mended: Text {
-      characters(kept) == kept_characters(text, repairs, text.size)
+      visible_characters(kept) == kept_characters(text, repairs, text.size)
         and gains_only_ands(mended, kept, fields)
         and (narrower.starts_with(mended) or narrower.starts_with("(" + mended))
     }
   }
 }
 
-// Returns the code points before a byte that aren't whitespace, and that no repair drops.
-pub spec fn kept_characters(text: [u8], repairs: [Repair], end: Int) -> [Int] {
-  decreases max(end, 0)
-
-  if end <= 0 { return [] }
-  earlier = kept_characters(text, repairs, end - 1)
-  if is_visible_at(text, end - 1) and drops_at(repairs, end - 1) == 0 {
-    earlier + [point_at(text, end - 1)]
-  } else {
-    earlier
-  }
-}
-
-pub spec fn characters(text: [u8]) -> [Int] { kept_characters(text, [], text.size) }
-
 // Returns the text without what the repairs dropped, or any whitespace at its ends.
 fn without_dropped(text: Str, repairs: [Repair], empty_fields: [Span]) -> Draft {
   proved require are_names(empty_fields, text) and every repair in repairs { repair.fits(text) }
   proved require every byte in 0..text.size { drops_at(repairs, byte) <= 1 }
-  claim characters(result.text) == kept_characters(text, repairs, text.size)
+  claim visible_characters(result.text) == kept_characters(text, repairs, text.size)
 
   dropped = repairs.filter(each => each.kind.is_dropped).sorted_by(each => each.span.start)
   prove every byte in 0..text.size { drops_at(dropped, byte) == drops_at(repairs, byte) }
@@ -162,11 +128,11 @@ fn without_dropped(text: Str, repairs: [Repair], empty_fields: [Span]) -> Draft 
     every earlier in 0..later { dropped[earlier].span.end <= dropped[later].span.start }
   }
 
-  var kept = Draft { source: text, waiting: empty_fields }, at: Size = 0
+  var kept = Draft.new(text, empty_fields), at: Size = 0
   for index, repair in dropped {
     // Each stretch that's kept starts where the last one that was dropped ends.
     invariant at == if index == 0 { 0 } else { dropped[index - 1].span.end }
-    invariant characters(kept.text) == kept_characters(text, repairs, at)
+    invariant visible_characters(kept.text) == kept_characters(text, repairs, at)
 
     proof keeps_stretch(text, repairs, at, text[at..repair.span.start], repair.span.start - at)
     proof skips_stretch(text, repairs, repair.span.start, repair.span.end)
@@ -188,7 +154,7 @@ proof fn both_are_counted(repairs: [Repair], later: Int, byte: Int) {
 fn trimmed(text: Str, stretch: Span) -> Span {
   proved require stretch.lies_in(text)
   claim result.lies_in(text) and stretch.holds(result)
-  claim characters(result.of(text)) == characters(stretch.of(text))
+  claim visible_characters(result.of(text)) == visible_characters(stretch.of(text))
 
   typed = stretch.of(text)
   (front, _) = unicode.split_suffix_where(typed, is_whitespace)
@@ -217,14 +183,6 @@ pub fn cut_for(children: [Node], index: Size) -> Span {
   Span { start: children[index - 1].span.end, end: child.end }
 }
 
-// Extends a cut over a hyphen at its end, which would exclude once its quote or bracket was gone.
-pub fn through_hyphen(text: Str, cut: Span) -> Span {
-  proved require cut.lies_in(text)
-  claim result.lies_in(text) and not is_hyphen_at(text, result.end)
-
-  if is_hyphen(text, cut.end) { Span { start: cut.start, end: cut.end + 1 } } else { cut }
-}
-
 // Returns the text without a span that starts and ends between tokens.
 pub fn without(text: Str, cut: Span) -> Text {
   proved require cut.lies_in(text)
@@ -248,14 +206,14 @@ pub fn without_terms<V: Owned>(
   var cuts = List<Span>()
   if not add_cuts(edit cuts, text, node, starts) { return "" }
 
-  var draft = Draft { source: text, waiting: empty_fields }, at: Size = 0
+  var draft = Draft.new(text, empty_fields), at: Size = 0
   for cut in cuts {
     draft.keep_apart(after_cut(text, Span { start: at, end: cut.start }))
     at = cut.end
   }
 
   draft.keep_apart(after_cut(text, Span { start: at, end: text.size }))
-  parted(fields, take draft.text, draft.empty_fields)
+  draft.finish(fields)
 }
 
 // Adds what has to be cut from inside a node, in order, and returns whether any of its terms stay.
@@ -326,7 +284,7 @@ pub fn respelled<V: Owned>(
   proved require are_names(empty_fields, text)
   claim if respellings is [only] { is_only_respelled(result, text, only, fields) }
 
-  var draft = Draft { source: text, waiting: empty_fields }, at: Size = 0
+  var draft = Draft.new(text, empty_fields), at: Size = 0
   for index, Respelling { span, filter } in respellings {
     invariant draft.source == text
       and text.is_boundary(at)
@@ -348,7 +306,7 @@ pub fn respelled<V: Owned>(
   }
 
   draft.keep(Span { start: at, end: text.size })
-  parted(fields, take draft.text, draft.empty_fields)
+  draft.finish(fields)
 }
 
 // Whether one filter is respelled, and all that's added besides is an AND after an empty field.
@@ -374,14 +332,6 @@ pub spec fn is_respelled(after: [u8], text: Str, respelling: Respelling) -> Bool
   after == front + text.bytes[span.end..] or after == front + " " + text.bytes[end..]
 }
 
-// Whether these are separate stretches of the text, in order, and none goes past a byte.
-pub spec fn are_ordered(spans: [Span], text: Str, end: Int) -> Bool {
-  (every span in spans { span.lies_in(text) and span.end <= end })
-    and every later in 0..spans.size {
-      every earlier in 0..later { spans[earlier].end <= spans[later].start }
-    }
-}
-
 // The same, where none starts with a hyphen.
 pub spec fn are_terms(spans: [Span], text: Str, end: Int) -> Bool {
   are_ordered(spans, text, end) and every span in spans { not is_hyphen_at(text, span.start) }
@@ -392,16 +342,6 @@ pub spec fn is_cut_from(after: Str, text: Str, cut: Span) -> Bool {
   cut.lies_in(text)
     and (after == text[..cut.start] + text[cut.end..]
       or after == text[..cut.start] + " " + text[cut.end..])
-}
-
-// Whether whitespace, a bracket or an end of the text stops a token from running on at this byte.
-pub spec fn is_apart(text: [u8], at: Int) -> Bool {
-  at == 0
-    or is_space_at(text, last_char_start(text, at))
-    or point_at(text, at - 1) == '('
-    or at == text.size
-    or is_space_at(text, at)
-    or point_at(text, at) == ')'
 }
 
 // Whether the later tokens are just those outside the cut, and an AND after each of the names.
@@ -457,75 +397,4 @@ pub spec fn is_moved(token: Token, later: Token, shift: Int) -> Bool {
     and later.is_spaced == token.is_spaced
     and later.span.start == token.span.start - shift
     and later.span.end == token.span.end - shift
-}
-
-// A new text that's put together from stretches of a source, in order. It follows the source's
-// empty fields to their new places.
-type Draft {
-  source: Str,
-  // The source's empty fields that come after the last stretch that was kept.
-  waiting: [Span],
-  text: Text = "",
-  empty_fields: List<Span> = [],
-}
-  claim are_names(@waiting, @source) and are_names(@empty_fields, @text)
-
-fn Draft.add(edit self, more: Str) { @text.add(more) }
-
-fn Draft.keep(edit self, stretch: Span) {
-  proved require stretch.lies_in(@source)
-  claim @source == old @source and @text == old @text + stretch.of(@source)
-
-  @text.add(stretch.of(@source))
-  @follow_fields(stretch)
-}
-
-fn Draft.keep_apart(edit self, stretch: Span) {
-  proved require stretch.lies_in(@source)
-  claim @source == old @source
-  claim characters(@text) == characters(old @text) + characters(stretch.of(@source))
-
-  add_apart(edit @text, stretch.of(@source))
-  @follow_fields(stretch)
-}
-
-// Notes the empty fields in a stretch of the source that has just been added to the text.
-fn Draft.follow_fields(edit self, stretch: Span) {
-  proved require stretch.lies_in(@source) and @text.ends_with(stretch.of(@source))
-  proved require every name in @empty_fields { name.end <= @text.size - stretch.of(@source).size }
-  claim @source == old @source and @text == old @text
-
-  shift = @text.size - stretch.end
-  while @waiting.first() is some(name) and name.end <= stretch.end {
-    invariant every moved in @empty_fields {
-      every later in @waiting { moved.end <= max(later.start, stretch.start) + shift }
-    }
-
-    decreases @waiting.size
-
-    if name.start >= stretch.start {
-      @empty_fields.push(Span { start: name.start + shift, end: name.end + shift })
-    }
-
-    @waiting = @waiting[1..]
-  }
-}
-
-// Appends more text, with a space if the tokens on either side could otherwise run together.
-fn add_apart(edit text: Text, more: Str) {
-  claim characters(text) == characters(old text) + characters(more) by {
-    keeps_stretch(text, [], 0, old text, (old text).size)
-    keeps_stretch(text, [], text.size - more.size, more, more.size)
-  }
-
-  var before: Str = text, after = more
-  needs_space = before.next_back() is some(last)
-    and not is_whitespace(last)
-    and last != '('
-    and after.next_char() is some(first)
-    and not is_whitespace(first)
-    and first != ')'
-
-  if needs_space { text.push(' ') }
-  text.add(more)
 }

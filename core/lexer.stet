@@ -4,7 +4,7 @@ part proofs/lexer
 
 import unicode
 import ./characters {
-  Quoting, ends_in_quote, is_bare, is_delimiter_at, is_hollow, is_quote_at, is_visible_at, point_at,
+  Quoting, ends_in_quote, is_bare, is_hollow, is_quote_at, is_visible_at, point_at,
 }
 import ./fields { Fields }
 import ./lexicon {

@@ -1,8 +1,8 @@
 // Where each token starts and ends, as a function of the text's bytes. `tokenize` is proved to
 // follow this, so that a proof can compare the tokens of two texts.
 import ./characters {
-  ends_in_quote, is_after_closer, is_delimiter_at, is_hollow, is_quote_at, is_space_at,
-  is_visible_at, last_char_start, point_at,
+  ends_in_quote, is_after_closer, is_delimiter_at, is_hollow, is_quote_at, is_visible_at,
+  last_char_start, point_at,
 }
 import ./fields { Fields }
 import ./lexer { Kind, Token }

@@ -2,7 +2,7 @@
 // see fit. Inside, a backslash makes a quote mark or another backslash literal.
 part proofs/quotes
 
-import ./characters { ends_in_quote, is_hollow, is_visible_at, is_quote_at, point_at }
+import ./characters { ends_in_quote, is_hollow, is_quote_at, is_visible_at, point_at }
 import ./lexicon { closing_end, quote_end, unescaped }
 import ./whitespace { is_whitespace }
 

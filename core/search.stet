@@ -2,6 +2,7 @@
 part proofs/search
 
 import ./characters { ends_in_quote, is_after_closer, is_used_once, is_visible_at }
+import ./draft { is_apart, through_hyphen }
 import ./edits
 import ./fields { Fields }
 import ./grammar { depth_at, fault_at, is_detachable, is_reported, is_well_formed }
@@ -138,7 +139,7 @@ fn Search.cut_out(self, index: Int) -> Text {
     and (result == @text[..cut.start] + @text[cut.end..]
       or result == @text[..cut.start] + " " + @text[cut.end..])
 
-  claim edits.is_apart(result, cut.start)
+  claim is_apart(result, cut.start)
 
   // It takes no part of a token, and no NOT, dash or bracket that applies to something else.
   claim is_detachable(tokenize(@fields.value, @text), cut) by {
@@ -151,7 +152,7 @@ fn Search.cut_out(self, index: Int) -> Text {
 fn Search.cut_of(self, index: Int) -> Span {
   require 0 <= index < @terms.size
 
-  edits.through_hyphen(@text, @terms[index].cut)
+  through_hyphen(@text, @terms[index].cut)
 }
 
 // Returns the empty fields that a term's cut can affect, and leaves where they were.

@@ -1,11 +1,10 @@
 // Filters with whitespace after their colon, as in `status: open`.
 import unicode
 import ./characters { is_space_at }
-import ./edits { are_ordered }
 import ./fields { Fields }
 import ./lexer { Token, are_in_order, bare_size, first_lexeme, space_size, spaced_filter }
-import ./lexicon { bare_end, is_spaced_at, is_trimmed_size, space_end }
-import ./span { Span, slice }
+import ./lexicon { is_spaced_at, is_trimmed_size, space_end }
+import ./span { Span, are_ordered, slice }
 import ./terms { Reading, read_term }
 import ./whitespace { is_whitespace }
 

@@ -34,3 +34,11 @@ pub fn slice(text: Str, start: Int, end: Int) -> Str {
 
   text[start..end]
 }
+
+// Whether these are separate stretches of the text, in order, and none goes past a byte.
+pub spec fn are_ordered(spans: [Span], text: Str, end: Int) -> Bool {
+  (every span in spans { span.lies_in(text) and span.end <= end })
+    and every later in 0..spans.size {
+      every earlier in 0..later { spans[earlier].end <= spans[later].start }
+    }
+}

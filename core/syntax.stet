@@ -5,11 +5,11 @@ part proofs/syntax
 import ./characters { is_used_once, is_visible_at }
 import ./fields { Fields }
 import ./grammar {
-  are_balanced, count_before, depth_at, ends_operand, fault_at, is_at_edge, is_detachable,
-  is_reported, is_seam, is_well_formed, kind_at, starts_operand,
+  are_balanced, count_before, depth_at, ends_operand, fault_at, is_detachable, is_reported, is_seam,
+  is_well_formed, kind_at, starts_operand,
 }
 import ./highlight { Highlight, Style, colors_at }
-import ./lexer { Kind, Token, are_hyphens_lone, are_in_order, tokenize }
+import ./lexer { Token, are_hyphens_lone, are_in_order, tokenize }
 import ./lexicon { is_hyphen_at }
 import ./repair { Repair, RepairKind, drops_at }
 import ./spaces { are_empty_fields, empty_fields }

@@ -1,9 +1,9 @@
 // A sidebar's checkboxes, which go by the filters that the whole search requires.
 import ./edits {
-  FilterError, Respelling, are_terms, checked_filter, is_only_respelled, narrowed, respelled,
-  without_terms,
+  Respelling, are_terms, checked_filter, is_only_respelled, narrowed, respelled, without_terms,
 }
 import ./fields { Field, Fields }
+import ./filter_error { FilterError }
 import ./lexer { Token, space_size }
 import ./spaces { are_names, read_token }
 import ./span { Span, slice }
