@@ -5,7 +5,7 @@ pub module
 // Anyone can type in a search box, so every index, slice and sum has to be proved safe.
 must only panic explicitly
 
-import ./core/edits
+import ./core/adding
 import ./core/fields
 import ./core/filter_error
 import ./core/highlight
@@ -94,14 +94,14 @@ pub fn Parser.with_filter(
   claim never panics except ["deep recursion"]
 
   // Only a filter that its field doesn't take is refused, unless the brackets are too deep.
-  claim if edits.checked_filter(@declared.value, field, condition) returns filter {
-    if succeeds { edits.ends_with_term(result, filter, is_excluded) } else { fails :too_deep }
+  claim if adding.checked_filter(@declared.value, field, condition) returns filter {
+    if succeeds { adding.ends_with_term(result, filter, is_excluded) } else { fails :too_deep }
   } else {
     fails
   }
 
   claim if succeeds {
-    edits.starts_with_kept(
+    adding.starts_with_kept(
       result,
       text,
       syntax.outline(@declared.value, text, @max_nesting).repairs,
@@ -109,8 +109,8 @@ pub fn Parser.with_filter(
     )
   }
 
-  filter = edits.checked_filter(@declared.value, field, condition)
-  edits.narrowed(
+  filter = adding.checked_filter(@declared.value, field, condition)
+  adding.narrowed(
     @declared.value,
     text,
     if is_excluded { "-{filter}" } else { filter },

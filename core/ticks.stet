@@ -1,7 +1,6 @@
 // A sidebar's checkboxes, which go by the filters that the whole search requires.
-import ./edits {
-  Respelling, are_terms, checked_filter, is_only_respelled, narrowed, respelled, without_terms,
-}
+import ./adding { checked_filter, narrowed }
+import ./edits { Respelling, are_terms, is_only_respelled, respelled, without_terms }
 import ./fields { Field, Fields }
 import ./filter_error { FilterError }
 import ./lexer { Token, space_size }

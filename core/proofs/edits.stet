@@ -1,5 +1,4 @@
-// Why the tokens on either side of a cut are read as they were before it, and why adding a filter
-// loses nothing.
+// Why the tokens on either side of a cut are read as they were before it.
 part of edits
 
 // A token that ends within a stretch that two texts share is the first token of both, provided that
@@ -602,21 +601,5 @@ pub proof fn hyphen_detaches(text: Str, tokens: [Token], cut: Span) {
     hyphen_would_exclude(text, cut.end, end, false)
     prove count_before(tokens, cut.end + 1) == next + 1
     prove depth_at(tokens, next + 1) == depth_at(tokens, next)
-  }
-}
-
-// A filter that's added is read back as a filter on that field, with what the field's reader makes
-// of each value that was given.
-pub proof fn added_filter_reads_back<V: Owned + Copy>(
-  fields: Fields<V>,
-  name: Str,
-  condition: Condition<Text>,
-) {
-  claim if checked_filter(fields, name, condition) returns filter {
-    if read_term(fields, filter, "") returns reading {
-      fields.named(name) is some(field)
-        and field.read_all(condition) is some(wanted)
-        and reading.is_filter(field.name, wanted)
-    }
   }
 }
