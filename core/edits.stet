@@ -8,16 +8,14 @@ import ./characters {
 import ./draft { Draft, add_apart, is_apart, through_hyphen }
 import ./fields { Fields }
 import ./grammar { count_before, depth_at, is_detachable, is_seam, kind_at }
-import ./lexer { Token, are_in_order, is_hyphen, runs_into, shifts_closing }
+import ./lexer { Token, are_in_order, is_hyphen, shifts_closing }
 import ./lexicon {
   are_spaced_by, are_tokens_of, bare_end, closing_end, end_before, is_after_dash, is_hyphen_at,
   is_spaced_at, is_token_of, is_trimmed_size, quote_end, size_of, space_end, spaced_size,
   starts_with_one_dash, token_kind, token_size, value_end, values_end, wants_value,
 }
-import ./spaces {
-  are_empty_fields, are_names, gains_only_ands, is_spaced_filter, with_ands, would_take,
-}
-import ./span { Span, are_ordered, slice }
+import ./spaces { are_empty_fields, are_names, is_spaced_filter, with_ands, would_take }
+import ./span { Span, are_ordered }
 import ./syntax { Nesting, Node, Outline, outline }
 
 // Returns what to cut in order to remove one of a branch's children. That's the child, and what
@@ -118,73 +116,6 @@ fn after_cut(text: Str, kept: Span) -> Span {
   } else {
     kept
   }
-}
-
-// A filter's new spelling, and where the old one is.
-pub data Respelling { span: Span, filter: Text }
-
-// Returns the text with each of these filters, which are in order, in place of the old one.
-pub fn respelled<V: Owned>(
-  fields: Fields<V>,
-  text: Str,
-  empty_fields: [Span],
-  respellings: [Respelling],
-) -> Text {
-  proved require are_terms(respellings.map(each => each.span), text, text.size)
-  proved require are_names(empty_fields, text)
-  claim if respellings is [only] { is_only_respelled(result, text, only, fields) }
-
-  var draft = Draft.new(text, empty_fields), at: Size = 0
-  for index, Respelling { span, filter } in respellings {
-    invariant draft.source == text
-      and text.is_boundary(at)
-      and every later in respellings[index..] { at <= later.span.start }
-    invariant if index == 0 { at == 0 and draft.text.is_empty() }
-    invariant if index == 1 {
-      is_respelled(draft.text + text.bytes[at..], text, respellings[0])
-    }
-
-    draft.keep(Span { start: at, end: span.start })
-    draft.add(filter)
-    at = span.end
-
-    // A hyphen would exclude if it came after the space, so it goes.
-    if runs_into(filter, slice(text, at, text.size)) {
-      draft.add(" ")
-      at = through_hyphen(text, span).end
-    }
-  }
-
-  draft.keep(Span { start: at, end: text.size })
-  draft.finish(fields)
-}
-
-// Whether one filter is respelled, and all that's added besides is an AND after an empty field.
-pub spec fn is_only_respelled<V: Owned>(
-  after: [u8],
-  text: Str,
-  respelling: Respelling,
-  fields: Fields<V>,
-) -> Bool {
-  any edited: Text {
-    is_respelled(edited, text, respelling) and gains_only_ands(after, edited, fields)
-  }
-}
-
-// Whether one filter has its new spelling, and the text around it is as it was, except that a space
-// may follow the filter, in place of any hyphen.
-pub spec fn is_respelled(after: [u8], text: Str, respelling: Respelling) -> Bool {
-  Respelling { span, filter } = respelling
-  if not span.lies_in(text) { return false }
-
-  front = text.bytes[..span.start] + filter
-  end = if is_hyphen_at(text, span.end) { span.end + 1 } else { span.end }
-  after == front + text.bytes[span.end..] or after == front + " " + text.bytes[end..]
-}
-
-// The same, where none starts with a hyphen.
-pub spec fn are_terms(spans: [Span], text: Str, end: Int) -> Bool {
-  are_ordered(spans, text, end) and every span in spans { not is_hyphen_at(text, span.start) }
 }
 
 // Whether one stretch of the text is gone, with at most a space in its place.

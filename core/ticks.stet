@@ -1,9 +1,10 @@
 // A sidebar's checkboxes, which go by the filters that the whole search requires.
 import ./adding { checked_filter, narrowed }
-import ./edits { Respelling, are_terms, is_only_respelled, respelled, without_terms }
+import ./edits { without_terms }
 import ./fields { Field, Fields }
 import ./filter_error { FilterError }
 import ./lexer { Token, space_size }
+import ./respelling { Respelling, are_terms, is_only_respelled, respelled }
 import ./spaces { are_names, read_token }
 import ./span { Span, slice }
 import ./syntax { Nesting, Node, Outline, outline }
