@@ -1,9 +1,8 @@
 // The result of parsing, and the walk over the syntax tree that builds it.
-part proofs/search
+part removing, proofs/search
+part proofs/removing/ands, proofs/removing/tokens, proofs/removing/value_stops
 
 import ./characters { ends_in_quote, is_after_closer, is_used_once, is_visible_at }
-import ./draft { is_apart, through_hyphen }
-import ./edits
 import ./fields { Fields }
 import ./grammar { depth_at, fault_at, is_detachable, is_reported, is_well_formed }
 import ./highlight { Highlight, Style, colors_at, punctuation_at }
@@ -11,7 +10,7 @@ import ./lexer { Token, space_size, tokenize }
 import ./lexicon { are_spaced_by, are_tokens_of, is_hyphen_at }
 import ./query { Query, Term, listed_terms }
 import ./repair { Repair, drops_at }
-import ./spaces { are_empty_fields, are_names, is_parted, parted, read_token, taking_values }
+import ./spaces { are_empty_fields, read_token }
 import ./span { Span, slice }
 import ./syntax { Joiner, Nesting, Node, Outline, are_apart, are_separable, outline }
 import ./terms { Reading }
@@ -82,89 +81,6 @@ spec fn PlacedTerm.is_before(self, span: Span, cut: Span) -> Bool {
 // Returns the position in `terms` of the first filter on a field, named as it was declared.
 pub fn Search.find_filter(self, field: Str) -> Int? {
   @terms.find_where(placed => placed.term is :filter(name, _) and name == field)
-}
-
-// Returns the text without the filter, word or phrase at a position in `terms`, or none if there's
-// no such position. The term's own NOTs, brackets, operator and hyphen go with it. If an empty
-// field would then take a value, it gains an AND.
-pub fn Search.without_term(self, index: Int) -> Text? {
-  claim (result is not none) == (0 <= index < @terms.size)
-
-  // Once the term is cut out, all that's added is an AND after an empty field that needs one.
-  claim if result is some(after) {
-    is_parted(after, @cut_out(index), @empty_fields_before(index), @fields.value)
-  }
-
-  // The new text splits into just the tokens that weren't cut, and those ANDs. So no two of them
-  // run together, and no field gains or loses a value.
-  claim if result is some(after) and tokenize(@fields.value, after) returns later {
-    edits.keeps_other_tokens(
-      @text,
-      tokenize(@fields.value, @text),
-      after,
-      later,
-      @cut_of(index),
-      taking_values(@fields.value, @cut_out(index), @empty_fields_before(index)),
-    )
-  } by {
-    if result is some(after) and tokenize(@fields.value, after) returns later {
-      (tokens, cut, rest) = (tokenize(@fields.value, @text), @cut_of(index), @cut_out(index))
-      checked = @empty_fields_before(index)
-      names = taking_values(@fields.value, rest, checked)
-      edits.checks_every_name(
-        @fields.value, @text, tokens, @empty_fields, checked, names, rest, cut.start,
-      )
-      edits.cut_keeps_tokens(@fields.value, @text, tokens, cut, rest, names, after, later)
-    }
-  }
-
-  if not 0 <= index < @terms.size { return none }
-  parted(@fields.value, @cut_out(index), @empty_fields_before(index))
-}
-
-fn Search.cut_out(self, index: Int) -> Text {
-  require 0 <= index < @terms.size
-  spec cut = @cut_of(index)
-
-  // The terms before it stay where they were, and those after it all move up by the same distance.
-  claim every other, placed in @terms {
-    spec shift = if other < index { 0 } else { @text.size - result.size }
-    other == index
-      or result.bytes[placed.span.start - shift..placed.span.end - shift]
-        == @text.bytes[placed.span.start..placed.span.end]
-  }
-
-  // One stretch goes, which holds the whole term, and at most a space takes its place.
-  claim cut.holds(@terms[index].span)
-    and (result == @text[..cut.start] + @text[cut.end..]
-      or result == @text[..cut.start] + " " + @text[cut.end..])
-
-  claim is_apart(result, cut.start)
-
-  // It takes no part of a token, and no NOT, dash or bracket that applies to something else.
-  claim is_detachable(tokenize(@fields.value, @text), cut) by {
-    edits.hyphen_detaches(@text, tokenize(@fields.value, @text), @terms[index].cut)
-  }
-
-  edits.without(@text, @cut_of(index))
-}
-
-fn Search.cut_of(self, index: Int) -> Span {
-  require 0 <= index < @terms.size
-
-  through_hyphen(@text, @terms[index].cut)
-}
-
-// Returns the empty fields that a term's cut can affect, and leaves where they were.
-fn Search.empty_fields_before(self, index: Int) -> List<Span> {
-  require 0 <= index < @terms.size
-  claim are_names(result, @text) and every name in result { name.end <= @terms[index].cut.start }
-  claim every name in result { @empty_fields.has(name) }
-  claim every name in @empty_fields {
-    if name.end <= @terms[index].cut.start { result.has(name) }
-  }
-
-  @empty_fields.filter(name => name.end <= @terms[index].cut.start)
 }
 
 pub fn parse<V: Owned + Copy>(
@@ -435,7 +351,7 @@ fn Builder.add_parts<V: Owned + Copy>(
     invariant @has_listed(old self, parts, old parts, is_excluded)
     invariant every placed in @terms {
       if index < children.size {
-        placed.is_before(children[index].span, edits.cut_for(children, index))
+        placed.is_before(children[index].span, cut_for(children, index))
       } else {
         placed.span.end <= whole.end and placed.cut.end <= whole.end
       }
@@ -446,7 +362,7 @@ fn Builder.add_parts<V: Owned + Copy>(
         and not child.is_negated {
       @add_parts(edit parts, joiner, inner, is_excluded)
     } else {
-      parts.push(@visit(child, edits.cut_for(children, index), is_excluded))
+      parts.push(@visit(child, cut_for(children, index), is_excluded))
     }
   }
 }

@@ -1,10 +1,10 @@
 // A sidebar's checkboxes, which go by the filters that the whole search requires.
 import ./adding { checked_filter, narrowed }
-import ./edits { without_terms }
 import ./fields { Field, Fields }
 import ./filter_error { FilterError }
 import ./lexer { Token, space_size }
 import ./respelling { Respelling, are_terms, is_only_respelled, respelled }
+import ./search { without_terms_in_one_pass }
 import ./spaces { are_names, read_token }
 import ./span { Span, slice }
 import ./syntax { Nesting, Node, Outline, outline }
@@ -87,7 +87,12 @@ pub fn Checkbox.untick<V: Owned + Copy + Equal>(self, text: Str) -> Text {
   // The filters that still have the value have no other, so they're removed.
   shorter = respelled(@fields, text, empty_fields, respellings)
   emptied = @survey(shorter).filters.filter(filter => @is_in(filter))
-  without_terms(@fields, shorter, Set.of(emptied.map(filter => filter.span.start)), @max_nesting)
+  without_terms_in_one_pass(
+    @fields,
+    shorter,
+    Set.of(emptied.map(filter => filter.span.start)),
+    @max_nesting,
+  )
 }
 
 // A filter as it was typed, but with any open quote closed, and without its spare commas or any

@@ -1,5 +1,5 @@
 // Why a value after a space stops at whitespace that's between two tokens.
-part of edits
+part of search
 
 // Whether every quote that opens from one byte up to another has closed by then.
 spec fn closes_quotes(text: [u8], at: Int, end: Int) -> Bool {

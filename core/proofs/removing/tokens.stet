@@ -1,5 +1,5 @@
 // Why the tokens on either side of a cut are read as they were before it.
-part of edits
+part of search
 
 // A token that ends within a stretch that two texts share is the first token of both, provided that
 // nothing in the second runs on from that stretch.
@@ -523,7 +523,7 @@ proof fn same_trimming(text: Str, after: Str, byte: Int, end: Int, later_end: In
 
 // Cutting whole tokens out of a text leaves the others as they were, once each empty field that
 // would take a value has its AND.
-pub proof fn cut_keeps_tokens<V: Owned>(
+proof fn cut_keeps_tokens<V: Owned>(
   fields: Fields<V>,
   text: Str,
   tokens: [Token],
@@ -588,7 +588,7 @@ proof fn tail_follows(
 }
 
 // A hyphen is a token of its own that applies to nothing, so a cut can take it too.
-pub proof fn hyphen_detaches(text: Str, tokens: [Token], cut: Span) {
+proof fn hyphen_detaches(text: Str, tokens: [Token], cut: Span) {
   require are_tokens_of(tokens, text), are_in_order(tokens, text)
   require cut.lies_in(text), is_detachable(tokens, cut)
   claim is_detachable(tokens, through_hyphen(text, cut))

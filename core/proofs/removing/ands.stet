@@ -1,5 +1,5 @@
 // Why a removal's ANDs leave every empty field without a value, and are read as ANDs.
-part of edits
+part of search
 
 // `rest` is what's left of the text after a cut that starts at `cut`, and `after` is that with an
 // AND after each of the names.
@@ -46,7 +46,7 @@ spec fn are_taking<V: Owned>(
 }
 
 // It's enough to check the empty fields before the cut.
-pub proof fn checks_every_name<V: Owned>(
+proof fn checks_every_name<V: Owned>(
   fields: Fields<V>,
   text: Str,
   tokens: [Token],
