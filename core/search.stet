@@ -1,6 +1,7 @@
 // The result of parsing, and the walk over the syntax tree that builds it.
 part removing, proofs/search
-part proofs/removing/ands, proofs/removing/tokens, proofs/removing/value_stops
+part proofs/removing/kept_tokens, proofs/removing/copied_tokens
+part proofs/removing/ands, proofs/removing/value_stops
 
 import ./characters { ends_in_quote, is_after_closer, is_used_once, is_visible_at }
 import ./fields { Fields }
