@@ -3,13 +3,13 @@ part proofs/adding
 
 import unicode
 import ./draft { Draft, keeps_stretch, kept_characters, skips_stretch, visible_characters }
+import ./empty_fields { end_in_colons, gains_only_ands }
 import ./fields { Fields }
 import ./filter_error { FilterError }
 import ./lexer { space_size }
 import ./lexicon { is_one_word }
 import ./query { Condition }
 import ./repair { Repair, drops_at }
-import ./spaces { are_names, gains_only_ands }
 import ./span { Span }
 import ./syntax { Nesting, Node, Outline, outline }
 import ./terms { is_filter_for, read_term, spell_filter }
@@ -56,13 +56,13 @@ pub fn narrowed<V: Owned>(fields: Fields<V>, text: Str, term: Str, max_nesting: 
     starts_with_kept(result, text, outline(fields, text, max_nesting).repairs, fields)
   }
 
-  Outline { root, repairs, closers, empty_fields, .. } = outline(fields, text, max_nesting)
+  Outline { root, repairs, closers, colon_terms, .. } = outline(fields, text, max_nesting)
   proof if root is none { skips_stretch(text, repairs, 0, text.size) }
   node = root else return term
 
   // Unless the repairs are made in the text, the term could land in an open quote or group, or be
   // taken by a dangling operator.
-  mended = without_dropped(text, repairs, empty_fields).finish(fields) + closers
+  mended = without_dropped(text, repairs, colon_terms).finish(fields) + closers
   narrower = if has_bare_or(node) { "({mended}) {term}" } else { "{mended} {term}" }
 
   // A group that's past the limit is one piece of text, which could swallow the term or the search.
@@ -74,8 +74,8 @@ pub fn narrowed<V: Owned>(fields: Fields<V>, text: Str, term: Str, max_nesting: 
 }
 
 // Returns the text without what the repairs dropped, or any whitespace at its ends.
-fn without_dropped(text: Str, repairs: [Repair], empty_fields: [Span]) -> Draft {
-  proved require are_names(empty_fields, text) and every repair in repairs { repair.fits(text) }
+fn without_dropped(text: Str, repairs: [Repair], colon_terms: [Span]) -> Draft {
+  proved require end_in_colons(colon_terms, text) and every repair in repairs { repair.fits(text) }
   proved require every byte in 0..text.size { drops_at(repairs, byte) <= 1 }
   claim visible_characters(result.text) == kept_characters(text, repairs, text.size)
 
@@ -91,7 +91,7 @@ fn without_dropped(text: Str, repairs: [Repair], empty_fields: [Span]) -> Draft 
     every earlier in 0..later { dropped[earlier].span.end <= dropped[later].span.start }
   }
 
-  var kept = Draft.new(text, empty_fields), at: Size = 0
+  var kept = Draft.new(text, colon_terms), at: Size = 0
   for index, repair in dropped {
     // Each stretch that's kept starts where the last one that was dropped ends.
     invariant at == if index == 0 { 0 } else { dropped[index - 1].span.end }

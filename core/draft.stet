@@ -2,36 +2,36 @@
 part proofs/draft
 
 import ./characters { is_space_at, is_visible_at, last_char_start, point_at }
+import ./empty_fields { end_in_colons, gains_only_ands, with_needed_ands }
 import ./fields { Fields }
 import ./lexer { is_hyphen }
 import ./lexicon { is_hyphen_at }
 import ./repair { Repair, drops_at }
-import ./spaces { are_names, gains_only_ands, parted }
 import ./span { Span }
 import ./whitespace { is_whitespace }
 
 // A new text that's put together from stretches of a source, in order. It follows the source's
-// empty fields to their new places.
+// colon terms to their new places.
 pub type Draft {
   pub readonly source: Str,
-  // The source's empty fields that come after the last stretch that was kept.
-  waiting: [Span],
+  // The source's colon terms that come after the last stretch that was kept.
+  source_colon_terms: [Span],
   pub readonly text: Text = "",
-  empty_fields: List<Span> = [],
+  colon_terms: List<Span> = [],
 }
-  claim are_names(@waiting, @source) and are_names(@empty_fields, @text)
+  claim end_in_colons(@source_colon_terms, @source) and end_in_colons(@colon_terms, @text)
 
-pub fn Draft.new(source: Str, empty_fields: [Span]) -> Draft {
-  proved require are_names(empty_fields, source)
+pub fn Draft.new(source: Str, colon_terms: [Span]) -> Draft {
+  proved require end_in_colons(colon_terms, source)
 
-  Draft { source, waiting: empty_fields }
+  Draft { source, source_colon_terms: colon_terms }
 }
 
 // Returns the new text, with an AND after each empty field that would otherwise take a value.
 pub fn Draft.finish<V: Owned>(take self, fields: Fields<V>) -> Text {
   claim gains_only_ands(result, old @text, fields)
 
-  parted(fields, take @text, @empty_fields)
+  with_needed_ands(fields, take @text, @colon_terms)
 }
 
 pub fn Draft.add(edit self, more: Str) { @text.add(more) }
@@ -41,7 +41,7 @@ pub fn Draft.keep(edit self, stretch: Span) {
   claim @source == old @source and @text == old @text + stretch.of(@source)
 
   @text.add(stretch.of(@source))
-  @follow_fields(stretch)
+  @follow_colon_terms(stretch)
 }
 
 pub fn Draft.keep_apart(edit self, stretch: Span) {
@@ -51,28 +51,28 @@ pub fn Draft.keep_apart(edit self, stretch: Span) {
     == visible_characters(old @text) + visible_characters(stretch.of(@source))
 
   add_apart(edit @text, stretch.of(@source))
-  @follow_fields(stretch)
+  @follow_colon_terms(stretch)
 }
 
-// Notes the empty fields in a stretch of the source that has just been added to the text.
-fn Draft.follow_fields(edit self, stretch: Span) {
+// Notes the colon terms in a stretch of the source that has just been added to the text.
+fn Draft.follow_colon_terms(edit self, stretch: Span) {
   proved require stretch.lies_in(@source) and @text.ends_with(stretch.of(@source))
-  proved require every name in @empty_fields { name.end <= @text.size - stretch.of(@source).size }
+  proved require every term in @colon_terms { term.end <= @text.size - stretch.of(@source).size }
   claim @source == old @source and @text == old @text
 
   shift = @text.size - stretch.end
-  while @waiting.first() is some(name) and name.end <= stretch.end {
-    invariant every moved in @empty_fields {
-      every later in @waiting { moved.end <= max(later.start, stretch.start) + shift }
+  while @source_colon_terms.first() is some(term) and term.end <= stretch.end {
+    invariant every moved in @colon_terms {
+      every later in @source_colon_terms { moved.end <= max(later.start, stretch.start) + shift }
     }
 
-    decreases @waiting.size
+    decreases @source_colon_terms.size
 
-    if name.start >= stretch.start {
-      @empty_fields.push(Span { start: name.start + shift, end: name.end + shift })
+    if term.start >= stretch.start {
+      @colon_terms.push(Span { start: term.start + shift, end: term.end + shift })
     }
 
-    @waiting = @waiting[1..]
+    @source_colon_terms = @source_colon_terms[1..]
   }
 }
 

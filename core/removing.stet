@@ -9,6 +9,9 @@ part of search
 
 import ./characters { is_delimiter_at, is_quote_at, is_space_at, last_char_start, point_at }
 import ./draft { Draft, add_apart, is_apart, through_hyphen }
+import ./empty_fields {
+  end_in_colons, find_needing_and, gains_ands_after, with_ands, with_needed_ands, would_take,
+}
 import ./grammar { count_before, is_seam, kind_at }
 import ./lexer { are_in_order, is_hyphen, shifts_closing }
 import ./lexicon {
@@ -16,9 +19,7 @@ import ./lexicon {
   quote_end, size_of, space_end, spaced_size, starts_with_one_dash, token_kind, token_size,
   value_end, values_end, wants_value,
 }
-import ./spaces {
-  are_names, is_parted, is_spaced_filter, parted, taking_values, with_ands, would_take,
-}
+import ./spaces { is_spaced_filter }
 import ./span { are_ordered }
 
 // Returns the text without the filter, word or phrase at a position in `terms`, or none if there's
@@ -29,7 +30,7 @@ pub fn Search.without_term(self, index: Int) -> Text? {
 
   // Once the term is cut out, all that's added is an AND after an empty field that needs one.
   claim if result is some(after) {
-    is_parted(after, @cut_out(index), @empty_fields_before(index), @fields.value)
+    gains_ands_after(after, @cut_out(index), @colon_terms_before(index), @fields.value)
   }
 
   // The new text splits into just the tokens that weren't cut, and those ANDs. So no two of them
@@ -41,22 +42,23 @@ pub fn Search.without_term(self, index: Int) -> Text? {
       after,
       later,
       @cut_of(index),
-      taking_values(@fields.value, @cut_out(index), @empty_fields_before(index)),
+      find_needing_and(@fields.value, @cut_out(index), @colon_terms_before(index)),
     )
   } by {
     if result is some(after) and tokenize(@fields.value, after) returns later {
       (tokens, cut, rest) = (tokenize(@fields.value, @text), @cut_of(index), @cut_out(index))
-      checked = @empty_fields_before(index)
-      names = taking_values(@fields.value, rest, checked)
-      checks_every_name(
-        @fields.value, @text, tokens, @empty_fields, checked, names, rest, cut.start,
+      colon_terms_before = @colon_terms_before(index)
+      needing_and = find_needing_and(@fields.value, rest, colon_terms_before)
+      misses_no_needed_and(
+        @fields.value, @text, tokens, @colon_terms, colon_terms_before, needing_and, rest,
+        cut.start,
       )
-      cut_keeps_tokens(@fields.value, @text, tokens, cut, rest, names, after, later)
+      cut_keeps_tokens(@fields.value, @text, tokens, cut, rest, needing_and, after, later)
     }
   }
 
   if not 0 <= index < @terms.size { return none }
-  parted(@fields.value, @cut_out(index), @empty_fields_before(index))
+  with_needed_ands(@fields.value, @cut_out(index), @colon_terms_before(index))
 }
 
 fn Search.cut_out(self, index: Int) -> Text {
@@ -92,16 +94,17 @@ fn Search.cut_of(self, index: Int) -> Span {
   through_hyphen(@text, @terms[index].cut)
 }
 
-// Returns the empty fields that a term's cut can affect, and leaves where they were.
-fn Search.empty_fields_before(self, index: Int) -> List<Span> {
+// Returns the colon terms that a term's cut can affect, and leaves where they were.
+fn Search.colon_terms_before(self, index: Int) -> List<Span> {
   require 0 <= index < @terms.size
-  claim are_names(result, @text) and every name in result { name.end <= @terms[index].cut.start }
-  claim every name in result { @empty_fields.has(name) }
-  claim every name in @empty_fields {
-    if name.end <= @terms[index].cut.start { result.has(name) }
+  claim end_in_colons(result, @text)
+    and every term in result { term.end <= @terms[index].cut.start }
+  claim every term in result { @colon_terms.has(term) }
+  claim every term in @colon_terms {
+    if term.end <= @terms[index].cut.start { result.has(term) }
   }
 
-  @empty_fields.filter(name => name.end <= @terms[index].cut.start)
+  @colon_terms.filter(term => term.end <= @terms[index].cut.start)
 }
 
 // Returns the text without a span that starts and ends between tokens.
@@ -135,12 +138,12 @@ pub fn without_terms_in_one_pass<V: Owned>(
   starts: Set<Size>,
   max_nesting: Nesting,
 ) -> Text {
-  Outline { root, empty_fields, .. } = outline(fields, text, max_nesting)
+  Outline { root, colon_terms, .. } = outline(fields, text, max_nesting)
   node = root else return text
   var cuts = List<Span>()
   if not add_cuts(edit cuts, text, node, starts) { return "" }
 
-  var draft = Draft.new(text, empty_fields), at: Size = 0
+  var draft = Draft.new(text, colon_terms), at: Size = 0
   for cut in cuts {
     draft.keep_apart(after_cut(text, Span { start: at, end: cut.start }))
     at = cut.end
@@ -211,45 +214,45 @@ spec fn is_cut_from(after: Str, text: Str, cut: Span) -> Bool {
       or after == text[..cut.start] + " " + text[cut.end..])
 }
 
-// Whether the later tokens are just those outside the cut, and an AND after each of the names.
+// Whether the later tokens are just those outside the cut, and the ANDs that were needed.
 spec fn keeps_other_tokens(
   text: [u8],
   tokens: [Token],
   after: [u8],
   later: [Token],
   cut: Span,
-  names: [Span],
+  needing_and: [Span],
 ) -> Bool {
   first = count_before(tokens, cut.start)
   end = count_before(tokens, cut.end)
   first <= end
-    and later.size == tokens.size - (end - first) + names.size
-    and (every index in 0..first { is_kept(text, tokens, index, after, later, names) })
+    and later.size == tokens.size - (end - first) + needing_and.size
+    and (every index in 0..first { is_kept(text, tokens, index, after, later, needing_and) })
     and every index in end..tokens.size {
-      spec moved = later[index - end + first + names.size]
+      spec moved = later[index - end + first + needing_and.size]
       is_same_token(text, tokens[index], after, moved, text.size - after.size)
     }
 }
 
-// Whether a token has only moved along for the ANDs before it, and has its own if it's a name.
+// Whether a token has only moved along for the ANDs before it, and has its own if it needs one.
 spec fn is_kept(
   text: [u8],
   tokens: [Token],
   index: Int,
   after: [u8],
   later: [Token],
-  names: [Span],
+  needing_and: [Span],
 ) -> Bool {
   token = tokens.get(index) else return false
-  ands = names_before(names, token.span.start)
+  ands = ands_before(needing_and, token.span.start)
   later.get(index + ands) is some(moved)
     and is_same_token(text, token, after, moved, -4 * ands)
-    and if names.has(token.span) { kind_at(later, index + ands + 1) == :and_operator }
+    and if needing_and.has(token.span) { kind_at(later, index + ands + 1) == :and_operator }
 }
 
-// Returns how many of the names, which are in order, end at or before a byte.
-spec fn names_before(names: [Span], byte: Int) -> Int {
-  names.find_where(name => name.end > byte) else names.size
+// Returns how many ANDs are added at or before a byte of the old text.
+spec fn ands_before(needing_and: [Span], byte: Int) -> Int {
+  needing_and.find_where(term => term.end > byte) else needing_and.size
 }
 
 spec fn is_same_token(text: [u8], token: Token, after: [u8], later: Token, shift: Int) -> Bool {

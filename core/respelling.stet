@@ -1,9 +1,9 @@
 // Giving filters a new spelling where they stand, as ticking and unticking do.
 import ./draft { Draft, through_hyphen }
+import ./empty_fields { end_in_colons, gains_only_ands }
 import ./fields { Fields }
 import ./lexer { runs_into }
 import ./lexicon { is_hyphen_at }
-import ./spaces { are_names, gains_only_ands }
 import ./span { Span, are_ordered, slice }
 
 // A filter's new spelling, and where the old one is.
@@ -13,14 +13,14 @@ pub data Respelling { span: Span, filter: Text }
 pub fn respelled<V: Owned>(
   fields: Fields<V>,
   text: Str,
-  empty_fields: [Span],
+  colon_terms: [Span],
   respellings: [Respelling],
 ) -> Text {
   proved require are_terms(respellings.map(each => each.span), text, text.size)
-  proved require are_names(empty_fields, text)
+  proved require end_in_colons(colon_terms, text)
   claim if respellings is [only] { is_only_respelled(result, text, only, fields) }
 
-  var draft = Draft.new(text, empty_fields), at: Size = 0
+  var draft = Draft.new(text, colon_terms), at: Size = 0
   for index, Respelling { span, filter } in respellings {
     invariant draft.source == text
       and text.is_boundary(at)

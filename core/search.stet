@@ -4,6 +4,7 @@ part proofs/removing/kept_tokens, proofs/removing/copied_tokens
 part proofs/removing/ands, proofs/removing/value_stops
 
 import ./characters { ends_in_quote, is_after_closer, is_used_once, is_visible_at }
+import ./empty_fields { are_colon_terms }
 import ./fields { Fields }
 import ./grammar { depth_at, fault_at, is_detachable, is_reported, is_well_formed }
 import ./highlight { Highlight, Style, colors_at, punctuation_at }
@@ -11,7 +12,7 @@ import ./lexer { Token, space_size, tokenize }
 import ./lexicon { are_spaced_by, are_tokens_of, is_hyphen_at }
 import ./query { Query, Term, listed_terms }
 import ./repair { Repair, drops_at }
-import ./spaces { are_empty_fields, read_token }
+import ./spaces { read_token }
 import ./span { Span, slice }
 import ./syntax { Joiner, Nesting, Node, Outline, are_apart, are_separable, outline }
 import ./terms { Reading }
@@ -26,13 +27,13 @@ pub type Search<V: Owned> {
   pub readonly highlights: List<Highlight>,
   // These two show whether removing a term would give an empty field a value.
   fields: Frozen<Fields<V>>,
-  empty_fields: List<Span>,
+  colon_terms: List<Span>,
 }
   claim are_removable(@terms, @text)
   claim every repair in @repairs { repair.span.lies_in(@text) }
   claim every highlight in @highlights { highlight.span.lies_in(@text) }
   claim are_detachable(@terms, @fields.value, @text)
-  claim are_empty_fields_of(@empty_fields, @fields.value, @text)
+  claim are_colon_terms_of(@colon_terms, @fields.value, @text)
   claim @repairs.sorted((a, b) => a.span.start < b.span.start)
   claim @highlights.sorted((a, b) => a.span.start < b.span.start)
   claim every byte in 0..@text.size { is_used_once(@text, byte, colors_at(@highlights, byte)) }
@@ -70,8 +71,8 @@ spec fn are_detachable<V: Owned>(terms: [PlacedTerm<V>], fields: Fields<V>, text
     and every placed in terms { is_detachable(tokenize(fields, text), placed.cut) }
 }
 
-spec fn are_empty_fields_of<V: Owned>(names: [Span], fields: Fields<V>, text: Str) -> Bool {
-  tokenize(fields, text) returns _ and are_empty_fields(names, tokenize(fields, text), text)
+spec fn are_colon_terms_of<V: Owned>(spans: [Span], fields: Fields<V>, text: Str) -> Bool {
+  tokenize(fields, text) returns _ and are_colon_terms(spans, tokenize(fields, text), text)
 }
 
 // Whether this term comes before something else, and either can be cut without touching the other.
@@ -158,7 +159,7 @@ pub fn parse<V: Owned + Copy>(
     }
   }
 
-  Outline { root, repairs, highlights, empty_fields, .. } = outline(fields.value, text, max_nesting)
+  Outline { root, repairs, highlights, colon_terms, .. } = outline(fields.value, text, max_nesting)
   prove every byte: Int {
     punctuation_at(highlights, byte) == colors_at(highlights, byte)
   }
@@ -172,7 +173,7 @@ pub fn parse<V: Owned + Copy>(
     }
   }
 
-  builder.finish(query, fields, empty_fields)
+  builder.finish(query, fields, colon_terms)
 }
 
 // Whether a token has its own entry in `terms`, with what `read_term` makes of it, and any repair
@@ -241,10 +242,10 @@ fn Builder.finish<V: Owned + Copy>(
   take self,
   take query: Query<V>,
   take fields: Frozen<Fields<V>>,
-  take empty_fields: List<Span>,
+  take colon_terms: List<Span>,
 ) -> Search<V> {
   proved require identical(fields.value, @fields)
-    and are_empty_fields_of(empty_fields, @fields, @text)
+    and are_colon_terms_of(colon_terms, @fields, @text)
   proved require every byte in 0..@text.size {
     is_used_once(@text, byte, colors_at(@highlights, byte) + drops_at(@repairs, byte))
   }
@@ -282,7 +283,7 @@ fn Builder.finish<V: Owned + Copy>(
   // A space before a value comes first in its term, and so does its repair.
   repairs.sort_by_int(repair => 2 * repair.span.start + Int(repair.kind != :space_before_value))
   highlights.sort_by_int(highlight => highlight.span.start)
-  Search { text: @text, query, terms: take @terms, repairs, highlights, fields, empty_fields }
+  Search { text: @text, query, terms: take @terms, repairs, highlights, fields, colon_terms }
 }
 
 // Returns a node's query, and records its terms. `cut` is what has to go to remove the node.

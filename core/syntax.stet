@@ -3,6 +3,7 @@
 part proofs/syntax
 
 import ./characters { is_used_once, is_visible_at }
+import ./empty_fields { are_colon_terms, find_colon_terms }
 import ./fields { Fields }
 import ./grammar {
   are_balanced, count_before, depth_at, ends_operand, fault_at, is_detachable, is_reported, is_seam,
@@ -12,7 +13,6 @@ import ./highlight { Highlight, Style, colors_at }
 import ./lexer { Token, are_hyphens_lone, are_in_order, tokenize }
 import ./lexicon { is_hyphen_at }
 import ./repair { Repair, RepairKind, drops_at }
-import ./spaces { are_empty_fields, empty_fields }
 import ./span { Span }
 
 // A node's span takes in the NOTs in front of it, and any brackets that hold nothing else.
@@ -97,8 +97,8 @@ pub data Outline {
   highlights: List<Highlight>,
   // What has to follow the last token that was kept, to close the quote and brackets left open.
   closers: Text,
-  // These are in order.
-  empty_fields: List<Span>,
+  // These are in order. empty_fields.stet says what they're for.
+  colon_terms: List<Span>,
 }
 
 // The recursion, here and in whatever walks the query, has to leave most of the stack to the
@@ -127,7 +127,7 @@ pub fn outline<V: Owned>(fields: Fields<V>, text: Str, max_nesting: Nesting) -> 
     }
   }
 
-  claim are_empty_fields(result.empty_fields, tokenize(fields, text), text)
+  claim are_colon_terms(result.colon_terms, tokenize(fields, text), text)
   claim every repair in result.repairs { repair.fits(text) }
   claim every highlight in result.highlights {
     highlight.span.lies_in(text) and highlight.style is :operator | :bracket
@@ -158,7 +158,7 @@ pub fn outline<V: Owned>(fields: Fields<V>, text: Str, max_nesting: Nesting) -> 
     repairs: take reader.repairs,
     highlights: take reader.highlights,
     closers: take reader.closers,
-    empty_fields: empty_fields(tokens, text),
+    colon_terms: find_colon_terms(tokens, text),
   }
 }
 

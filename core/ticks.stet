@@ -1,11 +1,12 @@
 // A sidebar's checkboxes, which go by the filters that the whole search requires.
 import ./adding { checked_filter, narrowed }
+import ./empty_fields { end_in_colons }
 import ./fields { Field, Fields }
 import ./filter_error { FilterError }
 import ./lexer { Token, space_size }
 import ./respelling { Respelling, are_terms, is_only_respelled, respelled }
 import ./search { without_terms_in_one_pass }
-import ./spaces { are_names, read_token }
+import ./spaces { read_token }
 import ./span { Span, slice }
 import ./syntax { Nesting, Node, Outline, outline }
 import ./terms { spell_value, split_list, unquoted }
@@ -53,13 +54,11 @@ pub fn Checkbox.tick<V: Owned + Copy + Equal>(self, text: Str) -> Text fails Fil
       )
   }
 
-  Survey { filters, empty_fields } = @survey(text)
+  Survey { filters, colon_terms } = @survey(text)
   if @is_in_any(filters) { return text }
 
   if filters.first() is some(first) {
-    respelled(@fields, text, empty_fields, [
-      first.with_values(first.values + [spell_value(@value)]),
-    ])
+    respelled(@fields, text, colon_terms, [first.with_values(first.values + [spell_value(@value)])])
   } else {
     narrowed(@fields, text, checked_filter(@fields, @field.name, :equals(@value)), @max_nesting)
   }
@@ -69,7 +68,7 @@ pub fn Checkbox.tick<V: Owned + Copy + Equal>(self, text: Str) -> Text fails Fil
 pub fn Checkbox.untick<V: Owned + Copy + Equal>(self, text: Str) -> Text {
   claim if not @is_ticked(text) { result == text }
 
-  Survey { filters, empty_fields } = @survey(text)
+  Survey { filters, colon_terms } = @survey(text)
   if not @is_in_any(filters) { return text }
 
   var respellings = List<Respelling>()
@@ -85,7 +84,7 @@ pub fn Checkbox.untick<V: Owned + Copy + Equal>(self, text: Str) -> Text {
   }
 
   // The filters that still have the value have no other, so they're removed.
-  shorter = respelled(@fields, text, empty_fields, respellings)
+  shorter = respelled(@fields, text, colon_terms, respellings)
   emptied = @survey(shorter).filters.filter(filter => @is_in(filter))
   without_terms_in_one_pass(
     @fields,
@@ -118,16 +117,16 @@ fn Checkbox.is_for<V: Owned + Equal>(self, typed: Str) -> Bool {
     and (value == @value or (@field.reader(value) is some(found) and found == @wanted))
 }
 
-// A text's required filters on one checkbox's field, and all its empty fields. Each is in order.
-data Survey { filters: List<TypedFilter>, empty_fields: List<Span> }
+// A text's required filters on one checkbox's field, and all its colon terms. Each is in order.
+data Survey { filters: List<TypedFilter>, colon_terms: List<Span> }
 
 fn Checkbox.survey<V: Owned + Copy>(self, text: Str) -> Survey {
-  claim are_placed(result.filters, text, text.size) and are_names(result.empty_fields, text)
+  claim are_placed(result.filters, text, text.size) and end_in_colons(result.colon_terms, text)
 
-  Outline { root, empty_fields, .. } = outline(@fields, text, @max_nesting)
+  Outline { root, colon_terms, .. } = outline(@fields, text, @max_nesting)
   var filters = List<TypedFilter>()
   if root is some(node) { @add_required(edit filters, text, node) }
-  Survey { filters, empty_fields }
+  Survey { filters, colon_terms }
 }
 
 spec fn are_placed(filters: [TypedFilter], text: Str, end: Int) -> Bool {

@@ -2,13 +2,13 @@
 part of search
 
 // `rest` is what's left of the text after a cut that starts at `cut`, and `after` is that with an
-// AND after each of the names.
+// AND after each colon term that needs one.
 spec data Removal {
   text: Text,
   tokens: List<Token>,
   cut: Int,
   rest: Text,
-  names: List<Span>,
+  needing_and: List<Span>,
   after: Text,
 }
 
@@ -17,102 +17,111 @@ spec fn Removal.is_made_with<V: Owned>(self, fields: Fields<V>) -> Bool {
     and @rest.size <= Size.max_items()
     and copies_tokens(@text, @tokens, @rest, 0, @cut, 0)
     and are_spaced_by(@tokens, @text, fields)
-    and are_taking(@names, fields, @tokens, @rest, @cut)
-    and @after == with_ands(@rest, @names)
+    and are_needing_and(@needing_and, fields, @tokens, @rest, @cut)
+    and @after == with_ands(@rest, @needing_and)
 }
 
-// Whether these are just the empty fields before a cut that would take a value from what's left.
-spec fn are_taking<V: Owned>(
-  names: [Span],
+// Whether these are just the colon terms before a cut that would take a value from what's left.
+spec fn are_needing_and<V: Owned>(
+  needing_and: [Span],
   fields: Fields<V>,
   tokens: [Token],
   rest: Str,
   cut: Int,
 ) -> Bool {
-  are_names(names, rest)
-    and (every name in names {
-      name.end <= cut
-        and would_take(fields, rest, name)
-        and any token in tokens { token.span == name and not token.is_spaced }
+  end_in_colons(needing_and, rest)
+    and (every term in needing_and {
+      term.end <= cut
+        and would_take(fields, rest, term)
+        and any token in tokens { token.span == term and not token.is_spaced }
     })
     and every token in tokens {
       if not token.is_spaced
           and token.span.end <= cut
           and rest.get(token.span.end - 1) == ':'
           and would_take(fields, rest, token.span) {
-        names.has(token.span)
+        needing_and.has(token.span)
       }
     }
 }
 
-// It's enough to check the empty fields before the cut.
-proof fn checks_every_name<V: Owned>(
+// It's enough to check the colon terms before the cut.
+proof fn misses_no_needed_and<V: Owned>(
   fields: Fields<V>,
   text: Str,
   tokens: [Token],
-  empty_fields: [Span],
-  checked: [Span],
-  names: [Span],
+  colon_terms: [Span],
+  colon_terms_before: [Span],
+  needing_and: [Span],
   rest: Str,
   cut: Int,
 ) {
   require rest.size <= Size.max_items()
-  require are_empty_fields(empty_fields, tokens, text), are_in_order(tokens, text)
+  require are_colon_terms(colon_terms, tokens, text), are_in_order(tokens, text)
   require 0 <= cut <= min(text.size, rest.size), text.bytes[..cut] == rest.bytes[..cut]
-  require every name in checked { empty_fields.has(name) and name.end <= cut }
-  require every name in empty_fields {
-    if name.end <= cut { checked.has(name) }
+  require every term in colon_terms_before { colon_terms.has(term) and term.end <= cut }
+  require every term in colon_terms {
+    if term.end <= cut { colon_terms_before.has(term) }
   }
 
-  require are_names(names, rest)
-  require every name in names { checked.has(name) and would_take(fields, rest, name) }
-  require every name in checked {
-    if would_take(fields, rest, name) { names.has(name) }
+  require end_in_colons(needing_and, rest)
+  require every term in needing_and {
+    colon_terms_before.has(term) and would_take(fields, rest, term)
   }
 
-  claim are_taking(names, fields, tokens, rest, cut)
+  require every term in colon_terms_before {
+    if would_take(fields, rest, term) { needing_and.has(term) }
+  }
+
+  claim are_needing_and(needing_and, fields, tokens, rest, cut)
 }
 
-// The names divide a text into stretches. The one that has this many ANDs before it starts here.
-spec fn stretch_start(names: [Span], ands: Int) -> Int {
-  if 0 < ands <= names.size { names[ands - 1].end } else { 0 }
+// The ANDs divide a text into stretches. The one that has this many ANDs before it starts here.
+spec fn stretch_start(needing_and: [Span], ands: Int) -> Int {
+  if 0 < ands <= needing_and.size { needing_and[ands - 1].end } else { 0 }
 }
 
-spec fn stretch_end(names: [Span], ands: Int, last: Int) -> Int {
-  if 0 <= ands < names.size { names[ands].end } else { last }
+spec fn stretch_end(needing_and: [Span], ands: Int, last: Int) -> Int {
+  if 0 <= ands < needing_and.size { needing_and[ands].end } else { last }
 }
 
 // Each AND moves all the later stretches along by its four bytes.
-proof fn ands_move_stretch(text: [u8], names: [Span], ands: Int) {
-  spec after = with_ands(text, names)
-  spec (start, end) = (stretch_start(names, ands), stretch_end(names, ands, text.size))
+proof fn ands_move_stretch(text: [u8], needing_and: [Span], ands: Int) {
+  spec after = with_ands(text, needing_and)
+  spec (start, end) = (stretch_start(needing_and, ands), stretch_end(needing_and, ands, text.size))
 
-  require 0 <= ands <= names.size, every name in names { name.end <= text.size }
-  require every later in 0..names.size {
-    every earlier in 0..later { names[earlier].end <= names[later].end }
+  require 0 <= ands <= needing_and.size, every term in needing_and { term.end <= text.size }
+  require every later in 0..needing_and.size {
+    every earlier in 0..later { needing_and[earlier].end <= needing_and[later].end }
   }
 
-  decreases names.size
+  decreases needing_and.size
 
-  claim after.size == text.size + 4 * names.size
+  claim after.size == text.size + 4 * needing_and.size
   claim after[start + 4 * ands..end + 4 * ands] == text[start..end]
-  claim ands == names.size or appears_at(after, " AND", end + 4 * ands)
+  claim ands == needing_and.size or appears_at(after, " AND", end + 4 * ands)
 
-  if names.last() is some(last) {
-    ands_move_stretch(text[..last.end], names[..names.size - 1], min(ands, names.size - 1))
+  if needing_and.last() is some(last) {
+    ands_move_stretch(
+      text[..last.end],
+      needing_and[..needing_and.size - 1],
+      min(ands, needing_and.size - 1),
+    )
   }
 }
 
-proof fn copies_stretch(text: Str, names: [Span], after: Str, ands: Int) {
-  spec end = stretch_end(names, ands, text.size)
+proof fn copies_stretch(text: Str, needing_and: [Span], after: Str, ands: Int) {
+  spec end = stretch_end(needing_and, ands, text.size)
 
-  require are_names(names, text), after == with_ands(text, names), 0 <= ands <= names.size
+  require end_in_colons(needing_and, text),
+    after == with_ands(text, needing_and),
+    0 <= ands <= needing_and.size
 
-  claim after.size == text.size + 4 * names.size
-  claim is_copied(text, after, stretch_start(names, ands), end, 4 * ands)
-  claim ands == names.size or appears_at(after, " AND", end + 4 * ands)
+  claim after.size == text.size + 4 * needing_and.size
+  claim is_copied(text, after, stretch_start(needing_and, ands), end, 4 * ands)
+  claim ands == needing_and.size or appears_at(after, " AND", end + 4 * ands)
 
-  ands_move_stretch(text, names, ands)
+  ands_move_stretch(text, needing_and, ands)
 }
 
 // A token that could take a value after a space is bare, and whitespace follows it.
@@ -123,98 +132,108 @@ proof fn name_is_bare(text: [u8]) {
   claim token_kind(text, false) == :word and token_kind(text, true) == :word
 }
 
-// Each of the names ends a token, and whitespace follows it once the cut is made.
-proof fn finds_name<V: Owned>(removal: Removal, fields: Fields<V>, ands: Int) {
+// Each AND goes at the end of a token, and whitespace follows there once the cut is made.
+proof fn finds_and<V: Owned>(removal: Removal, fields: Fields<V>, ands: Int) {
   spec (text, tokens, rest) = (removal.text, removal.tokens, removal.rest)
-  spec name = removal.names[ands]
+  spec term = removal.needing_and[ands]
 
-  require removal.is_made_with(fields), 0 <= ands < removal.names.size
+  require removal.is_made_with(fields), 0 <= ands < removal.needing_and.size
 
-  claim is_space_at(rest, name.end) and is_seam(tokens, name.end)
+  claim is_space_at(rest, term.end) and is_seam(tokens, term.end)
 
-  prove name.end <= removal.cut and would_take(fields, rest, name)
-  index = tokens.find_where(token => token.span == name and not token.is_spaced) else return
+  prove term.end <= removal.cut and would_take(fields, rest, term)
+  index = tokens.find_where(token => token.span == term and not token.is_spaced) else return
   prove every end in 0..rest.size + 1 {
-    if is_trimmed_size(rest, end) and is_spaced_at(fields, rest, name.start, end) {
-      is_space_at(rest, name.end) and is_seam(tokens, name.end)
+    if is_trimmed_size(rest, end) and is_spaced_at(fields, rest, term.start, end) {
+      is_space_at(rest, term.end) and is_seam(tokens, term.end)
     }
   } by {
-    name_ends_at_space(text, tokens, index, rest, end, removal.cut)
+    colon_term_ends_at_space(text, tokens, index, rest, end, removal.cut)
   }
 }
 
-proof fn name_ends_at_space(text: Str, tokens: [Token], index: Int, rest: Str, end: Int, cut: Int) {
-  spec name = tokens[index].span
+proof fn colon_term_ends_at_space(
+  text: Str,
+  tokens: [Token],
+  index: Int,
+  rest: Str,
+  end: Int,
+  cut: Int,
+) {
+  spec term = tokens[index].span
 
   require copies_tokens(text, tokens, rest, 0, cut, 0), is_trimmed_size(rest, end)
-  require 0 <= index < tokens.size, not tokens[index].is_spaced, name.end <= cut
-  require name.start <= end, spaced_size(rest.bytes[name.start..end]) is not none
+  require 0 <= index < tokens.size, not tokens[index].is_spaced, term.end <= cut
+  require term.start <= end, spaced_size(rest.bytes[term.start..end]) is not none
 
-  claim is_space_at(rest, name.end) and is_seam(tokens, name.end)
+  claim is_space_at(rest, term.end) and is_seam(tokens, term.end)
 
   same_token(text, tokens, index, rest, end, 0, cut, 0)
-  name_is_bare(rest.bytes[name.start..end])
+  name_is_bare(rest.bytes[term.start..end])
 }
 
 // Each token before the cut is in one of the stretches.
 proof fn finds_token<V: Owned>(removal: Removal, fields: Fields<V>, index: Int) {
-  spec (text, tokens, names) = (removal.text, removal.tokens, removal.names)
+  spec (text, tokens, needing_and) = (removal.text, removal.tokens, removal.needing_and)
   spec span = tokens[index].span
-  spec ands = names_before(names, span.start)
-  spec (from, stop) = (stretch_start(names, ands), stretch_end(names, ands, removal.cut))
+  spec ands = ands_before(needing_and, span.start)
+  spec (from, stop) =
+    (stretch_start(needing_and, ands), stretch_end(needing_and, ands, removal.cut))
 
   require removal.is_made_with(fields), 0 <= index < count_before(tokens, removal.cut)
 
   claim copies_tokens(text, tokens, removal.after, from, stop, 4 * ands)
   claim from <= end_before(tokens, index) and span.end <= stop <= removal.cut
   claim from < span.start or ands == 0
-  claim names_before(names, end_before(tokens, index)) == ands
-  claim names_before(names, span.end) == ands + Int(names.has(span))
-  claim names.has(span) == (ands < names.size and names[ands] == span)
+  claim ands_before(needing_and, end_before(tokens, index)) == ands
+  claim ands_before(needing_and, span.end) == ands + Int(needing_and.has(span))
+  claim needing_and.has(span) == (ands < needing_and.size and needing_and[ands] == span)
 
-  counts_names(text, tokens, names, index)
+  counts_ands(text, tokens, needing_and, index)
   copies_head(removal, fields, ands)
   if ands > 0 {
-    finds_name(removal, fields, ands - 1)
+    finds_and(removal, fields, ands - 1)
     copies_points(text, removal.rest, 0, removal.cut, 0)
     prove is_token_of(tokens, index, text, end_before(tokens, tokens.size))
   }
 }
 
-// The count of ANDs only goes up at the end of a token that's one of the names.
-proof fn counts_names(text: Str, tokens: [Token], names: [Span], index: Int) {
+// The count of ANDs only goes up at the end of a token that needs one.
+proof fn counts_ands(text: Str, tokens: [Token], needing_and: [Span], index: Int) {
   spec span = tokens[index].span
-  spec ands = names_before(names, span.start)
+  spec ands = ands_before(needing_and, span.start)
 
   require are_in_order(tokens, text), 0 <= index < tokens.size
-  require every name in names {
-    any token in tokens { token.span == name }
+  require every term in needing_and {
+    any token in tokens { token.span == term }
   }
 
-  require every later in 0..names.size {
-    every earlier in 0..later { names[earlier].end <= names[later].start }
+  require every later in 0..needing_and.size {
+    every earlier in 0..later { needing_and[earlier].end <= needing_and[later].start }
   }
 
-  claim stretch_start(names, ands) <= end_before(tokens, index)
-  claim ands == names.size or span.end <= names[ands].end
-  claim names_before(names, end_before(tokens, index)) == ands
-  claim names.has(span) == (ands < names.size and names[ands] == span)
-  claim names_before(names, span.end) == ands + Int(names.has(span))
+  claim stretch_start(needing_and, ands) <= end_before(tokens, index)
+  claim ands == needing_and.size or span.end <= needing_and[ands].end
+  claim ands_before(needing_and, end_before(tokens, index)) == ands
+  claim needing_and.has(span) == (ands < needing_and.size and needing_and[ands] == span)
+  claim ands_before(needing_and, span.end) == ands + Int(needing_and.has(span))
 }
 
 // The old text before a cut is in the new one, a stretch at a time.
 proof fn copies_head<V: Owned>(removal: Removal, fields: Fields<V>, ands: Int) {
-  spec (text, rest, after, names) = (removal.text, removal.rest, removal.after, removal.names)
-  spec (from, stop) = (stretch_start(names, ands), stretch_end(names, ands, removal.cut))
+  spec (text, rest, after, needing_and) =
+    (removal.text, removal.rest, removal.after, removal.needing_and)
+  spec (from, stop) =
+    (stretch_start(needing_and, ands), stretch_end(needing_and, ands, removal.cut))
 
-  require removal.is_made_with(fields), 0 <= ands <= names.size, from < stop
+  require removal.is_made_with(fields), 0 <= ands <= needing_and.size, from < stop
 
   claim copies_tokens(text, removal.tokens, after, from, stop, 4 * ands)
 
-  copies_stretch(rest, names, after, ands)
+  copies_stretch(rest, needing_and, after, ands)
   prove stop <= removal.cut
-  if ands < names.size {
-    finds_name(removal, fields, ands)
+  if ands < needing_and.size {
+    finds_and(removal, fields, ands)
   } else {
     copies_apart(rest, after, from, stop, 4 * ands)
   }
@@ -227,19 +246,19 @@ proof fn copies_apart(text: Str, after: Str, from: Int, at: Int, added: Int) {
 }
 
 proof fn last_stretch<V: Owned>(removal: Removal, fields: Fields<V>) {
-  spec (tokens, rest, names) = (removal.tokens, removal.rest, removal.names)
-  spec from = stretch_start(names, names.size)
+  spec (tokens, rest, needing_and) = (removal.tokens, removal.rest, removal.needing_and)
+  spec from = stretch_start(needing_and, needing_and.size)
   spec end = end_before(tokens, count_before(tokens, removal.cut))
 
   require removal.is_made_with(fields)
 
-  claim is_copied(rest, removal.after, from, rest.size, 4 * names.size)
-  claim removal.after.size == rest.size + 4 * names.size
-  claim from <= end and names_before(names, end) == names.size
-  claim names.is_empty() or is_space_at(rest, from)
+  claim is_copied(rest, removal.after, from, rest.size, 4 * needing_and.size)
+  claim removal.after.size == rest.size + 4 * needing_and.size
+  claim from <= end and ands_before(needing_and, end) == needing_and.size
+  claim needing_and.is_empty() or is_space_at(rest, from)
 
-  copies_stretch(rest, names, removal.after, names.size)
-  if names.size > 0 { finds_name(removal, fields, names.size - 1) }
+  copies_stretch(rest, needing_and, removal.after, needing_and.size)
+  if needing_and.size > 0 { finds_and(removal, fields, needing_and.size - 1) }
 }
 
 // Whether a space, an AND and more whitespace start at this byte.
@@ -248,17 +267,17 @@ spec fn has_and_at(text: [u8], at: Int) -> Bool {
 }
 
 proof fn and_follows<V: Owned>(removal: Removal, fields: Fields<V>, ands: Int) {
-  spec (rest, after, names) = (removal.rest, removal.after, removal.names)
+  spec (rest, after, needing_and) = (removal.rest, removal.after, removal.needing_and)
 
-  require removal.is_made_with(fields), 0 <= ands < names.size
+  require removal.is_made_with(fields), 0 <= ands < needing_and.size
 
-  claim has_and_at(after, names[ands].end + 4 * ands)
+  claim has_and_at(after, needing_and[ands].end + 4 * ands)
 
-  finds_name(removal, fields, ands)
-  copies_stretch(rest, names, after, ands)
-  copies_stretch(rest, names, after, ands + 1)
-  end = stretch_end(names, ands + 1, rest.size)
-  copies_points(rest, after, names[ands].end, end, 4 * ands + 4)
+  finds_and(removal, fields, ands)
+  copies_stretch(rest, needing_and, after, ands)
+  copies_stretch(rest, needing_and, after, ands + 1)
+  end = stretch_end(needing_and, ands + 1, rest.size)
+  copies_points(rest, after, needing_and[ands].end, end, 4 * ands + 4)
 }
 
 // Such an AND ends a word that starts at it, whether or not the text is trimmed.
@@ -290,9 +309,10 @@ proof fn reads_and(text: Str, tokens: [Token], index: Int) {
 
 // A token before the cut takes a value after a space just if it used to.
 proof fn same_spacing<V: Owned>(removal: Removal, fields: Fields<V>, index: Int, later_end: Int) {
-  spec (text, tokens, after, names) = (removal.text, removal.tokens, removal.after, removal.names)
+  spec (text, tokens, after, needing_and) =
+    (removal.text, removal.tokens, removal.after, removal.needing_and)
   spec token = tokens[index]
-  spec ands = names_before(names, token.span.start)
+  spec ands = ands_before(needing_and, token.span.start)
   spec start = token.span.start + 4 * ands
 
   require removal.is_made_with(fields), 0 <= index < count_before(tokens, removal.cut)
@@ -301,14 +321,14 @@ proof fn same_spacing<V: Owned>(removal: Removal, fields: Fields<V>, index: Int,
   claim is_spaced_at(fields, after, start, later_end) == token.is_spaced
 
   finds_token(removal, fields, index)
-  from = stretch_start(names, ands)
-  stop = stretch_end(names, ands, removal.cut)
+  from = stretch_start(needing_and, ands)
+  stop = stretch_end(needing_and, ands, removal.cut)
   same_token(text, tokens, index, after, later_end, from, stop, 4 * ands)
   if token.is_spaced {
     prove is_token_of(tokens, index, text, end_before(tokens, tokens.size))
   } else if is_spaced_at(fields, after, start, later_end) {
     name_is_bare(after.bytes[start..later_end])
-    if names.has(token.span) {
+    if needing_and.has(token.span) {
       and_follows(removal, fields, ands)
       and_is_no_value(fields, after, start, token.span.end + 4 * ands, later_end)
     } else {
@@ -351,39 +371,41 @@ proof fn and_makes_no_filter<V: Owned>(fields: Fields<V>, typed: Str, name_end: 
 
 // A field with no AND that takes a value would have taken it before the others had theirs.
 proof fn took_before<V: Owned>(removal: Removal, fields: Fields<V>, index: Int, later_end: Int) {
-  spec (text, tokens, after, names) = (removal.text, removal.tokens, removal.after, removal.names)
+  spec (text, tokens, after, needing_and) =
+    (removal.text, removal.tokens, removal.after, removal.needing_and)
   spec span = tokens[index].span
-  spec ands = names_before(names, span.start)
+  spec ands = ands_before(needing_and, span.start)
   spec start = span.start + 4 * ands
 
   require removal.is_made_with(fields), 0 <= index < count_before(tokens, removal.cut)
   require is_trimmed_size(after, later_end), is_spaced_at(fields, after, start, later_end)
-  require not names.has(span), bare_end(after.bytes[start..later_end], 0) == span.end - span.start
+  require not needing_and.has(span),
+    bare_end(after.bytes[start..later_end], 0) == span.end - span.start
 
   claim would_take(fields, removal.rest, span)
 
   rest = removal.rest
-  prove if names.is_empty() {
+  prove if needing_and.is_empty() {
     is_trimmed_size(rest, later_end)
   } else {
-    would_take(fields, rest, names[0])
+    would_take(fields, rest, needing_and[0])
   }
 
   rest_end = range_list(0, rest.size + 1).find_where(end => is_trimmed_size(rest, end)) else return
   finds_token(removal, fields, index)
-  copies_stretch(rest, names, after, ands)
-  from = stretch_start(names, ands)
-  stop = stretch_end(names, ands, rest.size)
+  copies_stretch(rest, needing_and, after, ands)
+  from = stretch_start(needing_and, ands)
+  stop = stretch_end(needing_and, ands, rest.size)
   same_token(text, tokens, index, rest, rest_end, 0, removal.cut, 0)
   copies_part(rest, after, from, stop, 4 * ands, span.start, stop)
-  if ands == names.size {
+  if ands == needing_and.size {
     same_trimming(rest, after, span.start, rest_end, later_end)
     same_tail_spacing(fields, rest, after, span.start, rest_end)
   } else {
-    // The next name is outside every quote, so the value can't reach past it to its AND.
-    last = tokens.find_where(token => token.span == names[ands]) else return
+    // The next field with an AND is outside every quote, so the value can't reach past it.
+    last = tokens.find_where(token => token.span == needing_and[ands]) else return
     prove index < last and span.end < stop
-    finds_name(removal, fields, ands)
+    finds_and(removal, fields, ands)
     and_follows(removal, fields, ands)
     tokens_close_quotes(text, tokens, index, last)
     value_stops(text, end_before(tokens, tokens.size), after, later_end, span.start, stop, 4 * ands)
@@ -391,8 +413,8 @@ proof fn took_before<V: Owned>(removal: Removal, fields: Fields<V>, index: Int, 
   }
 }
 
-// A quote that's closed before a name in the old text is closed there in the new one too, so no
-// value runs past that name.
+// A quote that's closed before an empty field in the old text is closed there in the new one too,
+// so no value runs past that field.
 proof fn value_stops(
   text: Str,
   end: Int,

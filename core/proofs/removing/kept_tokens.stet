@@ -10,7 +10,7 @@ proof fn cut_keeps_tokens<V: Owned>(
   tokens: [Token],
   cut: Span,
   rest: Str,
-  names: [Span],
+  needing_and: [Span],
   after: Str,
   later: [Token],
 ) {
@@ -22,35 +22,44 @@ proof fn cut_keeps_tokens<V: Owned>(
   require is_seam(tokens, cut.start), is_seam(tokens, cut.end), first < end
   require is_cut_from(rest, text, cut), is_apart(rest, cut.start), not is_hyphen_at(text, cut.end)
   require are_spaced_by(tokens, text, fields), are_spaced_by(later, after, fields)
-  require are_taking(names, fields, tokens, rest, cut.start), after == with_ands(rest, names)
+  require are_needing_and(needing_and, fields, tokens, rest, cut.start),
+    after == with_ands(rest, needing_and)
 
-  claim keeps_other_tokens(text, tokens, after, later, cut, names)
+  claim keeps_other_tokens(text, tokens, after, later, cut, needing_and)
 
   prove is_token_of(tokens, first, text, end_before(tokens, tokens.size))
   prove copies_tokens(text, tokens, rest, 0, cut.start, 0)
-  removal = Removal { text, tokens, cut: cut.start, rest, names, after }
+  removal = Removal { text, tokens, cut: cut.start, rest, needing_and, after }
   prove removal.is_made_with(fields)
   heads_agree(removal, fields, later, first)
 
   shift = text.size - after.size
   last_stretch(removal, fields)
-  tail_follows(text, tokens, cut, rest, after, stretch_start(names, names.size), 4 * names.size)
-  prove is_before_token(later, first + names.size, after, cut.end - shift)
-  tails_agree(fields, text, tokens, end, after, later, first + names.size, cut.end)
+  tail_follows(
+    text,
+    tokens,
+    cut,
+    rest,
+    after,
+    stretch_start(needing_and, needing_and.size),
+    4 * needing_and.size,
+  )
+  prove is_before_token(later, first + needing_and.size, after, cut.end - shift)
+  tails_agree(fields, text, tokens, end, after, later, first + needing_and.size, cut.end)
   prove every index in end..tokens.size {
-    is_same_token(text, tokens[index], after, later[index - end + first + names.size], shift)
+    is_same_token(text, tokens[index], after, later[index - end + first + needing_and.size], shift)
   }
 }
 
 // Whether the later tokens have caught up with the first `count` of the old ones, and their ANDs.
-spec fn is_in_step(tokens: [Token], later: [Token], names: [Span], count: Int) -> Bool {
-  ands = names_before(names, end_before(tokens, count))
+spec fn is_in_step(tokens: [Token], later: [Token], needing_and: [Span], count: Int) -> Bool {
+  ands = ands_before(needing_and, end_before(tokens, count))
   count + ands <= later.size
     and end_before(later, count + ands) == end_before(tokens, count) + 4 * ands
     and is_after_dash(later, count + ands) == is_after_dash(tokens, count)
 }
 
-// The first `count` tokens before a cut are all still there, with an AND after each of the names.
+// The first `count` tokens before a cut are all still there, with an AND after each that needs one.
 proof fn heads_agree<V: Owned>(removal: Removal, fields: Fields<V>, later: [Token], count: Int) {
   spec tokens = removal.tokens
 
@@ -58,36 +67,37 @@ proof fn heads_agree<V: Owned>(removal: Removal, fields: Fields<V>, later: [Toke
   require are_tokens_of(later, removal.after), are_spaced_by(later, removal.after, fields)
   decreases count
 
-  claim is_in_step(tokens, later, removal.names, count)
+  claim is_in_step(tokens, later, removal.needing_and, count)
   claim every index in 0..count {
-    is_kept(removal.text, tokens, index, removal.after, later, removal.names)
+    is_kept(removal.text, tokens, index, removal.after, later, removal.needing_and)
   }
 
   if count > 0 {
     heads_agree(removal, fields, later, count - 1)
     token_agrees(removal, fields, later, count - 1)
   } else {
-    prove every name in removal.names { name.end > 0 }
-    prove names_before(removal.names, 0) == 0
+    prove every term in removal.needing_and { term.end > 0 }
+    prove ands_before(removal.needing_and, 0) == 0
   }
 }
 
 proof fn token_agrees<V: Owned>(removal: Removal, fields: Fields<V>, later: [Token], index: Int) {
-  spec (text, tokens, after, names) = (removal.text, removal.tokens, removal.after, removal.names)
+  spec (text, tokens, after, needing_and) =
+    (removal.text, removal.tokens, removal.after, removal.needing_and)
 
   require removal.is_made_with(fields), 0 <= index < count_before(tokens, removal.cut)
   require are_tokens_of(later, after), are_spaced_by(later, after, fields)
-  require is_in_step(tokens, later, names, index)
+  require is_in_step(tokens, later, needing_and, index)
 
-  claim is_kept(text, tokens, index, after, later, names)
-  claim is_in_step(tokens, later, names, index + 1)
+  claim is_kept(text, tokens, index, after, later, needing_and)
+  claim is_in_step(tokens, later, needing_and, index + 1)
 
   token = tokens[index]
-  ands = names_before(names, token.span.start)
+  ands = ands_before(needing_and, token.span.start)
   later_end = end_before(later, later.size)
   finds_token(removal, fields, index)
-  from = stretch_start(names, ands)
-  stop = stretch_end(names, ands, removal.cut)
+  from = stretch_start(needing_and, ands)
+  stop = stretch_end(needing_and, ands, removal.cut)
   same_token(text, tokens, index, after, later_end, from, stop, 4 * ands)
 
   prove is_token_of(tokens, index, text, end_before(tokens, tokens.size))
@@ -97,7 +107,7 @@ proof fn token_agrees<V: Owned>(removal: Removal, fields: Fields<V>, later: [Tok
   same_spacing(removal, fields, index, later_end)
   prove later[index + ands].is_spaced == token.is_spaced
 
-  if names.has(token.span) {
+  if needing_and.has(token.span) {
     and_follows(removal, fields, ands)
     reads_and(after, later, index + ands + 1)
   }
