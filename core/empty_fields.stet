@@ -12,6 +12,9 @@ import ./lexicon { is_spaced_at, is_trimmed_size }
 import ./span { Span, are_ordered, slice }
 import ./whitespace { is_whitespace }
 
+// How far each AND, with its space, moves the text after it.
+pub const and_size = " AND".size
+
 // Returns where the colon terms are, in order.
 pub fn find_colon_terms(tokens: [Token], text: Str) -> List<Span> {
   proved require are_in_order(tokens, text)
@@ -41,7 +44,7 @@ pub fn with_needed_ands<V: Owned>(fields: Fields<V>, take text: Text, colon_term
   for index, term in needing_and {
     invariant at == if index == 0 { 0 } else { needing_and[index - 1].end }
     invariant result == with_ands(text.bytes[..at], needing_and[..index])
-      and result.size == at + 4 * index
+      and result.size == at + and_size * index
 
     result.add(slice(text, at, term.end))
     result.add(" AND")

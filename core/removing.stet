@@ -10,7 +10,8 @@ part of search
 import ./characters { is_delimiter_at, is_quote_at, is_space_at, last_char_start, point_at }
 import ./draft { Draft, add_apart, is_apart, through_hyphen }
 import ./empty_fields {
-  end_in_colons, find_needing_and, gains_ands_after, with_ands, with_needed_ands, would_take,
+  and_size, end_in_colons, find_needing_and, gains_ands_after, with_ands, with_needed_ands,
+  would_take,
 }
 import ./grammar { count_before, is_seam, kind_at }
 import ./lexer { are_in_order, is_hyphen, shifts_closing }
@@ -246,7 +247,7 @@ spec fn is_kept(
   token = tokens.get(index) else return false
   ands = ands_before(needing_and, token.span.start)
   later.get(index + ands) is some(moved)
-    and is_same_token(text, token, after, moved, -4 * ands)
+    and is_same_token(text, token, after, moved, -and_size * ands)
     and if needing_and.has(token.span) { kind_at(later, index + ands + 1) == :and_operator }
 }
 

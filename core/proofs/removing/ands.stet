@@ -85,7 +85,7 @@ spec fn stretch_end(needing_and: [Span], ands: Int, last: Int) -> Int {
   if 0 <= ands < needing_and.size { needing_and[ands].end } else { last }
 }
 
-// Each AND moves all the later stretches along by its four bytes.
+// Each AND moves all the later stretches along by its size.
 proof fn ands_move_stretch(text: [u8], needing_and: [Span], ands: Int) {
   spec after = with_ands(text, needing_and)
   spec (start, end) = (stretch_start(needing_and, ands), stretch_end(needing_and, ands, text.size))
@@ -97,9 +97,9 @@ proof fn ands_move_stretch(text: [u8], needing_and: [Span], ands: Int) {
 
   decreases needing_and.size
 
-  claim after.size == text.size + 4 * needing_and.size
-  claim after[start + 4 * ands..end + 4 * ands] == text[start..end]
-  claim ands == needing_and.size or appears_at(after, " AND", end + 4 * ands)
+  claim after.size == text.size + and_size * needing_and.size
+  claim after[start + and_size * ands..end + and_size * ands] == text[start..end]
+  claim ands == needing_and.size or appears_at(after, " AND", end + and_size * ands)
 
   if needing_and.last() is some(last) {
     ands_move_stretch(
@@ -117,9 +117,9 @@ proof fn copies_stretch(text: Str, needing_and: [Span], after: Str, ands: Int) {
     after == with_ands(text, needing_and),
     0 <= ands <= needing_and.size
 
-  claim after.size == text.size + 4 * needing_and.size
-  claim is_copied(text, after, stretch_start(needing_and, ands), end, 4 * ands)
-  claim ands == needing_and.size or appears_at(after, " AND", end + 4 * ands)
+  claim after.size == text.size + and_size * needing_and.size
+  claim is_copied(text, after, stretch_start(needing_and, ands), end, and_size * ands)
+  claim ands == needing_and.size or appears_at(after, " AND", end + and_size * ands)
 
   ands_move_stretch(text, needing_and, ands)
 }
@@ -182,7 +182,7 @@ proof fn finds_token<V: Owned>(removal: Removal, fields: Fields<V>, index: Int) 
 
   require removal.is_made_with(fields), 0 <= index < count_before(tokens, removal.cut)
 
-  claim copies_tokens(text, tokens, removal.after, from, stop, 4 * ands)
+  claim copies_tokens(text, tokens, removal.after, from, stop, and_size * ands)
   claim from <= end_before(tokens, index) and span.end <= stop <= removal.cut
   claim from < span.start or ands == 0
   claim ands_before(needing_and, end_before(tokens, index)) == ands
@@ -228,14 +228,14 @@ proof fn copies_head<V: Owned>(removal: Removal, fields: Fields<V>, ands: Int) {
 
   require removal.is_made_with(fields), 0 <= ands <= needing_and.size, from < stop
 
-  claim copies_tokens(text, removal.tokens, after, from, stop, 4 * ands)
+  claim copies_tokens(text, removal.tokens, after, from, stop, and_size * ands)
 
   copies_stretch(rest, needing_and, after, ands)
   prove stop <= removal.cut
   if ands < needing_and.size {
     finds_and(removal, fields, ands)
   } else {
-    copies_apart(rest, after, from, stop, 4 * ands)
+    copies_apart(rest, after, from, stop, and_size * ands)
   }
 }
 
@@ -252,8 +252,8 @@ proof fn last_stretch<V: Owned>(removal: Removal, fields: Fields<V>) {
 
   require removal.is_made_with(fields)
 
-  claim is_copied(rest, removal.after, from, rest.size, 4 * needing_and.size)
-  claim removal.after.size == rest.size + 4 * needing_and.size
+  claim is_copied(rest, removal.after, from, rest.size, and_size * needing_and.size)
+  claim removal.after.size == rest.size + and_size * needing_and.size
   claim from <= end and ands_before(needing_and, end) == needing_and.size
   claim needing_and.is_empty() or is_space_at(rest, from)
 
@@ -263,7 +263,7 @@ proof fn last_stretch<V: Owned>(removal: Removal, fields: Fields<V>) {
 
 // Whether a space, an AND and more whitespace start at this byte.
 spec fn has_and_at(text: [u8], at: Int) -> Bool {
-  appears_at(text, " AND", at) and is_space_at(text, at + 4)
+  appears_at(text, " AND", at) and is_space_at(text, at + and_size)
 }
 
 proof fn and_follows<V: Owned>(removal: Removal, fields: Fields<V>, ands: Int) {
@@ -271,13 +271,13 @@ proof fn and_follows<V: Owned>(removal: Removal, fields: Fields<V>, ands: Int) {
 
   require removal.is_made_with(fields), 0 <= ands < needing_and.size
 
-  claim has_and_at(after, needing_and[ands].end + 4 * ands)
+  claim has_and_at(after, needing_and[ands].end + and_size * ands)
 
   finds_and(removal, fields, ands)
   copies_stretch(rest, needing_and, after, ands)
   copies_stretch(rest, needing_and, after, ands + 1)
   end = stretch_end(needing_and, ands + 1, rest.size)
-  copies_points(rest, after, needing_and[ands].end, end, 4 * ands + 4)
+  copies_points(rest, after, needing_and[ands].end, end, and_size * ands + and_size)
 }
 
 // Such an AND ends a word that starts at it, whether or not the text is trimmed.
@@ -286,8 +286,9 @@ proof fn and_is_whole(text: Str, start: Int, at: Int, end: Int) {
 
   require has_and_at(text, at), text.is_boundary(start), start <= at + 1, is_trimmed_size(text, end)
 
-  claim at + 4 <= end and bare_end(part, at + 1 - start) == at + 4 - start
-  claim not is_quote_at(part, at + 4 - start) and part[at + 1 - start..at + 4 - start] == "AND"
+  claim at + and_size <= end and bare_end(part, at + 1 - start) == at + and_size - start
+  claim not is_quote_at(part, at + and_size - start)
+    and part[at + 1 - start..at + and_size - start] == "AND"
 }
 
 // An AND that's added after a token is the next one, and is an operator.
@@ -298,7 +299,7 @@ proof fn reads_and(text: Str, tokens: [Token], index: Int) {
   require not is_after_dash(tokens, index)
 
   claim index < tokens.size and tokens[index].kind == :and_operator
-  claim tokens[index].span.start == at + 1 and tokens[index].span.end == at + 4
+  claim tokens[index].span.start == at + 1 and tokens[index].span.end == at + and_size
 
   end = end_before(tokens, tokens.size)
   starts_next_token(tokens, index, text, at + 1)
@@ -313,7 +314,7 @@ proof fn same_spacing<V: Owned>(removal: Removal, fields: Fields<V>, index: Int,
     (removal.text, removal.tokens, removal.after, removal.needing_and)
   spec token = tokens[index]
   spec ands = ands_before(needing_and, token.span.start)
-  spec start = token.span.start + 4 * ands
+  spec start = token.span.start + and_size * ands
 
   require removal.is_made_with(fields), 0 <= index < count_before(tokens, removal.cut)
   require is_trimmed_size(after, later_end)
@@ -323,14 +324,14 @@ proof fn same_spacing<V: Owned>(removal: Removal, fields: Fields<V>, index: Int,
   finds_token(removal, fields, index)
   from = stretch_start(needing_and, ands)
   stop = stretch_end(needing_and, ands, removal.cut)
-  same_token(text, tokens, index, after, later_end, from, stop, 4 * ands)
+  same_token(text, tokens, index, after, later_end, from, stop, and_size * ands)
   if token.is_spaced {
     prove is_token_of(tokens, index, text, end_before(tokens, tokens.size))
   } else if is_spaced_at(fields, after, start, later_end) {
     name_is_bare(after.bytes[start..later_end])
     if needing_and.has(token.span) {
       and_follows(removal, fields, ands)
-      and_is_no_value(fields, after, start, token.span.end + 4 * ands, later_end)
+      and_is_no_value(fields, after, start, token.span.end + and_size * ands, later_end)
     } else {
       // It would have taken the same value before any AND was added, and so have been given one.
       took_before(removal, fields, index, later_end)
@@ -351,10 +352,10 @@ proof fn and_is_no_value<V: Owned>(fields: Fields<V>, text: Str, start: Int, at:
     and_is_whole(text, start, at, end)
     prove part[at - start] == ' ' and part[at + 1 - start] == 'A'
     prove space_end(part, at - start) == at + 1 - start
-    prove spaced_size(part) == at + 4 - start
+    prove spaced_size(part) == at + and_size - start
     slices_points(text, start, end)
-    slices_points(text, start, at + 4)
-    and_makes_no_filter(fields, text[start..at + 4], at - start)
+    slices_points(text, start, at + and_size)
+    and_makes_no_filter(fields, text[start..at + and_size], at - start)
   }
 }
 
@@ -375,7 +376,7 @@ proof fn took_before<V: Owned>(removal: Removal, fields: Fields<V>, index: Int, 
     (removal.text, removal.tokens, removal.after, removal.needing_and)
   spec span = tokens[index].span
   spec ands = ands_before(needing_and, span.start)
-  spec start = span.start + 4 * ands
+  spec start = span.start + and_size * ands
 
   require removal.is_made_with(fields), 0 <= index < count_before(tokens, removal.cut)
   require is_trimmed_size(after, later_end), is_spaced_at(fields, after, start, later_end)
@@ -397,7 +398,7 @@ proof fn took_before<V: Owned>(removal: Removal, fields: Fields<V>, index: Int, 
   from = stretch_start(needing_and, ands)
   stop = stretch_end(needing_and, ands, rest.size)
   same_token(text, tokens, index, rest, rest_end, 0, removal.cut, 0)
-  copies_part(rest, after, from, stop, 4 * ands, span.start, stop)
+  copies_part(rest, after, from, stop, and_size * ands, span.start, stop)
   if ands == needing_and.size {
     same_trimming(rest, after, span.start, rest_end, later_end)
     same_tail_spacing(fields, rest, after, span.start, rest_end)
@@ -408,8 +409,16 @@ proof fn took_before<V: Owned>(removal: Removal, fields: Fields<V>, index: Int, 
     finds_and(removal, fields, ands)
     and_follows(removal, fields, ands)
     tokens_close_quotes(text, tokens, index, last)
-    value_stops(text, end_before(tokens, tokens.size), after, later_end, span.start, stop, 4 * ands)
-    copies_value(fields, rest, rest_end, after, later_end, span.start, stop, 4 * ands)
+    value_stops(
+      text,
+      end_before(tokens, tokens.size),
+      after,
+      later_end,
+      span.start,
+      stop,
+      and_size * ands,
+    )
+    copies_value(fields, rest, rest_end, after, later_end, span.start, stop, and_size * ands)
   }
 }
 

@@ -42,7 +42,7 @@ proof fn cut_keeps_tokens<V: Owned>(
     rest,
     after,
     stretch_start(needing_and, needing_and.size),
-    4 * needing_and.size,
+    and_size * needing_and.size,
   )
   prove is_before_token(later, first + needing_and.size, after, cut.end - shift)
   tails_agree(fields, text, tokens, end, after, later, first + needing_and.size, cut.end)
@@ -55,7 +55,7 @@ proof fn cut_keeps_tokens<V: Owned>(
 spec fn is_in_step(tokens: [Token], later: [Token], needing_and: [Span], count: Int) -> Bool {
   ands = ands_before(needing_and, end_before(tokens, count))
   count + ands <= later.size
-    and end_before(later, count + ands) == end_before(tokens, count) + 4 * ands
+    and end_before(later, count + ands) == end_before(tokens, count) + and_size * ands
     and is_after_dash(later, count + ands) == is_after_dash(tokens, count)
 }
 
@@ -98,11 +98,11 @@ proof fn token_agrees<V: Owned>(removal: Removal, fields: Fields<V>, later: [Tok
   finds_token(removal, fields, index)
   from = stretch_start(needing_and, ands)
   stop = stretch_end(needing_and, ands, removal.cut)
-  same_token(text, tokens, index, after, later_end, from, stop, 4 * ands)
+  same_token(text, tokens, index, after, later_end, from, stop, and_size * ands)
 
   prove is_token_of(tokens, index, text, end_before(tokens, tokens.size))
-  copies_gap(text, after, from, stop, 4 * ands, end_before(tokens, index), token.span.start)
-  starts_next_token(later, index + ands, after, token.span.start + 4 * ands)
+  copies_gap(text, after, from, stop, and_size * ands, end_before(tokens, index), token.span.start)
+  starts_next_token(later, index + ands, after, token.span.start + and_size * ands)
   prove is_token_of(later, index + ands, after, later_end)
   same_spacing(removal, fields, index, later_end)
   prove later[index + ands].is_spaced == token.is_spaced
