@@ -12,10 +12,9 @@ import ./lexer { Token, space_size, tokenize }
 import ./lexicon { are_spaced_by, are_tokens_of, is_hyphen_at }
 import ./query { Query, Term, listed_terms }
 import ./repair { Repair, drops_at }
-import ./spaces { read_token }
 import ./span { Span, slice }
 import ./syntax { Joiner, Nesting, Node, Outline, are_apart, are_separable, outline }
-import ./terms { Reading }
+import ./terms { Reading, read_token }
 
 // What the parser made of the text in the box. Each list is in the order of the text.
 pub type Search<V: Owned> {
@@ -176,7 +175,7 @@ pub fn parse<V: Owned + Copy>(
   builder.finish(query, fields, colon_terms)
 }
 
-// Whether a token has its own entry in `terms`, with what `read_term` makes of it, and any repair
+// Whether a token has its own entry in `terms`, with what `read_token` makes of it, and any repair
 // that this took is reported. A token that's too deep may just lie inside an entry.
 spec fn has_term<V: Owned + Copy>(
   terms: [PlacedTerm<V>],

@@ -1,10 +1,9 @@
 // Filters with whitespace after their colon, as in `status: open`.
 import ./characters { is_space_at }
 import ./fields { Fields }
-import ./lexer { Token, bare_size, first_lexeme, space_size }
+import ./lexer { bare_size, first_lexeme, space_size }
 import ./lexicon { space_end }
-import ./span { slice }
-import ./terms { Reading, read_term }
+import ./terms { read_spaced }
 
 // Whether this is a declared name and its colon, then whitespace, and then a value that would make
 // a filter if it touched the colon.
@@ -48,36 +47,8 @@ fn has_declared_name<V: Owned>(fields: Fields<V>, typed: Str) -> Bool {
   after_colon is not none and fields.named(name) is not none
 }
 
-// Reads a word or a phrase. A space after a filter's colon is left for the caller to report.
-pub fn read_token<V: Owned>(fields: Fields<V>, text: Str, token: Token) -> Reading<V> {
-  proved require token.span.lies_in(text)
-  claim token.is_spaced or identical(result, read_term(fields, token.span.of(text), token.closer))
-
-  // A filter with a space after its colon means just what it means without the space.
-  claim if token.is_spaced {
-    spec touching = without_gap(token.span.of(text))
-    identical(result, read_term(fields, touching, first_lexeme(touching, false).closer))
-  }
-
-  claim if result.term is :filter(name, _) {
-    token.span.of(text).has(':') and fields.declares(name)
-  }
-
-  claim result.repair is none
-    | some(:missing_value | :unreadable_value | :reversed_range | :stray_comma)
-
-  typed = slice(text, token.span.start, token.span.end)
-  if token.is_spaced { read_spaced(fields, typed) } else { read_term(fields, typed, token.closer) }
-}
-
-// Reads a term as if its value touched its colon.
-fn read_spaced<V: Owned>(fields: Fields<V>, typed: Str) -> Reading<V> {
-  touching = without_gap(typed)
-  read_term(fields, touching, first_lexeme(touching, false).closer)
-}
-
 // Returns a term without any whitespace after its first colon.
-fn without_gap(typed: Str) -> Text {
+pub fn without_gap(typed: Str) -> Text {
   claim result
     == if typed.find(':') is some(colon) {
       typed.bytes[..colon + 1] + typed.bytes[space_end(typed, colon + 1)..]

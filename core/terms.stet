@@ -3,11 +3,13 @@ part proofs/terms
 
 import ./characters { ends_in_quote, is_bare, is_delimiter_at, is_quote_at, point_at }
 import ./fields { Field, Fields, is_name, is_same_name }
-import ./lexer { has_delimiter }
+import ./lexer { Token, first_lexeme, has_delimiter }
 import ./lexicon { bare_end, is_one_word, quote_end, values_end, wants_value }
 import ./query { Condition, Term }
 import ./quotes { is_quotation, is_quote, quote, read_quoted, reads_back }
 import ./repair { RepairKind }
+import ./spaces { without_gap }
+import ./span { slice }
 
 pub data Reading<V: Owned> { term: Term<V>, repair: RepairKind? = none }
 
@@ -59,7 +61,36 @@ spec fn comma_from(typed: [u8], start: Int) -> Int {
   if start == typed.size or typed[start] == ',' { start } else { comma_from(typed, start + 1) }
 }
 
-// Reads a term. `closer` is what has to follow it to close its quote, if it left one open.
+// Reads any word, phrase or filter. A space after a filter's colon is left for the caller to
+// report.
+pub fn read_token<V: Owned>(fields: Fields<V>, text: Str, token: Token) -> Reading<V> {
+  proved require token.span.lies_in(text)
+  claim token.is_spaced or identical(result, read_term(fields, token.span.of(text), token.closer))
+
+  // A filter with a space after its colon means just what it means without the space.
+  claim if token.is_spaced {
+    spec touching = without_gap(token.span.of(text))
+    identical(result, read_term(fields, touching, first_lexeme(touching, false).closer))
+  }
+
+  claim if result.term is :filter(name, _) {
+    token.span.of(text).has(':') and fields.declares(name)
+  }
+
+  claim result.repair is none
+    | some(:missing_value | :unreadable_value | :reversed_range | :stray_comma)
+
+  typed = slice(text, token.span.start, token.span.end)
+  if token.is_spaced { read_spaced(fields, typed) } else { read_term(fields, typed, token.closer) }
+}
+
+// Reads a term as if its value touched its colon.
+pub fn read_spaced<V: Owned>(fields: Fields<V>, typed: Str) -> Reading<V> {
+  touching = without_gap(typed)
+  read_term(fields, touching, first_lexeme(touching, false).closer)
+}
+
+// Reads a term's text. `closer` is what has to follow it to close its quote, if it left one open.
 pub fn read_term<V: Owned>(fields: Fields<V>, typed: Str, closer: Str) -> Reading<V> {
   spec typed_name = typed.cut(':').0
   spec is_declared = typed.has(':') and fields.knows(typed_name)

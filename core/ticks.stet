@@ -6,10 +6,9 @@ import ./filter_error { FilterError }
 import ./lexer { Token, space_size }
 import ./respelling { Respelling, are_terms, is_only_respelled, respelled }
 import ./search { without_terms_in_one_pass }
-import ./spaces { read_token }
 import ./span { Span, slice }
 import ./syntax { Nesting, Node, Outline, outline }
-import ./terms { spell_value, split_list, unquoted }
+import ./terms { read_token, spell_value, split_list, unquoted }
 
 // One value of one field.
 pub type Checkbox<V: Owned> {
