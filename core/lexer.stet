@@ -9,8 +9,8 @@ import ./characters {
 import ./fields { Fields }
 import ./lexicon {
   are_spaced_by, are_tokens_of, bare_end, closing_end, end_before, ends_with_sign, is_after_dash,
-  is_hyphen_at, is_spaced_at, is_token_of, is_trimmed_size, quote_end, space_end, spaced_size,
-  token_kind, token_size, value_end, values_end, wants_value,
+  is_hyphen_at, is_spaced_at, is_token_of, is_trimmed_size, list_or_range_end, quote_end, space_end,
+  spaced_size, spaced_value_end, token_kind, token_size, wants_value,
 }
 import ./quotes { Quoted, is_quote, read_quoted }
 import ./spaces { is_spaced_filter }
@@ -197,7 +197,7 @@ pub fn first_lexeme(text: Str, follows_dash: Bool) -> Lexeme {
   size = bare_size(text)
   proof shifts_ends(text, size)
   if awaits_value(text[..size]) and read_quoted(text[size..]) is some(value) {
-    return through_values(text, Lexeme {
+    return through_list_or_range(text, Lexeme {
       kind: :word,
       size: size + value.size,
       closer: value.closer,
@@ -225,15 +225,15 @@ pub fn spaced_filter<V: Owned>(fields: Fields<V>, text: Str) -> Lexeme? {
   if start == name_end { return none }
 
   proof shifts_spaces(text, name_end)
-  word = through_value(text, start)
+  word = word_with_value_at(text, start)
   if start < word.size and is_spaced_filter(fields, text[..word.size]) { word } else { none }
 }
 
 // Returns a word whose value starts at this byte, and ends where it would if it touched the colon.
-fn through_value(text: Str, start: Size) -> Lexeme {
+fn word_with_value_at(text: Str, start: Size) -> Lexeme {
   require text.is_boundary(start)
   claim result.kind == :word
-    and result.size == value_end(text, start)
+    and result.size == spaced_value_end(text, start)
     and text.is_boundary(result.size)
   claim if ends_in_quote(text, :outside) == ends_in_quote(text.bytes[start..], :outside) {
     result.tracks_quotes(text)
@@ -243,7 +243,11 @@ fn through_value(text: Str, start: Size) -> Lexeme {
   proof shifts_ends(text, start)
   proof shifts_ends(text, end)
   if (end == start or has_last_sign(text[start..end])) and read_quoted(text[end..]) is some(value) {
-    through_values(text, Lexeme { kind: :word, size: end + value.size, closer: value.closer })
+    through_list_or_range(text, Lexeme {
+      kind: :word,
+      size: end + value.size,
+      closer: value.closer,
+    })
   } else {
     Lexeme { kind: :word, size: end }
   }
@@ -286,16 +290,17 @@ fn has_last_sign(bare: Str) -> Bool {
 
 // Extends a word that ends in a quoted value over the rest of a range or a list, as in
 // `due:"1 May".."9 May"` and `label:"help wanted",bug,"good first issue"`.
-fn through_values(text: Str, take word: Lexeme) -> Lexeme {
+fn through_list_or_range(text: Str, take word: Lexeme) -> Lexeme {
   require word.size <= text.size and text.is_boundary(word.size)
   claim word.size <= result.size <= text.size and text.is_boundary(result.size)
   claim if (old word).tracks_quotes(text) { result.tracks_quotes(text) }
-  claim result.size == values_end(text, old word.size, false)
+  claim result.size == list_or_range_end(text, old word.size, false)
     and (result.kind == :word or result.kind == old word.kind)
 
   var is_high_end = false
   loop {
-    invariant values_end(text, word.size, is_high_end) == values_end(text, old word.size, false)
+    invariant list_or_range_end(text, word.size, is_high_end)
+      == list_or_range_end(text, old word.size, false)
     decreases text.size - word.size
 
     rest = text[word.size..]

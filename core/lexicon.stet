@@ -108,7 +108,7 @@ pub spec fn token_size(text: [u8]) -> Int {
 
   bare = bare_end(text, 0)
   if not (is_quote_at(text, bare) and wants_value(text[..bare])) { return bare }
-  values_end(text, quote_end(text, bare), false)
+  list_or_range_end(text, quote_end(text, bare), false)
 }
 
 // If the text starts with a bare word that ends in a colon, and then whitespace and a value,
@@ -119,17 +119,21 @@ pub spec fn spaced_size(text: [u8]) -> Int? {
   name_end = bare_end(text, 0)
   if starts_with_one_dash(text) or point_at(text, name_end - 1) != ':' { return none }
   start = space_end(text, name_end)
-  if name_end < start < value_end(text, start) { value_end(text, start) } else { none }
+  if name_end < start < spaced_value_end(text, start) {
+    spaced_value_end(text, start)
+  } else {
+    none
+  }
 }
 
 // Returns where a word ends, given where the value after its colon starts.
-pub spec fn value_end(text: [u8], start: Int) -> Int {
+pub spec fn spaced_value_end(text: [u8], start: Int) -> Int {
   require 0 <= start <= text.size
   claim start <= result <= text.size
 
   bare = bare_end(text, start)
   if is_quote_at(text, bare) and (bare == start or ends_with_sign(text[start..bare])) {
-    values_end(text, quote_end(text, bare), false)
+    list_or_range_end(text, quote_end(text, bare), false)
   } else {
     bare
   }
@@ -137,7 +141,7 @@ pub spec fn value_end(text: [u8], start: Int) -> Int {
 
 // Returns where a word ends, given where one of its quoted values does. A comma carries it on, and
 // so do two dots, unless that value is already a range's high end.
-pub spec fn values_end(text: [u8], at: Int, is_high_end: Bool) -> Int {
+pub spec fn list_or_range_end(text: [u8], at: Int, is_high_end: Bool) -> Int {
   require 0 <= at <= text.size
   decreases text.size - at
   claim at <= result <= text.size
@@ -154,7 +158,7 @@ pub spec fn values_end(text: [u8], at: Int, is_high_end: Bool) -> Int {
   }
 
   if not (takes_value and is_quote_at(text, bare)) { return bare }
-  values_end(text, quote_end(text, bare), has_high_end)
+  list_or_range_end(text, quote_end(text, bare), has_high_end)
 }
 
 pub spec fn starts_with_one_dash(text: [u8]) -> Bool {

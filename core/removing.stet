@@ -17,8 +17,8 @@ import ./grammar { count_before, is_seam, kind_at }
 import ./lexer { are_in_order, is_hyphen, shifts_closing }
 import ./lexicon {
   bare_end, closing_end, end_before, is_after_dash, is_spaced_at, is_token_of, is_trimmed_size,
-  quote_end, size_of, space_end, spaced_size, starts_with_one_dash, token_kind, token_size,
-  value_end, values_end, wants_value,
+  list_or_range_end, quote_end, size_of, space_end, spaced_size, spaced_value_end,
+  starts_with_one_dash, token_kind, token_size, wants_value,
 }
 import ./spaces { is_spaced_filter }
 import ./span { are_ordered }

@@ -4,7 +4,7 @@ part proofs/terms
 import ./characters { ends_in_quote, is_bare, is_delimiter_at, is_quote_at, point_at }
 import ./fields { Field, Fields, is_name, is_same_name }
 import ./lexer { Token, first_lexeme, has_delimiter }
-import ./lexicon { bare_end, is_one_word, quote_end, values_end, wants_value }
+import ./lexicon { bare_end, is_one_word, list_or_range_end, quote_end, wants_value }
 import ./query { Condition, Term }
 import ./quotes { is_quotation, is_quote, quote, read_quoted, reads_back }
 import ./repair { RepairKind }

@@ -46,30 +46,30 @@ pub proof fn shifts_spaces(text: [u8], start: Int) {
   claim start + space_end(text[start..], 0) == space_end(text, start)
 }
 
-proof fn shifts_values(text: [u8], start: Int, at: Int, is_high_end: Bool) {
+proof fn shifts_list_or_range(text: [u8], start: Int, at: Int, is_high_end: Bool) {
   require 0 <= start <= at <= text.size
   decreases text.size - at
-  claim start + values_end(text[start..], at - start, is_high_end)
-    == values_end(text, at, is_high_end)
+  claim start + list_or_range_end(text[start..], at - start, is_high_end)
+    == list_or_range_end(text, at, is_high_end)
 
   bare = bare_end(text, at)
   prove start + bare_end(text[start..], at - start) == bare
   if is_quote_at(text, bare) {
     shifts_closing(text, start, bare + utf8_width(text[bare]), false)
-    shifts_values(text, start, quote_end(text, bare), true)
-    shifts_values(text, start, quote_end(text, bare), false)
+    shifts_list_or_range(text, start, quote_end(text, bare), true)
+    shifts_list_or_range(text, start, quote_end(text, bare), false)
   }
 }
 
-proof fn shifts_value(text: [u8], start: Int) {
+proof fn shifts_spaced_value(text: [u8], start: Int) {
   require 0 <= start <= text.size
-  claim start + value_end(text[start..], 0) == value_end(text, start)
+  claim start + spaced_value_end(text[start..], 0) == spaced_value_end(text, start)
 
   bare = bare_end(text, start)
   shifts_ends(text, start)
   if is_quote_at(text, bare) {
     shifts_closing(text, start, bare + utf8_width(text[bare]), false)
-    shifts_values(text, start, quote_end(text, bare), false)
+    shifts_list_or_range(text, start, quote_end(text, bare), false)
   }
 }
 
@@ -83,6 +83,6 @@ pub proof fn space_moves_no_end(text: [u8]) {
 
   claim spaced_size(text) == token_size(touching) + start - name_end
 
-  shifts_value(touching, name_end)
+  shifts_spaced_value(touching, name_end)
   prove every at in 0..name_end { point_at(touching, at) == point_at(text, at) }
 }

@@ -85,7 +85,7 @@ proof fn ends_with_list(text: Str, bare: Int, start: Int, values: [Text]) {
     or (stop >= start
       and is_quote_at(text, stop)
       and text[stop - 1] is ':' | ','
-      and values_end(text, quote_end(text, stop), false) == text.size)
+      and list_or_range_end(text, quote_end(text, stop), false) == text.size)
 
   typed = text.bytes[start..]
   end = start + comma_from(typed, quote_end(typed, 0))

@@ -27,7 +27,7 @@ proof fn same_first_token(a: [u8], b: [u8], shared: Int, follows_dash: Bool) {
     prove bare_end(b, 0) == bare by { same_bare(a, b, shared, 0) }
     if is_quote_at(a, bare) and wants_value(a[..bare]) {
       same_quote(a, b, shared, bare)
-      same_values_end(a, b, shared, quote_end(a, bare), false)
+      same_list_or_range_end(a, b, shared, quote_end(a, bare), false)
     }
   }
 }
@@ -54,26 +54,26 @@ proof fn same_spaced_size(a: [u8], b: [u8], shared: Int) {
   prove b[start..bare] == a[start..bare]
   if bare < size {
     same_quote(a, b, shared, bare)
-    same_values_end(a, b, shared, quote_end(a, bare), false)
+    same_list_or_range_end(a, b, shared, quote_end(a, bare), false)
   }
 }
 
-proof fn same_values_end(a: [u8], b: [u8], shared: Int, at: Int, is_high_end: Bool) {
-  spec end = values_end(a, at, is_high_end)
+proof fn same_list_or_range_end(a: [u8], b: [u8], shared: Int, at: Int, is_high_end: Bool) {
+  spec end = list_or_range_end(a, at, is_high_end)
 
   require is_utf8(a), is_utf8(b), a.is_boundary(shared), b.is_boundary(shared)
   require shared < a.size, a[..shared] == b[..shared], is_apart(b, shared)
   require 0 <= at <= shared, end <= shared, end < shared or stops_at(b, shared)
   decreases shared - at
 
-  claim values_end(b, at, is_high_end) == end
+  claim list_or_range_end(b, at, is_high_end) == end
 
   if at < end {
     bare = bare_end(a, at)
     same_bare(a, b, shared, at)
     if bare < end {
       same_quote(a, b, shared, bare)
-      same_values_end(a, b, shared, quote_end(a, bare), a[at] == '.' and bare == at + 2)
+      same_list_or_range_end(a, b, shared, quote_end(a, bare), a[at] == '.' and bare == at + 2)
     }
   }
 }
@@ -136,7 +136,7 @@ proof fn ends_visibly(text: [u8]) {
   } else if point_at(text, 0) is not 0x28 | 0x29 and not starts_with_one_dash(text) {
     bare = bare_end(text, 0)
     if is_quote_at(text, bare) and wants_value(text[..bare]) {
-      values_end_visibly(text, bare, false)
+      list_or_range_ends_visibly(text, bare, false)
     } else {
       bare_ends_visibly(text, 0)
     }
@@ -152,8 +152,8 @@ proof fn spaced_ends_visibly(text: [u8]) {
   claim spaced_size(text) is some(size) and can_end_word(text, size)
 
   bare = bare_end(text, start)
-  if bare < value_end(text, start) {
-    values_end_visibly(text, bare, false)
+  if bare < spaced_value_end(text, start) {
+    list_or_range_ends_visibly(text, bare, false)
   } else {
     bare_ends_visibly(text, start)
   }
@@ -179,19 +179,21 @@ proof fn bare_ends_visibly(text: [u8], start: Int) {
 }
 
 // The same for a word that has a quoted value at `start`.
-proof fn values_end_visibly(text: [u8], start: Int, is_high_end: Bool) {
+proof fn list_or_range_ends_visibly(text: [u8], start: Int, is_high_end: Bool) {
   spec at = quote_end(text, start)
 
-  require is_utf8(text), is_quote_at(text, start), values_end(text, at, is_high_end) < text.size
+  require is_utf8(text),
+    is_quote_at(text, start),
+    list_or_range_end(text, at, is_high_end) < text.size
   decreases text.size - start
 
-  claim can_end_word(text, values_end(text, at, is_high_end))
+  claim can_end_word(text, list_or_range_end(text, at, is_high_end))
 
   closes_with_mark(text, start + utf8_width(text[start]), false)
-  end = values_end(text, at, is_high_end)
+  end = list_or_range_end(text, at, is_high_end)
   bare = bare_end(text, at)
   if bare < end {
-    values_end_visibly(text, bare, text[at] == '.' and bare == at + 2)
+    list_or_range_ends_visibly(text, bare, text[at] == '.' and bare == at + 2)
   } else if at < end {
     bare_ends_visibly(text, at)
   }

@@ -49,8 +49,8 @@ proof fn same_quotes_close(a: [u8], b: [u8], start: Int, shared: Int) {
   }
 }
 
-proof fn values_close_quotes(text: [u8], at: Int, is_high_end: Bool, end: Int) {
-  spec stop = values_end(text, at, is_high_end)
+proof fn list_or_range_closes_quotes(text: [u8], at: Int, is_high_end: Bool, end: Int) {
+  spec stop = list_or_range_end(text, at, is_high_end)
 
   require 0 <= at <= text.size, stop <= end <= text.size, closes_quotes(text, stop, end)
   decreases text.size - at
@@ -61,7 +61,12 @@ proof fn values_close_quotes(text: [u8], at: Int, is_high_end: Bool, end: Int) {
     bare = bare_end(text, at)
     skips_unquoted(text, at, bare, end)
     if bare < stop {
-      values_close_quotes(text, quote_end(text, bare), text[at] == '.' and bare == at + 2, end)
+      list_or_range_closes_quotes(
+        text,
+        quote_end(text, bare),
+        text[at] == '.' and bare == at + 2,
+        end,
+      )
     }
   }
 }
@@ -74,11 +79,15 @@ proof fn token_closes_quotes(token: Token, text: [u8], size: Int, end: Int) {
     start = space_end(text, bare_end(text, 0))
     bare = bare_end(text, start)
     skips_unquoted(text, 0, bare, end)
-    if bare < size { values_close_quotes(text, quote_end(text, bare), false, end) }
+    if bare < size {
+      list_or_range_closes_quotes(text, quote_end(text, bare), false, end)
+    }
   } else if not (is_delimiter_at(text, 0) or starts_with_one_dash(text)) {
     bare = bare_end(text, 0)
     skips_unquoted(text, 0, bare, end)
-    if bare < size { values_close_quotes(text, quote_end(text, bare), false, end) }
+    if bare < size {
+      list_or_range_closes_quotes(text, quote_end(text, bare), false, end)
+    }
   }
 }
 
@@ -107,16 +116,16 @@ proof fn tokens_close_quotes(text: Str, tokens: [Token], index: Int, last: Int) 
   token_closes_quotes(tokens[index], part, size, stop - start)
 }
 
-proof fn values_stop(text: [u8], at: Int, is_high_end: Bool, end: Int) {
+proof fn list_or_range_stops(text: [u8], at: Int, is_high_end: Bool, end: Int) {
   require 0 <= at <= end, is_space_at(text, end), closes_quotes(text, at, end)
   decreases end - at
-  claim values_end(text, at, is_high_end) <= end
+  claim list_or_range_end(text, at, is_high_end) <= end
 
   bare = bare_end(text, at)
   skips_unquoted(text, at, bare, end)
   if is_quote_at(text, bare) {
-    values_stop(text, quote_end(text, bare), true, end)
-    values_stop(text, quote_end(text, bare), false, end)
+    list_or_range_stops(text, quote_end(text, bare), true, end)
+    list_or_range_stops(text, quote_end(text, bare), false, end)
   }
 }
 
@@ -128,5 +137,5 @@ proof fn spaced_size_stops(text: [u8], end: Int) {
   start = space_end(text, bare_end(text, 0))
   bare = bare_end(text, start)
   skips_unquoted(text, 0, bare, end)
-  if is_quote_at(text, bare) { values_stop(text, quote_end(text, bare), false, end) }
+  if is_quote_at(text, bare) { list_or_range_stops(text, quote_end(text, bare), false, end) }
 }
