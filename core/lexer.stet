@@ -4,7 +4,7 @@ part proofs/lexer
 
 import unicode
 import ./characters {
-  Quoting, ends_in_quote, is_bare, is_hollow, is_quote_at, is_visible_at, point_at,
+  Quoting, ends_in_quote, is_bare, is_hollow, is_quote_at, is_space_at, is_visible_at, point_at,
 }
 import ./fields { Fields }
 import ./lexicon {
@@ -13,7 +13,7 @@ import ./lexicon {
   spaced_size, spaced_value_end, token_kind, token_size, wants_value,
 }
 import ./quotes { Quoted, is_quote, read_quoted }
-import ./spaces { is_spaced_filter }
+import ./spaces { is_spaced_filter, split_at_colon }
 import ./span { Span, slice }
 import ./whitespace { is_whitespace }
 
@@ -210,7 +210,10 @@ pub fn first_lexeme(text: Str, follows_dash: Bool) -> Lexeme {
 // Returns the filter that the text starts with, if that has whitespace after its colon. The text
 // mustn't end in whitespace, which a quote that's left open would take in.
 pub fn spaced_filter<V: Owned>(fields: Fields<V>, text: Str) -> Lexeme? {
-  claim (result is not none) == is_spaced_at(fields, text, 0, text.size)
+  claim (result is not none) == is_spaced_at(fields, text, 0, text.size) by {
+    if has_early_colon(text) { early_colon_takes_nothing(fields, text) }
+  }
+
   claim if result is some(word) {
     word.kind == :word
       and word.size == spaced_size(text)
@@ -218,15 +221,36 @@ pub fn spaced_filter<V: Owned>(fields: Fields<V>, text: Str) -> Lexeme? {
       and word.tracks_quotes(text)
   }
 
+  word = try spaced_word(text)
+  if is_spaced_filter(fields, slice(text, 0, word.size)) { word } else { none }
+}
+
+// Returns the name, gap and value that the text starts with, whether or not they make a filter.
+fn spaced_word(text: Str) -> Lexeme? {
+  claim if result is some(word) {
+    word.kind == :word
+      and word.size == spaced_size(text)
+      and text.is_boundary(word.size)
+      and word.tracks_quotes(text)
+  } else {
+    spaced_size(text) is none or has_early_colon(text)
+  }
+
   name_end = bare_size(text)
   if kind_of_dash(text) is not none or not text[..name_end].ends_with(":") { return none }
 
-  start = name_end + space_size(text[name_end..])
-  if start == name_end { return none }
+  sides = try split_at_colon(text)
+  if sides.name.size + 1 < name_end or not sides.has_gap() { return none }
 
   proof shifts_spaces(text, name_end)
-  word = word_with_value_at(text, start)
-  if start < word.size and is_spaced_filter(fields, text[..word.size]) { word } else { none }
+  prove sides.value_start == name_end + space_size(text[name_end..])
+  word = word_with_value_at(text, sides.value_start)
+  if sides.value_start < word.size { word } else { none }
+}
+
+// Whether the text's first word goes on past its first colon, as `label:a:` does.
+spec fn has_early_colon(text: [u8]) -> Bool {
+  text.find(':') is some(colon) and colon + 1 < bare_end(text, 0)
 }
 
 // Returns a word whose value starts at this byte, and ends where it would if it touched the colon.

@@ -8,10 +8,11 @@ import ./empty_fields { are_colon_terms }
 import ./fields { Fields }
 import ./grammar { depth_at, fault_at, is_detachable, is_reported, is_well_formed }
 import ./highlight { Highlight, Style, colors_at, punctuation_at }
-import ./lexer { Token, space_size, tokenize }
+import ./lexer { Token, tokenize }
 import ./lexicon { are_spaced_by, are_tokens_of, is_hyphen_at }
 import ./query { Query, Term, listed_terms }
 import ./repair { Repair, drops_at }
+import ./spaces { split_at_colon }
 import ./span { Span, slice }
 import ./syntax { Joiner, Nesting, Node, Outline, are_apart, are_separable, outline }
 import ./terms { Reading, read_token }
@@ -405,10 +406,9 @@ fn split_filter(text: Str, filter: Span) -> (Span, Span) {
   claim result.0.through(result.1) == filter
   claim every byte in result.0.end..result.1.start { not is_visible_at(text, byte) }
 
-  colon = filter.of(text).find(':') else panic("a filter has a colon after its name")
-  name_end = filter.start + colon + 1
-  value_start = name_end + space_size(text[name_end..filter.end])
-  (Span { start: filter.start, end: name_end }, Span { start: value_start, end: filter.end })
+  sides = split_at_colon(filter.of(text)) else panic("a filter has a colon after its name")
+  name = Span { start: filter.start, end: filter.start + sides.name.size + 1 }
+  (name, Span { start: filter.start + sides.value_start, end: filter.end })
 }
 
 fn Builder.color(edit self, style: Style, span: Span) {

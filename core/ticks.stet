@@ -3,9 +3,10 @@ import ./adding { checked_filter, narrowed }
 import ./empty_fields { end_in_colons }
 import ./fields { Field, Fields }
 import ./filter_error { FilterError }
-import ./lexer { Token, space_size }
+import ./lexer { Token }
 import ./respelling { Respelling, are_terms, is_only_respelled, respelled }
 import ./search { without_terms_in_one_pass }
+import ./spaces { Sides, split_at_colon }
 import ./span { Span, slice }
 import ./syntax { Nesting, Node, Outline, outline }
 import ./terms { read_token, spell_value, split_list, unquoted }
@@ -159,8 +160,7 @@ fn Checkbox.filter_at<V: Owned + Copy>(self, text: Str, token: Token) -> TypedFi
   :filter(field, _) = read_token(@fields, text, token).term else return none
   if field != @field.name { return none }
 
-  (name, after_colon) = slice(text, token.span.start, token.span.end).cut(':')
-  rest = try after_colon
-  items = split_list(rest[space_size(rest)..] + token.closer)
+  Sides { name, value, .. } = try split_at_colon(slice(text, token.span.start, token.span.end))
+  items = split_list(value + token.closer)
   TypedFilter { span: token.span, name, values: items.filter(item => not item.is_empty()) }
 }

@@ -86,3 +86,17 @@ pub proof fn space_moves_no_end(text: [u8]) {
   shifts_spaced_value(touching, name_end)
   prove every at in 0..name_end { point_at(touching, at) == point_at(text, at) }
 }
+
+// Only a word's first colon can take a value after a space.
+proof fn early_colon_takes_nothing<V: Owned>(fields: Fields<V>, text: Str) {
+  require text.size <= Size.max_items(), has_early_colon(text)
+  claim not is_spaced_at(fields, text, 0, text.size)
+
+  colon = text.find(':') else return
+  if is_spaced_at(fields, text, 0, text.size) and spaced_size(text) is some(size) {
+    typed = text[0..size]
+    prove typed.find(':') == colon and not is_space_at(text, colon + 1)
+    prove typed.cut(':').1 is some(rest) and rest == text.bytes[colon + 1..size]
+    if typed.cut(':').1 is some(rest) { prove point_at(rest, 0) == point_at(text, colon + 1) }
+  }
+}
