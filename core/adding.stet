@@ -75,7 +75,8 @@ pub fn narrowed<V: Owned>(fields: Fields<V>, text: Str, term: Str, max_nesting: 
 
 // Returns the text without what the repairs dropped, or any whitespace at its ends.
 fn without_dropped(text: Str, repairs: [Repair], colon_terms: [Span]) -> Draft {
-  proved require end_in_colons(colon_terms, text) and every repair in repairs { repair.fits(text) }
+  proved require end_in_colons(colon_terms, text)
+    and every repair in repairs { repair.covers_some_of(text) }
   proved require every byte in 0..text.size { drops_at(repairs, byte) <= 1 }
   claim visible_characters(result.text) == kept_characters(text, repairs, text.size)
 

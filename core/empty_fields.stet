@@ -9,7 +9,8 @@ import unicode
 import ./fields { Fields }
 import ./lexer { Token, are_in_order, spaced_filter }
 import ./lexicon { is_spaced_at, is_trimmed_size }
-import ./span { Span, are_ordered, slice }
+import ./shipping { proved_slice }
+import ./span { Span, are_ordered }
 import ./whitespace { is_whitespace }
 
 // How far each AND, with its space, moves the text after it.
@@ -46,13 +47,13 @@ pub fn with_needed_ands<V: Owned>(fields: Fields<V>, take text: Text, colon_term
     invariant result == with_ands(text.bytes[..at], needing_and[..index])
       and result.size == at + and_size * index
 
-    result.add(slice(text, at, term.end))
+    result.add(proved_slice(text, at, term.end))
     result.add(" AND")
     at = term.end
   }
 
   prove result + text.bytes[at..] == with_ands(text, needing_and)
-  result + text[at..]
+  result + proved_slice(text, at, text.size)
 }
 
 // Returns the colon terms that make a filter with what follows them in an edited text.
@@ -68,7 +69,7 @@ pub fn find_needing_and<V: Owned>(fields: Fields<V>, text: Str, colon_terms: [Sp
   prove is_trimmed_size(text, front.size)
   var needing_and = List<Span>()
   for term in colon_terms {
-    if spaced_filter(fields, slice(front, term.start, front.size)) is not none {
+    if spaced_filter(fields, proved_slice(front, term.start, front.size)) is not none {
       needing_and.push(term)
     }
   }

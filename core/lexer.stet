@@ -13,8 +13,9 @@ import ./lexicon {
   spaced_size, spaced_value_end, token_kind, token_size, wants_value,
 }
 import ./quotes { Quoted, is_quote, read_quoted }
+import ./shipping { code_can_take, proved_slice }
 import ./spaces { is_spaced_filter, split_at_colon }
-import ./span { Span, slice }
+import ./span { Span }
 import ./whitespace { is_whitespace }
 
 pub type Kind =
@@ -109,7 +110,7 @@ pub fn tokenize<V: Owned>(fields: Fields<V>, typed: Str) -> List<Token> {
 
     decreases text.size - at
 
-    rest = slice(text, at, text.size)
+    rest = proved_slice(text, at, text.size)
     if first_char(rest) is some(c) and is_whitespace(c) {
       at += c.utf8_size()
       continue
@@ -222,7 +223,7 @@ pub fn spaced_filter<V: Owned>(fields: Fields<V>, text: Str) -> Lexeme? {
   }
 
   word = try spaced_word(text)
-  if is_spaced_filter(fields, slice(text, 0, word.size)) { word } else { none }
+  if is_spaced_filter(fields, proved_slice(text, 0, word.size)) { word } else { none }
 }
 
 // Returns the name, gap and value that the text starts with, whether or not they make a filter.

@@ -3,8 +3,10 @@ import ./span { Span }
 // Something that was wrong with the text, and where. Its kind says what the parser did about it.
 pub data Repair { kind: RepairKind, span: Span }
 
-// Whether the repair points at some of the text.
-pub spec fn Repair.fits(self, text: Str) -> Bool { @span.lies_in(text) and @span.start < @span.end }
+// Whether the repair's span lies in the text, and isn't empty.
+pub spec fn Repair.covers_some_of(self, text: Str) -> Bool {
+  @span.lies_in(text) and @span.start < @span.end
+}
 
 pub spec fn Repair.is_about_value(self) -> Bool {
   @kind is :missing_value | :unreadable_value | :reversed_range | :stray_comma | :space_before_value

@@ -4,7 +4,8 @@ import ./empty_fields { end_in_colons, gains_only_ands }
 import ./fields { Fields }
 import ./lexer { runs_into }
 import ./lexicon { is_hyphen_at }
-import ./span { Span, are_ordered, slice }
+import ./shipping { proved_slice }
+import ./span { Span, are_ordered }
 
 // A filter's new spelling, and where the old one is.
 pub data Respelling { span: Span, filter: Text }
@@ -35,7 +36,7 @@ pub fn respelled<V: Owned>(
     at = span.end
 
     // A hyphen would exclude if it came after the space, so it goes.
-    if runs_into(filter, slice(text, at, text.size)) {
+    if runs_into(filter, proved_slice(text, at, text.size)) {
       draft.add(" ")
       at = through_hyphen(text, span).end
     }

@@ -12,8 +12,9 @@ import ./lexer { Token, tokenize }
 import ./lexicon { are_spaced_by, are_tokens_of, is_hyphen_at }
 import ./query { Query, Term, listed_terms }
 import ./repair { Repair, drops_at }
+import ./shipping { code_can_take, proved_slice }
 import ./spaces { split_at_colon }
-import ./span { Span, slice }
+import ./span { Span }
 import ./syntax { Joiner, Nesting, Node, Outline, are_apart, are_separable, outline }
 import ./terms { Reading, read_token }
 
@@ -316,7 +317,7 @@ fn Builder.visit<V: Owned + Copy>(
     :leaf(token) => @place(@read_leaf(token), token.span, cut, is_excluded)
     :deep_group(span) => {
       @color(:invalid, span)
-      @place(:phrase(slice(@text, span.start, span.end)), span, cut, is_excluded)
+      @place(:phrase(proved_slice(@text, span.start, span.end)), span, cut, is_excluded)
     }
     :branch(joiner, children) => {
       var parts = List<Query<V>>()

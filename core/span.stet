@@ -15,7 +15,7 @@ pub fn Span.fits(self, text: Str) -> Bool {
   @start <= @end <= text.size and text.is_boundary(@start) and text.is_boundary(@end)
 }
 
-// The same, for proofs. Their texts may be longer than any that code can be given.
+// The same, for proofs. shipping.stet says why they can't use `fits`.
 pub spec fn Span.lies_in(self, text: [u8]) -> Bool {
   @start <= @end <= text.size and text.is_boundary(@start) and text.is_boundary(@end)
 }
@@ -26,14 +26,6 @@ pub fn Span.through(self, last: Span) -> Span { Span { start: @start, end: last.
 pub spec fn Span.holds(self, inner: Span) -> Bool { @start <= inner.start and inner.end <= @end }
 
 pub spec fn Span.has(self, at: Int) -> Bool { @start <= at < @end }
-
-// Slices a text where only claims show that it's safe. An importer's release checks each guard in
-// generic code again, without the claims, so that code calls this and has no such guard of its own.
-pub fn slice(text: Str, start: Int, end: Int) -> Str {
-  proved require start <= end and text.is_boundary(start) and text.is_boundary(end)
-
-  text[start..end]
-}
 
 // Whether these are separate stretches of the text, in order, and none goes past a byte.
 pub spec fn are_ordered(spans: [Span], text: Str, end: Int) -> Bool {

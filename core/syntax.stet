@@ -128,7 +128,7 @@ pub fn outline<V: Owned>(fields: Fields<V>, text: Str, max_nesting: Nesting) -> 
   }
 
   claim are_colon_terms(result.colon_terms, tokenize(fields, text), text)
-  claim every repair in result.repairs { repair.fits(text) }
+  claim every repair in result.repairs { repair.covers_some_of(text) }
   claim every highlight in result.highlights {
     highlight.span.lies_in(text) and highlight.style is :operator | :bracket
   }
@@ -173,7 +173,7 @@ type Reader {
 }
   claim are_in_order(@tokens, @text) and @at <= @tokens.size
   claim are_complete(@tokens, @text) and are_hyphens_lone(@tokens, @text)
-  claim every repair in @repairs { repair.fits(@text) }
+  claim every repair in @repairs { repair.covers_some_of(@text) }
   claim every highlight in @highlights {
     highlight.span.lies_in(@text) and highlight.style is :operator | :bracket
   }

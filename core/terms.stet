@@ -8,8 +8,8 @@ import ./lexicon { bare_end, is_one_word, list_or_range_end, quote_end, wants_va
 import ./query { Condition, Term }
 import ./quotes { is_quotation, is_quote, quote, read_quoted, reads_back }
 import ./repair { RepairKind }
+import ./shipping { code_can_take, proved_slice }
 import ./spaces { without_gap }
-import ./span { slice }
 
 pub data Reading<V: Owned> { term: Term<V>, repair: RepairKind? = none }
 
@@ -80,7 +80,7 @@ pub fn read_token<V: Owned>(fields: Fields<V>, text: Str, token: Token) -> Readi
   claim result.repair is none
     | some(:missing_value | :unreadable_value | :reversed_range | :stray_comma)
 
-  typed = slice(text, token.span.start, token.span.end)
+  typed = proved_slice(text, token.span.start, token.span.end)
   if token.is_spaced { read_spaced(fields, typed) } else { read_term(fields, typed, token.closer) }
 }
 

@@ -6,8 +6,9 @@ import ./filter_error { FilterError }
 import ./lexer { Token }
 import ./respelling { Respelling, are_terms, is_only_respelled, respelled }
 import ./search { without_terms_in_one_pass }
+import ./shipping { proved_slice }
 import ./spaces { Sides, split_at_colon }
-import ./span { Span, slice }
+import ./span { Span }
 import ./syntax { Nesting, Node, Outline, outline }
 import ./terms { read_token, spell_value, split_list, unquoted }
 
@@ -160,7 +161,8 @@ fn Checkbox.filter_at<V: Owned + Copy>(self, text: Str, token: Token) -> TypedFi
   :filter(field, _) = read_token(@fields, text, token).term else return none
   if field != @field.name { return none }
 
-  Sides { name, value, .. } = try split_at_colon(slice(text, token.span.start, token.span.end))
+  Sides { name, value, .. } =
+    try split_at_colon(proved_slice(text, token.span.start, token.span.end))
   items = split_list(value + token.closer)
   TypedFilter { span: token.span, name, values: items.filter(item => not item.is_empty()) }
 }

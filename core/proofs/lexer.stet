@@ -89,7 +89,7 @@ pub proof fn space_moves_no_end(text: [u8]) {
 
 // Only a word's first colon can take a value after a space.
 proof fn early_colon_takes_nothing<V: Owned>(fields: Fields<V>, text: Str) {
-  require text.size <= Size.max_items(), has_early_colon(text)
+  require code_can_take(text), has_early_colon(text)
   claim not is_spaced_at(fields, text, 0, text.size)
 
   colon = text.find(':') else return

@@ -65,7 +65,7 @@ proof fn spaced_is_filter<V: Owned + Copy>(
   tokens: [Token],
   token: Token,
 ) {
-  require text.size <= Size.max_items(), tokens.has(token), token.is_spaced
+  require code_can_take(text), tokens.has(token), token.is_spaced
   require are_tokens_of(tokens, text), are_spaced_by(tokens, text, fields)
   require has_term(terms, repairs, fields, text, token, false)
 

@@ -163,7 +163,7 @@ spec fn is_written_as(written: Condition<Text>, condition: Condition<Text>) -> B
 }
 
 proof fn splits_back(typed: Str, condition: Condition<Text>) {
-  require typed.size <= Size.max_items()
+  require code_can_take(typed)
   require spells_condition(typed, condition), condition is not :one_of(_)
   claim if split_range(typed) returns split {
     split is some(written) and is_written_as(written, condition)

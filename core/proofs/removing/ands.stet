@@ -13,8 +13,9 @@ spec data Removal {
 }
 
 spec fn Removal.is_made_with<V: Owned>(self, fields: Fields<V>) -> Bool {
-  max(@text.size, @after.size) <= Size.max_items()
-    and @rest.size <= Size.max_items()
+  code_can_take(@text)
+    and code_can_take(@after)
+    and code_can_take(@rest)
     and copies_tokens(@text, @tokens, @rest, 0, @cut, 0)
     and are_spaced_by(@tokens, @text, fields)
     and are_needing_and(@needing_and, fields, @tokens, @rest, @cut)
@@ -56,7 +57,7 @@ proof fn misses_no_needed_and<V: Owned>(
   rest: Str,
   cut: Int,
 ) {
-  require rest.size <= Size.max_items()
+  require code_can_take(rest)
   require are_colon_terms(colon_terms, tokens, text), are_in_order(tokens, text)
   require 0 <= cut <= min(text.size, rest.size), text.bytes[..cut] == rest.bytes[..cut]
   require every term in colon_terms_before { colon_terms.has(term) and term.end <= cut }
@@ -343,7 +344,7 @@ proof fn same_spacing<V: Owned>(removal: Removal, fields: Fields<V>, index: Int,
 proof fn and_is_no_value<V: Owned>(fields: Fields<V>, text: Str, start: Int, at: Int, end: Int) {
   spec part = text.bytes[start..end]
 
-  require text.size <= Size.max_items(), is_trimmed_size(text, end), text.is_boundary(start)
+  require code_can_take(text), is_trimmed_size(text, end), text.is_boundary(start)
   require start < at <= end, has_and_at(text, at), bare_end(part, 0) == at - start
 
   claim not is_spaced_at(fields, text, start, end)
@@ -360,7 +361,7 @@ proof fn and_is_no_value<V: Owned>(fields: Fields<V>, text: Str, start: Int, at:
 }
 
 proof fn and_makes_no_filter<V: Owned>(fields: Fields<V>, typed: Str, name_end: Int) {
-  require typed.size <= Size.max_items(), 0 < name_end <= typed.size, typed[name_end - 1] == ':'
+  require code_can_take(typed), 0 < name_end <= typed.size, typed[name_end - 1] == ':'
   require typed.bytes[name_end..] == " AND", every at in 0..name_end { not is_space_at(typed, at) }
   claim if is_spaced_filter(fields, typed) returns is_filter { not is_filter }
 
@@ -461,7 +462,7 @@ proof fn copies_value<V: Owned>(
 ) {
   spec a = after.bytes[start + added..later_end]
 
-  require max(rest.size, after.size) <= Size.max_items(), is_copied(rest, after, start, stop, added)
+  require code_can_take(rest), code_can_take(after), is_copied(rest, after, start, stop, added)
   require is_trimmed_size(rest, rest_end), is_trimmed_size(after, later_end)
   require start < stop, rest[stop - 1] == ':', is_space_at(rest, stop), stop + added < later_end
   require is_spaced_at(fields, after, start + added, later_end)

@@ -17,7 +17,7 @@ proof fn cut_keeps_tokens<V: Owned>(
   spec first = count_before(tokens, cut.start)
   spec end = count_before(tokens, cut.end)
 
-  require max(text.size, after.size) <= Size.max_items(), rest.size <= Size.max_items()
+  require code_can_take(text), code_can_take(after), code_can_take(rest)
   require are_tokens_of(tokens, text), are_tokens_of(later, after), are_in_order(tokens, text)
   require is_seam(tokens, cut.start), is_seam(tokens, cut.end), first < end
   require is_cut_from(rest, text, cut), is_apart(rest, cut.start), not is_hyphen_at(text, cut.end)
