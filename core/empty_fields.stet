@@ -68,7 +68,15 @@ pub fn find_needing_and<V: Owned>(fields: Fields<V>, text: Str, colon_terms: [Sp
   (front, _) = unicode.split_suffix_where(text, is_whitespace)
   prove is_trimmed_size(text, front.size)
   var needing_and = List<Span>()
-  for term in colon_terms {
+  for index, term in colon_terms {
+    // Without these two steps, the proof takes a long search.
+    invariant every earlier in colon_terms[..index] {
+      if is_spaced_at(fields, text, earlier.start, front.size) { needing_and.has(earlier) }
+    }
+
+    prove is_spaced_at(fields, text, term.start, front.size)
+      == is_spaced_at(fields, front[term.start..], 0, front.size - term.start)
+
     if spaced_filter(fields, proved_slice(front, term.start, front.size)) is not none {
       needing_and.push(term)
     }

@@ -108,6 +108,9 @@ pub fn parse<V: Owned + Copy>(
         depth_at(tokens, index) > max_nesting,
       )
     }
+  } by {
+    // Without this step, it takes the longer search.
+    cases depth_at(tokens, index) > max_nesting
   }
 
   // A name that takes a value after a space makes one filter with it, and the space is reported.

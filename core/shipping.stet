@@ -16,8 +16,8 @@
 //    - A lemma that has to reach ordinary code, even through a spec function such as
 //      `is_spaced_at`, requires `code_can_take` of the text.
 //
-// 3. No proof may need a saved file or the longer search of `--thorough`. Some steps are only there
-//    to spare it that, and their comments keep `stet prove --prune` from removing them.
+// 3. No proof depends on a saved file, or on luck in a long search. If `stet prove` says that one
+//    took the longer search, add a step, with a comment so that `--prune` keeps it.
 
 // Slices a text for generic code. The guard is in here, where it's only checked once.
 pub fn proved_slice(text: Str, start: Int, end: Int) -> Str {
