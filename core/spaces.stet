@@ -3,7 +3,6 @@ import ./characters { is_space_at }
 import ./fields { Fields }
 import ./lexer { bare_size, first_lexeme, shifts_spaces, space_size }
 import ./lexicon { space_end }
-import ./shipping { proved_slice }
 import ./terms { read_spaced }
 
 // What's on either side of a text's first colon. The *gap* is any whitespace that comes right after
@@ -78,14 +77,15 @@ fn can_be_value<V: Owned>(fields: Fields<V>, typed: Str) -> Bool {
   claim if typed == "AND" { not result }
 
   match first_lexeme(typed, false).kind {
-    :word => not has_declared_name(fields, proved_slice(typed, 0, bare_size(typed)))
+    :word => not starts_with_declared_name(fields, typed)
     :phrase | :empty_phrase => true
     :and_operator | :or_operator | :not_operator | :lone_dash | :open_bracket | :close_bracket =>
       false
   }
 }
 
-fn has_declared_name<V: Owned>(fields: Fields<V>, typed: Str) -> Bool {
+// Whether a declared name and its colon come before the first delimiter.
+fn starts_with_declared_name<V: Owned>(fields: Fields<V>, typed: Str) -> Bool {
   (name, after_colon) = typed.cut(':')
-  after_colon is not none and fields.named(name) is not none
+  after_colon is not none and name.size < bare_size(typed) and fields.named(name) is not none
 }
