@@ -243,7 +243,6 @@ fn spaced_word(text: Str) -> Lexeme? {
   sides = try split_at_colon(text)
   if sides.name.size + 1 < name_end or not sides.has_gap() { return none }
 
-  proof shifts_spaces(text, name_end)
   prove sides.value_start == name_end + space_size(text[name_end..])
   word = word_with_value_at(text, sides.value_start)
   if sides.value_start < word.size { word } else { none }

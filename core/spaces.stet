@@ -62,9 +62,7 @@ pub fn is_spaced_filter<V: Owned>(fields: Fields<V>, typed: Str) -> Bool {
     if typed.cut(':').1 is some(rest) { prove is_utf8(rest) }
   }
 
-  prove if typed.cut(':').1 == " AND" { sides.value == "AND" } by {
-    shifts_spaces(typed, sides.name.size + 1)
-  }
+  prove if typed.cut(':').1 == " AND" { sides.value == "AND" }
 
   sides.has_gap()
     and fields.named(sides.name) is not none

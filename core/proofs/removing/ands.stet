@@ -353,7 +353,6 @@ proof fn and_is_no_value<V: Owned>(fields: Fields<V>, text: Str, start: Int, at:
     and_is_whole(text, start, at, end)
     prove part[at - start] == ' ' and part[at + 1 - start] == 'A'
     prove space_end(part, at - start) == at + 1 - start
-    prove spaced_size(part) == at + and_size - start
     slices_points(text, start, end)
     slices_points(text, start, at + and_size)
     and_makes_no_filter(fields, text[start..at + and_size], at - start)
@@ -396,10 +395,8 @@ proof fn took_before<V: Owned>(removal: Removal, fields: Fields<V>, index: Int, 
   rest_end = range_list(0, rest.size + 1).find_where(end => is_trimmed_size(rest, end)) else return
   finds_token(removal, fields, index)
   copies_stretch(rest, needing_and, after, ands)
-  from = stretch_start(needing_and, ands)
   stop = stretch_end(needing_and, ands, rest.size)
   same_token(text, tokens, index, rest, rest_end, 0, removal.cut, 0)
-  copies_part(rest, after, from, stop, and_size * ands, span.start, stop)
   if ands == needing_and.size {
     same_trimming(rest, after, span.start, rest_end, later_end)
     same_tail_spacing(fields, rest, after, span.start, rest_end)

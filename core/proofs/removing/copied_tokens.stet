@@ -295,7 +295,6 @@ proof fn same_token(
 
   prove token.span.end < start + shared or token.kind != :not_operator by {
     if token.span.end == start + shared and index + 1 < count_before(tokens, stop) {
-      prove is_token_of(tokens, index + 1, text, end) and tokens[index + 1].span.end <= stop
       prove is_visible_at(after, tokens[index + 1].span.start + added)
     }
   }
